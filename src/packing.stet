@@ -78,6 +78,13 @@ pub inline fn Packing.start_of(self, word_index: Int) -> Int { word_index * @pai
 // Returns the number of bytes that it takes to hold this many words.
 pub fn Packing.size_of(self, word_count: Int) -> Int { (word_count * @pair_bytes + 1) / 2 }
 
+// Counts the bits of a word that are in its first `size` bytes.
+pub fn Packing.data_bits_in(self, size: Int, is_odd: Bool) -> Int {
+  require 1 <= size <= 8
+
+  (@data_mask(is_odd) >> (64 - 8 * size)).count_ones()
+}
+
 // What follows the last whole word of a file.
 pub type Ending =
   | exact
@@ -99,5 +106,5 @@ pub fn Packing.ending(self, bytes: [u8]) -> Ending {
   is_odd = count % 2 == 1
   if self is :nine and is_odd and rest.size == 1 and (rest[0] & 0xf) == 0 { return :padding }
 
-  :incomplete((@data_mask(is_odd) >> (64 - 8 * rest.size)).count_ones())
+  :incomplete(@data_bits_in(rest.size, is_odd))
 }

@@ -1,0 +1,37 @@
+import ./model
+
+fn listed(packing: Packing, bytes: [u8]) -> Text {
+  var text = List<u8>()
+  _ = write(Source(packing, bytes), piece => text.extend(piece))
+  text.utf8_lossy()
+}
+
+test "repacking a listing reproduces every data bit" (packing: Packing, bytes: List<u8>) {
+  expect repack(listed(packing, bytes), packing)
+    == model.packed(packing, model.data_bits(packing, bytes))
+}
+
+test "a listing of several blocks keeps its words in order" {
+  bytes = List.filled_by(block_words * 9 + 7, at => u8(at % 251))
+  expect repack(listed(:nine, bytes), :nine) == bytes
+}
+
+test "doubtful words and padding are shown with their positions" {
+  expect listed(:nine, [0x29, 0xcb, 0xb8, 0x29, 0xc0])
+    == "123456701234\n# byte 4 ends with 4 zero bits of padding\n"
+  expect listed(:nine, [0x29, 0xcb, 0xb8, 0x29, 0xc1])
+    == "123456701234\nbits 0001 # word 1, byte 4: the final word is incomplete\n"
+  expect listed(:five, [0x29, 0xcb, 0xb8, 0x29, 0x1c])
+    == "123456701234 # word 0, byte 0: the packing's unused bits are set in bytes 29 cb b8 29 1c\n"
+  expect listed(:six, [0x41])
+    == "bits 000001 # word 0, byte 0: the final word is incomplete; "
+      + "the packing's unused bits are set in bytes 41\n"
+}
+
+test "a listing that can't be packed exactly is refused" {
+  bad = each("12345670123", "1234567012345", "123456701238", "+23456701234", "bits", "bits 2")
+  expect repack("\n{bad}", :nine) fails Error { line: 2, problem: :not_a_word }
+  expect repack("bits {"1".repeat(36)}", :six) fails Error { line: 1, problem: :not_a_word }
+  expect repack("bits 111111\n123456701234", :six) fails Error { line: 2, problem: :after_the_end }
+  expect repack("bits 11111111", :six) fails Error { line: 1, problem: :off_a_byte }
+}

@@ -1,0 +1,63 @@
+// A file's bytes, read under one packing.
+import ./packing { Ending, Packing, word_bits }
+import ./words
+
+pub type Source {
+  pub readonly packing: Packing,
+  pub readonly bytes: [u8],
+  pub readonly whole_words: Size,
+  pub readonly ending: Ending,
+}
+
+pub fn Source.new(packing: Packing, bytes: [u8]) -> Source {
+  whole_words = packing.whole_words(bytes.size)
+  Source { packing, bytes, whole_words, ending: packing.ending(bytes) }
+}
+
+// Counts the incomplete final word too, if there is one.
+pub fn Source.word_count(self) -> Int { @whole_words + Int(@ending is :incomplete(_)) }
+
+pub fn Source.bit_count(self) -> Int {
+  @whole_words * word_bits + if @ending is :incomplete(bits) { bits } else { 0 }
+}
+
+// Returns the bytes of `count` words, or as many of those bytes as the file has.
+pub fn Source.bytes_of(self, first: Int, count: Int) -> [u8] {
+  @bytes[@packing.start_of(first)..min(@packing.size_of(first + count), @bytes.size)]
+}
+
+// Unpacks `count` words, or fewer at the end of the file. Only a pair of words is sure to start and
+// end on a byte.
+pub fn Source.unpack(self, first: Int, count: Int) -> List<u64> {
+  require first % 2 == 0, count % 2 == 0
+
+  words.unpack(@packing, @bytes_of(first, count))
+}
+
+// Returns the offset of the byte that holds a bit of a word. Bit 0 is the most significant.
+pub fn Source.byte_of(self, word: Int, bit: Int = 0) -> Int {
+  require 0 <= bit < word_bits
+
+  window = @packing.window_of(u64(1) << (word_bits - 1 - bit), word % 2 == 1)
+  @packing.start_of(word) + window.leading_zeros() / 8
+}
+
+pub fn Source.describe_stray_bits(self, word: Int) -> Text {
+  bytes = @bytes_of(word, 1).map(byte => Int(byte).hex(2)).join(" ")
+  "the packing's unused bits are set in bytes {bytes}"
+}
+
+// Returns the bits of the incomplete final word in binary, or none if the last word is whole.
+pub fn Source.incomplete_bits(self) -> Text? {
+  :incomplete(bits) = @ending else return none
+  word = @unpack(@whole_words.round_down(2), 2)[@whole_words % 2] & packing.word_mask
+  (word >> (word_bits - bits)).to_radix(2, bits)
+}
+
+test "a bit's byte follows the packing" {
+  expect Source(:nine, []).byte_of(1, 3) == 4
+  expect Source(:nine, []).byte_of(1, 4) == 5
+  expect Source(:five, []).byte_of(2, 32) == 14
+  expect Source(:five_right, []).byte_of(2, 4) == 11
+  expect Source(:six, []).byte_of(1, 35) == 11
+}
