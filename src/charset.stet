@@ -1,10 +1,16 @@
 // The character table, which says how wide a code is and what each known code stands for.
+import unicode
 import ./definition { Line, Mistake }
 
 pub type CodeBits = Int where 6 <= it <= 9
 
 pub type Charset { pub readonly bits: CodeBits, pub readonly chars: List<Char?> }
   where chars.size == 1 << bits
+
+// Most of what people write is letters, digits and spaces. Anything else is a symbol.
+pub fn is_symbol(char: Char) -> Bool {
+  not (unicode.is_letter(char) or char.is_digit() or char.is_space())
+}
 
 pub fn parse(text: Str) -> Charset {
   lines = definition.lines(text)

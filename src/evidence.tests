@@ -1,0 +1,74 @@
+import random
+import ./choice
+import ./model
+import ./samples { Sample }
+
+fn chosen(bytes: [u8], format: Format) -> Packing? {
+  totals = Packing.all.map(packing => score(Source(packing, bytes), format).total())
+  Packing.all[try choice.clear_winner(totals)]
+}
+
+// Leaves all but one in `spacing` of the records blank.
+fn file_of(sample: Sample, packing: Packing, records: Int, spacing: Int, seed: Int) -> List<u8> {
+  var rng = random.new(seed), bits = List<Bool>()
+  for _ in 0..records {
+    record = sample.record(edit rng)
+    bits.extend(if rng.below(spacing) == 0 { record } else { List.filled(record.size, false) })
+  }
+
+  model.packed(packing, bits)
+}
+
+test "each test earns the points that README.md gives" {
+  // With 37 common characters and 27 symbols, a letter earns 4 points and a symbol loses 12.
+  bits = samples.sixbit("AB, ", 4) + model.bits_of(3, 11) + [true]
+  format = samples.format_of(samples.sixbit_table, "a text 4\nb unsigned 11")
+  expect score(Source(:nine, model.packed(:nine, bits)), format)
+    == Score { packing: :nine, text: 4 + 4 - 12, unused_bits: -64, numbers: (11 - 2 - 4) * 8 }
+
+  narrow = samples.format_of("bits 6\n1 A", "a text 2\nb unsigned 24 5..9")
+  expect score(Source(:six, [1, 2, 0, 0, 0x40, 4]), narrow)
+    == Score { packing: :six, text: 6 * 8 - 64, unused_bits: 3 * 16 - 64, numbers: -64 }
+}
+
+test "a score counts every block" {
+  packing = each(Packing.all)
+  format = Sample.staff.format()
+  two_records = file_of(:staff, packing, 2, 1, 0)
+  bytes = List.filled(1100, two_records).join([])
+  expect score(Source(packing, bytes), format).total()
+    == 1100 * score(Source(packing, two_records), format).total()
+}
+
+test "every packing of every sample is identified, even with 1% of its bytes damaged" {
+  (sample, packing) = (each(Sample.all), each(Packing.all))
+  var bytes = file_of(sample, packing, 200, 1, 1), rng = random.new(2)
+  expect chosen(bytes, sample.format()) == packing
+
+  for _ in 0..bytes.size / 100 { bytes[rng.below(bytes.size)] = u8(rng.below(256)) }
+  expect chosen(bytes, sample.format()) == packing
+}
+
+test "a short or mostly blank file is never given the wrong packing" (
+  sample: Sample,
+  packing: Packing,
+  records: u8,
+  spacing: u8,
+  seed: u32,
+) {
+  bytes = file_of(sample, packing, records, 1 + spacing % 16, seed)
+  expect (chosen(bytes, sample.format()) else packing) == packing
+}
+
+test "a few numbers that another packing cuts in two don't decide a file" {
+  bytes = file_of(:only_numbers, :five_right, 48, 7, 2)
+  expect (chosen(bytes, Sample.only_numbers.format()) else :five_right) == :five_right
+}
+
+test "no packing is chosen for noise, zeros or an empty file" {
+  format = each(Sample.all).format()
+  var rng = random.new(3)
+  expect chosen(List.filled_by(20_000, _ => u8(rng.below(256))), format) is none
+  expect chosen(List.filled(20_000, u8(0)), format) is none
+  expect chosen([], format) is none
+}
