@@ -1,12 +1,9 @@
 import random
-import ./choice
+import ./detection
 import ./model
 import ./samples { Sample }
 
-fn chosen(bytes: [u8], format: Format) -> Packing? {
-  totals = Packing.all.map(packing => score(Source(packing, bytes), format).total())
-  Packing.all[try choice.clear_winner(totals)]
-}
+fn chosen(bytes: [u8], format: Format) -> Packing? { detection.detect(bytes, format).winner }
 
 // Leaves all but one in `spacing` of the records blank.
 fn file_of(sample: Sample, packing: Packing, records: Int, spacing: Int, seed: Int) -> List<u8> {

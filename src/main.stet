@@ -2,14 +2,25 @@
 import cli
 import io
 import system
+import ./block { Format }
+import ./charset
+import ./definition { Mistake }
+import ./detection
+import ./layout
 import ./listing
 import ./packing { Packing }
 import ./source { Source }
 
 // Recovers text and numbers from 36-bit words that were copied into bytes.
 type Command =
+  | detect(file: cli.File, Definitions)    // score each packing of a file
   | words(file: cli.File, Conversion)      // list a file's words in octal
   | repack(listing: cli.File, Conversion)  // pack such a listing into bytes again
+
+data Definitions {
+  table_file: cli.File,   // the character table
+  layout_file: cli.File,  // the record layout
+}
 
 data Conversion {
   packing: Packing,  // how the words are packed
@@ -17,6 +28,11 @@ data Conversion {
 }
 
 Command is cli.Cli
+
+Definitions is cli.Cli {
+  table_file as "-t --table FILE", layout_file as "-l --layout FILE"
+}
+
 Conversion is cli.Cli { packing as "-p --packing", out as "-o --out FILE" }
 
 table Outcome | exit_code: u8 {
@@ -24,6 +40,7 @@ table Outcome | exit_code: u8 {
   doubtful    | 1
   bad_input   | 2
   lost_output | 3
+  undecided   | 4
 }
 
 // A run that ends early, with a message for the user.
@@ -31,6 +48,23 @@ type Stop { outcome: Outcome, message: Text }
 
 fn read_input(path: Path) -> List<u8> {
   io.reader(path).read_all() catch e { fail bad_input("{e}") }
+}
+
+fn read_definition(path: Path, role: Str) -> Text {
+  read_input(path).into_text() else fail bad_input("{role}: it isn't UTF-8 text")
+}
+
+fn mistake_in(role: Str, mistake: Mistake) -> Stop {
+  line = mistake.line else return bad_input("{role}: {mistake.message}")
+  bad_input("{role}, line {line}: {mistake.message}")
+}
+
+fn read_format(table_file: Path, layout_file: Path) -> Format {
+  table_text = read_definition(table_file, "table")
+  layout_text = read_definition(layout_file, "layout")
+  characters = charset.parse(table_text) catch e { fail mistake_in("table", e) }
+  fields = layout.parse(layout_text, characters.bits) catch e { fail mistake_in("layout", e) }
+  Format { charset: characters, layout: fields }
 }
 
 fn would_replace(output: Path, other: Path) -> Bool {
@@ -51,6 +85,13 @@ fn bad_input(message: Str) -> Stop { Stop { outcome: :bad_input, message } }
 
 fn lost_output(error: io.Error) -> Stop {
   Stop { outcome: :lost_output, message: "the output couldn't be written: {error}" }
+}
+
+fn detect(file: Path, options: Definitions) -> Outcome {
+  format = read_format(options.table_file.path(), options.layout_file.path())
+  found = detection.detect(read_input(file), format)
+  io.with_stdout(add => add(found.summary())) catch e { fail lost_output(e) }
+  if found.winner is none { :undecided } else { :clean }
 }
 
 fn list_words(file: Path, packing: Packing, out: Path?) -> Outcome {
@@ -81,6 +122,7 @@ fn repack(file: Path, packing: Packing, out: Path?) -> Outcome {
 
 fn run(command: Command) -> Outcome {
   match command {
+    :detect(file, options) => detect(file.path(), options)
     :words(file, options) => list_words(file.path(), options.packing, options.out?.path())
     :repack(file, options) => repack(file.path(), options.packing, options.out?.path())
   }

@@ -1,10 +1,31 @@
 // These tests run the real main on a simulated machine.
-import server/scenarios { CommandResult, check_all_or_nothing, read_file_bytes, run_command }
+import server/scenarios {
+  CommandResult, check_all_or_nothing, read_file_bytes, run_command, write_file,
+}
+import ./model
+import ./samples
 
 const two_words = "123456701234\n777777000001\n"
 
 fn with_tool(scene: fn()) {
-  scenarios.run(main, autostart: false, files: [("listing", two_words)], scene)
+  scenarios.run(
+    main,
+    autostart: false,
+    files: [
+      ("listing", two_words),
+      ("table", samples.sixbit_table),
+      ("layout", samples.staff_layout),
+    ],
+    scene,
+  )
+}
+
+fn staff_file(packing: Packing) -> List<u8> {
+  model.packed(
+    packing,
+    samples.staff_record("ADAMS JOHN", "TREASURY", 1921, 7, -250)
+      + samples.staff_record("O'NEIL MARY", "PATENTS", 1934, 12, 10_000),
+  )
 }
 
 fn refusal(exit_code: u8, message: Str) -> CommandResult {
@@ -21,7 +42,7 @@ test "a listing is packed, and listed again" with scenarios {
 
 test "a doubtful word makes the exit code 1" with scenarios {
   with_tool(() => {
-    scenarios.write_file("tape", [1])
+    write_file("tape", [1])
     expect run_command("words tape -p six") == CommandResult {
       exit_code: 1,
       stdout: "bits 000001 # word 0, byte 0: the final word is incomplete\n",
@@ -33,7 +54,7 @@ test "a doubtful word makes the exit code 1" with scenarios {
 test "bad input and lost output have their own exit codes" with scenarios {
   with_tool(() => {
     expect run_command("words x -p six") == refusal(2, "\"x\": no such file or folder")
-    scenarios.write_file("bad", "9")
+    write_file("bad", "9")
     expect run_command("repack bad -p six")
       == refusal(2, "listing, line 1: {listing.Problem.not_a_word.message}")
     expect run_command("repack listing -p six -o x/y")
@@ -52,4 +73,36 @@ test "an input is never overwritten" with scenarios {
 
 test "whatever fails, an output is whole or absent" with scenarios {
   with_tool(() => check_all_or_nothing("repack listing -p nine -o tape"))
+}
+
+test "detect names the packing" with scenarios {
+  packing = each(Packing.all)
+  with_tool(() => {
+    write_file("tape", staff_file(packing))
+    run = run_command("detect tape -t table -l layout")
+    expect run.exit_code == 0
+    expect run.stdout.ends_with("packing: {packing.label} (it clearly outscores the others)\n")
+  })
+}
+
+test "detect exits with 4 if no packing is clear" with scenarios {
+  with_tool(() => {
+    write_file("tape", List.filled(900, u8(0)))
+    run = run_command("detect tape -t table -l layout")
+    expect run.exit_code == 4
+    expect run.stdout.ends_with("packing: undecided (none clearly outscores the others)\n")
+  })
+}
+
+test "a mistake in a definition says which file it's in" with scenarios {
+  with_tool(() => {
+    write_file("empty", "")
+    write_file("binary", [0xff])
+    expect run_command("detect empty -t layout -l layout")
+      == refusal(2, "table, line 2: expected 'bits' and 6, 7, 8 or 9")
+    expect run_command("detect empty -t table -l empty")
+      == refusal(2, "layout: the layout has no fields")
+    expect run_command("detect empty -t binary -l layout")
+      == refusal(2, "table: it isn't UTF-8 text")
+  })
 }
