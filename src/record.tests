@@ -1,0 +1,68 @@
+import ./block { Block }
+import ./model
+import ./packing { Packing }
+import ./samples { sixbit }
+
+// Returns the last record's cells, with bars for tabs, and then its findings.
+fn last_record(packing: Packing, bytes: [u8], table_text: Str, layout_text: Str) -> List<Text> {
+  format = samples.format_of(table_text, layout_text)
+  source = Source(packing, bytes)
+  block = Block(source, format, 0)
+  words = block.words.last_items(format.layout.record_words())
+  reading = Record { source, index: block.size - 1, words }.read(format)
+  expect reading.doubts == reading.findings.lines().size
+  [reading.cells.utf8_lossy().replace("\t", "|")]
+    + reading.findings.lines().map(line => copy line.trim())
+}
+
+const letters = "bits 6\n0 space\n41 ABCDEFGHIJKLMNOPQRSTUVWXYZ"
+
+test "a sound record has no doubts" {
+  packing = each(Packing.all)
+  bytes = model.packed(packing, samples.staff_record(" O'NEIL  MARY", "", 1934, 12, -250))
+  expect last_record(packing, bytes, samples.sixbit_table, samples.staff_layout)
+    == ["| O'NEIL  MARY||1934|12|-250|644"]
+}
+
+test "a minus zero keeps its sign, and octal its leading zeros" {
+  bytes = [u8(0o77), 0o40, 0, 1, 0, 0]
+  expect last_record(:six, bytes, letters, "a ones 6\nb magnitude 6\nc octal 12") == ["|-0|-0|0001"]
+}
+
+test "an unknown character is shown in place, and reported" {
+  expect last_record(:nine, model.packed(:nine, sixbit("FIRST A!B ?", 12)), letters, "a text 6")
+    == [
+      "|A\{01}B \{37}",
+      "record 1, word 1, bit 6, byte 5: unknown character 01 in a",
+      "record 1, word 1, bit 24, byte 7: unknown character 37 in a",
+    ]
+}
+
+test "a character can't pass for a mark or break a row" {
+  marks = "bits 6\n0 \{Δ}\n3 U+0009\n4 U+000A\n5 U+202E"
+  expect last_record(:six, [0, 1, 2, 3, 4, 5], marks, "a text 6")
+    == ["|\{U+007B}Δ}\{U+0009}\{U+000A}\{U+202E}"]
+}
+
+test "set unused bits and numbers out of range are reported" {
+  expect last_record(:six, [13, 0, 5, 0, 0x80, 0], letters, "month unsigned 6 1..12") == [
+    "|13",
+    "record 0, word 0, bit 0, byte 0: month is 13, outside 1..12",
+    "record 0, word 0, bit 15, byte 2: the layout's unused bits are set: 000005000000",
+    "record 0, word 0, bit 0, byte 0: the packing's unused bits are set in bytes 0d 00 05 00 80 00",
+  ]
+}
+
+test "a cut record shows all that's there" {
+  bytes = model.packed(:five, sixbit("ABCDEFGHIJKL", 12))
+  fields = "a text 9\nb unsigned 18 1..2\nc text 1"
+  expect last_record(:five, bytes[..7], letters, fields) == [
+    "|ABCDEFGH\{cut}|\{cut}|\{cut}",
+    "record 0, word 1, bit 0, byte 5: the final word is incomplete, with 16 of its 36 bits: "
+      + "1001111010001010",
+  ]
+  expect last_record(:five, bytes[..5], letters, fields) == [
+    "|ABCDEF\{cut}|\{cut}|\{cut}",
+    "record 0, word 1, bit 0, byte 5: the final record is incomplete, with 1 of its 3 words",
+  ]
+}
