@@ -28,9 +28,7 @@ pub fn write<E>(source: Source, add: fn([u8]) fails E) -> Int {
     add(text)
   }
 
-  if source.ending is :padding {
-    add("# byte {source.bytes.size - 1} ends with 4 zero bits of padding\n")
-  }
+  if source.ending is :padding { add("# {source.describe_padding()}\n") }
 
   doubts
 }

@@ -35,7 +35,7 @@ pub fn Record.read(self, format: Format) -> Reading {
   reading
 }
 
-fn Record.first_word(self) -> Int { @index * @words.size }
+pub fn Record.first_word(self) -> Int { @index * @words.size }
 
 fn Record.is_present(self, span: Span) -> Bool {
   (@first_word() + span.word) * word_bits + span.bit + span.width <= @source.bit_count()

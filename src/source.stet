@@ -47,6 +47,10 @@ pub fn Source.describe_stray_bits(self, word: Int) -> Text {
   "the packing's unused bits are set in bytes {bytes}"
 }
 
+pub fn Source.describe_padding(self) -> Text {
+  "byte {@bytes.size - 1} ends with 4 zero bits of padding"
+}
+
 // Returns the bits of the incomplete final word in binary, or none if the last word is whole.
 pub fn Source.incomplete_bits(self) -> Text? {
   :incomplete(bits) = @ending else return none

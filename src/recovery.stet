@@ -1,0 +1,75 @@
+// Turns a whole file into rows and a report, a block on each core.
+import parallel
+import ./block { Block, Format }
+import ./layout
+import ./record { Record }
+import ./report { DoubtfulRecord, Report }
+import ./source { Source }
+
+// Only this many blocks' output is in memory at once.
+const batch_blocks = 32
+
+// One block's output.
+type Page { rows: List<u8> = [], doubtful: List<DoubtfulRecord> = [] }
+
+// Passes on the rows and the report in pieces, and returns the number of doubtful records.
+pub fn recover<E>(
+  source: Source,
+  format: Format,
+  add_rows: fn([u8]) fails E,
+  add_report: fn([u8]) fails E,
+) -> Int {
+  names = layout.position_columns + format.layout.fields.map(field => field.name)
+  add_rows("{names.join("\t")}\n")
+
+  var report = Report(source, format.layout.record_words())
+  blocks = format.block_count(source)
+  for first in 0..blocks by batch_blocks {
+    pages = parallel.filled_by(min(batch_blocks, blocks - first), offset => {
+      write_page(source, format, Block(source, format, first + offset))
+    })
+
+    for page in pages {
+      add_rows(page.rows)
+      for record in page.doubtful { report.add(record) }
+      add_report(report.take_text())
+    }
+  }
+
+  report.finish(format.record_count(source))
+  add_report(report.take_text())
+  report.doubtful_records
+}
+
+fn write_page(source: Source, format: Format, block: Block) -> Page {
+  var page = Page {}
+  record_words = format.layout.record_words()
+  for offset in 0..block.size {
+    words = block.words[offset * record_words..(offset + 1) * record_words]
+    page.add(Record { source, index: block.first_record + offset, words }, format)
+  }
+
+  page
+}
+
+fn Page.add(edit self, record: Record, format: Format) {
+  reading = record.read(format)
+  @start_row(record, reading.doubts)
+  @rows.extend(reading.cells)
+  @rows.push('\n')
+  if reading.doubts == 0 { return }
+
+  @doubtful.push(DoubtfulRecord {
+    index: record.index,
+    doubts: reading.doubts,
+    findings: reading.findings,
+  })
+}
+
+inline fn Page.start_row(edit self, record: Record, doubts: Int) {
+  @rows.extend_number(record.index, 10)
+  @rows.push('\t')
+  @rows.extend_number(record.source.packing.start_of(record.first_word()), 10)
+  @rows.push('\t')
+  @rows.extend_number(doubts, 10)
+}

@@ -1,0 +1,114 @@
+import ./model
+import ./packing { Packing }
+import ./samples { sixbit }
+
+type Output { rows: Text, report: Text, doubtful: Int }
+
+fn recovered(packing: Packing, bytes: [u8], format: Format) -> Output {
+  var rows = List<u8>(), report = List<u8>()
+  doubtful =
+    recover(Source(packing, bytes), format, part => rows.extend(part), part => report.extend(part))
+  Output { rows: rows.utf8_lossy(), report: report.utf8_lossy(), doubtful }
+}
+
+fn one_word_format() -> Format { samples.format_of("bits 6\n0 space\n41 ABC", "text text 6") }
+
+test "adjacent doubtful records make one stretch" {
+  bytes = model.packed(:nine, sixbit("A     B?    ??C   A     ?", 30))
+  expect recovered(:nine, bytes, one_word_format()) == Output {
+    rows: "record\tbyte\tdoubts\ttext\n0\t0\t0\tA\n1\t4\t1\tB\{37}\n2\t9\t2\t\{37}\{37}C\n"
+      + "3\t13\t0\tA\n4\t18\t1\t\{37}\n",
+    report: """
+      stretch 1 begins at record 1
+        record 1, word 1, bit 6, byte 5: unknown character 37 in text
+        record 2, word 2, bit 0, byte 9: unknown character 37 in text
+        record 2, word 2, bit 6, byte 9: unknown character 37 in text
+      stretch 1 has 3 doubts in records 1 to 2, bytes 4 to 13
+      stretch 2 begins at record 4
+        record 4, word 4, bit 0, byte 18: unknown character 37 in text
+      stretch 2 has 1 doubt in records 4 to 4, bytes 18 to 22
+      byte 22 ends with 4 zero bits of padding
+      5 records, 3 doubtful, in 2 stretches
+
+      """,
+    doubtful: 3,
+  }
+}
+
+test "an empty file has a header and no records" {
+  expect recovered(each(Packing.all), [], one_word_format()) == Output {
+    rows: "record\tbyte\tdoubts\ttext\n",
+    report: "0 records, 0 doubtful, in 0 stretches\n",
+    doubtful: 0,
+  }
+}
+
+test "records stay in order, and a stretch stays whole, across blocks and batches" {
+  // A block has two of these records, so records 63 and 64 are in different batches.
+  format = samples.format_of("bits 6", "n unsigned 6\n- unused {36 * 4999}")
+  var bytes = List.filled(70 * 30_000, u8(0))
+  for index in 0..70 { bytes[index * 30_000] = u8(index % 64) }
+  for index in 61..=66 { bytes[index * 30_000 + 1] = 1 }
+
+  output = recovered(:six, bytes, format)
+  for index in 0..70 {
+    expect output.rows.lines()[index + 1]
+      == "{index}\t{index * 30_000}\t{Int(61 <= index <= 66)}\t{index % 64}"
+  }
+
+  expect output.report.ends_with(
+    "stretch 1 has 6 doubts in records 61 to 66, bytes 1830000 to 2009999\n"
+      + "70 records, 6 doubtful, in 1 stretch\n"
+  )
+}
+
+// This works from README.md's words, on a file's data bits.
+test "any bytes come out as the model reads them" (packing: Packing, bytes: List<u8>) {
+  format = samples.format_of(
+    "bits 6\n0 _ABCDEFGHIJKLMNOPQRSTUVWXYZ",
+    "a text 9\nb signed 18\nc unsigned 36",
+  )
+  var bits = model.data_bits(packing, bytes)
+  if packing is :nine and bits.size % 36 == 4 and not bits.last_items(4).has(true) {
+    bits.truncate(bits.size - 4)
+  }
+
+  var rows = List<Text>(), unknown = List<Text>()
+  for index, record in bits.chunks(108).list() {
+    var row = ""
+    for at in 0..54 by 6 {
+      if at + 6 > record.size {
+        row.add("\{cut}")
+        break
+      }
+
+      code = model.number(record[at..at + 6])
+      if code <= 26 {
+        row.push_char("_ABCDEFGHIJKLMNOPQRSTUVWXYZ".char_list()[code])
+      } else {
+        row.add("\{{code.to_radix(8, 2)}}")
+        unknown.push("  record {index}, word {index * 3 + at / 36}, bit {at % 36}")
+      }
+    }
+
+    b = if record.size < 72 {
+      "\{cut}"
+    } else {
+      "{model.number(record[55..72]) - Int(record[54]) * (1 << 17)}"
+    }
+
+    c = if record.size < 108 { "\{cut}" } else { "{model.number(record[72..])}" }
+    rows.push("{row}\t{b}\t{c}")
+  }
+
+  output = recovered(packing, bytes, format)
+  expect output.rows.lines()[1..].map(row => row.split('\t').list()[3..].join("\t")) == rows
+  reported = output.report.lines().filter(line => line.contains("unknown character"))
+  expect reported.map(line => copy line.cut_text(", byte").0) == unknown
+  expect output.report.contains("is incomplete") == (bits.size % 108 != 0)
+  if bits.size % 36 != 0 {
+    expect output.report.contains(
+      ": {bits.last_items(bits.size % 36).map(bit => "{Int(bit)}").join("")}\n"
+    )
+  }
+}
