@@ -9,13 +9,23 @@ import ./detection
 import ./layout
 import ./listing
 import ./packing { Packing }
+import ./recovery
 import ./source { Source }
 
 // Recovers text and numbers from 36-bit words that were copied into bytes.
 type Command =
+  | read(file: cli.File, Reading)          // write a file's records, and report what's doubtful
   | detect(file: cli.File, Definitions)    // score each packing of a file
   | words(file: cli.File, Conversion)      // list a file's words in octal
   | repack(listing: cli.File, Conversion)  // pack such a listing into bytes again
+
+data Reading {
+  table_file: cli.File,   // the character table
+  layout_file: cli.File,  // the record layout
+  packing: Packing?,      // use this packing, in place of detecting it
+  out: cli.File?,         // write the records here, in place of standard output
+  report: cli.File?,      // write the report here, in place of standard error
+}
 
 data Definitions {
   table_file: cli.File,   // the character table
@@ -24,10 +34,18 @@ data Definitions {
 
 data Conversion {
   packing: Packing,  // how the words are packed
-  out: cli.File?,    // write here in place of standard output
+  out: cli.File?,    // write here, in place of standard output
 }
 
 Command is cli.Cli
+
+Reading is cli.Cli {
+  table_file as "-t --table FILE",
+  layout_file as "-l --layout FILE",
+  packing as "-p --packing",
+  out as "-o --out FILE",
+  report as "-r --report FILE"
+}
 
 Definitions is cli.Cli {
   table_file as "-t --table FILE", layout_file as "-l --layout FILE"
@@ -87,6 +105,51 @@ fn lost_output(error: io.Error) -> Stop {
   Stop { outcome: :lost_output, message: "the output couldn't be written: {error}" }
 }
 
+fn write_stderr(bytes: [u8]) {
+  if Stderr.write(bytes) is :failed(reason) { fail io.Error { path: "standard error", reason } }
+}
+
+fn with_report<E>(path: Path?, fill: fn(fn([u8]) fails io.Error) fails E | io.Error) {
+  if path is none { fill(write_stderr) } else { io.save_or_print(path, fill) }
+}
+
+fn read_records(file: Path, options: Reading) -> Outcome {
+  (table_file, layout_file) = (options.table_file.path(), options.layout_file.path())
+  (out, report) = (options.out?.path(), options.report?.path())
+  check_apart(out, report)
+  for input in [file, table_file, layout_file] {
+    check_apart(out, input)
+    check_apart(report, input)
+  }
+
+  format = read_format(table_file, layout_file)
+  bytes = read_input(file)
+  (packing, heading) = choose_packing(options.packing, bytes, format)
+
+  var doubtful = 0
+  with_report(report, add_report => io.save_or_print(out, add_rows => {
+    add_report(heading)
+    doubtful = recovery.recover(Source(packing, bytes), format, add_rows, add_report)
+  })) catch e {
+    fail lost_output(e)
+  }
+
+  if doubtful == 0 { :clean } else { :doubtful }
+}
+
+// Also returns the start of the report, which says how the packing was chosen.
+fn choose_packing(given: Packing?, bytes: [u8], format: Format) -> (Packing, Text) {
+  if given is some(packing) {
+    return (packing, "packing: {packing.label} (it was given)\n")
+  }
+
+  found = detection.detect(bytes, format)
+  if found.winner is some(packing) { return (packing, found.summary()) }
+
+  io.print_error(found.summary().trim_end())
+  fail Stop { outcome: :undecided, message: "check the table and the layout, or give --packing" }
+}
+
 fn detect(file: Path, options: Definitions) -> Outcome {
   format = read_format(options.table_file.path(), options.layout_file.path())
   found = detection.detect(read_input(file), format)
@@ -122,6 +185,7 @@ fn repack(file: Path, packing: Packing, out: Path?) -> Outcome {
 
 fn run(command: Command) -> Outcome {
   match command {
+    :read(file, options) => read_records(file.path(), options)
     :detect(file, options) => detect(file.path(), options)
     :words(file, options) => list_words(file.path(), options.packing, options.out?.path())
     :repack(file, options) => repack(file.path(), options.packing, options.out?.path())

@@ -1,6 +1,6 @@
 // These tests run the real main on a simulated machine.
 import server/scenarios {
-  CommandResult, check_all_or_nothing, read_file_bytes, run_command, write_file,
+  CommandResult, check_all_or_nothing, read_file, read_file_bytes, run_command, write_file,
 }
 import ./model
 import ./samples
@@ -104,5 +104,60 @@ test "a mistake in a definition says which file it's in" with scenarios {
       == refusal(2, "layout: the layout has no fields")
     expect run_command("detect empty -t binary -l layout")
       == refusal(2, "table: it isn't UTF-8 text")
+  })
+}
+
+const staff_rows = "record\tbyte\tdoubts\tname\toffice\tborn\tgrade\tbalance\tflags\n"
+  + "0\t0\t0\tADAMS JOHN\tTREASURY\t1921\t7\t-250\t644\n"
+  + "1\t48\t0\tO'NEIL MARY\tPATENTS\t1934\t12\t10000\t644\n"
+
+test "read detects the packing, and reports its scores" with scenarios {
+  with_tool(() => {
+    write_file("tape", staff_file(:six))
+    scores = run_command("detect tape -t table -l layout").stdout
+    expect run_command("read tape -t table -l layout") == CommandResult {
+      stdout: staff_rows,
+      stderr: "{scores}2 records, 0 doubtful, in 0 stretches\n",
+    }
+  })
+}
+
+test "read saves its records and its report, and exits with 1 if it has doubts" with scenarios {
+  with_tool(() => {
+    write_file("tape", staff_file(:six) + [0o41])
+    expect run_command("read tape -t table -l layout -p six -o rows -r report")
+      == CommandResult { exit_code: 1 }
+    expect read_file("rows") == staff_rows + "2\t96\t1\tA\{cut}" + "\t\{cut}".repeat(5) + "\n"
+    expect read_file("report") == """
+      packing: six (it was given)
+      stretch 1 begins at record 2
+        record 2, word 16, bit 0, byte 96: the final word is incomplete, with 6 of its 36 bits: 100001
+      stretch 1 has 1 doubt in records 2 to 2, bytes 96 to 96
+      3 records, 1 doubtful, in 1 stretch
+
+      """
+  })
+}
+
+test "read writes no records if no packing is clear" with scenarios {
+  with_tool(() => {
+    write_file("tape", List.filled(900, u8(0)))
+    scores = run_command("detect tape -t table -l layout").stdout
+    expect run_command("read tape -t table -l layout -o rows") == CommandResult {
+      exit_code: 4,
+      stderr: "{scores}recover36: check the table and the layout, or give --packing\n",
+    }
+
+    expect read_file("rows") is none
+  })
+}
+
+test "read's outputs can't replace its inputs or each other" with scenarios {
+  outputs =
+    each("-o tape", "-o table", "-o layout", "-r tape", "-r table", "-r layout", "-o x -r ./x")
+  with_tool(() => {
+    write_file("tape", staff_file(:six))
+    expect run_command("read tape -t table -l layout {outputs}")
+      == refusal(2, "an output would overwrite another of the command's files")
   })
 }
