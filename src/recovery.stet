@@ -2,6 +2,7 @@
 import parallel
 import ./block { Block, Format }
 import ./layout
+import ./quick
 import ./record { Record }
 import ./report { DoubtfulRecord, Report }
 import ./source { Source }
@@ -23,10 +24,11 @@ pub fn recover<E>(
   add_rows("{names.join("\t")}\n")
 
   var report = Report(source, format.layout.record_words())
+  plan = quick.Plan(format)
   blocks = format.block_count(source)
   for first in 0..blocks by batch_blocks {
     pages = parallel.filled_by(min(batch_blocks, blocks - first), offset => {
-      write_page(source, format, Block(source, format, first + offset))
+      write_page(source, format, plan, Block(source, format, first + offset))
     })
 
     for page in pages {
@@ -41,12 +43,20 @@ pub fn recover<E>(
   report.doubtful_records
 }
 
-fn write_page(source: Source, format: Format, block: Block) -> Page {
+fn write_page(source: Source, format: Format, plan: quick.Plan, block: Block) -> Page {
   var page = Page {}
-  record_words = format.layout.record_words()
+  writer = quick.Writer(plan, format, block)
+  whole_records = source.whole_words / format.layout.record_words()
   for offset in 0..block.size {
-    words = block.words[offset * record_words..(offset + 1) * record_words]
-    page.add(Record { source, index: block.first_record + offset, words }, format)
+    record = Record { source, index: block.first_record + offset, words: block.record(offset) }
+    row_start = page.rows.size
+    page.start_row(record, 0)
+    if record.index < whole_records and writer.write_cells(offset, edit page.rows) {
+      page.rows.push('\n')
+    } else {
+      page.rows.truncate(row_start)
+      page.add(record, format)
+    }
   }
 
   page
