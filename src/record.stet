@@ -1,6 +1,6 @@
 // Reads one record a character at a time, and says exactly what's doubtful about it.
 import ./block { Format }
-import ./charset { Charset }
+import ./charset { Charset, is_symbol }
 import ./layout { Number, Span }
 import ./number { Value }
 import ./packing { word_bits }
@@ -10,10 +10,16 @@ import ./words { stray_flag }
 // Ends a field that the end of the file cuts short.
 const cut_mark = "\{cut}"
 
+// Text looks scrambled if over a third of it, apart from spaces, is symbols of this many kinds or
+// more. Asking for several kinds lets a ruled line or a date through.
+const scrambled_kinds = 5
+
 pub data Reading {
   cells: List<u8> = [],  // each field, after a tab
   findings: Text = "",   // a line of the report for each doubt
   doubts: Int = 0,
+  symbols: List<Char> = [],
+  non_spaces: Int = 0,  // known characters, including the symbols
 }
 
 // `words` has a whole record's worth, even if the file ends sooner.
@@ -30,6 +36,7 @@ pub fn Record.read(self, format: Format) -> Reading {
     }
   }
 
+  @check_scrambling(edit reading)
   @check_unused_bits(format.layout.unused, edit reading)
   @check_ending(edit reading)
   reading
@@ -61,6 +68,8 @@ fn Record.read_text(self, name: Str, runs: [Span], charset: Charset, edit readin
       code = Int(span.bits_in(@words))
       if charset.chars[code] is some(char) {
         write_char(edit reading.cells, char)
+        reading.non_spaces += Int(not char.is_space())
+        if is_symbol(char) { reading.symbols.push(char) }
       } else {
         octal = code.to_radix(8, Int(charset.bits).ceil_div(3))
         reading.cells.extend("\{{octal}}")
@@ -108,6 +117,17 @@ pub inline fn write_value(edit out: List<u8>, number: Number, value: Value) {
   } else {
     if value.is_negative { out.push('-') }
     out.extend_number(value.magnitude, 10)
+  }
+}
+
+// A lost byte shifts every later word. If the table has a character for every code and the packing
+// has no unused bits, this may be the only sign of that.
+fn Record.check_scrambling(self, edit reading: Reading) {
+  symbols = reading.symbols.size
+  if 3 * symbols > reading.non_spaces and Set.of(reading.symbols).size >= scrambled_kinds {
+    message =
+      "the text looks scrambled: {symbols} of its {reading.non_spaces} characters are symbols"
+    @doubt(0, 0, message, edit reading)
   }
 }
 

@@ -66,3 +66,19 @@ test "a cut record shows all that's there" {
     "record 0, word 1, bit 0, byte 5: the final record is incomplete, with 1 of its 3 words",
   ]
 }
+
+fn findings_for(text: Str) -> List<Text> {
+  copy last_record(
+    :six,
+    model.packed(:six, sixbit(text, 24)),
+    samples.sixbit_table,
+    "a text 24",
+  )[1..]
+}
+
+test "text that's full of different symbols is doubtful" {
+  expect findings_for("A!B#C$D%E& FGHI") == [
+    "record 0, word 0, bit 0, byte 0: the text looks scrambled: 5 of its 14 characters are symbols",
+  ]
+  expect findings_for(each("A!B#C$D%E& FGHIJ", "*** -------- ***", "$1,234.50-", "")).is_empty()
+}

@@ -180,3 +180,16 @@ test "the quick path writes what the plain one does" (
   block = Block(source, format, 0)
   expect write_page(source, format, quick.Plan(format), block) == plain_page(source, format, block)
 }
+
+test "a lost byte is noticed, though every code is known and no bit is unused" {
+  sample = samples.Sample.only_text
+  var rng = random.new(1), bits = List<Bool>()
+  for _ in 0..200 { bits.extend(sample.record(edit rng)) }
+  var bytes = model.packed(:nine, bits)
+  expect recovered(:nine, bytes, sample.format()).doubtful == 0
+
+  _ = bytes.remove(bytes.size / 2)
+  output = recovered(:nine, bytes, sample.format())
+  expect output.report.starts_with("stretch 1 begins at record 100\n")
+  expect output.doubtful > 50
+}
