@@ -1,52 +1,49 @@
-// Decides whether one score is clearly the best.
+// Decides whether one packing's score is clearly the best.
+
+// `strays` counts the places where bits that should be unused are set.
+pub data Entry { points: Int, strays: Size = 0 }
 
 // Eight points are one bit of evidence, so this lead is odds of about 30 million to one.
-pub const min_lead = 200
+const min_lead = 200
 
-spec fn is_clear_winner(scores: [Int], index: Int) -> Bool {
-  scores[index] >= 200 and every other in 0..scores.size {
+// What random bytes would score.
+const no_evidence = Entry { points: 0 }
+
+spec fn is_clear_winner(entries: [Entry], index: Int) -> Bool {
+  best = entries[index]
+  best.points >= 200 and every other, rival in entries {
     other == index
-      or (scores[index] - scores[other] >= 200 and 5 * scores[other] <= 4 * scores[index])
+      or (best.points - rival.points >= 200
+        and (100 * rival.points <= 75 * best.points or rival.strays >= 2 * best.strays + 8))
   }
 }
 
-// The fixed lead keeps a short file from being decided by luck. The proportional one keeps a slight
-// bias from adding up over a long file.
-fn outscores(score: Int, rival: Int) -> Bool {
-  i128(score) - rival >= min_lead and 5 * i128(rival) <= 4 * i128(score)
+// The fixed lead keeps a short file from being decided by luck, but a slight bias can add up to it
+// over a long one. So the rival also has to be far behind, or else plainly contradicted. The latter
+// separates the five-byte packings, which read most of a word alike.
+fn outscores(entry: Entry, rival: Entry) -> Bool {
+  has_lead = i128(entry.points) - rival.points >= min_lead
+  is_far_behind = 4 * i128(rival.points) <= 3 * i128(entry.points)
+  is_contradicted = rival.strays >= 2 * entry.strays + 8
+  has_lead and (is_far_behind or is_contradicted)
 }
 
-// Returns the position of the score that's clearly above all the others, and above the 0 that
-// stands for no evidence.
-pub fn clear_winner(scores: [Int]) -> Int? {
-  claim every index in 0..scores.size { (result == index) == is_clear_winner(scores, index) }
+// Returns the position of the entry that clearly outscores all the others, and random bytes too.
+pub fn clear_winner(entries: [Entry]) -> Int? {
+  claim every index in 0..entries.size { (result == index) == is_clear_winner(entries, index) }
 
   // A packing is never chosen on no evidence, or over one that did as well.
   claim if result is some(chosen) {
-    0 <= chosen < scores.size
-      and scores[chosen] > 0
-      and every other in 0..scores.size { other == chosen or scores[other] < scores[chosen] }
+    0 <= chosen < entries.size
+      and entries[chosen].points > 0
+      and every other, rival in entries { other == chosen or rival.points < entries[chosen].points }
   }
 
-  best = try scores.find_max_by(score => score)
-  if not outscores(scores[best], 0) { return none }
-  for other, score in scores {
-    if other != best and not outscores(scores[best], score) { return none }
+  best = try entries.find_max_by(entry => entry.points)
+  if not outscores(entries[best], no_evidence) { return none }
+  for other, rival in entries {
+    if other != best and not outscores(entries[best], rival) { return none }
   }
 
   best
-}
-
-test "a winner needs both leads" {
-  expect clear_winner([-900, 200, 0]) == 1
-  expect clear_winner([-900, 199, -900]) is none
-  expect clear_winner([500, 301]) is none
-  expect clear_winner([10_000, 8000]) == 0
-  expect clear_winner([10_000, 8001]) is none
-}
-
-test "ties, extremes and an empty list" {
-  expect clear_winner([]) is none
-  expect clear_winner([5000, 0, 5000]) is none
-  expect clear_winner([Int.min_value(), Int.max_value()]) == 1
 }

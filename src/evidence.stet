@@ -7,7 +7,7 @@ import parallel
 import ./block { Block, Format }
 import ./characters { Lookup }
 import ./charset { Charset, is_symbol }
-import ./layout { Number }
+import ./layout { Layout, Number }
 import ./packing { Packing }
 import ./source { Source }
 import ./words { stray_flag }
@@ -30,7 +30,15 @@ const bias = 128
 // This many bytes are a whole number of vectors, and of words in each packing with unused bits.
 const pattern_size = 960
 
-pub data Score { packing: Packing, text: Int = 0, unused_bits: Int = 0, numbers: Int = 0 }
+pub data Score {
+  packing: Packing,
+  text: Int = 0,
+  unused_bits: Int = 0,
+  numbers: Int = 0,
+
+  // Counts the bytes where the packing's unused bits are set, and the words where the layout's are.
+  strays: Size = 0,
+}
 
 pub fn Score.total(self) -> Int { @text + @unused_bits + @numbers }
 
@@ -45,6 +53,7 @@ pub fn score(source: Source, format: Format) -> Score {
     text: parts.sum(part => part.text),
     unused_bits: parts.sum(part => part.unused_bits),
     numbers: parts.sum(part => part.numbers),
+    strays: parts.sum(part => part.strays),
   }
 }
 
@@ -70,28 +79,40 @@ fn character_points(charset: Charset) -> Lookup {
 }
 
 fn score_block(source: Source, format: Format, lookup: Lookup, block: Block) -> Score {
-  record_words = format.layout.record_words()
-  var score = Score { packing: source.packing }
-  score.text = sum_points(block.translate(format, lookup))
+  (clear_bits, stray_bytes) =
+    packing_unused(source, block.first_record * format.layout.record_words(), block.words.size)
+  strays = stray_bytes + layout_strays(format.layout, block)
 
-  bytes = source.bytes_of(block.first_record * record_words, block.words.size)
-  score.unused_bits = packing_points(source.packing, bytes)
-  for offset, mask in format.layout.unused {
-    if mask == 0 { continue }
-    for record in 0..block.size {
-      is_set = (block.words[record * record_words + offset] & mask) != 0
-      score.unused_bits += Int(is_set) * fault_points
-    }
-  }
-
+  var numbers = 0
   for field in format.layout.fields {
     :number(number) = field.content else continue
-    for record in block.words.chunks(record_words) {
-      score.numbers += number_points(number, record)
-    }
+    for offset in 0..block.size { numbers += number_points(number, block.record(offset)) }
   }
 
-  score
+  Score {
+    packing: source.packing,
+    text: sum_points(block.translate(format, lookup)),
+    unused_bits: clear_bits * points_per_bit + strays * fault_points,
+    numbers,
+    strays,
+  }
+}
+
+fn packing_unused(source: Source, first_word: Int, word_count: Int) -> (Int, Int) {
+  if source.packing.unused == 0 { return (0, 0) }
+
+  previous = if first_word == 0 { 0 } else { source.bytes[source.byte_of(first_word) - 1] }
+  count_unused(source.packing, concat([[previous], source.bytes_of(first_word, word_count)]))
+}
+
+fn layout_strays(layout: Layout, block: Block) -> Int {
+  var strays = 0
+  for at, mask in layout.unused {
+    if mask == 0 { continue }
+    for offset in 0..block.size { strays += Int((block.record(offset)[at] & mask) != 0) }
+  }
+
+  strays
 }
 
 simd fn sum_points(runs: [u64]) -> Int {
@@ -105,20 +126,22 @@ simd fn sum_points(runs: [u64]) -> Int {
   Int(sum) - bias * 8 * runs.size
 }
 
-// A byte whose unused bits are clear earns one bit of evidence for each, unless it's all zero.
-simd fn packing_points(packing: Packing, bytes: [u8]) -> Int {
-  if packing.unused == 0 { return 0 }
-
+// Returns how many unused bits are notably clear, and how many bytes have one set. Clear bits
+// aren't notable in a zero byte or just after one, where they could be a small number's leading
+// zeros. `bytes` begins with the byte before the first word.
+simd fn count_unused(packing: Packing, bytes: [u8]) -> (Int, Int) {
   word_size = packing.size_of(1)
   var masks = [u8(0); pattern_size]
   for at in 0..pattern_size { masks[at] = packing.unused.be_bytes()[at % word_size] }
 
   var clear = 0, set = 0
-  for part in bytes.chunks(pattern_size) {
+  for start in 1..bytes.size by pattern_size {
+    size = min(bytes.size - start, pattern_size)
+    (before, part) = (bytes[start - 1..][..size], bytes[start..][..size])
     var part_clear: u16 = 0, part_set: u16 = 0
-    for at in 0..min(part.size, pattern_size) {
+    for at in 0..size {
       stray = part[at] & masks[at]
-      part_clear +%= u16((masks[at] != 0) & (part[at] != 0) & (stray == 0))
+      part_clear +%= u16((masks[at] != 0) & (stray == 0) & (part[at] != 0) & (before[at] != 0))
       part_set +%= u16(stray != 0)
     }
 
@@ -127,7 +150,7 @@ simd fn packing_points(packing: Packing, bytes: [u8]) -> Int {
   }
 
   unused_per_byte = (masks[..word_size].max() else 0).count_ones()
-  clear * unused_per_byte * points_per_bit + set * fault_points
+  (clear * unused_per_byte, set)
 }
 
 // Real numbers seldom fill their field, and random bits nearly always do.
@@ -135,6 +158,9 @@ inline fn number_points(number: Number, record: [u64]) -> Int {
   value = number.value_in(record)
   if value.magnitude == 0 { return 0 }
   if not number.allows(value) { return fault_points }
+
+  // Octal is for flags, floating point and other bits that have no reason to be small.
+  if number.notation is :octal { return 0 }
 
   // A wrong packing makes a number look small by dropping some of its bits as unused.
   if (record[number.span.word] & stray_flag) != 0 { return 0 }

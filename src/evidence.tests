@@ -20,12 +20,17 @@ test "each test earns the points that README.md gives" {
   // With 37 common characters and 27 symbols, a letter earns 4 points and a symbol loses 12.
   bits = samples.sixbit("AB, ", 4) + model.bits_of(3, 11) + [true]
   format = samples.format_of(samples.sixbit_table, "a text 4\nb unsigned 11")
-  expect score(Source(:nine, model.packed(:nine, bits)), format)
-    == Score { packing: :nine, text: 4 + 4 - 12, unused_bits: -64, numbers: (11 - 2 - 4) * 8 }
+  expect score(Source(:nine, model.packed(:nine, bits)), format) == Score {
+    packing: :nine,
+    text: 4 + 4 - 12,
+    unused_bits: -64,
+    numbers: (11 - 2 - 4) * 8,
+    strays: 1,
+  }
 
   narrow = samples.format_of("bits 6\n1 A", "a text 2\nb unsigned 24 5..9")
   expect score(Source(:six, [1, 2, 0, 0, 0x40, 4]), narrow)
-    == Score { packing: :six, text: 6 * 8 - 64, unused_bits: 3 * 16 - 64, numbers: -64 }
+    == Score { packing: :six, text: 6 * 8 - 64, unused_bits: 2 * 16 - 64, numbers: -64, strays: 1 }
 }
 
 test "a score counts every block" {
@@ -59,6 +64,25 @@ test "a short or mostly blank file is never given the wrong packing" (
 
 test "a few numbers that another packing cuts in two don't decide a file" {
   bytes = file_of(:only_numbers, :five_right, 48, 7, 2)
+  expect (chosen(bytes, Sample.only_numbers.format()) else :five_right) == :five_right
+}
+
+test "mostly blank card images are identified, though the five-byte packings read spaces alike" {
+  packing = each(Packing.all)
+  var rng = random.new(4), bits = List<Bool>()
+  blank_word = List.filled(5, model.bits_of(32, 7)).join([]) + [false]
+  for _ in 0..50 {
+    bits.extend(Sample.seven_bit.record(edit rng) + List.filled(12, blank_word).join([]))
+  }
+
+  format = samples.format_of(samples.ascii_table, "card text 80")
+  expect chosen(model.packed(packing, bits), format) == packing
+}
+
+test "a packing that fits most of a file doesn't beat one that fits all of it" {
+  // Numbers below 16 are the same bytes in `five` and `five-right`.
+  values = List.filled_by(1000, at => if at % 100 == 0 { 1000 } else { at % 16 })
+  bytes = model.packed(:five_right, values.flat_map(value => model.bits_of(value, 36)))
   expect (chosen(bytes, Sample.only_numbers.format()) else :five_right) == :five_right
 }
 
