@@ -13,6 +13,8 @@ pub data Format { charset: Charset, layout: Layout }
 // This is even, so that every block starts on a byte.
 fn Format.block_records(self) -> Int { target_words.ceil_div(@layout.record_words()).round_up(2) }
 
+pub fn Format.block_words(self) -> Int { @block_records() * @layout.record_words() }
+
 // Counts an incomplete final record too.
 pub fn Format.record_count(self, source: Source) -> Int {
   source.word_count().ceil_div(@layout.record_words())
@@ -34,7 +36,7 @@ pub type Block {
 pub fn Block.new(source: Source, format: Format, index: Int) -> Block {
   record_words = format.layout.record_words()
   first_record = index * format.block_records()
-  var words = source.unpack(first_record * record_words, format.block_records() * record_words)
+  var words = source.unpack(first_record * record_words, format.block_words())
   size = words.size.ceil_div(record_words)
   words.grow_to(size * record_words, 0)
   Block { first_record, size, record_words, words }

@@ -7,8 +7,8 @@ import ./record { Record }
 import ./report { DoubtfulRecord, Report }
 import ./source { Source }
 
-// Only this many blocks' output is in memory at once.
-const batch_blocks = 32
+// About this many words' output is in memory at once. A word's doubts can take hundreds of bytes.
+const batch_words = 1 << 18
 
 // One block's output.
 type Page { rows: List<u8> = [], doubtful: List<DoubtfulRecord> = [] }
@@ -26,6 +26,7 @@ pub fn recover<E>(
   var report = Report(source, format.layout.record_words())
   plan = quick.Plan(format)
   blocks = format.block_count(source)
+  batch_blocks = batch_words.ceil_div(format.block_words())
   for first in 0..blocks by batch_blocks {
     pages = parallel.filled_by(min(batch_blocks, blocks - first), offset => {
       write_page(source, format, plan, Block(source, format, first + offset))

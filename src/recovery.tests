@@ -46,20 +46,20 @@ test "an empty file has a header and no records" {
 }
 
 test "records stay in order, and a stretch stays whole, across blocks and batches" {
-  // A block has two of these records, so records 63 and 64 are in different batches.
+  // A block has two of these records, so records 53 and 54 are in different batches.
   format = samples.format_of("bits 6", "n unsigned 6\n- unused {36 * 4999}")
   var bytes = List.filled(70 * 30_000, u8(0))
   for index in 0..70 { bytes[index * 30_000] = u8(index % 64) }
-  for index in 61..=66 { bytes[index * 30_000 + 1] = 1 }
+  for index in 51..=56 { bytes[index * 30_000 + 1] = 1 }
 
   output = recovered(:six, bytes, format)
   for index in 0..70 {
     expect output.rows.lines()[index + 1]
-      == "{index}\t{index * 30_000}\t{Int(61 <= index <= 66)}\t{index % 64}"
+      == "{index}\t{index * 30_000}\t{Int(51 <= index <= 56)}\t{index % 64}"
   }
 
   expect output.report.ends_with(
-    "stretch 1 has 6 doubts in records 61 to 66, bytes 1830000 to 2009999\n"
+    "stretch 1 has 6 doubts in records 51 to 56, bytes 1530000 to 1709999\n"
       + "70 records, 6 doubtful, in 1 stretch\n"
   )
 }
