@@ -3,8 +3,12 @@
 ## Open questions
 - SPEC.md doesn't say where the four unused bits of "one word in five bytes" are. Three placings
   are tested as separate packings. All packings are taken to put the most significant bits first.
+  Does the office also have files in DEC's seven-bits-a-byte form, or with the bytes reversed?
+- Do any six-bit files still have a tape's parity in their top bits? Those bits count as strays, so
+  such a file needs `--packing six`, and nearly all of its records are then reported.
 - SPEC.md gives no format for the character table, the layout or the records, and no measure for
-  "clearly outscores". README.md gives the ones that were chosen.
+  "clearly outscores". README.md gives the ones that were chosen. Floating point and numbers of
+  several words have no kind of their own, and can be read as `octal`.
 
 ## Rules that must always hold
 1. Repacking the recovered words gives back every data bit of my file.
@@ -13,3 +17,17 @@
 4. A word or a record that the end of the file cuts short is shown, with its position.
 5. Every record comes out once, in order, with the values that its bits hold.
 6. My source file, table and layout are never overwritten.
+
+## Other rules
+- A file has one packing and one layout, and its first record starts at its first byte. After a lost
+  byte, the records are read as they fall, and no attempt is made to get back in step.
+- Four zero bits after an odd number of `nine` words are padding. They're mentioned, but aren't a
+  doubt. If they aren't zero, they're an incomplete word.
+- Two packings that tie are undecided, even if they'd give the same words.
+- Several codes may stand for one character, but a code can be given only once.
+- A record has at most 262,144 words, which is all that an 18-bit address reaches.
+- Field names have to differ from each other, and from `record`, `byte` and `doubts`.
+- A minus zero is written as `-0`, and counts as 0 for a range.
+- `repack` refuses an incomplete word that wouldn't end on a byte in the packing that's asked for.
+- `--out` and `--report` replace an existing file, but can't name an input or each other.
+- To read from a pipe, name /dev/stdin as the file.
