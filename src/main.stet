@@ -127,10 +127,15 @@ fn read_records(file: Path, options: Reading) -> Outcome {
   (packing, heading) = choose_packing(options.packing, bytes, format)
 
   var doubtful = 0
-  with_report(report, add_report => io.save_or_print(out, add_rows => {
-    add_report(heading)
-    doubtful = recovery.recover(Source(packing, bytes), format, add_rows, add_report)
-  })) catch e {
+  with_report(report, add_report => {
+    io.save_or_print(out, add_rows => {
+      add_report(heading)
+      doubtful = recovery.recover(Source(packing, bytes), format, add_rows, add_report)
+    })
+
+    // A link to a new file can only be recognized now that the records are saved.
+    check_apart(out, report)
+  }) catch io.Error(e) {
     fail lost_output(e)
   }
 

@@ -20,3 +20,18 @@ for name in link /dev/stdin; do
   grep -q overwrite err
   cmp data original
 done
+
+# The report doesn't replace the records, even through a link to a file that doesn't exist yet.
+printf 'bits 6\n41 A\n' > table
+printf 'name text 6\n' > layout
+printf '!!!!!!' > tape
+printf 'record\tbyte\tdoubts\tname\n0\t0\t0\tAAAAAA\n' > rows
+ln -s new ahead
+for outputs in '-o ahead -r new' '-o new -r ahead'; do
+  code=0
+  "$PROGRAM" read tape -t table -l layout -p six $outputs 2> err || code=$?
+  test "$code" = 2
+  grep -q overwrite err
+  cmp new rows
+  rm new
+done
