@@ -121,13 +121,16 @@ records, and asks for `--packing`.
 
 Proved:
 - In every packing, taking one word out of its bytes and putting it back reproduces all 36 data
-  bits, and packing a word and taking it out gives the same word.
+  bits, and packing a word and taking it out gives the same word. Every bit of those bytes is
+  either data or one of the packing's unused bits.
 - The count of a file's whole words is the most that fit in it.
 - Given the scores, a winner is named exactly when the rule above holds, and so never on a tie.
-- A number's sign and magnitude, put back in its notation, are the bits that it was read from.
+- A number is negative just when its sign bit is set, and its sign and magnitude, put back in its
+  notation, are the bits that it was read from. Finding those bits in a record is only tested.
 
 Only tested:
-- The vector loops over a whole file, and repacking a whole listing, against a bit-by-bit model.
+- That each packing's bits are where the table above says, the vector loops over a whole file, and
+  repacking a whole listing, all against a bit-by-bit model.
 - The records, and the positions of unknown characters and incomplete words, against that model and
   examples. The quick writer for sound records is compared with the plain one.
 - The scores. They're estimates, tried on damaged, short, blank and random files.

@@ -19,6 +19,9 @@ pub inline fn Notation.decode(self, raw: u64, width: Width) -> Value {
   claim 0 <= result.magnitude < 1 << width
   claim @encode(result, width) == raw
 
+  // A debt is never read as a credit, or a credit as a debt.
+  claim result.is_negative == (self is :signed | :ones | :magnitude and (raw >> (width - 1)) == 1)
+
   half = 1 << (width - 1)
   bits = Int(raw)
   if self is :unsigned | :octal or bits < half {

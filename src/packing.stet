@@ -15,11 +15,21 @@ pub table Packing | label: Str   | pair_bytes: Int | unused: u64 {
   six             | "six"        | 12              | 0xc0c0_c0c0_c0c0_0000
 }
 
+// Marks the bits of a window that are this word's half of its pair's bytes.
+spec fn Packing.share_of_pair(self, is_odd: Bool) -> u64 {
+  bits = @pair_bytes * 8 / 2
+  skipped = if is_odd { bits % 8 } else { 0 }
+  ~(u64.max_value() >> bits) >> skipped
+}
+
 // Marks the bits of a window that hold the word. Only `nine` depends on the word's position, since
 // there an odd word starts in the middle of a byte.
 pub fn Packing.data_mask(self, is_odd: Bool) -> u64 {
   claim result.count_ones() == word_bits
   claim (result & @unused) == 0
+
+  // No bit of a word's bytes is overlooked.
+  claim (result | @unused) == @share_of_pair(is_odd)
 
   match self {
     :nine => if is_odd { 0x0fff_ffff_ff00_0000 } else { 0xffff_ffff_f000_0000 }
