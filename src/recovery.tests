@@ -45,6 +45,11 @@ test "an empty file has a header and no records" {
   }
 }
 
+test "the totals all have commas" {
+  output = recovered(:six, List.filled(6000, u8(1)), one_word_format())
+  expect output.report.ends_with("1,000 records, 1,000 doubtful, in 1 stretch\n")
+}
+
 test "records stay in order, and a stretch stays whole, across blocks and batches" {
   // A block has two of these records, so records 53 and 54 are in different batches.
   format = samples.format_of("bits 6", "n unsigned 6\n- unused {36 * 4999}")

@@ -49,7 +49,9 @@ fn Report.close_stretch(edit self) {
 pub fn Report.finish(edit self, records: Int) {
   @close_stretch()
   if @source.ending is :padding { @text.add("{@source.describe_padding()}\n") }
-  @text.add("{records.with_noun("record", "records")}, {@doubtful_records} doubtful, ")
+  @text.add(
+    "{records.with_noun("record", "records")}, {@doubtful_records.with_commas()} doubtful, "
+  )
   @text.add("in {@stretches.with_noun("stretch", "stretches")}\n")
 }
 
