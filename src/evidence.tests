@@ -2,6 +2,7 @@ import random
 import ./detection
 import ./model
 import ./samples { Sample }
+import ./words
 
 fn chosen(bytes: [u8], format: Format) -> Packing? { detection.detect(bytes, format).winner }
 
@@ -31,6 +32,53 @@ test "each test earns the points that README.md gives" {
   narrow = samples.format_of("bits 6\n1 A", "a text 2\nb unsigned 24 5..9")
   expect score(Source(:six, [1, 2, 0, 0, 0x40, 4]), narrow)
     == Score { packing: :six, text: 6 * 8 - 64, unused_bits: 2 * 16 - 64, numbers: -64, strays: 1 }
+}
+
+// Scores a file a byte, a character and a number at a time.
+fn plain_score(packing: Packing, bytes: [u8], format: Format) -> Score {
+  var total = Score { packing }
+  for at, byte in bytes {
+    unused = packing.unused.be_bytes()[at % packing.size_of(1)]
+    if (byte & unused) != 0 {
+      total.strays += 1
+    } else if byte != 0 and at > 0 and bytes[at - 1] != 0 {
+      total.unused_bits += 8 * unused.count_ones()
+    }
+  }
+
+  (layout, bits) = (format.layout, format.charset.bits)
+  lookup = character_points(format.charset)
+  var unpacked = words.unpack(packing, bytes)
+  unpacked.grow_to(unpacked.size.round_up(layout.record_words()), 0)
+  for record in unpacked.chunks(layout.record_words()) {
+    for at, mask in layout.unused { total.strays += Int((record[at] & mask) != 0) }
+    for run in layout.runs {
+      for bit in run.bit..run.bit + run.width by bits {
+        total.text += Int(lookup[Int(record[run.word] >> (36 - bit - bits)) % (1 << bits)]) - bias
+      }
+    }
+
+    for field in layout.fields {
+      if field.content is :number(number) { total.numbers += plain_points(number, record) }
+    }
+  }
+
+  Score { ..total, unused_bits: total.unused_bits - 64 * total.strays }
+}
+
+fn plain_points(number: Number, record: [u64]) -> Int {
+  value = number.value_in(record)
+  if value.magnitude == 0 { return 0 }
+  if number.range is some(range) and not (range.low <= value.to_int() <= range.high) { return -64 }
+  if number.notation is :octal or (record[number.span.word] & stray_flag) != 0 { return 0 }
+
+  8 * (number.span.width - value.magnitude.bit_width() - number.span.width.bit_width()).clamp(-1, 8)
+}
+
+test "every packing gets the plain version's score" (recipe: samples.Recipe) {
+  (format, bytes) = recipe.make()
+  expect detection.detect(bytes, format).scores
+    == Packing.all.map(packing => plain_score(packing, bytes, format))
 }
 
 test "a score counts every block" {

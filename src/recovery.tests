@@ -1,5 +1,4 @@
 import random
-import ./charset { CodeBits }
 import ./model
 import ./packing { Packing }
 import ./samples { sixbit }
@@ -132,56 +131,9 @@ fn plain_page(source: Source, format: Format, block: Block) -> Page {
   page
 }
 
-type Kind = text | unused | unsigned | signed | ones | magnitude | octal | ranged
-type Length = Int where 1 <= it <= 36
-
-// Spaces are common, and a few codes are unknown or can't take the quick path.
-fn random_table(bits: CodeBits, edit rng: random.Rng) -> Text {
-  var text = "bits {bits}\n"
-  for code in 0..1 << bits {
-    char = match rng.below(100) {
-      0 => continue
-      1 => ["Δ", "\{", "U+0009", "U+007F"][rng.below(4)]
-      2..=35 => "space"
-      else => "{Char(u8(33 + rng.below(90)))}"
-    }
-
-    text.add("{code.to_radix(8)} {char}\n")
-  }
-
-  text
-}
-
-test "the quick path writes what the plain one does" (
-  packing: Packing,
-  bits: CodeBits,
-  fields: List<(Kind, Length)>,
-  seed: u32,
-) {
-  var rng = random.new(seed), layout_text = "first text {1 + rng.below(14)}\n"
-  for index, (kind, size) in fields.first_items(6) {
-    layout_text.add(
-      if kind is :ranged {
-        "f{index} signed {size} -9..99999\n"
-      } else {
-        "f{index} {kind.name} {size}\n"
-      }
-    )
-  }
-
-  format = samples.format_of(random_table(bits, edit rng), layout_text)
-  var data_bits = List<Bool>()
-  for _ in 0..20 {
-    for unused in format.layout.unused {
-      data_bits.extend(model.bits_of(rng.below(1 << 36) & ~Int(unused), 36))
-    }
-  }
-
-  var bytes = model.packed(packing, data_bits)
-  for _ in 0..3 { bytes[rng.below(bytes.size)] = u8(rng.below(256)) }
-  bytes.truncate(bytes.size - rng.below(9))
-
-  source = Source(packing, bytes)
+test "the quick path writes what the plain one does" (recipe: samples.Recipe) {
+  (format, bytes) = recipe.make()
+  source = Source(recipe.packing, bytes)
   block = Block(source, format, 0)
   expect write_page(source, format, quick.Plan(format), block) == plain_page(source, format, block)
 }

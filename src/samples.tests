@@ -1,9 +1,10 @@
 // Files like the ones that an office would have, written a bit at a time by the model.
 import random { Rng }
 import ./block { Format }
-import ./charset
+import ./charset { CodeBits }
 import ./layout
 import ./model
+import ./packing { Packing }
 
 pub const sixbit_table: Str = embed "../examples/sixbit.table"
 pub const ascii_table: Str = embed "../examples/ascii.table"
@@ -53,4 +54,70 @@ pub fn Sample.record(self, edit rng: Rng) -> List<Bool> {
       .list()
       .flat_map(five => { five.flat_map(byte => model.bits_of(Int(byte), 7)) + [false] })
   }
+}
+
+pub type Kind = text | unused | unsigned | signed | ones | magnitude | octal
+pub type Length = Int where 1 <= it <= 36
+
+// Describes a slightly damaged file with a random table and layout.
+pub data Recipe { packing: Packing, bits: CodeBits, fields: List<(Kind, Length)>, seed: u32 }
+
+// Spaces are common, and a few codes are unknown or can't take the quick path.
+fn random_table(bits: CodeBits, edit rng: Rng) -> Text {
+  var text = "bits {bits}\n"
+  for code in 0..1 << bits {
+    char = match rng.below(100) {
+      0 => continue
+      1 => ["Δ", "\{", "U+0009", "U+007F", "€", "U+E0001"][rng.below(6)]
+      2..=35 => "space"
+      else => "{Char(u8(33 + rng.below(90)))}"
+    }
+
+    text.add("{code.to_radix(8)} {char}\n")
+  }
+
+  text
+}
+
+const ranges: List<Text> = [
+  "-9..99999",
+  "0..9999999",
+  "-99999999..100000000",
+  "-9223372036854775808..9223372036854775807",
+]
+
+fn Recipe.layout_text(self, edit rng: Rng) -> Text {
+  var text = "first text {1 + rng.below(if rng.below(4) == 0 { 90 } else { 14 })}\n"
+  for index, (kind, size) in @fields.first_items(6) {
+    has_range = kind is not :text | :unused and rng.below(3) == 0
+    range = if has_range { ranges[rng.below(ranges.size)] } else { "" }
+    text.add("f{index} {kind.name} {size} {range}\n")
+  }
+
+  text
+}
+
+// Words often begin with a run of zeros or ones, so that numbers have every length.
+fn random_word(edit rng: Rng) -> Int {
+  match rng.below(4) {
+    0 => rng.below(1 << rng.below(36))
+    1 => ~rng.below(1 << rng.below(36))
+    else => rng.below(1 << 36)
+  }
+}
+
+pub fn Recipe.make(self) -> (Format, List<u8>) {
+  var rng = random.new(@seed), data_bits = List<Bool>()
+  layout_text = @layout_text(edit rng)
+  format = format_of(random_table(@bits, edit rng), layout_text)
+  for _ in 0..20 + rng.below(20) {
+    for unused in format.layout.unused {
+      data_bits.extend(model.bits_of(random_word(edit rng) & ~Int(unused), 36))
+    }
+  }
+
+  var bytes = model.packed(@packing, data_bits)
+  for _ in 0..3 { bytes[rng.below(bytes.size)] = u8(rng.below(256)) }
+  bytes.truncate(bytes.size - rng.below(9))
+  (format, bytes)
 }
