@@ -1,9 +1,56 @@
 // Splits words into characters and looks them up, with vector instructions.
 import ./charset { CodeBits }
+import ./lanes { ByteRow, Row, bytes_by, bytes_of, map16 }
 import ./packing { word_bits }
 
 // A byte for each code of the widest character set.
 pub type Lookup = [u8; 512]
+
+// The codes of eight words, with a word's first in the lowest byte of its lane. The bytes after its
+// last have code 0. A byte of `low` ends with its code's last bit, and one of `high` a bit sooner.
+pub type Codes { low: ByteRow, high: ByteRow }
+
+// Each lane's characters start at its top bit, and the bits after them have to be zero. Pass a
+// literal for `bits`, here and in `look_up`, so that the shuffles and shifts are constant.
+pub inline fn split(row: Row, bits: CodeBits) -> Codes {
+  Codes { low: spread_codes(row, bits, 0), high: spread_codes(row, bits, 1) }
+}
+
+// Gives each code a byte, after dropping its last `dropped` bits.
+inline fn spread_codes(row: Row, bits: CodeBits, dropped: Int) -> ByteRow {
+  (even, odd) = (alternate_codes(row, bits, dropped, 0), alternate_codes(row, bits, dropped, 1))
+  bytes_by(k => if k % 2 == 0 { even[k] } else { odd[k - 1] })
+}
+
+// Gives every other code the two bytes that it's in, and shifts it to their end. Codes past the end
+// of a lane are taken from its lowest byte, which is zero.
+inline fn alternate_codes(row: Row, bits: CodeBits, dropped: Int, first: Int) -> ByteRow {
+  bytes = bytes_of(row)
+  pairs = bytes_by(k => bytes[k / 8 * 8 + max(6 + k % 2 - bits * (k % 8 / 2 * 2 + first) / 8, 0)])
+  map16(pairs, (k, pair) => pair >> (16 - bits + dropped - bits * (k % 4 * 2 + first) % 8))
+}
+
+// A shuffle can read a table of 128 bytes, so wider codes choose among several.
+pub inline fn Codes.look_up(self, bits: CodeBits, lookup: Lookup) -> ByteRow {
+  first = shuffle(lookup, 0, if bits == 6 { 63 } else { 127 }, @low)
+  if bits <= 7 { return first }
+
+  lower = choose(@low, first, shuffle(lookup, 128, 127, @low))
+  if bits == 8 { return lower }
+
+  upper = choose(@low, shuffle(lookup, 256, 127, @low), shuffle(lookup, 384, 127, @low))
+  choose(@high, lower, upper)
+}
+
+inline fn shuffle(lookup: Lookup, start: Int, mask: u8, codes: ByteRow) -> ByteRow {
+  var part = [u8(0); 128]
+  for k in 0..128 { part[k] = lookup[start + k] }
+  bytes_by(k => part[Int(codes[k] & mask)])
+}
+
+inline fn choose(top_bits: ByteRow, if_clear: ByteRow, if_set: ByteRow) -> ByteRow {
+  bytes_by(k => if top_bits[k] < 128 { if_clear[k] } else { if_set[k] })
+}
 
 // Replaces each word with the lookups of its characters, a byte for each, with the first character
 // in the lowest byte. The bytes after a word's last character get the lookup of code 0.

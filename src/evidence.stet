@@ -4,12 +4,15 @@
 // as a logarithm. So a test counts for as much as it was hard to pass, and a packing with no unused
 // bits gains nothing from having none to get wrong. Zeros fit every packing, and score nothing.
 import parallel
-import ./block { Block, Format }
+import ./block { Format }
 import ./characters { Lookup }
-import ./charset { Charset, is_symbol }
-import ./layout { Layout, Number }
+import ./charset { Charset, CodeBits, is_symbol }
+import ./lanes
+import ./layout { Layout, Number, Range }
+import ./number { Notation }
 import ./packing { Packing }
 import ./source { Source }
+import ./tile { Tile, max_groups }
 import ./words { stray_flag }
 
 const points_per_bit = 8
@@ -27,9 +30,6 @@ const max_number_bits = 8
 // This is added to a character's points, so that they fit in a lookup's byte.
 const bias = 128
 
-// This many bytes are a whole number of vectors, and of words in each packing with unused bits.
-const pattern_size = 960
-
 pub data Score {
   packing: Packing,
   text: Int = 0,
@@ -45,7 +45,11 @@ pub fn Score.total(self) -> Int { @text + @unused_bits + @numbers }
 pub fn score(source: Source, format: Format) -> Score {
   lookup = character_points(format.charset)
   parts = parallel.filled_by(format.block_count(source), index => {
-    score_block(source, format, lookup, Block(source, format, index))
+    first = index * format.block_words()
+    previous = if first == 0 { 0 } else { source.bytes[source.byte_of(first) - 1] }
+    var tile = Tile(format.layout.record_words())
+    bytes = source.bytes_of(first, format.block_words())
+    score_part(source.packing, previous, bytes, format, lookup, edit tile)
   })
 
   Score {
@@ -78,93 +82,166 @@ fn character_points(charset: Charset) -> Lookup {
   lookup
 }
 
-fn score_block(source: Source, format: Format, lookup: Lookup, block: Block) -> Score {
-  (clear_bits, stray_bytes) =
-    packing_unused(source, block.first_record * format.layout.record_words(), block.words.size)
-  strays = stray_bytes + layout_strays(format.layout, block)
+// Scores some records. `previous` is the byte before them, or 0 at the start of the file.
+fn score_part(
+  packing: Packing,
+  previous: u8,
+  bytes: [u8],
+  format: Format,
+  lookup: Lookup,
+  edit tile: Tile,
+) -> Score {
+  (clear_bits, stray_bytes) = count_unused(packing, previous, bytes)
+  var total = Score { packing, strays: stray_bytes }
+  for at in 0..bytes.size by packing.size_of(tile.capacity() * format.layout.record_words()) {
+    tile.fill(packing, bytes[at..])
+    total.add_tile(tile, format, lookup)
+  }
 
-  var numbers = 0
-  for field in format.layout.fields {
+  Score { ..total, unused_bits: clear_bits * points_per_bit + total.strays * fault_points }
+}
+
+// Each arm passes a literal, so that it gets a loop of its own.
+simd fn Score.add_tile(edit self, tile: Tile, format: Format, lookup: Lookup) {
+  layout = format.layout
+  for word, mask in layout.unused {
+    if mask != 0 { @strays += count_strays(tile.column(word), mask) }
+  }
+
+  @text += match format.charset.bits {
+    6 => text_points(tile, layout, 6, lookup)
+    7 => text_points(tile, layout, 7, lookup)
+    8 => text_points(tile, layout, 8, lookup)
+    else => text_points(tile, layout, 9, lookup)
+  }
+
+  for field in layout.fields {
     :number(number) = field.content else continue
-    for offset in 0..block.size { numbers += number_points(number, block.record(offset)) }
-  }
-
-  Score {
-    packing: source.packing,
-    text: sum_points(block.translate(format, lookup)),
-    unused_bits: clear_bits * points_per_bit + strays * fault_points,
-    numbers,
-    strays,
+    @numbers += match number.notation {
+      :unsigned => number_points(tile, number, :unsigned)
+      :signed => number_points(tile, number, :signed)
+      :ones => number_points(tile, number, :ones)
+      :magnitude => number_points(tile, number, :magnitude)
+      :octal => if number.range is none { 0 } else { number_points(tile, number, :octal) }
+    }
   }
 }
 
-fn packing_unused(source: Source, first_word: Int, word_count: Int) -> (Int, Int) {
-  if source.packing.unused == 0 { return (0, 0) }
+// The invariants in these loops show that the sums can't overflow, which saves testing them.
+inline fn count_strays(column: [lanes.Row], mask: u64) -> Int {
+  require column.size <= max_groups
 
-  previous = if first_word == 0 { 0 } else { source.bytes[source.byte_of(first_word) - 1] }
-  count_unused(source.packing, concat([[previous], source.bytes_of(first_word, word_count)]))
-}
+  var counts = [0; 8]
+  for group, row in column {
+    invariant every k in 0..8 { 0 <= counts[k] <= group }
 
-fn layout_strays(layout: Layout, block: Block) -> Int {
-  var strays = 0
-  for at, mask in layout.unused {
-    if mask == 0 { continue }
-    for offset in 0..block.size { strays += Int((block.record(offset)[at] & mask) != 0) }
+    counts = lanes.ints_by(k => counts[k] + Int((row[k] & mask) != 0))
   }
 
-  strays
+  counts.sum()
 }
 
-simd fn sum_points(runs: [u64]) -> Int {
-  var sum: u64 = 0
-  for run in runs {
-    pairs = (run & 0x00ff_00ff_00ff_00ff) +% ((run >> 8) & 0x00ff_00ff_00ff_00ff)
-    fours = pairs +% (pairs >> 32)
-    sum +%= (fours +% (fours >> 16)) & 0xffff
-  }
+inline fn text_points(tile: Tile, layout: Layout, bits: CodeBits, lookup: Lookup) -> Int {
+  var total = 0
+  for run in layout.runs {
+    var sum = 0
+    for group, row in tile.column(run.word) {
+      invariant 0 <= sum <= group * 64 * 255
 
-  Int(sum) - bias * 8 * runs.size
-}
+      points = characters.split(run.to_top(row), bits).look_up(bits, lookup)
+      for k in 0..64 {
+        invariant 0 <= sum <= (group * 64 + k) * 255
 
-// Returns how many unused bits are notably clear, and how many bytes have one set. Clear bits
-// aren't notable in a zero byte or just after one, where they could be a small number's leading
-// zeros. `bytes` begins with the byte before the first word.
-simd fn count_unused(packing: Packing, bytes: [u8]) -> (Int, Int) {
-  word_size = packing.size_of(1)
-  var masks = [u8(0); pattern_size]
-  for at in 0..pattern_size { masks[at] = packing.unused.be_bytes()[at % word_size] }
-
-  var clear = 0, set = 0
-  for start in 1..bytes.size by pattern_size {
-    size = min(bytes.size - start, pattern_size)
-    (before, part) = (bytes[start - 1..][..size], bytes[start..][..size])
-    var part_clear: u16 = 0, part_set: u16 = 0
-    for at in 0..size {
-      stray = part[at] & masks[at]
-      part_clear +%= u16((masks[at] != 0) & (stray == 0) & (part[at] != 0) & (before[at] != 0))
-      part_set +%= u16(stray != 0)
+        sum += Int(points[k])
+      }
     }
 
-    clear += part_clear
-    set += part_set
+    total += sum - bias * 64 * tile.groups
   }
 
-  unused_per_byte = (masks[..word_size].max() else 0).count_ones()
-  (clear * unused_per_byte, set)
+  total
 }
 
 // Real numbers seldom fill their field, and random bits nearly always do.
-inline fn number_points(number: Number, record: [u64]) -> Int {
-  value = number.value_in(record)
-  if value.magnitude == 0 { return 0 }
-  if not number.allows(value) { return fault_points }
+inline fn number_points(tile: Tile, number: Number, notation: Notation) -> Int {
+  span = number.span
+  Range { low, high } = number.limits()
+  usual_width = span.width - span.width.bit_width()
+  var sums = [0; 8]
+  for group, row in tile.column(span.word) {
+    invariant every k in 0..8 { -8 * group <= sums[k] <= 8 * group }
 
-  // Octal is for flags, floating point and other bits that have no reason to be small.
-  if number.notation is :octal { return 0 }
+    sums = lanes.ints_by(k => {
+      value = notation.decode(span.bits_of(row[k]), span.width)
+      spare_bits = (usual_width - u64(value.magnitude).bit_width()).clamp(-1, max_number_bits)
 
-  // A wrong packing makes a number look small by dropping some of its bits as unused.
-  if (record[number.span.word] & stray_flag) != 0 { return 0 }
+      // Octal is for flags, floating point and other bits that have no reason to be small. And a
+      // wrong packing makes a number look small by dropping some of its bits as unused.
+      earned = if notation is :octal or (row[k] & stray_flag) != 0 { 0 } else { spare_bits }
+      is_allowed = (low <= value.to_int()) & (value.to_int() <= high)
+      bits = if is_allowed { earned } else { fault_points / points_per_bit }
+      sums[k] + if value.magnitude == 0 { 0 } else { bits }
+    })
+  }
 
-  spare_bits = number.span.width - value.magnitude.bit_width() - number.span.width.bit_width()
-  spare_bits.clamp(-1, max_number_bits) * points_per_bit
+  sums.sum() * points_per_bit
+}
+
+// Returns how many unused bits are notably clear, and how many bytes have one set.
+simd fn count_unused(packing: Packing, previous: u8, bytes: [u8]) -> (Int, Int) {
+  match packing {
+    :nine => (0, 0)
+    :five => count_unused_as(:five, previous, bytes)
+    :five_left => count_unused_as(:five_left, previous, bytes)
+    :five_right => count_unused_as(:five_right, previous, bytes)
+    :six => count_unused_as(:six, previous, bytes)
+  }
+}
+
+// Clear bits aren't notable in a zero byte or just after one, where they could be a small number's
+// leading zeros.
+inline fn is_notably_clear(previous: u8, byte: u8, mask: u8) -> Bool {
+  (min(min(previous, byte), mask) != 0) & ((byte & mask) == 0)
+}
+
+inline fn count_unused_as(packing: Packing, previous: u8, bytes: [u8]) -> (Int, Int) {
+  // Five vectors are a whole number of five-byte words, and the bytes of `six` are all alike.
+  var masks = [[u8(0); 64]; 5]
+  for j in 0..5 {
+    masks[j] = lanes.bytes_by(k => packing.unused_in_byte(1 + 64 * j + k))
+  }
+
+  var clear = 0, set = 0, at = 1
+  while at + 320 <= bytes.size {
+    rounds = min((bytes.size - at) / 320, 50)  // so that each lane's counts fit in a byte
+    part = bytes[at - 1..][..320 * rounds + 1]
+    var clears = [u8(0); 64], sets = [u8(0); 64]
+    for round in 0..rounds {
+      invariant every k in 0..64 { clears[k] <= 5 * round and sets[k] <= 5 * round }
+
+      for j in 0..5 {
+        invariant every k in 0..64 { clears[k] <= 5 * round + j and sets[k] <= 5 * round + j }
+
+        before = lanes.load(part, 320 * round + 64 * j)
+        row = lanes.load(part, 320 * round + 64 * j + 1)
+        clears =
+          lanes.bytes_by(k => clears[k] + u8(is_notably_clear(before[k], row[k], masks[j][k])))
+        sets = lanes.bytes_by(k => sets[k] + u8((row[k] & masks[j][k]) != 0))
+      }
+    }
+
+    clear += lanes.sum(clears)
+    set += lanes.sum(sets)
+    at += 320 * rounds
+  }
+
+  for (start, end) in [(0, min(1, bytes.size)), (at, bytes.size)] {
+    for index in start..end {
+      mask = packing.unused_in_byte(index)
+      clear += Int(is_notably_clear(bytes.get(index - 1) else previous, bytes[index], mask))
+      set += Int((bytes[index] & mask) != 0)
+    }
+  }
+
+  (clear * (packing.unused.be_bytes().max() else 0).count_ones(), set)
 }

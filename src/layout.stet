@@ -1,12 +1,15 @@
 // The record layout, which places each field in the words of a record.
 import ./charset { CodeBits }
 import ./definition { Line, Mistake }
+import ./lanes { Row, row_by }
 import ./number { Notation, Value, Width }
 import ./packing { word_bits, word_mask }
 
 // This is all the memory that an 18-bit address reaches. It stops a slip in a layout from asking
 // for gigabytes.
 const max_record_words = 1 << 18
+
+pub type RecordWords = Int where 1 <= it <= max_record_words
 
 // The output has these columns before the layout's own.
 pub const position_columns: List<Text> = ["record", "byte", "doubts"]
@@ -20,8 +23,14 @@ inline fn Span.shift(self) -> Int { word_bits - @bit - @width }
 
 pub fn Span.mask(self) -> u64 { (word_mask >> (word_bits - @width)) << @shift() }
 
-pub inline fn Span.bits_in(self, record: [u64]) -> u64 {
-  (record[@word] >> @shift()) & (word_mask >> (word_bits - @width))
+pub inline fn Span.bits_of(self, word: u64) -> u64 { (word >> @shift()) & ((u64(1) << @width) - 1) }
+
+pub inline fn Span.bits_in(self, record: [u64]) -> u64 { @bits_of(record[@word]) }
+
+// Moves these bits of each word to the top of its lane, and clears the rest.
+pub inline fn Span.to_top(self, words: Row) -> Row {
+  (shift, mask) = (64 - word_bits + @bit, ~(u64.max_value() >> @width))
+  row_by(k => (words[k] <<% shift) & mask)
 }
 
 pub data Range { low: Int, high: Int }
@@ -29,6 +38,10 @@ pub data Number { span: Span, notation: Notation, range: Range? }
 
 pub inline fn Number.value_in(self, record: [u64]) -> Value {
   @notation.decode(@span.bits_in(record), @span.width)
+}
+
+pub inline fn Number.limits(self) -> Range {
+  @range else Range { low: Int.min_value(), high: Int.max_value() }
 }
 
 pub inline fn Number.allows(self, value: Value) -> Bool {

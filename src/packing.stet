@@ -88,6 +88,11 @@ pub inline fn Packing.start_of(self, word_index: Int) -> Int { word_index * @pai
 // Returns the number of bytes that it takes to hold this many words.
 pub fn Packing.size_of(self, word_count: Int) -> Int { (word_count * @pair_bytes + 1) / 2 }
 
+// Marks the unused bits of the byte at this offset in a file.
+pub inline fn Packing.unused_in_byte(self, offset: Size) -> u8 {
+  u8.wrap(@unused >> (56 - 8 * (offset % (@pair_bytes / 2))))
+}
+
 // Counts the bits of a word that are in its first `size` bytes.
 pub fn Packing.data_bits_in(self, size: Int, is_odd: Bool) -> Int {
   require 1 <= size <= 8

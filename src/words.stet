@@ -1,8 +1,30 @@
 // Turns bytes into words with vector instructions, and words back into bytes.
+import ./lanes { ByteRow, Row, bytes_by, row_by, row_of }
 import ./packing { Packing, word_mask }
 
 // This is set above an unpacked word's 36 bits if its packing's unused bits weren't all zero.
 pub const stray_flag: u64 = 1 << 36
+
+// Unpacks the first eight words of `bytes`, each with its `stray_flag`.
+pub inline fn row_in(packing: Packing, bytes: ByteRow, starts_odd: Bool) -> Row {
+  first = Int(starts_odd)
+  windows = row_of(bytes_by(k => {
+    bytes[packing.start_of(first + k / 8) - packing.start_of(first) + 7 - k % 8]
+  }))
+
+  row_by(k => {
+    word = packing.word_in(windows[k], (first + k) % 2 == 1)
+    if (windows[k] & packing.unused) == 0 { word } else { word | stray_flag }
+  })
+}
+
+// Like `lanes.load`, with zeros for whatever is past the end.
+pub fn padded(bytes: [u8], at: Int) -> ByteRow {
+  rest = bytes[min(at, bytes.size)..].first_items(64)
+  var row = [u8(0); 64]
+  row[..rest.size].copy_from(rest)
+  row
+}
 
 // A row is four words, which fill an AVX2 vector. Its last window ends within this many bytes.
 const row_reach = 32

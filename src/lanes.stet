@@ -1,0 +1,58 @@
+// The small arrays that stand for vectors. Each fills one register with AVX-512, or two with AVX2.
+
+// Eight words, or something about each of eight words.
+pub type Row = [u64; 8]
+pub type ByteRow = [u8; 64]
+pub type Lane = Int where 0 <= it < 8
+
+pub const zeros: Row = [0; 8]
+
+// Multiply a byte by this to repeat it through a lane.
+pub const each_byte: u64 = 0x0101_0101_0101_0101
+
+pub inline fn row_by(lane: fn(Lane) -> u64) -> Row {
+  var row = [u64(0); 8]
+  for k in 0..8 { row[k] = lane(k) }
+  row
+}
+
+pub inline fn bytes_by(lane: fn(Int) -> u8) -> ByteRow {
+  var bytes = [u8(0); 64]
+  for k in 0..64 { bytes[k] = lane(k) }
+  bytes
+}
+
+pub inline fn bytes_of(row: Row) -> ByteRow {
+  var bytes = [u8(0); 64]
+  for k in 0..8 { bytes.store_le64(8 * k, row[k]) }
+  bytes
+}
+
+pub inline fn row_of(bytes: ByteRow) -> Row { row_by(k => bytes.load_le64(8 * k)) }
+
+pub inline fn load(bytes: [u8], at: Int) -> ByteRow {
+  require 0 <= at <= bytes.size - 64
+
+  bytes_by(k => bytes[at + k])
+}
+
+// Treats the bytes as 32 numbers of 16 bits, and passes `change` each with its position.
+pub inline fn map16(bytes: ByteRow, change: fn(Int, u16) -> u16) -> ByteRow {
+  var numbers = [u16(0); 32], changed = [u8(0); 64]
+  for k in 0..32 { numbers[k] = bytes.load_le16(2 * k) }
+  for k in 0..32 { numbers[k] = change(k, numbers[k]) }
+  for k in 0..32 { changed.store_le16(2 * k, numbers[k]) }
+  changed
+}
+
+pub inline fn sum(bytes: ByteRow) -> Int {
+  var total = 0
+  for k in 0..64 { total += Int(bytes[k]) }
+  total
+}
+
+pub inline fn ints_by(lane: fn(Lane) -> Int) -> [Int; 8] {
+  var row = [0; 8]
+  for k in 0..8 { row[k] = lane(k) }
+  row
+}
