@@ -1,4 +1,5 @@
 import random
+import ./layout { Span }
 import ./model
 
 fn plain_translate(word: u64, bits: CodeBits, lookup: Lookup) -> List<u8> {
@@ -14,11 +15,8 @@ fn plain_translate(word: u64, bits: CodeBits, lookup: Lookup) -> List<u8> {
 test "translating matches the model" (bits: CodeBits, seed: u32) {
   var rng = random.new(seed), lookup = [u8(0); 512]
   for edit entry in lookup { entry = u8(rng.below(256)) }
-  original = List.filled_by(4 * rng.below(8), _ => u64(rng.below(1 << 36)))
-
-  var words = copy original
-  translate(edit words, bits, lookup)
-  for index, word in original {
-    expect words[index].le_bytes()[..] == plain_translate(word, bits, lookup)
-  }
+  words = lanes.row_by(_ => u64(rng.below(1 << 36)))
+  span = Span { word: 0, bit: 0, width: 36.round_down(bits) }
+  found = split(span.to_top(words), bits).look_up(bits, lookup)
+  expect found[..] == words.flat_map(word => plain_translate(word, bits, lookup))
 }

@@ -56,3 +56,19 @@ pub inline fn ints_by(lane: fn(Lane) -> Int) -> [Int; 8] {
   for k in 0..8 { row[k] = lane(k) }
   row
 }
+
+// Cuts each lane into codes from its top bit down, and gives them its bytes from the lowest up.
+// Each byte ends with its code, less its last `dropped` bits, and the caller masks what's above
+// that.
+pub inline fn spread(row: Row, bits: Int, dropped: Int = 0) -> ByteRow {
+  (even, odd) = (alternate_codes(row, bits, dropped, 0), alternate_codes(row, bits, dropped, 1))
+  bytes_by(k => if k % 2 == 0 { even[k] } else { odd[k - 1] })
+}
+
+// Gives every other code the two bytes that it's in, and shifts it to their end. Codes past the end
+// of a lane are taken from its lowest byte, which is zero.
+inline fn alternate_codes(row: Row, bits: Int, dropped: Int, first: Int) -> ByteRow {
+  bytes = bytes_of(row)
+  pairs = bytes_by(k => bytes[k / 8 * 8 + max(6 + k % 2 - bits * (k % 8 / 2 * 2 + first) / 8, 0)])
+  map16(pairs, (k, pair) => pair >> (16 - bits + dropped - bits * (k % 4 * 2 + first) % 8))
+}

@@ -44,6 +44,12 @@ pub inline fn Number.limits(self) -> Range {
   @range else Range { low: Int.min_value(), high: Int.max_value() }
 }
 
+// No value that's allowed has a larger magnitude than this.
+pub inline fn Number.largest_magnitude(self) -> Int {
+  (limits, most) = (@limits(), (1 << @span.width) - 1)
+  max(-max(limits.low, -most), min(limits.high, most))
+}
+
 pub inline fn Number.allows(self, value: Value) -> Bool {
   range = @range else return true
   range.low <= value.to_int() <= range.high

@@ -1,4 +1,3 @@
-import ./block { Block }
 import ./model
 import ./packing { Packing }
 import ./samples { sixbit }
@@ -7,9 +6,11 @@ import ./samples { sixbit }
 fn last_record(packing: Packing, bytes: [u8], table_text: Str, layout_text: Str) -> List<Text> {
   format = samples.format_of(table_text, layout_text)
   source = Source(packing, bytes)
-  block = Block(source, format, 0)
-  words = block.words.last_items(format.layout.record_words())
-  reading = Record { source, index: block.size - 1, words }.read(format)
+  size = format.layout.record_words()
+  var words = source.unpack(0, source.word_count().round_up(2))
+  words.grow_to(words.size.round_up(size), 0)
+  reading =
+    Record { source, index: words.size / size - 1, words: words.last_items(size) }.read(format)
   expect reading.doubts == reading.findings.lines().size
   [reading.cells.utf8_lossy().replace("\t", "|")]
     + reading.findings.lines().map(line => copy line.trim())

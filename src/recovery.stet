@@ -1,11 +1,12 @@
 // Turns a whole file into rows and a report, a block on each core.
 import parallel
-import ./block { Block, Format }
+import ./block { Format }
 import ./layout
 import ./quick
 import ./record { Record }
 import ./report { DoubtfulRecord, Report }
 import ./source { Source }
+import ./tile { Tile }
 
 // About this many words' output is in memory at once. A word's doubts can take hundreds of bytes.
 const batch_words = 1 << 18
@@ -24,12 +25,12 @@ pub fn recover<E>(
   add_rows("{names.join("\t")}\n")
 
   var report = Report(source, format.layout.record_words())
-  plan = quick.Plan(format)
+  plan = quick.Plan(format.charset)
   blocks = format.block_count(source)
   batch_blocks = batch_words.ceil_div(format.block_words())
   for first in 0..blocks by batch_blocks {
     pages = parallel.filled_by(min(batch_blocks, blocks - first), offset => {
-      write_page(source, format, plan, Block(source, format, first + offset))
+      write_page(source, format, plan, first + offset)
     })
 
     for page in pages {
@@ -44,19 +45,26 @@ pub fn recover<E>(
   report.doubtful_records
 }
 
-fn write_page(source: Source, format: Format, plan: quick.Plan, block: Block) -> Page {
-  var page = Page {}
-  writer = quick.Writer(plan, format, block)
-  whole_records = source.whole_words / format.layout.record_words()
-  for offset in 0..block.size {
-    record = Record { source, index: block.first_record + offset, words: block.record(offset) }
-    row_start = page.rows.size
-    page.start_row(record, 0)
-    if record.index < whole_records and writer.write_cells(offset, edit page.rows) {
-      page.rows.push('\n')
-    } else {
-      page.rows.truncate(row_start)
-      page.add(record, format)
+fn write_page(source: Source, format: Format, plan: quick.Plan, block: Int) -> Page {
+  record_words = format.layout.record_words()
+  start = block * format.block_words() / record_words
+  end = min(start + format.block_words() / record_words, format.record_count(source))
+  whole_records = source.whole_words / record_words
+  var page = Page {}, tile = Tile(record_words), rows = quick.Rows(format.layout)
+  var words = List.filled(record_words, u64(0))
+  for tile_start in start..end by tile.capacity() {
+    tile.fill(
+      source.packing,
+      source.bytes_of(tile_start * record_words, (end - tile_start) * record_words),
+    )
+    rows.fill(plan, format, source.packing, tile, tile_start)
+    count = min(end - tile_start, tile.capacity())
+    whole = min(whole_records - tile_start, count)
+    var offset = rows.write(0, whole, edit page.rows)
+    while offset < count {
+      tile.copy_record(offset, edit words)
+      page.add(Record { source, index: tile_start + offset, words }, format)
+      offset = rows.write(offset + 1, whole, edit page.rows)
     }
   }
 

@@ -119,13 +119,12 @@ test "any bytes come out as the model reads them" (packing: Packing, bytes: List
   }
 }
 
-fn plain_page(source: Source, format: Format, block: Block) -> Page {
-  var page = Page {}
-  for offset in 0..block.size {
-    page.add(
-      Record { source, index: block.first_record + offset, words: block.record(offset) },
-      format,
-    )
+fn plain_page(source: Source, format: Format) -> Page {
+  size = format.layout.record_words()
+  var page = Page {}, unpacked = source.unpack(0, source.word_count().round_up(2))
+  unpacked.grow_to(unpacked.size.round_up(size), 0)
+  for index, words in unpacked.chunks(size).list() {
+    page.add(Record { source, index, words }, format)
   }
 
   page
@@ -134,8 +133,7 @@ fn plain_page(source: Source, format: Format, block: Block) -> Page {
 test "the quick path writes what the plain one does" (recipe: samples.Recipe) {
   (format, bytes) = recipe.make()
   source = Source(recipe.packing, bytes)
-  block = Block(source, format, 0)
-  expect write_page(source, format, quick.Plan(format), block) == plain_page(source, format, block)
+  expect write_page(source, format, quick.Plan(format.charset), 0) == plain_page(source, format)
 }
 
 test "a lost byte is noticed, though every code is known and no bit is unused" {

@@ -1,5 +1,5 @@
 // Records that are unpacked side by side, so that one instruction works on a field of eight.
-import ./lanes { Row, row_by }
+import ./lanes { Row }
 import ./layout { RecordWords }
 import ./packing { Packing }
 import ./words
@@ -8,7 +8,7 @@ import ./words
 const target_rows = 256
 
 pub const max_groups = target_rows / 8
-type Groups = Int where 0 <= it <= max_groups
+pub type Groups = Int where 0 <= it <= max_groups
 type Square = [Row; 8]
 
 // A *group* is eight records, which have a lane each. A *column* is the same word of every record,
@@ -21,6 +21,11 @@ pub fn Tile.new(record_words: RecordWords) -> Tile { Tile { record_words } }
 pub fn Tile.capacity(self) -> Size { 8 * target_rows.ceil_div(@record_words.round_up(8)) }
 
 pub inline fn Tile.column(self, word: Size) -> [Row] { @rows[word * @groups..][..@groups] }
+
+// Copies out one record's words.
+pub fn Tile.copy_record(self, index: Size, edit record: [u64]) {
+  for at, edit word in record { word = @rows[at * @groups + index / 8][index % 8] }
+}
 
 // Unpacks as many records as fit, from the start of `bytes`. A cut record is filled with zeros.
 pub simd fn Tile.fill(edit self, packing: Packing, bytes: [u8]) {
