@@ -1,14 +1,31 @@
 // Tries every packing on a file, and says how each did.
-import ./block { Format }
+import cores
 import ./choice
-import ./evidence { Score }
+import ./evidence { Score, Scorer, Scores }
+import ./format { Format }
+import ./input { Input, Window }
+import ./job
 import ./packing { Packing }
-import ./source { Source }
+import ./tile { Tile }
 
-pub data Detection { scores: List<Score>, winner: Packing? }
+pub data Detection { scores: Scores, winner: Packing? }
 
-pub fn detect(bytes: [u8], format: Format) -> Detection {
-  judge(Packing.all.map(packing => evidence.score(Source(packing, bytes), format)))
+pub fn detect(input: Input, format: Format, piece_bytes: Size = job.piece_bytes) -> Detection {
+  scorer = Scorer(format)
+  shares = min(cores.count(), input.size().ceil_div(piece_bytes))
+  parts = cores.map(List.filled_by(shares, share => share * piece_bytes), first => {
+    var scores = evidence.no_scores(), window = Window(), tile = Tile(format.layout.record_words())
+    for start in first..input.size() by shares * piece_bytes {
+      scorer.load(input, start, start + piece_bytes, edit window)
+      evidence.add_scores(edit scores, scorer.score(window, start, start + piece_bytes, edit tile))
+    }
+
+    scores
+  })
+
+  var totals = evidence.no_scores()
+  for scores in parts { evidence.add_scores(edit totals, scores) }
+  judge(totals)
 }
 
 fn judge(take scores: List<Score>) -> Detection {

@@ -3,15 +3,14 @@
 // A score estimates how much likelier the file's bytes are under the packing than as random bytes,
 // as a logarithm. So a test counts for as much as it was hard to pass, and a packing with no unused
 // bits gains nothing from having none to get wrong. Zeros fit every packing, and score nothing.
-import parallel
-import ./block { Format }
+import ./format { Format }
 import ./characters { Lookup }
 import ./charset { Charset, CodeBits, is_symbol }
+import ./input { Input, Window }
 import ./lanes
 import ./layout { Layout, Number, Range }
 import ./number { Notation }
 import ./packing { Packing }
-import ./source { Source }
 import ./tile { Tile, max_groups }
 import ./words { stray_flag }
 
@@ -42,23 +41,42 @@ pub data Score {
 
 pub fn Score.total(self) -> Int { @text + @unused_bits + @numbers }
 
-pub fn score(source: Source, format: Format) -> Score {
-  lookup = character_points(format.charset)
-  parts = parallel.filled_by(format.block_count(source), index => {
-    first = index * format.block_words()
-    previous = if first == 0 { 0 } else { source.bytes[source.byte_of(first) - 1] }
-    var tile = Tile(format.layout.record_words())
-    bytes = source.bytes_of(first, format.block_words())
-    score_part(source.packing, previous, bytes, format, lookup, edit tile)
-  })
+// A score for each packing, in order.
+pub type Scores = List<Score>
 
-  Score {
-    packing: source.packing,
-    text: parts.sum(part => part.text),
-    unused_bits: parts.sum(part => part.unused_bits),
-    numbers: parts.sum(part => part.numbers),
-    strays: parts.sum(part => part.strays),
-  }
+pub fn no_scores() -> Scores { Packing.all.map(packing => Score { packing }) }
+
+pub fn add_scores(edit totals: Scores, more: Scores) {
+  for at, edit total in totals { total.add(more[at]) }
+}
+
+fn Score.add(edit self, more: Score) {
+  @text += more.text
+  @unused_bits += more.unused_bits
+  @numbers += more.numbers
+  @strays += more.strays
+}
+
+pub type Scorer { format: read Format, lookup: Lookup }
+
+pub fn Scorer.new(format: Format) -> Scorer {
+  Scorer { format, lookup: character_points(format.charset) }
+}
+
+// Reads all that `score` needs, which is a little more than the piece itself.
+pub fn Scorer.load(self, input: Input, from: Size, to: Size, edit window: Window) {
+  window.load(input, max(from - 1, 0), to + @format.pair_bytes(:six))
+}
+
+// Scores a piece of a file. Under each packing, that's the pairs of records that start in it.
+pub fn Scorer.score(self, window: Window, from: Size, to: Size, edit tile: Tile) -> Scores {
+  Packing.all.map(packing => {
+    pair_bytes = @format.pair_bytes(packing)
+    start = from.round_up(pair_bytes)
+    bytes = window.between(start, to.round_up(pair_bytes))
+    previous = if start == 0 or bytes.is_empty() { 0 } else { window.between(start - 1, start)[0] }
+    score_part(packing, previous, bytes, @format, @lookup, edit tile)
+  })
 }
 
 fn character_points(charset: Charset) -> Lookup {

@@ -4,7 +4,13 @@ import ./model
 import ./samples { Sample }
 import ./words
 
-fn chosen(bytes: [u8], format: Format) -> Packing? { detection.detect(bytes, format).winner }
+fn chosen(bytes: [u8], format: Format) -> Packing? {
+  detection.detect(:held(copy bytes), format).winner
+}
+
+fn score(packing: Packing, bytes: [u8], format: Format) -> Score {
+  detection.detect(:held(copy bytes), format, piece_bytes: 30_000).scores[Int(packing)]
+}
 
 // Leaves all but one in `spacing` of the records blank.
 fn file_of(sample: Sample, packing: Packing, records: Int, spacing: Int, seed: Int) -> List<u8> {
@@ -21,7 +27,7 @@ test "each test earns the points that README.md gives" {
   // With 37 common characters and 27 symbols, a letter earns 4 points and a symbol loses 12.
   bits = samples.sixbit("AB, ", 4) + model.bits_of(3, 11) + [true]
   format = samples.format_of(samples.sixbit_table, "a text 4\nb unsigned 11")
-  expect score(Source(:nine, model.packed(:nine, bits)), format) == Score {
+  expect score(:nine, model.packed(:nine, bits), format) == Score {
     packing: :nine,
     text: 4 + 4 - 12,
     unused_bits: -64,
@@ -30,7 +36,7 @@ test "each test earns the points that README.md gives" {
   }
 
   narrow = samples.format_of("bits 6\n1 A", "a text 2\nb unsigned 24 5..9")
-  expect score(Source(:six, [1, 2, 0, 0, 0x40, 4]), narrow)
+  expect score(:six, [1, 2, 0, 0, 0x40, 4], narrow)
     == Score { packing: :six, text: 6 * 8 - 64, unused_bits: 2 * 16 - 64, numbers: -64, strays: 1 }
 }
 
@@ -77,17 +83,16 @@ fn plain_points(number: Number, record: [u64]) -> Int {
 
 test "every packing gets the plain version's score" (recipe: samples.Recipe) {
   (format, bytes) = recipe.make()
-  expect detection.detect(bytes, format).scores
+  expect detection.detect(:held(copy bytes), format, recipe.piece_bytes).scores
     == Packing.all.map(packing => plain_score(packing, bytes, format))
 }
 
-test "a score counts every block" {
+test "a score counts every piece" {
   packing = each(Packing.all)
   format = Sample.staff.format()
   two_records = file_of(:staff, packing, 2, 1, 0)
   bytes = List.filled(1100, two_records).join([])
-  expect score(Source(packing, bytes), format).total()
-    == 1100 * score(Source(packing, two_records), format).total()
+  expect score(packing, bytes, format).total() == 1100 * score(packing, two_records, format).total()
 }
 
 test "every packing of every sample is identified, even with 1% of its bytes damaged" {

@@ -1,15 +1,17 @@
-// The command line. Only this module reads or writes anything.
+// The command line.
 import cli
 import io
 import system
-import ./block { Format }
+import ./format { Format }
 import ./charset
 import ./definition { Mistake }
 import ./detection
+import ./input { Input, Unreadable }
+import ./job
 import ./layout
 import ./listing
 import ./packing { Packing }
-import ./recovery
+import ./recovery { Recovery }
 import ./source { Source }
 
 // Recovers text and numbers from 36-bit words that were copied into bytes.
@@ -123,14 +125,17 @@ fn read_records(file: Path, options: Reading) -> Outcome {
   }
 
   format = read_format(table_file, layout_file)
-  bytes = read_input(file)
-  (packing, heading) = choose_packing(options.packing, bytes, format)
+  source = input.open(file)
+  (packing, heading) = choose_packing(options.packing, source, format)
+  recovery = Recovery(packing, format, heading, source.size())
 
   var doubtful = 0
   with_report(report, add_report => {
     io.save_or_print(out, add_rows => {
-      add_report(heading)
-      doubtful = recovery.recover(Source(packing, bytes), format, add_rows, add_report)
+      doubtful = job.run(recovery, source, page => {
+        add_rows(page.rows)
+        add_report(page.report)
+      }).doubtful_records
     })
 
     // A link to a new file can only be recognized now that the records are saved.
@@ -143,12 +148,12 @@ fn read_records(file: Path, options: Reading) -> Outcome {
 }
 
 // Also returns the start of the report, which says how the packing was chosen.
-fn choose_packing(given: Packing?, bytes: [u8], format: Format) -> (Packing, Text) {
+fn choose_packing(given: Packing?, source: Input, format: Format) -> (Packing, Text) {
   if given is some(packing) {
     return (packing, "packing: {packing.label} (it was given)\n")
   }
 
-  found = detection.detect(bytes, format)
+  found = detection.detect(source, format)
   if found.winner is some(packing) { return (packing, found.summary()) }
 
   io.print_error(found.summary().trim_end())
@@ -157,7 +162,7 @@ fn choose_packing(given: Packing?, bytes: [u8], format: Format) -> (Packing, Tex
 
 fn detect(file: Path, options: Definitions) -> Outcome {
   format = read_format(options.table_file.path(), options.layout_file.path())
-  found = detection.detect(read_input(file), format)
+  found = detection.detect(input.open(file), format)
   io.with_stdout(add => add(found.summary())) catch e { fail lost_output(e) }
   if found.winner is none { :undecided } else { :clean }
 }
@@ -199,7 +204,12 @@ fn run(command: Command) -> Outcome {
 
 fn main() -> u8 {
   command = cli.read<Command>("recover36") catch e { return cli.report(e) }
-  outcome = run(command) catch stop {
+  outcome = run(command) catch e {
+    stop = match e {
+      Stop(stop) => stop
+      Unreadable { error } => bad_input("{error}")
+    }
+
     return io.report(stop.outcome.exit_code, "recover36: {system.unquoted_line(stop.message)}")
   }
 

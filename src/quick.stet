@@ -1,7 +1,7 @@
 // Writes the rows of ordinary records, eight at a time. Vectors turn each field into snippets of
 // text, and a row is then its lane's snippets, end to end. Any record that may be doubtful, or has
 // a character that isn't plain ASCII, is left to `Record.read`.
-import ./block { Format }
+import ./format { Format }
 import ./characters { Lookup }
 import ./charset { Charset, CodeBits, is_symbol }
 import ./digits { Snippets, long_limit, short_limit }

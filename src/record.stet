@@ -1,5 +1,5 @@
 // Reads one record a character at a time, and says exactly what's doubtful about it.
-import ./block { Format }
+import ./format { Format }
 import ./charset { Charset, is_symbol }
 import ./layout { Number, Span }
 import ./number { Value }

@@ -1,94 +1,120 @@
-// Turns a whole file into rows and a report, a block on each core.
-import parallel
-import ./block { Format }
+// Turns a whole file into rows and a report.
+import ./format { Format }
+import ./input { Input, Unreadable, Window }
+import ./job { Job, Page }
 import ./layout
+import ./packing { Packing }
 import ./quick
 import ./record { Record }
 import ./report { DoubtfulRecord, Report }
 import ./source { Source }
 import ./tile { Tile }
 
-// About this many words' output is in memory at once. A word's doubts can take hundreds of bytes.
-const batch_words = 1 << 18
+pub type Recovery {
+  packing: Packing,
+  format: read Format,
+  plan: quick.Plan,
+  heading: Text,  // the start of the report
+  file_size: Size,
 
-// One block's output.
-type Page { rows: List<u8> = [], doubtful: List<DoubtfulRecord> = [] }
+  // This is a whole number of pairs of records, so that every piece starts on a byte.
+  piece_size: Size,
+}
 
-// Passes on the rows and the report in pieces, and returns the number of doubtful records.
-pub fn recover<E>(
-  source: Source,
+pub fn Recovery.new(
+  packing: Packing,
   format: Format,
-  add_rows: fn([u8]) fails E,
-  add_report: fn([u8]) fails E,
-) -> Int {
-  names = layout.position_columns + format.layout.fields.map(field => field.name)
-  add_rows("{names.join("\t")}\n")
-
-  var report = Report(source, format.layout.record_words())
-  plan = quick.Plan(format.charset)
-  blocks = format.block_count(source)
-  batch_blocks = batch_words.ceil_div(format.block_words())
-  for first in 0..blocks by batch_blocks {
-    pages = parallel.filled_by(min(batch_blocks, blocks - first), offset => {
-      write_page(source, format, plan, first + offset)
-    })
-
-    for page in pages {
-      add_rows(page.rows)
-      for record in page.doubtful { report.add(record) }
-      add_report(report.take_text())
-    }
-  }
-
-  report.finish(format.record_count(source))
-  add_report(report.take_text())
-  report.doubtful_records
+  heading: Str,
+  file_size: Size,
+  piece_bytes: Size = job.piece_bytes,
+) -> Recovery {
+  piece_size = piece_bytes.round_up(format.pair_bytes(packing))
+  Recovery { packing, format, plan: quick.Plan(format.charset), heading, file_size, piece_size }
 }
 
-fn write_page(source: Source, format: Format, plan: quick.Plan, block: Int) -> Page {
-  record_words = format.layout.record_words()
-  start = block * format.block_words() / record_words
-  end = min(start + format.block_words() / record_words, format.record_count(source))
-  whole_records = source.whole_words / record_words
-  var page = Page {}, tile = Tile(record_words), rows = quick.Rows(format.layout)
-  var words = List.filled(record_words, u64(0))
-  for tile_start in start..end by tile.capacity() {
-    tile.fill(
-      source.packing,
-      source.bytes_of(tile_start * record_words, (end - tile_start) * record_words),
-    )
-    rows.fill(plan, format, source.packing, tile, tile_start)
-    count = min(end - tile_start, tile.capacity())
-    whole = min(whole_records - tile_start, count)
-    var offset = rows.write(0, whole, edit page.rows)
+pub type Work {
+  tile: Tile,
+  rows: quick.Rows,
+  words: List<u64>,
+  doubtful: List<DoubtfulRecord> = [],
+}
+
+pub Recovery is Job {
+  Work = Work
+  Tally = Report
+
+  fn piece_count(self) -> Size { max(@file_size.ceil_div(@piece_size), 1) }
+
+  fn new_work(self) -> Work {
+    size = @format.layout.record_words()
+    Work { tile: Tile(size), rows: quick.Rows(@format.layout), words: List.filled(size, 0) }
+  }
+
+  fn new_tally(self) -> Report { Report(@format.layout.record_words()) }
+
+  fn load(self, input: Input, index: Size, edit window: Window) {
+    window.load(input, index * @piece_size, (index + 1) * @piece_size)
+  }
+
+  fn prepare(self, index: Size, window: Window, edit work: Work, edit page: Page) {
+    page.rows.clear()
+    page.report.clear()
+    work.doubtful.clear()
+    if index == 0 {
+      names = layout.position_columns + @format.layout.fields.map(field => field.name)
+      page.rows.extend("{names.join("\t")}\n")
+      page.report.extend(@heading)
+    }
+
+    @write_records(@source(index, window), edit work, edit page)
+  }
+
+  fn join(self, index: Size, window: Window, edit work: Work, edit page: Page, edit tally: Report) {
+    source = @source(index, window)
+    for record in work.doubtful { tally.add(source, record) }
+    if index + 1 == @piece_count() { tally.finish(source) }
+    page.report.extend(tally.take_text())
+  }
+}
+
+fn Recovery.source(self, index: Size, window: Window) -> Source {
+  start = index * @piece_size
+  Source(@packing, window.between(start, start + @piece_size), start)
+}
+
+fn Recovery.write_records(self, source: Source, edit work: Work, edit page: Page) {
+  size = @format.layout.record_words()
+  end = source.word_count().ceil_div(size)
+  for first in source.first_word() / size..end by work.tile.capacity() {
+    work.tile.fill(@packing, source.bytes_of(first * size, (end - first) * size))
+    work.rows.fill(@plan, @format, @packing, work.tile, first)
+    count = min(end - first, work.tile.capacity())
+    whole = min(source.whole_words / size - first, count)
+    var offset = work.rows.write(0, whole, edit page.rows)
     while offset < count {
-      tile.copy_record(offset, edit words)
-      page.add(Record { source, index: tile_start + offset, words }, format)
-      offset = rows.write(offset + 1, whole, edit page.rows)
+      work.tile.copy_record(offset, edit work.words)
+      record = Record { source, index: first + offset, words: work.words }
+      write_record(record, @format, edit page.rows, edit work.doubtful)
+      offset = work.rows.write(offset + 1, whole, edit page.rows)
     }
   }
-
-  page
 }
 
-fn Page.add(edit self, record: Record, format: Format) {
+fn write_record(
+  record: Record,
+  format: Format,
+  edit rows: List<u8>,
+  edit doubtful: List<DoubtfulRecord>,
+) {
   reading = record.read(format)
-  @start_row(record, reading.doubts)
-  @rows.extend(reading.cells)
-  @rows.push('\n')
+  rows.extend("{record.index}\t{record.source.byte_of(record.first_word())}\t{reading.doubts}")
+  rows.extend(reading.cells)
+  rows.push('\n')
   if reading.doubts == 0 { return }
 
-  @doubtful.push(DoubtfulRecord {
+  doubtful.push(DoubtfulRecord {
     index: record.index,
     doubts: reading.doubts,
     findings: reading.findings,
   })
-}
-
-inline fn Page.start_row(edit self, record: Record, doubts: Int) {
-  @rows.extend_number(record.index, 10)
-  @rows.push('\t')
-  @rows.extend_number(record.source.packing.start_of(record.first_word()), 10)
-  @rows.push('\t')
-  @rows.extend_number(doubts, 10)
 }

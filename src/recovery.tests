@@ -5,11 +5,18 @@ import ./samples { sixbit }
 
 type Output { rows: Text, report: Text, doubtful: Int }
 
-fn recovered(packing: Packing, bytes: [u8], format: Format) -> Output {
+fn recovered(packing: Packing, bytes: [u8], format: Format, piece_bytes: Size = 50_000) -> Output {
   var rows = List<u8>(), report = List<u8>()
-  doubtful =
-    recover(Source(packing, bytes), format, part => rows.extend(part), part => report.extend(part))
-  Output { rows: rows.utf8_lossy(), report: report.utf8_lossy(), doubtful }
+  tally = job.run(
+    Recovery(packing, format, "", bytes.size, piece_bytes),
+    :held(copy bytes),
+    page => {
+      rows.extend(page.rows)
+      report.extend(page.report)
+    },
+  )
+
+  Output { rows: rows.utf8_lossy(), report: report.utf8_lossy(), doubtful: tally.doubtful_records }
 }
 
 fn one_word_format() -> Format { samples.format_of("bits 6\n0 space\n41 ABC", "text text 6") }
@@ -49,8 +56,8 @@ test "the totals all have commas" {
   expect output.report.ends_with("1,000 records, 1,000 doubtful, in 1 stretch\n")
 }
 
-test "records stay in order, and a stretch stays whole, across blocks and batches" {
-  // A block has two of these records, so records 53 and 54 are in different batches.
+test "records stay in order, and a stretch stays whole, across pieces and batches" {
+  // A piece has two of these records, and on four cores, record 56 starts a batch.
   format = samples.format_of("bits 6", "n unsigned 6\n- unused {36 * 4999}")
   var bytes = List.filled(70 * 30_000, u8(0))
   for index in 0..70 { bytes[index * 30_000] = u8(index % 64) }
@@ -119,21 +126,26 @@ test "any bytes come out as the model reads them" (packing: Packing, bytes: List
   }
 }
 
-fn plain_page(source: Source, format: Format) -> Page {
+// Reads every record by itself, from the whole file.
+fn plain_output(source: Source, format: Format) -> Output {
   size = format.layout.record_words()
-  var page = Page {}, unpacked = source.unpack(0, source.word_count().round_up(2))
+  var unpacked = source.unpack(0, source.word_count().round_up(2))
   unpacked.grow_to(unpacked.size.round_up(size), 0)
+  var rows = List<u8>(), doubtful = List<DoubtfulRecord>(), report = Report(size)
+  rows.extend("record\tbyte\tdoubts\t{format.layout.fields.map(field => field.name).join("\t")}\n")
   for index, words in unpacked.chunks(size).list() {
-    page.add(Record { source, index, words }, format)
+    write_record(Record { source, index, words }, format, edit rows, edit doubtful)
   }
 
-  page
+  for record in doubtful { report.add(source, record) }
+  report.finish(source)
+  Output { rows: rows.utf8_lossy(), report: report.take_text(), doubtful: doubtful.size }
 }
 
 test "the quick path writes what the plain one does" (recipe: samples.Recipe) {
   (format, bytes) = recipe.make()
-  source = Source(recipe.packing, bytes)
-  expect write_page(source, format, quick.Plan(format.charset), 0) == plain_page(source, format)
+  expect recovered(recipe.packing, bytes, format, recipe.piece_bytes)
+    == plain_output(Source(recipe.packing, bytes), format)
 }
 
 test "a lost byte is noticed, though every code is known and no bit is unused" {

@@ -8,7 +8,6 @@ type Stretch { first: Int, last: Int, doubts: Int }
 pub data DoubtfulRecord { index: Int, doubts: Int, findings: Text }
 
 pub type Report {
-  source: Source,
   record_words: Int,
 
   // The latest stretch, which the next record may still join.
@@ -20,15 +19,15 @@ pub type Report {
   text: Text = "",
 }
 
-pub fn Report.new(source: Source, record_words: Int) -> Report { Report { source, record_words } }
+pub fn Report.new(record_words: Int) -> Report { Report { record_words } }
 
 // Records have to come in order.
-pub fn Report.add(edit self, record: DoubtfulRecord) {
+pub fn Report.add(edit self, source: Source, record: DoubtfulRecord) {
   if edit @open is some(open) and open.last + 1 == record.index {
     open.last = record.index
     open.doubts += record.doubts
   } else {
-    @close_stretch()
+    @close_stretch(source)
     @open = Stretch { first: record.index, last: record.index, doubts: record.doubts }
     @stretches += 1
     @text.add("stretch {@stretches} begins at record {record.index}\n")
@@ -38,17 +37,18 @@ pub fn Report.add(edit self, record: DoubtfulRecord) {
   @doubtful_records += 1
 }
 
-fn Report.close_stretch(edit self) {
+fn Report.close_stretch(edit self, source: Source) {
   Stretch { first, last, doubts } = @open.take() else return
-  start = @source.byte_of(first * @record_words)
-  end = start + @source.bytes_of(first * @record_words, (last - first + 1) * @record_words).size
+  start = source.byte_of(first * @record_words)
+  end = source.end_of((last + 1) * @record_words)
   @text.add("stretch {@stretches} has {doubts.with_noun("doubt", "doubts")} ")
   @text.add("in records {first} to {last}, bytes {start} to {end - 1}\n")
 }
 
-pub fn Report.finish(edit self, records: Int) {
-  @close_stretch()
-  if @source.ending is :padding { @text.add("{@source.describe_padding()}\n") }
+pub fn Report.finish(edit self, source: Source) {
+  records = source.word_count().ceil_div(@record_words)
+  @close_stretch(source)
+  if source.ending is :padding { @text.add("{source.describe_padding()}\n") }
   @text.add(
     "{records.with_noun("record", "records")}, {@doubtful_records.with_commas()} doubtful, "
   )

@@ -1,6 +1,6 @@
 // Files like the ones that an office would have, written a bit at a time by the model.
 import random { Rng }
-import ./block { Format }
+import ./format { Format }
 import ./charset { CodeBits }
 import ./layout
 import ./model
@@ -60,7 +60,13 @@ pub type Kind = text | unused | unsigned | signed | ones | magnitude | octal
 pub type Length = Int where 1 <= it <= 36
 
 // Describes a slightly damaged file with a random table and layout.
-pub data Recipe { packing: Packing, bits: CodeBits, fields: List<(Kind, Length)>, seed: u32 }
+pub data Recipe {
+  packing: Packing,
+  bits: CodeBits,
+  fields: List<(Kind, Length)>,
+  seed: u32,
+  piece_bytes: Size where 100 <= it <= 3000,
+}
 
 // Spaces are common, and a few codes are unknown or can't take the quick path.
 fn random_table(bits: CodeBits, edit rng: Rng) -> Text {

@@ -1,18 +1,27 @@
-// A file's bytes, read under one packing.
+// A piece of a file, read under one packing. Words and bytes are counted from the start of the
+// file, which is taken to end with the piece.
 import ./packing { Ending, Packing, word_bits }
 import ./words
 
 pub type Source {
   pub readonly packing: Packing,
-  pub readonly bytes: [u8],
+  bytes: [u8],
+  start: Size,
   pub readonly whole_words: Size,
   pub readonly ending: Ending,
 }
 
-pub fn Source.new(packing: Packing, bytes: [u8]) -> Source {
-  whole_words = packing.whole_words(bytes.size)
-  Source { packing, bytes, whole_words, ending: packing.ending(bytes) }
+pub fn Source.new(packing: Packing, bytes: [u8], start: Size = 0) -> Source {
+  require start % packing.pair_bytes == 0
+
+  whole_words = packing.whole_words(start + bytes.size)
+  Source { packing, bytes, start, whole_words, ending: packing.ending(bytes) }
 }
+
+pub fn Source.first_word(self) -> Size { @packing.whole_words(@start) }
+
+// Returns the offset after the first `count` words, or after as much of them as the file has.
+pub fn Source.end_of(self, count: Int) -> Int { min(@packing.size_of(count), @start + @bytes.size) }
 
 // Counts the incomplete final word too, if there is one.
 pub fn Source.word_count(self) -> Int { @whole_words + Int(@ending is :incomplete(_)) }
@@ -23,7 +32,7 @@ pub fn Source.bit_count(self) -> Int {
 
 // Returns the bytes of `count` words, or as many of those bytes as the file has.
 pub fn Source.bytes_of(self, first: Int, count: Int) -> [u8] {
-  @bytes[@packing.start_of(first)..min(@packing.size_of(first + count), @bytes.size)]
+  @bytes[@packing.start_of(first) - @start..@end_of(first + count) - @start]
 }
 
 // Unpacks `count` words, or fewer at the end of the file. Only a pair of words is sure to start and
@@ -48,7 +57,7 @@ pub fn Source.describe_stray_bits(self, word: Int) -> Text {
 }
 
 pub fn Source.describe_padding(self) -> Text {
-  "byte {@bytes.size - 1} ends with 4 zero bits of padding"
+  "byte {@start + @bytes.size - 1} ends with 4 zero bits of padding"
 }
 
 // Returns the bits of the incomplete final word in binary, or none if the last word is whole.

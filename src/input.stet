@@ -1,0 +1,58 @@
+// A file that's read a piece at a time, in any order and on any core.
+import io
+
+// A file that's smaller than this is read whole. So is a pipe, which can only be read once.
+const min_open_bytes = 1 << 16
+
+pub type Input = held(List<u8>) | open(file: io.File, size: Size)
+
+// Sets a failure to read apart from a failure to write.
+pub data Unreadable { error: io.Error }
+
+pub fn open(path: Path) -> Input {
+  open_or_read(path) catch error { fail Unreadable { error } }
+}
+
+fn open_or_read(path: Path) -> Input {
+  if io.stat(path) is some(stat) and stat.kind is :file and stat.size >= min_open_bytes {
+    file = io.open(path)
+    size = file.size()
+    return :open(file, size)
+  }
+
+  :held(io.reader(path).read_all())
+}
+
+pub fn Input.size(self) -> Size {
+  match self {
+    :held(bytes) => bytes.size
+    :open(_, size) => size
+  }
+}
+
+// Some of an input's bytes, from the offset `start`.
+pub type Window { start: Size = 0, bytes: List<u8> = [] }
+
+pub fn Window.new() -> Window { Window {} }
+
+pub fn Window.end(self) -> Size { @start + @bytes.size }
+
+// Returns the bytes between two offsets in the input, or as many of them as the window has.
+pub fn Window.between(self, from: Size, to: Size) -> [u8] {
+  @bytes[min(from, @end()) - @start..min(to, @end()) - @start]
+}
+
+// Reads the bytes between two offsets, or as many of them as the input has.
+pub fn Window.load(edit self, input: Input, from: Size, to: Size) {
+  @start = min(from, input.size())
+  size = min(to, input.size()) - @start
+  @bytes.grow_to(size, 0)
+  @bytes.truncate(size)
+  match input {
+    :held(bytes) => @bytes.copy_from(bytes[@start..][..size])
+    :open(file, _) => {
+      count = file.read_at(@start, edit @bytes) catch error { fail Unreadable { error } }
+      if count < size { fail Unreadable { error: file.error(:changed) } }
+    }
+  }
+}
