@@ -1,4 +1,5 @@
 // The small arrays that stand for vectors. Each fills one register with AVX-512, or two with AVX2.
+import masks
 
 // Eight words, or something about each of eight words.
 pub type Row = [u64; 8]
@@ -36,6 +37,12 @@ pub inline fn load(bytes: [u8], at: Int) -> ByteRow {
   bytes_by(k => bytes[at + k])
 }
 
+pub inline fn store(edit bytes: [u8], at: Int, row: ByteRow) {
+  require 0 <= at <= bytes.size - 64
+
+  for k in 0..64 { bytes[at + k] = row[k] }
+}
+
 // Treats the bytes as 32 numbers of 16 bits, and passes `change` each with its position.
 pub inline fn map16(bytes: ByteRow, change: fn(Int, u16) -> u16) -> ByteRow {
   var numbers = [u16(0); 32], changed = [u8(0); 64]
@@ -71,4 +78,9 @@ inline fn alternate_codes(row: Row, bits: Int, dropped: Int, first: Int) -> Byte
   bytes = bytes_of(row)
   pairs = bytes_by(k => bytes[k / 8 * 8 + max(6 + k % 2 - bits * (k % 8 / 2 * 2 + first) / 8, 0)])
   map16(pairs, (k, pair) => pair >> (16 - bits + dropped - bits * (k % 4 * 2 + first) % 8))
+}
+
+pub inline fn has_any(row: Row) -> Bool {
+  bytes = bytes_of(row)
+  masks.bitmask_x64(k => bytes[k] != 0) != 0
 }

@@ -1,36 +1,118 @@
 // A word listing has a line of twelve octal digits for each word. An incomplete final word is
 // written in binary after "bits", and a remark follows a #.
-import ./packing { Packing, word_bits }
+import ./digits
+import ./input { Input, Window }
+import ./job { Job, Page }
+import ./lanes { ByteRow, Row, bytes_by, bytes_of, row_by }
+import ./packing { Packing }
 import ./source { Source }
-import ./words
+import ./words { stray_flag }
 
-const octal_digits = 12
-const block_words = 8192
+pub const octal_digits = 12
+pub const line_bytes = octal_digits + 1
 
-// Passes the listing to `add` in pieces, and returns the number of doubtful words.
-pub fn write<E>(source: Source, add: fn([u8]) fails E) -> Int {
-  var doubts = 0, text = List<u8>()
-  for first in 0..source.word_count() by block_words {
-    text.clear()
-    for offset, word in source.unpack(first, block_words) {
-      index = first + offset
-      has_stray_bits = (word & words.stray_flag) != 0
-      if index < source.whole_words and not has_stray_bits {
-        text.extend(octal(word))
+// The lines of eight words take two vectors, the second of which starts here.
+pub const second_vector = 8 * line_bytes - 64
+
+// Its work and its tally count the doubtful words, in a piece and in all.
+pub type Listing { packing: Packing, file_size: Size, piece_size: Size }
+
+// A listing is over twice the size of its file, so the pieces are smaller than usual.
+pub fn Listing.new(
+  packing: Packing,
+  file_size: Size,
+  piece_bytes: Size = job.piece_bytes / 2,
+) -> Listing {
+  Listing { packing, file_size, piece_size: piece_bytes.round_up(packing.size_of(8)) }
+}
+
+pub Listing is Job {
+  Work = Int
+  Tally = Int
+
+  fn piece_count(self) -> Size { max(@file_size.ceil_div(@piece_size), 1) }
+  fn new_work(self) -> Int { 0 }
+  fn new_tally(self) -> Int { 0 }
+
+  fn load(self, input: Input, index: Size, edit window: Window) {
+    window.load(input, index * @piece_size, (index + 1) * @piece_size)
+  }
+
+  fn prepare(self, index: Size, window: Window, edit work: Int, edit page: Page) {
+    start = index * @piece_size
+    source = Source(@packing, window.between(start, start + @piece_size), start)
+    work = write_lines(source, edit page.rows)
+  }
+
+  fn join(self, _index: Size, _window: Window, edit work: Int, edit _page: Page, edit tally: Int) {
+    tally += work
+  }
+}
+
+// Replaces `text` with the source's lines, and returns the number of doubtful words.
+fn write_lines(source: Source, edit text: List<u8>) -> Int {
+  end = source.word_count()
+  var next: Int = source.first_word(), size = 0, doubts = 0, lines = List<u8>()
+  while next < end {
+    text.grow_to(size + (end - next) * line_bytes, 0)
+    sound = write_sound_rows(source.packing, source.bytes_of(next, end - next), edit text[size..])
+    (next, size) = (next + sound, size + sound * line_bytes)
+
+    lines.clear()
+    for word in source.unpack(next, 8) {
+      if next < source.whole_words and (word & stray_flag) == 0 {
+        lines.extend(octal(word))
       } else {
-        text.extend(doubtful_line(source, index, word))
+        lines.extend(doubtful_line(source, next, word))
         doubts += 1
       }
 
-      text.push('\n')
+      lines.push('\n')
+      next += 1
     }
 
-    add(text)
+    text.grow_to(size + lines.size, 0)
+    text[size..][..lines.size].copy_from(lines)
+    size += lines.size
   }
 
-  if source.ending is :padding { add("# {source.describe_padding()}\n") }
-
+  text.truncate(size)
+  if source.ending is :padding { text.extend("# {source.describe_padding()}\n") }
   doubts
+}
+
+// Lists eight words at a time, until some have stray bits or `bytes` has nearly run out. Returns
+// how many words that was.
+simd fn write_sound_rows(packing: Packing, bytes: [u8], edit text: [u8]) -> Size {
+  var count: Size = 0
+  packing.as_literal(
+    literal => for at in 0..bytes.size - 63 by literal.start_of(8) {
+      row = words.row_in(literal, lanes.load(bytes, at), false)
+      if lanes.has_any(row_by(k => row[k] & stray_flag)) { break }
+
+      lanes.store(edit text, count * line_bytes, lines_of(row, 0))
+      lanes.store(edit text, count * line_bytes + second_vector, lines_of(row, second_vector))
+      count += 8
+    }
+  )
+
+  count
+}
+
+// Returns part of the lines of eight words.
+inline fn lines_of(row: Row, from: Int) -> ByteRow {
+  heads = bytes_of(digits.octal(row_by(k => row[k] <<% 28)))
+  tails = bytes_of(digits.octal(row_by(k => row[k] <<% 52)))
+  bytes_by(k => {
+    (line, column) = ((from + k) / line_bytes, (from + k) % line_bytes)
+    if column < 8 {
+      heads[8 * line + column]
+    } else if column < octal_digits {
+      tails[8 * line + column - 8]
+    } else {
+      '\n'
+    }
+  })
 }
 
 inline fn octal(word: u64) -> [u8; octal_digits] {
@@ -46,59 +128,7 @@ fn doubtful_line(source: Source, index: Int, word: u64) -> Text {
     remarks.push("the final word is incomplete")
   }
 
-  if (word & words.stray_flag) != 0 { remarks.push(source.describe_stray_bits(index)) }
+  if (word & stray_flag) != 0 { remarks.push(source.describe_stray_bits(index)) }
 
   "{value} # word {index}, byte {source.byte_of(index)}: {remarks.join("; ")}"
-}
-
-pub table Problem | message: Str {
-  not_a_word      | "expected 12 octal digits, or 'bits' and 1 to 35 binary digits"
-  after_the_end   | "nothing can follow an incomplete word"
-  off_a_byte      | "in this packing, the incomplete word wouldn't end at the end of a byte"
-}
-
-pub data Error { line: Int, problem: Problem }
-
-// Returns the bytes that hold a listing's words in this packing.
-pub fn repack(listing: [u8], packing: Packing) -> List<u8> {
-  var found = List<u64>(), line = 0
-  var incomplete: Incomplete? = none
-  for text in listing.split('\n') {
-    line += 1
-    value = text.cut('#').0.trim()
-    if value.is_empty() { continue }
-    if incomplete is not none { fail Error { line, problem: :after_the_end } }
-
-    if value.size == octal_digits and value.parse_digits_u64(8) is some(word) {
-      found.push(word)
-    } else if value.strip_prefix("bits ") is some(digits)
-        and digits.size < word_bits
-        and digits.parse_digits_u64(2) is some(bits) {
-      found.push(bits << (word_bits - digits.size))
-      incomplete = Incomplete { line, bits: digits.size }
-    } else {
-      fail Error { line, problem: :not_a_word }
-    }
-  }
-
-  var bytes = words.pack(packing, found)
-  if incomplete is some(last) {
-    size = size_with(packing, found.size - 1, last.bits)
-    bytes.truncate(size else fail Error { line: last.line, problem: :off_a_byte })
-  }
-
-  bytes
-}
-
-type Incomplete { line: Int, bits: Int }
-
-// Returns the size of a file that holds exactly these whole words and extra bits, if one can.
-fn size_with(packing: Packing, whole_words: Int, extra_bits: Int) -> Int? {
-  for size in 1..=6 {
-    if packing.data_bits_in(size, whole_words % 2 == 1) == extra_bits {
-      return packing.start_of(whole_words) + size
-    }
-  }
-
-  none
 }

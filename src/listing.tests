@@ -1,9 +1,40 @@
 import ./model
+import ./repacking { Error, Repacking }
+import ./samples { Recipe }
 
-fn listed(packing: Packing, bytes: [u8]) -> Text {
+fn listed(packing: Packing, bytes: [u8], piece_bytes: Size = 20_000) -> Text {
   var text = List<u8>()
-  _ = write(Source(packing, bytes), piece => text.extend(piece))
+  _ = job.run(
+    Listing(packing, bytes.size, piece_bytes),
+    :held(copy bytes),
+    page => text.extend(page.rows),
+  )
   text.utf8_lossy()
+}
+
+fn repack(text: [u8], packing: Packing) -> List<u8> {
+  var bytes = List<u8>()
+  work = Repacking(packing, text.size, piece_bytes: 20_000)
+  progress = job.run(work, :held(copy text), page => bytes.extend(page.rows))
+  if progress.error is some(error) { fail error }
+  bytes
+}
+
+fn plain_listing(source: Source) -> Text {
+  var text = ""
+  for index, word in source.unpack(0, source.word_count().round_up(2)) {
+    is_sound = index < source.whole_words and word < stray_flag
+    text.add("{if is_sound { word.to_radix(8, 12) } else { doubtful_line(source, index, word) }}\n")
+  }
+
+  if source.ending is :padding { text.add("# {source.describe_padding()}\n") }
+  text
+}
+
+test "vectors list what a plain loop does" (recipe: Recipe) {
+  (_, bytes) = recipe.make()
+  expect listed(recipe.packing, bytes, recipe.piece_bytes)
+    == plain_listing(Source(recipe.packing, bytes))
 }
 
 test "repacking a listing reproduces every data bit" (packing: Packing, bytes: List<u8>) {
@@ -11,8 +42,8 @@ test "repacking a listing reproduces every data bit" (packing: Packing, bytes: L
     == model.packed(packing, model.data_bits(packing, bytes))
 }
 
-test "a listing of several blocks keeps its words in order" {
-  bytes = List.filled_by(block_words * 9 + 7, at => u8(at % 251))
+test "a listing of several pieces keeps its words in order" {
+  bytes = List.filled_by(8192 * 9 + 7, at => u8(at % 251))
   expect repack(listed(:nine, bytes), :nine) == bytes
 }
 

@@ -9,10 +9,10 @@ import ./detection
 import ./input { Input, Unreadable }
 import ./job
 import ./layout
-import ./listing
+import ./listing { Listing }
 import ./packing { Packing }
 import ./recovery { Recovery }
-import ./source { Source }
+import ./repacking { Progress, Repacking }
 
 // Recovers text and numbers from 36-bit words that were copied into bytes.
 type Command =
@@ -169,9 +169,11 @@ fn detect(file: Path, options: Definitions) -> Outcome {
 
 fn list_words(file: Path, packing: Packing, out: Path?) -> Outcome {
   check_apart(out, file)
-  bytes = read_input(file)
+  source = input.open(file)
   var doubts = 0
-  io.save_or_print(out, add => { doubts = listing.write(Source(packing, bytes), add) }) catch e {
+  io.save_or_print(out, add => {
+    doubts = job.run(Listing(packing, source.size()), source, page => add(page.rows))
+  }) catch io.Error(e) {
     fail lost_output(e)
   }
 
@@ -184,13 +186,23 @@ fn list_words(file: Path, packing: Packing, out: Path?) -> Outcome {
 
 fn repack(file: Path, packing: Packing, out: Path?) -> Outcome {
   check_apart(out, file)
-  text = read_input(file)
-  bytes = listing.repack(text, packing) catch e {
-    fail bad_input("listing, line {e.line}: {e.problem.message}")
+  source = input.open(file)
+  work = Repacking(packing, source.size())
+
+  // Nothing is written if the listing has a mistake.
+  check_listing(job.run(work, source, _ => {}))
+  io.save_or_print(out, add => {
+    check_listing(job.run(work, source, page => add(page.rows)))
+  }) catch io.Error(e) {
+    fail lost_output(e)
   }
 
-  io.save_or_print(out, add => add(bytes)) catch e { fail lost_output(e) }
   :clean
+}
+
+fn check_listing(progress: Progress) {
+  error = progress.error else return
+  fail bad_input("listing, line {error.line}: {error.problem.message}")
 }
 
 fn run(command: Command) -> Outcome {

@@ -56,7 +56,7 @@ test "bad input and lost output have their own exit codes" with scenarios {
     expect run_command("words x -p six") == refusal(2, "\"x\": no such file or folder")
     write_file("bad", "9")
     expect run_command("repack bad -p six")
-      == refusal(2, "listing, line 1: {listing.Problem.not_a_word.message}")
+      == refusal(2, "listing, line 1: {repacking.Problem.not_a_word.message}")
     expect run_command("repack listing -p six -o x/y")
       == refusal(3, "the output couldn't be written: \"x/y\": no such file or folder")
   })

@@ -15,6 +15,18 @@ pub table Packing | label: Str   | pair_bytes: Int | unused: u64 {
   six             | "six"        | 12              | 0xc0c0_c0c0_c0c0_0000
 }
 
+// Calls `f` with this packing. Each packing gets its own copy of `f`, in which shuffles and shifts
+// are constant.
+pub inline fn Packing.as_literal(self, f: fn(Packing)) {
+  match self {
+    :nine => f(:nine)
+    :five => f(:five)
+    :five_left => f(:five_left)
+    :five_right => f(:five_right)
+    :six => f(:six)
+  }
+}
+
 // Marks the bits of a window that are this word's half of its pair's bytes.
 spec fn Packing.share_of_pair(self, is_odd: Bool) -> u64 {
   bits = @pair_bytes * 8 / 2

@@ -1,5 +1,5 @@
-// Turns bytes into words with vector instructions, and words back into bytes.
-import ./lanes { ByteRow, Row, bytes_by, row_by, row_of }
+// Turns bytes into words, and words back into bytes, eight at a time.
+import ./lanes { ByteRow, Row, bytes_by, bytes_of, row_by, row_of }
 import ./packing { Packing, word_mask }
 
 // This is set above an unpacked word's 36 bits if its packing's unused bits weren't all zero.
@@ -26,72 +26,50 @@ pub fn padded(bytes: [u8], at: Int) -> ByteRow {
   row
 }
 
-// A row is four words, which fill an AVX2 vector. Its last window ends within this many bytes.
-const row_reach = 32
-
-inline fn unpack_row(packing: Packing, bytes: [u8], at: Size) -> [u64; 4] {
-  require at + row_reach <= bytes.size
-
-  var row = [u64(0); 4]
-  for k in 0..4 { row[k] = bytes.load_be64(at + packing.start_of(k)) }
-  for k in 0..4 {
-    flag = if (row[k] & packing.unused) == 0 { 0 } else { stray_flag }
-    row[k] = packing.word_in(row[k], k % 2 == 1) | flag
-  }
-
-  row
-}
-
-inline fn unpack_rows_as(packing: Packing, bytes: [u8], edit words: [u64]) {
-  for row_index in 0..words.size / 4 {
-    row = unpack_row(packing, bytes, row_index * 2 * packing.pair_bytes)
-    for k in 0..4 { words[row_index * 4 + k] = row[k] }
-  }
-}
-
-// Each arm passes a literal, so that it gets its own loop, with constant shuffles and shifts.
-simd fn unpack_rows(packing: Packing, bytes: [u8], edit words: [u64]) {
-  match packing {
-    :nine => unpack_rows_as(:nine, bytes, edit words)
-    :five => unpack_rows_as(:five, bytes, edit words)
-    :five_left => unpack_rows_as(:five_left, bytes, edit words)
-    :five_right => unpack_rows_as(:five_right, bytes, edit words)
-    :six => unpack_rows_as(:six, bytes, edit words)
-  }
-}
-
 // Returns every word that has at least one bit in `bytes`, each with its `stray_flag`. The missing
 // bits of an incomplete final word are zero, and `Packing.ending` says how many of them are real.
-pub fn unpack(packing: Packing, bytes: [u8]) -> List<u64> {
+pub simd fn unpack(packing: Packing, bytes: [u8]) -> List<u64> {
   count = packing.whole_words(bytes.size) + Int(packing.ending(bytes) is :incomplete(_))
-  var words = List.filled(count.round_up(4), u64(0))
-
-  // A row reads past its own bytes, so the last few are unpacked from a padded copy.
-  direct = packing.whole_words(max(bytes.size - row_reach, 0)).round_down(4)
-  unpack_rows(packing, bytes, edit words[..direct])
-
-  rest = bytes[packing.start_of(direct)..]
-  var padded = [u8(0); 3 * row_reach]
-  padded[..rest.size].copy_from(rest)
-  unpack_rows(packing, padded, edit words[direct..])
+  var words = List<u64>()
+  packing.as_literal(
+    literal => for first in 0..count by 8 {
+      words.extend(row_in(literal, padded(bytes, literal.start_of(first)), false))
+    }
+  )
 
   words.truncate(count)
   words
 }
 
-// Packs the low 36 bits of each word. Unused bits and padding are zero.
-pub fn pack(packing: Packing, words: [u64]) -> List<u8> {
-  size = packing.size_of(words.size)
-  var bytes = List.filled(size + 8, u8(0))
-  for index, word in words {
-    at = packing.start_of(index)
-    is_odd = index % 2 == 1
+// Returns the bytes of eight words, and then some that mean nothing.
+inline fn packed_row(packing: Packing, row: Row) -> ByteRow {
+  windows = bytes_of(row_by(k => packing.window_of(row[k] & word_mask, k % 2 == 1)))
+  (starts, ends) = (owners_bytes(packing, windows, 0), owners_bytes(packing, windows, 1))
+  bytes_by(k => starts[k] | ends[k])
+}
 
-    // An odd word may share its first byte with the word before it.
-    shared_byte = u64(bytes[at]) << 56
-    bytes.store_be64(at, shared_byte | packing.window_of(word & word_mask, is_odd))
-  }
+// Takes each byte from the window of the word that has its first half, or its second.
+inline fn owners_bytes(packing: Packing, windows: ByteRow, half: Int) -> ByteRow {
+  bytes_by(k => {
+    word = (2 * k + half) / packing.pair_bytes
+    windows[(8 * word + 7 - (k - packing.start_of(word))) % 64]
+  })
+}
 
-  bytes.truncate(size)
-  bytes
+// Replaces `bytes` with the low 36 bits of each word. Unused bits and padding are zero.
+pub simd fn pack(packing: Packing, words: [u64], edit bytes: List<u8>) {
+  bytes.grow_to(packing.size_of(words.size) + 64, 0)
+  whole = words.size.round_down(8)
+  var last = lanes.zeros
+  last[..words.size - whole].copy_from(words[whole..])
+  packing.as_literal(literal => {
+    for first in 0..words.size - 7 by 8 {
+      row = row_by(k => words[first + k])
+      lanes.store(edit bytes, literal.start_of(first), packed_row(literal, row))
+    }
+
+    lanes.store(edit bytes, literal.start_of(whole), packed_row(literal, last))
+  })
+
+  bytes.truncate(packing.size_of(words.size))
 }

@@ -20,6 +20,12 @@ fn plain_unpack(packing: Packing, bytes: [u8]) -> List<u64> {
   words
 }
 
+fn packed(packing: Packing, words: [u64]) -> List<u8> {
+  var bytes = List.filled(9, u8(0xff))
+  pack(packing, words, edit bytes)
+  bytes
+}
+
 fn without_unused_bits(packing: Packing, bytes: [u8]) -> List<u8> {
   model.packed(packing, model.data_bits(packing, bytes))
 }
@@ -27,7 +33,7 @@ fn without_unused_bits(packing: Packing, bytes: [u8]) -> List<u8> {
 fn check_against_model(packing: Packing, bytes: [u8]) {
   words = unpack(packing, bytes)
   expect words == plain_unpack(packing, bytes)
-  expect pack(packing, words)[..bytes.size] == without_unused_bits(packing, bytes)
+  expect packed(packing, words)[..bytes.size] == without_unused_bits(packing, bytes)
 }
 
 test "unpacking matches the model, and repacking restores the data bits" (
@@ -49,5 +55,5 @@ test "every size is right, on both sides of the padded copy" {
 
 test "packing matches the model" (packing: Packing, words: List<u64>) {
   bits = words.flat_map(word => model.bits_of(Int(word & word_mask), 36))
-  expect pack(packing, words) == model.packed(packing, bits)
+  expect packed(packing, words) == model.packed(packing, bits)
 }

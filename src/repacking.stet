@@ -1,0 +1,234 @@
+// Packs a word listing into bytes again.
+import ./input { Input, Window }
+import ./job { Job, Page }
+import ./lanes { ByteRow, Row, bytes_by, each_byte, row_by, row_of }
+import ./listing { line_bytes, octal_digits, second_vector }
+import ./packing { Packing, word_bits }
+import ./words
+
+pub table Problem | message: Str {
+  not_a_word      | "expected 12 octal digits, or 'bits' and 1 to 35 binary digits"
+  after_the_end   | "nothing can follow an incomplete word"
+  off_a_byte      | "in this packing, the incomplete word wouldn't end at the end of a byte"
+}
+
+pub data Error { line: Int, problem: Problem }
+
+type Incomplete { line: Int, bits: Int }
+
+// A piece has the lines that start in it.
+pub type Repacking { packing: Packing, file_size: Size, piece_size: Size }
+
+// A listing is over twice the size of its file, so the pieces are larger than usual.
+pub fn Repacking.new(
+  packing: Packing,
+  file_size: Size,
+  piece_bytes: Size = 2 * job.piece_bytes,
+) -> Repacking {
+  Repacking { packing, file_size, piece_size: piece_bytes }
+}
+
+// What a piece's lines hold. They're numbered from the start of the piece.
+pub type Parsed {
+  // The first `count` are in use. The very first is a place for a word left by an earlier piece.
+  words: List<u64> = [],
+  count: Size = 1,
+  lines: Int = 0,
+  first_value_line: Int? = none,
+  incomplete: Incomplete? = none,
+  error: Error? = none,
+}
+
+pub type Progress {
+  lines: Int = 0,
+
+  // Words are packed in pairs, so an odd one waits for the next piece.
+  odd_word: u64? = none,
+  has_ended: Bool = false,
+
+  // If the listing has a mistake, the bytes that were written are no good.
+  pub readonly error: Error? = none,
+}
+
+pub Repacking is Job {
+  Work = Parsed
+  Tally = Progress
+
+  fn piece_count(self) -> Size { max(@file_size.ceil_div(@piece_size), 1) }
+  fn new_work(self) -> Parsed { Parsed {} }
+  fn new_tally(self) -> Progress { Progress {} }
+
+  // Reads further and further past the piece, until it has the end of the piece's last line.
+  fn load(self, input: Input, index: Size, edit window: Window) {
+    var extra: Size = 128
+    loop {
+      window.load(input, max(index * @piece_size - 1, 0), (index + 1) * @piece_size + extra)
+      lines = @lines_in(index, window)
+      if window.end() == @file_size or lines.is_empty() or lines.ends_with("\n") { return }
+      extra *= 4
+    }
+  }
+
+  fn prepare(self, index: Size, window: Window, edit work: Parsed, edit _page: Page) {
+    work.parse(@lines_in(index, window))
+  }
+
+  fn join(
+    self,
+    index: Size,
+    _window: Window,
+    edit work: Parsed,
+    edit page: Page,
+    edit tally: Progress,
+  ) {
+    tally.note_mistake(work)
+    if tally.error is none {
+      tally.pack(@packing, edit work, index + 1 == @piece_count(), edit page.rows)
+    } else {
+      page.rows.clear()
+    }
+
+    tally.lines += work.lines
+  }
+}
+
+fn Repacking.lines_in(self, index: Size, window: Window) -> [u8] {
+  window.between(
+    next_line(window, index * @piece_size),
+    next_line(window, (index + 1) * @piece_size),
+  )
+}
+
+// Returns where the first line starts at `offset` or later, or else where the window ends.
+fn next_line(window: Window, offset: Size) -> Size {
+  if offset == 0 { return 0 }
+  min(offset + window.between(offset - 1, window.end()).find_or_end('\n'), window.end())
+}
+
+// Keeps the first mistake, except that any other comes before a word that's off a byte.
+fn Progress.note_mistake(edit self, parsed: Parsed) {
+  if @error is some(error) and error.problem is not :off_a_byte { return }
+
+  if @has_ended and parsed.first_value_line is some(line) {
+    @error = Error { line: @lines + line, problem: :after_the_end }
+  } else if parsed.error is some(error) {
+    @error = Error { ..error, line: @lines + error.line }
+  }
+}
+
+fn Progress.pack(
+  edit self,
+  packing: Packing,
+  edit parsed: Parsed,
+  is_last: Bool,
+  edit bytes: List<u8>,
+) {
+  var first = 1, end = parsed.count
+  if @odd_word.take() is some(word) { (parsed.words[0], first) = (word, 0) }
+  if (end - first) % 2 == 1 and not is_last and parsed.incomplete is none {
+    end -= 1
+    @odd_word = parsed.words[end]
+  }
+
+  words.pack(packing, parsed.words[first..end], edit bytes)
+  last = parsed.incomplete else return
+  @has_ended = true
+  match size_with(packing, end - first - 1, last.bits) {
+    some(size) => bytes.truncate(size)
+    none => @error = Error { line: @lines + last.line, problem: :off_a_byte }
+  }
+}
+
+// Returns the size of a file that holds exactly these whole words and extra bits, if one can.
+fn size_with(packing: Packing, whole_words: Int, extra_bits: Int) -> Int? {
+  for size in 1..=6 {
+    if packing.data_bits_in(size, whole_words % 2 == 1) == extra_bits {
+      return packing.start_of(whole_words) + size
+    }
+  }
+
+  none
+}
+
+// Forgets any earlier piece, and stops at the first mistake.
+fn Parsed.parse(edit self, text: [u8]) {
+  self = Parsed { words: @words.take() }
+  @words.grow_to(text.size / line_bytes + 3, 0)
+  var rest = text
+  while not rest.is_empty() and @error is none {
+    (line, after) = rest.cut('\n')
+    @parse_line(line)
+    rest = after else break
+    if @first_value_line is not none and @incomplete is none {
+      count = parse_plain_rows(rest, edit @words[@count..])
+      (@count, @lines) = (@count + count, @lines + count)
+      rest = rest[count * line_bytes..]
+    }
+  }
+}
+
+fn Parsed.parse_line(edit self, text: [u8]) {
+  @lines += 1
+  value = text.cut('#').0.trim()
+  if value.is_empty() { return }
+
+  @first_value_line = @first_value_line else @lines
+  if @incomplete is not none {
+    @error = Error { line: @lines, problem: :after_the_end }
+  } else if value.size == octal_digits and value.parse_digits_u64(8) is some(word) {
+    @add(word)
+  } else if value.strip_prefix("bits ") is some(digits)
+      and digits.size < word_bits
+      and digits.parse_digits_u64(2) is some(bits) {
+    @add(bits << (word_bits - digits.size))
+    @incomplete = Incomplete { line: @lines, bits: digits.size }
+  } else {
+    @error = Error { line: @lines, problem: :not_a_word }
+  }
+}
+
+fn Parsed.add(edit self, word: u64) {
+  @words[@count] = word
+  @count += 1
+}
+
+// Reads eight lines at a time, for as long as they have only a word's digits. Returns how many
+// lines that was.
+simd fn parse_plain_rows(text: [u8], edit found: [u64]) -> Size {
+  var count: Size = 0
+  for at in 0..text.size - 8 * line_bytes + 1 by 8 * line_bytes {
+    (first, second) = (lanes.load(text, at), lanes.load(text, at + second_vector))
+
+    // These have a line's first eight digits, and its last seven and its newline.
+    (heads, tails) = (columns_of(first, second, 0), columns_of(first, second, 5))
+    wrong = row_by(k => {
+      ((heads[k] & (each_byte * 0xf8)) ^ (each_byte * '0'))
+        | ((tails[k] & 0xf8f8_f8f8_f8f8_f8ff) ^ 0x3030_3030_3030_300a)
+    })
+
+    if lanes.has_any(wrong) { break }
+
+    edit row = found[count..][..8]
+    for k in 0..8 {
+      row[k] = (octal_value(heads[k]) << 12) | (octal_value(tails[k] >> 8) & 0o7777)
+    }
+
+    count += 8
+  }
+
+  count
+}
+
+// Returns eight bytes of each line as a big-endian number.
+inline fn columns_of(first: ByteRow, second: ByteRow, from: Int) -> Row {
+  row_of(bytes_by(k => {
+    at = k / 8 * line_bytes + from + 7 - k % 8
+    if at < 64 { first[at] } else { second[at - second_vector] }
+  }))
+}
+
+inline fn octal_value(digits: u64) -> u64 {
+  twos = ((digits >> 5) & 0x0038_0038_0038_0038) | (digits & 0x0007_0007_0007_0007)
+  fours = (twos | (twos >> 10)) & 0x0000_0fff_0000_0fff
+  (fours | (fours >> 20)) & 0xff_ffff
+}

@@ -1,0 +1,88 @@
+import random
+import ./model
+
+type Outcome = packed(List<u8>) | refused(Error)
+type PieceBytes = Int where 1 <= it <= 600
+
+// Reads a whole listing, a line at a time.
+fn plain_repack(whole: [u8], packing: Packing) -> List<u8> {
+  var found = List<u64>(), line = 0
+  var incomplete: Incomplete? = none
+  for text in whole.split('\n') {
+    line += 1
+    value = text.cut('#').0.trim()
+    if value.is_empty() { continue }
+    if incomplete is not none { fail Error { line, problem: :after_the_end } }
+
+    if value.size == octal_digits and value.parse_digits_u64(8) is some(word) {
+      found.push(word)
+    } else if value.strip_prefix("bits ") is some(digits)
+        and digits.size < word_bits
+        and digits.parse_digits_u64(2) is some(bits) {
+      found.push(bits << (word_bits - digits.size))
+      incomplete = Incomplete { line, bits: digits.size }
+    } else {
+      fail Error { line, problem: :not_a_word }
+    }
+  }
+
+  var bytes = model.packed(packing, found.flat_map(word => model.bits_of(Int(word), 36)))
+  if incomplete is some(last) {
+    size = size_with(packing, found.size - 1, last.bits)
+    bytes.truncate(size else fail Error { line: last.line, problem: :off_a_byte })
+  }
+
+  bytes
+}
+
+fn check_against_plain(text: [u8], packing: Packing, piece_bytes: Size) {
+  var bytes = List<u8>()
+  work = Repacking(packing, text.size, piece_bytes)
+  outcome: Outcome = match job.run(work, :held(copy text), page => bytes.extend(page.rows)).error {
+    some(error) => :refused(error)
+    none => :packed(bytes)
+  }
+
+  expect outcome == (Outcome.packed(plain_repack(text, packing)) catch e { Outcome.refused(e) })
+}
+
+test "any listing is packed or refused as a plain loop would" (
+  packing: Packing,
+  piece_bytes: PieceBytes,
+  seed: u32,
+) {
+  var rng = random.new(seed), lines = List<Text>()
+  for _ in 0..rng.below(70) {
+    word = rng.below(1 << 36).to_radix(8, 12)
+    lines.push(match rng.below(50) {
+      0 => ""
+      1 => " {word}\r"
+      2 => "{word} # {"remark ".repeat(rng.below(200))}"
+      else => word
+    })
+  }
+
+  for _ in 0..rng.below(4) {
+    bits = "bits {"1".repeat(2 * rng.below(19))}"
+    lines.push([bits, "", "# {"remark ".repeat(30)}", "123456701234", "9"][rng.below(5)])
+  }
+
+  check_against_plain(lines.join("\n"), packing, piece_bytes)
+}
+
+test "a wrong byte anywhere in eight lines is noticed" {
+  for at in 0..10 * line_bytes {
+    for byte in "8/p\n\t *#1".bytes {
+      var text = "123456701234\n".repeat(10).into_bytes()
+      text[at] = byte
+      check_against_plain(text, :five, 1000)
+    }
+  }
+}
+
+test "an incomplete word ends a listing, wherever the pieces are cut" {
+  (bits, after) = (each("1111", "111"), each("", "123456701234", "9"))
+  for piece_bytes in 1..50 {
+    check_against_plain("123456701234\nbits {bits}\n# a remark\n{after}", :nine, piece_bytes)
+  }
+}
