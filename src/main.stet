@@ -10,9 +10,11 @@ import ./input { Input, Unreadable }
 import ./job
 import ./layout
 import ./listing { Listing }
+import ./output { Outputs }
 import ./packing { Packing }
 import ./recovery { Recovery }
 import ./repacking { Progress, Repacking }
+import ./stop { Outcome, Stop, bad_input, lost_output }
 
 // Recovers text and numbers from 36-bit words that were copied into bytes.
 type Command =
@@ -55,17 +57,6 @@ Definitions is cli.Cli {
 
 Conversion is cli.Cli { packing as "-p --packing", out as "-o --out FILE" }
 
-table Outcome | exit_code: u8 {
-  clean       | 0
-  doubtful    | 1
-  bad_input   | 2
-  lost_output | 3
-  undecided   | 4
-}
-
-// A run that ends early, with a message for the user.
-type Stop { outcome: Outcome, message: Text }
-
 fn read_input(path: Path) -> List<u8> {
   io.reader(path).read_all() catch e { fail bad_input("{e}") }
 }
@@ -87,64 +78,16 @@ fn read_format(table_file: Path, layout_file: Path) -> Format {
   Format { charset: characters, layout: fields }
 }
 
-fn would_replace(output: Path, other: Path) -> Bool {
-  // A device or a pipe isn't replaced, and two names that don't exist yet may still be one file.
-  stat = io.stat(output) else return io.is_within(output, other)
-  stat.kind is :file and io.is_same_file(output, other)
-}
-
-fn check_apart(output: Path?, other: Path?) {
-  (some(first), some(second)) = (output, other) else return
-  clashes = would_replace(first, second) catch e { fail bad_input("{e}") }
-  if clashes {
-    fail bad_input("an output would overwrite another of the command's files")
-  }
-}
-
-fn bad_input(message: Str) -> Stop { Stop { outcome: :bad_input, message } }
-
-fn lost_output(error: io.Error) -> Stop {
-  Stop { outcome: :lost_output, message: "the output couldn't be written: {error}" }
-}
-
-fn write_stderr(bytes: [u8]) {
-  if Stderr.write(bytes) is :failed(reason) { fail io.Error { path: "standard error", reason } }
-}
-
-fn with_report<E>(path: Path?, fill: fn(fn([u8]) fails io.Error) fails E | io.Error) {
-  if path is none { fill(write_stderr) } else { io.save_or_print(path, fill) }
-}
-
 fn read_records(file: Path, options: Reading) -> Outcome {
   (table_file, layout_file) = (options.table_file.path(), options.layout_file.path())
-  (out, report) = (options.out?.path(), options.report?.path())
-  check_apart(out, report)
-  for input in [file, table_file, layout_file] {
-    check_apart(out, input)
-    check_apart(report, input)
-  }
+  outputs = Outputs { rows: options.out?.path(), report: options.report?.path() }
+  outputs.check([file, table_file, layout_file])
 
   format = read_format(table_file, layout_file)
   source = input.open(file)
   (packing, heading) = choose_packing(options.packing, source, format)
-  recovery = Recovery(packing, format, heading, source.size())
-
-  var doubtful = 0
-  with_report(report, add_report => {
-    io.save_or_print(out, add_rows => {
-      doubtful = job.run(recovery, source, page => {
-        add_rows(page.rows)
-        add_report(page.report)
-      }).doubtful_records
-    })
-
-    // A link to a new file can only be recognized now that the records are saved.
-    check_apart(out, report)
-  }) catch io.Error(e) {
-    fail lost_output(e)
-  }
-
-  if doubtful == 0 { :clean } else { :doubtful }
+  report = outputs.write(Recovery(packing, format, heading, source.size()), source)
+  if report.doubtful_records == 0 { :clean } else { :doubtful }
 }
 
 // Also returns the start of the report, which says how the packing was chosen.
@@ -168,15 +111,10 @@ fn detect(file: Path, options: Definitions) -> Outcome {
 }
 
 fn list_words(file: Path, packing: Packing, out: Path?) -> Outcome {
-  check_apart(out, file)
+  outputs = Outputs { rows: out }
+  outputs.check([file])
   source = input.open(file)
-  var doubts = 0
-  io.save_or_print(out, add => {
-    doubts = job.run(Listing(packing, source.size()), source, page => add(page.rows))
-  }) catch io.Error(e) {
-    fail lost_output(e)
-  }
-
+  doubts = outputs.write(Listing(packing, source.size()), source)
   if doubts == 0 { return :clean }
   io.print_error(
     "recover36: the listing marks {doubts.with_noun("doubtful word", "doubtful words")}"
@@ -185,16 +123,14 @@ fn list_words(file: Path, packing: Packing, out: Path?) -> Outcome {
 }
 
 fn repack(file: Path, packing: Packing, out: Path?) -> Outcome {
-  check_apart(out, file)
+  outputs = Outputs { rows: out }
+  outputs.check([file])
   source = input.open(file)
   work = Repacking(packing, source.size())
-
-  // Nothing is written if the listing has a mistake.
-  check_listing(job.run(work, source, _ => {}))
-  io.save_or_print(out, add => {
-    check_listing(job.run(work, source, page => add(page.rows)))
-  }) catch io.Error(e) {
-    fail lost_output(e)
+  if outputs.save(work, source, check_listing) is none {
+    // A pipe can't take its bytes back, so the whole listing is checked before any are written.
+    check_listing(job.run(work, source, _ => {}))
+    _ = outputs.stream(work, source, check_listing)
   }
 
   :clean
@@ -217,12 +153,13 @@ fn run(command: Command) -> Outcome {
 fn main() -> u8 {
   command = cli.read<Command>("recover36") catch e { return cli.report(e) }
   outcome = run(command) catch e {
-    stop = match e {
-      Stop(stop) => stop
+    ending = match e {
+      Stop(given) => given
+      io.Error(error) => lost_output(error)
       Unreadable { error } => bad_input("{error}")
     }
 
-    return io.report(stop.outcome.exit_code, "recover36: {system.unquoted_line(stop.message)}")
+    return io.report(ending.outcome.exit_code, "recover36: {system.unquoted_line(ending.message)}")
   }
 
   outcome.exit_code

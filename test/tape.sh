@@ -28,6 +28,14 @@ for packing in nine five five-left five-right six; do
   grep -qx '10,485,760 records, 0 doubtful, in 0 stretches' report
 done
 
+# Plain files are written by every core at once, and have to match what a pipe gets.
+"$PROGRAM" read tape -t table -l layout -o saved -r saved-report
+tail -n +2 saved | cut -f 4- | cmp - rows
+cmp saved-report report
+"$PROGRAM" words tape -p six -o listing
+"$PROGRAM" repack listing -p six -o saved
+cmp saved tape
+
 # The longest record that a layout allows, with every one of its characters unknown.
 printf 'all text 1572864\n' > layout
 head -c 3145728 /dev/zero | tr '\0' '\077' > tape

@@ -1,0 +1,103 @@
+// Writes a job's rows and report to wherever the user has asked.
+import io
+import ./draft { Draft }
+import ./input { Input, Unreadable }
+import ./job { Job }
+import ./relay { write_stderr }
+import ./stop { Stop, bad_input }
+
+// With no path, the rows go to standard output, and the report to standard error.
+pub data Outputs { rows: Path?, report: Path? = none }
+
+fn would_replace(output: Path, other: Path) -> Bool {
+  // A device or a pipe isn't replaced, and two names that don't exist yet may still be one file.
+  stat = io.stat(output) else return io.is_within(output, other)
+  stat.kind is :file and io.is_same_file(output, other)
+}
+
+fn check_apart(output: Path?, other: Path?) {
+  (some(first), some(second)) = (output, other) else return
+  clashes = would_replace(first, second) catch e { fail bad_input("{e}") }
+  if clashes {
+    fail bad_input("an output would overwrite another of the command's files")
+  }
+}
+
+// Fails if an output would replace an input, or the other output.
+pub fn Outputs.check(self, inputs: [Path]) {
+  check_apart(@rows, @report)
+  for input in inputs {
+    check_apart(@rows, input)
+    check_apart(@report, input)
+  }
+}
+
+// The quick way, which needs plain files. For any other output it does nothing, and returns none.
+// Nothing is saved if `approve` fails.
+pub fn Outputs.save<J: Job>(
+  self,
+  work: J,
+  input: Input,
+  approve: fn(J.Tally) fails Stop,
+) -> J.Tally? {
+  var tally: J.Tally? = none
+  rows_path = try @rows
+  report_path = @report else {
+    draft.save(rows_path, rows => {
+      baton = relay.run(work, input, rows, none)
+      approve(baton.tally)
+      tally = baton.tally
+      baton.rows_size
+    })
+
+    return tally
+  }
+
+  draft.save(report_path, report => {
+    var report_size: Size? = none
+    draft.save(rows_path, rows => {
+      baton = relay.run(work, input, rows, report)
+      approve(baton.tally)
+      (tally, report_size) = (baton.tally, baton.report_size)
+      baton.rows_size
+    })
+
+    check_apart(@rows, @report)
+    report_size
+  })
+
+  tally
+}
+
+// The way that suits any output, such as a pipe, a device or a link.
+pub fn Outputs.stream<J: Job>(
+  self,
+  work: J,
+  input: Input,
+  approve: fn(J.Tally) fails Stop,
+) -> J.Tally {
+  var tally = work.new_tally()
+  with_report(@report, add_report => {
+    io.save_or_print(@rows, add_rows => {
+      tally = job.run(work, input, page => {
+        add_report(page.report)
+        add_rows(page.rows)
+      })
+
+      approve(tally)
+    })
+
+    // A link to a new file can only be recognized now that the records are saved.
+    check_apart(@rows, @report)
+  })
+
+  tally
+}
+
+fn with_report<E>(path: Path?, fill: fn(fn([u8]) fails io.Error) fails E | io.Error) {
+  if path is none { fill(write_stderr) } else { io.save_or_print(path, fill) }
+}
+
+pub fn Outputs.write<J: Job>(self, work: J, input: Input) -> J.Tally {
+  @save(work, input, _ => {}) else @stream(work, input, _ => {})
+}
