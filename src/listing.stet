@@ -63,7 +63,7 @@ fn write_lines(source: Source, edit text: List<u8>) -> Int {
       if next < source.whole_words and (word & stray_flag) == 0 {
         lines.extend(octal(word))
       } else {
-        lines.extend(doubtful_line(source, next, word))
+        write_doubtful(source, next, word, edit lines)
         doubts += 1
       }
 
@@ -121,14 +121,13 @@ inline fn octal(word: u64) -> [u8; octal_digits] {
   digits
 }
 
-fn doubtful_line(source: Source, index: Int, word: u64) -> Text {
-  var value = octal(word).utf8_lossy(), remarks = List<Text>()
-  if index == source.whole_words and source.incomplete_bits() is some(bits) {
-    value = "bits {bits}"
-    remarks.push("the final word is incomplete")
+fn write_doubtful(source: Source, index: Int, word: u64, edit out: List<u8>) {
+  bits = if index == source.whole_words { source.incomplete_bits() } else { none }
+  if bits is some(text) { out.extend("bits {text}") } else { out.extend(octal(word)) }
+  out.extend(" # word {index}, byte {source.byte_of(index)}: ")
+  if bits is not none { out.extend("the final word is incomplete") }
+  if (word & stray_flag) != 0 {
+    if bits is not none { out.extend("; ") }
+    source.describe_stray_bits(index, edit out)
   }
-
-  if (word & stray_flag) != 0 { remarks.push(source.describe_stray_bits(index)) }
-
-  "{value} # word {index}, byte {source.byte_of(index)}: {remarks.join("; ")}"
 }

@@ -21,14 +21,20 @@ fn repack(text: [u8], packing: Packing) -> List<u8> {
 }
 
 fn plain_listing(source: Source) -> Text {
-  var text = ""
+  var text = List<u8>()
   for index, word in source.unpack(0, source.word_count().round_up(2)) {
     is_sound = index < source.whole_words and word < stray_flag
-    text.add("{if is_sound { word.to_radix(8, 12) } else { doubtful_line(source, index, word) }}\n")
+    if is_sound {
+      text.extend(word.to_radix(8, 12))
+    } else {
+      write_doubtful(source, index, word, edit text)
+    }
+
+    text.push('\n')
   }
 
-  if source.ending is :padding { text.add("# {source.describe_padding()}\n") }
-  text
+  if source.ending is :padding { text.extend("# {source.describe_padding()}\n") }
+  text.utf8_lossy()
 }
 
 test "vectors list what a plain loop does" (recipe: Recipe) {

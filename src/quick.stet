@@ -1,37 +1,17 @@
 // Writes the rows of ordinary records, eight at a time. Vectors turn each field into snippets of
 // text, and a row is then its lane's snippets, end to end. Any record that may be doubtful, or has
-// a character that isn't plain ASCII, is left to `Record.read`.
+// a character that isn't plain ASCII, is left to `Record.write`.
 import ./format { Format }
-import ./characters { Lookup }
-import ./charset { Charset, CodeBits, is_symbol }
+import ./characters
+import ./charset { CodeBits }
 import ./digits { Snippets, long_limit, short_limit }
+import ./glyphs { Glyphs, special }
 import ./lanes { Row, each_byte, ints_by, row_by, row_of }
 import ./layout { Content, Layout, Number, Range, Span }
 import ./number { Notation, Width }
 import ./packing { Packing }
-import ./record { needs_escape }
 import ./tile { Groups, Tile, max_groups }
 import ./words { stray_flag }
-
-// Stands for a character that can't be written as one ASCII byte.
-const special: u8 = 0x80
-
-// What's worked out once for a file.
-pub type Plan { glyphs: Lookup, weights: Lookup }
-
-pub fn Plan.new(charset: Charset) -> Plan {
-  var glyphs = [special; 512], weights = [u8(0); 512]
-  for code, entry in charset.chars {
-    char = entry else continue
-    if char.utf8_size() == 1 and not needs_escape(char) { glyphs[code] = u8(Int(char)) }
-
-    // A text's weights add up to more than its length just if symbols are over a third of what
-    // isn't spaces.
-    weights[code] = if is_symbol(char) { 3 } else if char.is_space() { 1 } else { 0 }
-  }
-
-  Plan { glyphs, weights }
-}
 
 // The snippets of a tile's rows. Each group has `width` slots, which are filled a column at a time.
 type Grid { width: Size, bytes: List<Row> = [], sizes: List<[u8; 8]> = [] }
@@ -80,7 +60,14 @@ pub fn Rows.new(layout: Layout) -> Rows {
 }
 
 // Makes the rows of a tile, whose first record is the file's `first`.
-pub fn Rows.fill(edit self, plan: Plan, format: Format, packing: Packing, tile: Tile, first: Size) {
+pub fn Rows.fill(
+  edit self,
+  glyphs: Glyphs,
+  format: Format,
+  packing: Packing,
+  tile: Tile,
+  first: Size,
+) {
   layout = format.layout
   @grid.bytes.grow_to(tile.groups * @grid.width, lanes.zeros)
   @grid.sizes.grow_to(tile.groups * @grid.width, [0; 8])
@@ -94,7 +81,7 @@ pub fn Rows.fill(edit self, plan: Plan, format: Format, packing: Packing, tile: 
     end: u8 = if index + 1 == layout.fields.size { '\n' } else { '\t' }
     match field.content {
       :text(from, to) =>
-        @put_text(plan, format.charset.bits, layout.runs[from..to], tile, slot, end)
+        @put_text(glyphs, format.charset.bits, layout.runs[from..to], tile, slot, end)
       :number(number) => @put_number(number, tile, slot, end)
     }
 
@@ -149,7 +136,7 @@ simd fn Rows.put_series(edit self, groups: Groups, slot: Size, first: Size, pair
 // Here and in `put_number`, each arm passes a literal, so that it gets a loop of its own.
 simd fn Rows.put_text(
   edit self,
-  plan: Plan,
+  glyphs: Glyphs,
   bits: CodeBits,
   runs: [Span],
   tile: Tile,
@@ -157,17 +144,17 @@ simd fn Rows.put_text(
   end: u8,
 ) {
   match bits {
-    6 => @put_text_as(plan, 6, runs, tile, slot, end)
-    7 => @put_text_as(plan, 7, runs, tile, slot, end)
-    8 => @put_text_as(plan, 8, runs, tile, slot, end)
-    else => @put_text_as(plan, 9, runs, tile, slot, end)
+    6 => @put_text_as(glyphs, 6, runs, tile, slot, end)
+    7 => @put_text_as(glyphs, 7, runs, tile, slot, end)
+    8 => @put_text_as(glyphs, 8, runs, tile, slot, end)
+    else => @put_text_as(glyphs, 9, runs, tile, slot, end)
   }
 }
 
 // Goes from the field's end to its start, so that it knows which spaces are trailing ones.
 inline fn Rows.put_text_as(
   edit self,
-  plan: Plan,
+  glyphs: Glyphs,
   bits: CodeBits,
   runs: [Span],
   tile: Tile,
@@ -180,7 +167,7 @@ inline fn Rows.put_text_as(
     mask = (u64(1) << (8 * length)) - 1
     for group, row in tile.column(run.word) {
       codes = characters.split(run.to_top(row), bits)
-      text = row_of(codes.look_up(bits, plan.glyphs))
+      text = row_of(codes.look_up(bits, glyphs.bytes))
       not_spaces = row_by(k => (text[k] ^ (each_byte * ' ')) & mask)
       trimmed = ints_by(k => 8 - (not_spaces[k].leading_zeros() >> 3))
       if at + 1 < runs.size {
@@ -196,7 +183,7 @@ inline fn Rows.put_text_as(
       seen[group] = row_by(k => seen[group][k] | not_spaces[k])
 
       // The product's top byte is the sum of all eight.
-      weights = row_of(codes.look_up(bits, plan.weights))
+      weights = row_of(codes.look_up(bits, glyphs.weights))
       for k in 0..8 {
         @weights[group][k] += u32(((weights[k] & mask) *% each_byte) >> 56)
       }

@@ -1,8 +1,10 @@
-// Reads one record a character at a time, and says exactly what's doubtful about it.
+// Writes the row of any one record, and says exactly what's doubtful about it.
+import ./charset { Charset, CodeBits }
 import ./format { Format }
-import ./charset { Charset, is_symbol }
+import ./glyphs { Glyphs, space_weight, special, symbol_weight }
+import ./job { Page }
+import ./lanes { each_byte }
 import ./layout { Number, Span }
-import ./number { Value }
 import ./packing { word_bits }
 import ./source { Source }
 import ./words { stray_flag }
@@ -14,145 +16,214 @@ const cut_mark = "\{cut}"
 // more. Asking for several kinds lets a ruled line or a date through.
 const scrambled_kinds = 5
 
-pub data Reading {
-  cells: List<u8> = [],  // each field, after a tab
-  findings: Text = "",   // a line of the report for each doubt
+// `words` has a whole record's worth, even if the file ends sooner.
+pub data Record { source: read Source, index: Int, words: [u64] }
+
+// What has been found in a record so far.
+type Counts {
   doubts: Int = 0,
-  symbols: List<Char> = [],
+  symbols: Int = 0,
   non_spaces: Int = 0,  // known characters, including the symbols
+
+  // The kinds of symbol. Of the special ones, only as many are kept as could matter.
+  symbol_bits: u32 = 0,
+  special_symbols: List<Char> = [],
 }
 
-// `words` has a whole record's worth, even if the file ends sooner.
-pub data Record { source: Source, index: Int, words: [u64] }
+// Adds the record's row to the page, and a line of the report for each doubt. Returns their number.
+pub fn Record.write(self, format: Format, glyphs: Glyphs, edit page: Page) -> Int {
+  page.rows.extend("{@index}\t{@source.packing.start_of(@first_word())}\t0")
+  doubts_at = page.rows.size - 1
 
-pub fn Record.read(self, format: Format) -> Reading {
-  var reading = Reading {}
+  var counts = Counts {}
   for field in format.layout.fields {
-    reading.cells.push('\t')
+    page.rows.push('\t')
     match field.content {
-      :text(first, end) =>
-        @read_text(field.name, format.layout.runs[first..end], format.charset, edit reading)
-      :number(number) => @read_number(field.name, number, edit reading)
+      :text(first, end) => {
+        runs = format.layout.runs[first..end]
+        @write_text(field.name, runs, format.charset, glyphs, edit page, edit counts)
+      }
+      :number(number) => @write_number(field.name, number, edit page, edit counts)
     }
   }
 
-  @check_scrambling(edit reading)
-  @check_unused_bits(format.layout.unused, edit reading)
-  @check_ending(edit reading)
-  reading
+  page.rows.push('\n')
+  @check_scrambling(edit page.report, edit counts)
+  @check_unused_bits(format.layout.unused, edit page.report, edit counts)
+  @check_ending(edit page.report, edit counts)
+  if counts.doubts < 10 {
+    page.rows[doubts_at] += u8(counts.doubts)
+  } else {
+    page.rows.replace_range(doubts_at, doubts_at + 1, "{counts.doubts}".into_bytes())
+  }
+
+  counts.doubts
 }
 
-pub fn Record.first_word(self) -> Int { @index * @words.size }
+fn Record.first_word(self) -> Int { @index * @words.size }
 
 fn Record.is_present(self, span: Span) -> Bool {
   (@first_word() + span.word) * word_bits + span.bit + span.width <= @source.bit_count()
 }
 
-// `offset` is a word's position in this record.
-fn Record.doubt(self, offset: Int, bit: Int, message: Str, edit reading: Reading) {
+// The caller writes the rest of the line. `offset` is a word's position in this record.
+fn Record.begin_doubt(self, offset: Int, bit: Int, edit report: List<u8>, edit counts: Counts) {
   word = @first_word() + offset
-  byte = @source.byte_of(word, bit)
-  reading.findings.add("  record {@index}, word {word}, bit {bit}, byte {byte}: {message}\n")
-  reading.doubts += 1
+  report.extend("  record {@index}, word {word}, bit {bit}, byte {@source.byte_of(word, bit)}: ")
+  counts.doubts += 1
 }
 
-fn Record.read_text(self, name: Str, runs: [Span], charset: Charset, edit reading: Reading) {
+fn Record.write_text(
+  self,
+  name: Str,
+  runs: [Span],
+  charset: Charset,
+  glyphs: Glyphs,
+  edit page: Page,
+  edit counts: Counts,
+) {
   for run in runs {
+    if @is_present(run)
+        and write_ascii_run(
+          @words[run.word],
+          run,
+          charset.bits,
+          glyphs,
+          edit page.rows,
+          edit counts,
+        ) {
+      continue
+    }
+
     for bit in run.bit..run.bit + run.width by charset.bits {
       span = Span { word: run.word, bit, width: charset.bits }
       if not @is_present(span) {
-        reading.cells.extend(cut_mark)
+        page.rows.extend(cut_mark)
         return
       }
 
       code = Int(span.bits_in(@words))
+      spelling = glyphs.spellings[code].bytes
+      page.rows.extend(spelling)
       if charset.chars[code] is some(char) {
-        write_char(edit reading.cells, char)
-        reading.non_spaces += Int(not char.is_space())
-        if is_symbol(char) { reading.symbols.push(char) }
+        counts.add(glyphs, code, char)
       } else {
-        octal = code.to_radix(8, Int(charset.bits).ceil_div(3))
-        reading.cells.extend("\{{octal}}")
-        @doubt(span.word, bit, "unknown character {octal} in {name}", edit reading)
+        @begin_doubt(span.word, bit, edit page.report, edit counts)
+        page.report.extend("unknown character ")
+        page.report.extend(spelling[1..spelling.size - 1])
+        page.report.extend(" in {name}\n")
       }
     }
   }
 
   // Spaces pad a field to its length. The tab before the field ends this loop.
-  while reading.cells.last() == ' ' { _ = reading.cells.pop() }
+  while page.rows.last() == ' ' { _ = page.rows.pop() }
 }
 
-// A brace starts each of the output's marks, so a real one has to be marked too.
-pub fn needs_escape(char: Char) -> Bool { char == '{' or char.is_unsafe_to_print() }
+// If any of the run's characters is special, it does nothing and returns false.
+inline fn write_ascii_run(
+  word: u64,
+  run: Span,
+  bits: CodeBits,
+  glyphs: Glyphs,
+  edit rows: List<u8>,
+  edit counts: Counts,
+) -> Bool {
+  var text: u64 = 0, weights: u64 = 0, symbol_bits: u32 = 0, length = 0
+  var rest = word <<% (64 - word_bits + run.bit)
+  for _ in 0..run.width by bits {
+    code = Int(rest >> (64 - bits))
+    rest <<%= bits
+    text = (text <<% 8) | glyphs.bytes[code]
+    weights = (weights <<% 8) | glyphs.weights[code]
+    symbol_bits |= glyphs.symbol_bits[code]
+    length += 1
+  }
 
-fn write_char(edit out: List<u8>, char: Char) {
-  if needs_escape(char) {
-    out.extend("\{U+{Int(char).hex(4).upper_ascii()}}")
-  } else if char.utf8_size() == 1 {
-    out.push(u8(Int(char)))
-  } else {
-    out.extend("{char}")
+  if (text & (each_byte * special)) != 0 { return false }
+
+  rows.put_be64(text <<% (64 - 8 * length))
+  rows.truncate(rows.size - 8 + length)
+
+  // A space's weight has one bit set, and a symbol's has that one and another.
+  symbols = (weights & (each_byte * (symbol_weight - space_weight))).count_ones()
+  counts.symbols += symbols
+  counts.non_spaces += length - (weights.count_ones() - 2 * symbols)
+  counts.symbol_bits |= symbol_bits
+  true
+}
+
+fn Counts.add(edit self, glyphs: Glyphs, code: Int, char: Char) {
+  @non_spaces += Int(glyphs.weights[code] != space_weight)
+  if glyphs.weights[code] != symbol_weight { return }
+
+  @symbols += 1
+  @symbol_bits |= glyphs.symbol_bits[code]
+  if glyphs.bytes[code] == special and @special_symbols.size < scrambled_kinds {
+    @special_symbols.push_unique(char)
   }
 }
 
-fn Record.read_number(self, name: Str, number: Number, edit reading: Reading) {
+fn Record.write_number(self, name: Str, number: Number, edit page: Page, edit counts: Counts) {
   if not @is_present(number.span) {
-    reading.cells.extend(cut_mark)
+    page.rows.extend(cut_mark)
     return
   }
 
   value = number.value_in(@words)
-  write_value(edit reading.cells, number, value)
+  if number.notation is :octal {
+    write_octal(u64(value.magnitude), Int(number.span.width).ceil_div(3), edit page.rows)
+  } else {
+    if value.is_negative { page.rows.push('-') }
+    page.rows.extend_number(value.magnitude, 10)
+  }
+
   if number.range is some(range) and not number.allows(value) {
-    message = "{name} is {value.to_int()}, outside {range.low}..{range.high}"
-    @doubt(number.span.word, number.span.bit, message, edit reading)
+    @begin_doubt(number.span.word, number.span.bit, edit page.report, edit counts)
+    page.report.extend("{name} is {value.to_int()}, outside {range.low}..{range.high}\n")
   }
 }
 
-pub inline fn write_value(edit out: List<u8>, number: Number, value: Value) {
-  if number.notation is :octal {
-    for digit in reverse 0..Int(number.span.width).ceil_div(3) {
-      out.push('0' + u8((value.magnitude >> (3 * digit)) & 7))
-    }
-  } else {
-    if value.is_negative { out.push('-') }
-    out.extend_number(value.magnitude, 10)
-  }
+fn write_octal(number: u64, digits: Int, edit out: List<u8>) {
+  for digit in reverse 0..digits { out.push('0' + u8((number >> (3 * digit)) & 7)) }
 }
 
 // A lost byte shifts every later word. If the table has a character for every code and the packing
 // has no unused bits, this may be the only sign of that.
-fn Record.check_scrambling(self, edit reading: Reading) {
-  symbols = reading.symbols.size
-  if 3 * symbols > reading.non_spaces and Set.of(reading.symbols).size >= scrambled_kinds {
-    message =
-      "the text looks scrambled: {symbols} of its {reading.non_spaces} characters are symbols"
-    @doubt(0, 0, message, edit reading)
+fn Record.check_scrambling(self, edit report: List<u8>, edit counts: Counts) {
+  kinds = counts.symbol_bits.count_ones() + counts.special_symbols.size
+  if 3 * counts.symbols > counts.non_spaces and kinds >= scrambled_kinds {
+    @begin_doubt(0, 0, edit report, edit counts)
+    report.extend("the text looks scrambled: ")
+    report.extend("{counts.symbols} of its {counts.non_spaces} characters are symbols\n")
   }
 }
 
-fn Record.check_unused_bits(self, unused: [u64], edit reading: Reading) {
+fn Record.check_unused_bits(self, unused: [u64], edit report: List<u8>, edit counts: Counts) {
   for offset, word in @words {
     set = word & unused[offset]
     if set != 0 {
-      message = "the layout's unused bits are set: {set.to_radix(8, 12)}"
-      @doubt(offset, word_bits - set.bit_width(), message, edit reading)
+      @begin_doubt(offset, word_bits - set.bit_width(), edit report, edit counts)
+      report.extend("the layout's unused bits are set: ")
+      write_octal(set, 12, edit report)
+      report.push('\n')
     }
 
     if (word & stray_flag) != 0 {
-      @doubt(offset, 0, @source.describe_stray_bits(@first_word() + offset), edit reading)
+      @begin_doubt(offset, 0, edit report, edit counts)
+      @source.describe_stray_bits(@first_word() + offset, edit report)
+      report.push('\n')
     }
   }
 }
 
-fn Record.check_ending(self, edit reading: Reading) {
+fn Record.check_ending(self, edit report: List<u8>, edit counts: Counts) {
   whole = @source.whole_words - @first_word()
   if whole >= @words.size { return }
 
-  message = match @source.incomplete_bits() {
-    some(bits) => "the final word is incomplete, with {bits.size} of its 36 bits: {bits}"
-    none => "the final record is incomplete, with {whole} of its {@words.size} words"
-  }
-
-  @doubt(whole, 0, message, edit reading)
+  @begin_doubt(whole, 0, edit report, edit counts)
+  report.extend(match @source.incomplete_bits() {
+    some(bits) => "the final word is incomplete, with {bits.size} of its 36 bits: {bits}\n"
+    none => "the final record is incomplete, with {whole} of its {@words.size} words\n"
+  })
 }

@@ -9,11 +9,13 @@ fn last_record(packing: Packing, bytes: [u8], table_text: Str, layout_text: Str)
   size = format.layout.record_words()
   var words = source.unpack(0, source.word_count().round_up(2))
   words.grow_to(words.size.round_up(size), 0)
-  reading =
-    Record { source, index: words.size / size - 1, words: words.last_items(size) }.read(format)
-  expect reading.doubts == reading.findings.lines().size
-  [reading.cells.utf8_lossy().replace("\t", "|")]
-    + reading.findings.lines().map(line => copy line.trim())
+  var page = Page {}
+  record = Record { source, index: words.size / size - 1, words: words.last_items(size) }
+  doubts = record.write(format, Glyphs(format.charset), edit page)
+  (row, findings) = (page.rows.utf8_lossy(), page.report.utf8_lossy())
+  expect doubts == findings.lines().size
+  ["|" + row.trim_suffix("\n").split('\t').list()[3..].join("|")]
+    + findings.lines().map(line => copy line.trim())
 }
 
 const letters = "bits 6\n0 space\n41 ABCDEFGHIJKLMNOPQRSTUVWXYZ"

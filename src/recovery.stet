@@ -1,19 +1,20 @@
 // Turns a whole file into rows and a report.
 import ./format { Format }
+import ./glyphs { Glyphs }
 import ./input { Input, Unreadable, Window }
 import ./job { Job, Page }
 import ./layout
 import ./packing { Packing }
 import ./quick
 import ./record { Record }
-import ./report { DoubtfulRecord, Report }
+import ./report { Report, Stretches }
 import ./source { Source }
 import ./tile { Tile }
 
 pub type Recovery {
   packing: Packing,
   format: read Format,
-  plan: quick.Plan,
+  glyphs: Glyphs,
   heading: Text,  // the start of the report
   file_size: Size,
 
@@ -29,15 +30,10 @@ pub fn Recovery.new(
   piece_bytes: Size = job.piece_bytes,
 ) -> Recovery {
   piece_size = piece_bytes.round_up(format.pair_bytes(packing))
-  Recovery { packing, format, plan: quick.Plan(format.charset), heading, file_size, piece_size }
+  Recovery { packing, format, glyphs: Glyphs(format.charset), heading, file_size, piece_size }
 }
 
-pub type Work {
-  tile: Tile,
-  rows: quick.Rows,
-  words: List<u64>,
-  doubtful: List<DoubtfulRecord> = [],
-}
+pub type Work { tile: Tile, rows: quick.Rows, words: List<u64>, stretches: Stretches = Stretches() }
 
 pub Recovery is Job {
   Work = Work
@@ -59,7 +55,6 @@ pub Recovery is Job {
   fn prepare(self, index: Size, window: Window, edit work: Work, edit page: Page) {
     page.rows.clear()
     page.report.clear()
-    work.doubtful.clear()
     if index == 0 {
       names = layout.position_columns + @format.layout.fields.map(field => field.name)
       page.rows.extend("{names.join("\t")}\n")
@@ -71,9 +66,8 @@ pub Recovery is Job {
 
   fn join(self, index: Size, window: Window, edit work: Work, edit page: Page, edit tally: Report) {
     source = @source(index, window)
-    for record in work.doubtful { tally.add(source, record) }
-    if index + 1 == @piece_count() { tally.finish(source) }
-    page.report.extend(tally.take_text())
+    tally.add(source, edit work.stretches, edit page.report)
+    if index + 1 == @piece_count() { tally.finish(source, edit page.report) }
   }
 }
 
@@ -87,34 +81,17 @@ fn Recovery.write_records(self, source: Source, edit work: Work, edit page: Page
   end = source.word_count().ceil_div(size)
   for first in source.first_word() / size..end by work.tile.capacity() {
     work.tile.fill(@packing, source.bytes_of(first * size, (end - first) * size))
-    work.rows.fill(@plan, @format, @packing, work.tile, first)
+    work.rows.fill(@glyphs, @format, @packing, work.tile, first)
     count = min(end - first, work.tile.capacity())
     whole = min(source.whole_words / size - first, count)
     var offset = work.rows.write(0, whole, edit page.rows)
     while offset < count {
       work.tile.copy_record(offset, edit work.words)
       record = Record { source, index: first + offset, words: work.words }
-      write_record(record, @format, edit page.rows, edit work.doubtful)
+      findings_at = page.report.size
+      doubts = record.write(@format, @glyphs, edit page)
+      if doubts > 0 { work.stretches.add(record.index, doubts, findings_at) }
       offset = work.rows.write(offset + 1, whole, edit page.rows)
     }
   }
-}
-
-fn write_record(
-  record: Record,
-  format: Format,
-  edit rows: List<u8>,
-  edit doubtful: List<DoubtfulRecord>,
-) {
-  reading = record.read(format)
-  rows.extend("{record.index}\t{record.source.byte_of(record.first_word())}\t{reading.doubts}")
-  rows.extend(reading.cells)
-  rows.push('\n')
-  if reading.doubts == 0 { return }
-
-  doubtful.push(DoubtfulRecord {
-    index: record.index,
-    doubts: reading.doubts,
-    findings: reading.findings,
-  })
 }

@@ -1,9 +1,8 @@
 import random
 import ./model
 import ./packing { Packing }
+import ./plain { Output }
 import ./samples { sixbit }
-
-type Output { rows: Text, report: Text, doubtful: Int }
 
 fn recovered(packing: Packing, bytes: [u8], format: Format, piece_bytes: Size = 50_000) -> Output {
   var rows = List<u8>(), report = List<u8>()
@@ -126,26 +125,10 @@ test "any bytes come out as the model reads them" (packing: Packing, bytes: List
   }
 }
 
-// Reads every record by itself, from the whole file.
-fn plain_output(source: Source, format: Format) -> Output {
-  size = format.layout.record_words()
-  var unpacked = source.unpack(0, source.word_count().round_up(2))
-  unpacked.grow_to(unpacked.size.round_up(size), 0)
-  var rows = List<u8>(), doubtful = List<DoubtfulRecord>(), report = Report(size)
-  rows.extend("record\tbyte\tdoubts\t{format.layout.fields.map(field => field.name).join("\t")}\n")
-  for index, words in unpacked.chunks(size).list() {
-    write_record(Record { source, index, words }, format, edit rows, edit doubtful)
-  }
-
-  for record in doubtful { report.add(source, record) }
-  report.finish(source)
-  Output { rows: rows.utf8_lossy(), report: report.take_text(), doubtful: doubtful.size }
-}
-
 test "the quick path writes what the plain one does" (recipe: samples.Recipe) {
   (format, bytes) = recipe.make()
   expect recovered(recipe.packing, bytes, format, recipe.piece_bytes)
-    == plain_output(Source(recipe.packing, bytes), format)
+    == plain.recover(Source(recipe.packing, bytes), format)
 }
 
 test "a lost byte is noticed, though every code is known and no bit is unused" {

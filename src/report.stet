@@ -1,58 +1,92 @@
 // The report, which groups the doubts about adjacent records into stretches.
 import ./source { Source }
 
-// Adjacent doubtful records, from `first` to `last` inclusive.
-type Stretch { first: Int, last: Int, doubts: Int }
+// Adjacent doubtful records, from `first` to `last` inclusive. `findings_at` is where their lines
+// begin, in the page that has the first of them.
+type Stretch { first: Int, last: Int, doubts: Int, findings_at: Size }
 
-// `findings` has a line for each doubt.
-pub data DoubtfulRecord { index: Int, doubts: Int, findings: Text }
+// A piece's stretches. They can only be numbered once those of the earlier pieces have been.
+pub type Stretches {
+  found: List<Stretch> = [],
+
+  // The lines that go between the findings, and for each batch of them, its place and its size.
+  lines: List<u8> = [],
+  insertions: List<(Size, Size)> = [],
+}
+
+pub fn Stretches.new() -> Stretches { Stretches {} }
+
+// Records have to come in order.
+pub fn Stretches.add(edit self, record: Int, doubts: Int, findings_at: Size) {
+  stretch = Stretch { first: record, last: record, doubts, findings_at }
+  if @found.is_empty() or not @found[@found.size - 1].absorb(stretch) { @found.push(stretch) }
+}
+
+// Does nothing, and returns false, unless `next` comes straight after this stretch.
+fn Stretch.absorb(edit self, next: Stretch) -> Bool {
+  if @last + 1 != next.first { return false }
+
+  @last = next.last
+  @doubts += next.doubts
+  true
+}
+
+// Goes from the end, so that each finding is moved at most once.
+fn Stretches.insert_lines(edit self, edit page: List<u8>) {
+  var end = page.size
+  page.grow_by(@lines.size, 0)
+  while @insertions.pop() is some((at, size)) {
+    page.copy_items(at, at + @lines.size, end - at)
+    rest = @lines.size - size
+    page[at + rest..][..size].copy_from(@lines[rest..])
+    @lines.truncate(rest)
+    end = at
+  }
+}
 
 pub type Report {
   record_words: Int,
 
-  // The latest stretch, which the next record may still join.
+  // The latest stretch, which the next piece may still add to.
   open: Stretch? = none,
   stretches: Int = 0,
   pub readonly doubtful_records: Int = 0,
-
-  // What has been written since `take_text` was last called.
-  text: Text = "",
 }
 
 pub fn Report.new(record_words: Int) -> Report { Report { record_words } }
 
-// Records have to come in order.
-pub fn Report.add(edit self, source: Source, record: DoubtfulRecord) {
-  if edit @open is some(open) and open.last + 1 == record.index {
-    open.last = record.index
-    open.doubts += record.doubts
-  } else {
-    @close_stretch(source)
-    @open = Stretch { first: record.index, last: record.index, doubts: record.doubts }
+// Takes a piece's stretches, and puts the lines that begin and end them among its findings.
+pub fn Report.add(edit self, source: Source, edit piece: Stretches, edit page: List<u8>) {
+  for stretch in piece.found {
+    @doubtful_records += stretch.last - stretch.first + 1
+    if edit @open is some(open) and open.absorb(stretch) { continue }
+
+    size = piece.lines.size
+    @close_stretch(source, edit piece.lines)
+    @open = stretch
     @stretches += 1
-    @text.add("stretch {@stretches} begins at record {record.index}\n")
+    piece.lines.extend("stretch {@stretches} begins at record {stretch.first}\n")
+    piece.insertions.push((stretch.findings_at, piece.lines.size - size))
   }
 
-  @text.add(record.findings)
-  @doubtful_records += 1
+  piece.found.clear()
+  piece.insert_lines(edit page)
 }
 
-fn Report.close_stretch(edit self, source: Source) {
-  Stretch { first, last, doubts } = @open.take() else return
-  start = source.byte_of(first * @record_words)
+fn Report.close_stretch(edit self, source: Source, edit out: List<u8>) {
+  Stretch { first, last, doubts, .. } = @open.take() else return
+  start = source.packing.start_of(first * @record_words)
   end = source.end_of((last + 1) * @record_words)
-  @text.add("stretch {@stretches} has {doubts.with_noun("doubt", "doubts")} ")
-  @text.add("in records {first} to {last}, bytes {start} to {end - 1}\n")
+  out.extend("stretch {@stretches} has {doubts.with_noun("doubt", "doubts")} ")
+  out.extend("in records {first} to {last}, bytes {start} to {end - 1}\n")
 }
 
-pub fn Report.finish(edit self, source: Source) {
+pub fn Report.finish(edit self, source: Source, edit out: List<u8>) {
   records = source.word_count().ceil_div(@record_words)
-  @close_stretch(source)
-  if source.ending is :padding { @text.add("{source.describe_padding()}\n") }
-  @text.add(
+  @close_stretch(source, edit out)
+  if source.ending is :padding { out.extend("{source.describe_padding()}\n") }
+  out.extend(
     "{records.with_noun("record", "records")}, {@doubtful_records.with_commas()} doubtful, "
   )
-  @text.add("in {@stretches.with_noun("stretch", "stretches")}\n")
+  out.extend("in {@stretches.with_noun("stretch", "stretches")}\n")
 }
-
-pub fn Report.take_text(edit self) -> Text { replace(edit @text, "") }

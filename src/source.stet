@@ -3,6 +3,8 @@
 import ./packing { Ending, Packing, word_bits }
 import ./words
 
+const hex_digits = "0123456789abcdef"
+
 pub type Source {
   pub readonly packing: Packing,
   bytes: [u8],
@@ -51,9 +53,11 @@ pub fn Source.byte_of(self, word: Int, bit: Int = 0) -> Int {
   @packing.start_of(word) + window.leading_zeros() / 8
 }
 
-pub fn Source.describe_stray_bits(self, word: Int) -> Text {
-  bytes = @bytes_of(word, 1).map(byte => Int(byte).hex(2)).join(" ")
-  "the packing's unused bits are set in bytes {bytes}"
+pub fn Source.describe_stray_bits(self, word: Int, edit out: List<u8>) {
+  out.extend("the packing's unused bits are set in bytes")
+  for byte in @bytes_of(word, 1) {
+    out.extend([' ', hex_digits[Int(byte >> 4)], hex_digits[Int(byte & 15)]])
+  }
 }
 
 pub fn Source.describe_padding(self) -> Text {

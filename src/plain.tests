@@ -1,0 +1,200 @@
+// The plain version of `read`, for tests to compare with. It holds the whole file, and reads each
+// record a character at a time.
+import ./format { Format }
+import ./charset { Charset, is_symbol }
+import ./layout { Number, Span }
+import ./number { Value }
+import ./packing { word_bits }
+import ./source { Source }
+import ./words { stray_flag }
+
+// Ends a field that the end of the file cuts short.
+const cut_mark = "\{cut}"
+
+// Text looks scrambled if over a third of it, apart from spaces, is symbols of this many kinds or
+// more. Asking for several kinds lets a ruled line or a date through.
+const scrambled_kinds = 5
+
+data Reading {
+  cells: List<u8> = [],  // each field, after a tab
+  findings: Text = "",   // a line of the report for each doubt
+  doubts: Int = 0,
+  symbols: List<Char> = [],
+  non_spaces: Int = 0,  // known characters, including the symbols
+}
+
+// `words` has a whole record's worth, even if the file ends sooner.
+data Record { source: Source, index: Int, words: [u64] }
+
+fn Record.read(self, format: Format) -> Reading {
+  var reading = Reading {}
+  for field in format.layout.fields {
+    reading.cells.push('\t')
+    match field.content {
+      :text(first, end) =>
+        @read_text(field.name, format.layout.runs[first..end], format.charset, edit reading)
+      :number(number) => @read_number(field.name, number, edit reading)
+    }
+  }
+
+  @check_scrambling(edit reading)
+  @check_unused_bits(format.layout.unused, edit reading)
+  @check_ending(edit reading)
+  reading
+}
+
+fn Record.first_word(self) -> Int { @index * @words.size }
+
+fn Record.is_present(self, span: Span) -> Bool {
+  (@first_word() + span.word) * word_bits + span.bit + span.width <= @source.bit_count()
+}
+
+// `offset` is a word's position in this record.
+fn Record.doubt(self, offset: Int, bit: Int, message: Str, edit reading: Reading) {
+  word = @first_word() + offset
+  byte = @source.byte_of(word, bit)
+  reading.findings.add("  record {@index}, word {word}, bit {bit}, byte {byte}: {message}\n")
+  reading.doubts += 1
+}
+
+fn Record.read_text(self, name: Str, runs: [Span], charset: Charset, edit reading: Reading) {
+  for run in runs {
+    for bit in run.bit..run.bit + run.width by charset.bits {
+      span = Span { word: run.word, bit, width: charset.bits }
+      if not @is_present(span) {
+        reading.cells.extend(cut_mark)
+        return
+      }
+
+      code = Int(span.bits_in(@words))
+      if charset.chars[code] is some(char) {
+        write_char(edit reading.cells, char)
+        reading.non_spaces += Int(not char.is_space())
+        if is_symbol(char) { reading.symbols.push(char) }
+      } else {
+        octal = code.to_radix(8, Int(charset.bits).ceil_div(3))
+        reading.cells.extend("\{{octal}}")
+        @doubt(span.word, bit, "unknown character {octal} in {name}", edit reading)
+      }
+    }
+  }
+
+  // Spaces pad a field to its length. The tab before the field ends this loop.
+  while reading.cells.last() == ' ' { _ = reading.cells.pop() }
+}
+
+// A brace starts each of the output's marks, so a real one has to be marked too.
+fn needs_escape(char: Char) -> Bool { char == '{' or char.is_unsafe_to_print() }
+
+fn write_char(edit out: List<u8>, char: Char) {
+  if needs_escape(char) {
+    out.extend("\{U+{Int(char).hex(4).upper_ascii()}}")
+  } else if char.utf8_size() == 1 {
+    out.push(u8(Int(char)))
+  } else {
+    out.extend("{char}")
+  }
+}
+
+fn Record.read_number(self, name: Str, number: Number, edit reading: Reading) {
+  if not @is_present(number.span) {
+    reading.cells.extend(cut_mark)
+    return
+  }
+
+  value = number.value_in(@words)
+  write_value(edit reading.cells, number, value)
+  if number.range is some(range) and not number.allows(value) {
+    message = "{name} is {value.to_int()}, outside {range.low}..{range.high}"
+    @doubt(number.span.word, number.span.bit, message, edit reading)
+  }
+}
+
+inline fn write_value(edit out: List<u8>, number: Number, value: Value) {
+  if number.notation is :octal {
+    for digit in reverse 0..Int(number.span.width).ceil_div(3) {
+      out.push('0' + u8((value.magnitude >> (3 * digit)) & 7))
+    }
+  } else {
+    if value.is_negative { out.push('-') }
+    out.extend_number(value.magnitude, 10)
+  }
+}
+
+// A lost byte shifts every later word. If the table has a character for every code and the packing
+// has no unused bits, this may be the only sign of that.
+fn Record.check_scrambling(self, edit reading: Reading) {
+  symbols = reading.symbols.size
+  if 3 * symbols > reading.non_spaces and Set.of(reading.symbols).size >= scrambled_kinds {
+    message =
+      "the text looks scrambled: {symbols} of its {reading.non_spaces} characters are symbols"
+    @doubt(0, 0, message, edit reading)
+  }
+}
+
+fn Record.check_unused_bits(self, unused: [u64], edit reading: Reading) {
+  for offset, word in @words {
+    set = word & unused[offset]
+    if set != 0 {
+      message = "the layout's unused bits are set: {set.to_radix(8, 12)}"
+      @doubt(offset, word_bits - set.bit_width(), message, edit reading)
+    }
+
+    if (word & stray_flag) != 0 {
+      bytes = @source.bytes_of(@first_word() + offset, 1).map(byte => Int(byte).hex(2)).join(" ")
+      @doubt(offset, 0, "the packing's unused bits are set in bytes {bytes}", edit reading)
+    }
+  }
+}
+
+fn Record.check_ending(self, edit reading: Reading) {
+  whole = @source.whole_words - @first_word()
+  if whole >= @words.size { return }
+
+  message = match @source.incomplete_bits() {
+    some(bits) => "the final word is incomplete, with {bits.size} of its 36 bits: {bits}"
+    none => "the final record is incomplete, with {whole} of its {@words.size} words"
+  }
+
+  @doubt(whole, 0, message, edit reading)
+}
+
+pub data Output { rows: Text, report: Text, doubtful: Int }
+
+pub fn recover(source: Source, format: Format) -> Output {
+  size = format.layout.record_words()
+  first = source.first_word()
+  var unpacked = source.unpack(first, (source.word_count() - first).round_up(2))
+  unpacked.grow_to(unpacked.size.round_up(size), 0)
+
+  names = format.layout.fields.map(field => field.name)
+  var rows = "record\tbyte\tdoubts\t{names.join("\t")}\n", readings = List<(Int, Reading)>()
+  for offset, words in unpacked.chunks(size).list() {
+    index = first / size + offset
+    reading = Record { source, index, words }.read(format)
+    rows.add(
+      "{index}\t{source.byte_of(index * size)}\t{reading.doubts}{reading.cells.utf8_lossy()}\n"
+    )
+    readings.push((index, reading))
+  }
+
+  var report = "", stretches = 0, doubtful = 0
+  for stretch in readings.chunks_by(entry => entry.1.doubts == 0) {
+    if stretch[0].1.doubts == 0 { continue }
+    stretches += 1
+    doubtful += stretch.size
+    (from, to) = (stretch[0].0, stretch[stretch.size - 1].0)
+    start = source.byte_of(from * size)
+    end = start + source.bytes_of(from * size, stretch.size * size).size
+    report.add("stretch {stretches} begins at record {from}\n")
+    for (_, reading) in stretch { report.add(reading.findings) }
+    doubts = stretch.sum(entry => entry.1.doubts).with_noun("doubt", "doubts")
+    report.add("stretch {stretches} has {doubts} in records {from} to {to}, ")
+    report.add("bytes {start} to {end - 1}\n")
+  }
+
+  if source.ending is :padding { report.add("{source.describe_padding()}\n") }
+  report.add("{readings.size.with_noun("record", "records")}, {doubtful.with_commas()} doubtful, ")
+  report.add("in {stretches.with_noun("stretch", "stretches")}\n")
+  Output { rows, report, doubtful }
+}
