@@ -6,18 +6,37 @@ import ./format { Format }
 import ./input { Input, Window }
 import ./job
 import ./packing { Packing }
-import ./tile { Tile }
 
 pub data Detection { scores: Scores, winner: Packing? }
 
+// A forecast reads this many samples of this size, spread evenly over a much larger file.
+const samples = 256
+const sample_bytes = 1 << 14
+const min_forecast_bytes = 8 * samples * sample_bytes
+
 pub fn detect(input: Input, format: Format, piece_bytes: Size = job.piece_bytes) -> Detection {
+  judge(score_pieces(input, format, piece_bytes, piece_bytes))
+}
+
+// Estimates what `detect` would find. Returns none if that wouldn't be much quicker.
+pub fn forecast(input: Input, format: Format) -> Detection? {
+  if input.size() < min_forecast_bytes or format.pair_bytes(:six) > sample_bytes { return none }
+
+  scale = input.size() / (samples * sample_bytes)
+  judge(
+    score_pieces(input, format, sample_bytes, scale * sample_bytes).map(score => score.times(scale))
+  )
+}
+
+// Scores a piece of `size` bytes at every multiple of `spacing`.
+fn score_pieces(input: Input, format: Format, size: Size, spacing: Size) -> Scores {
   scorer = Scorer(format)
-  shares = min(cores.count(), input.size().ceil_div(piece_bytes))
-  parts = cores.map(List.filled_by(shares, share => share * piece_bytes), first => {
-    var scores = evidence.no_scores(), window = Window(), tile = Tile(format.layout.record_words())
-    for start in first..input.size() by shares * piece_bytes {
-      scorer.load(input, start, start + piece_bytes, edit window)
-      evidence.add_scores(edit scores, scorer.score(window, start, start + piece_bytes, edit tile))
+  shares = min(cores.count(), input.size().ceil_div(spacing))
+  parts = cores.map(List.filled_by(shares, share => share * spacing), first => {
+    var scores = evidence.no_scores(), window = Window(), tile = scorer.new_tile()
+    for start in first..input.size() by shares * spacing {
+      scorer.load(input, start, start + size, edit window)
+      evidence.add_scores(edit scores, scorer.score(window, start, start + size, edit tile))
     }
 
     scores
@@ -25,10 +44,10 @@ pub fn detect(input: Input, format: Format, piece_bytes: Size = job.piece_bytes)
 
   var totals = evidence.no_scores()
   for scores in parts { evidence.add_scores(edit totals, scores) }
-  judge(totals)
+  totals
 }
 
-fn judge(take scores: List<Score>) -> Detection {
+pub fn judge(take scores: List<Score>) -> Detection {
   entries = scores.map(score => choice.Entry { points: score.total(), strays: score.strays })
   winner = choice.clear_winner(entries).map(at => scores[at].packing)
   Detection { scores, winner }

@@ -6,6 +6,8 @@ import system { OpenFile }
 // A large file takes its space this much at a time, which makes writing it about a fifth faster.
 const reserve_bytes = 1 << 25
 
+const move_bytes = 1 << 18
+
 // A hidden file, which takes its name once it's complete.
 pub type Draft { file: io.File }
 
@@ -59,6 +61,22 @@ pub fn Draft.reserve(self, at: Size, size: Size) {
 
 pub fn Draft.write_at(self, at: Size, bytes: [u8]) {
   if not bytes.is_empty() { @file.write_at(at, bytes) }
+}
+
+// Puts `start` in place of the first `old_size` of the draft's `size` bytes, and returns its new
+// size.
+pub fn Draft.replace_start(self, old_size: Size, start: [u8], size: Size) -> Size {
+  growth = start.size - old_size
+  moves = if growth == 0 { 0 } else { (size - old_size).ceil_div(move_bytes) }
+  for step in 0..moves {
+    // Each part has to move before another lands on it.
+    at = old_size + move_bytes * if growth < 0 { step } else { moves - 1 - step }
+    part = @file.read_exact(at, min(move_bytes, size - at)) else fail @file.error(:changed)
+    @write_at(at + growth, part)
+  }
+
+  @write_at(0, start)
+  size + growth
 }
 
 // Sends what's been written so far to the disk, so that there's less to wait for at the end.

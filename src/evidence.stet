@@ -57,11 +57,23 @@ fn Score.add(edit self, more: Score) {
   @strays += more.strays
 }
 
+pub fn Score.times(self, factor: Size) -> Score {
+  Score {
+    packing: @packing,
+    text: @text * factor,
+    unused_bits: @unused_bits * factor,
+    numbers: @numbers * factor,
+    strays: @strays * factor,
+  }
+}
+
 pub type Scorer { format: read Format, lookup: Lookup }
 
 pub fn Scorer.new(format: Format) -> Scorer {
   Scorer { format, lookup: character_points(format.charset) }
 }
+
+pub fn Scorer.new_tile(self) -> Tile { Tile(@format.layout.record_words()) }
 
 // Reads all that `score` needs, which is a little more than the piece itself.
 pub fn Scorer.load(self, input: Input, from: Size, to: Size, edit window: Window) {

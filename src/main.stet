@@ -10,10 +10,12 @@ import ./input { Input, Unreadable }
 import ./job
 import ./layout
 import ./listing { Listing }
+import ./one_pass
 import ./output { Outputs }
 import ./packing { Packing }
 import ./recovery { Recovery }
 import ./repacking { Progress, Repacking }
+import ./report { Report }
 import ./stop { Outcome, Stop, bad_input, lost_output }
 
 // Recovers text and numbers from 36-bit words that were copied into bytes.
@@ -85,19 +87,32 @@ fn read_records(file: Path, options: Reading) -> Outcome {
 
   format = read_format(table_file, layout_file)
   source = input.open(file)
-  (packing, heading) = choose_packing(options.packing, source, format)
-  report = outputs.write(Recovery(packing, format, heading, source.size()), source)
+  report = match options.packing {
+    some(packing) => {
+      heading = "packing: {packing.label} (it was given)\n"
+      outputs.write(Recovery(packing, format, heading, source.size()), source)
+    }
+    none => detect_and_recover(source, format, outputs)
+  }
+
   if report.doubtful_records == 0 { :clean } else { :doubtful }
 }
 
-// Also returns the start of the report, which says how the packing was chosen.
-fn choose_packing(given: Packing?, source: Input, format: Format) -> (Packing, Text) {
-  if given is some(packing) {
-    return (packing, "packing: {packing.label} (it was given)\n")
+fn detect_and_recover(source: Input, format: Format, outputs: Outputs) -> Report {
+  attempt = match detection.forecast(source, format) {
+    some(forecast) => one_pass.attempt(source, format, outputs, forecast)
+    none => :not_tried
   }
 
-  found = detection.detect(source, format)
-  if found.winner is some(packing) { return (packing, found.summary()) }
+  found = match attempt {
+    :saved(report) => return report
+    :misled(whole) => whole
+    :not_tried => detection.detect(source, format)
+  }
+
+  if found.winner is some(packing) {
+    return outputs.write(Recovery(packing, format, found.summary(), source.size()), source)
+  }
 
   io.print_error(found.summary().trim_end())
   fail Stop { outcome: :undecided, message: "check the table and the layout, or give --packing" }
@@ -127,7 +142,12 @@ fn repack(file: Path, packing: Packing, out: Path?) -> Outcome {
   outputs.check([file])
   source = input.open(file)
   work = Repacking(packing, source.size())
-  if outputs.save(work, source, check_listing) is none {
+  saved = outputs.save(work, source, progress => {
+    check_listing(progress)
+    none
+  })
+
+  if saved is none {
     // A pipe can't take its bytes back, so the whole listing is checked before any are written.
     check_listing(job.run(work, source, _ => {}))
     _ = outputs.stream(work, source, check_listing)

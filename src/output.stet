@@ -32,20 +32,23 @@ pub fn Outputs.check(self, inputs: [Path]) {
   }
 }
 
+// Text to put in place of the report's first `old_size` bytes.
+pub data Heading { old_size: Size, text: Text }
+
 // The quick way, which needs plain files. For any other output it does nothing, and returns none.
-// Nothing is saved if `approve` fails.
-pub fn Outputs.save<J: Job>(
+// Nothing is saved if `approve` fails. It may return a new heading, if the report is a file.
+pub fn Outputs.save<J: Job, E>(
   self,
   work: J,
   input: Input,
-  approve: fn(J.Tally) fails Stop,
+  approve: fn(J.Tally) -> Heading? fails E,
 ) -> J.Tally? {
   var tally: J.Tally? = none
   rows_path = try @rows
   report_path = @report else {
     draft.save(rows_path, rows => {
       baton = relay.run(work, input, rows, none)
-      approve(baton.tally)
+      if approve(baton.tally) is not none { panic("the report has been printed") }
       tally = baton.tally
       baton.rows_size
     })
@@ -57,8 +60,12 @@ pub fn Outputs.save<J: Job>(
     var report_size: Size? = none
     draft.save(rows_path, rows => {
       baton = relay.run(work, input, rows, report)
-      approve(baton.tally)
-      (tally, report_size) = (baton.tally, baton.report_size)
+      report_size = match approve(baton.tally) {
+        some(heading) => report.replace_start(heading.old_size, heading.text, baton.report_size)
+        none => baton.report_size
+      }
+
+      tally = baton.tally
       baton.rows_size
     })
 
@@ -99,5 +106,5 @@ fn with_report<E>(path: Path?, fill: fn(fn([u8]) fails io.Error) fails E | io.Er
 }
 
 pub fn Outputs.write<J: Job>(self, work: J, input: Input) -> J.Tally {
-  @save(work, input, _ => {}) else @stream(work, input, _ => {})
+  @save(work, input, _ => none) else @stream(work, input, _ => {})
 }

@@ -49,7 +49,7 @@ pub Recovery is Job {
   fn new_tally(self) -> Report { Report(@format.layout.record_words()) }
 
   fn load(self, input: Input, index: Size, edit window: Window) {
-    window.load(input, index * @piece_size, (index + 1) * @piece_size)
+    window.load(input, @start_of(index), @start_of(index + 1))
   }
 
   fn prepare(self, index: Size, window: Window, edit work: Work, edit page: Page) {
@@ -71,9 +71,11 @@ pub Recovery is Job {
   }
 }
 
+// Returns the offset of a piece in the file.
+pub fn Recovery.start_of(self, index: Size) -> Size { index * @piece_size }
+
 fn Recovery.source(self, index: Size, window: Window) -> Source {
-  start = index * @piece_size
-  Source(@packing, window.between(start, start + @piece_size), start)
+  Source(@packing, window.between(@start_of(index), @start_of(index + 1)), @start_of(index))
 }
 
 fn Recovery.write_records(self, source: Source, edit work: Work, edit page: Page) {

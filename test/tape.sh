@@ -28,7 +28,8 @@ for packing in nine five five-left five-right six; do
   grep -qx '10,485,760 records, 0 doubtful, in 0 stretches' report
 done
 
-# Plain files are written by every core at once, and have to match what a pipe gets.
+# Plain files are written by every core at once, in the pass that scores the packings. They have
+# to match what a pipe gets.
 "$PROGRAM" read tape -t table -l layout -o saved -r saved-report
 tail -n +2 saved | cut -f 4- | cmp - rows
 cmp saved-report report

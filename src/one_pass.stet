@@ -1,0 +1,81 @@
+// Scores a large file and recovers it in a single pass, under the packing that a sample suggests.
+// The sample decides nothing: the drafts are saved only if the whole file's scores choose that
+// packing, and those are the scores in the report.
+import ./detection { Detection }
+import ./evidence { Scorer, Scores }
+import ./format { Format }
+import ./input { Input, Window }
+import ./job { Job, Page }
+import ./output { Heading, Outputs }
+import ./recovery { Recovery }
+import ./report { Report }
+import ./tile { Tile }
+
+pub type Attempt =
+  | saved(Report)
+  | misled(Detection)  // Nothing was saved, and this is what the whole file says.
+  | not_tried
+
+type Misled { found: Detection }
+
+pub fn attempt(input: Input, format: Format, outputs: Outputs, forecast: Detection) -> Attempt {
+  // The scores come first in the report, so it has to be a file, whose start can be written again.
+  (some(packing), some(_)) = (forecast.winner, outputs.report) else return :not_tried
+
+  expected = forecast.summary()
+  work = Both {
+    recovery: Recovery(packing, format, expected, input.size()),
+    scorer: Scorer(format),
+  }
+
+  saved = outputs.save(work, input, tally => {
+    found = detection.judge(tally.scores)
+    if found.winner != packing { fail Misled { found } }
+    Heading { old_size: expected.size, text: found.summary() }
+  }) catch Misled { found } {
+    return :misled(found)
+  }
+
+  if saved is some(tally) { :saved(tally.report) } else { :not_tried }
+}
+
+type Both { recovery: Recovery, scorer: Scorer }
+type BothWork { recovery: recovery.Work, tile: Tile, scores: Scores = [] }
+type BothTally { report: Report, scores: Scores }
+
+Both is Job {
+  Work = BothWork
+  Tally = BothTally
+
+  fn piece_count(self) -> Size { @recovery.piece_count() }
+
+  fn new_work(self) -> BothWork {
+    BothWork { recovery: @recovery.new_work(), tile: @scorer.new_tile() }
+  }
+
+  fn new_tally(self) -> BothTally {
+    BothTally { report: @recovery.new_tally(), scores: evidence.no_scores() }
+  }
+
+  fn load(self, input: Input, index: Size, edit window: Window) {
+    @scorer.load(input, @recovery.start_of(index), @recovery.start_of(index + 1), edit window)
+  }
+
+  fn prepare(self, index: Size, window: Window, edit work: BothWork, edit page: Page) {
+    (from, to) = (@recovery.start_of(index), @recovery.start_of(index + 1))
+    work.scores = @scorer.score(window, from, to, edit work.tile)
+    @recovery.prepare(index, window, edit work.recovery, edit page)
+  }
+
+  fn join(
+    self,
+    index: Size,
+    window: Window,
+    edit work: BothWork,
+    edit page: Page,
+    edit tally: BothTally,
+  ) {
+    evidence.add_scores(edit tally.scores, work.scores)
+    @recovery.join(index, window, edit work.recovery, edit page, edit tally.report)
+  }
+}

@@ -1,0 +1,60 @@
+import random
+import server/scenarios { CommandResult, read_file, run_command, write_file }
+import ./input
+import ./model
+import ./packing { Packing }
+import ./samples { Sample }
+
+// Its arguments are a forecast's winner, and the points that it gives every packing. With none, it
+// takes two passes.
+fn recover() -> Str {
+  (source, format) = (input.open("tape"), Sample.staff.format())
+  outputs = Outputs { rows: "rows", report: "report" }
+  found = detection.detect(source, format)
+  [winner, points] = Env.args() else {
+    _ = outputs.write(Recovery(:five, format, found.summary(), source.size()), source)
+    return "saved"
+  }
+
+  text = points.to_int() else panic("the tests pass a number")
+  scores = Packing.all.map(packing => evidence.Score { packing, text })
+  match attempt(source, format, outputs, Detection { scores, winner: Packing.from_name(winner) }) {
+    :saved(_) => "saved"
+    :misled(whole) => if whole == found { "misled" } else { "misled, with the wrong scores" }
+    :not_tried => "not tried"
+  }
+}
+
+fn command() -> u8 {
+  Console.print(recover() catch _ { return 3 })
+  0
+}
+
+fn with_tape(bytes: [u8], scene: fn()) {
+  scenarios.run(command, autostart: false, files: [("tape", bytes)], scene)
+}
+
+fn cut_tape() -> List<u8> {
+  var rng = random.new(1), bits = List<Bool>()
+  for _ in 0..20 { bits.extend(Sample.staff.record(edit rng)) }
+  model.packed(:five, bits) + [1]
+}
+
+test "one pass saves what two do, even if the forecast's scores are wider" with scenarios {
+  points = each("0", "-1000000000000")
+  with_tape(cut_tape(), () => {
+    expect run_command("") == CommandResult { stdout: "saved\n" }
+    expected = (read_file("rows"), read_file("report"))
+    expect run_command("five {points}") == CommandResult { stdout: "saved\n" }
+    expect (read_file("rows"), read_file("report")) == expected
+  })
+}
+
+test "nothing is saved if the whole file has another packing, or no clear one" with scenarios {
+  with_tape(if each(true, false) { cut_tape() } else { List.filled(900, 0) }, () => {
+    write_file("rows", "old")
+    expect run_command("six 0") == CommandResult { stdout: "misled\n" }
+    expect read_file("rows") == "old"
+    expect read_file("report") is none
+  })
+}
