@@ -6,6 +6,10 @@ import system { OpenFile }
 // A large file takes its space this much at a time, which makes writing it about a fifth faster.
 const reserve_bytes = 1 << 25
 
+// Whichever core writes past a multiple of this syncs the file. So the disk works while the other
+// cores do, and there's little to wait for at the end.
+const flush_bytes = 1 << 26
+
 const move_bytes = 1 << 18
 
 // A hidden file, which takes its name once it's complete.
@@ -60,7 +64,10 @@ pub fn Draft.reserve(self, at: Size, size: Size) {
 }
 
 pub fn Draft.write_at(self, at: Size, bytes: [u8]) {
-  if not bytes.is_empty() { @file.write_at(at, bytes) }
+  if bytes.is_empty() { return }
+
+  @file.write_at(at, bytes)
+  if at / flush_bytes != (at + bytes.size) / flush_bytes { @file.sync() }
 }
 
 // Puts `start` in place of the first `old_size` of the draft's `size` bytes, and returns its new
@@ -78,6 +85,3 @@ pub fn Draft.replace_start(self, old_size: Size, start: [u8], size: Size) -> Siz
   @write_at(0, start)
   size + growth
 }
-
-// Sends what's been written so far to the disk, so that there's less to wait for at the end.
-pub fn Draft.flush(self) { @file.sync() }

@@ -1,4 +1,4 @@
-// These tests cut a small file into so many pieces that several cores write and flush it at once.
+// These tests cut a small file into so many pieces that several cores write it at once.
 import server/scenarios { CommandResult, check_all_or_nothing, read_file, run_command, write_file }
 import ./input
 import ./recovery { Recovery }

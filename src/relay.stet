@@ -8,10 +8,7 @@ import ./input { Input }
 import ./job { Desk, Job }
 
 // A turn usually comes within microseconds, which is sooner than a sleeping core could be woken.
-const tries_before_sleeping = 5000
-
-// A job this long gets another thread, which keeps the disk busy meanwhile.
-const min_pieces_to_flush = 64
+const tries_before_sleeping = 1000
 
 // What each piece hands to the next.
 pub data Baton<T> { tally: T, rows_size: Size = 0, report_size: Size = 0 }
@@ -49,21 +46,10 @@ Track<T: Owned> is Turns<T> {
 
 // With no draft for it, the report goes to standard error.
 pub fn run<J: Job>(job: J, input: Input, rows: Draft, report: read Draft?) -> Baton<J.Tally> {
-  count = job.piece_count()
-  workers = min(cores.count(), min(count, 255))
+  workers = min(cores.count(), job.piece_count())
   passed = tasks.Notify.new()
   with Turns<J.Tally> = Track { baton: Baton { tally: job.new_tally() }, passed } {
-    cores.each(workers + Int(count >= min_pieces_to_flush), core => {
-      if core < workers {
-        work(job, input, rows, report, passed)
-      } else {
-        while tasks.sleep(2ms) is :woke and Turns<J.Tally>.joined_count() < count {
-          rows.flush()
-          if report is some(draft) { draft.flush() }
-        }
-      }
-    })
-
+    cores.each(workers, _ => work(job, input, rows, report, passed))
     Turns<J.Tally>.take_baton()
   }
 }
