@@ -10,13 +10,24 @@ pub const short_limit = 10_000_000
 // Two snippets take a number below this, which is more than any word holds.
 pub const long_limit = 1 << 39
 
-// Returns each number's eight decimal digits, as bytes from 0 to 9.
-inline fn decimal_digits(numbers: [Int; 8]) -> Row {
-  fours = bytes_of(row_by(k => {
+// Numbers below this take a step less.
+const tiny_limit = 10_000
+
+// Returns each number's eight decimal digits, as bytes from 0 to 9. None is above `most`.
+inline fn decimal_digits(numbers: [Int; 8], most: Int) -> Row {
+  if most < tiny_limit {
+    return digits_of_fours(row_by(k => u64(u32(numbers[k])) << 32))
+  }
+
+  digits_of_fours(row_by(k => {
     number = u32(numbers[k])
     u64(number / 10_000) | (u64(number % 10_000) << 32)
   }))
+}
 
+// Each half of a lane has a number of four digits.
+inline fn digits_of_fours(halves: Row) -> Row {
+  fours = bytes_of(halves)
   (hundreds, rest) = (map16(fours, (_, four) => four / 100), map16(fours, (_, four) => four % 100))
   twos = bytes_by(k => if k % 4 < 2 { hundreds[k] } else { rest[k - 2] })
   row_of(map16(twos, (_, two) => (two / 10) | ((two % 10) << 8)))
@@ -31,27 +42,28 @@ inline fn without_leading_zeros(text: Row, digits: Row) -> Snippets {
 // Writes each number and then `end`. A lane that `is_continued` keeps all seven of its digits.
 pub inline fn last_digits(
   numbers: [Int; 8],
+  most: Int,
   is_continued: fn(lanes.Lane) -> Bool,
   end: u8,
 ) -> Snippets {
-  digits = decimal_digits(numbers)
+  digits = decimal_digits(numbers, most)
   text = row_by(k => ((digits[k] | (each_byte * '0')) >> 8) | (u64(end) << 56))
   without_leading_zeros(text, row_by(k => (digits[k] >> 8) | (1 << 48) | u64(is_continued(k))))
 }
 
-pub inline fn short_decimal(numbers: [Int; 8], end: u8) -> Snippets {
-  last_digits(numbers, _ => false, end)
+pub inline fn short_decimal(numbers: [Int; 8], most: Int, end: u8) -> Snippets {
+  last_digits(numbers, most, _ => false, end)
 }
 
 // The first snippets have at most five bytes, and are empty for short numbers.
-pub inline fn long_decimal(numbers: [Int; 8], end: u8) -> (Snippets, Snippets) {
+pub inline fn long_decimal(numbers: [Int; 8], most: Int, end: u8) -> (Snippets, Snippets) {
   // Vectors can divide numbers of 32 bits, so the power of two goes first.
   high = ints_by(k => Int(u32(numbers[k] >> 7) / 78_125))
   low = ints_by(k => numbers[k] - high[k] * short_limit)
-  digits = decimal_digits(high)
+  digits = decimal_digits(high, most / short_limit)
   first = without_leading_zeros(row_by(k => digits[k] | (each_byte * '0')), digits)
   sizes = ints_by(k => if high[k] == 0 { 0 } else { first.sizes[k] })
-  (Snippets { bytes: first.bytes, sizes }, last_digits(low, k => high[k] != 0, end))
+  (Snippets { bytes: first.bytes, sizes }, last_digits(low, short_limit, k => high[k] != 0, end))
 }
 
 // A lane that's negative needs a byte to spare.

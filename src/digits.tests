@@ -3,10 +3,10 @@ type Long = Int where 0 <= it < long_limit
 fn Snippets.text(self, lane: Int) -> Text { @bytes[lane].le_bytes()[..@sizes[lane]].utf8_lossy() }
 
 fn check_decimal(number: Long) {
-  (first, last) = long_decimal([number; 8], ';')
+  (first, last) = long_decimal([number; 8], number, ';')
   expect first.text(3) + last.text(3) == "{number};"
   if number < short_limit {
-    expect short_decimal([number; 8], ';').text(3) == "{number};"
+    expect short_decimal([number; 8], number, ';').text(3) == "{number};"
   }
 }
 

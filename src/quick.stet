@@ -25,6 +25,9 @@ inline fn Grid.put(edit self, group: Size, slot: Size, snippets: Snippets) {
 // The record's number and its first byte take two each, and the count of its doubts one.
 const position_slots = 5
 
+// `write` copies this many snippets at a time, so a row is filled out with empty ones.
+const slots_per_pass = 3
+
 // Says whether every allowed value fits in one snippet, with its sign and the byte after it.
 fn is_short(number: Number) -> Bool {
   match number.notation {
@@ -52,11 +55,8 @@ pub type Rows {
 }
 
 pub fn Rows.new(layout: Layout) -> Rows {
-  Rows {
-    grid: Grid {
-      width: position_slots + layout.fields.sum(field => Int(slots_for(field.content))),
-    },
-  }
+  slots = position_slots + layout.fields.sum(field => Int(slots_for(field.content)))
+  Rows { grid: Grid { width: slots.round_up(slots_per_pass) } }
 }
 
 // Makes the rows of a tile, whose first record is the file's `first`.
@@ -118,15 +118,20 @@ simd fn Rows.put_series(edit self, groups: Groups, slot: Size, first: Size, pair
     @unusual.fill([1; 8])
   } else if rest + 4 * step * groups < short_limit {
     // Nearly always, only the last seven digits change within a tile.
-    (high, _) = digits.long_decimal([first; 8], '\t')
+    (high, _) = digits.long_decimal([first; 8], first, '\t')
     for group in 0..groups {
       numbers = ints_by(k => rest + 4 * step * group + k * step / 2)
       @grid.put(group, slot, high)
-      @grid.put(group, slot + 1, digits.last_digits(numbers, _ => first >= short_limit, '\t'))
+      @grid.put(
+        group,
+        slot + 1,
+        digits.last_digits(numbers, short_limit, _ => first >= short_limit, '\t'),
+      )
     }
   } else {
     for group in 0..groups {
-      (high, low) = digits.long_decimal(ints_by(k => first + 4 * step * group + k * step / 2), '\t')
+      (high, low) =
+        digits.long_decimal(ints_by(k => first + 4 * step * group + k * step / 2), long_limit, '\t')
       @grid.put(group, slot, high)
       @grid.put(group, slot + 1, low)
     }
@@ -213,7 +218,7 @@ inline fn Rows.put_number_as(
   slot: Size,
   end: u8,
 ) {
-  (span, takes_one) = (copy number.span, is_short(number))
+  (span, most, takes_one) = (copy number.span, number.largest_magnitude(), is_short(number))
   Range { low, high } = number.limits()
   for group, row in tile.column(span.word) {
     var magnitudes = [0; 8], signs = lanes.zeros, faults = lanes.zeros
@@ -229,9 +234,13 @@ inline fn Rows.put_number_as(
     if notation is :octal {
       @grid.put_octal(group, slot, row_by(k => span.bits_of(row[k])), span.width, end)
     } else if takes_one {
-      @grid.put(group, slot, digits.short_decimal(magnitudes, end).with_sign(k => signs[k] != 0))
+      @grid.put(
+        group,
+        slot,
+        digits.short_decimal(magnitudes, most, end).with_sign(k => signs[k] != 0),
+      )
     } else {
-      (first, last) = digits.long_decimal(magnitudes, end)
+      (first, last) = digits.long_decimal(magnitudes, most, end)
       @grid.put(group, slot, first.with_sign(k => signs[k] != 0))
       @grid.put(group, slot + 1, last)
     }
@@ -254,9 +263,12 @@ inline fn Grid.put_octal(edit self, group: Size, slot: Size, numbers: Row, width
 
 // Appends the rows of the tile's records from `from`, up to `to` or the first unusual one. Returns
 // the record that it stopped at.
-pub fn Rows.write(self, from: Size, to: Size, edit out: List<u8>) -> Size {
+pub simd fn Rows.write(self, from: Size, to: Size, edit out: List<u8>) -> Size {
   var end: Size = from, size = out.size
-  while end < to and @unusual[end / 8][end % 8] == 0 { end += 1 }
+  while end < to and @unusual[end / 8][end % 8] == 0 {
+    end += 1
+    while end % 8 == 0 and end + 8 <= to and not lanes.has_any(@unusual[end / 8]) { end += 8 }
+  }
 
   width = @grid.width
   out.grow_by((end - from) * width * 8, 0)
@@ -264,9 +276,11 @@ pub fn Rows.write(self, from: Size, to: Size, edit out: List<u8>) -> Size {
   for record in from..end {
     (first, lane) = (record / 8 * width, record % 8)
     (bytes, sizes) = (@grid.bytes[first..][..width], @grid.sizes[first..][..width])
-    for slot in 0..width {
-      room.store_le64(size, bytes[slot][lane])
-      size += sizes[slot][lane]
+    for slot in 0..width - (slots_per_pass - 1) by slots_per_pass {
+      for j in 0..slots_per_pass {
+        room.store_le64(size, bytes[slot + j][lane])
+        size += sizes[slot + j][lane]
+      }
     }
   }
 

@@ -1,5 +1,5 @@
 // Records that are unpacked side by side, so that one instruction works on a field of eight.
-import ./lanes { Row }
+import ./lanes { ByteRow, Row }
 import ./layout { RecordWords }
 import ./packing { Packing }
 import ./words
@@ -59,14 +59,17 @@ inline fn unpack(
     for group in 0..groups {
       at = group * 4 * pair + packing.start_of(word)
       if at + 3 * pair + second + 64 <= bytes.size {
-        var square = [lanes.zeros; 8]
+        var records = [[u8(0); 64]; 8]
         for j in 0..8 {
-          loaded = lanes.load(bytes, at + j / 2 * pair + j % 2 * second)
-          square[j] = words.row_in(packing, loaded, is_staggered and j % 2 == 1)
+          records[j] = lanes.load(bytes, at + j / 2 * pair + j % 2 * second)
         }
 
-        square = transpose(square)
-        for j in 0..8 { columns[j * groups + group] = square[j] }
+        windows = transposed_windows(packing, is_staggered, records)
+        for j in 0..8 {
+          columns[j * groups + group] = lanes.row_by(k => {
+            words.flagged(packing, windows[j][k], (j + Int(is_staggered) * k) % 2 == 1)
+          })
+        }
       } else {
         for j in 0..8 {
           loaded = words.padded(bytes, at + j / 2 * pair + j % 2 * second)
@@ -78,16 +81,38 @@ inline fn unpack(
   }
 }
 
-inline fn transpose(square: Square) -> Square { deal(deal(deal(square))) }
+// Returns the windows of each record's first eight words, with a row for each word. Three rounds of
+// shuffles bring together two records, then four and then all eight.
+inline fn transposed_windows(
+  packing: Packing,
+  is_staggered: Bool,
+  records: [ByteRow; 8],
+) -> Square {
+  var twos = [lanes.zeros; 8], fours = [lanes.zeros; 8], eights = [lanes.zeros; 8]
 
-// Deals the 64 words alternately to the top and bottom halves.
-inline fn deal(square: Square) -> Square {
-  var dealt = [lanes.zeros; 8]
-  for j in 0..4 {
-    (a, b) = (square[2 * j], square[2 * j + 1])
-    dealt[j] = [a[0], a[2], a[4], a[6], b[0], b[2], b[4], b[6]]
-    dealt[j + 4] = [a[1], a[3], a[5], a[7], b[1], b[3], b[5], b[7]]
+  // Row j has words 0 to 3, or from row 4 on words 4 to 7, of two records that are two apart.
+  for j in 0..8 {
+    record = j % 4 / 2 * 4 + j % 2
+    (a, b) = (records[record], records[record + 2])
+    twos[j] = lanes.row_of(lanes.bytes_by(k => {
+      at = words.window_byte(packing, is_staggered and j % 2 == 1, j / 4 * 32 + k % 32)
+      if k < 32 { a[at] } else { b[at] }
+    }))
   }
 
-  dealt
+  // Each row has two words, of the even records or of the odd ones.
+  for j in 0..4 {
+    top = j / 2 * 4 + j % 2
+    (a, b) = (twos[top], twos[top + 2])
+    fours[top] = [a[0], a[1], a[4], a[5], b[0], b[1], b[4], b[5]]
+    fours[top + 2] = [a[2], a[3], a[6], a[7], b[2], b[3], b[6], b[7]]
+  }
+
+  for j in 0..4 {
+    (a, b) = (fours[2 * j], fours[2 * j + 1])
+    eights[2 * j] = [a[0], b[0], a[2], b[2], a[4], b[4], a[6], b[6]]
+    eights[2 * j + 1] = [a[1], b[1], a[3], b[3], a[5], b[5], a[7], b[7]]
+  }
+
+  eights
 }

@@ -7,15 +7,19 @@ pub const stray_flag: u64 = 1 << 36
 
 // Unpacks the first eight words of `bytes`, each with its `stray_flag`.
 pub inline fn row_in(packing: Packing, bytes: ByteRow, starts_odd: Bool) -> Row {
-  first = Int(starts_odd)
-  windows = row_of(bytes_by(k => {
-    bytes[packing.start_of(first + k / 8) - packing.start_of(first) + 7 - k % 8]
-  }))
+  windows = row_of(bytes_by(k => bytes[window_byte(packing, starts_odd, k)]))
+  row_by(k => flagged(packing, windows[k], (Int(starts_odd) + k) % 2 == 1))
+}
 
-  row_by(k => {
-    word = packing.word_in(windows[k], (first + k) % 2 == 1)
-    if (windows[k] & packing.unused) == 0 { word } else { word | stray_flag }
-  })
+// Says which of some words' packed bytes goes at `index` in the row of their windows.
+pub inline fn window_byte(packing: Packing, starts_odd: Bool, index: Int) -> Int {
+  first = Int(starts_odd)
+  packing.start_of(first + index / 8) - packing.start_of(first) + 7 - index % 8
+}
+
+pub inline fn flagged(packing: Packing, window: u64, is_odd: Bool) -> u64 {
+  word = packing.word_in(window, is_odd)
+  if (window & packing.unused) == 0 { word } else { word | stray_flag }
 }
 
 // Like `lanes.load`, with zeros for whatever is past the end.
