@@ -131,6 +131,42 @@ test "the quick path writes what the plain one does" (recipe: samples.Recipe) {
     == plain.recover(Source(recipe.packing, bytes), format)
 }
 
+test "positions are right as they gain digits, however far into a file they are" {
+  (packing, format) = (each(Packing.nine, Packing.six), one_word_format())
+  bytes = model.packed(packing, sixbit("AB C  ".repeat(20), 120))
+  work = Recovery(packing, format, "", bytes.size)
+  for boundary in [10_000, 10_000_000, 20_000_000, 100_000_000_000, 1 << 39, 10.pow(15)] {
+    // First a byte's offset crosses the boundary, then a record's number, and then neither.
+    for offset in [boundary - 40, packing.start_of(boundary) - 40, boundary + 40] {
+      source = Source(packing, bytes, offset.round_down(packing.pair_bytes))
+      var scratch = work.new_work(), page = Page {}
+      work.write_records(source, edit scratch, edit page)
+      expect page.rows.utf8_lossy().lines()[..] == plain.recover(source, format).rows.lines()[1..]
+    }
+  }
+}
+
+test "each notation and width is written as the plain version does, at its extremes" {
+  kind = each("unsigned", "signed", "ones", "magnitude", "octal")
+  for width in 1..=36 {
+    format = samples.format_of("bits 6", "n {kind} {width}")
+    half = 1 << (width - 1)
+    values = [0, 1, half - 1, half, half + 1, -1, 999_999, -1_000_000, 10_000_000]
+    bytes = model.packed(:five, values.flat_map(value => model.bits_of(value << (36 - width), 36)))
+    expect recovered(:five, bytes, format) == plain.recover(Source(:five, bytes), format)
+  }
+}
+
+test "real records that have lost a byte come out as the plain version's do" {
+  (sample, packing) = (each(samples.Sample.all), each(Packing.all))
+  var rng = random.new(5), bits = List<Bool>()
+  for _ in 0..300 { bits.extend(sample.record(edit rng)) }
+  var bytes = model.packed(packing, bits)
+  _ = bytes.remove(bytes.size * 9 / 10)
+  expect recovered(packing, bytes, sample.format())
+    == plain.recover(Source(packing, bytes), sample.format())
+}
+
 test "a lost byte is noticed, though every code is known and no bit is unused" {
   sample = samples.Sample.only_text
   var rng = random.new(1), bits = List<Bool>()
