@@ -6,8 +6,8 @@ import ./input { Input, Unreadable, Window }
 // A piece has about this much of the input. Smaller ones take longer to write to a file.
 pub const piece_bytes = 1 << 18
 
-// One piece's output.
-pub data Page { rows: List<u8> = [], report: List<u8> = [] }
+// One piece's output. If both parts go to one screen, the report's heading comes before the rows.
+pub data Page { rows: List<u8> = [], report: List<u8> = [], heading_size: Size = 0 }
 
 pub trait Job {
   // Scratch space, which is used again for later pieces.

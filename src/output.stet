@@ -87,8 +87,9 @@ pub fn Outputs.stream<J: Job>(
   with_report(@report, add_report => {
     io.save_or_print(@rows, add_rows => {
       tally = job.run(work, input, page => {
-        add_report(page.report)
+        add_report(page.report[..page.heading_size])
         add_rows(page.rows)
+        add_report(page.report[page.heading_size..])
       })
 
       approve(tally)

@@ -61,6 +61,7 @@ pub Recovery is Job {
       page.report.extend(@heading)
     }
 
+    page.heading_size = page.report.size
     @write_records(@source(index, window), edit work, edit page)
   }
 

@@ -35,3 +35,7 @@ for outputs in '-o ahead -r new' '-o new -r ahead'; do
   cmp new rows
   rm new
 done
+
+# On one screen, the records come between the report's heading and its totals.
+{ echo 'packing: six (it was given)'; cat rows; echo '1 record, 0 doubtful, in 0 stretches'; } > screen
+"$PROGRAM" read tape -t table -l layout -p six 2>&1 | cmp - screen
