@@ -15,7 +15,8 @@ const sample_bytes = 1 << 14
 const min_forecast_bytes = 8 * samples * sample_bytes
 
 pub fn detect(input: Input, format: Format, piece_bytes: Size = job.piece_bytes) -> Detection {
-  judge(score_pieces(input, format, piece_bytes, piece_bytes))
+  size = max(piece_bytes, format.pair_bytes(:six))
+  judge(score_pieces(input, format, size, size))
 }
 
 // Estimates what `detect` would find. Returns none if that wouldn't be much quicker.
