@@ -1,7 +1,6 @@
 // Splits words into characters and looks them up, with vector instructions.
 import ./charset { CodeBits }
-import ./lanes { ByteRow, Row, bytes_by, bytes_of, map16 }
-import ./packing { word_bits }
+import ./lanes { ByteRow, Row, bytes_by }
 
 // A byte for each code of the widest character set.
 pub type Lookup = [u8; 512]

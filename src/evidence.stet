@@ -3,9 +3,9 @@
 // A score estimates how much likelier the file's bytes are under the packing than as random bytes,
 // as a logarithm. So a test counts for as much as it was hard to pass, and a packing with no unused
 // bits gains nothing from having none to get wrong. Zeros fit every packing, and score nothing.
-import ./format { Format }
 import ./characters { Lookup }
 import ./charset { Charset, CodeBits, is_symbol }
+import ./format { Format }
 import ./input { Input, Window }
 import ./lanes
 import ./layout { Layout, Number, Range }

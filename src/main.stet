@@ -2,10 +2,10 @@
 import cli
 import io
 import system
-import ./format { Format }
 import ./charset
 import ./definition { Mistake }
 import ./detection
+import ./format { Format }
 import ./input { Input, Unreadable }
 import ./job
 import ./layout

@@ -161,3 +161,13 @@ test "read's outputs can't replace its inputs or each other" with scenarios {
       == refusal(2, "an output would overwrite another of the command's files")
   })
 }
+
+test "repack writes nothing if a later line has a mistake" with scenarios {
+  out = each("", "-o tape")
+  with_tool(() => {
+    write_file("bad", two_words + "#".repeat(600_000) + "\n9")
+    expect run_command("repack bad -p six {out}")
+      == refusal(2, "listing, line 4: {repacking.Problem.not_a_word.message}")
+    expect read_file_bytes("tape") is none
+  })
+}

@@ -1,7 +1,7 @@
 // The plain version of `read`, for tests to compare with. It holds the whole file, and reads each
 // record a character at a time.
-import ./format { Format }
 import ./charset { Charset, is_symbol }
+import ./format { Format }
 import ./layout { Number, Span }
 import ./number { Value }
 import ./packing { word_bits }

@@ -1,10 +1,10 @@
 // Writes the rows of ordinary records, eight at a time. Vectors turn each field into snippets of
 // text, and a row is then its lane's snippets, end to end. Any record that may be doubtful, or has
 // a character that isn't plain ASCII, is left to `Record.write`.
-import ./format { Format }
 import ./characters
 import ./charset { CodeBits }
 import ./digits { Snippets, long_limit, short_limit }
+import ./format { Format }
 import ./glyphs { Glyphs, special }
 import ./lanes { Row, each_byte, ints_by, row_by, row_of }
 import ./layout { Content, Layout, Number, Range, Span }

@@ -1,7 +1,7 @@
 // Files like the ones that an office would have, written a bit at a time by the model.
 import random { Rng }
-import ./format { Format }
 import ./charset { CodeBits }
+import ./format { Format }
 import ./layout
 import ./model
 import ./packing { Packing }
