@@ -157,14 +157,11 @@ simd fn Score.add_tile(edit self, tile: Tile, format: Format, lookup: Lookup) {
   }
 }
 
-// The invariants in these loops show that the sums can't overflow, which saves testing them.
 inline fn count_strays(column: [lanes.Row], mask: u64) -> Int {
   require column.size <= max_groups
 
   var counts = [0; 8]
-  for group, row in column {
-    invariant every k in 0..8 { 0 <= counts[k] <= group }
-
+  for row in column {
     counts = lanes.ints_by(k => counts[k] + Int((row[k] & mask) != 0))
   }
 
@@ -175,15 +172,9 @@ inline fn text_points(tile: Tile, layout: Layout, bits: CodeBits, lookup: Lookup
   var total = 0
   for run in layout.runs {
     var sum = 0
-    for group, row in tile.column(run.word) {
-      invariant 0 <= sum <= group * 64 * 255
-
+    for row in tile.column(run.word) {
       points = characters.split(run.to_top(row), bits).look_up(bits, lookup)
-      for k in 0..64 {
-        invariant 0 <= sum <= (group * 64 + k) * 255
-
-        sum += Int(points[k])
-      }
+      for k in 0..64 { sum += Int(points[k]) }
     }
 
     total += sum - bias * 64 * tile.groups
@@ -198,9 +189,7 @@ inline fn number_points(tile: Tile, number: Number, notation: Notation) -> Int {
   Range { low, high } = number.limits()
   usual_width = span.width - span.width.bit_width()
   var sums = [0; 8]
-  for group, row in tile.column(span.word) {
-    invariant every k in 0..8 { -8 * group <= sums[k] <= 8 * group }
-
+  for row in tile.column(span.word) {
     sums = lanes.ints_by(k => {
       value = notation.decode(span.bits_of(row[k]), span.width)
       spare_bits = (usual_width - u64(value.magnitude).bit_width()).clamp(-1, max_number_bits)
@@ -247,6 +236,7 @@ inline fn count_unused_as(packing: Packing, previous: u8, bytes: [u8]) -> (Int, 
     part = bytes[at - 1..][..320 * rounds + 1]
     var clears = [u8(0); 64], sets = [u8(0); 64]
     for round in 0..rounds {
+      // These invariants save testing each count for overflow.
       invariant every k in 0..64 { clears[k] <= 5 * round and sets[k] <= 5 * round }
 
       for j in 0..5 {
