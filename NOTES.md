@@ -30,4 +30,6 @@
 - A minus zero is written as `-0`, and counts as 0 for a range.
 - `repack` refuses an incomplete word that wouldn't end on a byte in the packing that's asked for.
 - `--out` and `--report` replace an existing file, but can't name an input or each other.
+- A file that gets shorter while it's being read is unusable input. Bytes added meanwhile are ignored.
+- `repack` writes nothing, even to a pipe, if its listing has a mistake.
 - To read from a pipe, name /dev/stdin as the file.

@@ -49,8 +49,24 @@ significant.
 The exit code is 0 if nothing is doubtful, 1 if the output is complete but has doubts, 2 for a wrong
 option or unusable input, 3 if output couldn't be written, and 4 if no packing is clearly best.
 
-The input is held in memory. On four cores with AVX2, detecting and reading a sound file of 360 MB
-takes under a second.
+## Speed and memory
+
+A file is read in pieces of about 256 KB, on every core, so memory doesn't grow with its size. Only
+input from a pipe is held whole. These times are for cached files of 1.4 to 1.9 GB, with a byte in
+10,000 damaged, on four cores with AVX-512. They include detecting the packing and syncing the
+outputs, so they vary with the disk. With only AVX2, `read` takes about twice as long.
+
+| Job | Seconds | Memory |
+|-|-|-|
+| `read` 40 million staff records in `five` or `six` | 0.7 to 0.8 | 7 MB |
+| the same in `nine`, with a lost byte that leaves 2 million doubtful | 0.9 | 22 MB |
+| `read` 20 million card images in `five` | 0.7 | 7 MB |
+| `words` | 0.8 | 5 MB |
+| `repack` | 0.4 | 9 MB |
+
+It's quickest if `-o` and `-r` name plain files, and not pipes, devices or links. A large file is
+then scored and written in one pass, under the packing that a sample suggests. That work is thrown
+away unless the whole file's scores choose the same packing.
 
 ## Packings
 
@@ -132,8 +148,11 @@ Only tested:
 - That each packing's bits are where the table above says, the vector loops over a whole file, and
   repacking a whole listing, all against a bit-by-bit model.
 - The records, and the positions of unknown characters and incomplete words, against that model and
-  examples. The quick writer for sound records is compared with the plain one.
+  examples.
+- That the scores, records, reports, listings and repacked bytes are those of plain versions, which
+  are kept in the tests, wherever the pieces are cut. Also that cores which write at once keep the
+  pieces in order, and that a misleading sample saves nothing.
 - The scores. They're estimates, tried on damaged, short, blank and random files.
-- That no output overwrites an input, and that `repack`'s file is saved whole or not at all.
+- That no output overwrites an input, and that a file is saved whole or not at all.
 
 Indexes and arithmetic that the compiler couldn't prove safe are checked at run time.
