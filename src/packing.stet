@@ -2,6 +2,7 @@
 //
 // A word's *window* is the eight bytes that start at its first byte, read as a big-endian number.
 // Every packing keeps a word inside its window, so masks and shifts are enough to describe it.
+import ./meaning
 
 pub const word_bits = 36
 pub const word_mask: u64 = 0xf_ffff_ffff
@@ -109,6 +110,11 @@ pub inline fn Packing.unused_in_byte(self, offset: Size) -> u8 {
 pub fn Packing.data_bits_in(self, size: Int, is_odd: Bool) -> Int {
   require 1 <= size <= 8
 
+  spec start = if is_odd { @pair_bytes / 2 } else { 0 }
+  claim result == min(meaning.data_bits(self, start + size) - 36 * Int(is_odd), 36) by {
+    cases self, is_odd, size
+  }
+
   (@data_mask(is_odd) >> (64 - 8 * size)).count_ones()
 }
 
@@ -121,11 +127,21 @@ pub type Ending =
 pub fn Packing.whole_words(self, size: Size) -> Size {
   // These words fit, and one more wouldn't.
   claim @size_of(result) <= size < @size_of(result + 1)
+  claim result == meaning.data_bits(self, size) / 36
 
   size * 2 / @pair_bytes
 }
 
 pub fn Packing.ending(self, bytes: [u8]) -> Ending {
+  // Every data bit after the last whole word is in an incomplete word, or else is zero padding.
+  spec left = meaning.data_bits(self, bytes.size) % 36
+  spec is_padded = self is :nine and left == 4 and (bytes[bytes.size - 1] & 0xf) == 0
+  claim match result {
+    :exact => left == 0
+    :padding => is_padded
+    :incomplete(bits) => bits == left and left > 0 and not is_padded
+  }
+
   count = @whole_words(bytes.size)
   rest = bytes[@start_of(count)..]
   if rest.is_empty() { return :exact }

@@ -1,5 +1,6 @@
 // A piece of a file, read under one packing. Words and bytes are counted from the start of the
 // file, which is taken to end with the piece.
+import ./meaning
 import ./packing { Ending, Packing, word_bits }
 import ./words
 
@@ -15,6 +16,11 @@ pub type Source {
 
 pub fn Source.new(packing: Packing, bytes: [u8], start: Size = 0) -> Source {
   require start % packing.pair_bytes == 0
+
+  // Every data bit up to the piece's end is counted, apart from padding, and is in a counted word.
+  claim result.bit_count() + 4 * Int(result.ending is :padding)
+    == meaning.data_bits(packing, start + bytes.size)
+  claim result.word_count() == (result.bit_count() + 35) / 36
 
   whole_words = packing.whole_words(start + bytes.size)
   Source { packing, bytes, start, whole_words, ending: packing.ending(bytes) }
@@ -47,9 +53,23 @@ pub fn Source.unpack(self, first: Int, count: Int) -> List<u64> {
 
 // Returns the offset of the byte that holds a bit of a word. Bit 0 is the most significant.
 pub fn Source.byte_of(self, word: Int, bit: Int = 0) -> Int {
-  require 0 <= bit < word_bits
+  require word >= 0, 0 <= bit < word_bits
+
+  // Counting the file's data bits from its start reaches this one within that byte.
+  claim meaning.data_bits(@packing, result)
+    <= 36 * word + bit
+    < meaning.data_bits(@packing, result + 1)
 
   window = @packing.window_of(u64(1) << (word_bits - 1 - bit), word % 2 == 1)
+  prove window.leading_zeros() / 8 == match @packing {
+    :nine => (bit + 4 * (word % 2)) / 8
+    :five | :five_left => bit / 8
+    :five_right => (bit + 4) / 8
+    :six => bit / 6
+  } by {
+    cases @packing, bit
+  }
+
   @packing.start_of(word) + window.leading_zeros() / 8
 }
 
