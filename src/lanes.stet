@@ -11,25 +11,44 @@ pub const zeros: Row = [0; 8]
 // Multiply a byte by this to repeat it through a lane.
 pub const each_byte: u64 = 0x0101_0101_0101_0101
 
+// A lane's bytes are counted from its lowest.
+pub spec fn lane_byte(lane: u64, index: Int) -> u8 {
+  require 0 <= index < 8
+
+  u8.wrap(lane >> (8 * index))
+}
+
 pub inline fn row_by(lane: fn(Lane) -> u64) -> Row {
+  claim every k in 0..8 { result[k] == lane(k) }
+
   var row = [u64(0); 8]
   for k in 0..8 { row[k] = lane(k) }
   row
 }
 
 pub inline fn bytes_by(lane: fn(Int) -> u8) -> ByteRow {
+  claim every k in 0..64 { result[k] == lane(k) }
+
   var bytes = [u8(0); 64]
   for k in 0..64 { bytes[k] = lane(k) }
   bytes
 }
 
 pub inline fn bytes_of(row: Row) -> ByteRow {
+  claim every k in 0..64 { result[k] == lane_byte(row[k / 8], k % 8) }
+
   var bytes = [u8(0); 64]
   for k in 0..8 { bytes.store_le64(8 * k, row[k]) }
   bytes
 }
 
-pub inline fn row_of(bytes: ByteRow) -> Row { row_by(k => bytes.load_le64(8 * k)) }
+pub inline fn row_of(bytes: ByteRow) -> Row {
+  claim every k in 0..8 {
+    every j in 0..8 { lane_byte(result[k], j) == bytes[8 * k + j] }
+  }
+
+  row_by(k => bytes.load_le64(8 * k))
+}
 
 pub inline fn load(bytes: [u8], at: Int) -> ByteRow {
   require 0 <= at <= bytes.size - 64

@@ -1,5 +1,6 @@
 // Turns bytes into words, and words back into bytes, eight at a time.
-import ./lanes { ByteRow, Row, bytes_by, bytes_of, row_by, row_of }
+import ./lanes { ByteRow, Row, bytes_by, bytes_of, lane_byte, row_by, row_of }
+import ./meaning { byte_at, first_byte, word_at, word_from, word_of }
 import ./packing { Packing, word_mask }
 
 // This is set above an unpacked word's 36 bits if its packing's unused bits weren't all zero.
@@ -7,6 +8,16 @@ pub const stray_flag: u64 = 1 << 36
 
 // Unpacks the first eight words of `bytes`, each with its `stray_flag`.
 pub inline fn row_in(packing: Packing, bytes: ByteRow, starts_odd: Bool) -> Row {
+  spec first = Int(starts_odd)
+  claim every k in 0..8 {
+    result[k] == word_from(
+      packing,
+      bytes,
+      first_byte(packing, first + k) - first_byte(packing, first),
+      (first + k) % 2 == 1,
+    )
+  }
+
   windows = row_of(bytes_by(k => bytes[window_byte(packing, starts_odd, k)]))
   row_by(k => flagged(packing, windows[k], (Int(starts_odd) + k) % 2 == 1))
 }
@@ -18,12 +29,37 @@ pub inline fn window_byte(packing: Packing, starts_odd: Bool, index: Int) -> Int
 }
 
 pub inline fn flagged(packing: Packing, window: u64, is_odd: Bool) -> u64 {
+  claim result == word_of(
+    packing,
+    is_odd,
+    lane_byte(window, 7),
+    lane_byte(window, 6),
+    lane_byte(window, 5),
+    lane_byte(window, 4),
+    lane_byte(window, 3),
+    lane_byte(window, 2),
+  ) by {
+    unfold word_of(
+      packing,
+      is_odd,
+      lane_byte(window, 7),
+      lane_byte(window, 6),
+      lane_byte(window, 5),
+      lane_byte(window, 4),
+      lane_byte(window, 3),
+      lane_byte(window, 2),
+    )
+    cases packing
+  }
+
   word = packing.word_in(window, is_odd)
   if (window & packing.unused) == 0 { word } else { word | stray_flag }
 }
 
 // Like `lanes.load`, with zeros for whatever is past the end.
 pub fn padded(bytes: [u8], at: Int) -> ByteRow {
+  claim every k in 0..64 { result[k] == byte_at(bytes, at + k) }
+
   rest = bytes[min(at, bytes.size)..].first_items(64)
   var row = [u8(0); 64]
   row[..rest.size].copy_from(rest)
@@ -33,10 +69,17 @@ pub fn padded(bytes: [u8], at: Int) -> ByteRow {
 // Returns every word that has at least one bit in `bytes`, each with its `stray_flag`. The missing
 // bits of an incomplete final word are zero, and `Packing.ending` says how many of them are real.
 pub simd fn unpack(packing: Packing, bytes: [u8]) -> List<u64> {
+  claim result.size
+    == packing.whole_words(bytes.size) + Int(packing.ending(bytes) is :incomplete(_))
+  claim every i in 0..result.size { result[i] == word_at(packing, bytes, i) }
+
   count = packing.whole_words(bytes.size) + Int(packing.ending(bytes) is :incomplete(_))
   var words = List<u64>()
   packing.as_literal(
     literal => for first in 0..count by 8 {
+      invariant words.size == first
+      invariant every i in 0..words.size { words[i] == word_at(packing, bytes, i) }
+
       words.extend(row_in(literal, padded(bytes, literal.start_of(first)), false))
     }
   )
