@@ -59,6 +59,10 @@ pub inline fn load(bytes: [u8], at: Int) -> ByteRow {
 pub inline fn store(edit bytes: [u8], at: Int, row: ByteRow) {
   require 0 <= at <= bytes.size - 64
 
+  claim every i in 0..bytes.size {
+    bytes[i] == if at <= i < at + 64 { row[i - at] } else { (old bytes)[i] }
+  }
+
   for k in 0..64 { bytes[at + k] = row[k] }
 }
 

@@ -1,5 +1,7 @@
 // What a file's bytes mean, as README.md's table of packings gives it. Claims are stated in these
 // terms, which use none of the program's masks, shifts or offsets.
+part proofs/meaning
+
 import ./packing { Packing }
 
 // Marks the data bits of the byte at this offset in a file.
@@ -98,4 +100,97 @@ pub spec fn word_from(packing: Packing, bytes: [u8], at: Int, is_odd: Bool) -> u
 // The same, for a word that's counted from the start of the file.
 pub spec fn word_at(packing: Packing, bytes: [u8], word: Int) -> u64 {
   word_from(packing, bytes, first_byte(packing, word), word % 2 == 1)
+}
+
+// Two words take this many bytes.
+pub spec fn pair_size(packing: Packing) -> Int { first_byte(packing, 2) }
+
+// One of the bytes that hold a pair of words, with its unused bits clear.
+pub spec fn byte_of_pair(packing: Packing, even: u64, odd: u64, index: Int) -> u8 {
+  opaque
+
+  require 0 <= index < pair_size(packing)
+
+  (word, at) = if index < 5 { (even, index) } else { (odd, index - 5) }
+  match packing {
+    :nine if index < 4 => u8.wrap(even >> (28 - 8 * index))
+    :nine if index == 4 => (u8.wrap(even) <<% 4) | (u8.wrap(odd >> 32) & 0xf)
+    :nine => u8.wrap(odd >> (24 - 8 * at))
+    :five => if at < 4 { u8.wrap(word >> (28 - 8 * at)) } else { u8.wrap(word) & 0xf }
+    :five_left => if at < 4 { u8.wrap(word >> (28 - 8 * at)) } else { u8.wrap(word) <<% 4 }
+    :five_right => if at > 0 { u8.wrap(word >> (32 - 8 * at)) } else { u8.wrap(word >> 32) & 0xf }
+    :six if index < 6 => u8.wrap(even >> (30 - 6 * index)) & 63
+    :six => u8.wrap(odd >> (66 - 6 * index)) & 63
+  }
+}
+
+// The words are taken to go on with zeros too.
+pub spec fn word_or_zero(words: [u64], index: Int) -> u64 {
+  if 0 <= index < words.size { words[index] } else { 0 }
+}
+
+// The byte at this offset in a file that holds these words.
+pub spec fn packed_byte(packing: Packing, words: [u64], offset: Int) -> u8 {
+  require offset >= 0
+
+  even = 2 * (offset / pair_size(packing))
+  byte_of_pair(
+    packing,
+    word_or_zero(words, even),
+    word_or_zero(words, even + 1),
+    offset % pair_size(packing),
+  )
+}
+
+// Says whether a bit of a byte is set. Bit 0 is the most significant.
+spec fn is_set(byte: u8, bit: Int) -> Bool {
+  require 0 <= bit < 8
+
+  (byte & (u8(0x80) >> bit)) != 0
+}
+
+// Counts the data bits of a file that come before this bit of this byte.
+spec fn data_bits_before(packing: Packing, offset: Int, bit: Int) -> Int {
+  require offset >= 0, 0 <= bit < 8
+
+  data_bits(packing, offset) + (data_in_byte(packing, offset) & ~(u8(0xff) >> bit)).count_ones()
+}
+
+// The words are the file's data bits, in order and 36 at a time.
+pub proof fn words_have_the_data_bits_in_order(
+  packing: Packing,
+  bytes: [u8],
+  offset: Int,
+  bit: Int,
+) {
+  require 0 <= offset < bytes.size, 0 <= bit < 8, is_set(data_in_byte(packing, offset), bit)
+
+  spec earlier = data_bits_before(packing, offset, bit)
+  claim is_set(bytes[offset], bit)
+    == (((word_at(packing, bytes, earlier / 36) >> (35 - earlier % 36)) & 1) == 1)
+
+  (word, at) = (earlier / 36, first_byte(packing, earlier / 36))
+  prove earlier
+      == data_bits(packing, offset) + bit - data_in_byte(packing, offset).leading_zeros() by {
+    cases packing, bit
+  }
+
+  prove 0 <= offset - at < 6
+      and earlier % 36 == place_in_word(packing, word % 2 == 1, offset - at, bit) by {
+    cases packing, bit
+  }
+
+  prove data_in_byte(packing, offset) == data_in_byte(packing, offset - at) by { cases packing }
+  a_word_has_its_bits_in_order(
+    packing,
+    word % 2 == 1,
+    byte_at(bytes, at),
+    byte_at(bytes, at + 1),
+    byte_at(bytes, at + 2),
+    byte_at(bytes, at + 3),
+    byte_at(bytes, at + 4),
+    byte_at(bytes, at + 5),
+    offset - at,
+    bit,
+  )
 }

@@ -96,7 +96,11 @@ pub proof fn unpacking_returns_the_packed_word(packing: Packing, word: u64, is_o
 }
 
 // Returns the offset of the byte that holds the first bit of a word.
-pub inline fn Packing.start_of(self, word_index: Int) -> Int { word_index * @pair_bytes / 2 }
+pub inline fn Packing.start_of(self, word_index: Int) -> Int {
+  claim result == meaning.first_byte(self, word_index)
+
+  word_index * @pair_bytes / 2
+}
 
 // Returns the number of bytes that it takes to hold this many words.
 pub fn Packing.size_of(self, word_count: Int) -> Int { (word_count * @pair_bytes + 1) / 2 }

@@ -1,6 +1,8 @@
 // Turns bytes into words, and words back into bytes, eight at a time.
+part proofs/words
+
 import ./lanes { ByteRow, Row, bytes_by, bytes_of, lane_byte, row_by, row_of }
-import ./meaning { byte_at, first_byte, word_at, word_from, word_of }
+import ./meaning { byte_at, first_byte, packed_byte, pair_size, word_at, word_from, word_of }
 import ./packing { Packing, word_mask }
 
 // This is set above an unpacked word's 36 bits if its packing's unused bits weren't all zero.
@@ -90,33 +92,92 @@ pub simd fn unpack(packing: Packing, bytes: [u8]) -> List<u64> {
 
 // Returns the bytes of eight words, and then some that mean nothing.
 inline fn packed_row(packing: Packing, row: Row) -> ByteRow {
-  windows = bytes_of(row_by(k => packing.window_of(row[k] & word_mask, k % 2 == 1)))
+  claim every k in 0..first_byte(packing, 8) { result[k] == packed_byte(packing, row, k) }
+
+  windows = row_by(k => packing.window_of(row[k] & word_mask, k % 2 == 1))
   (starts, ends) = (owners_bytes(packing, windows, 0), owners_bytes(packing, windows, 1))
+  prove every k in 0..first_byte(packing, 8) {
+    (starts[k] | ends[k]) == packed_byte(packing, row, k)
+  } by {
+    owners_make_a_byte(packing, row, windows, k)
+  }
+
   bytes_by(k => starts[k] | ends[k])
 }
 
+spec fn owners_byte(packing: Packing, windows: Row, half: Int, k: Int) -> u8 {
+  require 0 <= half <= 1, 0 <= k < 64
+
+  word = (2 * k + half) / packing.pair_bytes
+  at = (8 * word + 7 - (k - first_byte(packing, word))) % 64
+  lane_byte(windows[at / 8], at % 8)
+}
+
 // Takes each byte from the window of the word that has its first half, or its second.
-inline fn owners_bytes(packing: Packing, windows: ByteRow, half: Int) -> ByteRow {
+inline fn owners_bytes(packing: Packing, windows: Row, half: Int) -> ByteRow {
+  require 0 <= half <= 1
+
+  claim every k in 0..64 { result[k] == owners_byte(packing, windows, half, k) }
+
+  bytes = bytes_of(windows)
   bytes_by(k => {
     word = (2 * k + half) / packing.pair_bytes
-    windows[(8 * word + 7 - (k - packing.start_of(word))) % 64]
+    bytes[(8 * word + 7 - (k - packing.start_of(word))) % 64]
   })
+}
+
+// `row` has the eight of `words` that start at `first`.
+inline fn pack_row(packing: Packing, words: [u64], first: Size, row: Row, edit bytes: [u8]) {
+  proved require first % 8 == 0
+  proved require every k in 0..8 { row[k] == meaning.word_or_zero(words, first + k) }
+  proved require is_packed(packing, words, first, bytes)
+
+  claim is_packed(packing, words, first + 8, bytes)
+
+  proof a_row_packs_in_place(packing, words, first, row)
+  lanes.store(edit bytes, packing.start_of(first), packed_row(packing, row))
+}
+
+spec fn is_packed(packing: Packing, words: [u64], count: Int, bytes: [u8]) -> Bool {
+  every at in 0..min(first_byte(packing, count), bytes.size) {
+    bytes[at] == packed_byte(packing, words, at)
+  }
 }
 
 // Replaces `bytes` with the low 36 bits of each word. Unused bits and padding are zero.
 pub simd fn pack(packing: Packing, words: [u64], edit bytes: List<u8>) {
+  claim bytes.size == packing.size_of(words.size)
+  claim every at in 0..bytes.size { bytes[at] == packed_byte(packing, words, at) }
+
   bytes.grow_to(packing.size_of(words.size) + 64, 0)
   whole = words.size.round_down(8)
   var last = lanes.zeros
   last[..words.size - whole].copy_from(words[whole..])
   packing.as_literal(literal => {
     for first in 0..words.size - 7 by 8 {
-      row = row_by(k => words[first + k])
-      lanes.store(edit bytes, literal.start_of(first), packed_row(literal, row))
+      invariant is_packed(packing, words, first, bytes)
+
+      pack_row(literal, words, first, row_by(k => words[first + k]), edit bytes)
     }
 
-    lanes.store(edit bytes, literal.start_of(whole), packed_row(literal, last))
+    pack_row(literal, words, whole, last, edit bytes)
   })
 
   bytes.truncate(packing.size_of(words.size))
+}
+
+fn repacked(packing: Packing, bytes: [u8]) -> List<u8> {
+  var packed = List<u8>()
+  pack(packing, unpack(packing, bytes), edit packed)
+  packed
+}
+
+// The missing part of an incomplete word comes after these bytes.
+pub proof fn repacking_restores_every_data_bit(packing: Packing, bytes: [u8], offset: Size) {
+  require offset < bytes.size
+
+  claim repacked(packing, bytes).get(offset)
+    == (bytes[offset] & meaning.data_in_byte(packing, offset))
+
+  meaning.words_keep_their_data_bits(packing, bytes, unpack(packing, bytes), offset)
 }

@@ -1,0 +1,66 @@
+part of meaning
+
+proof fn a_pair_keeps_its_data_bits(packing: Packing, bytes: [u8], start: Int, index: Int) {
+  require 0 <= index < pair_size(packing)
+
+  claim byte_of_pair(
+    packing,
+    word_from(packing, bytes, start, false),
+    word_from(packing, bytes, start + first_byte(packing, 1), true),
+    index,
+  ) == (byte_at(bytes, start + index) & data_in_byte(packing, index)) by {
+    cases packing, index
+  }
+}
+
+pub proof fn words_keep_their_data_bits(packing: Packing, bytes: [u8], words: [u64], offset: Int) {
+  require 0 <= offset < bytes.size
+  require every i in 0..words.size { words[i] == word_at(packing, bytes, i) }
+  require first_byte(packing, words.size) >= bytes.size
+    or (packing is :nine
+      and words.size % 2 == 1
+      and first_byte(packing, words.size) == bytes.size - 1
+      and (bytes[bytes.size - 1] & 0xf) == 0)
+
+  claim packed_byte(packing, words, offset) == (bytes[offset] & data_in_byte(packing, offset)) by {
+    cases packing
+  }
+
+  even = 2 * (offset / pair_size(packing))
+  prove word_or_zero(words, even) == word_at(packing, bytes, even) by { cases packing }
+  prove word_or_zero(words, even + 1) == word_at(packing, bytes, even + 1) by { cases packing }
+  a_pair_keeps_its_data_bits(packing, bytes, first_byte(packing, even), offset % pair_size(packing))
+}
+
+spec fn place_in_word(packing: Packing, is_odd: Bool, byte: Int, bit: Int) -> Int {
+  8 * byte + bit - match packing {
+    :nine => if is_odd { 4 } else { 0 }
+    :five => if byte == 4 { 4 } else { 0 }
+    :five_left => 0
+    :five_right => 4
+    :six => 2 * byte + 2
+  }
+}
+
+proof fn a_word_has_its_bits_in_order(
+  packing: Packing,
+  is_odd: Bool,
+  a: u8,
+  b: u8,
+  c: u8,
+  d: u8,
+  e: u8,
+  f: u8,
+  byte: Int,
+  bit: Int,
+) {
+  spec place = place_in_word(packing, is_odd, byte, bit)
+
+  require 0 <= byte < 6, 0 <= bit < 8, is_set(data_in_byte(packing, byte), bit), 0 <= place < 36
+
+  spec word = word_of(packing, is_odd, a, b, c, d, e, f)
+  claim is_set([a, b, c, d, e, f][byte], bit) == (((word >> (35 - place)) & 1) == 1) by {
+    unfold word_of(packing, is_odd, a, b, c, d, e, f)
+    cases packing, byte
+  }
+}
