@@ -97,6 +97,17 @@ pub spec fn word_from(packing: Packing, bytes: [u8], at: Int, is_odd: Bool) -> u
   )
 }
 
+// The same, for one of the words that follow that one.
+pub spec fn word_after(packing: Packing, bytes: [u8], at: Int, is_odd: Bool, count: Int) -> u64 {
+  first = Int(is_odd)
+  word_from(
+    packing,
+    bytes,
+    at + first_byte(packing, first + count) - first_byte(packing, first),
+    (first + count) % 2 == 1,
+  )
+}
+
 // The same, for a word that's counted from the start of the file.
 pub spec fn word_at(packing: Packing, bytes: [u8], word: Int) -> u64 {
   word_from(packing, bytes, first_byte(packing, word), word % 2 == 1)

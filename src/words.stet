@@ -2,7 +2,7 @@
 part proofs/words
 
 import ./lanes { ByteRow, Row, bytes_by, bytes_of, lane_byte, row_by, row_of }
-import ./meaning { byte_at, first_byte, packed_byte, pair_size, word_at, word_from, word_of }
+import ./meaning { byte_at, first_byte, packed_byte, pair_size, word_after, word_at, word_of }
 import ./packing { Packing, word_mask }
 
 // This is set above an unpacked word's 36 bits if its packing's unused bits weren't all zero.
@@ -10,15 +10,7 @@ pub const stray_flag: u64 = 1 << 36
 
 // Unpacks the first eight words of `bytes`, each with its `stray_flag`.
 pub inline fn row_in(packing: Packing, bytes: ByteRow, starts_odd: Bool) -> Row {
-  spec first = Int(starts_odd)
-  claim every k in 0..8 {
-    result[k] == word_from(
-      packing,
-      bytes,
-      first_byte(packing, first + k) - first_byte(packing, first),
-      (first + k) % 2 == 1,
-    )
-  }
+  claim every k in 0..8 { result[k] == word_after(packing, bytes, 0, starts_odd, k) }
 
   windows = row_of(bytes_by(k => bytes[window_byte(packing, starts_odd, k)]))
   row_by(k => flagged(packing, windows[k], (Int(starts_odd) + k) % 2 == 1))

@@ -64,3 +64,27 @@ proof fn a_word_has_its_bits_in_order(
     cases packing, byte
   }
 }
+
+// Only in `nine` does it matter whether a word is an odd one.
+pub proof fn words_follow_on(packing: Packing, bytes: [u8], first: Int, is_odd: Bool, count: Int) {
+  require first >= 0, count >= 0, packing is not :nine or is_odd == (first % 2 == 1)
+
+  claim word_after(packing, bytes, first_byte(packing, first), is_odd, count)
+      == word_at(packing, bytes, first + count) by {
+    cases packing
+  }
+}
+
+pub proof fn eight_words_fit_in_a_vector(
+  packing: Packing,
+  bytes: [u8],
+  at: Int,
+  vector: [u8],
+  is_odd: Bool,
+) {
+  require vector.size == 64, every k in 0..64 { vector[k] == byte_at(bytes, at + k) }
+
+  claim every k in 0..8 {
+    word_after(packing, vector, 0, is_odd, k) == word_after(packing, bytes, at, is_odd, k)
+  }
+}
