@@ -9,14 +9,42 @@ pub type Lookup = [u8; 512]
 // last have code 0. A byte of `low` ends with its code's last bit, and one of `high` a bit sooner.
 pub type Codes { low: ByteRow, high: ByteRow }
 
+pub spec fn Codes.code(self, bits: CodeBits, at: Int) -> Int {
+  require 0 <= at < 64
+
+  claim 0 <= result < 512
+
+  match bits {
+    6 => @low[at] & 63
+    7 => @low[at] & 127
+    8 => @low[at]
+    else => @low[at] + if @high[at] < 128 { 0 } else { 256 }
+  }
+}
+
+// One of the codes that a lane has, from its top bit down.
+pub spec fn code_in(lane: u64, bits: CodeBits, index: Int) -> Int {
+  require 0 <= index < 36 / bits
+
+  (lane >> (64 - bits * (index + 1))) & ((u64(1) << bits) - 1)
+}
+
 // Each lane's characters start at its top bit, and the bits after them have to be zero. Pass a
 // literal for `bits`, here and in `look_up`, so that the shuffles and shifts are constant.
 pub inline fn split(row: Row, bits: CodeBits) -> Codes {
+  claim every k in 0..8 {
+    every j in 0..36 / bits { result.code(bits, 8 * k + j) == code_in(row[k], bits, j) }
+  } by {
+    cases bits, j
+  }
+
   Codes { low: lanes.spread(row, bits, 0), high: lanes.spread(row, bits, 1) }
 }
 
 // A shuffle can read a table of 128 bytes, so wider codes choose among several.
 pub inline fn Codes.look_up(self, bits: CodeBits, lookup: Lookup) -> ByteRow {
+  claim every at in 0..64 { result[at] == lookup[@code(bits, at)] }
+
   first = shuffle(lookup, 0, if bits == 6 { 63 } else { 127 }, @low)
   if bits <= 7 { return first }
 
@@ -28,6 +56,10 @@ pub inline fn Codes.look_up(self, bits: CodeBits, lookup: Lookup) -> ByteRow {
 }
 
 inline fn shuffle(lookup: Lookup, start: Int, mask: u8, codes: ByteRow) -> ByteRow {
+  proved require 0 <= start <= 384, mask <= 127
+
+  claim every k in 0..64 { result[k] == lookup[start + (codes[k] & mask)] }
+
   var part = [u8(0); 128]
   for k in 0..128 { part[k] = lookup[start + k] }
   bytes_by(k => part[Int(codes[k] & mask)])

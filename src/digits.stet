@@ -1,5 +1,5 @@
 // Writes eight numbers at once.
-import ./lanes { Row, bytes_by, bytes_of, each_byte, ints_by, map16, row_by, row_of }
+import ./lanes { Row, bytes_by, bytes_of, each_byte, ints_by, lane_byte, map16, row_by, row_of }
 
 // Up to eight bytes of text in each lane, from its lowest byte up.
 pub data Snippets { bytes: Row, sizes: [Int; 8] }
@@ -76,6 +76,12 @@ pub inline fn Snippets.with_sign(self, is_negative: fn(lanes.Lane) -> Bool) -> S
 
 // Writes the top 24 bits of each lane as eight octal digits.
 pub inline fn octal(row: Row) -> Row {
+  claim every k in 0..8 {
+    every j in 0..8 {
+      lane_byte(result[k], j) == '0' + ((row[k] >> (61 - 3 * j)) & 7)
+    }
+  }
+
   codes = lanes.spread(row, 3)
   row_of(bytes_by(k => (codes[k] & 7) | '0'))
 }
