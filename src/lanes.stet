@@ -20,6 +20,16 @@ pub spec fn lane_byte(lane: u64, index: Int) -> u8 {
   u8.wrap(lane >> (8 * index))
 }
 
+// A lane's first bytes.
+pub spec fn text_of(lane: u64, size: Int) -> [u8] {
+  opaque
+
+  claim result.size == size.clamp(0, 8)
+  claim every j in 0..result.size { result[j] == lane_byte(lane, j) }
+
+  range_list(0, size.clamp(0, 8)).map(j => lane_byte(lane, j.clamp(0, 7)))
+}
+
 pub inline fn row_by(lane: fn(Lane) -> u64) -> Row {
   claim every k in 0..8 { result[k] == lane(k) }
 

@@ -33,7 +33,7 @@ pub inline fn Span.to_top(self, words: Row) -> Row {
   row_by(k => (words[k] <<% shift) & mask)
 }
 
-pub data Range { low: Int, high: Int }
+pub data Range { low: Int, high: Int } where low <= high
 pub data Number { span: Span, notation: Notation, range: Range? }
 
 pub inline fn Number.value_in(self, record: [u64]) -> Value {
@@ -46,6 +46,11 @@ pub inline fn Number.limits(self) -> Range {
 
 // No value that's allowed has a larger magnitude than this.
 pub inline fn Number.largest_magnitude(self) -> Int {
+  claim result >= 0
+  claim every value in 1 - (1 << @span.width)..1 << @span.width {
+    if @limits().low <= value <= @limits().high { -result <= value <= result }
+  }
+
   (limits, most) = (@limits(), (1 << @span.width) - 1)
   max(-max(limits.low, -most), min(limits.high, most))
 }
@@ -172,7 +177,7 @@ fn Layout.place_number(edit self, line: Line, kind: Str, size: Int) -> Content {
 }
 
 fn parse_range(text: Str) -> Range? {
-  (low, high) = text.cut_text("..")
-  range = Range { low: try low.to_int(), high: try (try high).to_int() }
-  if range.low <= range.high { range } else { none }
+  (before, after) = text.cut_text("..")
+  (low, high) = (try before.to_int(), try (try after).to_int())
+  if low <= high { Range { low, high } } else { none }
 }
