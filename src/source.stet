@@ -5,22 +5,44 @@ import ./packing { Ending, Packing, word_bits }
 import ./words
 
 const hex_digits = "0123456789abcdef"
+const stray_heading = "the packing's unused bits are set in bytes"
 
 pub type Source {
   pub readonly packing: Packing,
-  bytes: [u8],
-  start: Size,
+  pub readonly bytes: [u8],
+  pub readonly start: Size,
   pub readonly whole_words: Size,
   pub readonly ending: Ending,
+}
+  claim @start % @packing.pair_bytes == 0
+  claim @whole_words == @first_word() + @packing.whole_words(@bytes.size)
+  claim @ending == @packing.ending(@bytes)
+
+// One of the piece's words, with its `stray_flag`.
+pub spec fn Source.word(self, index: Int) -> u64 {
+  meaning.word_at(@packing, @bytes, index - @first_word())
+}
+
+// The top bits of a word, as digits of one bit or of three.
+pub spec fn digits_of(word: u64, bits: Int, count: Int) -> [u8] {
+  opaque
+
+  require bits is 1 | 3, 0 <= bits * count <= 36
+
+  claim result.size == count
+  claim every k in 0..count { result[k] == digit_in(word, bits, k) }
+
+  range_list(0, count).map(k => digit_in(word, bits, k))
+}
+
+pub spec fn digit_in(word: u64, bits: Int, index: Int) -> u8 {
+  '0' + (u8.wrap(word >> (36 - bits * (index + 1)).clamp(0, 36)) & if bits == 1 { 1 } else { 7 })
 }
 
 pub fn Source.new(packing: Packing, bytes: [u8], start: Size = 0) -> Source {
   require start % packing.pair_bytes == 0
 
-  // Every data bit up to the piece's end is counted, apart from padding, and is in a counted word.
-  claim result.bit_count() + 4 * Int(result.ending is :padding)
-    == meaning.data_bits(packing, start + bytes.size)
-  claim result.word_count() == (result.bit_count() + 35) / 36
+  claim result.packing == packing and result.bytes == bytes and result.start == start
 
   whole_words = packing.whole_words(start + bytes.size)
   Source { packing, bytes, start, whole_words, ending: packing.ending(bytes) }
@@ -38,8 +60,32 @@ pub fn Source.bit_count(self) -> Int {
   @whole_words * word_bits + if @ending is :incomplete(bits) { bits } else { 0 }
 }
 
+// Every data bit up to the piece's end is counted, apart from padding, and is in a counted word.
+pub proof fn no_bit_is_left_out(source: Source) {
+  claim source.bit_count() + 4 * Int(source.ending is :padding)
+      == meaning.data_bits(source.packing, source.start + source.bytes.size) by {
+    cases source.packing
+  }
+
+  claim source.word_count() == (source.bit_count() + 35) / 36
+}
+
 // Returns the bytes of `count` words, or as many of those bytes as the file has.
 pub fn Source.bytes_of(self, first: Int, count: Int) -> [u8] {
+  claim if first % 2 == 0 {
+    every i in 0..count { meaning.word_at(@packing, result, i) == @word(first + i) }
+  } by {
+    prove @first_word() % 2 == 0 and meaning.first_byte(@packing, @first_word()) == @start by {
+      cases @packing
+    }
+
+    if count > 0 {
+      meaning.a_part_has_the_same_words(@packing, @bytes, first - @first_word(), count)
+    }
+
+    cases @packing
+  }
+
   @bytes[@packing.start_of(first) - @start..@end_of(first + count) - @start]
 }
 
@@ -48,12 +94,17 @@ pub fn Source.bytes_of(self, first: Int, count: Int) -> [u8] {
 pub fn Source.unpack(self, first: Int, count: Int) -> List<u64> {
   require first % 2 == 0, count % 2 == 0
 
+  claim if count >= 0 { result.size == min(count, @word_count() - first) } by { cases @packing }
+  claim every i in 0..min(result.size, count) { result[i] == @word(first + i) }
+
   words.unpack(@packing, @bytes_of(first, count))
 }
 
 // Returns the offset of the byte that holds a bit of a word. Bit 0 is the most significant.
 pub fn Source.byte_of(self, word: Int, bit: Int = 0) -> Int {
   require word >= 0, 0 <= bit < word_bits
+
+  claim if bit == 0 { result == meaning.first_byte(@packing, word) }
 
   // Counting the file's data bits from its start reaches this one within that byte.
   claim meaning.data_bits(@packing, result)
@@ -73,10 +124,34 @@ pub fn Source.byte_of(self, word: Int, bit: Int = 0) -> Int {
   @packing.start_of(word) + window.leading_zeros() / 8
 }
 
+pub spec fn Source.stray_remark(self, word: Int) -> [u8] {
+  opaque
+
+  claim not result.has('\n')
+
+  size = @bytes.size
+  from = (meaning.first_byte(@packing, word) - @start).clamp(0, size)
+  to = (((word + 1) * @packing.pair_bytes + 1) / 2 - @start).clamp(from, size)
+  stray_heading.bytes + @bytes[from..to].flat_map(byte => in_hex(byte))
+}
+
+spec fn in_hex(byte: u8) -> [u8] {
+  claim not result.has('\n')
+
+  [' ', hex_digits[byte / 16], hex_digits[byte % 16]]
+}
+
 pub fn Source.describe_stray_bits(self, word: Int, edit out: List<u8>) {
-  out.extend("the packing's unused bits are set in bytes")
-  for byte in @bytes_of(word, 1) {
-    out.extend([' ', hex_digits[Int(byte >> 4)], hex_digits[Int(byte & 15)]])
+  claim out == old out + @stray_remark(word) by { unfold @stray_remark(word) }
+
+  out.extend(stray_heading)
+  bytes = @bytes_of(word, 1)
+  for at, byte in bytes {
+    invariant out == old out + stray_heading.bytes + bytes[..at].flat_map(each => in_hex(each))
+
+    hex = [' ', hex_digits[Int(byte >> 4)], hex_digits[Int(byte & 15)]]
+    prove hex[..] == in_hex(byte)
+    out.extend(hex)
   }
 }
 
@@ -86,9 +161,22 @@ pub fn Source.describe_padding(self) -> Text {
 
 // Returns the bits of the incomplete final word in binary, or none if the last word is whole.
 pub fn Source.incomplete_bits(self) -> Text? {
+  claim match @ending {
+    :incomplete(bits) =>
+      result is some(text) and text.bytes == digits_of(@word(@whole_words), 1, bits)
+    :exact | :padding => result is none
+  }
+
   :incomplete(bits) = @ending else return none
-  word = @unpack(@whole_words.round_down(2), 2)[@whole_words % 2] & packing.word_mask
-  (word >> (word_bits - bits)).to_radix(2, bits)
+  word = @unpack(@whole_words.round_down(2), 2)[@whole_words % 2]
+  var text = ""
+  for bit in 0..bits {
+    invariant text.size == bit and every k in 0..bit { text[k] == digit_in(word, 1, k) }
+
+    text.push(if ((word >> (word_bits - 1 - bit)) & 1) == 1 { '1' } else { '0' })
+  }
+
+  text
 }
 
 test "a bit's byte follows the packing" {

@@ -88,3 +88,49 @@ pub proof fn eight_words_fit_in_a_vector(
     word_after(packing, vector, 0, is_odd, k) == word_after(packing, bytes, at, is_odd, k)
   }
 }
+
+// Part of a file has the same words as the whole, if it starts with an even one.
+pub proof fn a_part_has_the_same_words(packing: Packing, bytes: [u8], first: Int, count: Int) {
+  spec start = first_byte(packing, first)
+
+  require first >= 0, first % 2 == 0, count >= 0, start <= bytes.size
+
+  spec end = min(((first + count) * pair_size(packing) + 1) / 2, bytes.size)
+  claim start <= end by { cases packing }
+  claim every i in 0..count {
+    word_at(packing, bytes[start..end], i) == word_at(packing, bytes, first + i)
+  } by {
+    prove every j in 0..if packing is :six { 6 } else { 5 } {
+      byte_at(bytes[start..end], first_byte(packing, i) + j)
+        == byte_at(bytes, first_byte(packing, first + i) + j)
+    } by {
+      cases packing
+    }
+
+    the_same_bytes_make_the_same_word(
+      packing,
+      bytes[start..end],
+      first_byte(packing, i),
+      bytes,
+      first_byte(packing, first + i),
+      i % 2 == 1,
+    )
+  }
+}
+
+proof fn the_same_bytes_make_the_same_word(
+  packing: Packing,
+  these: [u8],
+  here: Int,
+  those: [u8],
+  there: Int,
+  is_odd: Bool,
+) {
+  require every j in 0..if packing is :six { 6 } else { 5 } {
+    byte_at(these, here + j) == byte_at(those, there + j)
+  }
+
+  claim word_from(packing, these, here, is_odd) == word_from(packing, those, there, is_odd) by {
+    cases packing
+  }
+}
