@@ -1,9 +1,13 @@
 // Packs a word listing into bytes again.
+part proofs/repacking
+
 import ./input { Input, Window }
 import ./job { Job, Page }
-import ./lanes { ByteRow, Row, bytes_by, each_byte, row_by, row_of }
+import ./lanes { ByteRow, Row, bytes_by, each_byte, lane_byte, row_by, row_of }
 import ./listing { line_bytes, octal_digits, second_vector }
+import ./meaning { packed_byte }
 import ./packing { Packing, word_bits }
+import ./source { Source, digit_in, digits_of }
 import ./words
 
 pub table Problem | message: Str {
@@ -15,6 +19,57 @@ pub table Problem | message: Str {
 pub data Error { line: Int, problem: Problem }
 
 type Incomplete { line: Int, bits: Int }
+
+// What some lines of a listing say, up to their first mistake. If it has `cut_bits`, its last word
+// is incomplete.
+spec data Reading {
+  words: List<u64> = [],
+  lines: Int = 0,
+  cut_bits: Int? = none,
+  problem: Problem? = none,
+}
+
+spec fn Reading.after(self, text: [u8]) -> Reading {
+  decreases text.size
+
+  if text.is_empty() or @problem is not none { return self }
+  end = first_of(text, '\n')
+  @after_value(value_in(text[..end])).after(text[min(end + 1, text.size)..])
+}
+
+spec fn first_of(text: [u8], byte: u8) -> Int {
+  opaque
+
+  claim 0 <= result <= text.size and (result == text.size or text[result] == byte)
+  claim every i in 0..result { text[i] != byte }
+
+  text.find_where(each => each == byte) else text.size
+}
+
+spec fn value_in(line: [u8]) -> [u8] { line[..first_of(line, '#')].trim() }
+
+spec fn is_number(digits: [u8], radix: Int) -> Bool {
+  digits.size > 0 and every digit in digits { digit_of(digit) < radix }
+}
+
+spec fn Reading.after_value(self, value: [u8]) -> Reading {
+  opaque
+
+  next = Reading { ..self, lines: @lines + 1 }
+  if value.is_empty() { return next }
+  if @cut_bits is not none { return Reading { ..next, problem: :after_the_end } }
+  if value.size == 12 and is_number(value, 8) {
+    return Reading { ..next, words: @words + [u64.wrap(value_of_digits(value, 8))] }
+  }
+
+  bits = value.size - 5
+  if 0 < bits < 36 and value[..5] == "bits ".bytes and is_number(value[5..], 2) {
+    word = u64.wrap(value_of_digits(value[5..], 2)) <<% (36 - bits)
+    return Reading { ..next, words: @words + [word], cut_bits: bits }
+  }
+
+  Reading { ..next, problem: :not_a_word }
+}
 
 // A piece has the lines that start in it.
 pub type Repacking { packing: Packing, file_size: Size, piece_size: Size }
@@ -37,6 +92,15 @@ pub type Parsed {
   first_value_line: Int? = none,
   incomplete: Incomplete? = none,
   error: Error? = none,
+}
+
+spec fn Parsed.reading(self) -> Reading {
+  Reading {
+    words: if 1 <= @count <= @words.size { @words[1..@count] } else { [] },
+    lines: @lines,
+    cut_bits: @incomplete?.bits,
+    problem: @error?.problem,
+  }
 }
 
 pub type Progress {
@@ -152,24 +216,56 @@ fn size_with(packing: Packing, whole_words: Int, extra_bits: Int) -> Int? {
 
 // Forgets any earlier piece, and stops at the first mistake.
 fn Parsed.parse(edit self, text: [u8]) {
+  claim 1 <= @count <= @words.size
+  claim @reading() == Reading {}.after(text)
+  claim if @error is some(error) { error.line == @lines }
+
   self = Parsed { words: @words.take() }
   @words.grow_to(text.size / line_bytes + 3, 0)
   var rest = text
   while not rest.is_empty() and @error is none {
-    (line, after) = rest.cut('\n')
-    @parse_line(line)
-    rest = after else break
-    if @first_value_line is not none and @incomplete is none {
-      count = parse_plain_rows(rest, edit @words[@count..])
-      (@count, @lines) = (@count + count, @lines + count)
-      rest = rest[count * line_bytes..]
+    invariant 1 <= @count <= @words.size
+    invariant @reading().after(rest) == Reading {}.after(text)
+    invariant if @error is some(error) { error.line == @lines }
+
+    end = rest.find_or_end('\n')
+    prove end == first_of(rest, '\n')
+    @parse_line(rest[..end])
+    rest = rest[min(end + 1, rest.size)..]
+    if @first_value_line is not none and @incomplete is none and @error is none {
+      rest = rest[@parse_plain_lines(rest)..]
     }
   }
 }
 
+// Reads as many lines as vectors can, and returns their size.
+fn Parsed.parse_plain_lines(edit self, text: [u8]) -> Size {
+  proved require 1 <= @count <= @words.size, @incomplete is none, @error is none
+
+  claim 1 <= @count <= @words.size and result <= text.size and @error is none
+  claim @reading().after(text[result..]) == (old self).reading().after(text)
+
+  count = parse_plain_rows(text, edit @words[@count..])
+  proof plain_lines_are_read((old self).reading(), text, @words[@count..], count)
+  prove @words[1..@count + count] == (old self).reading().words + @words[@count..][..count]
+  (@count, @lines) = (@count + count, @lines + count)
+  count * line_bytes
+}
+
 fn Parsed.parse_line(edit self, text: [u8]) {
+  proved require 1 <= @count <= @words.size, @error is none
+
+  claim 1 <= @count <= @words.size
+  claim @reading() == (old self).reading().after_value(value_in(text))
+  claim if @error is some(error) { error.line == @lines }
+
   @lines += 1
   value = text.cut('#').0.trim()
+  prove text.cut('#').0 == text[..first_of(text, '#')]
+  prove value == value_in(text)
+  proof unfold (old self).reading().after_value(value)
+  proof a_short_number_fits(value, 3)
+  proof a_short_number_fits(value[min(5, value.size)..], 1)
   if value.is_empty() { return }
 
   @first_value_line = @first_value_line else @lines
@@ -195,22 +291,28 @@ fn Parsed.add(edit self, word: u64) {
 // Reads eight lines at a time, for as long as they have only a word's digits. Returns how many
 // lines that was.
 simd fn parse_plain_rows(text: [u8], edit found: [u64]) -> Size {
+  claim has_plain_lines(text, found, result)
+
   var count: Size = 0
   for at in 0..text.size - 8 * line_bytes + 1 by 8 * line_bytes {
+    invariant at == 13 * count and has_plain_lines(text, found, count)
+
     (first, second) = (lanes.load(text, at), lanes.load(text, at + second_vector))
 
     // These have a line's first eight digits, and its last seven and its newline.
     (heads, tails) = (columns_of(first, second, 0), columns_of(first, second, 5))
-    wrong = row_by(k => {
-      ((heads[k] & (each_byte * 0xf8)) ^ (each_byte * '0'))
-        | ((tails[k] & 0xf8f8_f8f8_f8f8_f8ff) ^ 0x3030_3030_3030_300a)
-    })
+    if lanes.has_any(row_by(k => wrong_bits(heads[k], tails[k]))) { break }
 
-    if lanes.has_any(wrong) { break }
+    row = row_by(k => word_in_line(heads[k], tails[k]))
+    prove every k in 0..8 { is_plain_line(text, at + 13 * k, row[k]) } by {
+      prove every j in 0..8 { lane_byte(heads[k], j) == text[at + 13 * k + 7 - j] }
+      prove every j in 0..8 { lane_byte(tails[k], j) == text[at + 13 * k + 12 - j] }
+      a_line_is_plain(text, at + 13 * k, heads[k], tails[k])
+    }
 
-    edit row = found[count..][..8]
-    for k in 0..8 {
-      row[k] = (octal_value(heads[k]) << 12) | (octal_value(tails[k] >> 8) & 0o7777)
+    found[count..][..8].copy_from(row)
+    prove every i in count..count + 8 {
+      found[i] == row[i - count] and is_plain_line(text, 13 * i, found[i])
     }
 
     count += 8
@@ -219,8 +321,26 @@ simd fn parse_plain_rows(text: [u8], edit found: [u64]) -> Size {
   count
 }
 
+inline fn wrong_bits(head: u64, tail: u64) -> u64 {
+  ((head & (each_byte * 0xf8)) ^ (each_byte * '0'))
+    | ((tail & 0xf8f8_f8f8_f8f8_f8ff) ^ 0x3030_3030_3030_300a)
+}
+
+inline fn word_in_line(head: u64, tail: u64) -> u64 {
+  (octal_value(head) << 12) | (octal_value(tail >> 8) & 0o7777)
+}
+
 // Returns eight bytes of each line as a big-endian number.
 inline fn columns_of(first: ByteRow, second: ByteRow, from: Int) -> Row {
+  proved require 0 <= from <= 5
+
+  claim every k in 0..8 {
+    every j in 0..8 {
+      at = 13 * k + from + 7 - j
+      lane_byte(result[k], j) == if at < 64 { first[at] } else { second[at - second_vector] }
+    }
+  }
+
   row_of(bytes_by(k => {
     at = k / 8 * line_bytes + from + 7 - k % 8
     if at < 64 { first[at] } else { second[at - second_vector] }
