@@ -4,6 +4,8 @@ part proofs/meaning
 
 import ./packing { Packing }
 
+const all_36_bits: u64 = 0xf_ffff_ffff
+
 // Marks the data bits of the byte at this offset in a file.
 pub spec fn data_in_byte(packing: Packing, offset: Int) -> u8 {
   match packing {
@@ -60,10 +62,10 @@ pub spec fn word_of(
 
   forty = (u64(a) << 32) | (u64(b) << 24) | (u64(c) << 16) | (u64(d) << 8) | u64(e)
   word = match packing {
-    :nine => if is_odd { forty & 0xf_ffff_ffff } else { forty >> 4 }
+    :nine => if is_odd { forty & all_36_bits } else { forty >> 4 }
     :five => ((forty >> 8) << 4) | (forty & 0xf)
     :five_left => forty >> 4
-    :five_right => forty & 0xf_ffff_ffff
+    :five_right => forty & all_36_bits
     :six => (u64(a & 63) << 30)
       | (u64(b & 63) << 24)
       | (u64(c & 63) << 18)

@@ -114,6 +114,10 @@ pub type Progress {
   pub readonly error: Error? = none,
 }
 
+spec fn Progress.waiting(self) -> [u64] {
+  if @odd_word is some(word) { [word] } else { [] }
+}
+
 pub Repacking is Job {
   Work = Parsed
   Tally = Progress
@@ -145,14 +149,7 @@ pub Repacking is Job {
     edit page: Page,
     edit tally: Progress,
   ) {
-    tally.note_mistake(work)
-    if tally.error is none {
-      tally.pack(@packing, edit work, index + 1 == @piece_count(), edit page.rows)
-    } else {
-      page.rows.clear()
-    }
-
-    tally.lines += work.lines
+    tally.add(@packing, edit work, index + 1 == @piece_count(), edit page.rows)
   }
 }
 
@@ -167,6 +164,21 @@ fn Repacking.lines_in(self, index: Size, window: Window) -> [u8] {
 fn next_line(window: Window, offset: Size) -> Size {
   if offset == 0 { return 0 }
   min(offset + window.between(offset - 1, window.end()).find_or_end('\n'), window.end())
+}
+
+// Replaces `bytes` with the next piece's.
+fn Progress.add(
+  edit self,
+  packing: Packing,
+  edit parsed: Parsed,
+  is_last: Bool,
+  edit bytes: List<u8>,
+) {
+  require 1 <= parsed.count <= parsed.words.size
+
+  @note_mistake(parsed)
+  if @error is none { @pack(packing, edit parsed, is_last, edit bytes) } else { bytes.clear() }
+  @lines += parsed.lines
 }
 
 // Keeps the first mistake, except that any other comes before a word that's off a byte.
@@ -187,6 +199,22 @@ fn Progress.pack(
   is_last: Bool,
   edit bytes: List<u8>,
 ) {
+  proved require 1 <= parsed.count <= parsed.words.size
+
+  // Every word is packed once and in order, now or by a later piece.
+  spec all = (old self).waiting() + (old parsed).reading().words
+  spec is_final = is_last or (old parsed).incomplete is not none
+  spec packed = all[..if is_final { all.size } else { all.size - all.size % 2 }]
+  claim packed + @waiting() == all
+  claim every at in 0..bytes.size { bytes[at] == packed_byte(packing, packed, at) }
+  claim match (old parsed).incomplete {
+    none => bytes.size == packing.size_of(packed.size) and @error == old @error
+    some(last) => match size_with(packing, packed.size - 1, last.bits) {
+      some(size) => bytes.size == min(size, packing.size_of(packed.size)) and @error == old @error
+      none => @error is not none
+    }
+  }
+
   var first = 1, end = parsed.count
   if @odd_word.take() is some(word) { (parsed.words[0], first) = (word, 0) }
   if (end - first) % 2 == 1 and not is_last and parsed.incomplete is none {
@@ -194,6 +222,8 @@ fn Progress.pack(
     @odd_word = parsed.words[end]
   }
 
+  prove parsed.words[first..parsed.count] == all
+  prove parsed.words[first..end] == packed
   words.pack(packing, parsed.words[first..end], edit bytes)
   last = parsed.incomplete else return
   @has_ended = true
@@ -205,7 +235,21 @@ fn Progress.pack(
 
 // Returns the size of a file that holds exactly these whole words and extra bits, if one can.
 fn size_with(packing: Packing, whole_words: Int, extra_bits: Int) -> Int? {
-  for size in 1..=6 {
+  claim if whole_words >= 0 and 0 < extra_bits < 36 {
+    every size: Size {
+      (result == size) == (meaning.data_bits(packing, size) == 36 * whole_words + extra_bits)
+    }
+  } by {
+    cases packing
+  }
+
+  for size in 1..7 {
+    invariant if whole_words >= 0 and 0 < extra_bits < 36 {
+      every less in 0..meaning.first_byte(packing, whole_words) + size {
+        meaning.data_bits(packing, less) != 36 * whole_words + extra_bits
+      }
+    }
+
     if packing.data_bits_in(size, whole_words % 2 == 1) == extra_bits {
       return packing.start_of(whole_words) + size
     }
@@ -351,4 +395,40 @@ inline fn octal_value(digits: u64) -> u64 {
   twos = ((digits >> 5) & 0x0038_0038_0038_0038) | (digits & 0x0007_0007_0007_0007)
   fours = (twos | (twos >> 10)) & 0x0000_0fff_0000_0fff
   (fours | (fours >> 20)) & 0xff_ffff
+}
+
+// Repacks a listing as one piece, or returns none if it has a mistake.
+fn repacked(packing: Packing, text: [u8]) -> List<u8>? {
+  spec reading = Reading {}.after(text)
+  claim if result is some(bytes) {
+    every at in 0..bytes.size { bytes[at] == packed_byte(packing, reading.words, at) }
+  }
+
+  claim if reading.problem is none {
+    match reading.cut_bits {
+      none => result is some(bytes) and bytes.size == packing.size_of(reading.words.size)
+      some(bits) => if size_with(packing, reading.words.size - 1, bits) is some(size) {
+        result is some(bytes) and bytes.size == min(size, packing.size_of(reading.words.size))
+      }
+    }
+  }
+
+  var parsed = Parsed {}, progress = Progress {}, bytes = List<u8>()
+  parsed.parse(text)
+  progress.add(packing, edit parsed, true, edit bytes)
+  if progress.error is none { bytes } else { none }
+}
+
+// A file's listing is always accepted, and packs to the same bytes with their unused bits clear.
+pub proof fn a_listing_restores_every_data_bit(source: Source, text: [u8]) {
+  require source.start == 0, text == listing.listing_of(source)
+
+  claim if repacked(source.packing, text) returns outcome {
+    outcome is some(bytes) and bytes.size == source.bytes.size and every at in 0..bytes.size {
+      bytes[at] == (source.bytes[at] & meaning.data_in_byte(source.packing, at))
+    }
+  }
+
+  a_listing_is_read(source)
+  listed_words_fill_the_file(source)
 }

@@ -15,7 +15,10 @@ proof fn a_pair_keeps_its_data_bits(packing: Packing, bytes: [u8], start: Int, i
 
 pub proof fn words_keep_their_data_bits(packing: Packing, bytes: [u8], words: [u64], offset: Int) {
   require 0 <= offset < bytes.size
-  require every i in 0..words.size { words[i] == word_at(packing, bytes, i) }
+  require every i in 0..words.size {
+    (words[i] & all_36_bits) == (word_at(packing, bytes, i) & all_36_bits)
+  }
+
   require first_byte(packing, words.size) >= bytes.size
     or (packing is :nine
       and words.size % 2 == 1
@@ -27,8 +30,28 @@ pub proof fn words_keep_their_data_bits(packing: Packing, bytes: [u8], words: [u
   }
 
   even = 2 * (offset / pair_size(packing))
-  prove word_or_zero(words, even) == word_at(packing, bytes, even) by { cases packing }
-  prove word_or_zero(words, even + 1) == word_at(packing, bytes, even + 1) by { cases packing }
+  prove (word_or_zero(words, even) & all_36_bits)
+      == (word_at(packing, bytes, even) & all_36_bits) by {
+    cases packing
+  }
+
+  prove (word_or_zero(words, even + 1) & all_36_bits)
+      == (word_at(packing, bytes, even + 1) & all_36_bits) by {
+    cases packing
+  }
+
+  only_data_bits_are_packed(
+    packing,
+    word_or_zero(words, even),
+    word_or_zero(words, even + 1),
+    offset % pair_size(packing),
+  )
+  only_data_bits_are_packed(
+    packing,
+    word_at(packing, bytes, even),
+    word_at(packing, bytes, even + 1),
+    offset % pair_size(packing),
+  )
   a_pair_keeps_its_data_bits(packing, bytes, first_byte(packing, even), offset % pair_size(packing))
 }
 
@@ -132,5 +155,70 @@ proof fn the_same_bytes_make_the_same_word(
 
   claim word_from(packing, these, here, is_odd) == word_from(packing, those, there, is_odd) by {
     cases packing
+  }
+}
+
+pub proof fn a_cut_word_ends_in_zeros(packing: Packing, bytes: [u8], index: Int, bits: Int) {
+  require index >= 0, 0 < bits < 36, data_bits(packing, bytes.size) == 36 * index + bits
+
+  spec word = word_at(packing, bytes, index) & all_36_bits
+  claim (word >> (36 - bits)) <<% (36 - bits) == word
+
+  (at, is_odd) = (first_byte(packing, index), index % 2 == 1)
+  prove 1 <= bytes.size - at <= 5
+      and bits == bits_in_first_bytes(packing, is_odd, bytes.size - at) by {
+    cases packing
+  }
+
+  zero_bytes_make_zero_bits(
+    packing,
+    is_odd,
+    byte_at(bytes, at),
+    byte_at(bytes, at + 1),
+    byte_at(bytes, at + 2),
+    byte_at(bytes, at + 3),
+    byte_at(bytes, at + 4),
+    bytes.size - at,
+  )
+}
+
+spec fn bits_in_first_bytes(packing: Packing, is_odd: Bool, size: Int) -> Int {
+  if packing is :six {
+    6 * size
+  } else if packing is :five_right or (packing is :nine and is_odd) {
+    8 * size - 4
+  } else {
+    8 * size
+  }
+}
+
+proof fn zero_bytes_make_zero_bits(
+  packing: Packing,
+  is_odd: Bool,
+  a: u8,
+  b: u8,
+  c: u8,
+  d: u8,
+  e: u8,
+  size: Int,
+) {
+  spec dropped = 36 - bits_in_first_bytes(packing, is_odd, size)
+
+  require 1 <= size <= 5, dropped > 0
+  require size > 1 or b == 0, size > 2 or c == 0, size > 3 or d == 0, size > 4 or e == 0
+
+  spec word = word_of(packing, is_odd, a, b, c, d, e, 0) & all_36_bits
+  claim (word >> dropped) <<% dropped == word by {
+    unfold word_of(packing, is_odd, a, b, c, d, e, 0)
+    cases packing, is_odd, size
+  }
+}
+
+proof fn only_data_bits_are_packed(packing: Packing, even: u64, odd: u64, index: Int) {
+  require 0 <= index < pair_size(packing)
+
+  claim byte_of_pair(packing, even, odd, index)
+      == byte_of_pair(packing, even & all_36_bits, odd & all_36_bits, index) by {
+    cases packing, index
   }
 }

@@ -141,3 +141,158 @@ proof fn a_short_number_fits(digits: [u8], bits: Int) {
 
   if digits.size > 0 { a_short_number_fits(digits[..digits.size - 1], bits) }
 }
+
+// Leaves out the `stray_flag`, which a listing only has as a remark.
+spec fn words_before(source: Source, end: Int) -> [u64] {
+  decreases end
+
+  claim result.size == max(end - source.first_word(), 0)
+  claim every i in 0..result.size { result[i] == listed_word(source, source.first_word() + i) }
+
+  if end <= source.first_word() {
+    []
+  } else {
+    words_before(source, end - 1) + [listed_word(source, end - 1)]
+  }
+}
+
+spec fn listed_word(source: Source, index: Int) -> u64 {
+  top_bits(source.word(index), cut_bits_before(source, index + 1) else 36)
+}
+
+spec fn top_bits(word: u64, bits: Int) -> u64 {
+  dropped = (36 - bits).clamp(0, 36)
+  ((word & packing.word_mask) >> dropped) <<% dropped
+}
+
+spec fn cut_bits_before(source: Source, end: Int) -> Int? {
+  if end > source.whole_words and source.ending is :incomplete(bits) { bits } else { none }
+}
+
+spec fn reading_before(source: Source, end: Int) -> Reading {
+  Reading {
+    words: words_before(source, end),
+    lines: end - source.first_word(),
+    cut_bits: cut_bits_before(source, end),
+  }
+}
+
+proof fn a_cut_word_is_read(reading: Reading, word: u64, bits: Int) {
+  require reading.cut_bits is none, 0 < bits < 36
+
+  spec value = "bits ".bytes + digits_of(word, 1, bits)
+  claim reading.after_value(value) == Reading {
+    ..reading,
+    words: reading.words + [top_bits(word, bits)],
+    lines: reading.lines + 1,
+    cut_bits: bits,
+  }
+
+  digits_read_back(word, 1, bits)
+  prove value[..5] == "bits ".bytes and value[5..] == digits_of(word, 1, bits)
+  prove value[0] == 'b' and not is_number(value, 8)
+  unfold reading.after_value(value)
+}
+
+proof fn a_listed_line_has_its_value(source: Source, index: Int) {
+  spec line = listing.line_of(source, index)
+  spec value = listing.value_of(source, index)
+  claim value_in(line) == value and not line.has('\n')
+
+  digits_read_back(source.word(index), 3, 12)
+  if source.ending is :incomplete(bits) { digits_read_back(source.word(index), 1, bits) }
+  prove not value.has('\n') and not value.has('#')
+  a_value_is_found(value, listing.remark_of(source, index))
+  unfold listing.line_of(source, index)
+}
+
+proof fn a_listed_value_is_read(source: Source, index: Int) {
+  require source.first_word() <= index < source.word_count()
+
+  spec before = reading_before(source, index)
+  claim before.after_value(listing.value_of(source, index)) == reading_before(source, index + 1)
+
+  if index == source.whole_words and source.ending is :incomplete(bits) {
+    a_cut_word_is_read(before, source.word(index), bits)
+  } else {
+    a_word_is_read(before, source.word(index))
+  }
+}
+
+proof fn listed_lines_are_read(source: Source, end: Int, rest: [u8]) {
+  require source.first_word() <= end <= source.word_count()
+  decreases end
+
+  claim Reading {}.after(listing.lines_before(source, end) + rest)
+    == reading_before(source, end).after(rest)
+
+  if end > source.first_word() {
+    line = listing.line_of(source, end - 1)
+    listed_lines_are_read(source, end - 1, line + ['\n'] + rest)
+    prove listing.lines_before(source, end) + rest
+      == listing.lines_before(source, end - 1) + (line + ['\n'] + rest)
+    a_listed_line_has_its_value(source, end - 1)
+    a_line_is_read(reading_before(source, end - 1), line, rest)
+    a_listed_value_is_read(source, end - 1)
+  }
+}
+
+proof fn a_listing_is_read(source: Source) {
+  spec reading = Reading {}.after(listing.listing_of(source))
+  spec expected = reading_before(source, source.word_count())
+  claim reading.problem is none
+    and reading.words == expected.words
+    and reading.cut_bits == expected.cut_bits
+
+  if source.ending is :padding {
+    line = "# ".bytes + source.describe_padding().bytes
+    listed_lines_are_read(source, source.word_count(), line + ['\n'])
+    prove listing.listing_of(source)
+      == listing.lines_before(source, source.word_count()) + (line + ['\n'])
+    prove line[0] == '#' and value_in(line).is_empty()
+    a_line_is_read(expected, line, [])
+  } else {
+    listed_lines_are_read(source, source.word_count(), [])
+  }
+}
+
+// The bits that an incomplete word lacks are zero, so its line leaves nothing out.
+proof fn a_listed_word_has_every_bit(source: Source, index: Int) {
+  require source.start == 0, 0 <= index < source.word_count()
+
+  claim listed_word(source, index)
+    == (meaning.word_at(source.packing, source.bytes, index) & packing.word_mask)
+
+  if index == source.whole_words and source.ending is :incomplete(bits) {
+    meaning.a_cut_word_ends_in_zeros(source.packing, source.bytes, index, bits)
+  }
+}
+
+proof fn listed_words_fill_the_file(source: Source) {
+  require source.start == 0
+
+  spec (kind, bytes, count) = (source.packing, source.bytes, source.word_count())
+  claim match source.ending {
+    :incomplete(bits) => 0 < bits < 36
+      and bytes.size <= kind.size_of(count)
+      and meaning.data_bits(kind, bytes.size) == 36 * (count - 1) + bits
+    :exact | :padding => bytes.size == kind.size_of(count)
+  } by {
+    cases kind
+  }
+
+  claim every at in 0..bytes.size {
+    packed_byte(kind, words_before(source, count), at)
+      == (bytes[at] & meaning.data_in_byte(kind, at))
+  } by {
+    meaning.words_keep_their_data_bits(kind, bytes, words_before(source, count), at)
+  }
+
+  prove every i in 0..count {
+    listed_word(source, i) == (meaning.word_at(kind, bytes, i) & packing.word_mask)
+  } by {
+    a_listed_word_has_every_bit(source, i)
+  }
+
+  prove source.ending is :padding or meaning.first_byte(kind, count) >= bytes.size by { cases kind }
+}
