@@ -31,19 +31,41 @@ pub fn Input.size(self) -> Size {
 }
 
 // Some of an input's bytes, from the offset `start`.
-pub type Window { start: Size = 0, bytes: List<u8> = [] }
+pub type Window { pub readonly start: Size = 0, bytes: List<u8> = [] }
 
 pub fn Window.new() -> Window { Window {} }
 
 pub fn Window.end(self) -> Size { @start + @bytes.size }
 
+pub spec fn Window.is_on(self, file: [u8]) -> Bool {
+  @start + @bytes.size <= file.size and @bytes == file[@start..@start + @bytes.size]
+}
+
 // Returns the bytes between two offsets in the input, or as many of them as the window has.
 pub fn Window.between(self, from: Size, to: Size) -> [u8] {
+  claim every file: List<u8> {
+    if @is_on(file) { result == file[min(from, @end())..min(to, @end())] }
+  }
+
   @bytes[min(from, @end()) - @start..min(to, @end()) - @start]
 }
 
 // Reads the bytes between two offsets, or as many of them as the input has.
 pub fn Window.load(edit self, input: Input, from: Size, to: Size) {
+  claim never uses files except [files.read]
+  claim if succeeds {
+    @start == min(from, input.size()) and @end() == min(to, input.size())
+  }
+
+  claim if succeeds {
+    match input {
+      :held(bytes) => @is_on(bytes)
+      :open(file, size) => every contents: List<u8> {
+        if io.holds(file.name, contents) and contents.size == size { @is_on(contents) }
+      }
+    }
+  }
+
   @start = min(from, input.size())
   size = min(to, input.size()) - @start
   @bytes.grow_to(size, 0)

@@ -8,6 +8,7 @@ import ./job { Job, Page }
 import ./lanes { ByteRow, Row, bytes_by, bytes_of, row_by }
 import ./meaning { word_at }
 import ./packing { Packing }
+import ./pieces { Pieces }
 import ./source { Source, digit_in, digits_of }
 import ./words { stray_flag }
 
@@ -18,7 +19,8 @@ pub const line_bytes = octal_digits + 1
 pub const second_vector = 8 * line_bytes - 64
 
 // Its work and its tally count the doubtful words, in a piece and in all.
-pub type Listing { packing: Packing, file_size: Size, piece_size: Size }
+pub type Listing { packing: Packing, pieces: Pieces }
+  claim @pieces.piece_size % @packing.pair_bytes == 0
 
 // A listing is over twice the size of its file, so the pieces are smaller than usual.
 pub fn Listing.new(
@@ -26,25 +28,24 @@ pub fn Listing.new(
   file_size: Size,
   piece_bytes: Size = job.piece_bytes / 2,
 ) -> Listing {
-  Listing { packing, file_size, piece_size: piece_bytes.round_up(packing.size_of(8)) }
+  piece_size = piece_bytes.round_up(packing.size_of(8))
+  Listing { packing, pieces: Pieces { file_size, piece_size } }
 }
 
 pub Listing is Job {
   Work = Int
   Tally = Int
 
-  fn piece_count(self) -> Size { max(@file_size.ceil_div(@piece_size), 1) }
+  fn piece_count(self) -> Size { @pieces.count() }
   fn new_work(self) -> Int { 0 }
   fn new_tally(self) -> Int { 0 }
 
   fn load(self, input: Input, index: Size, edit window: Window) {
-    window.load(input, index * @piece_size, (index + 1) * @piece_size)
+    window.load(input, @pieces.start_of(index), @pieces.start_of(index + 1))
   }
 
   fn prepare(self, index: Size, window: Window, edit work: Int, edit page: Page) {
-    start = index * @piece_size
-    source = Source(@packing, window.between(start, start + @piece_size), start)
-    work = write_lines(source, edit page.rows)
+    work = write_lines(Source.of_piece(@packing, @pieces, index, window), edit page.rows)
   }
 
   fn join(self, _index: Size, _window: Window, edit work: Int, edit _page: Page, edit tally: Int) {
@@ -109,6 +110,20 @@ pub spec fn listing_of(source: Source) -> [u8] {
   lines = lines_before(source, source.word_count())
   if source.ending is not :padding { return lines }
   lines + "# ".bytes + source.describe_padding().bytes + ['\n']
+}
+
+// Each piece carries the whole file's listing on from where the one before it stopped.
+pub proof fn a_piece_continues_the_listing(piece: Source, whole: Source, end: Int) {
+  require piece.is_piece_of(whole), piece.first_word() <= end <= piece.word_count()
+  decreases end
+
+  claim lines_before(whole, end)
+    == lines_before(whole, piece.first_word()) + lines_before(piece, end)
+
+  if end > piece.first_word() {
+    a_piece_continues_the_listing(piece, whole, end - 1)
+    a_piece_has_the_same_line(piece, whole, end - 1)
+  }
 }
 
 // Replaces `text` with the source's lines, and returns the number of doubtful words.

@@ -58,11 +58,16 @@ Both is Job {
   }
 
   fn load(self, input: Input, index: Size, edit window: Window) {
-    @scorer.load(input, @recovery.start_of(index), @recovery.start_of(index + 1), edit window)
+    @scorer.load(
+      input,
+      @recovery.pieces.start_of(index),
+      @recovery.pieces.start_of(index + 1),
+      edit window,
+    )
   }
 
   fn prepare(self, index: Size, window: Window, edit work: BothWork, edit page: Page) {
-    (from, to) = (@recovery.start_of(index), @recovery.start_of(index + 1))
+    (from, to) = (@recovery.pieces.start_of(index), @recovery.pieces.start_of(index + 1))
     work.scores = @scorer.score(window, from, to, edit work.tile)
     @recovery.prepare(index, window, edit work.recovery, edit page)
   }

@@ -5,6 +5,7 @@ import ./input { Input, Unreadable, Window }
 import ./job { Job, Page }
 import ./layout
 import ./packing { Packing }
+import ./pieces { Pieces }
 import ./quick
 import ./record { Record }
 import ./report { Report, Stretches }
@@ -16,11 +17,10 @@ pub type Recovery {
   format: read Format,
   glyphs: Glyphs,
   heading: Text,  // the start of the report
-  file_size: Size,
-
-  // This is a whole number of pairs of records, so that every piece starts on a byte.
-  piece_size: Size,
+  pub readonly pieces: Pieces,
 }
+  // A piece is a whole number of pairs of records, so that the next starts on a byte.
+  claim @pieces.piece_size % max(@packing.pair_bytes * @format.layout.record_words(), 1) == 0
 
 pub fn Recovery.new(
   packing: Packing,
@@ -30,7 +30,13 @@ pub fn Recovery.new(
   piece_bytes: Size = job.piece_bytes,
 ) -> Recovery {
   piece_size = piece_bytes.round_up(format.pair_bytes(packing))
-  Recovery { packing, format, glyphs: Glyphs(format.charset), heading, file_size, piece_size }
+  Recovery {
+    packing,
+    format,
+    glyphs: Glyphs(format.charset),
+    heading,
+    pieces: Pieces { file_size, piece_size },
+  }
 }
 
 pub type Work { tile: Tile, rows: quick.Rows, words: List<u64>, stretches: Stretches = Stretches() }
@@ -39,7 +45,7 @@ pub Recovery is Job {
   Work = Work
   Tally = Report
 
-  fn piece_count(self) -> Size { max(@file_size.ceil_div(@piece_size), 1) }
+  fn piece_count(self) -> Size { @pieces.count() }
 
   fn new_work(self) -> Work {
     size = @format.layout.record_words()
@@ -49,7 +55,7 @@ pub Recovery is Job {
   fn new_tally(self) -> Report { Report(@format.layout.record_words()) }
 
   fn load(self, input: Input, index: Size, edit window: Window) {
-    window.load(input, @start_of(index), @start_of(index + 1))
+    window.load(input, @pieces.start_of(index), @pieces.start_of(index + 1))
   }
 
   fn prepare(self, index: Size, window: Window, edit work: Work, edit page: Page) {
@@ -68,15 +74,12 @@ pub Recovery is Job {
   fn join(self, index: Size, window: Window, edit work: Work, edit page: Page, edit tally: Report) {
     source = @source(index, window)
     tally.add(source, edit work.stretches, edit page.report)
-    if index + 1 == @piece_count() { tally.finish(source, edit page.report) }
+    if @pieces.is_last(index) { tally.finish(source, edit page.report) }
   }
 }
 
-// Returns the offset of a piece in the file.
-pub fn Recovery.start_of(self, index: Size) -> Size { index * @piece_size }
-
 fn Recovery.source(self, index: Size, window: Window) -> Source {
-  Source(@packing, window.between(@start_of(index), @start_of(index + 1)), @start_of(index))
+  Source.of_piece(@packing, @pieces, index, window)
 }
 
 fn Recovery.write_records(self, source: Source, edit work: Work, edit page: Page) {

@@ -7,6 +7,7 @@ import ./lanes { ByteRow, Row, bytes_by, each_byte, lane_byte, row_by, row_of }
 import ./listing { line_bytes, octal_digits, second_vector }
 import ./meaning { packed_byte }
 import ./packing { Packing, word_bits }
+import ./pieces { Pieces }
 import ./source { Source, digit_in, digits_of }
 import ./words
 
@@ -22,7 +23,7 @@ type Incomplete { line: Int, bits: Int }
 
 // What some lines of a listing say, up to their first mistake. If it has `cut_bits`, its last word
 // is incomplete.
-spec data Reading {
+pub spec data Reading {
   words: List<u64> = [],
   lines: Int = 0,
   cut_bits: Int? = none,
@@ -72,7 +73,7 @@ spec fn Reading.after_value(self, value: [u8]) -> Reading {
 }
 
 // A piece has the lines that start in it.
-pub type Repacking { packing: Packing, file_size: Size, piece_size: Size }
+pub type Repacking { packing: Packing, pieces: Pieces }
 
 // A listing is over twice the size of its file, so the pieces are larger than usual.
 pub fn Repacking.new(
@@ -80,7 +81,7 @@ pub fn Repacking.new(
   file_size: Size,
   piece_bytes: Size = 2 * job.piece_bytes,
 ) -> Repacking {
-  Repacking { packing, file_size, piece_size: piece_bytes }
+  Repacking { packing, pieces: Pieces { file_size, piece_size: piece_bytes } }
 }
 
 // What a piece's lines hold. They're numbered from the start of the piece.
@@ -122,17 +123,19 @@ pub Repacking is Job {
   Work = Parsed
   Tally = Progress
 
-  fn piece_count(self) -> Size { max(@file_size.ceil_div(@piece_size), 1) }
+  fn piece_count(self) -> Size { @pieces.count() }
   fn new_work(self) -> Parsed { Parsed {} }
   fn new_tally(self) -> Progress { Progress {} }
 
   // Reads further and further past the piece, until it has the end of the piece's last line.
   fn load(self, input: Input, index: Size, edit window: Window) {
+    claim if succeeds and input.size() == @pieces.file_size { @has_lines(index, window) }
+
     var extra: Size = 128
     loop {
-      window.load(input, max(index * @piece_size - 1, 0), (index + 1) * @piece_size + extra)
+      window.load(input, max(@pieces.start_of(index) - 1, 0), @pieces.start_of(index + 1) + extra)
       lines = @lines_in(index, window)
-      if window.end() == @file_size or lines.is_empty() or lines.ends_with("\n") { return }
+      if window.end() == @pieces.file_size or lines.is_empty() or lines.ends_with("\n") { return }
       extra *= 4
     }
   }
@@ -149,19 +152,69 @@ pub Repacking is Job {
     edit page: Page,
     edit tally: Progress,
   ) {
-    tally.add(@packing, edit work, index + 1 == @piece_count(), edit page.rows)
+    tally.add(@packing, edit work, @pieces.is_last(index), edit page.rows)
+  }
+}
+
+// The first offset, from this one on, at which a line starts or the listing ends.
+spec fn line_start(text: [u8], offset: Int) -> Int {
+  opaque
+
+  require offset >= 0
+
+  claim min(offset, text.size) <= result <= text.size
+  claim result == 0 or result == text.size or text[result - 1] == '\n'
+  claim every at in offset..result { at > 0 and text[at - 1] != '\n' }
+
+  if offset == 0 or offset > text.size { return min(offset, text.size) }
+  min(offset + first_of(text[offset - 1..], '\n'), text.size)
+}
+
+// Says whether a window gives the piece's whole lines, from where the last piece's lines ended.
+spec fn Repacking.has_lines(self, index: Size, window: Window) -> Bool {
+  size = @pieces.piece_size
+  every text: List<u8> {
+    if window.is_on(text) and text.size == @pieces.file_size {
+      @lines_in(index, window)
+        == text[line_start(text, index * size)..line_start(text, (index + 1) * size)]
+    }
   }
 }
 
 fn Repacking.lines_in(self, index: Size, window: Window) -> [u8] {
   window.between(
-    next_line(window, index * @piece_size),
-    next_line(window, (index + 1) * @piece_size),
+    next_line(window, @pieces.start_of(index)),
+    next_line(window, @pieces.start_of(index + 1)),
   )
+}
+
+// So a listing can be read a piece at a time.
+pub proof fn reading_goes_on_from_a_line_start(reading: Reading, before: [u8], rest: [u8]) {
+  require before.is_empty() or before[before.size - 1] == '\n'
+  decreases before.size
+
+  claim reading.after(before + rest) == reading.after(before).after(rest)
+
+  if not before.is_empty() and reading.problem is none {
+    end = first_of(before, '\n')
+    prove end < before.size and (before + rest)[end] == '\n'
+    prove first_of(before + rest, '\n') == end
+    prove (before + rest)[..end] == before[..end]
+      and (before + rest)[end + 1..] == before[end + 1..] + rest
+    reading_goes_on_from_a_line_start(
+      reading.after_value(value_in(before[..end])),
+      before[end + 1..],
+      rest,
+    )
+  }
 }
 
 // Returns where the first line starts at `offset` or later, or else where the window ends.
 fn next_line(window: Window, offset: Size) -> Size {
+  claim every text: List<u8> {
+    if window.is_on(text) { result == min(line_start(text, offset), window.end()) }
+  }
+
   if offset == 0 { return 0 }
   min(offset + window.between(offset - 1, window.end()).find_or_end('\n'), window.end())
 }

@@ -1,7 +1,9 @@
 // A piece of a file, read under one packing. Words and bytes are counted from the start of the
 // file, which is taken to end with the piece.
+import ./input { Window }
 import ./meaning
 import ./packing { Ending, Packing, word_bits }
+import ./pieces { Pieces }
 import ./words
 
 const hex_digits = "0123456789abcdef"
@@ -46,6 +48,59 @@ pub fn Source.new(packing: Packing, bytes: [u8], start: Size = 0) -> Source {
 
   whole_words = packing.whole_words(start + bytes.size)
   Source { packing, bytes, start, whole_words, ending: packing.ending(bytes) }
+}
+
+pub fn Source.of_piece(packing: Packing, pieces: Pieces, index: Size, window: Window) -> Source {
+  claim result.packing == packing and result.start == index * pieces.piece_size
+  claim every file: List<u8> {
+    if window.is_on(file) and window.end() >= min((index + 1) * pieces.piece_size, file.size) {
+      result.bytes == pieces.bytes_of(file, index)
+    }
+  }
+
+  start = pieces.start_of(index)
+  Source(packing, window.between(start, pieces.start_of(index + 1)), start)
+}
+
+// A piece ends after a pair of words, unless the file ends there.
+pub spec fn Source.is_piece_of(self, whole: Source) -> Bool {
+  end = @start + @bytes.size
+  whole.start == 0
+    and @packing == whole.packing
+    and end <= whole.bytes.size
+    and @bytes == whole.bytes[@start..end]
+    and (end == whole.bytes.size or @bytes.size % @packing.pair_bytes == 0)
+}
+
+// Cutting a file changes no word, and doesn't make one look incomplete.
+pub proof fn a_piece_reads_as_the_whole_does(piece: Source, whole: Source) {
+  require piece.is_piece_of(whole)
+
+  claim if piece.start + piece.bytes.size == whole.bytes.size {
+    piece.whole_words == whole.whole_words and piece.ending == whole.ending
+  } else {
+    piece.whole_words <= whole.whole_words and piece.ending is :exact
+  } by {
+    cases piece.packing
+  }
+
+  claim every i in piece.first_word()..piece.word_count() { piece.word(i) == whole.word(i) }
+
+  count = (2 * piece.bytes.size + piece.packing.pair_bytes - 1) / piece.packing.pair_bytes
+  prove piece.first_word() % 2 == 0
+      and meaning.first_byte(piece.packing, piece.first_word()) == piece.start by {
+    cases piece.packing
+  }
+
+  prove piece.word_count() <= piece.first_word() + count by { cases piece.packing }
+  prove piece.start + piece.bytes.size == min(
+    ((piece.first_word() + count) * meaning.pair_size(piece.packing) + 1) / 2,
+    whole.bytes.size,
+  ) by {
+    cases piece.packing
+  }
+
+  meaning.a_part_has_the_same_words(piece.packing, whole.bytes, piece.first_word(), count)
 }
 
 pub fn Source.first_word(self) -> Size { @packing.whole_words(@start) }

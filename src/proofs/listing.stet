@@ -58,3 +58,21 @@ proof fn sound_lines_are_listed(source: Source, first: Int, bytes: [u8], count: 
     prove text[at..at + 13] == line_of(source, last) + ['\n']
   }
 }
+
+proof fn a_piece_has_the_same_line(piece: Source, whole: Source, index: Int) {
+  require piece.is_piece_of(whole), piece.first_word() <= index < piece.word_count()
+
+  claim line_of(piece, index) == line_of(whole, index)
+
+  source.a_piece_reads_as_the_whole_does(piece, whole)
+  prove piece.stray_remark(index) == whole.stray_remark(index) by {
+    unfold piece.stray_remark(index)
+    unfold whole.stray_remark(index)
+    cases piece.packing
+  }
+
+  prove remark_of(piece, index) == remark_of(whole, index) by {
+    unfold remark_of(piece, index)
+    unfold remark_of(whole, index)
+  }
+}
