@@ -3,7 +3,7 @@ import ./charset { Charset }
 import ./layout { Layout }
 import ./packing { Packing }
 
-pub data Format { charset: Charset, layout: Layout }
+pub data Format { charset: Charset, layout: Layout } where layout.code_bits == charset.bits
 
 // Returns the size of two records. Unlike one, they're sure to start and end on a byte.
 pub fn Format.pair_bytes(self, packing: Packing) -> Size {
