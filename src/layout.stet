@@ -50,6 +50,13 @@ pub inline fn Span.bits_of(self, word: u64) -> u64 {
 
 pub inline fn Span.bits_in(self, record: [u64]) -> u64 { @bits_of(record[@word]) }
 
+// One of the codes that a run of characters has in this word.
+pub spec fn Span.code(self, word: u64, bits: CodeBits, index: Int) -> Int {
+  claim 0 <= result < 512
+
+  bits_at(word, @bit + index * bits, bits)
+}
+
 // Moves these bits of each word to the top of its lane, and clears the rest.
 pub inline fn Span.to_top(self, words: Row) -> Row {
   (shift, mask) = (64 - word_bits + @bit, ~(u64.max_value() >> @width))
@@ -61,6 +68,14 @@ pub data Number { span: Span, notation: Notation, range: Range? }
 
 pub inline fn Number.value_in(self, record: [u64]) -> Value {
   @notation.decode(@span.bits_in(record), @span.width)
+}
+
+pub spec fn Number.value_of(self, word: u64) -> Value {
+  @notation.decode(bits_at(word, @span.bit, @span.width), @span.width)
+}
+
+pub spec fn Number.spelled(self, word: u64) -> [u8] {
+  @value_of(word).spelled(@notation, @span.width)
 }
 
 pub inline fn Number.limits(self) -> Range {
@@ -101,12 +116,16 @@ pub type Layout {
   filled: Int = word_bits,
 }
   claim 0 <= @filled <= 36 and @end() >= 0
-  claim every run in @runs {
-    run.width % @code_bits == 0 and run.start() + run.width <= @end()
+  claim every run in @runs { run.start() + run.width <= @end() }
+  claim are_runs(@runs, @code_bits)
+
+// Runs have whole characters, and are in order.
+pub spec fn are_runs(runs: [Span], bits: CodeBits) -> Bool {
+  every j in 0..runs.size {
+    runs[j].width % bits == 0
+      and every i in 0..j { runs[i].start() + runs[i].width <= runs[j].start() }
   }
-  claim every j in 0..@runs.size {
-    every i in 0..j { @runs[i].start() + @runs[i].width <= @runs[j].start() }
-  }
+}
 
 // Counts the bits that have been laid out.
 spec fn Layout.end(self) -> Int { 36 * (@unused.size - 1) + @filled }

@@ -33,6 +33,20 @@ pub spec fn data_bits(packing: Packing, size: Int) -> Int {
   data_bits(packing, size - 1) + data_in_byte(packing, size - 1).count_ones()
 }
 
+// The offset of the byte that has one of a file's data bits, which are counted from its start.
+pub spec fn byte_with(packing: Packing, bit: Int) -> Int {
+  claim if bit >= 0 {
+    result >= 0 and data_bits(packing, result) <= bit < data_bits(packing, result + 1)
+  }
+
+  match packing {
+    :nine => bit / 8
+    :five | :five_left => 5 * (bit / 36) + bit % 36 / 8
+    :five_right => 5 * (bit / 36) + (bit % 36 + 4) / 8
+    :six => bit / 6
+  }
+}
+
 // A file is taken to go on with zeros.
 pub spec fn byte_at(bytes: [u8], offset: Int) -> u8 {
   if 0 <= offset < bytes.size { bytes[offset] } else { 0 }

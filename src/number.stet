@@ -13,6 +13,30 @@ pub fn Value.to_int(self) -> Int {
   if @is_negative { -@magnitude } else { @magnitude }
 }
 
+// How a record shows a number that has this many bits.
+pub spec fn Value.spelled(self, notation: Notation, width: Width) -> [u8] {
+  opaque
+
+  if notation is :octal { return in_octal(u64.wrap(@magnitude), (width + 2) / 3) }
+  if @is_negative { ['-'] + signed_decimal(@magnitude) } else { signed_decimal(@magnitude) }
+}
+
+// A number's last octal digits, with leading zeros.
+pub spec fn in_octal(number: u64, count: Int) -> [u8] {
+  opaque
+
+  require 0 <= count <= 12
+
+  claim result.size == count
+  claim every k in 0..count { result[k] == octal_digit(number, count - 1 - k) }
+
+  range_list(0, count).map(k => octal_digit(number, count - 1 - k))
+}
+
+pub spec fn octal_digit(number: u64, power: Int) -> u8 {
+  '0' + (u8.wrap(number >> (3 * power.clamp(0, 12))) & 7)
+}
+
 pub inline fn Notation.decode(self, raw: u64, width: Width) -> Value {
   require raw < u64(1) << width
 

@@ -1,10 +1,14 @@
 // Writes the row of any one record, and says exactly what's doubtful about it.
+part proofs/record
+
 import ./charset { Charset, CodeBits }
 import ./format { Format }
 import ./glyphs { Glyphs, space_weight, special, symbol_weight }
 import ./job { Page }
 import ./lanes { each_byte }
 import ./layout { Number, Span }
+import ./meaning
+import ./number { in_octal, octal_digit }
 import ./packing { word_bits }
 import ./source { Source }
 import ./words { stray_flag }
@@ -32,6 +36,8 @@ type Counts {
 
 // Adds the record's row to the page, and a line of the report for each doubt. Returns their number.
 pub fn Record.write(self, format: Format, glyphs: Glyphs, edit page: Page) -> Int {
+  proved require glyphs.chars == format.charset.chars
+
   page.rows.extend("{@index}\t{@source.packing.start_of(@first_word())}\t0")
   doubts_at = page.rows.size - 1
 
@@ -62,16 +68,102 @@ pub fn Record.write(self, format: Format, glyphs: Glyphs, edit page: Page) -> In
 
 fn Record.first_word(self) -> Int { @index * @words.size }
 
+spec fn Record.word(self, span: Span) -> u64 { @words.get(span.word) else 0 }
+
+// Says whether the file has this many of the record's bits.
+spec fn Record.has_bits(self, count: Int) -> Bool {
+  36 * (@index * @words.size) + count
+    <= 36 * @source.whole_words + if @source.ending is :incomplete(bits) { bits } else { 0 }
+}
+
 fn Record.is_present(self, span: Span) -> Bool {
+  claim result == @has_bits(span.start() + span.width)
+
   (@first_word() + span.word) * word_bits + span.bit + span.width <= @source.bit_count()
+}
+
+spec fn Record.position(self, offset: Int, bit: Int) -> [u8] {
+  opaque
+
+  word = @index * @words.size + offset
+  "  record ".bytes
+    + signed_decimal(@index)
+    + ", word ".bytes
+    + signed_decimal(word)
+    + ", bit ".bytes
+    + signed_decimal(bit)
+    + ", byte ".bytes
+    + signed_decimal(meaning.byte_with(@source.packing, 36 * word + bit))
+    + ": ".bytes
 }
 
 // The caller writes the rest of the line. `offset` is a word's position in this record.
 fn Record.begin_doubt(self, offset: Int, bit: Int, edit report: List<u8>, edit counts: Counts) {
+  claim report == old report + @position(offset, bit)
+  claim counts.doubts == old counts.doubts + 1
+
   word = @first_word() + offset
   report.extend("  record {@index}, word {word}, bit {bit}, byte {@source.byte_of(word, bit)}: ")
   counts.doubts += 1
 }
+
+// The report's line for one of a run's characters, if it's there and is unknown.
+spec fn Record.unknown_at(
+  self,
+  name: Str,
+  run: Span,
+  bits: CodeBits,
+  glyphs: Glyphs,
+  index: Int,
+) -> [List<u8>] {
+  (code, bit) = (run.code(@word(run), bits, index), run.bit + index * bits)
+  if not @has_bits(36 * run.word + bit + bits) or glyphs.char_of(code) is not none { return [] }
+
+  [
+    @position(run.word, bit)
+      + "unknown character ".bytes
+      + in_octal(u64(code), (bits + 2) / 3)
+      + " in ".bytes
+      + name.bytes
+      + ['\n'],
+  ]
+}
+
+// The same, for a run's first characters.
+spec fn Record.unknown_in_run(
+  self,
+  name: Str,
+  run: Span,
+  bits: CodeBits,
+  glyphs: Glyphs,
+  count: Int,
+) -> [List<u8>] {
+  decreases count
+
+  if count <= 0 { return [] }
+  @unknown_in_run(name, run, bits, glyphs, count - 1)
+    + @unknown_at(name, run, bits, glyphs, count - 1)
+}
+
+// The same, for a field's first runs.
+spec fn Record.unknown_in(
+  self,
+  name: Str,
+  runs: [Span],
+  bits: CodeBits,
+  glyphs: Glyphs,
+  count: Int,
+) -> [List<u8>] {
+  require 0 <= count <= runs.size
+  decreases count
+
+  if count == 0 { return [] }
+  run = runs[count - 1]
+  @unknown_in(name, runs, bits, glyphs, count - 1)
+    + @unknown_in_run(name, run, bits, glyphs, run.width / bits)
+}
+
+spec fn joined(lines: [List<u8>]) -> [u8] { lines.flat_map(line => line) }
 
 fn Record.write_text(
   self,
@@ -82,42 +174,79 @@ fn Record.write_text(
   edit page: Page,
   edit counts: Counts,
 ) {
-  for run in runs {
+  proved require glyphs.chars == charset.chars, layout.are_runs(runs, charset.bits)
+
+  // The report gets a line for each unknown character, with its position, and nothing else.
+  spec lines = @unknown_in(name, runs, charset.bits, glyphs, runs.size)
+  claim page.report == old page.report + joined(lines)
+  claim counts.doubts == old counts.doubts + lines.size
+
+  bits = charset.bits
+  for at, run in runs {
+    spec done = @unknown_in(name, runs, bits, glyphs, at)
+
+    invariant page.report == old page.report + joined(done)
+    invariant counts.doubts == old counts.doubts + done.size
+
     if @is_present(run)
-        and write_ascii_run(
-          @words[run.word],
-          run,
-          charset.bits,
-          glyphs,
-          edit page.rows,
-          edit counts,
-        ) {
-      continue
-    }
-
-    for bit in run.bit..run.bit + run.width by charset.bits {
-      span = Span { word: run.word, bit, width: charset.bits }
-      if not @is_present(span) {
-        page.rows.extend(cut_mark)
-        return
-      }
-
-      code = Int(span.bits_in(@words))
-      spelling = glyphs.spellings[code].bytes
-      page.rows.extend(spelling)
-      if charset.chars[code] is some(char) {
-        counts.add(glyphs, code, char)
-      } else {
-        @begin_doubt(span.word, bit, edit page.report, edit counts)
-        page.report.extend("unknown character ")
-        page.report.extend(spelling[1..spelling.size - 1])
-        page.report.extend(" in {name}\n")
-      }
+        and write_ascii_run(@words[run.word], run, bits, glyphs, edit page.rows, edit counts) {
+      proof known_characters_have_no_lines(self, name, run, bits, glyphs, run.width / bits)
+    } else if not @write_run(name, run, charset, glyphs, edit page, edit counts) {
+      proof nothing_follows_a_cut_run(self, name, runs, bits, glyphs, at, runs.size)
+      page.rows.extend(cut_mark)
+      return
     }
   }
 
   // Spaces pad a field to its length. The tab before the field ends this loop.
   while page.rows.last() == ' ' { _ = page.rows.pop() }
+}
+
+// Writes a character at a time. Returns false if the file ends before the run does.
+inline fn Record.write_run(
+  self,
+  name: Str,
+  run: Span,
+  charset: Charset,
+  glyphs: Glyphs,
+  edit page: Page,
+  edit counts: Counts,
+) -> Bool {
+  proved require glyphs.chars == charset.chars, run.width % charset.bits == 0
+
+  spec lines = @unknown_in_run(name, run, charset.bits, glyphs, run.width / charset.bits)
+  claim page.report == old page.report + joined(lines)
+  claim counts.doubts == old counts.doubts + lines.size
+  claim result or not @has_bits(run.start() + run.width)
+
+  bits = charset.bits
+  for index in 0..run.width / bits {
+    spec done = @unknown_in_run(name, run, bits, glyphs, index)
+
+    invariant page.report == old page.report + joined(done)
+    invariant counts.doubts == old counts.doubts + done.size
+
+    span = Span { word: run.word, bit: run.bit + index * bits, width: bits }
+    if not @is_present(span) {
+      prove (index + 1) * bits <= run.width by { cases bits }
+      proof nothing_follows_a_cut_character(self, name, run, bits, glyphs, index, run.width / bits)
+      return false
+    }
+
+    code = Int(span.bits_in(@words))
+    prove code == run.code(@word(run), bits, index)
+    page.rows.extend(glyphs.spellings[code])
+    if charset.chars[code] is some(char) {
+      counts.add(glyphs, code, char)
+    } else {
+      @begin_doubt(span.word, span.bit, edit page.report, edit counts)
+      page.report.extend("unknown character ")
+      write_octal(u64(code), Int(bits).ceil_div(3), edit page.report)
+      page.report.extend(" in {name}\n")
+    }
+  }
+
+  true
 }
 
 // If any of the run's characters is special, it does nothing and returns false.
@@ -129,10 +258,29 @@ inline fn write_ascii_run(
   edit rows: List<u8>,
   edit counts: Counts,
 ) -> Bool {
+  proved require run.width % bits == 0
+
+  claim if result {
+    every j in 0..run.width / bits { glyphs.char_of(run.code(word, bits, j)) is not none }
+  }
+
   var text: u64 = 0, weights: u64 = 0, symbol_bits: u32 = 0, length = 0
   var rest = word <<% (64 - word_bits + run.bit)
-  for _ in 0..run.width by bits {
+  for done in 0..run.width by bits {
+    invariant done == length * bits and 0 <= done <= run.width and 0 <= length <= 6
+    invariant if done < run.width { rest == word <<% (28 + run.bit + done) }
+    invariant text >> (8 * length) == 0
+    invariant if (text & (each_byte * special)) == 0 {
+      every j in 0..length { glyphs.char_of(run.code(word, bits, j)) is not none }
+    }
+
+    prove done + bits <= run.width and length <= 5 by { cases bits }
     code = Int(rest >> (64 - bits))
+    prove code == run.code(word, bits, length) by {
+      unfold layout.bits_at(word, run.bit + done, bits)
+    }
+
+    proof a_special_byte_stays(text, length, glyphs.bytes[code])
     rest <<%= bits
     text = (text <<% 8) | glyphs.bytes[code]
     weights = (weights <<% 8) | glyphs.weights[code]
@@ -165,6 +313,22 @@ fn Counts.add(edit self, glyphs: Glyphs, code: Int, char: Char) {
 }
 
 fn Record.write_number(self, name: Str, number: Number, edit page: Page, edit counts: Counts) {
+  // A number is written in full unless it's cut, and it's a doubt just if it's out of range.
+  spec word = @word(number.span)
+  claim page.rows
+    == old page.rows
+      + if @has_bits(number.span.start() + number.span.width) {
+        number.spelled(word)
+      } else {
+        "\{cut}".bytes
+      }
+
+  claim counts.doubts
+    == old counts.doubts + Int(
+      @has_bits(number.span.start() + number.span.width)
+        and not number.allows(number.value_of(word))
+    )
+
   if not @is_present(number.span) {
     page.rows.extend(cut_mark)
     return
@@ -185,7 +349,16 @@ fn Record.write_number(self, name: Str, number: Number, edit page: Page, edit co
 }
 
 fn write_octal(number: u64, digits: Int, edit out: List<u8>) {
-  for digit in reverse 0..digits { out.push('0' + u8((number >> (3 * digit)) & 7)) }
+  require 0 <= digits <= 12
+
+  claim out == old out + in_octal(number, digits)
+
+  for digit in reverse 0..digits {
+    invariant out == old out + in_octal(number, digits)[..digits - digit]
+
+    prove octal_digit(number, digit) == '0' + ((number >> (3 * digit)) & 7)
+    out.push('0' + u8((number >> (3 * digit)) & 7))
+  }
 }
 
 // A lost byte shifts every later word. If the table has a character for every code and the packing

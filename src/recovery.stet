@@ -19,6 +19,8 @@ pub type Recovery {
   heading: Text,  // the start of the report
   pub readonly pieces: Pieces,
 }
+  claim @glyphs.chars == @format.charset.chars
+
   // A piece is a whole number of pairs of records, so that the next starts on a byte.
   claim @pieces.piece_size % max(@packing.pair_bytes * @format.layout.record_words(), 1) == 0
 

@@ -160,11 +160,7 @@ pub fn Source.byte_of(self, word: Int, bit: Int = 0) -> Int {
   require word >= 0, 0 <= bit < word_bits
 
   claim if bit == 0 { result == meaning.first_byte(@packing, word) }
-
-  // Counting the file's data bits from its start reaches this one within that byte.
-  claim meaning.data_bits(@packing, result)
-    <= 36 * word + bit
-    < meaning.data_bits(@packing, result + 1)
+  claim result == meaning.byte_with(@packing, 36 * word + bit) by { cases @packing }
 
   window = @packing.window_of(u64(1) << (word_bits - 1 - bit), word % 2 == 1)
   prove window.leading_zeros() / 8 == match @packing {
