@@ -57,8 +57,14 @@ pub spec fn Span.code(self, word: u64, bits: CodeBits, index: Int) -> Int {
   bits_at(word, @bit + index * bits, bits)
 }
 
+pub spec fn Span.at_top(self, word: u64) -> u64 {
+  (word <<% (28 + @bit)) & ~(u64.max_value() >> @width)
+}
+
 // Moves these bits of each word to the top of its lane, and clears the rest.
 pub inline fn Span.to_top(self, words: Row) -> Row {
+  claim every k in 0..8 { result[k] == @at_top(words[k]) }
+
   (shift, mask) = (64 - word_bits + @bit, ~(u64.max_value() >> @width))
   row_by(k => (words[k] <<% shift) & mask)
 }

@@ -1,12 +1,14 @@
 // Writes the rows of ordinary records, eight at a time. Vectors turn each field into snippets of
 // text, and a row is then its lane's snippets, end to end. Any record that may be doubtful, or has
 // a character that isn't plain ASCII, is left to `Record.write`.
+part proofs/quick
+
 import ./characters
 import ./charset { CodeBits }
 import ./digits { Snippets, long_limit, short_limit }
 import ./format { Format }
-import ./glyphs { Glyphs, special }
-import ./lanes { Row, each_byte, ints_by, row_by, row_of }
+import ./glyphs { Glyphs, special, weight_of }
+import ./lanes { Row, each_byte, ints_by, lane_byte, row_by, row_of }
 import ./layout { Content, Layout, Number, Range, Span }
 import ./number { Notation, Width }
 import ./packing { Packing }
@@ -54,6 +56,91 @@ pub type Rows {
   weights: [[u32; 8]; max_groups] = [[0; 8]; max_groups],
 }
 
+pub spec fn Rows.is_ordinary(self, record: Int) -> Bool {
+  0 <= record < 8 * max_groups and @unusual[record / 8][record % 8] == 0
+}
+
+spec fn is_known(glyphs: Glyphs, bits: CodeBits, run: Span, word: u64) -> Bool {
+  opaque
+
+  every j in 0..run.width / bits { glyphs.char_of(run.code(word, bits, j)) is not none }
+}
+
+// Three times the symbols among a run's first characters, less all that aren't spaces.
+spec fn excess_in_run(glyphs: Glyphs, bits: CodeBits, run: Span, word: u64, count: Int) -> Int {
+  decreases count
+
+  if count <= 0 { return 0 }
+  excess_in_run(glyphs, bits, run, word, count - 1)
+    + weight_of(glyphs.char_of(run.code(word, bits, count - 1)))
+    - 1
+}
+
+spec fn excess_in_text(
+  glyphs: Glyphs,
+  bits: CodeBits,
+  runs: [Span],
+  tile: Tile,
+  record: Int,
+) -> Int {
+  run = runs.first() else return 0
+  excess_in_run(glyphs, bits, run, tile.word(record, run.word), run.width / bits)
+    + excess_in_text(glyphs, bits, runs[1..], tile, record)
+}
+
+spec fn excess_in_fields(
+  glyphs: Glyphs,
+  format: Format,
+  count: Int,
+  tile: Tile,
+  record: Int,
+) -> Int {
+  require 0 <= count <= format.layout.fields.size
+  decreases count
+
+  if count == 0 { return 0 }
+  runs = runs_of(format.layout, format.layout.fields[count - 1].content)
+  excess_in_fields(glyphs, format, count - 1, tile, record)
+    + excess_in_text(glyphs, format.charset.bits, runs, tile, record)
+}
+
+spec fn runs_of(layout: Layout, content: Content) -> [Span] {
+  if content is :text(from, to) and from <= to <= layout.runs.size {
+    layout.runs[from..to]
+  } else {
+    []
+  }
+}
+
+spec fn is_in_range(number: Number, word: u64) -> Bool {
+  opaque
+
+  range = number.range else return true
+  range.low <= number.value_of(word).to_int() <= range.high
+}
+
+spec fn is_sound(
+  glyphs: Glyphs,
+  format: Format,
+  content: Content,
+  tile: Tile,
+  record: Int,
+) -> Bool {
+  opaque
+
+  if content is :number(number) {
+    return is_in_range(number, tile.word(record, number.span.word))
+  }
+
+  every run in runs_of(format.layout, content) {
+    is_known(glyphs, format.charset.bits, run, tile.word(record, run.word))
+  }
+}
+
+spec fn has_no_strays(unused: [u64], tile: Tile, record: Int) -> Bool {
+  every word, mask in unused { (tile.word(record, word) & (mask | stray_flag)) == 0 }
+}
+
 pub fn Rows.new(layout: Layout) -> Rows {
   slots = position_slots + layout.fields.sum(field => Int(slots_for(field.content)))
   Rows { grid: Grid { width: slots.round_up(slots_per_pass) } }
@@ -68,6 +155,18 @@ pub fn Rows.fill(
   tile: Tile,
   first: Size,
 ) {
+  // An ordinary record has no unused bit set, no unknown character and no number out of range, and
+  // no more than a third of its text is symbols.
+  claim every record in 0..8 * tile.groups {
+    if @is_ordinary(record) {
+      has_no_strays(format.layout.unused, tile, record)
+        and (every field in format.layout.fields {
+          is_sound(glyphs, format, field.content, tile, record)
+        })
+        and excess_in_fields(glyphs, format, format.layout.fields.size, tile, record) <= 0
+    }
+  }
+
   layout = format.layout
   @grid.bytes.grow_to(tile.groups * @grid.width, lanes.zeros)
   @grid.sizes.grow_to(tile.groups * @grid.width, [0; 8])
@@ -76,43 +175,130 @@ pub fn Rows.fill(
   record_bytes = packing.start_of(first * layout.record_words())
   @put_series(tile.groups, 2, record_bytes, u32(packing.size_of(2 * layout.record_words())))
 
-  var slot: Size = position_slots
+  var slot: Size = position_slots, text_length = 0
   for index, field in layout.fields {
-    end: u8 = if index + 1 == layout.fields.size { '\n' } else { '\t' }
-    match field.content {
-      :text(from, to) =>
-        @put_text(glyphs, format.charset.bits, layout.runs[from..to], tile, slot, end)
-      :number(number) => @put_number(number, tile, slot, end)
+    invariant every record in 0..8 * tile.groups {
+      if @is_ordinary(record) {
+        has_no_strays(layout.unused, tile, record) and every i in 0..index {
+          is_sound(glyphs, format, layout.fields[i].content, tile, record)
+        }
+      }
     }
 
+    invariant every record in 0..8 * tile.groups {
+      @weight(record) == text_length + excess_in_fields(glyphs, format, index, tile, record)
+    }
+
+    end: u8 = if index + 1 == layout.fields.size { '\n' } else { '\t' }
+    text_length += @put_field(glyphs, format, field.content, tile, slot, end)
     slot += slots_for(field.content)
   }
 
-  @mark_symbols(tile.groups, u32(layout.runs.sum(run => Int(run.width)) / format.charset.bits))
+  @mark_symbols(tile.groups, u32(text_length))
+}
+
+// Returns the number of characters in the field.
+inline fn Rows.put_field(
+  edit self,
+  glyphs: Glyphs,
+  format: Format,
+  content: Content,
+  tile: Tile,
+  slot: Size,
+  end: u8,
+) -> Int {
+  claim every record in 0..8 * tile.groups {
+    if @is_ordinary(record) {
+      (old self).is_ordinary(record) and is_sound(glyphs, format, content, tile, record)
+    }
+  } by {
+    unfold is_sound(glyphs, format, content, tile, record)
+  }
+
+  claim every record in 0..8 * tile.groups {
+    @weight(record)
+      == (old self).weight(record)
+        + result
+        + excess_in_text(glyphs, format.charset.bits, runs_of(format.layout, content), tile, record)
+  }
+
+  match content {
+    :text(from, to) =>
+      @put_text(glyphs, format.charset.bits, format.layout.runs[from..to], tile, slot, end)
+    :number(number) => {
+      @put_number(number, tile, slot, end)
+      0
+    }
+  }
+}
+
+// Marks a group's records as unusual wherever `faults` isn't zero.
+inline fn Rows.mark(edit self, group: Size, faults: Row) {
+  claim every record in 0..8 * max_groups {
+    @is_ordinary(record)
+      == ((old self).is_ordinary(record) and (record / 8 != group or faults[record % 8] == 0))
+  }
+
+  @unusual[group] = row_by(k => @unusual[group][k] | faults[k])
 }
 
 // Marks the records that have stray bits, and gives every one a count of no doubts.
 simd fn Rows.start(edit self, layout: Layout, tile: Tile) {
+  claim every record in 0..8 * tile.groups { @weight(record) == 0 }
+  claim every record in 0..8 * tile.groups {
+    if @is_ordinary(record) { has_no_strays(layout.unused, tile, record) }
+  }
+
   for group in 0..tile.groups {
+    invariant every record in 0..8 * group { @weight(record) == 0 }
+
     (@unusual[group], @weights[group]) = (lanes.zeros, [0; 8])
     @grid.put(group, 4, Snippets { bytes: [u64('0') | (u64('\t') << 8); 8], sizes: [2; 8] })
   }
 
   for word, mask in layout.unused {
+    invariant every record in 0..8 * tile.groups {
+      if @is_ordinary(record) { has_no_strays(layout.unused[..word], tile, record) }
+    }
+
+    spec before = self
     for group, row in tile.column(word) {
-      @unusual[group] = row_by(k => @unusual[group][k] | (row[k] & (mask | stray_flag)))
+      invariant every record in 0..8 * tile.groups {
+        if @is_ordinary(record) {
+          before.is_ordinary(record)
+            and (record >= 8 * group or (tile.word(record, word) & (mask | stray_flag)) == 0)
+        }
+      }
+
+      @mark(group, row_by(k => row[k] & (mask | stray_flag)))
     }
   }
 }
 
 simd fn Rows.mark_symbols(edit self, groups: Groups, text_length: u32) {
+  claim every record in 0..8 * groups {
+    if @is_ordinary(record) {
+      (old self).is_ordinary(record) and @weight(record) <= text_length
+    }
+  }
+
   for group in 0..groups {
-    @unusual[group] = row_by(k => @unusual[group][k] | u64(@weights[group][k] > text_length))
+    invariant every record in 0..8 * groups {
+      if @is_ordinary(record) {
+        (old self).is_ordinary(record) and (record >= 8 * group or @weight(record) <= text_length)
+      }
+    }
+
+    @mark(group, row_by(k => u64(@weights[group][k] > text_length)))
   }
 }
 
 // Writes numbers that rise from `first`, by `pair_step` for every two records.
 simd fn Rows.put_series(edit self, groups: Groups, slot: Size, first: Size, pair_step: u32) {
+  claim every record in 0..8 * groups {
+    if @is_ordinary(record) { (old self).is_ordinary(record) }
+  }
+
   (step, rest) = (Int(pair_step), first % short_limit)
   if first + 4 * step * groups >= long_limit {
     @unusual.fill([1; 8])
@@ -147,7 +333,9 @@ simd fn Rows.put_text(
   tile: Tile,
   slot: Size,
   end: u8,
-) {
+) -> Int {
+  claim @has_checked_text(old self, glyphs, bits, runs, tile, result)
+
   match bits {
     6 => @put_text_as(glyphs, 6, runs, tile, slot, end)
     7 => @put_text_as(glyphs, 7, runs, tile, slot, end)
@@ -165,15 +353,48 @@ inline fn Rows.put_text_as(
   tile: Tile,
   slot: Size,
   end: u8,
-) {
-  var seen = [lanes.zeros; max_groups]
+) -> Int {
+  claim @has_checked_text(old self, glyphs, bits, runs, tile, result)
+
+  var seen = [lanes.zeros; max_groups], total = 0
   for at, run in reverse runs {
+    invariant every record in 0..8 * tile.groups {
+      if is_ascii(seen[record / 8][record % 8]) {
+        every i in at..runs.size {
+          is_known(glyphs, bits, runs[i], tile.word(record, runs[i].word))
+        }
+      }
+    }
+
+    invariant every record in 0..8 * tile.groups {
+      @weight(record)
+        == (old self).weight(record)
+          + total
+          + excess_in_text(glyphs, bits, runs[at..], tile, record)
+    }
+
     length = run.width / bits
-    mask = (u64(1) << (8 * length)) - 1
+    total += length
+    spec (before, seen_before) = (self, seen)
     for group, row in tile.column(run.word) {
-      codes = characters.split(run.to_top(row), bits)
-      text = row_of(codes.look_up(bits, glyphs.bytes))
-      not_spaces = row_by(k => (text[k] ^ (each_byte * ' ')) & mask)
+      invariant every record in 0..8 * tile.groups {
+        if is_ascii(seen[record / 8][record % 8]) {
+          is_ascii(seen_before[record / 8][record % 8])
+            and (record >= 8 * group or is_known(glyphs, bits, run, tile.word(record, run.word)))
+        }
+      }
+
+      invariant every record in 0..8 * tile.groups {
+        @weight(record)
+          == before.weight(record)
+            + if record >= 8 * group {
+              0
+            } else {
+              length + excess_in_run(glyphs, bits, run, tile.word(record, run.word), length)
+            }
+      }
+
+      Translation { text, not_spaces, weights } = translate(glyphs, bits, run, row)
       trimmed = ints_by(k => 8 - (not_spaces[k].leading_zeros() >> 3))
       if at + 1 < runs.size {
         sizes = ints_by(k => if seen[group][k] == 0 { trimmed[k] } else { length })
@@ -186,21 +407,83 @@ inline fn Rows.put_text_as(
       }
 
       seen[group] = row_by(k => seen[group][k] | not_spaces[k])
-
-      // The product's top byte is the sum of all eight.
-      weights = row_of(codes.look_up(bits, glyphs.weights))
-      for k in 0..8 {
-        @weights[group][k] += u32(((weights[k] & mask) *% each_byte) >> 56)
-      }
+      @add_weights(group, weights)
     }
   }
 
   for group in 0..tile.groups {
-    @unusual[group] = row_by(k => @unusual[group][k] | (seen[group][k] & (each_byte * special)))
+    invariant every record in 0..8 * tile.groups {
+      if @is_ordinary(record) {
+        (old self).is_ordinary(record)
+          and (record >= 8 * group or is_ascii(seen[record / 8][record % 8]))
+      }
+    }
+
+    @mark(group, row_by(k => seen[group][k] & (each_byte * special)))
   }
+
+  total
+}
+
+inline fn Rows.add_weights(edit self, group: Size, weights: Row) {
+  claim every record in 0..8 * max_groups {
+    @weight(record)
+      == (old self).weight(record) + if record / 8 == group { weights[record % 8] } else { 0 }
+  }
+
+  for k in 0..8 { @weights[group][k] += u32(weights[k]) }
+}
+
+// One run of each of eight records. A byte of `not_spaces` is zero for a space, or past the end.
+data Translation { text: Row, not_spaces: Row, weights: Row }
+
+inline fn translate(glyphs: Glyphs, bits: CodeBits, run: Span, row: Row) -> Translation {
+  spec count = run.width / bits
+  claim every k in 0..8 {
+    if is_ascii(result.not_spaces[k]) { is_known(glyphs, bits, run, row[k]) }
+  }
+
+  claim every k in 0..8 {
+    result.weights[k] == count + excess_in_run(glyphs, bits, run, row[k], count)
+  }
+
+  claim every k in 0..8 {
+    is_looked_up(glyphs.bytes, bits, run, row[k], result.text[k])
+  }
+
+  mask = (u64(1) << (8 * (run.width / bits))) - 1
+  codes = characters.split(run.to_top(row), bits)
+  prove every k in 0..8 {
+    every j in 0..count { codes.code(bits, 8 * k + j) == run.code(row[k], bits, j) }
+  } by {
+    a_code_moves_to_the_top(run, row[k], bits, j)
+  }
+
+  text = row_of(codes.look_up(bits, glyphs.bytes))
+  not_spaces = row_by(k => (text[k] ^ (each_byte * ' ')) & mask)
+  prove count <= 6 by { cases bits }
+  prove every k in 0..8 { is_looked_up(glyphs.bytes, bits, run, row[k], text[k]) }
+  prove every k in 0..8 {
+    if is_ascii(not_spaces[k]) { is_known(glyphs, bits, run, row[k]) }
+  } by {
+    ascii_text_is_known(glyphs, bits, run, row[k], text[k], count)
+  }
+
+  // The product's top byte is the sum of all eight.
+  each_weight = row_of(codes.look_up(bits, glyphs.weights))
+  weights = row_by(k => ((each_weight[k] & mask) *% each_byte) >> 56)
+  prove every k in 0..8 {
+    weights[k] == count + excess_in_run(glyphs, bits, run, row[k], count)
+  } by {
+    weights_add_up(glyphs, bits, run, row[k], each_weight[k], count)
+  }
+
+  Translation { text, not_spaces, weights }
 }
 
 simd fn Rows.put_number(edit self, number: Number, tile: Tile, slot: Size, end: u8) {
+  claim @has_checked_numbers(old self, number, tile, tile.groups)
+
   match number.notation {
     :unsigned => @put_number_as(:unsigned, number, tile, slot, end)
     :octal => @put_number_as(:octal, number, tile, slot, end)
@@ -218,19 +501,25 @@ inline fn Rows.put_number_as(
   slot: Size,
   end: u8,
 ) {
+  proved require notation == number.notation
+
+  claim @has_checked_numbers(old self, number, tile, tile.groups)
+
   (span, most, takes_one) = (copy number.span, number.largest_magnitude(), is_short(number))
-  Range { low, high } = number.limits()
+  limits = number.limits()
   for group, row in tile.column(span.word) {
-    var magnitudes = [0; 8], signs = lanes.zeros, faults = lanes.zeros
-    for k in 0..8 {
-      value = notation.decode(span.bits_of(row[k]), span.width)
-      is_allowed = (low <= value.to_int()) & (value.to_int() <= high)
-      magnitudes[k] = if is_allowed { value.magnitude } else { 0 }
-      signs[k] = u64(value.is_negative)
-      faults[k] = u64(not is_allowed)
+    invariant @has_checked_numbers(old self, number, tile, group)
+
+    Values { magnitudes, signs, faults } = decode(notation, span, limits, row)
+    prove every k in 0..8 {
+      if faults[k] == 0 { is_in_range(number, row[k]) }
+    } by {
+      unfold is_in_range(number, row[k])
     }
 
-    @unusual[group] = row_by(k => @unusual[group][k] | faults[k])
+    prove every k in 0..8 { 0 <= magnitudes[k] <= most and magnitudes[k] < long_limit }
+    @mark(group, faults)
+    prove @has_checked_numbers(old self, number, tile, group + 1)
     if notation is :octal {
       @grid.put_octal(group, slot, row_by(k => span.bits_of(row[k])), span.width, end)
     } else if takes_one {
@@ -245,6 +534,38 @@ inline fn Rows.put_number_as(
       @grid.put(group, slot + 1, last)
     }
   }
+}
+
+// One number of each of eight records. One that's out of range has a fault, and no magnitude.
+data Values { magnitudes: [Int; 8], signs: Row, faults: Row }
+
+inline fn decode(notation: Notation, span: Span, limits: Range, row: Row) -> Values {
+  claim every k in 0..8 {
+    is_decoded(
+      notation,
+      span,
+      limits,
+      row[k],
+      result.magnitudes[k],
+      result.signs[k],
+      result.faults[k],
+    )
+  }
+
+  var magnitudes = [0; 8], signs = lanes.zeros, faults = lanes.zeros
+  for k in 0..8 {
+    invariant every i in 0..k {
+      is_decoded(notation, span, limits, row[i], magnitudes[i], signs[i], faults[i])
+    }
+
+    value = notation.decode(span.bits_of(row[k]), span.width)
+    is_allowed = (limits.low <= value.to_int()) & (value.to_int() <= limits.high)
+    magnitudes[k] = if is_allowed { value.magnitude } else { 0 }
+    signs[k] = u64(value.is_negative)
+    faults[k] = u64(not is_allowed)
+  }
+
+  Values { magnitudes, signs, faults }
 }
 
 inline fn Grid.put_octal(edit self, group: Size, slot: Size, numbers: Row, width: Width, end: u8) {
@@ -264,10 +585,20 @@ inline fn Grid.put_octal(edit self, group: Size, slot: Size, numbers: Row, width
 // Appends the rows of the tile's records from `from`, up to `to` or the first unusual one. Returns
 // the record that it stopped at.
 pub simd fn Rows.write(self, from: Size, to: Size, edit out: List<u8>) -> Size {
+  claim from <= result <= max(from, to)
+  claim every record in from..result { @is_ordinary(record) }
+  claim result >= to or not @is_ordinary(result)
+
   var end: Size = from, size = out.size
   while end < to and @unusual[end / 8][end % 8] == 0 {
+    invariant from <= end <= max(from, to) and every record in from..end { @is_ordinary(record) }
+
     end += 1
-    while end % 8 == 0 and end + 8 <= to and not lanes.has_any(@unusual[end / 8]) { end += 8 }
+    while end % 8 == 0 and end + 8 <= to and not lanes.has_any(@unusual[end / 8]) {
+      invariant from <= end <= to and every record in from..end { @is_ordinary(record) }
+
+      end += 8
+    }
   }
 
   width = @grid.width

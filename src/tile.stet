@@ -38,8 +38,7 @@ pub inline fn Tile.column(self, word: Size) -> [Row] {
 
 // One word of one of the tile's records.
 pub spec fn Tile.word(self, record: Int, word: Int) -> u64 {
-  require record >= 0
-
+  if record < 0 { return 0 }
   (@rows.get(word * @groups + record / 8) else lanes.zeros)[record % 8]
 }
 

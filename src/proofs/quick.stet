@@ -1,0 +1,135 @@
+part of quick
+
+spec fn Rows.weight(self, record: Int) -> Int {
+  if 0 <= record < 8 * max_groups { @weights[record / 8][record % 8] } else { 0 }
+}
+
+spec fn is_ascii(lane: u64) -> Bool { (lane & (each_byte * special)) == 0 }
+
+// Since `before`, a text field of this length has been weighed and checked for unknown characters.
+spec fn Rows.has_checked_text(
+  self,
+  before: Rows,
+  glyphs: Glyphs,
+  bits: CodeBits,
+  runs: [Span],
+  tile: Tile,
+  length: Int,
+) -> Bool {
+  every record in 0..8 * tile.groups {
+    @weight(record)
+        == before.weight(record) + length + excess_in_text(glyphs, bits, runs, tile, record)
+      and if @is_ordinary(record) {
+        before.is_ordinary(record)
+          and every run in runs { is_known(glyphs, bits, run, tile.word(record, run.word)) }
+      }
+  }
+}
+
+// Since `before`, this number's range has been checked in the first groups.
+spec fn Rows.has_checked_numbers(
+  self,
+  before: Rows,
+  number: Number,
+  tile: Tile,
+  groups: Int,
+) -> Bool {
+  every record in 0..8 * tile.groups {
+    if @is_ordinary(record) {
+      before.is_ordinary(record)
+        and (record >= 8 * groups or is_in_range(number, tile.word(record, number.span.word)))
+    }
+  }
+}
+
+spec fn is_decoded(
+  notation: Notation,
+  span: Span,
+  limits: Range,
+  word: u64,
+  magnitude: Int,
+  sign: u64,
+  fault: u64,
+) -> Bool {
+  value = notation.decode(layout.bits_at(word, span.bit, span.width), span.width)
+  is_allowed = limits.low <= value.to_int() <= limits.high
+  (fault == 0) == is_allowed
+    and (sign != 0) == value.is_negative
+    and magnitude == if is_allowed { value.magnitude } else { 0 }
+}
+
+// The lane has an entry of the lookup for each of the run's codes.
+spec fn is_looked_up(
+  lookup: characters.Lookup,
+  bits: CodeBits,
+  run: Span,
+  word: u64,
+  lane: u64,
+) -> Bool {
+  every j in 0..min(run.width / bits, 8) { lane_byte(lane, j) == lookup[run.code(word, bits, j)] }
+}
+
+proof fn a_code_moves_to_the_top(run: Span, word: u64, bits: CodeBits, index: Int) {
+  require 0 <= index < run.width / bits
+
+  claim index < 36 / bits by { cases bits }
+  claim characters.code_in(run.at_top(word), bits, index) == run.code(word, bits, index) by {
+    unfold layout.bits_at(word, run.bit + index * bits, bits)
+    cases bits, index
+  }
+
+  prove index < 6 and (index + 1) * bits <= run.width by { cases bits }
+}
+
+proof fn ascii_text_is_known(
+  glyphs: Glyphs,
+  bits: CodeBits,
+  run: Span,
+  word: u64,
+  text: u64,
+  count: Int,
+) {
+  require count == run.width / bits,
+    0 <= count <= 6,
+    is_looked_up(glyphs.bytes, bits, run, word, text)
+  require is_ascii((text ^ (each_byte * ' ')) & ((u64(1) << (8 * count)) - 1))
+
+  claim is_known(glyphs, bits, run, word) by { unfold is_known(glyphs, bits, run, word) }
+
+  prove every j in 0..count { lane_byte(text, j) != special } by { cases count, j }
+}
+
+proof fn weights_add_up(
+  glyphs: Glyphs,
+  bits: CodeBits,
+  run: Span,
+  word: u64,
+  weights: u64,
+  count: Int,
+) {
+  require 0 <= count <= min(run.width / bits, 6),
+    is_looked_up(glyphs.weights, bits, run, word, weights)
+  decreases count
+
+  claim sum_of_bytes(weights, count) == count + excess_in_run(glyphs, bits, run, word, count)
+
+  if count > 0 {
+    weights_add_up(glyphs, bits, run, word, weights, count - 1)
+    one_more_weight(weights, count)
+  }
+}
+
+spec fn sum_of_bytes(lane: u64, count: Int) -> u64 {
+  require 0 <= count <= 6
+
+  ((lane & ((u64(1) << (8 * count)) - 1)) *% each_byte) >> 56
+}
+
+proof fn one_more_weight(weights: u64, count: Int) {
+  require 1 <= count <= 6, every j in 0..6 { j >= count or lane_byte(weights, j) <= 3 }
+
+  claim sum_of_bytes(weights, count)
+      == sum_of_bytes(weights, count - 1) + lane_byte(weights, count - 1) by {
+    cases count
+  }
+}
