@@ -10,18 +10,52 @@ import ./format { Format }
 import ./glyphs { Glyphs, special, weight_of }
 import ./lanes { Row, each_byte, ints_by, lane_byte, row_by, row_of }
 import ./layout { Content, Layout, Number, Range, Span }
-import ./number { Notation, Width }
+import ./number { Notation, Width, in_octal, octal_digit }
 import ./packing { Packing }
 import ./tile { Groups, Tile, max_groups }
 import ./words { stray_flag }
 
 // The snippets of a tile's rows. Each group has `width` slots, which are filled a column at a time.
-type Grid { width: Size, bytes: List<Row> = [], sizes: List<[u8; 8]> = [] }
+type Grid {
+  width: Size where it >= position_slots,
+  bytes: List<Row> = [],
+  sizes: List<[u8; 8]> = [],
+}
+
+spec fn Grid.snippet(self, at: Int, k: lanes.Lane) -> [u8] {
+  opaque
+
+  if 0 <= at < min(@bytes.size, @sizes.size) {
+    lanes.text_of(@bytes[at][k], @sizes[at][k])
+  } else {
+    []
+  }
+}
+
+// The text in one of a record's slots, or in two.
+spec fn Grid.cell(self, group: Int, slot: Int, is_long: Bool, k: lanes.Lane) -> [u8] {
+  at = group * @width + slot
+  if is_long { @snippet(at, k) + @snippet(at + 1, k) } else { @snippet(at, k) }
+}
 
 inline fn Grid.put(edit self, group: Size, slot: Size, snippets: Snippets) {
+  claim every k in 0..8 { @snippet(group * @width + slot, k) == snippets.spelled(k) }
+  claim @keeps(old self, group * @width + slot)
+
   at = group * @width + slot
   @bytes[at] = snippets.bytes
   for k in 0..8 { @sizes[at][k] = u8(snippets.sizes[k]) }
+}
+
+inline fn Grid.put_two(edit self, group: Size, slot: Size, first: Snippets, second: Snippets) {
+  claim every k in 0..8 {
+    @cell(group, slot, true, k) == first.spelled(k) + second.spelled(k)
+  }
+
+  claim @keeps(old self, group * @width + slot)
+
+  @put(group, slot, first)
+  @put(group, slot + 1, second)
 }
 
 // The record's number and its first byte take two each, and the count of its doubts one.
@@ -293,8 +327,21 @@ simd fn Rows.mark_symbols(edit self, groups: Groups, text_length: u32) {
   }
 }
 
+spec fn series_cell(first: Int, pair_step: Int, record: Int) -> [u8] {
+  opaque
+
+  signed_decimal(first + record * pair_step / 2) + ['\t']
+}
+
 // Writes numbers that rise from `first`, by `pair_step` for every two records.
 simd fn Rows.put_series(edit self, groups: Groups, slot: Size, first: Size, pair_step: u32) {
+  claim every group in 0..groups {
+    every k in 0..8 {
+      not @is_ordinary(8 * group + k)
+        or @grid.cell(group, slot, true, k) == series_cell(first, pair_step, 8 * group + k)
+    }
+  }
+
   claim every record in 0..8 * groups {
     if @is_ordinary(record) { (old self).is_ordinary(record) }
   }
@@ -306,20 +353,36 @@ simd fn Rows.put_series(edit self, groups: Groups, slot: Size, first: Size, pair
     // Nearly always, only the last seven digits change within a tile.
     (high, _) = digits.long_decimal([first; 8], first, '\t')
     for group in 0..groups {
+      invariant @grid.has_series(slot, first, step, group)
+
       numbers = ints_by(k => rest + 4 * step * group + k * step / 2)
-      @grid.put(group, slot, high)
-      @grid.put(
-        group,
-        slot + 1,
-        digits.last_digits(numbers, short_limit, _ => first >= short_limit, '\t'),
-      )
+      low = digits.last_digits(numbers, short_limit, _ => first >= short_limit, '\t')
+      prove every k in 0..8 {
+        high.spelled(k) + low.spelled(k) == series_cell(first, step, 8 * group + k)
+      } by {
+        a_series_steps_by_groups(first, step, group, k)
+        the_first_digits_stay(first, numbers[k])
+      }
+
+      spec before = @grid
+      @grid.put_two(group, slot, high, low)
+      proof earlier_cells_stay(@grid, before, group, slot, true)
     }
   } else {
     for group in 0..groups {
+      invariant @grid.has_series(slot, first, step, group)
+
       (high, low) =
         digits.long_decimal(ints_by(k => first + 4 * step * group + k * step / 2), long_limit, '\t')
-      @grid.put(group, slot, high)
-      @grid.put(group, slot + 1, low)
+      prove every k in 0..8 {
+        high.spelled(k) + low.spelled(k) == series_cell(first, step, 8 * group + k)
+      } by {
+        a_series_steps_by_groups(first, step, group, k)
+      }
+
+      spec before = @grid
+      @grid.put_two(group, slot, high, low)
+      proof earlier_cells_stay(@grid, before, group, slot, true)
     }
   }
 }
@@ -481,8 +544,27 @@ inline fn translate(glyphs: Glyphs, bits: CodeBits, run: Span, row: Row) -> Tran
   Translation { text, not_spaces, weights }
 }
 
+// In the first groups, each number that's in range is written in full, and then `end`.
+spec fn Grid.has_numbers(
+  self,
+  number: Number,
+  tile: Tile,
+  slot: Int,
+  end: u8,
+  groups: Int,
+) -> Bool {
+  every group in 0..groups {
+    every k in 0..8 {
+      word = tile.word(8 * group + k, number.span.word)
+      not is_in_range(number, word)
+        or @cell(group, slot, not is_short(number), k) == number.spelled(word) + [end]
+    }
+  }
+}
+
 simd fn Rows.put_number(edit self, number: Number, tile: Tile, slot: Size, end: u8) {
   claim @has_checked_numbers(old self, number, tile, tile.groups)
+  claim @grid.has_numbers(number, tile, slot, end, tile.groups)
 
   match number.notation {
     :unsigned => @put_number_as(:unsigned, number, tile, slot, end)
@@ -503,12 +585,14 @@ inline fn Rows.put_number_as(
 ) {
   proved require notation == number.notation
 
+  claim @grid.has_numbers(number, tile, slot, end, tile.groups)
   claim @has_checked_numbers(old self, number, tile, tile.groups)
 
   (span, most, takes_one) = (copy number.span, number.largest_magnitude(), is_short(number))
   limits = number.limits()
   for group, row in tile.column(span.word) {
     invariant @has_checked_numbers(old self, number, tile, group)
+    invariant @grid.has_numbers(number, tile, slot, end, group)
 
     Values { magnitudes, signs, faults } = decode(notation, span, limits, row)
     prove every k in 0..8 {
@@ -520,19 +604,52 @@ inline fn Rows.put_number_as(
     prove every k in 0..8 { 0 <= magnitudes[k] <= most and magnitudes[k] < long_limit }
     @mark(group, faults)
     prove @has_checked_numbers(old self, number, tile, group + 1)
+
+    spec before = @grid
     if notation is :octal {
       @grid.put_octal(group, slot, row_by(k => span.bits_of(row[k])), span.width, end)
-    } else if takes_one {
-      @grid.put(
-        group,
-        slot,
-        digits.short_decimal(magnitudes, most, end).with_sign(k => signs[k] != 0),
-      )
     } else {
-      (first, last) = digits.long_decimal(magnitudes, most, end)
-      @grid.put(group, slot, first.with_sign(k => signs[k] != 0))
-      @grid.put(group, slot + 1, last)
+      @grid.put_decimal(group, slot, magnitudes, signs, most, takes_one, end)
     }
+
+    prove every k in 0..8 {
+      if is_in_range(number, row[k]) {
+        @grid.cell(group, slot, not takes_one, k) == number.spelled(row[k]) + [end]
+      }
+    } by {
+      a_decoded_number_is_spelled(number, row[k], magnitudes[k], signs[k], faults[k])
+    }
+
+    proof earlier_cells_stay(@grid, before, group, slot, not takes_one)
+  }
+}
+
+inline fn Grid.put_decimal(
+  edit self,
+  group: Size,
+  slot: Size,
+  magnitudes: [Int; 8],
+  signs: Row,
+  most: Int,
+  takes_one: Bool,
+  end: u8,
+) {
+  proved require every k in 0..8 { 0 <= magnitudes[k] <= most and magnitudes[k] < long_limit }
+  proved require every k in 0..8 {
+    not takes_one or most < if signs[k] == 0 { short_limit } else { short_limit / 10 }
+  }
+
+  claim every k in 0..8 {
+    @cell(group, slot, not takes_one, k) == with_sign(signs[k], magnitudes[k]) + [end]
+  }
+
+  claim @keeps(old self, group * @width + slot)
+
+  if takes_one {
+    @put(group, slot, digits.short_decimal(magnitudes, most, end).with_sign(k => signs[k] != 0))
+  } else {
+    (first, last) = digits.long_decimal(magnitudes, most, end)
+    @put_two(group, slot, first.with_sign(k => signs[k] != 0), last)
   }
 }
 
@@ -569,17 +686,41 @@ inline fn decode(notation: Notation, span: Span, limits: Range, row: Row) -> Val
 }
 
 inline fn Grid.put_octal(edit self, group: Size, slot: Size, numbers: Row, width: Width, end: u8) {
-  count = (width + 2) / 3
-  if count > 7 {
-    bytes = digits.octal(row_by(k => numbers[k] <<% (64 - 3 * count)))
-    @put(group, slot, Snippets { bytes, sizes: [count - 7; 8] })
+  claim every k in 0..8 {
+    @cell(group, slot, width > 21, k) == in_octal(numbers[k], (width + 2) / 3) + [end]
   }
 
+  claim @keeps(old self, group * @width + slot)
+
   // `end` takes the place of the zero after the last digit.
+  count = (width + 2) / 3
   last = min(count, 7)
   text = digits.octal(row_by(k => numbers[k] <<% (64 - 3 * last)))
-  ended = row_by(k => text[k] ^ (u64(end ^ '0') << (8 * last)))
-  @put(group, slot + Int(count > 7), Snippets { bytes: ended, sizes: [last + 1; 8] })
+  ended = Snippets {
+    bytes: row_by(k => text[k] ^ (u64(end ^ '0') << (8 * last))),
+    sizes: [last + 1; 8],
+  }
+
+  prove every k in 0..8 { ended.spelled(k) == in_octal(numbers[k], last) + [end] } by {
+    the_last_octal_digits_are_spelled(numbers[k], last, text[k], end)
+  }
+
+  if count <= 7 {
+    @put(group, slot, ended)
+  } else {
+    first = Snippets {
+      bytes: digits.octal(row_by(k => numbers[k] <<% (64 - 3 * count))),
+      sizes: [count - 7; 8],
+    }
+
+    prove every k in 0..8 {
+      first.spelled(k) + in_octal(numbers[k], 7) == in_octal(numbers[k], count)
+    } by {
+      the_first_octal_digits_are_spelled(numbers[k], count, first.bytes[k])
+    }
+
+    @put_two(group, slot, first, ended)
+  }
 }
 
 // Appends the rows of the tile's records from `from`, up to `to` or the first unusual one. Returns

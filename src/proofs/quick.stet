@@ -133,3 +133,116 @@ proof fn one_more_weight(weights: u64, count: Int) {
     cases count
   }
 }
+
+// The snippets before `end` are as they were.
+spec fn Grid.keeps(self, before: Grid, end: Int) -> Bool {
+  @width == before.width and every at in 0..end {
+    every k in 0..8 { @snippet(at, k) == before.snippet(at, k) }
+  }
+}
+
+proof fn earlier_cells_stay(grid: Grid, before: Grid, group: Int, slot: Int, is_long: Bool) {
+  require slot >= 0, grid.keeps(before, group * grid.width + slot)
+
+  claim every g in 0..group {
+    every k in 0..8 {
+      grid.cell(g, slot, is_long, k) == before.cell(g, slot, is_long, k)
+    }
+  }
+
+  prove every g in 0..group { 0 <= g * grid.width <= group * grid.width - 2 }
+}
+
+spec fn Grid.has_series(self, slot: Int, first: Int, pair_step: Int, groups: Int) -> Bool {
+  every group in 0..groups {
+    every k in 0..8 {
+      @cell(group, slot, true, k) == series_cell(first, pair_step, 8 * group + k)
+    }
+  }
+}
+
+proof fn a_series_steps_by_groups(first: Int, step: Int, group: Int, k: Int) {
+  require first >= 0, step >= 0, group >= 0, 0 <= k < 8
+
+  claim series_cell(first, step, 8 * group + k)
+    == decimal(first + 4 * step * group + k * step / 2) + ['\t']
+
+  prove (8 * group + k) * step / 2 == 4 * step * group + k * step / 2 by { cases k }
+}
+
+proof fn the_first_digits_stay(first: Int, low: Int) {
+  require first >= 0, 0 <= low < short_limit
+
+  claim decimal(first - first % short_limit + low)
+    == digits.first_digits(first)
+      + if first >= short_limit { digits.seven_digits(low) } else { decimal(low) }
+
+  digits.a_number_splits_before_seven_digits(first - first % short_limit + low)
+}
+
+spec fn with_sign(sign: u64, magnitude: Int) -> [u8] {
+  if sign == 0 { signed_decimal(magnitude) } else { ['-'] + signed_decimal(magnitude) }
+}
+
+proof fn a_decoded_number_is_spelled(
+  field: Number,
+  word: u64,
+  magnitude: Int,
+  sign: u64,
+  fault: u64,
+) {
+  require is_decoded(field.notation, field.span, field.limits(), word, magnitude, sign, fault)
+  require is_in_range(field, word)
+
+  spec (bit, width) = (field.span.bit, field.span.width)
+  claim field.spelled(word)
+    == if field.notation is :octal {
+      in_octal(layout.bits_at(word, bit, width), (width + 2) / 3)
+    } else {
+      with_sign(sign, magnitude)
+    }
+
+  unfold is_in_range(field, word)
+  unfold field.value_of(word).spelled(field.notation, width)
+}
+
+// `text` starts with a number's last `count` octal digits, and goes on with zeros.
+spec fn has_octal_digits(number: u64, count: Int, text: u64) -> Bool {
+  1 <= count <= 12 and every j in 0..8 {
+    lane_byte(text, j) == '0' + (((number <<% (64 - 3 * count)) >> (61 - 3 * j)) & 7)
+  }
+}
+
+proof fn a_digit_moves_to_the_top(number: u64, count: Int, j: Int) {
+  require 1 <= count <= 12, 0 <= j < 8
+
+  claim '0' + (((number <<% (64 - 3 * count)) >> (61 - 3 * j)) & 7)
+      == if j < count { octal_digit(number, count - 1 - j) } else { '0' } by {
+    cases count, j
+  }
+}
+
+proof fn the_last_octal_digits_are_spelled(number: u64, count: Int, text: u64, end: u8) {
+  require 1 <= count <= 7, has_octal_digits(number, count, text)
+
+  spec ended = text ^ (u64(end ^ '0') <<% (8 * count))
+  claim lanes.text_of(ended, count + 1) == in_octal(number, count) + [end]
+
+  a_digit_moves_to_the_top(number, count, count)
+  prove lane_byte(text, count) == '0'
+  prove lane_byte(ended, count) == end by { cases count }
+  prove every j in 0..count { lane_byte(ended, j) == lane_byte(text, j) } by { cases count, j }
+  prove every j in 0..count { lane_byte(text, j) == octal_digit(number, count - 1 - j) } by {
+    a_digit_moves_to_the_top(number, count, j)
+  }
+}
+
+proof fn the_first_octal_digits_are_spelled(number: u64, count: Int, text: u64) {
+  require 7 < count <= 12, has_octal_digits(number, count, text)
+
+  claim lanes.text_of(text, count - 7) + in_octal(number, 7) == in_octal(number, count)
+
+  prove every j in 0..count - 7 { lane_byte(text, j) == octal_digit(number, count - 1 - j) } by {
+    a_digit_moves_to_the_top(number, count, j)
+  }
+}
