@@ -7,7 +7,14 @@ import ./input { Input, Unreadable, Window }
 pub const piece_bytes = 1 << 18
 
 // One piece's output. If both parts go to one screen, the report's heading comes before the rows.
-pub data Page { rows: List<u8> = [], report: List<u8> = [], heading_size: Size = 0 }
+pub data Page {
+  rows: List<u8> = [],
+  report: List<u8> = [],
+  heading_size: Size = 0,
+
+  // Whatever writes a record's row notes its number here.
+  records: ProofOnly<List<Int>> = proof_only([]),
+}
 
 pub trait Job {
   // Scratch space, which is used again for later pieces.

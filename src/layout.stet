@@ -250,6 +250,10 @@ spec fn side_by_side(at: Int, count: Int, bits: Int) -> [Int] {
 
 pub fn Layout.record_words(self) -> Size { @unused.size }
 
+pub spec fn Layout.runs_of(self, content: Content) -> [Span] {
+  if content is :text(from, to) and from <= to <= @runs.size { @runs[from..to] } else { [] }
+}
+
 pub fn parse(text: Str, code_bits: CodeBits) -> Layout {
   // Every field is in its place, and a record ends with the word that has the last line's last bit.
   claim if succeeds and definition.lines(text) returns given {

@@ -8,10 +8,11 @@ import ./charset { CodeBits }
 import ./digits { Snippets, long_limit, short_limit }
 import ./format { Format }
 import ./glyphs { Glyphs, special, weight_of }
+import ./job { Page }
 import ./lanes { Row, each_byte, ints_by, lane_byte, row_by, row_of }
 import ./layout { Content, Layout, Number, Range, Span }
 import ./number { Notation, Width, in_octal, octal_digit }
-import ./packing { Packing }
+import ./source { Source }
 import ./tile { Groups, Tile, max_groups }
 import ./words { stray_flag }
 
@@ -88,6 +89,10 @@ pub type Rows {
 
   // The total weight of each record's text.
   weights: [[u32; 8]; max_groups] = [[0; 8]; max_groups],
+
+  // Which of the file's records these are. A cut one doesn't count.
+  pub readonly first: ProofOnly<Int> = proof_only(0),
+  pub readonly count: ProofOnly<Int> = proof_only(0),
 }
 
 pub spec fn Rows.is_ordinary(self, record: Int) -> Bool {
@@ -133,17 +138,9 @@ spec fn excess_in_fields(
   decreases count
 
   if count == 0 { return 0 }
-  runs = runs_of(format.layout, format.layout.fields[count - 1].content)
+  runs = format.layout.runs_of(format.layout.fields[count - 1].content)
   excess_in_fields(glyphs, format, count - 1, tile, record)
     + excess_in_text(glyphs, format.charset.bits, runs, tile, record)
-}
-
-spec fn runs_of(layout: Layout, content: Content) -> [Span] {
-  if content is :text(from, to) and from <= to <= layout.runs.size {
-    layout.runs[from..to]
-  } else {
-    []
-  }
 }
 
 spec fn is_in_range(number: Number, word: u64) -> Bool {
@@ -166,7 +163,7 @@ spec fn is_sound(
     return is_in_range(number, tile.word(record, number.span.word))
   }
 
-  every run in runs_of(format.layout, content) {
+  every run in format.layout.runs_of(content) {
     is_known(glyphs, format.charset.bits, run, tile.word(record, run.word))
   }
 }
@@ -185,10 +182,19 @@ pub fn Rows.fill(
   edit self,
   glyphs: Glyphs,
   format: Format,
-  packing: Packing,
+  source: Source,
   tile: Tile,
   first: Size,
 ) {
+  proved require every record in 0..8 * tile.groups {
+    start = (first + record) * tile.record_words
+    start >= source.word_count()
+      or every word in 0..tile.record_words { tile.word(record, word) == source.word(start + word) }
+  }
+
+  claim @first == first
+    and @count == min(8 * tile.groups, source.whole_words / tile.record_words - first)
+
   // An ordinary record has no unused bit set, no unknown character and no number out of range, and
   // no more than a third of its text is symbols.
   claim every record in 0..8 * tile.groups {
@@ -202,6 +208,11 @@ pub fn Rows.fill(
   }
 
   layout = format.layout
+  packing = source.packing
+  (@first, @count) = (
+    proof_only(first),
+    proof_only(min(8 * tile.groups, source.whole_words / tile.record_words - first)),
+  )
   @grid.bytes.grow_to(tile.groups * @grid.width, lanes.zeros)
   @grid.sizes.grow_to(tile.groups * @grid.width, [0; 8])
   @start(layout, tile)
@@ -253,7 +264,7 @@ inline fn Rows.put_field(
     @weight(record)
       == (old self).weight(record)
         + result
-        + excess_in_text(glyphs, format.charset.bits, runs_of(format.layout, content), tile, record)
+        + excess_in_text(glyphs, format.charset.bits, format.layout.runs_of(content), tile, record)
   }
 
   match content {
@@ -725,12 +736,15 @@ inline fn Grid.put_octal(edit self, group: Size, slot: Size, numbers: Row, width
 
 // Appends the rows of the tile's records from `from`, up to `to` or the first unusual one. Returns
 // the record that it stopped at.
-pub simd fn Rows.write(self, from: Size, to: Size, edit out: List<u8>) -> Size {
+pub simd fn Rows.write(self, from: Size, to: Size, edit page: Page) -> Size {
+  proved require to <= @count, 0 <= @first <= 1 << 60
+
+  claim page.records == old page.records + range_list(@first + from, @first + result)
   claim from <= result <= max(from, to)
   claim every record in from..result { @is_ordinary(record) }
   claim result >= to or not @is_ordinary(result)
 
-  var end: Size = from, size = out.size
+  var end: Size = from, size = page.rows.size
   while end < to and @unusual[end / 8][end % 8] == 0 {
     invariant from <= end <= max(from, to) and every record in from..end { @is_ordinary(record) }
 
@@ -743,9 +757,13 @@ pub simd fn Rows.write(self, from: Size, to: Size, edit out: List<u8>) -> Size {
   }
 
   width = @grid.width
-  out.grow_by((end - from) * width * 8, 0)
-  edit room = out[..]
+  page.rows.grow_by((end - from) * width * 8, 0)
+  edit room = page.rows[..]
+  var written = page.records
   for record in from..end {
+    invariant written == old page.records + range_list(@first + from, @first + record)
+
+    written = proof_only(written + [@first + record])
     (first, lane) = (record / 8 * width, record % 8)
     (bytes, sizes) = (@grid.bytes[first..][..width], @grid.sizes[first..][..width])
     for slot in 0..width - (slots_per_pass - 1) by slots_per_pass {
@@ -756,6 +774,7 @@ pub simd fn Rows.write(self, from: Size, to: Size, edit out: List<u8>) -> Size {
     }
   }
 
-  out.truncate(size)
+  page.rows.truncate(size)
+  page.records = written
   end
 }

@@ -10,7 +10,7 @@ import ./layout { Number, Span }
 import ./meaning
 import ./number { in_octal, octal_digit }
 import ./packing { word_bits }
-import ./source { Source }
+import ./source { Source, digits_of }
 import ./words { stray_flag }
 
 // Ends a field that the end of the file cuts short.
@@ -37,12 +37,27 @@ type Counts {
 // Adds the record's row to the page, and a line of the report for each doubt. Returns their number.
 pub fn Record.write(self, format: Format, glyphs: Glyphs, edit page: Page) -> Int {
   proved require glyphs.chars == format.charset.chars
+  proved require every at, word in @words { word == @source.word(@index * @words.size + at) }
 
+  claim page.records == old page.records + [@index]
+
+  // The report gets each field's lines, and a last one if the end of the file cuts the record
+  // short.
+  spec lines = @lines_for(format, glyphs, format.layout.fields.size)
+  claim (old page.report + joined(lines)).is_prefix_of(page.report)
+  claim appears_at(page.report, @ending_line(), page.report.size - @ending_line().size)
+  claim result >= lines.size + Int(not @has_bits(36 * @words.size))
+
+  page.records = proof_only(page.records + [@index])
   page.rows.extend("{@index}\t{@source.packing.start_of(@first_word())}\t0")
   doubts_at = page.rows.size - 1
 
   var counts = Counts {}
-  for field in format.layout.fields {
+  for at, field in format.layout.fields {
+    spec done = @lines_for(format, glyphs, at)
+
+    invariant page.report == old page.report + joined(done) and counts.doubts == done.size
+
     page.rows.push('\t')
     match field.content {
       :text(first, end) => {
@@ -161,6 +176,28 @@ spec fn Record.unknown_in(
   run = runs[count - 1]
   @unknown_in(name, runs, bits, glyphs, count - 1)
     + @unknown_in_run(name, run, bits, glyphs, run.width / bits)
+}
+
+spec fn Record.out_of_range(self, name: Str, number: Number) -> [List<u8>] {
+  range = number.range else return []
+  (span, value) = (number.span, number.value_of(@word(number.span)).to_int())
+  if not @has_bits(span.start() + span.width) or range.low <= value <= range.high { return [] }
+
+  [@position(span.word, span.bit) + "{name} is {value}, outside {range.low}..{range.high}\n".bytes]
+}
+
+// The report's lines for a record's first fields.
+spec fn Record.lines_for(self, format: Format, glyphs: Glyphs, count: Int) -> [List<u8>] {
+  require 0 <= count <= format.layout.fields.size
+  decreases count
+
+  if count == 0 { return [] }
+  field = format.layout.fields[count - 1]
+  runs = format.layout.runs_of(field.content)
+  @lines_for(format, glyphs, count - 1) + match field.content {
+    :text(_, _) => @unknown_in(field.name, runs, format.charset.bits, glyphs, runs.size)
+    :number(number) => @out_of_range(field.name, number)
+  }
 }
 
 spec fn joined(lines: [List<u8>]) -> [u8] { lines.flat_map(line => line) }
@@ -323,11 +360,8 @@ fn Record.write_number(self, name: Str, number: Number, edit page: Page, edit co
         "\{cut}".bytes
       }
 
-  claim counts.doubts
-    == old counts.doubts + Int(
-      @has_bits(number.span.start() + number.span.width)
-        and not number.allows(number.value_of(word))
-    )
+  claim page.report == old page.report + joined(@out_of_range(name, number))
+  claim counts.doubts == old counts.doubts + @out_of_range(name, number).size
 
   if not @is_present(number.span) {
     page.rows.extend(cut_mark)
@@ -364,6 +398,8 @@ fn write_octal(number: u64, digits: Int, edit out: List<u8>) {
 // A lost byte shifts every later word. If the table has a character for every code and the packing
 // has no unused bits, this may be the only sign of that.
 fn Record.check_scrambling(self, edit report: List<u8>, edit counts: Counts) {
+  claim (old report).is_prefix_of(report) and counts.doubts >= old counts.doubts
+
   kinds = counts.symbol_bits.count_ones() + counts.special_symbols.size
   if 3 * counts.symbols > counts.non_spaces and kinds >= scrambled_kinds {
     @begin_doubt(0, 0, edit report, edit counts)
@@ -373,7 +409,11 @@ fn Record.check_scrambling(self, edit report: List<u8>, edit counts: Counts) {
 }
 
 fn Record.check_unused_bits(self, unused: [u64], edit report: List<u8>, edit counts: Counts) {
+  claim (old report).is_prefix_of(report) and counts.doubts >= old counts.doubts
+
   for offset, word in @words {
+    invariant (old report).is_prefix_of(report) and counts.doubts >= old counts.doubts
+
     set = word & unused[offset]
     if set != 0 {
       @begin_doubt(offset, word_bits - set.bit_width(), edit report, edit counts)
@@ -390,7 +430,27 @@ fn Record.check_unused_bits(self, unused: [u64], edit report: List<u8>, edit cou
   }
 }
 
+spec fn Record.ending_line(self) -> [u8] {
+  opaque
+
+  if @has_bits(36 * @words.size) { return [] }
+  whole = @source.whole_words - @index * @words.size
+  @position(whole, 0)
+    + if @source.ending is :incomplete(bits) {
+      "the final word is incomplete, with {bits} of its 36 bits: ".bytes
+        + digits_of(@source.word(@source.whole_words), 1, bits)
+        + ['\n']
+    } else {
+      "the final record is incomplete, with ".bytes
+        + signed_decimal(whole)
+        + " of its {@words.size} words\n".bytes
+    }
+}
+
 fn Record.check_ending(self, edit report: List<u8>, edit counts: Counts) {
+  claim report == old report + @ending_line() by { unfold @ending_line() }
+  claim counts.doubts == old counts.doubts + Int(not @has_bits(36 * @words.size))
+
   whole = @source.whole_words - @first_word()
   if whole >= @words.size { return }
 

@@ -1,9 +1,12 @@
 // Turns a whole file into rows and a report.
+part proofs/recovery
+
 import ./format { Format }
 import ./glyphs { Glyphs }
 import ./input { Input, Unreadable, Window }
 import ./job { Job, Page }
 import ./layout
+import ./meaning
 import ./packing { Packing }
 import ./pieces { Pieces }
 import ./quick
@@ -63,6 +66,7 @@ pub Recovery is Job {
   fn prepare(self, index: Size, window: Window, edit work: Work, edit page: Page) {
     page.rows.clear()
     page.report.clear()
+    page.records = proof_only([])
     if index == 0 {
       names = layout.position_columns + @format.layout.fields.map(field => field.name)
       page.rows.extend("{names.join("\t")}\n")
@@ -84,22 +88,91 @@ fn Recovery.source(self, index: Size, window: Window) -> Source {
   Source.of_piece(@packing, @pieces, index, window)
 }
 
+// Counts the records that a file has, including a cut one.
+spec fn records_in(source: Source, record_words: Int) -> Int {
+  if record_words <= 0 { 0 } else { (source.word_count() + record_words - 1) / record_words }
+}
+
+spec fn first_record_in(source: Source, record_words: Int) -> Int {
+  if record_words <= 0 { 0 } else { source.first_word() / record_words }
+}
+
+// No record falls between two pieces, or in both.
+pub proof fn a_piece_starts_with_the_next_record(
+  piece: Source,
+  next: Source,
+  record_words: layout.RecordWords,
+) {
+  require next.packing == piece.packing, next.start == piece.start + piece.bytes.size
+  require next.start % (next.packing.pair_bytes * record_words) == 0
+
+  claim first_record_in(next, record_words) == records_in(piece, record_words)
+
+  pairs = next.start / (next.packing.pair_bytes * record_words)
+  prove next.first_word() == 2 * pairs * record_words by { cases next.packing }
+  prove piece.word_count() == next.first_word() by { cases next.packing }
+}
+
 fn Recovery.write_records(self, source: Source, edit work: Work, edit page: Page) {
+  require work.tile.record_words == @format.layout.record_words(),
+    work.words.size == work.tile.record_words
+  require source.first_word() / work.words.size % 2 == 0
+
+  // Each of the piece's records gets a row, once and in order.
+  spec words = @format.layout.record_words()
+  claim page.records
+    == old page.records + range_list(first_record_in(source, words), records_in(source, words))
+
   size = @format.layout.record_words()
-  end = source.word_count().ceil_div(size)
-  for first in source.first_word() / size..end by work.tile.capacity() {
-    work.tile.fill(@packing, source.bytes_of(first * size, (end - first) * size))
-    work.rows.fill(@glyphs, @format, @packing, work.tile, first)
-    count = min(end - first, work.tile.capacity())
-    whole = min(source.whole_words / size - first, count)
-    var offset = work.rows.write(0, whole, edit page.rows)
-    while offset < count {
-      work.tile.copy_record(offset, edit work.words)
-      record = Record { source, index: first + offset, words: work.words }
-      findings_at = page.report.size
-      doubts = record.write(@format, @glyphs, edit page)
-      if doubts > 0 { work.stretches.add(record.index, doubts, findings_at) }
-      offset = work.rows.write(offset + 1, whole, edit page.rows)
-    }
+  (start, end) = (source.first_word() / size, source.word_count().ceil_div(size))
+  prove start == first_record_in(source, words) and end == records_in(source, words)
+  var first: Int = start
+  while first < end {
+    invariant start <= first
+      and first % 2 == 0
+      and work.tile.record_words == size
+      and work.words.size == size
+    invariant page.records == old page.records + range_list(start, min(first, end))
+
+    capacity = work.tile.capacity()
+    @write_tile(source, first, min(end - first, capacity), edit work, edit page)
+    first += capacity
+  }
+}
+
+fn Recovery.write_tile(
+  self,
+  source: Source,
+  first: Size,
+  count: Size,
+  edit work: Work,
+  edit page: Page,
+) {
+  spec words = @format.layout.record_words()
+  proved require work.tile.record_words == words, work.words.size == words, first % 2 == 0
+  proved require 0 < count <= work.tile.capacity(),
+    (first + count - 1) * words < source.word_count()
+
+  claim work.tile.record_words == words and work.words.size == words
+  claim page.records == old page.records + range_list(first, first + count)
+
+  size = @format.layout.record_words()
+  bytes = source.bytes_of(first * size, source.word_count() + size - first * size)
+  work.tile.fill(source.packing, bytes)
+  proof a_tile_has_its_records(source, first, count, bytes, work.tile)
+
+  work.rows.fill(@glyphs, @format, source, work.tile, first)
+  whole = min(source.whole_words / size - first, count)
+  var offset = work.rows.write(0, whole, edit page)
+  while offset < count {
+    invariant offset <= count and work.words.size == size
+    invariant page.records == old page.records + range_list(first, first + offset)
+
+    work.tile.copy_record(offset, edit work.words)
+    record = Record { source, index: first + offset, words: work.words }
+    findings_at = page.report.size
+    doubts = record.write(@format, @glyphs, edit page)
+    if doubts > 0 { work.stretches.add(record.index, doubts, findings_at) }
+    offset = work.rows.write(offset + 1, whole, edit page)
   }
 }

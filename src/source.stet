@@ -127,6 +127,9 @@ pub proof fn no_bit_is_left_out(source: Source) {
 
 // Returns the bytes of `count` words, or as many of those bytes as the file has.
 pub fn Source.bytes_of(self, first: Int, count: Int) -> [u8] {
+  claim result.size
+    == min(((first + count) * @packing.pair_bytes + 1) / 2, @start + @bytes.size)
+      - meaning.first_byte(@packing, first)
   claim if first % 2 == 0 {
     every i in 0..count { meaning.word_at(@packing, result, i) == @word(first + i) }
   } by {
