@@ -9,7 +9,7 @@ const min_lead = 200
 // What random bytes would score.
 const no_evidence = Entry { points: 0 }
 
-spec fn is_clear_winner(entries: [Entry], index: Int) -> Bool {
+pub spec fn is_clear_winner(entries: [Entry], index: Int) -> Bool {
   best = entries[index]
   best.points >= 200 and every other, rival in entries {
     other == index

@@ -7,7 +7,32 @@ import ./input { Input, Window }
 import ./job
 import ./packing { Packing }
 
-pub data Detection { scores: Scores, winner: Packing? }
+pub type Detection { pub readonly scores: Scores, pub readonly winner: Packing? }
+  // A packing wins just if its own score clearly beats the rest.
+  claim every at, score in @scores {
+    if clearly_wins(@scores, at) { @winner == score.packing }
+  }
+  claim if @winner is some(packing) {
+    any at, score in @scores { score.packing == packing and clearly_wins(@scores, at) }
+  }
+
+  // No packing is passed over for one that did no better.
+  claim every rival in @scores {
+    @winner is none or @winner == rival.packing or any best in @scores {
+      @winner == best.packing and points(best) > max(points(rival), 0)
+    }
+  }
+
+spec fn points(score: Score) -> Int { score.text + score.unused_bits + score.numbers }
+
+spec fn clearly_wins(scores: [Score], index: Int) -> Bool {
+  best = scores.get(index) else return false
+  points(best) >= 200 and every other, rival in scores {
+    other == index
+      or (points(best) - points(rival) >= 200
+        and (100 * points(rival) <= 75 * points(best) or rival.strays >= 2 * best.strays + 8))
+  }
+}
 
 // A forecast reads this many samples of this size, spread evenly over a much larger file.
 const samples = 256
@@ -15,6 +40,8 @@ const sample_bytes = 1 << 14
 const min_forecast_bytes = 8 * samples * sample_bytes
 
 pub fn detect(input: Input, format: Format, piece_bytes: Size = job.piece_bytes) -> Detection {
+  claim if succeeds { evidence.has_every_packing(result.scores) }
+
   size = max(piece_bytes, format.pair_bytes(:six))
   judge(score_pieces(input, format, size, size))
 }
@@ -31,6 +58,8 @@ pub fn forecast(input: Input, format: Format) -> Detection? {
 
 // Scores a piece of `size` bytes at every multiple of `spacing`.
 fn score_pieces(input: Input, format: Format, size: Size, spacing: Size) -> Scores {
+  claim if succeeds { evidence.has_every_packing(result) }
+
   scorer = Scorer(format)
   shares = min(cores.count(), input.size().ceil_div(spacing))
   parts = cores.map(List.filled_by(shares, share => share * spacing), first => {
@@ -49,8 +78,14 @@ fn score_pieces(input: Input, format: Format, size: Size, spacing: Size) -> Scor
 }
 
 pub fn judge(take scores: List<Score>) -> Detection {
+  claim result.scores == scores
+
   entries = scores.map(score => choice.Entry { points: score.total(), strays: score.strays })
   winner = choice.clear_winner(entries).map(at => scores[at].packing)
+  prove every at in 0..scores.size {
+    clearly_wins(scores, at) == choice.is_clear_winner(entries, at)
+  }
+
   Detection { scores, winner }
 }
 

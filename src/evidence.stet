@@ -44,9 +44,19 @@ pub fn Score.total(self) -> Int { @text + @unused_bits + @numbers }
 // A score for each packing, in order.
 pub type Scores = List<Score>
 
-pub fn no_scores() -> Scores { Packing.all.map(packing => Score { packing }) }
+pub spec fn has_every_packing(scores: [Score]) -> Bool {
+  scores.size == Packing.all.size and every at, score in scores { score.packing == Packing.all[at] }
+}
+
+pub fn no_scores() -> Scores {
+  claim has_every_packing(result)
+
+  Packing.all.map(packing => Score { packing })
+}
 
 pub fn add_scores(edit totals: Scores, more: Scores) {
+  claim if has_every_packing(old totals) { has_every_packing(totals) }
+
   for at, edit total in totals { total.add(more[at]) }
 }
 

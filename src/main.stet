@@ -59,6 +59,23 @@ Definitions is cli.Cli {
 
 Conversion is cli.Cli { packing as "-p --packing", out as "-o --out FILE" }
 
+// Files are only written as a command's outputs, once those have been found not to be its inputs.
+claim never uses files except [files.read, Outputs.save, Outputs.stream]
+claim before Outputs.save(outputs, _, _, _) { is_checked(outputs) }
+claim before Outputs.stream(outputs, _, _, _) { is_checked(outputs) }
+
+spec fn is_checked(outputs: Outputs) -> Bool {
+  any Outputs.check(checked, inputs) returned _ {
+    identical(checked, outputs)
+      and (every input.open(path) returned _ {
+        any each in inputs { identical(each, path) }
+      })
+      and every read_input(path) returned _ {
+        any each in inputs { identical(each, path) }
+      }
+  }
+}
+
 fn read_input(path: Path) -> List<u8> {
   io.reader(path).read_all() catch e { fail bad_input("{e}") }
 }
@@ -99,6 +116,14 @@ fn read_records(file: Path, options: Reading) -> Outcome {
 }
 
 fn detect_and_recover(source: Input, format: Format, outputs: Outputs) -> Report {
+  // A second pass goes by the whole file's scores, and never by the forecast's.
+  claim before Outputs.write<Recovery>(_, work, _) {
+    (any detection.detect(_, _, _) returned whole { whole.winner == work.packing })
+      or any one_pass.attempt(_, _, _, _) returned outcome {
+        outcome is :misled(whole) and whole.winner == work.packing
+      }
+  }
+
   attempt = match detection.forecast(source, format) {
     some(forecast) => one_pass.attempt(source, format, outputs, forecast)
     none => :not_tried

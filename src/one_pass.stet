@@ -2,6 +2,7 @@
 // The sample decides nothing: the drafts are saved only if the whole file's scores choose that
 // packing, and those are the scores in the report.
 import ./detection { Detection }
+import ./draft
 import ./evidence { Scorer, Scores }
 import ./format { Format }
 import ./input { Input, Window }
@@ -19,6 +20,17 @@ pub type Attempt =
 type Misled { found: Detection }
 
 pub fn attempt(input: Input, format: Format, outputs: Outputs, forecast: Detection) -> Attempt {
+  // Nothing is saved unless the pass's own scores choose the packing that it was written in.
+  claim before draft.Draft.publish(_, _, _) {
+    last detection.judge returned found
+      and found.winner is some(chosen)
+      and last Recovery.new(packing: chosen) returned _
+  }
+
+  claim if succeeds and result is :misled(whole) {
+    last detection.judge returned judged and identical(judged, whole)
+  }
+
   // The scores come first in the report, so it has to be a file, whose start can be written again.
   (some(packing), some(_)) = (forecast.winner, outputs.report) else return :not_tried
 

@@ -5,7 +5,7 @@ import ./model
 import ./packing { Packing }
 import ./samples { Sample }
 
-// Its arguments are a forecast's winner, and the points that it gives every packing. With none, it
+// Its arguments are a forecast's winner, and the points that it gives the others. With none, it
 // takes two passes.
 fn recover() -> Str {
   (source, format) = (input.open("tape"), Sample.staff.format())
@@ -17,8 +17,12 @@ fn recover() -> Str {
   }
 
   text = points.to_int() else panic("the tests pass a number")
-  scores = Packing.all.map(packing => evidence.Score { packing, text })
-  match attempt(source, format, outputs, Detection { scores, winner: Packing.from_name(winner) }) {
+  scores = Packing.all.map(packing => evidence.Score {
+    packing,
+    text: if packing == Packing.from_name(winner) { 1000 } else { text },
+  })
+
+  match attempt(source, format, outputs, detection.judge(scores)) {
     :saved(_) => "saved"
     :misled(whole) => if whole == found { "misled" } else { "misled, with the wrong scores" }
     :not_tried => "not tried"

@@ -25,6 +25,12 @@ fn check_apart(output: Path?, other: Path?) {
 
 // Fails if an output would replace an input, or the other output.
 pub fn Outputs.check(self, inputs: [Path]) {
+  claim if succeeds {
+    every given in inputs {
+      check_apart(@rows, given) returned _ and check_apart(@report, given) returned _
+    }
+  }
+
   check_apart(@rows, @report)
   for input in inputs {
     check_apart(@rows, input)

@@ -16,7 +16,7 @@ import ./source { Source }
 import ./tile { Tile }
 
 pub type Recovery {
-  packing: Packing,
+  pub readonly packing: Packing,
   format: read Format,
   glyphs: Glyphs,
   heading: Text,  // the start of the report
