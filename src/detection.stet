@@ -35,9 +35,13 @@ spec fn clearly_wins(scores: [Score], index: Int) -> Bool {
 }
 
 // A forecast reads this many samples of this size, spread evenly over a much larger file.
-const samples = 256
-const sample_bytes = 1 << 14
-const min_forecast_bytes = 8 * samples * sample_bytes
+pub data Sampling { count: Size = 256, bytes: Size = 1 << 14 }
+
+// Returns how many times larger than its samples a file is, or none if it isn't much larger.
+fn Sampling.scale(self, file_size: Size) -> Size? {
+  scale = file_size / (@count * @bytes)
+  if scale < 8 { none } else { scale }
+}
 
 pub fn detect(input: Input, format: Format, piece_bytes: Size = job.piece_bytes) -> Detection {
   claim if succeeds { evidence.has_every_packing(result.scores) }
@@ -47,13 +51,12 @@ pub fn detect(input: Input, format: Format, piece_bytes: Size = job.piece_bytes)
 }
 
 // Estimates what `detect` would find. Returns none if that wouldn't be much quicker.
-pub fn forecast(input: Input, format: Format) -> Detection? {
-  if input.size() < min_forecast_bytes or format.pair_bytes(:six) > sample_bytes { return none }
+pub fn forecast(input: Input, format: Format, sampling: Sampling) -> Detection? {
+  scale = try sampling.scale(input.size())
+  if format.pair_bytes(:six) > sampling.bytes { return none }
 
-  scale = input.size() / (samples * sample_bytes)
-  judge(
-    score_pieces(input, format, sample_bytes, scale * sample_bytes).map(score => score.times(scale))
-  )
+  scores = score_pieces(input, format, sampling.bytes, scale * sampling.bytes)
+  judge(scores.map(score => score.times(scale)))
 }
 
 // Scores a piece of `size` bytes at every multiple of `spacing`.
@@ -119,4 +122,10 @@ test "the summary ranks the packings" {
     packing: six (it clearly outscores the others)
 
     """
+}
+
+test "test/misled.sh puts its decoys where the samples are taken" {
+  sampling = Sampling {}
+  expect sampling.bytes == 16_384
+  expect sampling.scale(256 * 245_760).map(scale => scale * sampling.bytes) == 245_760
 }

@@ -4,7 +4,7 @@ import io
 import system
 import ./charset
 import ./definition { Mistake }
-import ./detection
+import ./detection { Sampling }
 import ./format { Format }
 import ./input { Input, Unreadable }
 import ./job
@@ -109,13 +109,18 @@ fn read_records(file: Path, options: Reading) -> Outcome {
       heading = "packing: {packing.label} (it was given)\n"
       outputs.write(Recovery(packing, format, heading, source.size()), source)
     }
-    none => detect_and_recover(source, format, outputs)
+    none => detect_and_recover(source, format, outputs, Sampling {})
   }
 
   if report.doubtful_records == 0 { :clean } else { :doubtful }
 }
 
-fn detect_and_recover(source: Input, format: Format, outputs: Outputs) -> Report {
+fn detect_and_recover(
+  source: Input,
+  format: Format,
+  outputs: Outputs,
+  sampling: Sampling,
+) -> Report {
   // A second pass goes by the whole file's scores, and never by the forecast's.
   claim before Outputs.write<Recovery>(_, work, _) {
     (any detection.detect(_, _, _) returned whole { whole.winner == work.packing })
@@ -124,7 +129,7 @@ fn detect_and_recover(source: Input, format: Format, outputs: Outputs) -> Report
       }
   }
 
-  attempt = match detection.forecast(source, format) {
+  attempt = match detection.forecast(source, format, sampling) {
     some(forecast) => one_pass.attempt(source, format, outputs, forecast)
     none => :not_tried
   }

@@ -3,7 +3,9 @@ import server/scenarios {
   CommandResult, check_all_or_nothing, read_file, read_file_bytes, run_command, write_file,
 }
 import ./model
+import ./plain
 import ./samples
+import ./source { Source }
 
 const two_words = "123456701234\n777777000001\n"
 
@@ -169,5 +171,60 @@ test "repack writes nothing if a later line has a mistake" with scenarios {
     expect run_command("repack bad -p six {out}")
       == refusal(2, "listing, line 4: {repacking.Problem.not_a_word.message}")
     expect read_file_bytes("tape") is none
+  })
+}
+
+// Of a file of 7,680 bytes, these are the first 480 of each half.
+const two_samples = Sampling { count: 2, bytes: 480 }
+
+// Does what `read` does to a large file, and exits with 4 if it's undecided or else with 0.
+fn read_with_two_samples() -> u8 {
+  {
+    outputs = Outputs { rows: "rows", report: "report" }
+    _ = detect_and_recover(input.open("tape"), samples.Sample.staff.format(), outputs, two_samples)
+  } catch e {
+    return if e is Stop(given) { given.outcome.exit_code } else { 3 }
+  }
+
+  0
+}
+
+fn repeated(bytes: [u8], size: Size) -> List<u8> {
+  List.filled_by(size, at => bytes[at % bytes.size])
+}
+
+// Puts records in the decoy's packing wherever the samples are taken.
+fn with_decoys(take bytes: List<u8>, decoy: Packing) -> List<u8> {
+  for start in [0, 3840] {
+    bytes[start..][..480].copy_from(repeated(staff_file(decoy), start + 480)[start..])
+  }
+
+  forecast = detection.forecast(:held(copy bytes), samples.Sample.staff.format(), two_samples)
+  expect forecast is some(sampled) and sampled.winner == decoy
+  bytes
+}
+
+test "read writes the whole file's packing, whichever its samples suggest" with scenarios {
+  (packing, decoy) = (each(Packing.all), each(Packing.nine, Packing.six))
+  format = samples.Sample.staff.format()
+  bytes = with_decoys(repeated(staff_file(packing), 7681), decoy)
+  scores = detection.detect(:held(copy bytes), format).summary()
+  expected = plain.recover(Source(packing, bytes), format)
+  scenarios.run(read_with_two_samples, autostart: false, () => {
+    write_file("tape", bytes)
+    expect run_command("") == CommandResult {}
+    expect read_file("rows") == expected.rows
+    expect read_file("report") == scores + expected.report
+  })
+}
+
+test "read exits with 4 if only its samples have a clear packing" with scenarios {
+  bytes = with_decoys(List.filled(7680, u8(0xff)), each(Packing.all))
+  scores = detection.detect(:held(copy bytes), samples.Sample.staff.format()).summary()
+  scenarios.run(read_with_two_samples, autostart: false, files: [("rows", "old")], () => {
+    write_file("tape", bytes)
+    expect run_command("") == CommandResult { exit_code: 4, stderr: scores }
+    expect read_file("rows") == "old"
+    expect read_file("report") is none
   })
 }
