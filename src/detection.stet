@@ -129,3 +129,7 @@ test "test/misled.sh puts its decoys where the samples are taken" {
   expect sampling.bytes == 16_384
   expect sampling.scale(256 * 245_760).map(scale => scale * sampling.bytes) == 245_760
 }
+
+test "test/damaged.sh's files are large enough for the one pass" {
+  expect Sampling {}.scale(1 << 25) is not none
+}

@@ -3,16 +3,18 @@ import server/scenarios { CommandResult, read_file, run_command, write_file }
 import ./input
 import ./model
 import ./packing { Packing }
-import ./samples { Sample }
+import ./plain
+import ./samples { Recipe, Sample }
+import ./source { Source }
 
 // Its arguments are a forecast's winner, and the points that it gives the others. With none, it
 // takes two passes.
 fn recover() -> Str {
-  (source, format) = (input.open("tape"), Sample.staff.format())
+  (tape, format) = (input.open("tape"), Sample.staff.format())
   outputs = Outputs { rows: "rows", report: "report" }
-  found = detection.detect(source, format)
+  found = detection.detect(tape, format)
   [winner, points] = Env.args() else {
-    _ = outputs.write(Recovery(:five, format, found.summary(), source.size()), source)
+    _ = outputs.write(Recovery(:five, format, found.summary(), tape.size()), tape)
     return "saved"
   }
 
@@ -22,7 +24,7 @@ fn recover() -> Str {
     text: if packing == Packing.from_name(winner) { 1000 } else { text },
   })
 
-  match attempt(source, format, outputs, detection.judge(scores)) {
+  match attempt(tape, format, outputs, detection.judge(scores)) {
     :saved(_) => "saved"
     :misled(whole) => if whole == found { "misled" } else { "misled, with the wrong scores" }
     :not_tried => "not tried"
@@ -61,4 +63,25 @@ test "nothing is saved if the whole file has another packing, or no clear one" w
     expect read_file("rows") == "old"
     expect read_file("report") is none
   })
+}
+
+test "one pass scores and recovers a damaged, cut file, wherever its pieces end" (recipe: Recipe) {
+  (format, bytes) = recipe.make()
+  work = Both {
+    recovery: Recovery(recipe.packing, format, "", bytes.size, recipe.piece_bytes),
+    scorer: Scorer(format),
+  }
+
+  var rows = List<u8>(), findings = List<u8>()
+  tally = job.run(work, :held(copy bytes), page => {
+    rows.extend(page.rows)
+    findings.extend(page.report)
+  })
+
+  expect tally.scores == detection.detect(:held(copy bytes), format).scores
+  expect plain.Output {
+    rows: rows.utf8_lossy(),
+    report: findings.utf8_lossy(),
+    doubtful: tally.report.doubtful_records,
+  } == plain.recover(Source(recipe.packing, bytes), format)
 }
