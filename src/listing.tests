@@ -12,9 +12,9 @@ fn listed(packing: Packing, bytes: [u8], piece_bytes: Size = 20_000) -> Text {
   text.utf8_lossy()
 }
 
-fn repack(text: [u8], packing: Packing) -> List<u8> {
+fn repack(text: [u8], packing: Packing, piece_bytes: Size = 20_000) -> List<u8> {
   var bytes = List<u8>()
-  work = Repacking(packing, text.size, piece_bytes: 20_000)
+  work = Repacking(packing, text.size, piece_bytes)
   progress = job.run(work, :held(copy text), page => bytes.extend(page.rows))
   if progress.error is some(error) { fail error }
   bytes
@@ -46,6 +46,18 @@ test "vectors list what a plain loop does" (recipe: Recipe) {
 test "repacking a listing reproduces every data bit" (packing: Packing, bytes: List<u8>) {
   expect repack(listed(packing, bytes), packing)
     == model.packed(packing, model.data_bits(packing, bytes))
+}
+
+test "so does repacking a damaged file's, wherever the pieces end" (recipe: Recipe) {
+  (packing, bytes) = (recipe.packing, recipe.make().1)
+  expect repack(listed(packing, bytes, recipe.piece_bytes), packing, recipe.piece_bytes)
+    == model.packed(packing, model.data_bits(packing, bytes))
+}
+
+test "a doubtful word is counted, whichever piece it's in" {
+  var bytes = List.filled(6 * 100 + 1, u8(0))
+  for word in [0, 15, 16, 50] { bytes[6 * word] = 0x80 }
+  expect job.run(Listing(:six, bytes.size, piece_bytes: 96), :held(bytes), _ => {}) == 5
 }
 
 test "a listing of several pieces keeps its words in order" {
