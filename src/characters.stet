@@ -34,8 +34,6 @@ pub spec fn code_in(lane: u64, bits: CodeBits, index: Int) -> Int {
 pub inline fn split(row: Row, bits: CodeBits) -> Codes {
   claim every k in 0..8 {
     every j in 0..36 / bits { result.code(bits, 8 * k + j) == code_in(row[k], bits, j) }
-  } by {
-    cases bits, j
   }
 
   Codes { low: lanes.spread(row, bits, 0), high: lanes.spread(row, bits, 1) }

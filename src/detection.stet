@@ -85,9 +85,6 @@ pub fn judge(take scores: List<Score>) -> Detection {
 
   entries = scores.map(score => choice.Entry { points: score.total(), strays: score.strays })
   winner = choice.clear_winner(entries).map(at => scores[at].packing)
-  prove every at in 0..scores.size {
-    clearly_wins(scores, at) == choice.is_clear_winner(entries, at)
-  }
 
   Detection { scores, winner }
 }

@@ -102,17 +102,8 @@ inline fn digits_of_fours(halves: Row) -> Row {
   }
 
   ones = map16(twos, (_, two) => (two / 10) | ((two % 10) << 8))
-  prove every i in 0..32 { pair_at(twos, i) < 100 } by { cases i }
   prove every i in 0..32 {
     ones[2 * i] == pair_at(twos, i) / 10 and ones[2 * i + 1] == pair_at(twos, i) % 10
-  }
-
-  prove every k in 0..8 {
-    every j in 0..8 {
-      ones[8 * k + j] == digit_at(pair_at(fours, 4 * k) * 10_000 + pair_at(fours, 4 * k + 2), j)
-    }
-  } by {
-    cases j
   }
 
   row_of(ones)
@@ -200,7 +191,6 @@ pub inline fn long_decimal(numbers: [Int; 8], most: Int, end: u8) -> (Snippets, 
 
   // Vectors can divide numbers of 32 bits, so the power of two goes first.
   high = ints_by(k => Int(u32(numbers[k] >> 7) / 78_125))
-  prove every k in 0..8 { high[k] == numbers[k] / short_limit }
   low = ints_by(k => numbers[k] - high[k] * short_limit)
   digits = decimal_digits(high, most / short_limit)
   text = row_by(k => digits[k] | (each_byte * '0'))

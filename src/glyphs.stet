@@ -50,16 +50,6 @@ pub fn Glyphs.new(charset: Charset) -> Glyphs {
   var bytes = [special; 512], weights = [u8(0); 512], symbol_bits = [u32(0); 512]
   var spellings = List<Text>(), symbols = List<Char>()
   for code, entry in charset.chars {
-    invariant every i in 0..512 {
-      bytes[i] == special
-        or (bytes[i] < 128 and entry_in(charset.chars, i) is some(known) and Int(known) == bytes[i])
-    }
-
-    invariant every i in 0..512 { bytes[i] is not '\t' | '\n' | '{' }
-    invariant every i in 0..512 {
-      weights[i] == if i < code { weight_of(entry_in(charset.chars, i)) } else { 0 }
-    }
-
     char = entry else {
       spellings.push("\{{code.to_radix(8, Int(charset.bits).ceil_div(3))}}")
       continue

@@ -154,8 +154,6 @@ inline fn alternate_codes(row: Row, bits: Int, dropped: Int, first: Int) -> Byte
     every j in 0..4 {
       result[8 * k + 2 * j] == shifted_code(row[k], bits, dropped, 2 * j + first)
     }
-  } by {
-    cases j
   }
 
   bytes = bytes_of(row)

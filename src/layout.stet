@@ -43,7 +43,7 @@ pub spec fn bits_at(word: u64, bit: Int, width: Int) -> u64 {
 }
 
 pub inline fn Span.bits_of(self, word: u64) -> u64 {
-  claim result == bits_at(word, @bit, @width) by { unfold bits_at(word, @bit, @width) }
+  claim result == bits_at(word, @bit, @width)
 
   (word >> @shift()) & ((u64(1) << @width) - 1)
 }
@@ -369,17 +369,13 @@ fn Layout.place_text(edit self, line: Line, length: Int) -> Content {
   spec start = @end()
   var left = length
   while left > 0 {
-    invariant 0 <= left <= length and (old @runs).is_prefix_of(@runs) and (left > 0 or @filled > 0)
     invariant @end() == text_end(start, length - left, @code_bits)
     invariant starts_in(@runs[first..], @code_bits) == text_places(start, length - left, @code_bits)
 
     count = min(left, @make_room(line, @code_bits) / @code_bits)
     run = @occupy(count * @code_bits)
-    prove run.width / @code_bits == count and run.width % @code_bits == 0 by { cases @code_bits }
     proof a_run_continues_a_text(start, length - left, count, @code_bits)
-    spec before = @runs[first..]
     @runs.push(run)
-    prove @runs[first..][..before.size] == before
     left -= count
   }
 

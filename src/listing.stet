@@ -164,7 +164,7 @@ fn write_sound_lines(source: Source, first: Int, edit text: [u8]) -> Size {
 
   bytes = source.bytes_of(first, source.word_count() - first)
   count = write_sound_rows(source.packing, bytes, edit text)
-  prove first + count <= source.whole_words by { cases source.packing }
+  prove first + count <= source.whole_words
   proof sound_lines_are_listed(source, first, bytes, count, text)
   count
 }
@@ -181,7 +181,6 @@ fn write_any_lines(source: Source, edit next: Int, edit lines: List<u8>) -> Int 
   lines.clear()
   for at, word in source.unpack(next, 8) {
     invariant next == old next + at
-    invariant lines_before(source, next) == lines_before(source, old next) + lines
     invariant doubts_before(source, next) == doubts_before(source, old next) + doubts
 
     spec before = lines
@@ -192,7 +191,7 @@ fn write_any_lines(source: Source, edit next: Int, edit lines: List<u8>) -> Int 
       doubts += 1
     }
 
-    prove lines == before + line_of(source, next) by { unfold line_of(source, next) }
+    prove lines == before + line_of(source, next)
     lines.push('\n')
     next += 1
   }
@@ -210,14 +209,9 @@ simd fn write_sound_rows(packing: Packing, bytes: [u8], edit text: [u8]) -> Size
   packing.as_literal(
     literal => for at in 0..bytes.size - 63 by literal.start_of(8) {
       invariant count % 8 == 0 and at == meaning.first_byte(packing, count) and at <= bytes.size
-      invariant has_sound_lines(packing, bytes, count, text)
 
       vector = lanes.load(bytes, at)
       row = words.row_in(literal, vector, false)
-      prove every k in 0..8 { row[k] == word_at(packing, bytes, count + k) } by {
-        meaning.eight_words_fit_in_a_vector(packing, bytes, at, vector, false)
-        meaning.words_follow_on(packing, bytes, count, false, k)
-      }
 
       if lanes.has_any(row_by(k => row[k] & stray_flag)) { break }
 
@@ -252,14 +246,10 @@ inline fn lines_of(row: Row, from: Int) -> ByteRow {
   tails = bytes_of(digits.octal(row_by(k => row[k] <<% 52)))
   prove every line in 0..8 {
     every j in 0..8 { heads[8 * line + j] == digit_in(row[line], 3, j) }
-  } by {
-    cases j
   }
 
   prove every line in 0..8 {
     every j in 8..12 { tails[8 * line + j - 8] == digit_in(row[line], 3, j) }
-  } by {
-    cases j
   }
 
   bytes_by(k => {

@@ -203,11 +203,8 @@ pub proof fn words_have_the_data_bits_in_order(
   }
 
   prove 0 <= offset - at < 6
-      and earlier % 36 == place_in_word(packing, word % 2 == 1, offset - at, bit) by {
-    cases packing, bit
-  }
+    and earlier % 36 == place_in_word(packing, word % 2 == 1, offset - at, bit)
 
-  prove data_in_byte(packing, offset) == data_in_byte(packing, offset - at) by { cases packing }
   a_word_has_its_bits_in_order(
     packing,
     word % 2 == 1,

@@ -115,9 +115,7 @@ pub fn Packing.data_bits_in(self, size: Int, is_odd: Bool) -> Int {
   require 1 <= size <= 8
 
   spec start = if is_odd { @pair_bytes / 2 } else { 0 }
-  claim result == min(meaning.data_bits(self, start + size) - 36 * Int(is_odd), 36) by {
-    cases self, is_odd, size
-  }
+  claim result == min(meaning.data_bits(self, start + size) - 36 * Int(is_odd), 36)
 
   (@data_mask(is_odd) >> (64 - 8 * size)).count_ones()
 }

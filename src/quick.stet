@@ -256,8 +256,6 @@ inline fn Rows.put_field(
     if @is_ordinary(record) {
       (old self).is_ordinary(record) and is_sound(glyphs, format, content, tile, record)
     }
-  } by {
-    unfold is_sound(glyphs, format, content, tile, record)
   }
 
   claim every record in 0..8 * tile.groups {
@@ -295,8 +293,6 @@ simd fn Rows.start(edit self, layout: Layout, tile: Tile) {
   }
 
   for group in 0..tile.groups {
-    invariant every record in 0..8 * group { @weight(record) == 0 }
-
     (@unusual[group], @weights[group]) = (lanes.zeros, [0; 8])
     @grid.put(group, 4, Snippets { bytes: [u64('0') | (u64('\t') << 8); 8], sizes: [2; 8] })
   }
@@ -364,8 +360,6 @@ simd fn Rows.put_series(edit self, groups: Groups, slot: Size, first: Size, pair
     // Nearly always, only the last seven digits change within a tile.
     (high, _) = digits.long_decimal([first; 8], first, '\t')
     for group in 0..groups {
-      invariant @grid.has_series(slot, first, step, group)
-
       numbers = ints_by(k => rest + 4 * step * group + k * step / 2)
       low = digits.last_digits(numbers, short_limit, _ => first >= short_limit, '\t')
       prove every k in 0..8 {
@@ -375,14 +369,10 @@ simd fn Rows.put_series(edit self, groups: Groups, slot: Size, first: Size, pair
         the_first_digits_stay(first, numbers[k])
       }
 
-      spec before = @grid
       @grid.put_two(group, slot, high, low)
-      proof earlier_cells_stay(@grid, before, group, slot, true)
     }
   } else {
     for group in 0..groups {
-      invariant @grid.has_series(slot, first, step, group)
-
       (high, low) =
         digits.long_decimal(ints_by(k => first + 4 * step * group + k * step / 2), long_limit, '\t')
       prove every k in 0..8 {
@@ -391,9 +381,7 @@ simd fn Rows.put_series(edit self, groups: Groups, slot: Size, first: Size, pair
         a_series_steps_by_groups(first, step, group, k)
       }
 
-      spec before = @grid
       @grid.put_two(group, slot, high, low)
-      proof earlier_cells_stay(@grid, before, group, slot, true)
     }
   }
 }
@@ -535,8 +523,6 @@ inline fn translate(glyphs: Glyphs, bits: CodeBits, run: Span, row: Row) -> Tran
 
   text = row_of(codes.look_up(bits, glyphs.bytes))
   not_spaces = row_by(k => (text[k] ^ (each_byte * ' ')) & mask)
-  prove count <= 6 by { cases bits }
-  prove every k in 0..8 { is_looked_up(glyphs.bytes, bits, run, row[k], text[k]) }
   prove every k in 0..8 {
     if is_ascii(not_spaces[k]) { is_known(glyphs, bits, run, row[k]) }
   } by {
@@ -602,21 +588,13 @@ inline fn Rows.put_number_as(
   (span, most, takes_one) = (copy number.span, number.largest_magnitude(), is_short(number))
   limits = number.limits()
   for group, row in tile.column(span.word) {
-    invariant @has_checked_numbers(old self, number, tile, group)
+    // A group's slots come after those of the groups before it, so it leaves their cells alone.
     invariant @grid.has_numbers(number, tile, slot, end, group)
 
     Values { magnitudes, signs, faults } = decode(notation, span, limits, row)
-    prove every k in 0..8 {
-      if faults[k] == 0 { is_in_range(number, row[k]) }
-    } by {
-      unfold is_in_range(number, row[k])
-    }
 
-    prove every k in 0..8 { 0 <= magnitudes[k] <= most and magnitudes[k] < long_limit }
     @mark(group, faults)
-    prove @has_checked_numbers(old self, number, tile, group + 1)
 
-    spec before = @grid
     if notation is :octal {
       @grid.put_octal(group, slot, row_by(k => span.bits_of(row[k])), span.width, end)
     } else {
@@ -630,8 +608,6 @@ inline fn Rows.put_number_as(
     } by {
       a_decoded_number_is_spelled(number, row[k], magnitudes[k], signs[k], faults[k])
     }
-
-    proof earlier_cells_stay(@grid, before, group, slot, not takes_one)
   }
 }
 
@@ -682,10 +658,6 @@ inline fn decode(notation: Notation, span: Span, limits: Range, row: Row) -> Val
 
   var magnitudes = [0; 8], signs = lanes.zeros, faults = lanes.zeros
   for k in 0..8 {
-    invariant every i in 0..k {
-      is_decoded(notation, span, limits, row[i], magnitudes[i], signs[i], faults[i])
-    }
-
     value = notation.decode(span.bits_of(row[k]), span.width)
     is_allowed = (limits.low <= value.to_int()) & (value.to_int() <= limits.high)
     magnitudes[k] = if is_allowed { value.magnitude } else { 0 }

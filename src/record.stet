@@ -220,11 +220,6 @@ fn Record.write_text(
 
   bits = charset.bits
   for at, run in runs {
-    spec done = @unknown_in(name, runs, bits, glyphs, at)
-
-    invariant page.report == old page.report + joined(done)
-    invariant counts.doubts == old counts.doubts + done.size
-
     if @is_present(run)
         and write_ascii_run(@words[run.word], run, bits, glyphs, edit page.rows, edit counts) {
       proof known_characters_have_no_lines(self, name, run, bits, glyphs, run.width / bits)
@@ -313,9 +308,7 @@ inline fn write_ascii_run(
 
     prove done + bits <= run.width and length <= 5 by { cases bits }
     code = Int(rest >> (64 - bits))
-    prove code == run.code(word, bits, length) by {
-      unfold layout.bits_at(word, run.bit + done, bits)
-    }
+    prove code == run.code(word, bits, length)
 
     proof a_special_byte_stays(text, length, glyphs.bytes[code])
     rest <<%= bits
@@ -390,7 +383,6 @@ fn write_octal(number: u64, digits: Int, edit out: List<u8>) {
   for digit in reverse 0..digits {
     invariant out == old out + in_octal(number, digits)[..digits - digit]
 
-    prove octal_digit(number, digit) == '0' + ((number >> (3 * digit)) & 7)
     out.push('0' + u8((number >> (3 * digit)) & 7))
   }
 }
@@ -412,8 +404,6 @@ fn Record.check_unused_bits(self, unused: [u64], edit report: List<u8>, edit cou
   claim (old report).is_prefix_of(report) and counts.doubts >= old counts.doubts
 
   for offset, word in @words {
-    invariant (old report).is_prefix_of(report) and counts.doubts >= old counts.doubts
-
     set = word & unused[offset]
     if set != 0 {
       @begin_doubt(offset, word_bits - set.bit_width(), edit report, edit counts)
@@ -448,7 +438,7 @@ spec fn Record.ending_line(self) -> [u8] {
 }
 
 fn Record.check_ending(self, edit report: List<u8>, edit counts: Counts) {
-  claim report == old report + @ending_line() by { unfold @ending_line() }
+  claim report == old report + @ending_line()
   claim counts.doubts == old counts.doubts + Int(not @has_bits(36 * @words.size))
 
   whole = @source.whole_words - @first_word()

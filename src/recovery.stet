@@ -109,8 +109,8 @@ pub proof fn a_piece_starts_with_the_next_record(
   claim first_record_in(next, record_words) == records_in(piece, record_words)
 
   pairs = next.start / (next.packing.pair_bytes * record_words)
-  prove next.first_word() == 2 * pairs * record_words by { cases next.packing }
-  prove piece.word_count() == next.first_word() by { cases next.packing }
+  prove next.first_word() == 2 * pairs * record_words
+  prove piece.word_count() == next.first_word()
 }
 
 fn Recovery.write_records(self, source: Source, edit work: Work, edit page: Page) {
@@ -165,7 +165,6 @@ fn Recovery.write_tile(
   whole = min(source.whole_words / size - first, count)
   var offset = work.rows.write(0, whole, edit page)
   while offset < count {
-    invariant offset <= count and work.words.size == size
     invariant page.records == old page.records + range_list(first, first + offset)
 
     work.tile.copy_record(offset, edit work.words)

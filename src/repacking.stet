@@ -197,10 +197,6 @@ pub proof fn reading_goes_on_from_a_line_start(reading: Reading, before: [u8], r
 
   if not before.is_empty() and reading.problem is none {
     end = first_of(before, '\n')
-    prove end < before.size and (before + rest)[end] == '\n'
-    prove first_of(before + rest, '\n') == end
-    prove (before + rest)[..end] == before[..end]
-      and (before + rest)[end + 1..] == before[end + 1..] + rest
     reading_goes_on_from_a_line_start(
       reading.after_value(value_in(before[..end])),
       before[end + 1..],
@@ -275,8 +271,6 @@ fn Progress.pack(
     @odd_word = parsed.words[end]
   }
 
-  prove parsed.words[first..parsed.count] == all
-  prove parsed.words[first..end] == packed
   words.pack(packing, parsed.words[first..end], edit bytes)
   last = parsed.incomplete else return
   @has_ended = true
@@ -292,8 +286,6 @@ fn size_with(packing: Packing, whole_words: Int, extra_bits: Int) -> Int? {
     every size: Size {
       (result == size) == (meaning.data_bits(packing, size) == 36 * whole_words + extra_bits)
     }
-  } by {
-    cases packing
   }
 
   for size in 1..7 {
@@ -321,12 +313,9 @@ fn Parsed.parse(edit self, text: [u8]) {
   @words.grow_to(text.size / line_bytes + 3, 0)
   var rest = text
   while not rest.is_empty() and @error is none {
-    invariant 1 <= @count <= @words.size
     invariant @reading().after(rest) == Reading {}.after(text)
-    invariant if @error is some(error) { error.line == @lines }
 
     end = rest.find_or_end('\n')
-    prove end == first_of(rest, '\n')
     @parse_line(rest[..end])
     rest = rest[min(end + 1, rest.size)..]
     if @first_value_line is not none and @incomplete is none and @error is none {
@@ -344,7 +333,6 @@ fn Parsed.parse_plain_lines(edit self, text: [u8]) -> Size {
 
   count = parse_plain_rows(text, edit @words[@count..])
   proof plain_lines_are_read((old self).reading(), text, @words[@count..], count)
-  prove @words[1..@count + count] == (old self).reading().words + @words[@count..][..count]
   (@count, @lines) = (@count + count, @lines + count)
   count * line_bytes
 }
@@ -392,8 +380,6 @@ simd fn parse_plain_rows(text: [u8], edit found: [u64]) -> Size {
 
   var count: Size = 0
   for at in 0..text.size - 8 * line_bytes + 1 by 8 * line_bytes {
-    invariant at == 13 * count and has_plain_lines(text, found, count)
-
     (first, second) = (lanes.load(text, at), lanes.load(text, at + second_vector))
 
     // These have a line's first eight digits, and its last seven and its newline.
@@ -402,15 +388,10 @@ simd fn parse_plain_rows(text: [u8], edit found: [u64]) -> Size {
 
     row = row_by(k => word_in_line(heads[k], tails[k]))
     prove every k in 0..8 { is_plain_line(text, at + 13 * k, row[k]) } by {
-      prove every j in 0..8 { lane_byte(heads[k], j) == text[at + 13 * k + 7 - j] }
-      prove every j in 0..8 { lane_byte(tails[k], j) == text[at + 13 * k + 12 - j] }
       a_line_is_plain(text, at + 13 * k, heads[k], tails[k])
     }
 
     found[count..][..8].copy_from(row)
-    prove every i in count..count + 8 {
-      found[i] == row[i - count] and is_plain_line(text, 13 * i, found[i])
-    }
 
     count += 8
   }

@@ -80,25 +80,19 @@ pub proof fn a_piece_reads_as_the_whole_does(piece: Source, whole: Source) {
     piece.whole_words == whole.whole_words and piece.ending == whole.ending
   } else {
     piece.whole_words <= whole.whole_words and piece.ending is :exact
-  } by {
-    cases piece.packing
   }
 
   claim every i in piece.first_word()..piece.word_count() { piece.word(i) == whole.word(i) }
 
   count = (2 * piece.bytes.size + piece.packing.pair_bytes - 1) / piece.packing.pair_bytes
   prove piece.first_word() % 2 == 0
-      and meaning.first_byte(piece.packing, piece.first_word()) == piece.start by {
-    cases piece.packing
-  }
+    and meaning.first_byte(piece.packing, piece.first_word()) == piece.start
 
-  prove piece.word_count() <= piece.first_word() + count by { cases piece.packing }
+  prove piece.word_count() <= piece.first_word() + count
   prove piece.start + piece.bytes.size == min(
     ((piece.first_word() + count) * meaning.pair_size(piece.packing) + 1) / 2,
     whole.bytes.size,
-  ) by {
-    cases piece.packing
-  }
+  )
 
   meaning.a_part_has_the_same_words(piece.packing, whole.bytes, piece.first_word(), count)
 }
@@ -118,9 +112,7 @@ pub fn Source.bit_count(self) -> Int {
 // Every data bit up to the piece's end is counted, apart from padding, and is in a counted word.
 pub proof fn no_bit_is_left_out(source: Source) {
   claim source.bit_count() + 4 * Int(source.ending is :padding)
-      == meaning.data_bits(source.packing, source.start + source.bytes.size) by {
-    cases source.packing
-  }
+    == meaning.data_bits(source.packing, source.start + source.bytes.size)
 
   claim source.word_count() == (source.bit_count() + 35) / 36
 }
@@ -133,15 +125,11 @@ pub fn Source.bytes_of(self, first: Int, count: Int) -> [u8] {
   claim if first % 2 == 0 {
     every i in 0..count { meaning.word_at(@packing, result, i) == @word(first + i) }
   } by {
-    prove @first_word() % 2 == 0 and meaning.first_byte(@packing, @first_word()) == @start by {
-      cases @packing
-    }
+    prove @first_word() % 2 == 0 and meaning.first_byte(@packing, @first_word()) == @start
 
     if count > 0 {
       meaning.a_part_has_the_same_words(@packing, @bytes, first - @first_word(), count)
     }
-
-    cases @packing
   }
 
   @bytes[@packing.start_of(first) - @start..@end_of(first + count) - @start]
@@ -152,7 +140,7 @@ pub fn Source.bytes_of(self, first: Int, count: Int) -> [u8] {
 pub fn Source.unpack(self, first: Int, count: Int) -> List<u64> {
   require first % 2 == 0, count % 2 == 0
 
-  claim if count >= 0 { result.size == min(count, @word_count() - first) } by { cases @packing }
+  claim if count >= 0 { result.size == min(count, @word_count() - first) }
   claim every i in 0..min(result.size, count) { result[i] == @word(first + i) }
 
   words.unpack(@packing, @bytes_of(first, count))
@@ -163,7 +151,7 @@ pub fn Source.byte_of(self, word: Int, bit: Int = 0) -> Int {
   require word >= 0, 0 <= bit < word_bits
 
   claim if bit == 0 { result == meaning.first_byte(@packing, word) }
-  claim result == meaning.byte_with(@packing, 36 * word + bit) by { cases @packing }
+  claim result == meaning.byte_with(@packing, 36 * word + bit)
 
   window = @packing.window_of(u64(1) << (word_bits - 1 - bit), word % 2 == 1)
   prove window.leading_zeros() / 8 == match @packing {
@@ -171,8 +159,6 @@ pub fn Source.byte_of(self, word: Int, bit: Int = 0) -> Int {
     :five | :five_left => bit / 8
     :five_right => (bit + 4) / 8
     :six => bit / 6
-  } by {
-    cases @packing, bit
   }
 
   @packing.start_of(word) + window.leading_zeros() / 8
@@ -196,7 +182,7 @@ spec fn in_hex(byte: u8) -> [u8] {
 }
 
 pub fn Source.describe_stray_bits(self, word: Int, edit out: List<u8>) {
-  claim out == old out + @stray_remark(word) by { unfold @stray_remark(word) }
+  claim out == old out + @stray_remark(word)
 
   out.extend(stray_heading)
   bytes = @bytes_of(word, 1)
@@ -204,7 +190,6 @@ pub fn Source.describe_stray_bits(self, word: Int, edit out: List<u8>) {
     invariant out == old out + stray_heading.bytes + bytes[..at].flat_map(each => in_hex(each))
 
     hex = [' ', hex_digits[Int(byte >> 4)], hex_digits[Int(byte & 15)]]
-    prove hex[..] == in_hex(byte)
     out.extend(hex)
   }
 }

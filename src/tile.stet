@@ -113,7 +113,6 @@ inline fn unpack(
 
   (second, pair) = (packing.start_of(record_words), packing.start_of(2 * record_words))
   for word in 0..record_words by 8 {
-    invariant word * groups <= rows.size
     invariant every w in 0..word {
       every g in 0..groups {
         is_row_of(packing, bytes, record_words, g, w, rows[w * groups + g])
@@ -246,7 +245,6 @@ inline fn padded_square(
 
     (loaded, is_odd) = (words.padded(bytes, starts.in_record(k)), is_staggered and k % 2 == 1)
     row = words.row_in(packing, loaded, is_odd)
-    proof meaning.eight_words_fit_in_a_vector(packing, bytes, starts.exactly(k), loaded, is_odd)
     for j in 0..8 { square[j][k] = row[j] }
   }
 
@@ -259,8 +257,6 @@ inline fn put_square(edit columns: [Row], groups: Groups, group: Int, square: Sq
   claim every j in 0..8 { columns[j * groups + group] == square[j] }
   claim every j in 0..8 {
     every g in 0..group { columns[j * groups + g] == (old columns)[j * groups + g] }
-  } by {
-    cases j
   }
 
   for j in 0..8 { columns[j * groups + group] = square[j] }

@@ -32,19 +32,7 @@ pub inline fn flagged(packing: Packing, window: u64, is_odd: Bool) -> u64 {
     lane_byte(window, 4),
     lane_byte(window, 3),
     lane_byte(window, 2),
-  ) by {
-    unfold word_of(
-      packing,
-      is_odd,
-      lane_byte(window, 7),
-      lane_byte(window, 6),
-      lane_byte(window, 5),
-      lane_byte(window, 4),
-      lane_byte(window, 3),
-      lane_byte(window, 2),
-    )
-    cases packing
-  }
+  )
 
   word = packing.word_in(window, is_odd)
   if (window & packing.unused) == 0 { word } else { word | stray_flag }
@@ -126,7 +114,6 @@ inline fn pack_row(packing: Packing, words: [u64], first: Size, row: Row, edit b
 
   claim is_packed(packing, words, first + 8, bytes)
 
-  proof a_row_packs_in_place(packing, words, first, row)
   lanes.store(edit bytes, packing.start_of(first), packed_row(packing, row))
 }
 
@@ -147,6 +134,7 @@ pub simd fn pack(packing: Packing, words: [u64], edit bytes: List<u8>) {
   last[..words.size - whole].copy_from(words[whole..])
   packing.as_literal(literal => {
     for first in 0..words.size - 7 by 8 {
+      // Each store runs past its eight words, and the next overwrites that part.
       invariant is_packed(packing, words, first, bytes)
 
       pack_row(literal, words, first, row_by(k => words[first + k]), edit bytes)

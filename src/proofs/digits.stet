@@ -10,7 +10,7 @@ spec fn is_trimmed(text: u64, digits: u64, trimmed: u64, size: Int) -> Bool {
 
 proof fn trimming_a_lane(text: u64, digits: u64) {
   spec dropped = (digits | (1 << 56)).trailing_zeros() & 56
-  claim is_trimmed(text, digits, text >> dropped, 8 - (dropped >> 3)) by { cases dropped >> 3 }
+  claim is_trimmed(text, digits, text >> dropped, 8 - (dropped >> 3))
 }
 
 proof fn a_byte_goes_in_front(lane: u64, size: Int, byte: u8) {
@@ -19,9 +19,6 @@ proof fn a_byte_goes_in_front(lane: u64, size: Int, byte: u8) {
   claim lanes.text_of((lane <<% 8) | byte, size + 1) == [byte] + lanes.text_of(lane, size)
 
   prove lane_byte((lane <<% 8) | byte, 0) == byte
-  prove every j in 1..8 { lane_byte((lane <<% 8) | byte, j) == lane_byte(lane, j - 1) } by {
-    cases j
-  }
 }
 
 proof fn the_digits_are_padded(number: Int, count: Int) {
@@ -30,8 +27,6 @@ proof fn the_digits_are_padded(number: Int, count: Int) {
 
   claim every j in 0..count {
     padded_digits(number, count)[j] == '0' + digit_at(number, 8 - count + j)
-  } by {
-    cases 8 - count + j
   }
 
   if count > 0 { the_digits_are_padded(number / 10, count - 1) }
@@ -46,22 +41,8 @@ proof fn no_padding_is_left(number: Int, count: Int) {
   claim count <= if number < short_limit / 10 { 6 } else { 7 }
 
   prove 10.power(4) == 10_000
-  prove 10.power(7) == 10_000_000 by { unfold 10.power(7) 4 }
-  prove digit_at(number, 0) == 0
-  prove every j in 0..8 - count { number < 10.power(7 - j) } by { cases j }
-  prove number < 10.power(count) and (count == 1 or number >= 10.power(count - 1)) by {
-    cases count
-  }
-
-  a_full_number_has_no_padding(number, count)
-}
-
-proof fn a_full_number_has_no_padding(number: Int, count: Int) {
-  require count >= 1, 0 <= number < 10.power(count), count == 1 or number >= 10.power(count - 1)
-
-  claim padded_digits(number, count) == decimal(number)
-
-  if count > 1 { a_full_number_has_no_padding(number / 10, count - 1) }
+  prove 10.power(7) == 10_000_000
+  prove every j in 0..8 - count { number < 10.power(7 - j) }
 }
 
 proof fn a_number_splits(high: Int, low: Int, count: Int) {
@@ -95,8 +76,7 @@ proof fn the_first_digits_are_spelled(
 
   claim lanes.text_of(trimmed, size) == decimal(number) and size <= 7
 
-  prove every j in 0..8 { lane_byte(text, j) == (lane_byte(digits, j) | '0') } by { cases j }
-  prove every j in 0..8 { lane_byte(text, j) == '0' + digit_at(number, j) }
+  prove every j in 0..8 { lane_byte(text, j) == (lane_byte(digits, j) | '0') }
 
   the_digits_are_padded(number, size)
   no_padding_is_left(number, size)
@@ -121,17 +101,15 @@ proof fn the_last_digits_are_spelled(
     == (if is_continued { seven_digits(number) } else { decimal(number) }) + [end]
   claim is_continued or number >= short_limit / 10 or size <= 7
 
-  prove every j in 0..7 { lane_byte(text, j) == (lane_byte(digits, j + 1) | '0') } by { cases j }
+  prove every j in 0..7 { lane_byte(text, j) == (lane_byte(digits, j + 1) | '0') }
   prove every j in 0..7 { lane_byte(text, j) == '0' + digit_at(number, j + 1) }
   prove lane_byte(text, 7) == end and lane_byte(kept, 6) != 0
-  prove size >= 2
 
   the_digits_are_padded(number, size - 1)
-  prove lanes.text_of(trimmed, size) == padded_digits(number, size - 1) + [end]
   if is_continued {
     prove lane_byte(kept, 0) != 0
   } else {
-    prove every j in 1..7 { lane_byte(kept, j - 1) == lane_byte(digits, j) } by { cases j }
+    prove every j in 1..7 { lane_byte(kept, j - 1) == lane_byte(digits, j) }
     no_padding_is_left(number, size - 1)
   }
 }

@@ -35,8 +35,6 @@ proof fn eight_more_lines(
   require every i in at..at + 104 { text[i] == line_byte(row[(i - at) / 13], (i - at) % 13) }
 
   claim has_sound_lines(packing, bytes, count + 8, text)
-
-  prove every i in count..count + 8 { word_at(packing, bytes, i) == row[i - count] }
 }
 
 proof fn sound_lines_are_listed(source: Source, first: Int, bytes: [u8], count: Int, text: [u8]) {
@@ -52,10 +50,6 @@ proof fn sound_lines_are_listed(source: Source, first: Int, bytes: [u8], count: 
     sound_lines_are_listed(source, first, bytes, count - 1, text)
     (last, at) = (first + count - 1, 13 * (count - 1))
     prove word_at(source.packing, bytes, count - 1) == source.word(last)
-    prove not is_doubtful(source, last)
-    prove every j in 0..13 { text[at + j] == line_byte(source.word(last), j) }
-    prove line_of(source, last) == digits_of(source.word(last), 3, 12)
-    prove text[at..at + 13] == line_of(source, last) + ['\n']
   }
 }
 
@@ -68,11 +62,7 @@ proof fn a_piece_has_the_same_line(piece: Source, whole: Source, index: Int) {
   prove piece.stray_remark(index) == whole.stray_remark(index) by {
     unfold piece.stray_remark(index)
     unfold whole.stray_remark(index)
-    cases piece.packing
   }
 
-  prove remark_of(piece, index) == remark_of(whole, index) by {
-    unfold remark_of(piece, index)
-    unfold remark_of(whole, index)
-  }
+  prove remark_of(piece, index) == remark_of(whole, index)
 }

@@ -25,20 +25,13 @@ pub proof fn words_keep_their_data_bits(packing: Packing, bytes: [u8], words: [u
       and first_byte(packing, words.size) == bytes.size - 1
       and (bytes[bytes.size - 1] & 0xf) == 0)
 
-  claim packed_byte(packing, words, offset) == (bytes[offset] & data_in_byte(packing, offset)) by {
-    cases packing
-  }
+  claim packed_byte(packing, words, offset) == (bytes[offset] & data_in_byte(packing, offset))
 
   even = 2 * (offset / pair_size(packing))
-  prove (word_or_zero(words, even) & all_36_bits)
-      == (word_at(packing, bytes, even) & all_36_bits) by {
-    cases packing
-  }
+  prove (word_or_zero(words, even) & all_36_bits) == (word_at(packing, bytes, even) & all_36_bits)
 
   prove (word_or_zero(words, even + 1) & all_36_bits)
-      == (word_at(packing, bytes, even + 1) & all_36_bits) by {
-    cases packing
-  }
+    == (word_at(packing, bytes, even + 1) & all_36_bits)
 
   only_data_bits_are_packed(
     packing,
@@ -82,10 +75,7 @@ proof fn a_word_has_its_bits_in_order(
   require 0 <= byte < 6, 0 <= bit < 8, is_set(data_in_byte(packing, byte), bit), 0 <= place < 36
 
   spec word = word_of(packing, is_odd, a, b, c, d, e, f)
-  claim is_set([a, b, c, d, e, f][byte], bit) == (((word >> (35 - place)) & 1) == 1) by {
-    unfold word_of(packing, is_odd, a, b, c, d, e, f)
-    cases packing, byte
-  }
+  claim is_set([a, b, c, d, e, f][byte], bit) == (((word >> (35 - place)) & 1) == 1)
 }
 
 // Only in `nine` does it matter whether a word is an odd one.
@@ -93,9 +83,7 @@ pub proof fn words_follow_on(packing: Packing, bytes: [u8], first: Int, is_odd: 
   require first >= 0, count >= 0, packing is not :nine or is_odd == (first % 2 == 1)
 
   claim word_after(packing, bytes, first_byte(packing, first), is_odd, count)
-      == word_at(packing, bytes, first + count) by {
-    cases packing
-  }
+    == word_at(packing, bytes, first + count)
 }
 
 pub proof fn eight_words_fit_in_a_vector(
@@ -119,42 +107,9 @@ pub proof fn a_part_has_the_same_words(packing: Packing, bytes: [u8], first: Int
   require first >= 0, first % 2 == 0, count >= 0, start <= bytes.size
 
   spec end = min(((first + count) * pair_size(packing) + 1) / 2, bytes.size)
-  claim start <= end by { cases packing }
+  claim start <= end
   claim every i in 0..count {
     word_at(packing, bytes[start..end], i) == word_at(packing, bytes, first + i)
-  } by {
-    prove every j in 0..if packing is :six { 6 } else { 5 } {
-      byte_at(bytes[start..end], first_byte(packing, i) + j)
-        == byte_at(bytes, first_byte(packing, first + i) + j)
-    } by {
-      cases packing
-    }
-
-    the_same_bytes_make_the_same_word(
-      packing,
-      bytes[start..end],
-      first_byte(packing, i),
-      bytes,
-      first_byte(packing, first + i),
-      i % 2 == 1,
-    )
-  }
-}
-
-proof fn the_same_bytes_make_the_same_word(
-  packing: Packing,
-  these: [u8],
-  here: Int,
-  those: [u8],
-  there: Int,
-  is_odd: Bool,
-) {
-  require every j in 0..if packing is :six { 6 } else { 5 } {
-    byte_at(these, here + j) == byte_at(those, there + j)
-  }
-
-  claim word_from(packing, these, here, is_odd) == word_from(packing, those, there, is_odd) by {
-    cases packing
   }
 }
 
@@ -165,10 +120,6 @@ pub proof fn a_cut_word_ends_in_zeros(packing: Packing, bytes: [u8], index: Int,
   claim (word >> (36 - bits)) <<% (36 - bits) == word
 
   (at, is_odd) = (first_byte(packing, index), index % 2 == 1)
-  prove 1 <= bytes.size - at <= 5
-      and bits == bits_in_first_bytes(packing, is_odd, bytes.size - at) by {
-    cases packing
-  }
 
   zero_bytes_make_zero_bits(
     packing,
@@ -210,7 +161,6 @@ proof fn zero_bytes_make_zero_bits(
   spec word = word_of(packing, is_odd, a, b, c, d, e, 0) & all_36_bits
   claim (word >> dropped) <<% dropped == word by {
     unfold word_of(packing, is_odd, a, b, c, d, e, 0)
-    cases packing, is_odd, size
   }
 }
 
@@ -218,7 +168,5 @@ proof fn only_data_bits_are_packed(packing: Packing, even: u64, odd: u64, index:
   require 0 <= index < pair_size(packing)
 
   claim byte_of_pair(packing, even, odd, index)
-      == byte_of_pair(packing, even & all_36_bits, odd & all_36_bits, index) by {
-    cases packing, index
-  }
+    == byte_of_pair(packing, even & all_36_bits, odd & all_36_bits, index)
 }

@@ -72,13 +72,12 @@ spec fn is_looked_up(
 proof fn a_code_moves_to_the_top(run: Span, word: u64, bits: CodeBits, index: Int) {
   require 0 <= index < run.width / bits
 
-  claim index < 36 / bits by { cases bits }
+  claim index < 36 / bits
   claim characters.code_in(run.at_top(word), bits, index) == run.code(word, bits, index) by {
     unfold layout.bits_at(word, run.bit + index * bits, bits)
-    cases bits, index
   }
 
-  prove index < 6 and (index + 1) * bits <= run.width by { cases bits }
+  prove index < 6 and (index + 1) * bits <= run.width
 }
 
 proof fn ascii_text_is_known(
@@ -141,33 +140,11 @@ spec fn Grid.keeps(self, before: Grid, end: Int) -> Bool {
   }
 }
 
-proof fn earlier_cells_stay(grid: Grid, before: Grid, group: Int, slot: Int, is_long: Bool) {
-  require slot >= 0, grid.keeps(before, group * grid.width + slot)
-
-  claim every g in 0..group {
-    every k in 0..8 {
-      grid.cell(g, slot, is_long, k) == before.cell(g, slot, is_long, k)
-    }
-  }
-
-  prove every g in 0..group { 0 <= g * grid.width <= group * grid.width - 2 }
-}
-
-spec fn Grid.has_series(self, slot: Int, first: Int, pair_step: Int, groups: Int) -> Bool {
-  every group in 0..groups {
-    every k in 0..8 {
-      @cell(group, slot, true, k) == series_cell(first, pair_step, 8 * group + k)
-    }
-  }
-}
-
 proof fn a_series_steps_by_groups(first: Int, step: Int, group: Int, k: Int) {
   require first >= 0, step >= 0, group >= 0, 0 <= k < 8
 
   claim series_cell(first, step, 8 * group + k)
     == decimal(first + 4 * step * group + k * step / 2) + ['\t']
-
-  prove (8 * group + k) * step / 2 == 4 * step * group + k * step / 2 by { cases k }
 }
 
 proof fn the_first_digits_stay(first: Int, low: Int) {
@@ -201,9 +178,6 @@ proof fn a_decoded_number_is_spelled(
     } else {
       with_sign(sign, magnitude)
     }
-
-  unfold is_in_range(field, word)
-  unfold field.value_of(word).spelled(field.notation, width)
 }
 
 // `text` starts with a number's last `count` octal digits, and goes on with zeros.
@@ -217,9 +191,7 @@ proof fn a_digit_moves_to_the_top(number: u64, count: Int, j: Int) {
   require 1 <= count <= 12, 0 <= j < 8
 
   claim '0' + (((number <<% (64 - 3 * count)) >> (61 - 3 * j)) & 7)
-      == if j < count { octal_digit(number, count - 1 - j) } else { '0' } by {
-    cases count, j
-  }
+    == if j < count { octal_digit(number, count - 1 - j) } else { '0' }
 }
 
 proof fn the_last_octal_digits_are_spelled(number: u64, count: Int, text: u64, end: u8) {
@@ -228,10 +200,9 @@ proof fn the_last_octal_digits_are_spelled(number: u64, count: Int, text: u64, e
   spec ended = text ^ (u64(end ^ '0') <<% (8 * count))
   claim lanes.text_of(ended, count + 1) == in_octal(number, count) + [end]
 
-  a_digit_moves_to_the_top(number, count, count)
   prove lane_byte(text, count) == '0'
-  prove lane_byte(ended, count) == end by { cases count }
-  prove every j in 0..count { lane_byte(ended, j) == lane_byte(text, j) } by { cases count, j }
+  prove lane_byte(ended, count) == end
+  prove every j in 0..count { lane_byte(ended, j) == lane_byte(text, j) }
   prove every j in 0..count { lane_byte(text, j) == octal_digit(number, count - 1 - j) } by {
     a_digit_moves_to_the_top(number, count, j)
   }
@@ -242,7 +213,5 @@ proof fn the_first_octal_digits_are_spelled(number: u64, count: Int, text: u64) 
 
   claim lanes.text_of(text, count - 7) + in_octal(number, 7) == in_octal(number, count)
 
-  prove every j in 0..count - 7 { lane_byte(text, j) == octal_digit(number, count - 1 - j) } by {
-    a_digit_moves_to_the_top(number, count, j)
-  }
+  prove every j in 0..count - 7 { lane_byte(text, j) == octal_digit(number, count - 1 - j) }
 }

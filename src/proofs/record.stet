@@ -4,11 +4,9 @@ proof fn a_special_byte_stays(text: u64, length: Int, byte: u8) {
   require 0 <= length <= 5, text >> (8 * length) == 0
 
   spec longer = (text <<% 8) | byte
-  claim longer >> (8 * (length + 1)) == 0 by { cases length }
+  claim longer >> (8 * (length + 1)) == 0
   claim if (longer & (each_byte * special)) == 0 {
     byte != special and (text & (each_byte * special)) == 0
-  } by {
-    cases length
   }
 }
 
@@ -46,9 +44,7 @@ proof fn nothing_follows_a_cut_character(
   decreases count
 
   claim record.unknown_in_run(name, run, bits, glyphs, count)
-      == record.unknown_in_run(name, run, bits, glyphs, cut) by {
-    cases bits
-  }
+    == record.unknown_in_run(name, run, bits, glyphs, cut)
 
   if count > cut {
     nothing_follows_a_cut_character(record, name, run, bits, glyphs, cut, count - 1)

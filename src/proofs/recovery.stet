@@ -29,9 +29,5 @@ proof fn a_tile_has_its_records(source: Source, first: Int, count: Int, bytes: [
       or every word in 0..size { tile.word(record, word) == source.word(at + word) }
   }
 
-  prove start % 2 == 0
-  prove 8 * tile.groups == tile.capacity()
-      or start + 8 * tile.groups * size >= source.word_count() by {
-    cases source.packing
-  }
+  prove 8 * tile.groups == tile.capacity() or start + 8 * tile.groups * size >= source.word_count()
 }

@@ -23,8 +23,6 @@ proof fn lanes_spell_their_word(head: u64, tail: u64) {
   claim word < 1 << 36 and lane_byte(tail, 0) == '\n'
   claim every j in 0..12 {
     digit_in(word, 3, j) == if j < 8 { lane_byte(head, 7 - j) } else { lane_byte(tail, 12 - j) }
-  } by {
-    cases j
   }
 }
 
@@ -36,8 +34,6 @@ proof fn a_line_is_plain(text: [u8], at: Int, head: u64, tail: u64) {
   claim is_plain_line(text, at, word_in_line(head, tail))
 
   lanes_spell_their_word(head, tail)
-  prove every j in 0..12 { text[at + j] == digit_in(word_in_line(head, tail), 3, j) }
-  prove text[at..at + 12] == digits_of(word_in_line(head, tail), 3, 12)
 }
 
 proof fn digits_read_back(word: u64, bits: Int, count: Int) {
@@ -45,9 +41,7 @@ proof fn digits_read_back(word: u64, bits: Int, count: Int) {
   decreases count
 
   claim value_of_digits(digits_of(word, bits, count), 1 << bits)
-      == (word & packing.word_mask) >> (36 - bits * count) by {
-    cases bits
-  }
+    == (word & packing.word_mask) >> (36 - bits * count)
 
   claim every digit in digits_of(word, bits, count) { '0' <= digit < '0' + (1 << bits) }
 
@@ -63,10 +57,7 @@ proof fn one_more_digit(word: u64, bits: Int, count: Int) {
 
   spec data = word & packing.word_mask
   claim data >> (36 - bits * count)
-      == (data >> (36 - bits * (count - 1))) * (1 << bits)
-        + digit_of(digit_in(word, bits, count - 1)) by {
-    cases bits, count
-  }
+    == (data >> (36 - bits * (count - 1))) * (1 << bits) + digit_of(digit_in(word, bits, count - 1))
 }
 
 proof fn a_word_is_read(reading: Reading, word: u64) {
@@ -79,7 +70,6 @@ proof fn a_word_is_read(reading: Reading, word: u64) {
   }
 
   digits_read_back(word, 3, 12)
-  unfold reading.after_value(digits_of(word, 3, 12))
 }
 
 // Neither a remark nor the spaces before it are part of a line's value.
@@ -88,21 +78,12 @@ proof fn a_value_is_found(value: [u8], remark: [u8]) {
 
   claim value_in(value) == value
   claim value_in(value + " #".bytes + remark) == value
-
-  line = value + " #".bytes + remark
-  prove first_of(value, '#') == value.size
-  prove line[value.size + 1] == '#' and first_of(line, '#') == value.size + 1
-  prove line[..value.size + 1] == value + [' ']
 }
 
 proof fn a_line_is_read(reading: Reading, line: [u8], rest: [u8]) {
   require reading.problem is none, not line.has('\n')
 
   claim reading.after(line + ['\n'] + rest) == reading.after_value(value_in(line)).after(rest)
-
-  text = line + ['\n'] + rest
-  prove text[line.size] == '\n' and first_of(text, '\n') == line.size
-  prove text[..line.size] == line and text[line.size + 1..] == rest
 }
 
 proof fn plain_lines_are_read(reading: Reading, text: [u8], found: [u64], count: Int) {
@@ -120,11 +101,9 @@ proof fn plain_lines_are_read(reading: Reading, text: [u8], found: [u64], count:
     before = Reading { words: reading.words + found[..count - 1], lines: reading.lines + count - 1 }
     plain_lines_are_read(reading, text, found, count - 1)
     unfold is_plain_line(text, at, word)
-    prove text[at..] == digits_of(word, 3, 12) + ['\n'] + text[13 * count..]
     prove before.words + [word & packing.word_mask] == reading.words + found[..count]
     digits_read_back(word, 3, 12)
     a_value_is_found(digits_of(word, 3, 12), [])
-    a_line_is_read(before, digits_of(word, 3, 12), text[13 * count..])
     a_word_is_read(before, word)
   }
 }
@@ -135,8 +114,6 @@ proof fn a_short_number_fits(digits: [u8], bits: Int) {
 
   claim if bits * digits.size <= 36 and every digit in digits { digit_of(digit) < 1 << bits } {
     value_of_digits(digits, 1 << bits) < 1 << (bits * digits.size)
-  } by {
-    cases bits, digits.size
   }
 
   if digits.size > 0 { a_short_number_fits(digits[..digits.size - 1], bits) }
@@ -189,9 +166,7 @@ proof fn a_cut_word_is_read(reading: Reading, word: u64, bits: Int) {
   }
 
   digits_read_back(word, 1, bits)
-  prove value[..5] == "bits ".bytes and value[5..] == digits_of(word, 1, bits)
   prove value[0] == 'b' and not is_number(value, 8)
-  unfold reading.after_value(value)
 }
 
 proof fn a_listed_line_has_its_value(source: Source, index: Int) {
@@ -201,9 +176,7 @@ proof fn a_listed_line_has_its_value(source: Source, index: Int) {
 
   digits_read_back(source.word(index), 3, 12)
   if source.ending is :incomplete(bits) { digits_read_back(source.word(index), 1, bits) }
-  prove not value.has('\n') and not value.has('#')
   a_value_is_found(value, listing.remark_of(source, index))
-  unfold listing.line_of(source, index)
 }
 
 proof fn a_listed_value_is_read(source: Source, index: Int) {
@@ -229,10 +202,7 @@ proof fn listed_lines_are_read(source: Source, end: Int, rest: [u8]) {
   if end > source.first_word() {
     line = listing.line_of(source, end - 1)
     listed_lines_are_read(source, end - 1, line + ['\n'] + rest)
-    prove listing.lines_before(source, end) + rest
-      == listing.lines_before(source, end - 1) + (line + ['\n'] + rest)
     a_listed_line_has_its_value(source, end - 1)
-    a_line_is_read(reading_before(source, end - 1), line, rest)
     a_listed_value_is_read(source, end - 1)
   }
 }
@@ -247,9 +217,6 @@ proof fn a_listing_is_read(source: Source) {
   if source.ending is :padding {
     line = "# ".bytes + source.describe_padding().bytes
     listed_lines_are_read(source, source.word_count(), line + ['\n'])
-    prove listing.listing_of(source)
-      == listing.lines_before(source, source.word_count()) + (line + ['\n'])
-    prove line[0] == '#' and value_in(line).is_empty()
     a_line_is_read(expected, line, [])
   } else {
     listed_lines_are_read(source, source.word_count(), [])
@@ -277,8 +244,6 @@ proof fn listed_words_fill_the_file(source: Source) {
       and bytes.size <= kind.size_of(count)
       and meaning.data_bits(kind, bytes.size) == 36 * (count - 1) + bits
     :exact | :padding => bytes.size == kind.size_of(count)
-  } by {
-    cases kind
   }
 
   claim every at in 0..bytes.size {
@@ -293,6 +258,4 @@ proof fn listed_words_fill_the_file(source: Source) {
   } by {
     a_listed_word_has_every_bit(source, i)
   }
-
-  prove source.ending is :padding or meaning.first_byte(kind, count) >= bytes.size by { cases kind }
 }

@@ -25,8 +25,7 @@ proof fn a_square_is_in_place(
     row[k] == word_at(packing, bytes, (8 * group + k) * size + word + j)
   } by {
     first = (8 * group + k) * size + word
-    prove starts.exactly(k) == first_byte(packing, first) by { cases packing, k }
-    prove (first % 2 == 1) == (size % 2 == 1 and k % 2 == 1) by { cases k }
+    prove starts.exactly(k) == first_byte(packing, first)
     meaning.words_follow_on(packing, bytes, first, is_staggered and k % 2 == 1, j)
   }
 }

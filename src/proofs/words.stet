@@ -10,12 +10,10 @@ proof fn owners_make_a_byte(packing: Packing, row: Row, windows: Row, k: Int) {
     == packed_byte(packing, row, k)
 
   (even, index) = (2 * (k / pair_size(packing)), k % pair_size(packing))
-  prove 0 <= even <= 6 by { cases packing }
+  prove 0 <= even <= 6
   prove every half in 0..2 {
     owners_byte(packing, windows, half, k)
       == owner_in_pair(packing, windows[even], windows[even + 1], half, index)
-  } by {
-    cases packing, k
   }
 
   windows_make_a_byte(packing, row[even], row[even + 1], index)
@@ -39,20 +37,6 @@ proof fn windows_make_a_byte(packing: Packing, even: u64, odd: u64, k: Int) {
   claim meaning.byte_of_pair(packing, even, odd, k)
       == (owner_in_pair(packing, first, second, 0, k)
         | owner_in_pair(packing, first, second, 1, k)) by {
-    unfold meaning.byte_of_pair(packing, even, odd, k)
     cases packing, k
-  }
-}
-
-// Eight words are packed alike, wherever they are in a file.
-proof fn a_row_packs_in_place(packing: Packing, words: [u64], first: Int, row: Row) {
-  require first >= 0, first % 8 == 0
-  require every k in 0..8 { row[k] == meaning.word_or_zero(words, first + k) }
-
-  spec start = first_byte(packing, first)
-  claim every at in start..first_byte(packing, first + 8) {
-    packed_byte(packing, words, at) == packed_byte(packing, row, at - start)
-  } by {
-    cases packing
   }
 }
