@@ -60,6 +60,8 @@ test "a mistake is named, with its line" {
   expect mistake_in("a signed 9 {each("2..1", "1", "1..")}") == "1: expected a range such as 1..12"
 }
 
+test "a range may have just one value" { expect mistake_in("a signed 9 -7..-7") == "accepted" }
+
 test "the longest record is accepted, and a longer one isn't" {
   expect mistake_in("a text {6 * 262_144}") == "accepted"
   expect mistake_in("a {each("text", "unused")} {Int.max_value()}")

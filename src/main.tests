@@ -141,6 +141,17 @@ test "read saves its records and its report, and exits with 1 if it has doubts" 
   })
 }
 
+test "the report is still printed when only the records are saved" with scenarios {
+  with_tool(() => {
+    write_file("tape", staff_file(:six) + [0o41])
+    printed = run_command("read tape -t table -l layout")
+    expect printed.stderr.contains("the final word is incomplete")
+    expect run_command("read tape -t table -l layout -o rows")
+      == CommandResult { exit_code: 1, stderr: printed.stderr }
+    expect read_file("rows") == printed.stdout
+  })
+}
+
 test "read writes no records if no packing is clear" with scenarios {
   with_tool(() => {
     write_file("tape", List.filled(900, u8(0)))

@@ -45,6 +45,11 @@ records 22932 five > rest
 make_tape
 check_five
 
+# A printed report can't be taken back, so it mustn't be begun under the samples' packing.
+exits_with 1 read tape -o saved 2> printed
+cmp saved out/rows
+cmp printed out/report
+
 # They suggest nothing.
 head -c 16440 /dev/zero > sampled
 make_tape

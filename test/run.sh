@@ -39,3 +39,9 @@ done
 # On one screen, the records come between the report's heading and its totals.
 { echo 'packing: six (it was given)'; cat rows; echo '1 record, 0 doubtful, in 0 stretches'; } > screen
 "$PROGRAM" read tape -t table -l layout -p six 2>&1 | cmp - screen
+
+# A report that can't be printed is lost output, even if the records could be saved.
+code=0
+"$PROGRAM" read tape -t table -l layout -p six -o saved 2> /dev/full || code=$?
+test "$code" = 3
+test ! -e saved
