@@ -84,3 +84,9 @@ test "a listing that can't be packed exactly is refused" {
   expect repack("bits 111111\n123456701234", :six) fails Error { line: 2, problem: :after_the_end }
   expect repack("bits 11111111", :six) fails Error { line: 1, problem: :off_a_byte }
 }
+
+// The claims would let vectors leave every word to the slower loop.
+test "vectors list sound words themselves" {
+  var text = List.filled(24 * line_bytes, u8(0))
+  expect write_sound_rows(:six, List.filled(24 * 6, u8(1)), edit text) == 16
+}

@@ -86,3 +86,9 @@ test "an incomplete word ends a listing, wherever the pieces are cut" {
     check_against_plain("123456701234\nbits {bits}\n# a remark\n{after}", :nine, piece_bytes)
   }
 }
+
+// The claims would let vectors leave every line to the slower loop.
+test "vectors read plain lines themselves" {
+  var found = List.filled(20, u64(0))
+  expect parse_plain_rows("123456701234\n".repeat(20), edit found) == 16
+}
