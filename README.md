@@ -135,24 +135,65 @@ records, and asks for `--packing`.
 
 ## What's proved and what's tested
 
-Proved:
-- In every packing, taking one word out of its bytes and putting it back reproduces all 36 data
-  bits, and packing a word and taking it out gives the same word. Every bit of those bytes is
-  either data or one of the packing's unused bits.
-- The count of a file's whole words is the most that fit in it.
-- Given the scores, a winner is named exactly when the rule above holds, and so never on a tie.
-- A number is negative just when its sign bit is set, and its sign and magnitude, put back in its
-  notation, are the bits that it was read from. Finding those bits in a record is only tested.
+The proofs are for every packing, table and layout. Most are about one piece of a file, whatever its
+size. They go by src/meaning.stet, which restates the table of packings without the program's code.
+`stet prove --list-claims` lists them.
 
-Only tested:
-- That each packing's bits are where the table above says, the vector loops over a whole file, and
-  repacking a whole listing, all against a bit-by-bit model.
-- The records, and the positions of unknown characters and incomplete words, against that model and
-  examples.
-- That the scores, records, reports, listings and repacked bytes are those of plain versions, which
-  are kept in the tests, wherever the pieces are cut. Also that cores which write at once keep the
-  pieces in order, and that a misleading sample saves nothing.
-- The scores. They're estimates, tried on damaged, short, blank and random files.
-- That no output overwrites an input, and that a file is saved whole or not at all.
+**Words and repacking**
+- Proved: the words that `read`, `detect` and `words` unpack are the data bits in order, 36 at a
+  time, and a word is marked just if one of its packing's unused bits is set.
+- Proved: a piece's listing has each word once, in order, with any incomplete one and its position.
+  Taken as one piece, a file's listing is accepted by `repack`, and gives back the file with its
+  unused bits clear.
+- Proved: `repack` gives each line to exactly one piece, and packs that piece's words in order,
+  after any that the piece before left over.
+- Only tested: that round trip over several pieces, and which of a listing's mistakes is reported.
 
-Indexes and arithmetic that the compiler couldn't prove safe are checked at run time.
+**The end of a file**
+- Proved: every data bit after the last whole word is in an incomplete word, or is one of the four
+  zeros that pad `nine`. Cutting a file into pieces changes no word, and makes none look incomplete.
+- Proved: a record that's cut short gets a line for the report, with the position and the bits of
+  any incomplete word.
+- Only tested: the line about padding, and the `{cut}` that ends a text.
+
+**Records**
+- Proved: each of a piece's records goes to one of the two writers, once, in order and with its own
+  words, and the next piece starts with the next record.
+- Proved: each number and each character is given the place in its record that "The record layout"
+  describes.
+- Proved: a number is negative just when its sign bit is set, and its sign and magnitude, put back
+  in its notation, are the bits in its place. Both writers make exactly its digits.
+- Only tested: splitting a layout into lines and words, reading its ranges, and the list of its
+  unused bits. So are the text of a text field, the first three columns, and joining the fields
+  into a row.
+
+**Doubts**
+- Proved: the quick writer hands on every record that's cut short, or has an unknown character, a
+  number out of range, an unused bit set, or text that's over a third symbols.
+- Proved: the slow writer gives each unknown character and each number out of range a line for the
+  report, with its record, word and bit, and the byte that holds that bit.
+- Proved: in the lookup that both use, an ordinary byte is always the table's own character. So an
+  unknown code never gets one.
+- Only tested: reading the table, what counts as a symbol, marks such as `{77}` in a row, the lines
+  for unused bits and scrambled text, grouping the lines into stretches, and the exit codes.
+
+**Choosing a packing**
+- Proved: given the scores, a packing is named exactly when its own score meets the rule above, and
+  so never on a tie. The one pass saves nothing unless its final decision names the packing that it
+  wrote, and a second pass uses the winner of that decision or of `detect`.
+- Only tested: the scores, which are estimates, and that those of the final decision are the whole
+  file's. They're tried on damaged, short, blank and random files, and on files that are built to
+  mislead the sample.
+
+**Files**
+- Proved: a piece has the file's own bytes, if nothing changes the file meanwhile. No file is
+  written until the outputs have passed a check against each input.
+- Only tested: that this check recognizes a file under another name, that the cores take every piece
+  and keep their outputs in order, and that a file is saved whole or not at all.
+
+The tests compare scores, records, reports, listings and repacked bytes with a bit-by-bit model and
+with plain versions, on random tables, layouts and piece sizes. The scripts in test/ run the built
+program on sound, damaged and misleading files of up to 190 MB.
+
+The proofs are about runs that don't panic. Indexes and arithmetic that the compiler couldn't prove
+safe are checked at run time.
