@@ -140,8 +140,8 @@ size. They go by src/meaning.stet, which restates the table of packings without 
 `stet prove --list-claims` lists them.
 
 **Words and repacking**
-- Proved: the words that `read`, `detect` and `words` unpack are the data bits in order, 36 at a
-  time, and a word is marked just if one of its packing's unused bits is set.
+- Proved: whatever bytes `read`, `detect` and `words` unpack, the words are their data bits in
+  order, 36 at a time. A word is marked just if one of its packing's unused bits is set.
 - Proved: a piece's listing has each word once, in order, with any incomplete one and its position.
   Taken as one piece, a file's listing is accepted by `repack`, and gives back the file with its
   unused bits clear.
@@ -186,8 +186,9 @@ size. They go by src/meaning.stet, which restates the table of packings without 
   mislead the sample.
 
 **Files**
-- Proved: a piece has the file's own bytes, if nothing changes the file meanwhile. No file is
-  written until the outputs have passed a check against each input.
+- Proved: a piece has the file's own bytes, if nothing changes the file meanwhile. That all of a
+  piece's bytes were read is checked at run time.
+- Proved: no file is written until the outputs have passed a check against each input.
 - Only tested: that this check recognizes a file under another name, that the cores take every piece
   and keep their outputs in order, and that a file is saved whole or not at all.
 

@@ -51,9 +51,12 @@ pub fn Source.new(packing: Packing, bytes: [u8], start: Size = 0) -> Source {
 }
 
 pub fn Source.of_piece(packing: Packing, pieces: Pieces, index: Size, window: Window) -> Source {
+  // A window that stopped short would look like the end of the file, and words would be lost.
+  require window.end() >= min(pieces.start_of(index + 1), pieces.file_size)
+
   claim result.packing == packing and result.start == index * pieces.piece_size
   claim every file: List<u8> {
-    if window.is_on(file) and window.end() >= min((index + 1) * pieces.piece_size, file.size) {
+    if window.is_on(file) and file.size == pieces.file_size {
       result.bytes == pieces.bytes_of(file, index)
     }
   }
