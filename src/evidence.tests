@@ -1,7 +1,7 @@
 import random
 import ./detection
 import ./model
-import ./samples { Sample }
+import ./samples { OldCode, Sample }
 import ./words
 
 fn chosen(bytes: [u8], format: Format) -> Packing? {
@@ -137,6 +137,12 @@ test "a packing that fits most of a file doesn't beat one that fits all of it" {
   values = List.filled_by(1000, at => if at % 100 == 0 { 1000 } else { at % 16 })
   bytes = model.packed(:five_right, values.flat_map(value => model.bits_of(value, 36)))
   expect (chosen(bytes, Sample.only_numbers.format()) else :five_right) == :five_right
+}
+
+test "a byte lost near the end doesn't hand a close contest to nine" {
+  var bytes = OldCode.ge_bcd.cards(:five)
+  _ = bytes.remove(bytes.size * 9 / 10)
+  expect (chosen(bytes, OldCode.ge_bcd.format()) else :five) == :five
 }
 
 test "no packing is chosen for noise, zeros or an empty file" {

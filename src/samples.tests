@@ -56,6 +56,27 @@ pub fn Sample.record(self, edit rng: Rng) -> List<Bool> {
   }
 }
 
+// Two codes whose space isn't zero. Out of step, a run of their spaces still reads as valid text.
+pub table OldCode | chars: Str {
+  fieldata        | `@[]#Δ ABCDEFGHIJKLMNOPQRSTUVWXYZ)-+<=>&$*(%:?!,\0123456789';/.¤≠`
+  ge_bcd          | `0123456789[#@:>? ABCDEFGHI&.](<\^JKLMNOPQR-$*);'+/STUVWXYZ_,%="!`
+}
+
+pub fn OldCode.format(self) -> Format {
+  var text = "bits 6\n"
+  for code, char in @chars.char_list() { text.add("{code.to_radix(8)} U+{Int(char).hex(4)}\n") }
+  format_of(text, "card text 84")
+}
+
+// A hundred card images, with a name on each.
+pub fn OldCode.cards(self, packing: Packing) -> List<u8> {
+  chars = @chars.char_list()
+  text = names.map(name => name.pad_end(84)).join("").repeat(20)
+  codes =
+    text.char_list().map(char => chars.find(char) else panic("both codes can spell the names"))
+  model.packed(packing, codes.flat_map(code => model.bits_of(code, 6)))
+}
+
 pub type Kind = text | unused | unsigned | signed | ones | magnitude | octal
 pub type Length = Int where 1 <= it <= 36
 
