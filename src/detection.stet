@@ -5,6 +5,7 @@ import ./evidence { Score, Scorer, Scores }
 import ./format { Format }
 import ./input { Input, Window }
 import ./job
+import ./meaning { pair_size }
 import ./packing { Packing }
 
 pub type Detection { pub readonly scores: Scores, pub readonly winner: Packing? }
@@ -22,6 +23,18 @@ pub type Detection { pub readonly scores: Scores, pub readonly winner: Packing? 
       @winner == best.packing and points(best) > max(points(rival), 0)
     }
   }
+
+  // Nor does one win a close contest just by having fewer unused bits to get wrong.
+  claim every rival in @scores {
+    @winner is none or any best in @scores {
+      @winner == best.packing
+        and (not is_denser(best, rival) or 100 * points(rival) <= 75 * points(best))
+    }
+  }
+
+spec fn is_denser(score: Score, rival: Score) -> Bool {
+  pair_size(score.packing) < pair_size(rival.packing)
+}
 
 spec fn points(score: Score) -> Int { score.text + score.unused_bits + score.numbers }
 
