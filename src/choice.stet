@@ -1,20 +1,20 @@
 // Decides whether one packing's score is clearly the best.
+import ./packing { Packing }
 
 // `strays` counts the places where bits that should be unused are set.
-pub data Entry { points: Int, strays: Size = 0 }
+pub data Entry { packing: Packing, points: Int, strays: Size = 0 }
 
 // Eight points are one bit of evidence, so this lead is odds of about 30 million to one.
 const min_lead = 200
-
-// What random bytes would score.
-const no_evidence = Entry { points: 0 }
 
 pub spec fn is_clear_winner(entries: [Entry], index: Int) -> Bool {
   best = entries[index]
   best.points >= 200 and every other, rival in entries {
     other == index
       or (best.points - rival.points >= 200
-        and (100 * rival.points <= 75 * best.points or rival.strays >= 2 * best.strays + 8))
+        and (100 * rival.points <= 75 * best.points
+          or (best.packing.pair_bytes >= rival.packing.pair_bytes
+            and rival.strays >= 2 * best.strays + 8)))
   }
 }
 
@@ -24,6 +24,10 @@ pub spec fn is_clear_winner(entries: [Entry], index: Int) -> Bool {
 fn outscores(entry: Entry, rival: Entry) -> Bool {
   has_lead = i128(entry.points) - rival.points >= min_lead
   is_far_behind = 4 * i128(rival.points) <= 3 * i128(entry.points)
+
+  // A denser packing has fewer unused bits to get wrong, so its lack of strays shows nothing.
+  if entry.packing.pair_bytes < rival.packing.pair_bytes { return has_lead and is_far_behind }
+
   is_contradicted = rival.strays >= 2 * entry.strays + 8
   has_lead and (is_far_behind or is_contradicted)
 }
@@ -40,7 +44,7 @@ pub fn clear_winner(entries: [Entry]) -> Int? {
   }
 
   best = try entries.find_max_by(entry => entry.points)
-  if not outscores(entries[best], no_evidence) { return none }
+  if entries[best].points < min_lead { return none }
   for other, rival in entries {
     if other != best and not outscores(entries[best], rival) { return none }
   }

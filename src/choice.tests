@@ -1,4 +1,6 @@
-fn winner_of(scores: [Int]) -> Int? { clear_winner(scores.map(points => Entry { points })) }
+fn winner_of(scores: [Int]) -> Int? {
+  clear_winner(scores.map(points => Entry { packing: :five, points }))
+}
 
 test "a winner needs both leads" {
   expect winner_of([-900, 200, 0]) == 1
@@ -9,10 +11,17 @@ test "a winner needs both leads" {
 }
 
 test "a close rival loses only if it has far more strays" {
-  best = Entry { points: 10_000, strays: 5 }
-  expect clear_winner([best, Entry { points: 9800, strays: 18 }]) == 0
-  expect clear_winner([best, Entry { points: 9800, strays: 17 }]) is none
-  expect clear_winner([best, Entry { points: 9801, strays: 999 }]) is none
+  best = Entry { packing: :five, points: 10_000, strays: 5 }
+  expect clear_winner([best, Entry { packing: :five_left, points: 9800, strays: 18 }]) == 0
+  expect clear_winner([best, Entry { packing: :five_left, points: 9800, strays: 17 }]) is none
+  expect clear_winner([best, Entry { packing: :five_left, points: 9801, strays: 999 }]) is none
+}
+
+test "a denser packing has to be far ahead, however many strays its rival has" {
+  (dense, loose) = each((Packing.nine, Packing.five), (Packing.five_left, Packing.six))
+  best = Entry { packing: dense, points: 10_000 }
+  expect clear_winner([best, Entry { packing: loose, points: 7500, strays: 999 }]) == 0
+  expect clear_winner([best, Entry { packing: loose, points: 7501, strays: 999 }]) is none
 }
 
 test "ties, extremes and an empty list" {

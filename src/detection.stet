@@ -43,7 +43,8 @@ spec fn clearly_wins(scores: [Score], index: Int) -> Bool {
   points(best) >= 200 and every other, rival in scores {
     other == index
       or (points(best) - points(rival) >= 200
-        and (100 * points(rival) <= 75 * points(best) or rival.strays >= 2 * best.strays + 8))
+        and (100 * points(rival) <= 75 * points(best)
+          or (not is_denser(best, rival) and rival.strays >= 2 * best.strays + 8)))
   }
 }
 
@@ -96,7 +97,12 @@ fn score_pieces(input: Input, format: Format, size: Size, spacing: Size) -> Scor
 pub fn judge(take scores: List<Score>) -> Detection {
   claim result.scores == scores
 
-  entries = scores.map(score => choice.Entry { points: score.total(), strays: score.strays })
+  entries = scores.map(score => choice.Entry {
+    packing: score.packing,
+    points: score.total(),
+    strays: score.strays,
+  })
+
   winner = choice.clear_winner(entries).map(at => scores[at].packing)
 
   Detection { scores, winner }
