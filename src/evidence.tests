@@ -145,6 +145,12 @@ test "a byte lost near the end doesn't hand a close contest to nine" {
   expect (chosen(bytes, OldCode.ge_bcd.format()) else :five) == :five
 }
 
+test "a six-bit file that has kept its tape's parity isn't taken for nine" {
+  bytes = OldCode.fieldata.cards(:six)
+    .map(byte => if byte.count_ones() % 2 == 0 { byte | 0x40 } else { byte })
+  expect (chosen(bytes, OldCode.fieldata.format()) else :six) == :six
+}
+
 test "no packing is chosen for noise, zeros or an empty file" {
   format = each(Sample.all).format()
   var rng = random.new(3)
