@@ -32,6 +32,18 @@ pub type Detection { pub readonly scores: Scores, pub readonly winner: Packing? 
     }
   }
 
+  // Or beat, with that advantage, a packing whose words make better text.
+  claim every rival in @scores {
+    @winner is none or any best in @scores {
+      @winner == best.packing and not (is_denser(best, rival) and reads_better(rival, best))
+    }
+  }
+
+// Compares points for each word, since a denser packing finds more words in the same file.
+spec fn reads_better(score: Score, rival: Score) -> Bool {
+  score.text * pair_size(score.packing) > rival.text * pair_size(rival.packing)
+}
+
 spec fn is_denser(score: Score, rival: Score) -> Bool {
   pair_size(score.packing) < pair_size(rival.packing)
 }

@@ -151,6 +151,15 @@ test "a six-bit file that has kept its tape's parity isn't taken for nine" {
   expect (chosen(bytes, OldCode.fieldata.format()) else :six) == :six
 }
 
+test "wherever card images lose a byte, they aren't taken for a denser packing" {
+  (code, packing) = (each(OldCode.all), each(Packing.all))
+  (whole, format) = (code.cards(packing), code.format())
+  for lost in 0..whole.size by 61 {
+    winner = chosen(whole[..lost] + whole[lost + 1..], format) else continue
+    expect winner.pair_bytes >= packing.pair_bytes
+  }
+}
+
 test "no packing is chosen for noise, zeros or an empty file" {
   format = each(Sample.all).format()
   var rng = random.new(3)
