@@ -131,8 +131,9 @@ aren't random, and zeros score nothing, since they fit every packing.
 
 The winner needs 200 points, and 200 more than each rival. Each rival must also have at most 75% of
 the winner's score, or else at least 8 more than twice its strays. A rival that takes more bytes
-than the winner has more unused bits to get wrong, so only the 75% will do for it. If there's no
-winner, `read` writes no records, and asks for `--packing`.
+than the winner has more unused bits to get wrong, so only the 75% will do for it, and its text
+mustn't earn more for each word than the winner's. If there's no winner, `read` writes no records,
+and asks for `--packing`.
 
 ## What's proved and what's tested
 

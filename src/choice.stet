@@ -1,8 +1,15 @@
 // Decides whether one packing's score is clearly the best.
 import ./packing { Packing }
 
-// `strays` counts the places where bits that should be unused are set.
-pub data Entry { packing: Packing, points: Int, strays: Size = 0 }
+pub data Entry {
+  packing: Packing,
+  points: Int,
+  text: Int = 0,     // how many of the points are for text
+  strays: Size = 0,  // the places where bits that should be unused are set
+}
+
+// This is in proportion to the points for each word, of which a denser packing finds more.
+fn Entry.text_quality(self) -> i128 { i128(@text) * @packing.pair_bytes }
 
 // Eight points are one bit of evidence, so this lead is odds of about 30 million to one.
 const min_lead = 200
@@ -12,6 +19,8 @@ pub spec fn is_clear_winner(entries: [Entry], index: Int) -> Bool {
   best.points >= 200 and every other, rival in entries {
     other == index
       or (best.points - rival.points >= 200
+        and (best.packing.pair_bytes >= rival.packing.pair_bytes
+          or best.text * best.packing.pair_bytes >= rival.text * rival.packing.pair_bytes)
         and (100 * rival.points <= 75 * best.points
           or (best.packing.pair_bytes >= rival.packing.pair_bytes
             and rival.strays >= 2 * best.strays + 8)))
@@ -25,8 +34,11 @@ fn outscores(entry: Entry, rival: Entry) -> Bool {
   has_lead = i128(entry.points) - rival.points >= min_lead
   is_far_behind = 4 * i128(rival.points) <= 3 * i128(entry.points)
 
-  // A denser packing has fewer unused bits to get wrong, so its lack of strays shows nothing.
-  if entry.packing.pair_bytes < rival.packing.pair_bytes { return has_lead and is_far_behind }
+  // A denser packing has fewer unused bits to get wrong, so its lack of strays shows nothing. A
+  // lost byte or a tape's parity can sink the right packing, and then only its text speaks for it.
+  if entry.packing.pair_bytes < rival.packing.pair_bytes {
+    return has_lead and is_far_behind and entry.text_quality() >= rival.text_quality()
+  }
 
   is_contradicted = rival.strays >= 2 * entry.strays + 8
   has_lead and (is_far_behind or is_contradicted)

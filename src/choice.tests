@@ -24,6 +24,12 @@ test "a denser packing has to be far ahead, however many strays its rival has" {
   expect clear_winner([best, Entry { packing: loose, points: 7501, strays: 999 }]) is none
 }
 
+test "a denser packing's text has to be as good as its rival's, word for word" {
+  best = Entry { packing: :nine, points: 4000, text: 4000 }
+  expect clear_winner([best, Entry { packing: :six, points: -9999, text: 3000 }]) == 0
+  expect clear_winner([best, Entry { packing: :six, points: -9999, text: 3001 }]) is none
+}
+
 test "ties, extremes and an empty list" {
   expect winner_of([]) is none
   expect winner_of([5000, 0, 5000]) is none

@@ -55,6 +55,7 @@ spec fn clearly_wins(scores: [Score], index: Int) -> Bool {
   points(best) >= 200 and every other, rival in scores {
     other == index
       or (points(best) - points(rival) >= 200
+        and not (is_denser(best, rival) and reads_better(rival, best))
         and (100 * points(rival) <= 75 * points(best)
           or (not is_denser(best, rival) and rival.strays >= 2 * best.strays + 8)))
   }
@@ -112,6 +113,7 @@ pub fn judge(take scores: List<Score>) -> Detection {
   entries = scores.map(score => choice.Entry {
     packing: score.packing,
     points: score.total(),
+    text: score.text,
     strays: score.strays,
   })
 
