@@ -45,3 +45,9 @@ code=0
 "$PROGRAM" read tape -t table -l layout -p six -o saved 2> /dev/full || code=$?
 test "$code" = 3
 test ! -e saved
+
+# The report doesn't replace records that the shell is sending to the same file.
+code=0
+"$PROGRAM" read tape -t table -l layout -p six -r both > both 2> err || code=$?
+test "$code" = 2
+grep -q overwrite err
