@@ -64,6 +64,16 @@ claim never uses files except [files.read, Outputs.save, Outputs.stream]
 claim before Outputs.save(outputs, _, _, _) { is_checked(outputs) }
 claim before Outputs.stream(outputs, _, _, _) { is_checked(outputs) }
 
+// Printing can write to a file too, so even a command that saves nothing checks each of its inputs.
+claim before input.open(path) { is_protected(path) }
+claim before read_input(path) { is_protected(path) }
+
+spec fn is_protected(path: Path) -> Bool {
+  any Outputs.check(_, inputs) returned _ {
+    any each in inputs { identical(each, path) }
+  }
+}
+
 spec fn is_checked(outputs: Outputs) -> Bool {
   any Outputs.check(checked, inputs) returned _ {
     identical(checked, outputs)
