@@ -159,7 +159,10 @@ fn detect_and_recover(
 }
 
 fn detect(file: Path, options: Definitions) -> Outcome {
-  format = read_format(options.table_file.path(), options.layout_file.path())
+  (table_file, layout_file) = (options.table_file.path(), options.layout_file.path())
+  Outputs { rows: none }.check([file, table_file, layout_file])
+
+  format = read_format(table_file, layout_file)
   found = detection.detect(input.open(file), format)
   io.with_stdout(add => add(found.summary())) catch e { fail lost_output(e) }
   if found.winner is none { :undecided } else { :clean }
@@ -219,7 +222,8 @@ fn main() -> u8 {
       Unreadable { error } => bad_input("{error}")
     }
 
-    return io.report(ending.outcome.exit_code, "recover36: {system.unquoted_line(ending.message)}")
+    message = ending.message else return ending.outcome.exit_code
+    return io.report(ending.outcome.exit_code, "recover36: {system.unquoted_line(message)}")
   }
 
   outcome.exit_code

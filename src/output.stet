@@ -9,32 +9,56 @@ import ./stop { Stop, bad_input }
 // With no path, the rows go to standard output, and the report to standard error.
 pub data Outputs { rows: Path?, report: Path? = none }
 
-fn would_replace(output: Path, other: Path) -> Bool {
-  // A device or a pipe isn't replaced, and two names that don't exist yet may still be one file.
-  stat = io.stat(output) else return io.is_within(output, other)
-  stat.kind is :file and io.is_same_file(output, other)
+// The shell may have sent a standard stream to any file, so it's checked like a named output.
+fn Outputs.rows_target(self) -> Path { @rows else "/dev/stdout" }
+fn Outputs.report_target(self) -> Path { @report else "/dev/stderr" }
+
+fn is_printed(output: Path) -> Bool {
+  output.display() is "/dev/stdout" | "/dev/stderr" | "/dev/fd/1" | "/dev/fd/2"
 }
 
-fn check_apart(output: Path?, other: Path?) {
-  (some(first), some(second)) = (output, other) else return
-  clashes = would_replace(first, second) catch e { fail bad_input("{e}") }
-  if clashes {
+fn would_replace(output: Path, other: Path) -> Bool {
+  {
+    // A device or a pipe isn't replaced, and two names that don't exist yet may still be one file.
+    stat = io.stat(output) else return io.is_within(output, other)
+    stat.kind is :file and io.is_same_file(output, other)
+  } catch e {
+    fail bad_input("{e}")
+  }
+}
+
+fn check_apart(output: Path, other: Path) {
+  claim if succeeds { would_replace(output, other) returned false }
+
+  if would_replace(output, other) {
     fail bad_input("an output would overwrite another of the command's files")
   }
+}
+
+// Saving either would throw the other away, but they can share a file if both are printed.
+fn Outputs.check_each_other(self) {
+  (rows, report) = (@rows_target(), @report_target())
+  if not (is_printed(rows) and is_printed(report)) { check_apart(rows, report) }
 }
 
 // Fails if an output would replace an input, or the other output.
 pub fn Outputs.check(self, inputs: [Path]) {
   claim if succeeds {
     every given in inputs {
-      check_apart(@rows, given) returned _ and check_apart(@report, given) returned _
+      check_apart(@rows_target(), given) returned _
+        and check_apart(@report_target(), given) returned _
     }
   }
 
-  check_apart(@rows, @report)
   for input in inputs {
-    check_apart(@rows, input)
-    check_apart(@report, input)
+    // There's no message, since it would go into the input.
+    if would_replace("/dev/stderr", input) { fail Stop { outcome: :bad_input, message: none } }
+  }
+
+  @check_each_other()
+  for input in inputs {
+    check_apart(@rows_target(), input)
+    check_apart(@report_target(), input)
   }
 }
 
@@ -75,7 +99,7 @@ pub fn Outputs.save<J: Job, E>(
       baton.rows_size
     })
 
-    check_apart(@rows, @report)
+    @check_each_other()
     report_size
   })
 
@@ -102,7 +126,7 @@ pub fn Outputs.stream<J: Job>(
     })
 
     // A link to a new file can only be recognized now that the records are saved.
-    check_apart(@rows, @report)
+    @check_each_other()
   })
 
   tally

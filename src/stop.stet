@@ -9,8 +9,8 @@ pub table Outcome | exit_code: u8 {
   undecided       | 4
 }
 
-// A run that ends early, with a message for the user.
-pub data Stop { outcome: Outcome, message: Text }
+// A run that ends early, with any message for the user.
+pub data Stop { outcome: Outcome, message: Text? }
 
 pub fn bad_input(message: Str) -> Stop { Stop { outcome: :bad_input, message } }
 
