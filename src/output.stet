@@ -50,6 +50,10 @@ pub fn Outputs.check(self, inputs: [Path]) {
     }
   }
 
+  claim if succeeds and not (is_printed(@rows_target()) and is_printed(@report_target())) {
+    check_apart(@rows_target(), @report_target()) returned _
+  }
+
   for input in inputs {
     // There's no message, since it would go into the input.
     if would_replace("/dev/stderr", input) { fail Stop { outcome: :bad_input, message: none } }
