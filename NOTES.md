@@ -4,8 +4,20 @@
 - SPEC.md doesn't say where the four unused bits of "one word in five bytes" are. Three placings
   are tested as separate packings. All packings are taken to put the most significant bits first.
   Does the office also have files in DEC's seven-bits-a-byte form, or with the bytes reversed?
+  Most such files are undecided, but about one in seven is taken for a packing that it isn't, and
+  its wrong records may then have no doubts.
 - Do any six-bit files still have a tape's parity in their top bits? Those bits count as strays, so
-  such a file needs `--packing six`, and nearly all of its records are then reported.
+  such a file needs `--packing six`, and nearly all of its records are then reported. Without
+  that option, a few such files are given a wrong packing.
+- Should a packing ever be chosen for a file that has no text? Small numbers count as evidence, so
+  about one sound file of numbers in 150 gets a wrong packing, sometimes with no doubts. The
+  alternative is always to ask, though two in three such files are identified rightly.
+- Should `read` look for a lost byte, and get back in step? After one, a five-byte file has its
+  unused bits where another five-byte packing does. So if the loss is early, that packing can win,
+  and the report may then doubt the sound start and pass the wrong records after it.
+- Will the records be opened in a spreadsheet or by a CSV reader? A `"` is written as it is, so a
+  field that starts with one makes such a reader swallow the rows after it, unless its quoting is
+  turned off. The alternative is to write a leading one as `{U+0022}`.
 - SPEC.md gives no format for the character table, the layout or the records, and no measure for
   "clearly outscores". README.md gives the ones that were chosen. Floating point and numbers of
   several words have no kind of their own, and can be read as `octal`.
@@ -30,6 +42,15 @@
 - A minus zero is written as `-0`, and counts as 0 for a range.
 - `repack` refuses an incomplete word that wouldn't end on a byte in the packing that's asked for.
 - `--out` and `--report` replace an existing file, but can't name an input or each other.
+- The same goes for a file that standard output or standard error is sent to. If standard error is
+  sent to an input, the exit code is 2 and there's no message.
+- The records and the report can share a file or a pipe if both are printed. If one is named as
+  /dev/stderr, the other may then land in the middle of one of its lines.
+- The records are saved before the report. A failure or a kill between the two leaves new records
+  beside the old report.
+- A run that's interrupted, or whose standard output is closed early, leaves a hidden file beside
+  each output that it was saving. The next save of that output removes it.
+- A `#` that starts a table line's second word is a character, and doesn't begin a comment.
 - A file that gets shorter while it's being read is unusable input. Bytes added meanwhile are ignored.
 - `repack` writes nothing, even to a pipe, if its listing has a mistake.
 - To read from a pipe, name /dev/stdin as the file.

@@ -48,6 +48,7 @@ significant.
 
 The exit code is 0 if nothing is doubtful, 1 if the output is complete but has doubts, 2 for a wrong
 option or unusable input, 3 if output couldn't be written, and 4 if no packing is clearly best.
+If the reader of standard output stops early, as `head` does, it's 141.
 
 ## Speed and memory
 
@@ -135,6 +136,9 @@ than the winner has more unused bits to get wrong, so only the 75% will do for i
 mustn't earn more for each word than the winner's. If there's no winner, `read` writes no records,
 and asks for `--packing`.
 
+A clear winner can still be wrong, above all if the file has no text, has lost a byte near its start
+or is in none of these packings. So look over some of its records.
+
 ## What's proved and what's tested
 
 The proofs are for every packing, table and layout. Most are about one piece of a file, whatever its
@@ -181,8 +185,10 @@ size. They go by src/meaning.stet, which restates the table of packings without 
 
 **Choosing a packing**
 - Proved: given the scores, a packing is named exactly when its own score meets the rule above, and
-  so never on a tie. The one pass saves nothing unless its final decision names the packing that it
-  wrote, and a second pass uses the winner of that decision or of `detect`.
+  so never on a tie. Nor does it beat one that takes more bytes, if that one has over 75% of its
+  score or more points for each word's text.
+- Proved: the one pass saves nothing unless its final decision names the packing that it wrote, and
+  a second pass uses the winner of that decision or of `detect`.
 - Only tested: the scores, which are estimates, and that those of the final decision are the whole
   file's. They're tried on damaged, short, blank and random files, and on files that are built to
   mislead the sample.
@@ -190,9 +196,11 @@ size. They go by src/meaning.stet, which restates the table of packings without 
 **Files**
 - Proved: a piece has the file's own bytes, if nothing changes the file meanwhile. That all of a
   piece's bytes were read is checked at run time.
-- Proved: no file is written until the outputs have passed a check against each input.
-- Only tested: that this check recognizes a file under another name, that the cores take every piece
-  and keep their outputs in order, and that a file is saved whole or not at all.
+- Proved: no input is read, and no output is saved, until the outputs have passed a check against
+  each input, and against each other unless both are printed.
+- Only tested: that this check recognizes a file under another name or behind a standard stream,
+  that the cores take every piece and keep their outputs in order, and that a file is saved whole or
+  not at all.
 
 The tests compare scores, records, reports, listings and repacked bytes with a bit-by-bit model and
 with plain versions, on random tables, layouts and piece sizes. The scripts in test/ run the built
