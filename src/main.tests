@@ -165,6 +165,42 @@ test "read writes no records if no packing is clear" with scenarios {
   })
 }
 
+const ledger_scores = """
+  packing            score          text   unused bits       numbers        strays
+  five-left            696           -72             0           768             0
+  five-right           384             0             0           384             0
+  five                   0             0          -384           384             6
+  nine                -116          -100          -128           112             2
+  six                 -928           -80          -880            32            15
+  packing: undecided (the file has no text)
+
+  """
+
+// The accounts are 257, 260, 263 and so on, and every note is blank.
+test "a ledger with no text isn't read until its packing is given" with scenarios {
+  var listed = "", rows = "record\tbyte\tdoubts\taccount\tflags\tnote\n"
+  for n in 0..12 {
+    listed.add("{(257 + 3 * n).to_radix(8, 6)}000{n % 2}00\n000000000000\n")
+    rows.add("{n}\t{10 * n}\t0\t{257 + 3 * n}\t000{n % 2}\t\n")
+  }
+
+  with_tool(() => {
+    write_file("listing", listed)
+    write_file("layout", "account unsigned 18\nflags octal 12\nnote text 6\n")
+    expect run_command("repack listing -p five-right -o ledger") == CommandResult {}
+
+    detected = run_command("detect ledger -t table -l layout")
+    expect detected == CommandResult { exit_code: 4, stdout: ledger_scores }
+    expect run_command("read ledger -t table -l layout") == CommandResult {
+      exit_code: 4,
+      stderr: "{ledger_scores}recover36: check the table and the layout, or give --packing\n",
+    }
+
+    given = run_command("read ledger -t table -l layout -p five-right")
+    expect given.exit_code == 0 and given.stdout == rows
+  })
+}
+
 test "read's outputs can't replace its inputs or each other" with scenarios {
   outputs =
     each("-o tape", "-o table", "-o layout", "-r tape", "-r table", "-r layout", "-o x -r ./x")
