@@ -1,7 +1,7 @@
 import random
 import ./detection
 import ./model
-import ./samples { OldCode, Sample }
+import ./samples { OldCode, Recipe, Sample }
 import ./words
 
 fn chosen(bytes: [u8], format: Format) -> Packing? {
@@ -81,7 +81,7 @@ fn plain_points(number: Number, record: [u64]) -> Int {
   8 * (number.span.width - value.magnitude.bit_width() - number.span.width.bit_width()).clamp(-1, 8)
 }
 
-test "every packing gets the plain version's score" (recipe: samples.Recipe) {
+test "every packing gets the plain version's score" (recipe: Recipe) {
   (format, bytes) = recipe.make()
   expect detection.detect(:held(copy bytes), format, recipe.piece_bytes).scores
     == Packing.all.map(packing => plain_score(packing, bytes, format))
@@ -166,4 +166,55 @@ test "no packing is chosen for noise, zeros or an empty file" {
   expect chosen(List.filled_by(20_000, _ => u8(rng.below(256))), format) is none
   expect chosen(List.filled(20_000, u8(0)), format) is none
   expect chosen([], format) is none
+}
+
+// Where each character of a file's first words starts, among its data bits.
+fn character_starts(format: Format, word_count: Int) -> List<Int> {
+  var starts = List<Int>()
+  for word in 0..word_count {
+    for run in format.layout.runs {
+      if run.word != word % format.layout.record_words() { continue }
+      for bit in run.bit..run.bit + run.width by format.charset.bits {
+        starts.push(36 * word + bit)
+      }
+    }
+  }
+
+  starts
+}
+
+// This works from README.md's words, on a file's data bits.
+fn plain_has_text(packing: Packing, bytes: [u8], format: Format) -> Bool {
+  bits = model.data_bits(packing, bytes)
+  character_starts(format, bits.size / 36).any(start => {
+    code = model.number(bits[start..][..format.charset.bits])
+    code != 0 and format.charset.chars[code] != ' '
+  })
+}
+
+// A file of numbers whose text fields are blank, but for one character at most. It ends anywhere.
+fn nearly_blank(recipe: Recipe) -> (Format, List<u8>) {
+  (format, sound) = recipe.make()
+  (chars, width) = (format.charset.chars, format.charset.bits)
+  var rng = random.new(recipe.seed), bits = model.data_bits(recipe.packing, sound)
+  bits.truncate(36 * (1 + rng.below(bits.size / 36)))
+
+  blanks = List.filled_by(chars.size, code => code).filter(code => code == 0 or chars[code] == ' ')
+  starts = character_starts(format, bits.size / 36)
+  odd_one = [rng.below(starts.size), starts.size - 1, starts.size][rng.below(3)]
+  for at, start in starts {
+    code = if at == odd_one { rng.below(chars.size) } else { blanks[rng.below(blanks.size)] }
+    bits[start..][..width].copy_from(model.bits_of(code, width))
+  }
+
+  bytes = model.packed(recipe.packing, bits)
+  (format, copy bytes[..bytes.size - rng.below(3)])
+}
+
+test "a file is undecided for having no text just if some packing finds none" (recipe: Recipe) {
+  (format, bytes) = nearly_blank(recipe)
+  found = detection.detect(:held(copy bytes), format, recipe.piece_bytes)
+  has_text = Packing.all.all(packing => plain_has_text(packing, bytes, format))
+  expect has_text or found.winner is none
+  expect found.summary().ends_with("packing: undecided (the file has no text)\n") == not has_text
 }
