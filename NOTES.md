@@ -9,9 +9,6 @@
 - Do any six-bit files still have a tape's parity in their top bits? Those bits count as strays, so
   such a file needs `--packing six`, and nearly all of its records are then reported. Without
   that option, a few such files are given a wrong packing.
-- Should a packing ever be chosen for a file that has no text? Small numbers count as evidence, so
-  about one sound file of numbers in 150 gets a wrong packing, sometimes with no doubts. The
-  alternative is always to ask, though two in three such files are identified rightly.
 - Should `read` look for a lost byte, and get back in step? After one, a five-byte file has its
   unused bits where another five-byte packing does. So if the loss is early, that packing can win,
   and the report may then doubt the sound start and pass the wrong records after it.
@@ -29,12 +26,16 @@
 4. A word or a record that the end of the file cuts short is shown, with its position.
 5. Every record comes out once, in order, with the values that its bits hold.
 6. My source file, table and layout are never overwritten.
+7. No packing is ever chosen for me when my file has no text, whatever its size, and wherever the
+   output goes.
 
 ## Other rules
 - A file has one packing and one layout, and its first record starts at its first byte. After a lost
   byte, the records are read as they fall, and no attempt is made to get back in step.
 - Four zero bits after an odd number of `nine` words are padding. They're mentioned, but aren't a
   doubt. If they aren't zero, they're an incomplete word.
+- In deciding whether a file has text, a space is U+0020 alone. A tab or a no-break space is text,
+  unless its code is 0.
 - Two packings that tie are undecided, even if they'd give the same words.
 - Several codes may stand for one character, but a code can be given only once.
 - A record has at most 262,144 words, which is all that an 18-bit address reaches.

@@ -47,7 +47,7 @@ significant.
 | `repack LISTING -p PACKING [-o OUT]` | Packs such a listing into bytes, with unused bits as zeros. |
 
 The exit code is 0 if nothing is doubtful, 1 if the output is complete but has doubts, 2 for a wrong
-option or unusable input, 3 if output couldn't be written, and 4 if no packing is clearly best.
+option or unusable input, 3 if output couldn't be written, and 4 if the packing is undecided.
 If the reader of standard output stops early, as `head` does, it's 141.
 
 ## Speed and memory
@@ -67,7 +67,8 @@ outputs, so they vary with the disk. With only AVX2, `read` takes about twice as
 
 It's quickest if `-o` and `-r` name plain files, and not pipes, devices or links. A large file is
 then scored and written in one pass, under the packing that a sample suggests. That work is thrown
-away unless the whole file's scores choose the same packing.
+away unless the whole file's scores choose the same packing. If the sample suggests none, or has no
+text, the file is scored first, and then read again to be written.
 
 ## Packings
 
@@ -136,8 +137,15 @@ than the winner has more unused bits to get wrong, so only the 75% will do for i
 mustn't earn more for each word than the winner's. If there's no winner, `read` writes no records,
 and asks for `--packing`.
 
-A clear winner can still be wrong, above all if the file has no text, has lost a byte near its start
-or is in none of these packings. So look over some of its records.
+A file with no text always needs `--packing`, whatever its scores. It has none if, under at least one
+of the five packings, every character of its text fields is a space or has code 0. So an empty file
+has none, and nor has one whose layout has no text field. All of the file's whole words count, even
+in a record that's cut short, but an incomplete final word doesn't. Any other character is text,
+even an unknown one, and one is enough.
+
+A clear winner can still be wrong, above all if the file has lost a byte near its start or is in
+none of these packings. A file with very little text can still be misjudged too, since its numbers
+then decide. So look over some of the records.
 
 ## What's proved and what's tested
 
@@ -184,14 +192,16 @@ size. They go by src/meaning.stet, which restates the table of packings without 
   for unused bits and scrambled text, grouping the lines into stretches, and the exit codes.
 
 **Choosing a packing**
-- Proved: given the scores, a packing is named exactly when its own score meets the rule above, and
-  so never on a tie. Nor does it beat one that takes more bytes, if that one has over 75% of its
-  score or more points for each word's text.
+- Proved: given the scores, a packing is named exactly when all five found text and its own score
+  meets the rule above, and so never on a tie. Nor does it beat one that takes more bytes, if that
+  one has over 75% of its score or more points for each word's text.
+- Proved: a packing finds text in a piece just if one of its whole words has some, and adding up two
+  scores finds text just if either did.
 - Proved: the one pass saves nothing unless its final decision names the packing that it wrote, and
   a second pass uses the winner of that decision or of `detect`.
-- Only tested: the scores, which are estimates, and that those of the final decision are the whole
-  file's. They're tried on damaged, short, blank and random files, and on files that are built to
-  mislead the sample.
+- Only tested: the scores, which are estimates, and that the final decision's scores and search for
+  text cover the whole file. They're tried on damaged, short, blank and random files, and on files
+  that are built to mislead the sample.
 
 **Files**
 - Proved: a piece has the file's own bytes, if nothing changes the file meanwhile. That all of a

@@ -1,6 +1,7 @@
 // Splits words into characters and looks them up, with vector instructions.
 import ./charset { CodeBits }
 import ./lanes { ByteRow, Row, bytes_by }
+import ./layout { Span }
 
 // A byte for each code of the widest character set.
 pub type Lookup = [u8; 512]
@@ -27,6 +28,17 @@ pub spec fn code_in(lane: u64, bits: CodeBits, index: Int) -> Int {
   require 0 <= index < 36 / bits
 
   (lane >> (64 - bits * (index + 1))) & ((u64(1) << bits) - 1)
+}
+
+pub proof fn a_code_moves_to_the_top(run: Span, word: u64, bits: CodeBits, index: Int) {
+  require 0 <= index < run.width / bits
+
+  claim index < 36 / bits
+  claim code_in(run.at_top(word), bits, index) == run.code(word, bits, index) by {
+    unfold layout.bits_at(word, run.bit + index * bits, bits)
+  }
+
+  prove index < 6 and (index + 1) * bits <= run.width
 }
 
 // Each lane's characters start at its top bit, and the bits after them have to be zero. Pass a

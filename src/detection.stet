@@ -9,9 +9,14 @@ import ./meaning { pair_size }
 import ./packing { Packing }
 
 pub type Detection { pub readonly scores: Scores, pub readonly winner: Packing? }
-  // A packing wins just if its own score clearly beats the rest.
+  // There's no winner if any packing finds no text.
+  claim every score in @scores { score.has_text or @winner is none }
+
+  // Otherwise, a packing wins just if its own score clearly beats the rest.
   claim every at, score in @scores {
-    if clearly_wins(@scores, at) { @winner == score.packing }
+    if clearly_wins(@scores, at) and (every each in @scores { each.has_text }) {
+      @winner == score.packing
+    }
   }
   claim if @winner is some(packing) {
     any at, score in @scores { score.packing == packing and clearly_wins(@scores, at) }
@@ -107,8 +112,14 @@ fn score_pieces(input: Input, format: Format, size: Size, spacing: Size) -> Scor
   totals
 }
 
+// A wrong packing can make text out of numbers, so every packing has to find some.
+fn has_text(scores: [Score]) -> Bool { scores.all(score => score.has_text) }
+
 pub fn judge(take scores: List<Score>) -> Detection {
   claim result.scores == scores
+
+  // Numbers alone can favor a wrong packing, which drops some of their bits and so shrinks them.
+  if not has_text(scores) { return Detection { scores, winner: none } }
 
   entries = scores.map(score => choice.Entry {
     packing: score.packing,
@@ -132,6 +143,7 @@ pub fn Detection.summary(self) -> Text {
 
   text + match @winner {
     some(packing) => "packing: {packing.label} (it clearly outscores the others)\n"
+    none if not has_text(@scores) => "packing: undecided (the file has no text)\n"
     none => "packing: undecided (none clearly outscores the others)\n"
   }
 }
@@ -142,8 +154,8 @@ fn row(label: Str, cells: [Text]) -> Text {
 
 test "the summary ranks the packings" {
   detection = judge([
-    Score { packing: :nine, text: -5, strays: 2 },
-    Score { packing: :six, text: 1000, unused_bits: 200, numbers: 30 },
+    Score { packing: :nine, text: -5, strays: 2, has_text: true },
+    Score { packing: :six, text: 1000, unused_bits: 200, numbers: 30, has_text: true },
   ])
   expect detection.summary() == """
     packing            score          text   unused bits       numbers        strays

@@ -3,12 +3,14 @@
 // A score estimates how much likelier the file's bytes are under the packing than as random bytes,
 // as a logarithm. So a test counts for as much as it was hard to pass, and a packing with no unused
 // bits gains nothing from having none to get wrong. Zeros fit every packing, and score nothing.
+import ./blanks { TextFinder }
 import ./characters { Lookup }
 import ./charset { Charset, CodeBits, is_symbol }
 import ./format { Format }
 import ./input { Input, Window }
 import ./lanes
 import ./layout { Layout, Number, Range }
+import ./meaning
 import ./number { Notation }
 import ./packing { Packing }
 import ./tile { Tile, max_groups }
@@ -37,6 +39,9 @@ pub data Score {
 
   // Counts the bytes where the packing's unused bits are set, and the words where the layout's are.
   strays: Size = 0,
+
+  // A text field has more than spaces and zeros, in one of the whole words.
+  has_text: Bool = false,
 }
 
 pub fn Score.total(self) -> Int { @text + @unused_bits + @numbers }
@@ -56,6 +61,9 @@ pub fn no_scores() -> Scores {
 
 pub fn add_scores(edit totals: Scores, more: Scores) {
   claim if has_every_packing(old totals) { has_every_packing(totals) }
+  claim every at, total in totals {
+    total.has_text == ((old totals)[at].has_text or more[at].has_text)
+  }
 
   for at, edit total in totals { total.add(more[at]) }
 }
@@ -65,6 +73,7 @@ fn Score.add(edit self, more: Score) {
   @unused_bits += more.unused_bits
   @numbers += more.numbers
   @strays += more.strays
+  @has_text = @has_text or more.has_text
 }
 
 pub fn Score.times(self, factor: Size) -> Score {
@@ -74,13 +83,15 @@ pub fn Score.times(self, factor: Size) -> Score {
     unused_bits: @unused_bits * factor,
     numbers: @numbers * factor,
     strays: @strays * factor,
+    has_text: @has_text,
   }
 }
 
-pub type Scorer { format: read Format, lookup: Lookup }
+pub type Scorer { format: read Format, lookup: Lookup, finder: TextFinder }
+  claim @finder.chars == @format.charset.chars
 
 pub fn Scorer.new(format: Format) -> Scorer {
-  Scorer { format, lookup: character_points(format.charset) }
+  Scorer { format, lookup: character_points(format.charset), finder: TextFinder(format.charset) }
 }
 
 pub fn Scorer.new_tile(self) -> Tile { Tile(@format.layout.record_words()) }
@@ -97,7 +108,7 @@ pub fn Scorer.score(self, window: Window, from: Size, to: Size, edit tile: Tile)
     start = from.round_up(pair_bytes)
     bytes = window.between(start, to.round_up(pair_bytes))
     previous = if start == 0 or bytes.is_empty() { 0 } else { window.between(start - 1, start)[0] }
-    score_part(packing, previous, bytes, @format, @lookup, edit tile)
+    score_part(packing, previous, bytes, @format, @lookup, @finder, edit tile)
   })
 }
 
@@ -129,15 +140,40 @@ fn score_part(
   bytes: [u8],
   format: Format,
   lookup: Lookup,
+  finder: TextFinder,
   edit tile: Tile,
 ) -> Score {
+  proved require finder.chars == format.charset.chars
+  require tile.record_words == format.layout.record_words()
+
+  claim result.has_text == blanks.has_text(format, packing, bytes)
+  claim tile.record_words == old tile.record_words
+
   (clear_bits, stray_bytes) = count_unused(packing, previous, bytes)
   var total = Score { packing, strays: stray_bytes }
-  for at in 0..bytes.size by packing.size_of(tile.capacity() * format.layout.record_words()) {
-    tile.fill(packing, bytes[at..])
-    total.add_tile(tile, format, lookup)
+  spec var first = 0
+  spec size = format.layout.record_words()
+  prove not blanks.records_have_text(format, packing, bytes, 0) by {
+    unfold blanks.records_have_text(format, packing, bytes, 0)
   }
 
+  for at in 0..bytes.size by packing.size_of(tile.capacity() * format.layout.record_words()) {
+    invariant tile.record_words == size and first >= 0 and first % 2 == 0
+    invariant at == meaning.first_byte(packing, first * size)
+      or min(at, meaning.first_byte(packing, first * size)) >= bytes.size
+    invariant total.has_text == blanks.records_have_text(format, packing, bytes, first)
+
+    tile.fill(packing, bytes[at..])
+    proof blanks.a_tile_adds_its_text(format, packing, bytes, first, at, tile)
+    spec first += 8 * tile.groups
+    total.add_tile(tile, format, lookup)
+    if not total.has_text {
+      whole_words = packing.whole_words(bytes.size - at)
+      total.has_text = finder.finds_any(format.charset.bits, format.layout.runs, tile, whole_words)
+    }
+  }
+
+  proof blanks.no_text_follows_the_end(format, packing, bytes, first)
   Score { ..total, unused_bits: clear_bits * points_per_bit + total.strays * fault_points }
 }
 

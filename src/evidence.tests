@@ -8,6 +8,12 @@ fn chosen(bytes: [u8], format: Format) -> Packing? {
   detection.detect(:held(copy bytes), format).winner
 }
 
+// What the scores would choose if the file had text, as they do when it has very little.
+fn favored(bytes: [u8], format: Format) -> Packing? {
+  scores = detection.detect(:held(copy bytes), format).scores
+  detection.judge(scores.map(each_score => Score { ..each_score, has_text: true })).winner
+}
+
 fn score(packing: Packing, bytes: [u8], format: Format) -> Score {
   detection.detect(:held(copy bytes), format, piece_bytes: 30_000).scores[Int(packing)]
 }
@@ -33,16 +39,23 @@ test "each test earns the points that README.md gives" {
     unused_bits: -64,
     numbers: (11 - 2 - 4) * 8,
     strays: 1,
+    has_text: true,
   }
 
   narrow = samples.format_of("bits 6\n1 A", "a text 2\nb unsigned 24 5..9")
-  expect score(:six, [1, 2, 0, 0, 0x40, 4], narrow)
-    == Score { packing: :six, text: 6 * 8 - 64, unused_bits: 2 * 16 - 64, numbers: -64, strays: 1 }
+  expect score(:six, [1, 2, 0, 0, 0x40, 4], narrow) == Score {
+    packing: :six,
+    text: 6 * 8 - 64,
+    unused_bits: 2 * 16 - 64,
+    numbers: -64,
+    strays: 1,
+    has_text: true,
+  }
 }
 
 // Scores a file a byte, a character and a number at a time.
 fn plain_score(packing: Packing, bytes: [u8], format: Format) -> Score {
-  var total = Score { packing }
+  var total = Score { packing, has_text: plain_has_text(packing, bytes, format) }
   for at, byte in bytes {
     unused = packing.unused.be_bytes()[at % packing.size_of(1)]
     if (byte & unused) != 0 {
@@ -95,13 +108,16 @@ test "a score counts every piece" {
   expect score(packing, bytes, format).total() == 1100 * score(packing, two_records, format).total()
 }
 
-test "every packing of every sample is identified, even with 1% of its bytes damaged" {
+test "every packing of every sample with text is identified, even with 1% of its bytes damaged" {
   (sample, packing) = (each(Sample.all), each(Packing.all))
+  expected: Packing? = if sample is :only_numbers { none } else { packing }
   var bytes = file_of(sample, packing, 200, 1, 1), rng = random.new(2)
-  expect chosen(bytes, sample.format()) == packing
+  expect favored(bytes, sample.format()) == packing
+  expect chosen(bytes, sample.format()) == expected
 
   for _ in 0..bytes.size / 100 { bytes[rng.below(bytes.size)] = u8(rng.below(256)) }
-  expect chosen(bytes, sample.format()) == packing
+  expect favored(bytes, sample.format()) == packing
+  expect chosen(bytes, sample.format()) == expected
 }
 
 test "a short or mostly blank file is never given the wrong packing" (
@@ -112,12 +128,12 @@ test "a short or mostly blank file is never given the wrong packing" (
   seed: u32,
 ) {
   bytes = file_of(sample, packing, records, 1 + spacing % 16, seed)
-  expect (chosen(bytes, sample.format()) else packing) == packing
+  expect (favored(bytes, sample.format()) else packing) == packing
 }
 
 test "a few numbers that another packing cuts in two don't decide a file" {
   bytes = file_of(:only_numbers, :five_right, 48, 7, 2)
-  expect (chosen(bytes, Sample.only_numbers.format()) else :five_right) == :five_right
+  expect (favored(bytes, Sample.only_numbers.format()) else :five_right) == :five_right
 }
 
 test "mostly blank card images are identified, though the five-byte packings read spaces alike" {
@@ -136,7 +152,7 @@ test "a packing that fits most of a file doesn't beat one that fits all of it" {
   // Numbers below 16 are the same bytes in `five` and `five-right`.
   values = List.filled_by(1000, at => if at % 100 == 0 { 1000 } else { at % 16 })
   bytes = model.packed(:five_right, values.flat_map(value => model.bits_of(value, 36)))
-  expect (chosen(bytes, Sample.only_numbers.format()) else :five_right) == :five_right
+  expect (favored(bytes, Sample.only_numbers.format()) else :five_right) == :five_right
 }
 
 test "a byte lost near the end doesn't hand a close contest to nine" {
@@ -163,9 +179,9 @@ test "wherever card images lose a byte, they aren't taken for a denser packing" 
 test "no packing is chosen for noise, zeros or an empty file" {
   format = each(Sample.all).format()
   var rng = random.new(3)
-  expect chosen(List.filled_by(20_000, _ => u8(rng.below(256))), format) is none
-  expect chosen(List.filled(20_000, u8(0)), format) is none
-  expect chosen([], format) is none
+  expect favored(List.filled_by(20_000, _ => u8(rng.below(256))), format) is none
+  expect favored(List.filled(20_000, u8(0)), format) is none
+  expect favored([], format) is none
 }
 
 // Where each character of a file's first words starts, among its data bits.
@@ -214,7 +230,22 @@ fn nearly_blank(recipe: Recipe) -> (Format, List<u8>) {
 test "a file is undecided for having no text just if some packing finds none" (recipe: Recipe) {
   (format, bytes) = nearly_blank(recipe)
   found = detection.detect(:held(copy bytes), format, recipe.piece_bytes)
-  has_text = Packing.all.all(packing => plain_has_text(packing, bytes, format))
-  expect has_text or found.winner is none
+  findings = Packing.all.map(packing => plain_has_text(packing, bytes, format))
+  expect found.scores.map(each_score => each_score.has_text) == findings
+
+  has_text = not findings.has(false)
+  expect found.winner == if has_text { favored(bytes, format) } else { none }
   expect found.summary().ends_with("packing: undecided (the file has no text)\n") == not has_text
+}
+
+test "any character but a space or code 0 is text, once its word is whole" {
+  format = samples.format_of("bits 6\n0 @\n1 space\n2 A\n3 U+0009\n4 U+00A0", "a text 18")
+  (packing, code) = (each(Packing.all), each(0..6))
+  for at in 0..36 {
+    codes = List.filled_by(36, place => if place == at { code } else { place % 2 })
+    bytes = model.packed(packing, codes.flat_map(value => model.bits_of(value, 6)))
+    end = packing.size_of(at / 6 + 1)
+    expect score(packing, bytes[..end], format).has_text == (code > 1)
+    expect not score(packing, bytes[..end - 1], format).has_text
+  }
 }

@@ -88,11 +88,17 @@ test "detect names the packing" with scenarios {
 }
 
 test "detect exits with 4 if no packing is clear" with scenarios {
+  (bytes, reason) = each(
+    (List.filled(900, u8(0xff)), "none clearly outscores the others"),
+    (List.filled(900, u8(0)), "the file has no text"),
+    (List<u8>(), "the file has no text"),
+  )
+
   with_tool(() => {
-    write_file("tape", List.filled(900, u8(0)))
+    write_file("tape", bytes)
     run = run_command("detect tape -t table -l layout")
     expect run.exit_code == 4
-    expect run.stdout.ends_with("packing: undecided (none clearly outscores the others)\n")
+    expect run.stdout.ends_with("packing: undecided ({reason})\n")
   })
 }
 
@@ -153,8 +159,9 @@ test "the report is still printed when only the records are saved" with scenario
 }
 
 test "read writes no records if no packing is clear" with scenarios {
+  byte = each(u8(0), u8(0xff))
   with_tool(() => {
-    write_file("tape", List.filled(900, u8(0)))
+    write_file("tape", List.filled(900, byte))
     scores = run_command("detect tape -t table -l layout").stdout
     expect run_command("read tape -t table -l layout -o rows") == CommandResult {
       exit_code: 4,
@@ -198,6 +205,41 @@ test "a ledger with no text isn't read until its packing is given" with scenario
 
     given = run_command("read ledger -t table -l layout -p five-right")
     expect given.exit_code == 0 and given.stdout == rows
+  })
+}
+
+// A word in `six`, with an account and an amount.
+fn ledger_numbers(n: u8) -> List<u8> { [1, n, n, 1, 2 * n, 2 * n - 1] }
+
+test "a file has no text if its layout has no text field" with scenarios {
+  with_tool(() => {
+    write_file("tape", List.filled_by(12, n => ledger_numbers(u8(n + 1))).join([]))
+    write_file("layout", "account unsigned 18\namount signed 18\n")
+    run = run_command("read tape -t table -l layout")
+    expect run.exit_code == 4 and run.stdout == ""
+    expect run.stderr.contains("packing: undecided (the file has no text)\n")
+  })
+}
+
+test "spaces aren't text, whatever their code, but one last letter is" with scenarios {
+  var bytes = List<u8>(), rows = "record\tbyte\tdoubts\taccount\tamount\tnote"
+  for n in 0..8 {
+    bytes.extend(ledger_numbers(u8(n + 1)) + List.filled(6, u8(5)))
+    rows.add("\n{n}\t{12 * n}\t0\t{4161 + 65 * n}\t{4225 + 130 * n}\t")
+  }
+
+  with_tool(() => {
+    write_file("table", "bits 6\n05 space\n06 ABCDEFGHIJKLMNOPQRSTUVWXYZ\n60 0123456789\n")
+    write_file("layout", "account unsigned 18\namount signed 18\nnote text 6\n")
+    write_file("tape", bytes)
+    blank = run_command("read tape -t table -l layout")
+    expect blank.exit_code == 4 and blank.stdout == ""
+    expect blank.stderr.contains("packing: undecided (the file has no text)\n")
+
+    write_file("tape", bytes[..95] + [0o35])
+    run = run_command("read tape -t table -l layout")
+    expect run.exit_code == 0 and run.stdout == "{rows}     X\n"
+    expect run.stderr.contains("packing: six (it clearly outscores the others)\n")
   })
 }
 

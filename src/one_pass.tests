@@ -22,6 +22,7 @@ fn recover() -> Str {
   scores = Packing.all.map(packing => evidence.Score {
     packing,
     text: if packing == Packing.from_name(winner) { 1000 } else { text },
+    has_text: true,
   })
 
   match attempt(tape, format, outputs, detection.judge(scores)) {

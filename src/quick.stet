@@ -518,7 +518,7 @@ inline fn translate(glyphs: Glyphs, bits: CodeBits, run: Span, row: Row) -> Tran
   prove every k in 0..8 {
     every j in 0..count { codes.code(bits, 8 * k + j) == run.code(row[k], bits, j) }
   } by {
-    a_code_moves_to_the_top(run, row[k], bits, j)
+    characters.a_code_moves_to_the_top(run, row[k], bits, j)
   }
 
   text = row_of(codes.look_up(bits, glyphs.bytes))

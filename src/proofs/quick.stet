@@ -69,17 +69,6 @@ spec fn is_looked_up(
   every j in 0..min(run.width / bits, 8) { lane_byte(lane, j) == lookup[run.code(word, bits, j)] }
 }
 
-proof fn a_code_moves_to_the_top(run: Span, word: u64, bits: CodeBits, index: Int) {
-  require 0 <= index < run.width / bits
-
-  claim index < 36 / bits
-  claim characters.code_in(run.at_top(word), bits, index) == run.code(word, bits, index) by {
-    unfold layout.bits_at(word, run.bit + index * bits, bits)
-  }
-
-  prove index < 6 and (index + 1) * bits <= run.width
-}
-
 proof fn ascii_text_is_known(
   glyphs: Glyphs,
   bits: CodeBits,
