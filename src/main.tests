@@ -243,6 +243,44 @@ test "spaces aren't text, whatever their code, but one last letter is" with scen
   })
 }
 
+test "a quote is marked just if it starts a field" with scenarios {
+  people = [
+    ("ADAMS, JOHN", "CENSUS"),
+    ("LI, WEI", `"`),
+    (`"BOB" SMITH`, "LABOR"),
+    (`BROWN, "AL"`, ` "`),
+    (`""`, `A"`),
+  ]
+
+  bits = people.flat_map(((name, office)) => samples.sixbit(name, 12) + samples.sixbit(office, 6))
+  with_tool(() => {
+    write_file("tape", model.packed(:six, bits))
+    write_file("layout", "name text 12\noffice text 6\n")
+    expect run_command("read tape -t table -l layout -p six") == CommandResult {
+      stdout: "record\tbyte\tdoubts\tname\toffice\n"
+        + "0\t0\t0\tADAMS, JOHN\tCENSUS\n"
+        + "1\t18\t0\tLI, WEI\t\{U+0022}\n"
+        + "2\t36\t0\t\{U+0022}BOB\" SMITH\tLABOR\n"
+        + "3\t54\t0\tBROWN, \"AL\"\t \"\n"
+        + "4\t72\t0\t\{U+0022}\"\tA\"\n",
+      stderr: "packing: six (it was given)\n5 records, 0 doubtful, in 0 stretches\n",
+    }
+  })
+}
+
+test "a quote is marked if it starts a name or a cut field" with scenarios {
+  with_tool(() => {
+    write_file("tape", model.packed(:six, samples.sixbit(`ADAMS, JOHN CENSUS"BO`, 21)))
+    write_file("layout", "\"name text 12\noffice text 6\n")
+    run = run_command("read tape -t table -l layout -p six")
+    expect run.exit_code == 1 and run.stderr.contains("incomplete")
+    expect run.stdout
+      == "record\tbyte\tdoubts\t\{U+0022}name\toffice\n"
+        + "0\t0\t0\tADAMS, JOHN\tCENSUS\n"
+        + "1\t18\t1\t\{U+0022}BO\{cut}\t\{cut}\n"
+  })
+}
+
 test "read's outputs can't replace its inputs or each other" with scenarios {
   outputs =
     each("-o tape", "-o table", "-o layout", "-r tape", "-r table", "-r layout", "-o x -r ./x")
