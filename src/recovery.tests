@@ -3,6 +3,7 @@ import ./model
 import ./packing { Packing }
 import ./plain { Output }
 import ./samples { sixbit }
+import ./charset
 
 fn recovered(packing: Packing, bytes: [u8], format: Format, piece_bytes: Size = 50_000) -> Output {
   var rows = List<u8>(), report = List<u8>()
@@ -178,4 +179,68 @@ test "a lost byte is noticed, though every code is known and no bit is unused" {
   output = recovered(:nine, bytes, sample.format())
   expect output.report.starts_with("stretch 1 begins at record 100\n")
   expect output.doubtful > 50
+}
+
+// Reads as a spreadsheet does. A field that starts with a quote goes on until that's closed.
+fn csv_rows(text: Str) -> List<List<Text>> {
+  var rows = List<List<Text>>(), row = List<Text>(), cell = ""
+  var is_start = true, has_quotes = false, is_open = false
+  for char in text.chars {
+    has_quotes = if is_start { char == '"' } else { has_quotes }
+    is_start = false
+    if has_quotes and char == '"' {
+      is_open = not is_open
+    } else if is_open or char is not '\t' | '\n' | '\r' {
+      cell.push_char(char)
+    } else {
+      row.push(replace(edit cell, ""))
+      if char != '\t' { rows.push(replace(edit row, [])) }
+      is_start = true
+    }
+  }
+
+  rows
+}
+
+// Most codes are letters, so that both writers get their share of the records.
+fn awkward_format(bits: charset.CodeBits, sizes: [samples.Length], edit rng: random.Rng) -> Format {
+  var table_text = "bits {bits}\n", layout_text = ""
+  for code in 0..1 << bits {
+    char = match rng.below(100) {
+      0 => continue
+      1 | 2 => ["U+0009", "U+000A", "U+000D", "U+0000", "\\", "Δ"][rng.below(6)]
+      3..=14 => `"`
+      15..=29 => "space"
+      else => "A"
+    }
+
+    table_text.add("{code.to_radix(8)} {char}\n")
+  }
+
+  for index, size in sizes {
+    name = ["f{index}", "\"{index}", "f{index}\"", "\"\"{index}\""][rng.below(4)]
+    layout_text.add("{name} {if rng.below(4) == 0 { "signed" } else { "text" }} {size}\n")
+  }
+
+  samples.format_of(table_text, layout_text)
+}
+
+test "a CSV reader finds a row for each record and a column for each field" (
+  packing: Packing,
+  bits: charset.CodeBits,
+  sizes: List<samples.Length>,
+  seed: u32,
+) {
+  var rng = random.new(seed)
+  format = awkward_format(bits, [1] + sizes.first_items(4), edit rng)
+  words = format.layout.unused.repeat(20).map(unused => rng.below(1 << 36) & ~Int(unused))
+  whole = model.packed(packing, words.flat_map(word => model.bits_of(word, 36)))
+  bytes = whole[..whole.size - rng.below(format.pair_bytes(packing) / 2 - 1)]
+
+  output = recovered(packing, bytes, format, 100)
+  rows = csv_rows(output.rows)
+  expect rows.size == 1 + 20
+  expect rows.all(row => row.size == 3 + format.layout.fields.size)
+  expect rows.map(row => row.join("\t") + "\n").join("") == output.rows
+  expect output == plain.recover(Source(packing, bytes), format)
 }
