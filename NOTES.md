@@ -12,9 +12,6 @@
 - Should `read` look for a lost byte, and get back in step? After one, a five-byte file has its
   unused bits where another five-byte packing does. So if the loss is early, that packing can win,
   and the report may then doubt the sound start and pass the wrong records after it.
-- Will the records be opened in a spreadsheet or by a CSV reader? A `"` is written as it is, so a
-  field that starts with one makes such a reader swallow the rows after it, unless its quoting is
-  turned off. The alternative is to write a leading one as `{U+0022}`.
 - SPEC.md gives no format for the character table, the layout or the records, and no measure for
   "clearly outscores". README.md gives the ones that were chosen. Floating point and numbers of
   several words have no kind of their own, and can be read as `octal`.
@@ -28,6 +25,8 @@
 6. My source file, table and layout are never overwritten.
 7. No packing is ever chosen for me when my file has no text, whatever its size, and wherever the
    output goes.
+8. A CSV reader set to tabs, with its usual quoting, finds one row for each record and one column
+   for each field.
 
 ## Other rules
 - A file has one packing and one layout, and its first record starts at its first byte. After a lost

@@ -55,7 +55,8 @@ If the reader of standard output stops early, as `head` does, it's 141.
 A file is read in pieces of about 256 KB, on every core, so memory doesn't grow with its size. Only
 input from a pipe is held whole. These times are for cached files of 1.4 to 1.9 GB, with a byte in
 10,000 damaged, on four cores with AVX-512. They include detecting the packing and syncing the
-outputs, so they vary with the disk. With only AVX2, `read` takes about twice as long.
+outputs, so they vary with the disk. With only AVX2, `read` takes about twice as long. If every
+record has a field that starts with `"`, it takes two or three times as long.
 
 | Job | Seconds | Memory |
 |-|-|-|
@@ -117,7 +118,10 @@ The report has a line, with its position, for each of these:
 - Text that looks scrambled, as it does after a lost byte: symbols of five kinds or more make up
   over a third of a record's known characters, apart from spaces.
 
-A known control character or `{` is no doubt, but is written as in `{U+0009}`.
+A known control character or `{` is no doubt, but is written as in `{U+0009}`. Likewise, a `"` that's
+the first character of a field, or of its name in the first line, is written as `{U+0022}`. So a CSV
+reader that's set to tabs finds a row for each record and a column for each field. Any other `"`
+stays as it is, even after a leading space.
 
 ## How a packing is chosen
 
@@ -177,6 +181,8 @@ size. They go by src/meaning.stet, which restates the table of packings without 
   describes.
 - Proved: a number is negative just when its sign bit is set, and its sign and magnitude, put back
   in its notation, are the bits in its place. Both writers make exactly its digits.
+- Proved: the quick writer hands on every record that has a field that starts with `"`.
+- Only tested: the slow writer's mark for that `"`, and that a CSV reader finds every row and column.
 - Only tested: splitting a layout into lines and words, reading its ranges, and the list of its
   unused bits. So are the text of a text field, the first three columns, and joining the fields
   into a row.

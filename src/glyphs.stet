@@ -76,3 +76,11 @@ fn needs_escape(char: Char) -> Bool { char == '{' or char.is_unsafe_to_print() }
 fn spelling(char: Char) -> Text {
   if needs_escape(char) { "\{U+{Int(char).hex(4).upper_ascii()}}" } else { "{char}" }
 }
+
+// A CSV reader takes a field that starts with a quote to go on until the next, even in a later row.
+// Call this once the field at `start` has been written.
+pub fn mark_leading_quote(edit rows: List<u8>, start: Size) {
+  claim rows.get(start) != '"'
+
+  if rows.get(start) == '"' { rows.replace_range(start, start + 1, "\{U+0022}") }
+}

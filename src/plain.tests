@@ -58,6 +58,7 @@ fn Record.doubt(self, offset: Int, bit: Int, message: Str, edit reading: Reading
 }
 
 fn Record.read_text(self, name: Str, runs: [Span], charset: Charset, edit reading: Reading) {
+  start = reading.cells.size
   for run in runs {
     for bit in run.bit..run.bit + run.width by charset.bits {
       span = Span { word: run.word, bit, width: charset.bits }
@@ -68,7 +69,7 @@ fn Record.read_text(self, name: Str, runs: [Span], charset: Charset, edit readin
 
       code = Int(span.bits_in(@words))
       if charset.chars[code] is some(char) {
-        write_char(edit reading.cells, char)
+        write_char(edit reading.cells, char, reading.cells.size == start)
         reading.non_spaces += Int(not char.is_space())
         if is_symbol(char) { reading.symbols.push(char) }
       } else {
@@ -86,8 +87,8 @@ fn Record.read_text(self, name: Str, runs: [Span], charset: Charset, edit readin
 // A brace starts each of the output's marks, so a real one has to be marked too.
 fn needs_escape(char: Char) -> Bool { char == '{' or char.is_unsafe_to_print() }
 
-fn write_char(edit out: List<u8>, char: Char) {
-  if needs_escape(char) {
+fn write_char(edit out: List<u8>, char: Char, is_first: Bool) {
+  if needs_escape(char) or (is_first and char == '"') {
     out.extend("\{U+{Int(char).hex(4).upper_ascii()}}")
   } else if char.utf8_size() == 1 {
     out.push(u8(Int(char)))
@@ -167,7 +168,11 @@ pub fn recover(source: Source, format: Format) -> Output {
   var unpacked = source.unpack(first, (source.word_count() - first).round_up(2))
   unpacked.grow_to(unpacked.size.round_up(size), 0)
 
-  names = format.layout.fields.map(field => field.name)
+  names = format.layout.fields.map(field => match field.name.strip_prefix(`"`) {
+    some(rest) => "\{U+0022}{rest}"
+    none => field.name
+  })
+
   var rows = "record\tbyte\tdoubts\t{names.join("\t")}\n", readings = List<(Int, Reading)>()
   for offset, words in unpacked.chunks(size).list() {
     index = first / size + offset

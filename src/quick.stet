@@ -1,6 +1,6 @@
 // Writes the rows of ordinary records, eight at a time. Vectors turn each field into snippets of
-// text, and a row is then its lane's snippets, end to end. Any record that may be doubtful, or has
-// a character that isn't plain ASCII, is left to `Record.write`.
+// text, and a row is then its lane's snippets, end to end. Any record that may be doubtful, has a
+// character that isn't plain ASCII, or starts a field with a quote, is left to `Record.write`.
 part proofs/quick
 
 import ./characters
@@ -105,6 +105,17 @@ spec fn is_known(glyphs: Glyphs, bits: CodeBits, run: Span, word: u64) -> Bool {
   every j in 0..run.width / bits { glyphs.char_of(run.code(word, bits, j)) is not none }
 }
 
+spec fn starts_with_quote(glyphs: Glyphs, bits: CodeBits, run: Span, word: u64) -> Bool {
+  opaque
+
+  run.width >= bits and glyphs.char_of(run.code(word, bits, 0)) == '"'
+}
+
+// Says whether a field's first character is a quote.
+spec fn opens_quote(glyphs: Glyphs, bits: CodeBits, runs: [Span], tile: Tile, record: Int) -> Bool {
+  runs.size > 0 and starts_with_quote(glyphs, bits, runs[0], tile.word(record, runs[0].word))
+}
+
 // Three times the symbols among a run's first characters, less all that aren't spaces.
 spec fn excess_in_run(glyphs: Glyphs, bits: CodeBits, run: Span, word: u64, count: Int) -> Int {
   decreases count
@@ -163,9 +174,9 @@ spec fn is_sound(
     return is_in_range(number, tile.word(record, number.span.word))
   }
 
-  every run in format.layout.runs_of(content) {
-    is_known(glyphs, format.charset.bits, run, tile.word(record, run.word))
-  }
+  (bits, runs) = (format.charset.bits, format.layout.runs_of(content))
+  not opens_quote(glyphs, bits, runs, tile, record)
+    and every run in runs { is_known(glyphs, bits, run, tile.word(record, run.word)) }
 }
 
 spec fn has_no_strays(unused: [u64], tile: Tile, record: Int) -> Bool {
@@ -196,7 +207,7 @@ pub fn Rows.fill(
     and @count == min(8 * tile.groups, source.whole_words / tile.record_words - first)
 
   // An ordinary record has no unused bit set, no unknown character and no number out of range, and
-  // no more than a third of its text is symbols.
+  // no more than a third of its text is symbols. Nor does any of its fields start with a quote.
   claim every record in 0..8 * tile.groups {
     if @is_ordinary(record) {
       has_no_strays(format.layout.unused, tile, record)
@@ -422,7 +433,7 @@ inline fn Rows.put_text_as(
   for at, run in reverse runs {
     invariant every record in 0..8 * tile.groups {
       if is_ascii(seen[record / 8][record % 8]) {
-        every i in at..runs.size {
+        (at > 0 or not opens_quote(glyphs, bits, runs, tile, record)) and every i in at..runs.size {
           is_known(glyphs, bits, runs[i], tile.word(record, runs[i].word))
         }
       }
@@ -443,6 +454,7 @@ inline fn Rows.put_text_as(
         if is_ascii(seen[record / 8][record % 8]) {
           is_ascii(seen_before[record / 8][record % 8])
             and (record >= 8 * group or is_known(glyphs, bits, run, tile.word(record, run.word)))
+            and (record >= 8 * group or at > 0 or not opens_quote(glyphs, bits, runs, tile, record))
         }
       }
 
@@ -468,7 +480,19 @@ inline fn Rows.put_text_as(
         @grid.put(group, slot + at, Snippets { bytes, sizes: ints_by(k => trimmed[k] + 1) })
       }
 
-      seen[group] = row_by(k => seen[group][k] | not_spaces[k])
+      // A quote needs a mark if it's the field's first character, so there it counts as special.
+      quotes = row_by(k => if at == 0 and u8.wrap(text[k]) == '"' { u64(special) } else { 0 })
+      seen[group] = row_by(k => seen[group][k] | not_spaces[k] | quotes[k])
+      prove every k in 0..8 {
+        if at == 0 and is_ascii(seen[group][k]) { not starts_with_quote(glyphs, bits, run, row[k]) }
+      }
+
+      prove every k in 0..8 {
+        if at == 0 and is_ascii(seen[group][k]) {
+          not opens_quote(glyphs, bits, runs, tile, 8 * group + k)
+        }
+      }
+
       @add_weights(group, weights)
     }
   }
@@ -507,6 +531,14 @@ inline fn translate(glyphs: Glyphs, bits: CodeBits, run: Span, row: Row) -> Tran
 
   claim every k in 0..8 {
     result.weights[k] == count + excess_in_run(glyphs, bits, run, row[k], count)
+  }
+
+  claim every k in 0..8 {
+    if is_ascii(result.not_spaces[k]) and starts_with_quote(glyphs, bits, run, row[k]) {
+      u8.wrap(result.text[k]) == '"'
+    }
+  } by {
+    a_first_quote_shows(glyphs, bits, run, row[k], result.text[k], count)
   }
 
   claim every k in 0..8 {

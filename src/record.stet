@@ -3,7 +3,7 @@ part proofs/record
 
 import ./charset { Charset, CodeBits }
 import ./format { Format }
-import ./glyphs { Glyphs, space_weight, special, symbol_weight }
+import ./glyphs { Glyphs, mark_leading_quote, space_weight, special, symbol_weight }
 import ./job { Page }
 import ./lanes { each_byte }
 import ./layout { Number, Span }
@@ -61,8 +61,9 @@ pub fn Record.write(self, format: Format, glyphs: Glyphs, edit page: Page) -> In
     page.rows.push('\t')
     match field.content {
       :text(first, end) => {
-        runs = format.layout.runs[first..end]
+        (runs, start) = (format.layout.runs[first..end], page.rows.size)
         @write_text(field.name, runs, format.charset, glyphs, edit page, edit counts)
+        mark_leading_quote(edit page.rows, start)
       }
       :number(number) => @write_number(field.name, number, edit page, edit counts)
     }

@@ -2,7 +2,7 @@
 part proofs/recovery
 
 import ./format { Format }
-import ./glyphs { Glyphs }
+import ./glyphs { Glyphs, mark_leading_quote }
 import ./input { Input, Unreadable, Window }
 import ./job { Job, Page }
 import ./layout
@@ -69,7 +69,13 @@ pub Recovery is Job {
     page.records = proof_only([])
     if index == 0 {
       names = layout.position_columns + @format.layout.fields.map(field => field.name)
-      page.rows.extend("{names.join("\t")}\n")
+      for at, name in names {
+        start = page.rows.size
+        page.rows.extend(name)
+        mark_leading_quote(edit page.rows, start)
+        page.rows.push(if at + 1 == names.size { '\n' } else { '\t' })
+      }
+
       page.report.extend(@heading)
     }
 

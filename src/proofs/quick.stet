@@ -21,6 +21,7 @@ spec fn Rows.has_checked_text(
         == before.weight(record) + length + excess_in_text(glyphs, bits, runs, tile, record)
       and if @is_ordinary(record) {
         before.is_ordinary(record)
+          and not opens_quote(glyphs, bits, runs, tile, record)
           and every run in runs { is_known(glyphs, bits, run, tile.word(record, run.word)) }
       }
   }
@@ -85,6 +86,28 @@ proof fn ascii_text_is_known(
   claim is_known(glyphs, bits, run, word) by { unfold is_known(glyphs, bits, run, word) }
 
   prove every j in 0..count { lane_byte(text, j) != special } by { cases count, j }
+}
+
+proof fn a_first_quote_shows(
+  glyphs: Glyphs,
+  bits: CodeBits,
+  run: Span,
+  word: u64,
+  text: u64,
+  count: Int,
+) {
+  require count == run.width / bits,
+    0 <= count <= 6,
+    is_looked_up(glyphs.bytes, bits, run, word, text)
+
+  spec not_spaces = (text ^ (each_byte * ' ')) & ((u64(1) << (8 * count)) - 1)
+  claim if is_ascii(not_spaces) and starts_with_quote(glyphs, bits, run, word) {
+    u8.wrap(text) == '"'
+  } by {
+    unfold starts_with_quote(glyphs, bits, run, word)
+  }
+
+  prove if count > 0 and is_ascii(not_spaces) { lane_byte(text, 0) != special } by { cases count }
 }
 
 proof fn weights_add_up(
