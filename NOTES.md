@@ -1,20 +1,8 @@
 # Notes
 
 ## Open questions
-- SPEC.md doesn't say where the four unused bits of "one word in five bytes" are. Three placings
-  are tested as separate packings. All packings are taken to put the most significant bits first.
-  Does the office also have files in DEC's seven-bits-a-byte form, or with the bytes reversed?
-  Most such files are undecided, but about one in seven is taken for a packing that it isn't, and
-  its wrong records may then have no doubts.
-- Do any six-bit files still have a tape's parity in their top bits? Those bits count as strays, so
-  such a file needs `--packing six`, and nearly all of its records are then reported. Without
-  that option, a few such files are given a wrong packing.
-- Should `read` look for a lost byte, and get back in step? After one, a five-byte file has its
-  unused bits where another five-byte packing does. So if the loss is early, that packing can win,
-  and the report may then doubt the sound start and pass the wrong records after it.
-- SPEC.md gives no format for the character table, the layout or the records, and no measure for
-  "clearly outscores". README.md gives the ones that were chosen. Floating point and numbers of
-  several words have no kind of their own, and can be read as `octal`.
+- Should a text field that starts with `=`, `+`, `-` or `@` be marked too? It's written as it is, and
+  a spreadsheet may take it for a formula, unless its column is imported as text. No row is lost.
 
 ## Rules that must always hold
 1. Repacking the recovered words gives back every data bit of my file.
@@ -29,8 +17,7 @@
    for each field.
 
 ## Other rules
-- A file has one packing and one layout, and its first record starts at its first byte. After a lost
-  byte, the records are read as they fall, and no attempt is made to get back in step.
+- A file has one packing and one layout, and its first record starts at its first byte.
 - Four zero bits after an odd number of `nine` words are padding. They're mentioned, but aren't a
   doubt. If they aren't zero, they're an incomplete word.
 - In deciding whether a file has text, a space is U+0020 alone. A tab or a no-break space is text,
@@ -38,7 +25,8 @@
 - Two packings that tie are undecided, even if they'd give the same words.
 - Several codes may stand for one character, but a code can be given only once.
 - A record has at most 262,144 words, which is all that an 18-bit address reaches.
-- Field names have to differ from each other, and from `record`, `byte` and `doubts`.
+- Field names have to differ from each other, and from `record`, `byte` and `doubts`. That goes by
+  the layout's spelling, so `"a` and `{U+0022}a` are both allowed, and get the same heading.
 - A minus zero is written as `-0`, and counts as 0 for a range.
 - `repack` refuses an incomplete word that wouldn't end on a byte in the packing that's asked for.
 - `--out` and `--report` replace an existing file, but can't name an input or each other.

@@ -147,9 +147,20 @@ has none, and nor has one whose layout has no text field. All of the file's whol
 in a record that's cut short, but an incomplete final word doesn't. Any other character is text,
 even an unknown one, and one is enough.
 
-A clear winner can still be wrong, above all if the file has lost a byte near its start or is in
-none of these packings. A file with very little text can still be misjudged too, since its numbers
-then decide. So look over some of the records.
+## Limits
+
+A clear winner can still be wrong, so look over some of its records.
+
+- A file with very little text can still be misjudged, since its numbers then decide.
+- There are only the five packings, which all put the most significant bits first. Seven bits to a
+  byte and reversed bytes aren't supported, and may be mistaken for one of the five.
+- Parity bits in a six-bit file count as strays. Such a file needs `--packing six`, and nearly all of
+  its records are then reported. Without that option, it may be given a wrong packing.
+- After a lost byte, the records are read as they fall, and `read` doesn't get back in step. An early
+  loss can make another five-byte packing win. The report may then doubt the sound start, and pass
+  the wrong records after it.
+- Sound text with many symbols, such as FORTRAN cards in SIXBIT, can need `--packing`.
+- Floating point and numbers of several words have no kind of their own, and can be read as `octal`.
 
 ## What's proved and what's tested
 
