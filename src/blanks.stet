@@ -101,18 +101,12 @@ inline fn TextFinder.finds_any_as(
 ) -> Bool {
   claim result == tile_has_text(@chars, bits, runs, tile, word_count)
 
-  for at, run in runs {
-    invariant not tile_has_text(@chars, bits, runs[..at], tile, word_count)
-
+  for run in runs {
     for group, row in tile.column(run.word) {
-      invariant every record in 0..8 * group {
-        record * tile.record_words + run.word >= word_count
-          or not run_has_text(@chars, bits, run, tile.word(record, run.word))
-      }
-
       found = @find(bits, run, row)
       if not lanes.has_any(found) { continue }
 
+      // The tile may also have an incomplete final word, which doesn't count.
       for k in 0..8 {
         if found[k] != 0 and (8 * group + k) * tile.record_words + run.word < word_count {
           return true

@@ -151,14 +151,10 @@ fn score_part(
 
   (clear_bits, stray_bytes) = count_unused(packing, previous, bytes)
   var total = Score { packing, strays: stray_bytes }
-  spec var first = 0
+  spec var first = 0  // the first record that hasn't been searched for text
   spec size = format.layout.record_words()
-  prove not blanks.records_have_text(format, packing, bytes, 0) by {
-    unfold blanks.records_have_text(format, packing, bytes, 0)
-  }
 
   for at in 0..bytes.size by packing.size_of(tile.capacity() * format.layout.record_words()) {
-    invariant tile.record_words == size and first >= 0 and first % 2 == 0
     invariant at == meaning.first_byte(packing, first * size)
       or min(at, meaning.first_byte(packing, first * size)) >= bytes.size
     invariant total.has_text == blanks.records_have_text(format, packing, bytes, first)

@@ -439,6 +439,7 @@ inline fn Rows.put_text_as(
       }
     }
 
+    // The runs from `at` on have been weighed.
     invariant every record in 0..8 * tile.groups {
       @weight(record)
         == (old self).weight(record)

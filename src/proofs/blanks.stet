@@ -27,18 +27,10 @@ pub proof fn a_tile_adds_its_text(
       == (records_have_text(format, packing, bytes, first)
         or tile_has_text(chars, bits, runs, tile, rest)) by {
     unfold records_have_text(format, packing, bytes, first + 8 * tile.groups)
-    unfold records_have_text(format, packing, bytes, first)
   }
 
-  prove (first * size) % 2 == 0
-  prove data_bits(packing, bytes.size) / 36 == first * size + rest by { cases packing }
+  prove data_bits(packing, bytes.size) / 36 == first * size + rest
   prove every run in runs { run.word < size }
-  meaning.a_part_has_the_same_words(
-    packing,
-    bytes,
-    first * size,
-    bytes.size + 8 * tile.groups * size,
-  )
   prove every record in 0..8 * tile.groups {
     every word in 0..size {
       tile.word(record, word) == word_at(packing, bytes, (first + record) * size + word)
@@ -59,10 +51,7 @@ pub proof fn no_text_follows_the_end(format: Format, packing: Packing, bytes: [u
 
   claim records_have_text(format, packing, bytes, count) == has_text(format, packing, bytes) by {
     unfold records_have_text(format, packing, bytes, count)
-    unfold records_have_text(format, packing, bytes, bytes.size)
   }
-
-  prove data_bits(packing, bytes.size) / 36 <= min(count * size, bytes.size)
 }
 
 proof fn marks_show_text(
@@ -79,9 +68,7 @@ proof fn marks_show_text(
   }
 
   spec kept = marks & ((u64(1) << (8 * count)) - 1)
-  claim (kept != 0) == run_has_text(chars, bits, run, word) by {
-    unfold run_has_text(chars, bits, run, word)
-  }
+  claim (kept != 0) == run_has_text(chars, bits, run, word)
 
-  prove (kept != 0) == any j in 0..count { lane_byte(marks, j) != 0 } by { cases count }
+  prove (kept != 0) == any j in 0..count { lane_byte(marks, j) != 0 }
 }

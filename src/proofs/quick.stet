@@ -103,11 +103,9 @@ proof fn a_first_quote_shows(
   spec not_spaces = (text ^ (each_byte * ' ')) & ((u64(1) << (8 * count)) - 1)
   claim if is_ascii(not_spaces) and starts_with_quote(glyphs, bits, run, word) {
     u8.wrap(text) == '"'
-  } by {
-    unfold starts_with_quote(glyphs, bits, run, word)
   }
 
-  prove if count > 0 and is_ascii(not_spaces) { lane_byte(text, 0) != special } by { cases count }
+  prove if count > 0 and is_ascii(not_spaces) { lane_byte(text, 0) != special }
 }
 
 proof fn weights_add_up(
