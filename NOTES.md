@@ -1,23 +1,35 @@
 # Notes
 
 ## Open questions
-- Should a text field that starts with `=`, `+`, `-` or `@` be marked too? It's written as it is, and
-  a spreadsheet may take it for a formula, unless its column is imported as text. No row is lost.
+- Should a restart be able to give a blank file some text? The ticket has text looked for in the
+  parts, so rule 7 now goes by them. A restart at the wrong byte can shift a blank ledger's numbers
+  into its text fields, and a packing may then be chosen.
 
 ## Rules that must always hold
 1. Repacking the recovered words gives back every data bit of my file.
 2. A packing is chosen for me only when it clearly outscores every other. Otherwise I'm asked.
 3. A character that isn't in my table is shown, with its position, and is never dropped or replaced.
-4. A word or a record that the end of the file cuts short is shown, with its position.
+4. A word or a record that a restart or the end of the file cuts short is shown, with its position.
 5. Every record comes out once, in order, with the values that its bits hold.
 6. My source file, table and layout are never overwritten.
 7. No packing is ever chosen for me when my file has no text, whatever its size, and wherever the
-   output goes.
+   output goes. If there are restarts, a packing finds text if any of its parts has some.
 8. A CSV reader set to tabs, with its usual quoting, finds one row for each record and one column
    for each field.
+9. Whatever the restarts, every data bit of my file, apart from padding, belongs to exactly one
+   record, in order.
+10. A restart is made for me only at a fit, and never when another fit, less than two records after
+    it, is out of step with it.
+11. Giving all of a report's restarts to `--restart`, with the same packing, gives the same records.
 
 ## Other rules
-- A file has one packing and one layout, and its first record starts at its first byte.
+- A file has one packing and one layout, and each part's first record starts at its first byte.
+- A restart is its record's first doubt. A stretch goes on through a restart if the record before it
+  is doubtful too.
+- The lines about padding and `no clear restart` come after their part's last doubt, and so may be
+  inside a stretch.
+- `detect` prints neither the restarts that it found nor `no clear restart`.
+- `--restart` can be given only once. Its numbers may have leading zeros, but no signs or spaces.
 - Four zero bits after an odd number of `nine` words are padding. They're mentioned, but aren't a
   doubt. If they aren't zero, they're an incomplete word.
 - In deciding whether a file has text, a space is U+0020 alone. A tab or a no-break space is text,

@@ -123,6 +123,9 @@ the first character of a field, or of its name in the first line, is written as 
 reader that's set to tabs finds a row for each record and a column for each field. Any other `"`
 stays as it is, even after a leading space.
 
+Text that starts with `=`, `+`, `-` or `@` stays as it is too. A spreadsheet may take it for a
+formula, so import such columns as text.
+
 ## How a packing is chosen
 
 The whole file is scored under each packing. Eight points are one bit of evidence that the bytes
