@@ -13,6 +13,7 @@ import ./listing { Listing }
 import ./one_pass
 import ./output { Outputs }
 import ./packing { Packing }
+import ./parts { Parts }
 import ./recovery { Recovery }
 import ./repacking { Progress, Repacking }
 import ./report { Report }
@@ -117,7 +118,7 @@ fn read_records(file: Path, options: Reading) -> Outcome {
   report = match options.packing {
     some(packing) => {
       heading = "packing: {packing.label} (it was given)\n"
-      outputs.write(Recovery(packing, format, heading, source.size()), source)
+      outputs.write(Recovery(Parts.whole(packing, source.size()), format, heading), source)
     }
     none => detect_and_recover(source, format, outputs, Sampling {})
   }
@@ -151,7 +152,10 @@ fn detect_and_recover(
   }
 
   if found.winner is some(packing) {
-    return outputs.write(Recovery(packing, format, found.summary(), source.size()), source)
+    return outputs.write(
+      Recovery(Parts.whole(packing, source.size()), format, found.summary()),
+      source,
+    )
   }
 
   io.print_error(found.summary().trim_end())

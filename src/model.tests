@@ -52,3 +52,14 @@ pub fn number(bits: [Bool]) -> Int {
 pub fn bits_of(value: Int, width: Size) -> List<Bool> {
   List.filled_by(width, bit => ((value >> (width - 1 - bit)) & 1) == 1)
 }
+
+// Cuts a file just before each of the restarts.
+pub fn cut(bytes: [u8], restarts: [Size]) -> List<List<u8>> {
+  var parts: List<List<u8>> = [[]]
+  for at, byte in bytes {
+    if restarts.has(at) { parts.push([]) }
+    parts[parts.size - 1].push(byte)
+  }
+
+  parts
+}

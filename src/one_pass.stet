@@ -8,6 +8,7 @@ import ./format { Format }
 import ./input { Input, Window }
 import ./job { Job, Page }
 import ./output { Heading, Outputs }
+import ./parts { Parts }
 import ./recovery { Recovery }
 import ./report { Report }
 import ./tile { Tile }
@@ -24,7 +25,8 @@ pub fn attempt(input: Input, format: Format, outputs: Outputs, forecast: Detecti
   claim before draft.Draft.publish(_, _, _) {
     last detection.judge returned found
       and found.winner is some(chosen)
-      and last Recovery.new(packing: chosen) returned _
+      and last Recovery.new returned made
+      and made.packing == chosen
   }
 
   claim if succeeds and result is :misled(whole) {
@@ -36,7 +38,7 @@ pub fn attempt(input: Input, format: Format, outputs: Outputs, forecast: Detecti
 
   expected = forecast.summary()
   work = Both {
-    recovery: Recovery(packing, format, expected, input.size()),
+    recovery: Recovery(Parts.whole(packing, input.size()), format, expected),
     scorer: Scorer(format),
   }
 
@@ -70,17 +72,13 @@ Both is Job {
   }
 
   fn load(self, input: Input, index: Size, edit window: Window) {
-    @scorer.load(
-      input,
-      @recovery.pieces.start_of(index),
-      @recovery.pieces.start_of(index + 1),
-      edit window,
-    )
+    piece = @recovery.pieces.piece(index)
+    @scorer.load(input, piece.start(), piece.end(), edit window)
   }
 
   fn prepare(self, index: Size, window: Window, edit work: BothWork, edit page: Page) {
-    (from, to) = (@recovery.pieces.start_of(index), @recovery.pieces.start_of(index + 1))
-    work.scores = @scorer.score(window, from, to, edit work.tile)
+    piece = @recovery.pieces.piece(index)
+    work.scores = @scorer.score(window, piece.start(), piece.end(), edit work.tile)
     @recovery.prepare(index, window, edit work.recovery, edit page)
   }
 

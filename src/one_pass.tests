@@ -14,7 +14,7 @@ fn recover() -> Str {
   outputs = Outputs { rows: "rows", report: "report" }
   found = detection.detect(tape, format)
   [winner, points] = Env.args() else {
-    _ = outputs.write(Recovery(:five, format, found.summary(), tape.size()), tape)
+    _ = outputs.write(Recovery(Parts.whole(:five, tape.size()), format, found.summary()), tape)
     return "saved"
   }
 
@@ -69,7 +69,7 @@ test "nothing is saved if the whole file has another packing, or no clear one" w
 test "one pass scores and recovers a damaged, cut file, wherever its pieces end" (recipe: Recipe) {
   (format, bytes) = recipe.make()
   work = Both {
-    recovery: Recovery(recipe.packing, format, "", bytes.size, recipe.piece_bytes),
+    recovery: Recovery(Parts.whole(recipe.packing, bytes.size), format, "", recipe.piece_bytes),
     scorer: Scorer(format),
   }
 

@@ -1,6 +1,7 @@
 // These tests cut a small file into so many pieces that several cores write it at once.
 import server/scenarios { CommandResult, check_all_or_nothing, read_file, run_command, write_file }
 import ./input
+import ./parts { Parts }
 import ./recovery { Recovery }
 import ./samples
 
@@ -8,7 +9,7 @@ import ./samples
 fn recover() {
   format = samples.format_of("bits 6\n0 ABCDEFGHIJ", "text text 6")
   source = input.open("tape")
-  work = Recovery(:six, format, "heading\n", source.size(), piece_bytes: 12)
+  work = Recovery(Parts.whole(:six, source.size()), format, "heading\n", piece_bytes: 12)
   outputs = Outputs { rows: "rows", report: "report" }
   if Env.args()[0] == "save" {
     _ = outputs.write(work, source)

@@ -14,6 +14,8 @@ pub fn Pieces.count(self) -> Size {
 // Returns the offset of a piece, which is also where the one before it ends.
 pub fn Pieces.start_of(self, index: Size) -> Size { index * @piece_size }
 
+pub fn Pieces.end_of(self, index: Size) -> Size { min(@start_of(index + 1), @file_size) }
+
 pub fn Pieces.is_last(self, index: Size) -> Bool { index + 1 == @count() }
 
 pub spec fn Pieces.bytes_of(self, file: [u8], index: Int) -> [u8] {

@@ -3,8 +3,9 @@
 import ./charset { Charset, is_symbol }
 import ./format { Format }
 import ./layout { Number, Span }
+import ./model
 import ./number { Value }
-import ./packing { word_bits }
+import ./packing { Packing, word_bits }
 import ./source { Source }
 import ./words { stray_flag }
 
@@ -23,11 +24,15 @@ data Reading {
   non_spaces: Int = 0,  // known characters, including the symbols
 }
 
-// `words` has a whole record's worth, even if the file ends sooner.
-data Record { source: Source, index: Int, words: [u64] }
+// What the earlier parts have.
+data Before { bytes: Int = 0, words: Int = 0, records: Int = 0 }
+
+// `words` has a whole record's worth, even if its part ends sooner.
+data Record { source: Source, before: Before, index: Int, words: [u64] }
 
 fn Record.read(self, format: Format) -> Reading {
   var reading = Reading {}
+  if @index == 0 and @before.records > 0 { @doubt(0, 0, "reading restarts here", edit reading) }
   for field in format.layout.fields {
     reading.cells.push('\t')
     match field.content {
@@ -51,9 +56,9 @@ fn Record.is_present(self, span: Span) -> Bool {
 
 // `offset` is a word's position in this record.
 fn Record.doubt(self, offset: Int, bit: Int, message: Str, edit reading: Reading) {
-  word = @first_word() + offset
-  byte = @source.byte_of(word, bit)
-  reading.findings.add("  record {@index}, word {word}, bit {bit}, byte {byte}: {message}\n")
+  (record, word) = (@before.records + @index, @before.words + @first_word() + offset)
+  byte = @before.bytes + @source.byte_of(@first_word() + offset, bit)
+  reading.findings.add("  record {record}, word {word}, bit {bit}, byte {byte}: {message}\n")
   reading.doubts += 1
 }
 
@@ -162,44 +167,78 @@ fn Record.check_ending(self, edit reading: Reading) {
 
 pub data Output { rows: Text, report: Text, doubtful: Int }
 
-pub fn recover(source: Source, format: Format) -> Output {
-  size = format.layout.record_words()
-  first = source.first_word()
-  var unpacked = source.unpack(first, (source.word_count() - first).round_up(2))
-  unpacked.grow_to(unpacked.size.round_up(size), 0)
+pub fn recover(source: Source, format: Format) -> Output { recover_all([source], format) }
 
+pub fn recover_parts(packing: Packing, bytes: [u8], restarts: [Size], format: Format) -> Output {
+  parts = model.cut(bytes, restarts)
+  recover_all(parts.map(part => Source(packing, part)), format)
+}
+
+// A record's place in the file, and the line about any padding after it.
+data Row { number: Int, start: Int, end: Int, reading: Reading, padding: Text = "" }
+
+fn read_rows(parts: [Source], format: Format) -> List<Row> {
+  size = format.layout.record_words()
+  var rows = List<Row>(), before = Before {}
+  for source in parts {
+    first = source.first_word()
+    var unpacked = source.unpack(first, (source.word_count() - first).round_up(2))
+    unpacked.grow_to(unpacked.size.round_up(size), 0)
+    for offset, words in unpacked.chunks(size).list() {
+      index = first / size + offset
+      start = before.bytes + source.byte_of(index * size)
+      rows.push(Row {
+        number: before.records + index,
+        start,
+        end: start + source.bytes_of(index * size, size).size,
+        reading: Record { source, before, index, words }.read(format),
+      })
+    }
+
+    before = Before {
+      bytes: before.bytes + source.start + source.bytes.size,
+      words: before.words + source.word_count(),
+      records: rows.size,
+    }
+
+    if source.ending is :padding {
+      rows[rows.size - 1].padding = "byte {before.bytes - 1} ends with 4 zero bits of padding\n"
+    }
+  }
+
+  rows
+}
+
+fn recover_all(parts: [Source], format: Format) -> Output {
   names = format.layout.fields.map(field => match field.name.strip_prefix(`"`) {
     some(rest) => "\{U+0022}{rest}"
     none => field.name
   })
 
-  var rows = "record\tbyte\tdoubts\t{names.join("\t")}\n", readings = List<(Int, Reading)>()
-  for offset, words in unpacked.chunks(size).list() {
-    index = first / size + offset
-    reading = Record { source, index, words }.read(format)
-    rows.add(
-      "{index}\t{source.byte_of(index * size)}\t{reading.doubts}{reading.cells.utf8_lossy()}\n"
-    )
-    readings.push((index, reading))
+  all = read_rows(parts, format)
+  var rows = "record\tbyte\tdoubts\t{names.join("\t")}\n"
+  for Row { number, start, reading, .. } in all {
+    rows.add("{number}\t{start}\t{reading.doubts}{reading.cells.utf8_lossy()}\n")
   }
 
   var report = "", stretches = 0, doubtful = 0
-  for stretch in readings.chunks_by(entry => entry.1.doubts == 0) {
-    if stretch[0].1.doubts == 0 { continue }
-    stretches += 1
-    doubtful += stretch.size
-    (from, to) = (stretch[0].0, stretch[stretch.size - 1].0)
-    start = source.byte_of(from * size)
-    end = start + source.bytes_of(from * size, stretch.size * size).size
-    report.add("stretch {stretches} begins at record {from}\n")
-    for (_, reading) in stretch { report.add(reading.findings) }
-    doubts = stretch.sum(entry => entry.1.doubts).with_noun("doubt", "doubts")
-    report.add("stretch {stretches} has {doubts} in records {from} to {to}, ")
-    report.add("bytes {start} to {end - 1}\n")
+  for stretch in all.chunks_by(row => row.reading.doubts == 0) {
+    (first, last) = (stretch[0], stretch[stretch.size - 1])
+    if first.reading.doubts > 0 {
+      stretches += 1
+      doubtful += stretch.size
+      report.add("stretch {stretches} begins at record {first.number}\n")
+      for row in stretch[..stretch.size - 1] { report.add(row.reading.findings + row.padding) }
+      report.add(last.reading.findings)
+      doubts = stretch.sum(row => row.reading.doubts).with_noun("doubt", "doubts")
+      report.add("stretch {stretches} has {doubts} in records {first.number} to {last.number}, ")
+      report.add("bytes {first.start} to {last.end - 1}\n")
+    }
+
+    report.add(last.padding)
   }
 
-  if source.ending is :padding { report.add("{source.describe_padding()}\n") }
-  report.add("{readings.size.with_noun("record", "records")}, {doubtful.with_commas()} doubtful, ")
+  report.add("{all.size.with_noun("record", "records")}, {doubtful.with_commas()} doubtful, ")
   report.add("in {stretches.with_noun("stretch", "stretches")}\n")
   Output { rows, report, doubtful }
 }

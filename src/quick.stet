@@ -188,7 +188,7 @@ pub fn Rows.new(layout: Layout) -> Rows {
   Rows { grid: Grid { width: slots.round_up(slots_per_pass) } }
 }
 
-// Makes the rows of a tile, whose first record is the file's `first`.
+// Makes the rows of a tile, whose first record is its part's `first`.
 pub fn Rows.fill(
   edit self,
   glyphs: Glyphs,
@@ -203,7 +203,7 @@ pub fn Rows.fill(
       or every word in 0..tile.record_words { tile.word(record, word) == source.word(start + word) }
   }
 
-  claim @first == first
+  claim @first == source.origin.record + first
     and @count == min(8 * tile.groups, source.whole_words / tile.record_words - first)
 
   // An ordinary record has no unused bit set, no unknown character and no number out of range, and
@@ -218,17 +218,19 @@ pub fn Rows.fill(
     }
   }
 
+  claim if first == 0 and source.origin.byte > 0 { not @is_ordinary(0) }
+
   layout = format.layout
   packing = source.packing
   (@first, @count) = (
-    proof_only(first),
+    proof_only(source.origin.record + first),
     proof_only(min(8 * tile.groups, source.whole_words / tile.record_words - first)),
   )
   @grid.bytes.grow_to(tile.groups * @grid.width, lanes.zeros)
   @grid.sizes.grow_to(tile.groups * @grid.width, [0; 8])
   @start(layout, tile)
-  @put_series(tile.groups, 0, first, 2)
-  record_bytes = packing.start_of(first * layout.record_words())
+  @put_series(tile.groups, 0, source.origin.record + first, 2)
+  record_bytes = source.origin.byte + packing.start_of(first * layout.record_words())
   @put_series(tile.groups, 2, record_bytes, u32(packing.size_of(2 * layout.record_words())))
 
   var slot: Size = position_slots, text_length = 0
@@ -251,6 +253,7 @@ pub fn Rows.fill(
   }
 
   @mark_symbols(tile.groups, u32(text_length))
+  if source.restarts_at(first) { @mark(0, [1, 0, 0, 0, 0, 0, 0, 0]) }
 }
 
 // Returns the number of characters in the field.

@@ -39,20 +39,25 @@ pub fn Record.write(self, format: Format, glyphs: Glyphs, edit page: Page) -> In
   proved require glyphs.chars == format.charset.chars
   proved require every at, word in @words { word == @source.word(@index * @words.size + at) }
 
-  claim page.records == old page.records + [@index]
+  claim page.records == old page.records + [@source.origin.record + @index]
 
-  // The report gets each field's lines, and a last one if the end of the file cuts the record
-  // short.
+  // The report gets a line for a restart, each field's lines, and a last one if the end of its part
+  // cuts the record short.
   spec lines = @lines_for(format, glyphs, format.layout.fields.size)
   claim (old page.report + joined(lines)).is_prefix_of(page.report)
   claim appears_at(page.report, @ending_line(), page.report.size - @ending_line().size)
   claim result >= lines.size + Int(not @has_bits(36 * @words.size))
 
-  page.records = proof_only(page.records + [@index])
-  page.rows.extend("{@index}\t{@source.packing.start_of(@first_word())}\t0")
+  page.records = proof_only(page.records + [@number()])
+  page.rows.extend("{@number()}\t{@start()}\t0")
   doubts_at = page.rows.size - 1
 
   var counts = Counts {}
+  if @source.restarts_at(@index) {
+    @begin_doubt(0, 0, edit page.report, edit counts)
+    page.report.extend("reading restarts here\n")
+  }
+
   for at, field in format.layout.fields {
     spec done = @lines_for(format, glyphs, at)
 
@@ -82,6 +87,17 @@ pub fn Record.write(self, format: Format, glyphs: Glyphs, edit page: Page) -> In
   counts.doubts
 }
 
+// These three count from the start of the file, where `index` counts from that of the part.
+pub fn Record.number(self) -> Int { @source.origin.record + @index }
+
+pub fn Record.start(self) -> Int {
+  @source.origin.byte + @source.packing.start_of(@first_word())
+}
+
+pub fn Record.end(self) -> Int {
+  @source.origin.byte + @source.end_of(@first_word() + @words.size)
+}
+
 fn Record.first_word(self) -> Int { @index * @words.size }
 
 spec fn Record.word(self, span: Span) -> u64 { @words.get(span.word) else 0 }
@@ -103,13 +119,13 @@ spec fn Record.position(self, offset: Int, bit: Int) -> [u8] {
 
   word = @index * @words.size + offset
   "  record ".bytes
-    + signed_decimal(@index)
+    + signed_decimal(@source.origin.record + @index)
     + ", word ".bytes
-    + signed_decimal(word)
+    + signed_decimal(@source.origin.word + word)
     + ", bit ".bytes
     + signed_decimal(bit)
     + ", byte ".bytes
-    + signed_decimal(meaning.byte_with(@source.packing, 36 * word + bit))
+    + signed_decimal(@source.origin.byte + meaning.byte_with(@source.packing, 36 * word + bit))
     + ": ".bytes
 }
 
@@ -118,8 +134,9 @@ fn Record.begin_doubt(self, offset: Int, bit: Int, edit report: List<u8>, edit c
   claim report == old report + @position(offset, bit)
   claim counts.doubts == old counts.doubts + 1
 
-  word = @first_word() + offset
-  report.extend("  record {@index}, word {word}, bit {bit}, byte {@source.byte_of(word, bit)}: ")
+  word = @source.origin.word + @first_word() + offset
+  byte = @source.origin.byte + @source.byte_of(@first_word() + offset, bit)
+  report.extend("  record {@number()}, word {word}, bit {bit}, byte {byte}: ")
   counts.doubts += 1
 }
 
@@ -187,12 +204,16 @@ spec fn Record.out_of_range(self, name: Str, number: Number) -> [List<u8>] {
   [@position(span.word, span.bit) + "{name} is {value}, outside {range.low}..{range.high}\n".bytes]
 }
 
-// The report's lines for a record's first fields.
+// The report's lines for any restart, and then for a record's first fields.
 spec fn Record.lines_for(self, format: Format, glyphs: Glyphs, count: Int) -> [List<u8>] {
   require 0 <= count <= format.layout.fields.size
   decreases count
 
-  if count == 0 { return [] }
+  if count == 0 {
+    if @index != 0 or @source.origin.byte == 0 { return [] }
+    return [@position(0, 0) + "reading restarts here\n".bytes]
+  }
+
   field = format.layout.fields[count - 1]
   runs = format.layout.runs_of(field.content)
   @lines_for(format, glyphs, count - 1) + match field.content {

@@ -8,7 +8,7 @@ import ./job { Job, Page }
 import ./layout
 import ./meaning
 import ./packing { Packing }
-import ./pieces { Pieces }
+import ./parts { PartPieces, Parts, Piece }
 import ./quick
 import ./record { Record }
 import ./report { Report, Stretches }
@@ -20,7 +20,7 @@ pub type Recovery {
   format: read Format,
   glyphs: Glyphs,
   heading: Text,  // the start of the report
-  pub readonly pieces: Pieces,
+  pub readonly pieces: PartPieces,
 }
   claim @glyphs.chars == @format.charset.chars
 
@@ -28,19 +28,18 @@ pub type Recovery {
   claim @pieces.piece_size % max(@packing.pair_bytes * @format.layout.record_words(), 1) == 0
 
 pub fn Recovery.new(
-  packing: Packing,
+  parts: Parts,
   format: Format,
   heading: Str,
-  file_size: Size,
   piece_bytes: Size = job.piece_bytes,
 ) -> Recovery {
-  piece_size = piece_bytes.round_up(format.pair_bytes(packing))
+  piece_size = piece_bytes.round_up(format.pair_bytes(parts.packing))
   Recovery {
-    packing,
+    packing: parts.packing,
     format,
     glyphs: Glyphs(format.charset),
     heading,
-    pieces: Pieces { file_size, piece_size },
+    pieces: PartPieces(parts, piece_size),
   }
 }
 
@@ -60,7 +59,8 @@ pub Recovery is Job {
   fn new_tally(self) -> Report { Report(@format.layout.record_words()) }
 
   fn load(self, input: Input, index: Size, edit window: Window) {
-    window.load(input, @pieces.start_of(index), @pieces.start_of(index + 1))
+    piece = @pieces.piece(index)
+    window.load(input, piece.start(), piece.end())
   }
 
   fn prepare(self, index: Size, window: Window, edit work: Work, edit page: Page) {
@@ -80,18 +80,22 @@ pub Recovery is Job {
     }
 
     page.heading_size = page.report.size
-    @write_records(@source(index, window), edit work, edit page)
+    @write_records(@source(@pieces.piece(index), window), edit work, edit page)
   }
 
   fn join(self, index: Size, window: Window, edit work: Work, edit page: Page, edit tally: Report) {
-    source = @source(index, window)
-    tally.add(source, edit work.stretches, edit page.report)
-    if @pieces.is_last(index) { tally.finish(source, edit page.report) }
+    piece = @pieces.piece(index)
+    tally.add(edit work.stretches, edit page.report)
+    if index + 1 == @pieces.count() {
+      tally.finish(@source(piece, window), edit page.report)
+    } else if piece.ends_part() {
+      tally.end_part(@source(piece, window), edit page.report)
+    }
   }
 }
 
-fn Recovery.source(self, index: Size, window: Window) -> Source {
-  Source.of_piece(@packing, @pieces, index, window)
+fn Recovery.source(self, piece: Piece, window: Window) -> Source {
+  Source.of_piece(@packing, piece.pieces, piece.index, window, piece.origin)
 }
 
 // Counts the records that a file has, including a cut one.
@@ -126,8 +130,10 @@ fn Recovery.write_records(self, source: Source, edit work: Work, edit page: Page
 
   // Each of the piece's records gets a row, once and in order.
   spec words = @format.layout.record_words()
+  spec earlier = source.origin.record
   claim page.records
-    == old page.records + range_list(first_record_in(source, words), records_in(source, words))
+    == old page.records
+      + range_list(earlier + first_record_in(source, words), earlier + records_in(source, words))
 
   size = @format.layout.record_words()
   (start, end) = (source.first_word() / size, source.word_count().ceil_div(size))
@@ -138,7 +144,8 @@ fn Recovery.write_records(self, source: Source, edit work: Work, edit page: Page
       and first % 2 == 0
       and work.tile.record_words == size
       and work.words.size == size
-    invariant page.records == old page.records + range_list(start, min(first, end))
+    invariant page.records
+      == old page.records + range_list(earlier + start, earlier + min(first, end))
 
     capacity = work.tile.capacity()
     @write_tile(source, first, min(end - first, capacity), edit work, edit page)
@@ -155,12 +162,13 @@ fn Recovery.write_tile(
   edit page: Page,
 ) {
   spec words = @format.layout.record_words()
+  spec number = source.origin.record + first
   proved require work.tile.record_words == words, work.words.size == words, first % 2 == 0
   proved require 0 < count <= work.tile.capacity(),
     (first + count - 1) * words < source.word_count()
 
   claim work.tile.record_words == words and work.words.size == words
-  claim page.records == old page.records + range_list(first, first + count)
+  claim page.records == old page.records + range_list(number, number + count)
 
   size = @format.layout.record_words()
   bytes = source.bytes_of(first * size, source.word_count() + size - first * size)
@@ -171,13 +179,13 @@ fn Recovery.write_tile(
   whole = min(source.whole_words / size - first, count)
   var offset = work.rows.write(0, whole, edit page)
   while offset < count {
-    invariant page.records == old page.records + range_list(first, first + offset)
+    invariant page.records == old page.records + range_list(number, number + offset)
 
     work.tile.copy_record(offset, edit work.words)
     record = Record { source, index: first + offset, words: work.words }
     findings_at = page.report.size
     doubts = record.write(@format, @glyphs, edit page)
-    if doubts > 0 { work.stretches.add(record.index, doubts, findings_at) }
+    if doubts > 0 { work.stretches.add(record, doubts, findings_at) }
     offset = work.rows.write(offset + 1, whole, edit page)
   }
 }

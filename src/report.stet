@@ -1,9 +1,10 @@
 // The report, which groups the doubts about adjacent records into stretches.
+import ./record { Record }
 import ./source { Source }
 
-// Adjacent doubtful records, from `first` to `last` inclusive. `findings_at` is where their lines
-// begin, in the page that has the first of them.
-type Stretch { first: Int, last: Int, doubts: Int, findings_at: Size }
+// Adjacent doubtful records, from `first` to `last` inclusive, whose bytes are `start..end`.
+// `findings_at` is where their lines begin, in the page that has the first of them.
+type Stretch { first: Int, last: Int, start: Int, end: Int, doubts: Int, findings_at: Size }
 
 // A piece's stretches. They can only be numbered once those of the earlier pieces have been.
 pub type Stretches {
@@ -17,8 +18,9 @@ pub type Stretches {
 pub fn Stretches.new() -> Stretches { Stretches {} }
 
 // Records have to come in order.
-pub fn Stretches.add(edit self, record: Int, doubts: Int, findings_at: Size) {
-  stretch = Stretch { first: record, last: record, doubts, findings_at }
+pub fn Stretches.add(edit self, record: Record, doubts: Int, findings_at: Size) {
+  (number, start, end) = (record.number(), record.start(), record.end())
+  stretch = Stretch { first: number, last: number, start, end, doubts, findings_at }
   if @found.is_empty() or not @found[@found.size - 1].absorb(stretch) { @found.push(stretch) }
 }
 
@@ -27,6 +29,7 @@ fn Stretch.absorb(edit self, next: Stretch) -> Bool {
   if @last + 1 != next.first { return false }
 
   @last = next.last
+  @end = next.end
   @doubts += next.doubts
   true
 }
@@ -56,13 +59,13 @@ pub type Report {
 pub fn Report.new(record_words: Int) -> Report { Report { record_words } }
 
 // Takes a piece's stretches, and puts the lines that begin and end them among its findings.
-pub fn Report.add(edit self, source: Source, edit piece: Stretches, edit page: List<u8>) {
+pub fn Report.add(edit self, edit piece: Stretches, edit page: List<u8>) {
   for stretch in piece.found {
     @doubtful_records += stretch.last - stretch.first + 1
     if edit @open is some(open) and open.absorb(stretch) { continue }
 
     size = piece.lines.size
-    @close_stretch(source, edit piece.lines)
+    @close_stretch(edit piece.lines)
     @open = stretch
     @stretches += 1
     piece.lines.extend("stretch {@stretches} begins at record {stretch.first}\n")
@@ -73,17 +76,25 @@ pub fn Report.add(edit self, source: Source, edit piece: Stretches, edit page: L
   piece.insert_lines(edit page)
 }
 
-fn Report.close_stretch(edit self, source: Source, edit out: List<u8>) {
-  Stretch { first, last, doubts, .. } = @open.take() else return
-  start = source.packing.start_of(first * @record_words)
-  end = source.end_of((last + 1) * @record_words)
+fn Report.close_stretch(edit self, edit out: List<u8>) {
+  Stretch { first, last, start, end, doubts, .. } = @open.take() else return
   out.extend("stretch {@stretches} has {doubts.with_noun("doubt", "doubts")} ")
   out.extend("in records {first} to {last}, bytes {start} to {end - 1}\n")
 }
 
+fn Report.records_through(self, source: Source) -> Int {
+  source.origin.record + source.word_count().ceil_div(@record_words)
+}
+
+// Call this for a piece that a restart follows. That's a doubt, so it may continue a stretch.
+pub fn Report.end_part(edit self, source: Source, edit out: List<u8>) {
+  if @open is some(open) and open.last + 1 < @records_through(source) { @close_stretch(edit out) }
+  if source.ending is :padding { out.extend("{source.describe_padding()}\n") }
+}
+
 pub fn Report.finish(edit self, source: Source, edit out: List<u8>) {
-  records = source.word_count().ceil_div(@record_words)
-  @close_stretch(source, edit out)
+  records = @records_through(source)
+  @close_stretch(edit out)
   if source.ending is :padding { out.extend("{source.describe_padding()}\n") }
   out.extend(
     "{records.with_noun("record", "records")}, {@doubtful_records.with_commas()} doubtful, "

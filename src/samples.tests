@@ -148,3 +148,18 @@ pub fn Recipe.make(self) -> (Format, List<u8>) {
   bytes.truncate(bytes.size - rng.below(9))
   (format, bytes)
 }
+
+// Some parts are a byte or two long, and some have a whole number of records.
+pub fn Recipe.restarts(self, format: Format, file_size: Size) -> List<Size> {
+  var rng = random.new(Int(@seed) + 1), restarts = List<Size>(), at: Size = 0
+  loop {
+    at += match rng.below(4) {
+      0 => 1 + rng.below(6)
+      1 => @packing.size_of((1 + rng.below(9)) * format.layout.record_words())
+      else => 1 + rng.below(file_size)
+    }
+
+    if at >= file_size { return restarts }
+    restarts.push(at)
+  }
+}

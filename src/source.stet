@@ -1,5 +1,6 @@
 // A piece of a file, read under one packing. Words and bytes are counted from the start of the
-// file, which is taken to end with the piece.
+// file, which is taken to end with the piece. If there are restarts, the piece's part stands for
+// the file, and `origin` is added to each position that's written.
 import ./input { Window }
 import ./meaning
 import ./packing { Ending, Packing, word_bits }
@@ -9,7 +10,11 @@ import ./words
 const hex_digits = "0123456789abcdef"
 const stray_heading = "the packing's unused bits are set in bytes"
 
+// Counts the bytes, the words and the records that come before a part.
+pub data Origin { byte: Size = 0, word: Size = 0, record: Size = 0 }
+
 pub type Source {
+  pub readonly origin: Origin,
   pub readonly packing: Packing,
   pub readonly bytes: [u8],
   pub readonly start: Size,
@@ -41,28 +46,42 @@ pub spec fn digit_in(word: u64, bits: Int, index: Int) -> u8 {
   '0' + (u8.wrap(word >> (36 - bits * (index + 1)).clamp(0, 36)) & if bits == 1 { 1 } else { 7 })
 }
 
-pub fn Source.new(packing: Packing, bytes: [u8], start: Size = 0) -> Source {
+pub fn Source.new(
+  packing: Packing,
+  bytes: [u8],
+  start: Size = 0,
+  origin: Origin = Origin {},
+) -> Source {
   require start % packing.pair_bytes == 0
 
   claim result.packing == packing and result.bytes == bytes and result.start == start
+  claim result.origin == origin
 
   whole_words = packing.whole_words(start + bytes.size)
-  Source { packing, bytes, start, whole_words, ending: packing.ending(bytes) }
+  Source { origin, packing, bytes, start, whole_words, ending: packing.ending(bytes) }
 }
 
-pub fn Source.of_piece(packing: Packing, pieces: Pieces, index: Size, window: Window) -> Source {
+pub fn Source.of_piece(
+  packing: Packing,
+  pieces: Pieces,
+  index: Size,
+  window: Window,
+  origin: Origin = Origin {},
+) -> Source {
   // A window that stopped short would look like the end of the file, and words would be lost.
-  require window.end() >= min(pieces.start_of(index + 1), pieces.file_size)
+  require window.end() >= origin.byte + pieces.end_of(index)
 
   claim result.packing == packing and result.start == index * pieces.piece_size
+  claim result.origin == origin
   claim every file: List<u8> {
-    if window.is_on(file) and file.size == pieces.file_size {
-      result.bytes == pieces.bytes_of(file, index)
+    if window.is_on(file) and file.size >= origin.byte + pieces.file_size {
+      result.bytes == pieces.bytes_of(file[origin.byte..][..pieces.file_size], index)
     }
   }
 
   start = pieces.start_of(index)
-  Source(packing, window.between(start, pieces.start_of(index + 1)), start)
+  bytes = window.between(origin.byte + start, origin.byte + pieces.end_of(index))
+  Source(packing, bytes, start, origin)
 }
 
 // A piece ends after a pair of words, unless the file ends there.
@@ -101,6 +120,8 @@ pub proof fn a_piece_reads_as_the_whole_does(piece: Source, whole: Source) {
 }
 
 pub fn Source.first_word(self) -> Size { @packing.whole_words(@start) }
+
+pub fn Source.restarts_at(self, record: Int) -> Bool { record == 0 and @origin.byte > 0 }
 
 // Returns the offset after the first `count` words, or after as much of them as the file has.
 pub fn Source.end_of(self, count: Int) -> Int { min(@packing.size_of(count), @start + @bytes.size) }
@@ -198,7 +219,7 @@ pub fn Source.describe_stray_bits(self, word: Int, edit out: List<u8>) {
 }
 
 pub fn Source.describe_padding(self) -> Text {
-  "byte {@start + @bytes.size - 1} ends with 4 zero bits of padding"
+  "byte {@origin.byte + @start + @bytes.size - 1} ends with 4 zero bits of padding"
 }
 
 // Returns the bits of the incomplete final word in binary, or none if the last word is whole.
