@@ -7,6 +7,7 @@ import ./input { Input, Window }
 import ./job
 import ./meaning { pair_size }
 import ./packing { Packing }
+import ./parts { Plan }
 
 pub type Detection { pub readonly scores: Scores, pub readonly winner: Packing? }
   // There's no winner if any packing finds no text.
@@ -75,27 +76,32 @@ fn Sampling.scale(self, file_size: Size) -> Size? {
   if scale < 8 { none } else { scale }
 }
 
-pub fn detect(input: Input, format: Format, piece_bytes: Size = job.piece_bytes) -> Detection {
+pub fn detect(
+  input: Input,
+  format: Format,
+  plan: Plan,
+  piece_bytes: Size = job.piece_bytes,
+) -> Detection {
   claim if succeeds { evidence.has_every_packing(result.scores) }
 
   size = max(piece_bytes, format.pair_bytes(:six))
-  judge(score_pieces(input, format, size, size))
+  judge(score_pieces(input, format, plan, size, size))
 }
 
 // Estimates what `detect` would find. Returns none if that wouldn't be much quicker.
-pub fn forecast(input: Input, format: Format, sampling: Sampling) -> Detection? {
+pub fn forecast(input: Input, format: Format, plan: Plan, sampling: Sampling) -> Detection? {
   scale = try sampling.scale(input.size())
   if format.pair_bytes(:six) > sampling.bytes { return none }
 
-  scores = score_pieces(input, format, sampling.bytes, scale * sampling.bytes)
+  scores = score_pieces(input, format, plan, sampling.bytes, scale * sampling.bytes)
   judge(scores.map(score => score.times(scale)))
 }
 
 // Scores a piece of `size` bytes at every multiple of `spacing`.
-fn score_pieces(input: Input, format: Format, size: Size, spacing: Size) -> Scores {
+fn score_pieces(input: Input, format: Format, plan: Plan, size: Size, spacing: Size) -> Scores {
   claim if succeeds { evidence.has_every_packing(result) }
 
-  scorer = Scorer(format)
+  scorer = Scorer(format, plan)
   shares = min(cores.count(), input.size().ceil_div(spacing))
   parts = cores.map(List.filled_by(shares, share => share * spacing), first => {
     var scores = evidence.no_scores(), window = Window(), tile = scorer.new_tile()

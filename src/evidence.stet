@@ -13,6 +13,7 @@ import ./layout { Layout, Number, Range }
 import ./meaning
 import ./number { Notation }
 import ./packing { Packing }
+import ./parts { Plan }
 import ./tile { Tile, max_groups }
 import ./words { stray_flag }
 
@@ -87,11 +88,16 @@ pub fn Score.times(self, factor: Size) -> Score {
   }
 }
 
-pub type Scorer { format: read Format, lookup: Lookup, finder: TextFinder }
+pub type Scorer { format: read Format, plan: read Plan, lookup: Lookup, finder: TextFinder }
   claim @finder.chars == @format.charset.chars
 
-pub fn Scorer.new(format: Format) -> Scorer {
-  Scorer { format, lookup: character_points(format.charset), finder: TextFinder(format.charset) }
+pub fn Scorer.new(format: Format, plan: Plan) -> Scorer {
+  Scorer {
+    format,
+    plan,
+    lookup: character_points(format.charset),
+    finder: TextFinder(format.charset),
+  }
 }
 
 pub fn Scorer.new_tile(self) -> Tile { Tile(@format.layout.record_words()) }
@@ -101,14 +107,24 @@ pub fn Scorer.load(self, input: Input, from: Size, to: Size, edit window: Window
   window.load(input, max(from - 1, 0), to + @format.pair_bytes(:six))
 }
 
-// Scores a piece of a file. Under each packing, that's the pairs of records that start in it.
+// Scores a piece of a file. Under each packing, that's the pairs of records that start in it,
+// whichever of that packing's parts they're in.
 pub fn Scorer.score(self, window: Window, from: Size, to: Size, edit tile: Tile) -> Scores {
   Packing.all.map(packing => {
     pair_bytes = @format.pair_bytes(packing)
-    start = from.round_up(pair_bytes)
-    bytes = window.between(start, to.round_up(pair_bytes))
-    previous = if start == 0 or bytes.is_empty() { 0 } else { window.between(start - 1, start)[0] }
-    score_part(packing, previous, bytes, @format, @lookup, @finder, edit tile)
+    var total = Score { packing }
+    for part in @plan.parts(packing).between(from, to) {
+      origin = part.origin.byte
+      start = origin + max(from - origin, 0).round_up(pair_bytes)
+      end = min(origin + (to - origin).round_up(pair_bytes), part.end())
+      if start >= end { continue }
+
+      previous = if start == origin { 0 } else { window.between(start - 1, start)[0] }
+      bytes = window.between(start, end)
+      total.add(score_part(packing, previous, bytes, @format, @lookup, @finder, edit tile))
+    }
+
+    total
   })
 }
 
@@ -133,7 +149,7 @@ fn character_points(charset: Charset) -> Lookup {
   lookup
 }
 
-// Scores some records. `previous` is the byte before them, or 0 at the start of the file.
+// Scores some records. `previous` is the byte before them, or 0 at the start of a part.
 fn score_part(
   packing: Packing,
   previous: u8,

@@ -1,21 +1,25 @@
 import random
-import ./detection
+import ./detection { Detection }
+import ./job
 import ./model
+import ./parts { Parts }
 import ./samples { OldCode, Recipe, Sample }
 import ./words
 
-fn chosen(bytes: [u8], format: Format) -> Packing? {
-  detection.detect(:held(copy bytes), format).winner
+fn detected(bytes: [u8], format: Format, piece_bytes: Size = job.piece_bytes) -> Detection {
+  detection.detect(:held(copy bytes), format, Plan.whole(bytes.size), piece_bytes)
 }
+
+fn chosen(bytes: [u8], format: Format) -> Packing? { detected(bytes, format).winner }
 
 // What the scores would choose if the file had text, as they do when it has very little.
 fn favored(bytes: [u8], format: Format) -> Packing? {
-  scores = detection.detect(:held(copy bytes), format).scores
+  scores = detected(bytes, format).scores
   detection.judge(scores.map(each_score => Score { ..each_score, has_text: true })).winner
 }
 
 fn score(packing: Packing, bytes: [u8], format: Format) -> Score {
-  detection.detect(:held(copy bytes), format, piece_bytes: 30_000).scores[Int(packing)]
+  detected(bytes, format, piece_bytes: 30_000).scores[Int(packing)]
 }
 
 // Leaves all but one in `spacing` of the records blank.
@@ -96,8 +100,29 @@ fn plain_points(number: Number, record: [u64]) -> Int {
 
 test "every packing gets the plain version's score" (recipe: Recipe) {
   (format, bytes) = recipe.make()
-  expect detection.detect(:held(copy bytes), format, recipe.piece_bytes).scores
+  expect detected(bytes, format, recipe.piece_bytes).scores
     == Packing.all.map(packing => plain_score(packing, bytes, format))
+}
+
+test "each packing is scored on its own parts, as files of their own" (recipe: Recipe) {
+  (format, bytes) = if recipe.seed % 2 == 0 { recipe.make() } else { nearly_blank(recipe) }
+  var all = List<Parts>(), expected = List<Score>()
+  for packing in Packing.all {
+    restarts = Recipe { ..recipe, packing }.restarts(format, bytes.size)
+    all.push(Parts(:held(copy bytes), format, packing, restarts))
+    scores = model.cut(bytes, restarts).map(part => plain_score(packing, part, format))
+    expected.push(Score {
+      packing,
+      text: scores.sum(part => part.text),
+      unused_bits: scores.sum(part => part.unused_bits),
+      numbers: scores.sum(part => part.numbers),
+      strays: scores.sum(part => Int(part.strays)),
+      has_text: scores.any(part => part.has_text),
+    })
+  }
+
+  expect detection.detect(:held(copy bytes), format, Plan { all }, recipe.piece_bytes).scores
+    == expected
 }
 
 test "a score counts every piece" {
@@ -229,7 +254,7 @@ fn nearly_blank(recipe: Recipe) -> (Format, List<u8>) {
 
 test "a file is undecided for having no text just if some packing finds none" (recipe: Recipe) {
   (format, bytes) = nearly_blank(recipe)
-  found = detection.detect(:held(copy bytes), format, recipe.piece_bytes)
+  found = detected(bytes, format, recipe.piece_bytes)
   findings = Packing.all.map(packing => plain_has_text(packing, bytes, format))
   expect found.scores.map(each_score => each_score.has_text) == findings
 

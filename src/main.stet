@@ -13,7 +13,7 @@ import ./listing { Listing }
 import ./one_pass
 import ./output { Outputs }
 import ./packing { Packing }
-import ./parts { Parts }
+import ./parts { Parts, Plan }
 import ./recovery { Recovery }
 import ./repacking { Progress, Repacking }
 import ./report { Report }
@@ -120,7 +120,7 @@ fn read_records(file: Path, options: Reading) -> Outcome {
       heading = "packing: {packing.label} (it was given)\n"
       outputs.write(Recovery(Parts.whole(packing, source.size()), format, heading), source)
     }
-    none => detect_and_recover(source, format, outputs, Sampling {})
+    none => detect_and_recover(source, format, Plan.whole(source.size()), outputs, Sampling {})
   }
 
   if report.doubtful_records == 0 { :clean } else { :doubtful }
@@ -129,33 +129,31 @@ fn read_records(file: Path, options: Reading) -> Outcome {
 fn detect_and_recover(
   source: Input,
   format: Format,
+  plan: Plan,
   outputs: Outputs,
   sampling: Sampling,
 ) -> Report {
   // A second pass goes by the whole file's scores, and never by the forecast's.
   claim before Outputs.write<Recovery>(_, work, _) {
-    (any detection.detect(_, _, _) returned whole { whole.winner == work.packing })
-      or any one_pass.attempt(_, _, _, _) returned outcome {
+    (any detection.detect(_, _, _, _) returned whole { whole.winner == work.packing })
+      or any one_pass.attempt(_, _, _, _, _) returned outcome {
         outcome is :misled(whole) and whole.winner == work.packing
       }
   }
 
-  attempt = match detection.forecast(source, format, sampling) {
-    some(forecast) => one_pass.attempt(source, format, outputs, forecast)
+  attempt = match detection.forecast(source, format, plan, sampling) {
+    some(forecast) => one_pass.attempt(source, format, plan, outputs, forecast)
     none => :not_tried
   }
 
   found = match attempt {
     :saved(report) => return report
     :misled(whole) => whole
-    :not_tried => detection.detect(source, format)
+    :not_tried => detection.detect(source, format, plan)
   }
 
   if found.winner is some(packing) {
-    return outputs.write(
-      Recovery(Parts.whole(packing, source.size()), format, found.summary()),
-      source,
-    )
+    return outputs.write(Recovery(plan.parts(packing), format, found.summary()), source)
   }
 
   io.print_error(found.summary().trim_end())
@@ -167,7 +165,8 @@ fn detect(file: Path, options: Definitions) -> Outcome {
   Outputs { rows: none }.check([file, table_file, layout_file])
 
   format = read_format(table_file, layout_file)
-  found = detection.detect(input.open(file), format)
+  source = input.open(file)
+  found = detection.detect(source, format, Plan.whole(source.size()))
   io.with_stdout(add => add(found.summary())) catch e { fail lost_output(e) }
   if found.winner is none { :undecided } else { :clean }
 }

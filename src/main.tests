@@ -308,7 +308,8 @@ const two_samples = Sampling { count: 2, bytes: 480 }
 fn read_with_two_samples() -> u8 {
   {
     outputs = Outputs { rows: "rows", report: "report" }
-    _ = detect_and_recover(input.open("tape"), samples.Sample.staff.format(), outputs, two_samples)
+    (tape, format) = (input.open("tape"), samples.Sample.staff.format())
+    _ = detect_and_recover(tape, format, Plan.whole(tape.size()), outputs, two_samples)
   } catch e {
     return if e is Stop(given) { given.outcome.exit_code } else { 3 }
   }
@@ -326,7 +327,12 @@ fn with_decoys(take bytes: List<u8>, decoy: Packing) -> List<u8> {
     bytes[start..][..480].copy_from(repeated(staff_file(decoy), start + 480)[start..])
   }
 
-  forecast = detection.forecast(:held(copy bytes), samples.Sample.staff.format(), two_samples)
+  forecast = detection.forecast(
+    :held(copy bytes),
+    samples.Sample.staff.format(),
+    Plan.whole(bytes.size),
+    two_samples,
+  )
   expect forecast is some(sampled) and sampled.winner == decoy
   bytes
 }
@@ -335,7 +341,7 @@ test "read writes the whole file's packing, whichever its samples suggest" with 
   (packing, decoy) = (each(Packing.all), each(Packing.nine, Packing.six))
   format = samples.Sample.staff.format()
   bytes = with_decoys(repeated(staff_file(packing), 7681), decoy)
-  scores = detection.detect(:held(copy bytes), format).summary()
+  scores = detection.detect(:held(copy bytes), format, Plan.whole(bytes.size)).summary()
   expected = plain.recover(Source(packing, bytes), format)
   scenarios.run(read_with_two_samples, autostart: false, () => {
     write_file("tape", bytes)
@@ -347,7 +353,11 @@ test "read writes the whole file's packing, whichever its samples suggest" with 
 
 test "read exits with 4 if only its samples have a clear packing" with scenarios {
   bytes = with_decoys(List.filled(7680, u8(0xff)), each(Packing.all))
-  scores = detection.detect(:held(copy bytes), samples.Sample.staff.format()).summary()
+  scores = detection.detect(
+    :held(copy bytes),
+    samples.Sample.staff.format(),
+    Plan.whole(bytes.size),
+  ).summary()
   scenarios.run(read_with_two_samples, autostart: false, files: [("rows", "old")], () => {
     write_file("tape", bytes)
     expect run_command("") == CommandResult { exit_code: 4, stderr: scores }

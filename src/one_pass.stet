@@ -8,7 +8,7 @@ import ./format { Format }
 import ./input { Input, Window }
 import ./job { Job, Page }
 import ./output { Heading, Outputs }
-import ./parts { Parts }
+import ./parts { Plan }
 import ./recovery { Recovery }
 import ./report { Report }
 import ./tile { Tile }
@@ -20,7 +20,13 @@ pub type Attempt =
 
 type Misled { found: Detection }
 
-pub fn attempt(input: Input, format: Format, outputs: Outputs, forecast: Detection) -> Attempt {
+pub fn attempt(
+  input: Input,
+  format: Format,
+  plan: Plan,
+  outputs: Outputs,
+  forecast: Detection,
+) -> Attempt {
   // Nothing is saved unless the pass's own scores choose the packing that it was written in.
   claim before draft.Draft.publish(_, _, _) {
     last detection.judge returned found
@@ -38,8 +44,8 @@ pub fn attempt(input: Input, format: Format, outputs: Outputs, forecast: Detecti
 
   expected = forecast.summary()
   work = Both {
-    recovery: Recovery(Parts.whole(packing, input.size()), format, expected),
-    scorer: Scorer(format),
+    recovery: Recovery(plan.parts(packing), format, expected),
+    scorer: Scorer(format, plan),
   }
 
   saved = outputs.save(work, input, tally => {

@@ -5,16 +5,16 @@ import ./model
 import ./packing { Packing }
 import ./plain
 import ./samples { Recipe, Sample }
-import ./source { Source }
 
 // Its arguments are a forecast's winner, and the points that it gives the others. With none, it
 // takes two passes.
 fn recover() -> Str {
   (tape, format) = (input.open("tape"), Sample.staff.format())
   outputs = Outputs { rows: "rows", report: "report" }
-  found = detection.detect(tape, format)
+  plan = Plan.whole(tape.size())
+  found = detection.detect(tape, format, plan)
   [winner, points] = Env.args() else {
-    _ = outputs.write(Recovery(Parts.whole(:five, tape.size()), format, found.summary()), tape)
+    _ = outputs.write(Recovery(plan.parts(:five), format, found.summary()), tape)
     return "saved"
   }
 
@@ -25,7 +25,7 @@ fn recover() -> Str {
     has_text: true,
   })
 
-  match attempt(tape, format, outputs, detection.judge(scores)) {
+  match attempt(tape, format, plan, outputs, detection.judge(scores)) {
     :saved(_) => "saved"
     :misled(whole) => if whole == found { "misled" } else { "misled, with the wrong scores" }
     :not_tried => "not tried"
@@ -66,11 +66,16 @@ test "nothing is saved if the whole file has another packing, or no clear one" w
   })
 }
 
-test "one pass scores and recovers a damaged, cut file, wherever its pieces end" (recipe: Recipe) {
+test "one pass scores and recovers a damaged, cut file, wherever its pieces end" (
+  recipe: Recipe,
+  is_in_parts: Bool,
+) {
   (format, bytes) = recipe.make()
+  restarts = if is_in_parts { recipe.restarts(format, bytes.size) } else { [] }
+  plan = samples.plan_of(bytes, format, restarts)
   work = Both {
-    recovery: Recovery(Parts.whole(recipe.packing, bytes.size), format, "", recipe.piece_bytes),
-    scorer: Scorer(format),
+    recovery: Recovery(plan.parts(recipe.packing), format, "", recipe.piece_bytes),
+    scorer: Scorer(format, plan),
   }
 
   var rows = List<u8>(), findings = List<u8>()
@@ -79,10 +84,10 @@ test "one pass scores and recovers a damaged, cut file, wherever its pieces end"
     findings.extend(page.report)
   })
 
-  expect tally.scores == detection.detect(:held(copy bytes), format).scores
+  expect tally.scores == detection.detect(:held(copy bytes), format, plan).scores
   expect plain.Output {
     rows: rows.utf8_lossy(),
     report: findings.utf8_lossy(),
     doubtful: tally.report.doubtful_records,
-  } == plain.recover(Source(recipe.packing, bytes), format)
+  } == plain.recover_parts(recipe.packing, bytes, restarts, format)
 }

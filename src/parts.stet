@@ -51,6 +51,26 @@ fn count_words(input: Input, packing: Packing, part: Part) -> Int {
   Source(packing, window.between(part.origin.byte + start, part.end()), start).word_count()
 }
 
+// Returns the parts that have any of the bytes between two offsets.
+pub fn Parts.between(self, from: Size, to: Size) -> [Part] {
+  rest = @list[@list.partition_point(part => part.end() <= from)..]
+  rest[..rest.partition_point(part => part.origin.byte < to)]
+}
+
+// The parts that each packing would read a file in.
+pub data Plan { all: List<Parts> }
+  where all.size == Packing.all.size and every at, parts in all { parts.packing == Packing.all[at] }
+
+pub fn Plan.whole(file_size: Size) -> Plan {
+  Plan { all: Packing.all.map(packing => Parts.whole(packing, file_size)) }
+}
+
+pub fn Plan.parts(self, packing: Packing) -> read Parts {
+  claim result.packing == packing
+
+  @all[Int(packing)]
+}
+
 // Cuts each part into pieces, which are numbered on through the parts.
 pub type PartPieces {
   parts: List<Part>,
