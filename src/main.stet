@@ -13,10 +13,11 @@ import ./listing { Listing }
 import ./one_pass
 import ./output { Outputs }
 import ./packing { Packing }
-import ./parts { Parts, Plan }
+import ./parts { Plan }
 import ./recovery { Recovery }
 import ./repacking { Progress, Repacking }
 import ./report { Report }
+import ./restarts { Restarts }
 import ./stop { Outcome, Stop, bad_input, lost_output }
 
 // Recovers text and numbers from 36-bit words that were copied into bytes.
@@ -30,6 +31,7 @@ data Reading {
   table_file: cli.File,   // the character table
   layout_file: cli.File,  // the record layout
   packing: Packing?,      // use this packing, in place of detecting it
+  restart: Text?,         // start reading again at these bytes, as in 80,5231
   out: cli.File?,         // write the records here, in place of standard output
   report: cli.File?,      // write the report here, in place of standard error
 }
@@ -37,6 +39,7 @@ data Reading {
 data Definitions {
   table_file: cli.File,   // the character table
   layout_file: cli.File,  // the record layout
+  restart: Text?,         // start reading again at these bytes, as in 80,5231
 }
 
 data Conversion {
@@ -50,12 +53,13 @@ Reading is cli.Cli {
   table_file as "-t --table FILE",
   layout_file as "-l --layout FILE",
   packing as "-p --packing",
+  restart as "--restart BYTES",
   out as "-o --out FILE",
   report as "-r --report FILE"
 }
 
 Definitions is cli.Cli {
-  table_file as "-t --table FILE", layout_file as "-l --layout FILE"
+  table_file as "-t --table FILE", layout_file as "-l --layout FILE", restart as "--restart BYTES"
 }
 
 Conversion is cli.Cli { packing as "-p --packing", out as "-o --out FILE" }
@@ -108,6 +112,10 @@ fn read_format(table_file: Path, layout_file: Path) -> Format {
   Format { charset: characters, layout: fields }
 }
 
+fn read_restarts(list: Text?, source: Input) -> Restarts {
+  Restarts { given: if list is some(text) { restarts.parse(text, source.size()) } else { [] } }
+}
+
 fn read_records(file: Path, options: Reading) -> Outcome {
   (table_file, layout_file) = (options.table_file.path(), options.layout_file.path())
   outputs = Outputs { rows: options.out?.path(), report: options.report?.path() }
@@ -115,12 +123,13 @@ fn read_records(file: Path, options: Reading) -> Outcome {
 
   format = read_format(table_file, layout_file)
   source = input.open(file)
+  wanted = read_restarts(options.restart, source)
   report = match options.packing {
     some(packing) => {
       heading = "packing: {packing.label} (it was given)\n"
-      outputs.write(Recovery(Parts.whole(packing, source.size()), format, heading), source)
+      outputs.write(Recovery(wanted.parts(source, format, packing), format, heading), source)
     }
-    none => detect_and_recover(source, format, Plan.whole(source.size()), outputs, Sampling {})
+    none => detect_and_recover(source, format, wanted.plan(source, format), outputs, Sampling {})
   }
 
   if report.doubtful_records == 0 { :clean } else { :doubtful }
@@ -166,7 +175,8 @@ fn detect(file: Path, options: Definitions) -> Outcome {
 
   format = read_format(table_file, layout_file)
   source = input.open(file)
-  found = detection.detect(source, format, Plan.whole(source.size()))
+  plan = read_restarts(options.restart, source).plan(source, format)
+  found = detection.detect(source, format, plan)
   io.with_stdout(add => add(found.summary())) catch e { fail lost_output(e) }
   if found.winner is none { :undecided } else { :clean }
 }

@@ -365,3 +365,104 @@ test "read exits with 4 if only its samples have a clear packing" with scenarios
     expect read_file("report") is none
   })
 }
+
+const short_layout = "name text 12\nborn unsigned 18 1850..1990\ngrade unsigned 6\n"
+
+const staff_names: List<Text> = [
+  "ADAMS, JOHN", "LI, WEI", "BROWN, LINDA", "NGUYEN, PAUL", "O'NEIL, MARY", "MILLER, ANA",
+  "KOWALSKI, AL", "SMITH, GRACE", "JONES, RUTH", "DAVIS, CARL", "CLARK, EDNA", "LOPEZ, JOSE",
+  "YOUNG, IDA", "HALL, FRANK", "KING, HELEN", "SCOTT, ROY", "GREEN, VERA", "BAKER, OTTO",
+  "EVANS, MAE", "PARK, SUN", "COLE, NAT", "REED, DONNA", "WARD, LEO", "GRAY, ASA",
+]
+
+fn year_of(person: Int) -> Int { 1901 + 7 * person % 50 }
+
+// The first people's records, in `short_layout`.
+fn people_file(packing: Packing, count: Int) -> List<u8> {
+  var bits = List<Bool>()
+  for at, name in staff_names[..count] {
+    bits.extend(samples.sixbit(name, 12) + model.bits_of(year_of(at), 18))
+    bits.extend(model.bits_of((1 + at % 9) << 12, 18))
+  }
+
+  model.packed(packing, bits)
+}
+
+fn labeled_tape() -> List<u8> { concat(["0123456789 0123456 01", people_file(:six, 4)]) }
+
+test "a label comes out as rows, and reading restarts at each given byte" with scenarios {
+  with_tool(() => {
+    write_file("tape", labeled_tape())
+    write_file("layout", short_layout)
+    run = run_command("read tape -t table -l layout -p six --restart 21,57")
+    expect run.exit_code == 1
+    expect run.stdout
+      == "record\tbyte\tdoubts\tname\tborn\tgrade\n"
+        + "0\t0\t2\tPQRSTUVWXY@P\t203955\t52\n"
+        + "1\t18\t1\t@PQ\{cut}\t\{cut}\t\{cut}\n"
+        + "2\t21\t1\tADAMS, JOHN\t1901\t1\n"
+        + "3\t39\t0\tLI, WEI\t1908\t2\n"
+        + "4\t57\t1\tBROWN, LINDA\t1915\t3\n"
+        + "5\t75\t0\tNGUYEN, PAUL\t1922\t4\n"
+    expect run.stderr.contains("  record 2, word 4, bit 0, byte 21: reading restarts here\n")
+    expect run.stderr.contains("  record 4, word 10, bit 0, byte 57: reading restarts here\n")
+  })
+}
+
+test "any other list of restarts is refused" with scenarios {
+  command = each("read", "detect")
+  list = each(
+    "21,93",
+    "0",
+    "0,21",
+    "21,21",
+    "57,21",
+    "",
+    ",",
+    "21,",
+    ",21",
+    "21,,57",
+    "+21",
+    "-21",
+    "0x15",
+    "2.1",
+    "2_1",
+    "1000000000000000000",
+    "99999999999999999999",
+  )
+
+  with_tool(() => {
+    write_file("tape", labeled_tape())
+    expect run_command("{command} tape -t table -l layout --restart={list}") == refusal(
+      2,
+      "--restart needs decimal bytes from 1 to 92, strictly rising, with commas between",
+    )
+  })
+}
+
+test "a file can restart at its second byte and at its last" with scenarios {
+  with_tool(() => {
+    write_file("tape", [1, 2, 3])
+    run = run_command("read tape -t table -l layout -p six --restart 1,2")
+    expect run.exit_code == 1 and run.stderr.ends_with("3 records, 3 doubtful, in 1 stretch\n")
+
+    write_file("tape", [])
+    expect run_command("read tape -t table -l layout -p six --restart 1")
+      == refusal(2, "--restart can't cut a file of under two bytes")
+  })
+}
+
+test "a restart after a label lets the packing be detected" with scenarios {
+  packing = each(Packing.all)
+  with_tool(() => {
+    write_file("tape", concat(["VOL1ABC", people_file(packing, 24)]))
+    write_file("layout", short_layout)
+    expect run_command("detect tape -t table -l layout").exit_code == 4
+
+    detected = run_command("detect tape -t table -l layout --restart 7")
+    expect detected.stdout.ends_with("packing: {packing.label} (it clearly outscores the others)\n")
+    run = run_command("read tape -t table -l layout --restart 7")
+    expect run.stderr.starts_with(detected.stdout)
+    expect run.stderr.ends_with("25 records, 2 doubtful, in 1 stretch\n")
+  })
+}

@@ -1,0 +1,38 @@
+// Decides where reading restarts, from what the user has asked for.
+import ./format { Format }
+import ./input { Input }
+import ./packing { Packing }
+import ./parts { Parts, Plan, are_restarts }
+import ./stop { Stop, bad_input }
+
+pub data Restarts { given: List<Size> = [] }
+
+// Reads the list that follows --restart.
+pub fn parse(list: Str, file_size: Size) -> List<Size> {
+  var given = List<Size>()
+  for digits in list.split(',') {
+    number = digits.parse_digits(10) else fail bad_list(file_size)
+    given.push(Size.of(number) else fail bad_list(file_size))
+  }
+
+  if not are_restarts(given, file_size) { fail bad_list(file_size) }
+  given
+}
+
+fn bad_list(file_size: Size) -> Stop {
+  if file_size < 2 {
+    return bad_input("--restart can't cut a file of under two bytes")
+  }
+
+  bad_input(
+    "--restart needs decimal bytes from 1 to {file_size - 1}, strictly rising, with commas between"
+  )
+}
+
+pub fn Restarts.parts(self, input: Input, format: Format, packing: Packing) -> Parts {
+  Parts(input, format, packing, @given)
+}
+
+pub fn Restarts.plan(self, input: Input, format: Format) -> Plan {
+  Plan { all: Packing.all.map(packing => @parts(input, format, packing)) }
+}
