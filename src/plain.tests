@@ -209,6 +209,11 @@ fn read_rows(parts: [Source], format: Format) -> List<Row> {
   rows
 }
 
+// Counts the doubts of each of a file's records.
+pub fn doubt_counts(packing: Packing, bytes: [u8], format: Format) -> List<Int> {
+  read_rows([Source(packing, bytes)], format).map(row => row.reading.doubts)
+}
+
 fn recover_all(parts: [Source], format: Format) -> Output {
   names = format.layout.fields.map(field => match field.name.strip_prefix(`"`) {
     some(rest) => "\{U+0022}{rest}"

@@ -24,7 +24,7 @@ const scrambled_kinds = 5
 pub data Record { source: read Source, index: Int, words: [u64] }
 
 // What has been found in a record so far.
-type Counts {
+pub type Counts {
   doubts: Int = 0,
   symbols: Int = 0,
   non_spaces: Int = 0,  // known characters, including the symbols
@@ -353,7 +353,14 @@ inline fn write_ascii_run(
   true
 }
 
-fn Counts.add(edit self, glyphs: Glyphs, code: Int, char: Char) {
+pub fn Counts.new() -> Counts { Counts {} }
+
+pub fn Counts.looks_scrambled(self) -> Bool {
+  kinds = @symbol_bits.count_ones() + @special_symbols.size
+  3 * @symbols > @non_spaces and kinds >= scrambled_kinds
+}
+
+pub fn Counts.add(edit self, glyphs: Glyphs, code: Int, char: Char) {
   @non_spaces += Int(glyphs.weights[code] != space_weight)
   if glyphs.weights[code] != symbol_weight { return }
 
@@ -414,8 +421,7 @@ fn write_octal(number: u64, digits: Int, edit out: List<u8>) {
 fn Record.check_scrambling(self, edit report: List<u8>, edit counts: Counts) {
   claim (old report).is_prefix_of(report) and counts.doubts >= old counts.doubts
 
-  kinds = counts.symbol_bits.count_ones() + counts.special_symbols.size
-  if 3 * counts.symbols > counts.non_spaces and kinds >= scrambled_kinds {
+  if counts.looks_scrambled() {
     @begin_doubt(0, 0, edit report, edit counts)
     report.extend("the text looks scrambled: ")
     report.extend("{counts.symbols} of its {counts.non_spaces} characters are symbols\n")

@@ -48,6 +48,13 @@ pub fn padded(bytes: [u8], at: Int) -> ByteRow {
   row
 }
 
+// Unpacks a single word, with its `stray_flag`.
+pub inline fn one(packing: Packing, bytes: [u8], index: Size) -> u64 {
+  at = packing.start_of(index)
+  window = bytes.be64(at) else padded(bytes, at).load_be64(0)
+  flagged(packing, window, index % 2 == 1)
+}
+
 // Returns every word that has at least one bit in `bytes`, each with its `stray_flag`. The missing
 // bits of an incomplete final word are zero, and `Packing.ending` says how many of them are real.
 pub simd fn unpack(packing: Packing, bytes: [u8]) -> List<u64> {
