@@ -26,8 +26,8 @@
 - A file has one packing and one layout, and each part's first record starts at its first byte.
 - A restart is its record's first doubt. A stretch goes on through a restart if the record before it
   is doubtful too.
-- The lines about padding and `no clear restart` come after their part's last doubt, and so may be
-  inside a stretch.
+- The line about a part's padding comes after that part's last doubt, and so may be inside a stretch.
+- The `no clear restart` lines come just before the report's totals.
 - `detect` prints neither the restarts that it found nor `no clear restart`.
 - `--restart` can be given only once. Its numbers may have leading zeros, but no signs or spaces.
 - Four zero bits after an odd number of `nine` words are padding. They're mentioned, but aren't a

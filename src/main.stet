@@ -32,6 +32,7 @@ data Reading {
   layout_file: cli.File,  // the record layout
   packing: Packing?,      // use this packing, in place of detecting it
   restart: Text?,         // start reading again at these bytes, as in 80,5231
+  resync: Bool,           // search for where the records begin again after a slip
   out: cli.File?,         // write the records here, in place of standard output
   report: cli.File?,      // write the report here, in place of standard error
 }
@@ -40,6 +41,7 @@ data Definitions {
   table_file: cli.File,   // the character table
   layout_file: cli.File,  // the record layout
   restart: Text?,         // start reading again at these bytes, as in 80,5231
+  resync: Bool,           // search for where the records begin again after a slip
 }
 
 data Conversion {
@@ -112,8 +114,9 @@ fn read_format(table_file: Path, layout_file: Path) -> Format {
   Format { charset: characters, layout: fields }
 }
 
-fn read_restarts(list: Text?, source: Input) -> Restarts {
-  Restarts { given: if list is some(text) { restarts.parse(text, source.size()) } else { [] } }
+fn read_restarts(list: Text?, should_search: Bool, source: Input) -> Restarts {
+  given = if list is some(text) { restarts.parse(text, source.size()) } else { [] }
+  Restarts { given, should_search }
 }
 
 fn read_records(file: Path, options: Reading) -> Outcome {
@@ -123,7 +126,7 @@ fn read_records(file: Path, options: Reading) -> Outcome {
 
   format = read_format(table_file, layout_file)
   source = input.open(file)
-  wanted = read_restarts(options.restart, source)
+  wanted = read_restarts(options.restart, options.resync, source)
   report = match options.packing {
     some(packing) => {
       heading = "packing: {packing.label} (it was given)\n"
@@ -175,7 +178,7 @@ fn detect(file: Path, options: Definitions) -> Outcome {
 
   format = read_format(table_file, layout_file)
   source = input.open(file)
-  plan = read_restarts(options.restart, source).plan(source, format)
+  plan = read_restarts(options.restart, options.resync, source).plan(source, format)
   found = detection.detect(source, format, plan)
   io.with_stdout(add => add(found.summary())) catch e { fail lost_output(e) }
   if found.winner is none { :undecided } else { :clean }

@@ -10,7 +10,13 @@ pub data Part { origin: Origin, size: Size }
 pub fn Part.end(self) -> Int { @origin.byte + @size }
 
 // A file's parts, numbered for one packing.
-pub type Parts { pub readonly packing: Packing, pub readonly list: List<Part> }
+pub type Parts {
+  pub readonly packing: Packing,
+  pub readonly list: List<Part>,
+
+  // For each place where a search found no clear restart, the bytes that it couldn't choose among.
+  pub unclear: List<List<Size>> = [],
+}
 
 pub fn Parts.whole(packing: Packing, file_size: Size) -> Parts {
   Parts { packing, list: [Part { origin: Origin {}, size: file_size }] }

@@ -20,6 +20,7 @@ pub type Recovery {
   format: read Format,
   glyphs: Glyphs,
   heading: Text,  // the start of the report
+  unclear: List<List<Size>>,
   pub readonly pieces: PartPieces,
 }
   claim @glyphs.chars == @format.charset.chars
@@ -39,6 +40,7 @@ pub fn Recovery.new(
     format,
     glyphs: Glyphs(format.charset),
     heading,
+    unclear: parts.unclear,
     pieces: PartPieces(parts, piece_size),
   }
 }
@@ -87,7 +89,7 @@ pub Recovery is Job {
     piece = @pieces.piece(index)
     tally.add(edit work.stretches, edit page.report)
     if index + 1 == @pieces.count() {
-      tally.finish(@source(piece, window), edit page.report)
+      tally.finish(@source(piece, window), @unclear, edit page.report)
     } else if piece.ends_part() {
       tally.end_part(@source(piece, window), edit page.report)
     }

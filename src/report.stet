@@ -92,10 +92,15 @@ pub fn Report.end_part(edit self, source: Source, edit out: List<u8>) {
   if source.ending is :padding { out.extend("{source.describe_padding()}\n") }
 }
 
-pub fn Report.finish(edit self, source: Source, edit out: List<u8>) {
+pub fn Report.finish(edit self, source: Source, unclear: [List<Size>], edit out: List<u8>) {
   records = @records_through(source)
   @close_stretch(edit out)
   if source.ending is :padding { out.extend("{source.describe_padding()}\n") }
+  for fits in unclear {
+    out.extend("no clear restart: the records could begin at bytes ")
+    out.extend("{fits.map(fit => "{fit}").join(", ")}\n")
+  }
+
   out.extend(
     "{records.with_noun("record", "records")}, {@doubtful_records.with_commas()} doubtful, "
   )

@@ -1,11 +1,13 @@
 // Decides where reading restarts, from what the user has asked for.
+import cores
 import ./format { Format }
 import ./input { Input }
 import ./packing { Packing }
 import ./parts { Parts, Plan, are_restarts }
+import ./resync
 import ./stop { Stop, bad_input }
 
-pub data Restarts { given: List<Size> = [] }
+pub data Restarts { given: List<Size>, should_search: Bool }
 
 // Reads the list that follows --restart.
 pub fn parse(list: Str, file_size: Size) -> List<Size> {
@@ -30,9 +32,18 @@ fn bad_list(file_size: Size) -> Stop {
 }
 
 pub fn Restarts.parts(self, input: Input, format: Format, packing: Packing) -> Parts {
-  Parts(input, format, packing, @given)
+  if not @should_search { return Parts(input, format, packing, @given) }
+
+  found = resync.search(input, format, packing, @given)
+  var searched = Parts(input, format, packing, found.restarts)
+  searched.unclear = found.unclear
+  searched
 }
 
 pub fn Restarts.plan(self, input: Input, format: Format) -> Plan {
-  Plan { all: Packing.all.map(packing => @parts(input, format, packing)) }
+  if not @should_search {
+    return Plan { all: Packing.all.map(packing => @parts(input, format, packing)) }
+  }
+
+  Plan { all: cores.map(Packing.all, packing => @parts(input, format, packing)) }
 }

@@ -1,0 +1,58 @@
+#!/bin/sh
+# Gets back in step after a label and 1,024 lost bytes, in 150 MB or more of staff records.
+set -e
+
+printf 'bits 6\n0 space\n20 0123456789\n41 ABCDEFGHIJKLMNOPQRSTUVWXYZ\n' > table
+printf '%s\n' 'name text 18' 'office text 12' 'born unsigned 18 1850..1990' 'grade unsigned 6' \
+  '- unused 12' 'balance signed 36' 'flags octal 9' > layout
+
+awk 'BEGIN {
+  for (n = 0; n < 4096; n++) {
+    print "414441556300\n525750560000\n000000000000\n434556636563\n000000000000"
+    print "003601070000\n777777777406\n644000000000"
+  }
+}' > words
+
+# Runs the program, which has to find doubts.
+recover() {
+  code=0
+  "$PROGRAM" read tape -t table -l layout "$@" || code=$?
+  test "$code" = 1
+}
+
+# Its arguments are a packing and the bytes in a record.
+check() {
+  # Each block of 4,096 records loses the third byte of its 101st.
+  "$PROGRAM" repack words -p "$1" -o whole
+  { head -c $((100 * $2 + 2)) whole; tail -c +$((100 * $2 + 4)) whole; } > blocks
+  for _ in 1 2 3 4 5; do
+    cat blocks blocks blocks blocks > longer
+    mv longer blocks
+  done
+  { printf 'VOL1 STAFF '; cat blocks; } > tape
+
+  expected=$(awk -v size="$2" 'BEGIN {
+    printf "11"
+    for (n = 0; n < 1024; n++) printf ",%d", 11 + n * (4096 * size - 1) + 101 * size - 1
+  }')
+
+  recover --resync -p "$1" -o rows -r report
+  found=$(sed -n 's/.*byte \([0-9]*\): reading restarts here$/\1/p' report | paste -sd ,)
+  test "$found" = "$expected"
+  grep -qx '4,194,305 records, 2,050 doubtful, in 1,025 stretches' report
+  count=$(cut -f 4- rows | grep -cx "$(printf 'ADAMS JOHN\tCENSUS\t1921\t7\t-250\t644')")
+  test "$count" = $((1024 * 4095))
+
+  # The restarts can be given instead, and the one pass scores their parts as `detect` does.
+  recover --restart "$found" -o again -r again-report
+  cmp again rows
+  { "$PROGRAM" detect tape -t table -l layout --restart "$found"; tail -n +2 report; } |
+    cmp - again-report
+
+  recover --resync 2> again-report | cmp - rows
+  grep -qx "packing: $1 (it clearly outscores the others)" again-report
+}
+
+check nine 36
+check five 40
+check six 48
