@@ -3,7 +3,7 @@
 import ./format { Format }
 import ./glyphs { Glyphs }
 import ./layout { Number }
-import ./packing { Packing }
+import ./packing { Packing, word_bits }
 import ./record { Counts }
 import ./words { stray_flag }
 
@@ -35,29 +35,51 @@ pub fn Checker.new(packing: Packing, format: Format) -> Checker {
 
 // Reads `bytes` as a file of its own, which has to have the whole record.
 pub fn Checker.is_sound(self, bytes: [u8], record: Size) -> Bool {
-  (layout, charset) = (@format.layout, @format.charset)
+  layout = @format.layout
   first = record * layout.record_words()
+  for number in @numbers_with_ranges {
+    raw = number.span.bits_of(words.one(@packing, bytes, first + number.span.word))
+    if not number.allows(number.notation.decode(raw, number.span.width)) { return false }
+  }
+
   for at in @words_with_unused_bits {
     if (words.one(@packing, bytes, first + at) & (layout.unused[at] | stray_flag)) != 0 {
       return false
     }
   }
 
-  for number in @numbers_with_ranges {
-    raw = number.span.bits_of(words.one(@packing, bytes, first + number.span.word))
-    if not number.allows(number.notation.decode(raw, number.span.width)) { return false }
-  }
+  @has_sound_text(bytes, first)
+}
 
+// `first` is the record's first word.
+fn Checker.has_sound_text(self, bytes: [u8], first: Size) -> Bool {
+  // Weighing the text clears most records, and takes no branch on what each character is.
+  var excess = 0
+  is_known = @all_codes(bytes, first, code => {
+    excess += Int(@glyphs.weights[code]) - 1
+    @format.charset.chars[code] is not none
+  })
+
+  if not is_known or excess <= 0 { return is_known }
+
+  // Over a third of it is symbols, so it's scrambled as soon as enough kinds have been seen.
   var counts = Counts()
-  for run in layout.runs {
-    var rest = words.one(@packing, bytes, first + run.word) <<% (28 + run.bit)
-    for _ in 0..run.width by charset.bits {
-      code = Int(rest >> (64 - charset.bits))
-      char = charset.chars[code] else return false
-      counts.add(@glyphs, code, char)
-      rest <<%= charset.bits
+  @all_codes(bytes, first, code => {
+    counts.add(@glyphs, code, @format.charset.chars[code] else panic("every code is known"))
+    not counts.has_many_kinds()
+  })
+}
+
+// Stops at the first of a record's characters that fails the test.
+inline fn Checker.all_codes(self, bytes: [u8], first: Size, passes: fn(Int) -> Bool) -> Bool {
+  bits = @format.charset.bits
+  for run in @format.layout.runs {
+    var rest = words.one(@packing, bytes, first + run.word) <<% (64 - word_bits + run.bit)
+    for _ in 0..run.width by bits {
+      if not passes(Int(rest >> (64 - bits))) { return false }
+      rest <<%= bits
     }
   }
 
-  not counts.looks_scrambled()
+  true
 }

@@ -56,3 +56,11 @@ check() {
 check nine 36
 check five 40
 check six 48
+
+# The longest record that a layout allows, with a byte lost from the second of twelve.
+printf 'all text 1572861\nborn unsigned 18 1850..1990\n' > layout
+{ head -c 1572861 /dev/zero | tr '\0' '\041'; printf '\000\036\001'; } > whole
+{ cat whole; tail -c +2 whole; for _ in 1 2 3 4 5 6 7 8 9 10; do cat whole; done; } > tape
+recover --resync -p six -o rows -r report
+grep -qx '  record 2, word 524288, bit 0, byte 3145727: reading restarts here' report
+grep -qx '12 records, 2 doubtful, in 1 stretch' report
