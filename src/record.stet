@@ -48,8 +48,9 @@ pub fn Record.write(self, format: Format, glyphs: Glyphs, edit page: Page) -> In
   claim appears_at(page.report, @ending_line(), page.report.size - @ending_line().size)
   claim result >= lines.size + Int(not @has_bits(36 * @words.size))
 
-  page.records = proof_only(page.records + [@number()])
-  page.rows.extend("{@number()}\t{@start()}\t0")
+  own_number = @number()
+  page.records = proof_only(page.records + [own_number])
+  page.rows.extend("{own_number}\t{@start()}\t0")
   doubts_at = page.rows.size - 1
 
   var counts = Counts {}

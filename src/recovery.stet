@@ -34,6 +34,8 @@ pub fn Recovery.new(
   heading: Str,
   piece_bytes: Size = job.piece_bytes,
 ) -> Recovery {
+  claim result.packing == parts.packing
+
   piece_size = piece_bytes.round_up(format.pair_bytes(parts.packing))
   Recovery {
     packing: parts.packing,

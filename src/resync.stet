@@ -2,6 +2,7 @@
 import ./format { Format }
 import ./input { Input, Window }
 import ./job
+import ./meaning
 import ./packing { Packing }
 import ./soundness { Checker }
 
@@ -34,28 +35,107 @@ pub fn search(
   found
 }
 
-type Verdict =
-  | local(Size)    // This fit is still in step.
-  | slipped(Size)  // Reading restarts at this fit.
-  | unclear
+fn fit_bytes(checker: Checker) -> Size { fit_records / 2 * checker.pair_bytes() }
+
+spec fn pair_size(checker: Checker) -> Int {
+  meaning.first_byte(checker.packing, 2 * checker.format.layout.record_words())
+}
+
+// Eight records are four pairs.
+spec fn is_fit(checker: Checker, bytes: [u8], at: Int) -> Bool {
+  end = at + 4 * pair_size(checker)
+  0 <= at <= end <= bytes.size and every record in 0..8 { checker.is_sound(bytes[at..end], record) }
+}
+
+// Two bytes are *in step* if they're a whole number of records apart.
+spec fn are_in_step(checker: Checker, a: Int, b: Int) -> Bool {
+  record_bits = 4 * pair_size(checker)
+  record_bits > 0 and 8 * (a - b) % record_bits == 0
+}
 
 // A record of `nine` may end in the middle of a byte, so this goes by the size of a pair.
-fn are_in_step(a: Size, b: Size, pair_bytes: Size) -> Bool { 2 * (a - b) % pair_bytes == 0 }
+fn is_whole_records(checker: Checker, distance: Int) -> Bool {
+  claim result == are_in_step(checker, distance, 0)
 
-fn judge(fits: [Size], latest_restart: Size, pair_bytes: Size) -> Verdict {
-  if fits.first_where(fit => are_in_step(fit, latest_restart, pair_bytes)) is some(fit) {
-    return :local(fit)
+  2 * distance % checker.pair_bytes() == 0
+}
+
+// Returns the last of the records that keep a byte from being a fit, or none if it is one.
+fn last_doubtful(checker: Checker, bytes: [u8], at: Size) -> Size? {
+  require at + fit_bytes(checker) <= bytes.size
+
+  claim (result is none) == is_fit(checker, bytes, at)
+
+  records = bytes[at..at + fit_bytes(checker)]
+  for record in reverse 0..fit_records {
+    if not checker.is_sound(records, record) { return record }
   }
 
-  if fits.all(fit => are_in_step(fit, fits[0], pair_bytes)) { :slipped(fits[0]) } else { :unclear }
+  none
+}
+
+// Returns the fits that are less than two records from the start of `bytes`.
+fn fits_in(checker: Checker, bytes: [u8]) -> List<Size> {
+  claim every at in result { at < pair_size(checker) and is_fit(checker, bytes, at) }
+  claim every at in 0..pair_size(checker) {
+    if is_fit(checker, bytes, at) { result.has(at) }
+  }
+
+  var fits = List<Size>()
+  for at in 0..min(checker.pair_bytes(), bytes.size - fit_bytes(checker) + 1) {
+    if last_doubtful(checker, bytes, at) is none { fits.push(at) }
+  }
+
+  fits
+}
+
+// Its fits are counted from the first.
+type Verdict = local(Size) | slipped | unclear(List<Size>)
+
+// `bytes` starts with the first fit after some damage, `distance` bytes after the latest restart.
+fn judge(checker: Checker, bytes: [u8], distance: Size) -> Verdict {
+  require last_doubtful(checker, bytes, 0) is none
+
+  spec near = pair_size(checker)
+
+  // A restart is made only at a fit, and never if a fit that's near it is out of step with it.
+  claim if result is :slipped {
+    is_fit(checker, bytes, 0) and every at in 0..near {
+      not is_fit(checker, bytes, at) or are_in_step(checker, at, 0)
+    }
+  }
+
+  // Nor is one made, or the search given up, while the records are still in step.
+  claim if result is :local(at) {
+    at < near and is_fit(checker, bytes, at) and are_in_step(checker, distance + at, 0)
+  } else {
+    every at in 0..near {
+      not (is_fit(checker, bytes, at) and are_in_step(checker, distance + at, 0))
+    }
+  }
+
+  // It's given up only if there's a choice, and then the user is offered just the fits.
+  claim if result is :unclear(offered) {
+    (any at in offered { not are_in_step(checker, at, 0) })
+      and (every at in offered { at < near and is_fit(checker, bytes, at) })
+      and every at in 0..near { not is_fit(checker, bytes, at) or offered.has(at) }
+  }
+
+  fits = fits_in(checker, bytes)
+  for at in fits {
+    if is_whole_records(checker, distance + at) { return :local(at) }
+  }
+
+  for at in fits {
+    if not is_whole_records(checker, at) { return :unclear(fits) }
+  }
+
+  :slipped
 }
 
 type Searcher { input: read Input, checker: Checker, read_bytes: Size, window: Window = Window() }
 
-fn Searcher.pair_bytes(self) -> Size { @checker.format.pair_bytes(@checker.packing) }
-fn Searcher.fit_bytes(self) -> Size { fit_records / 2 * @pair_bytes() }
-
-// Reads ahead by at least as much as is asked for, since a search moves a byte at a time.
+// Reads ahead by at least as much as is asked for, since one request overlaps the next.
 inline fn Searcher.reach(edit self, from: Size, to: Size) {
   if from < @window.start or to > @window.end() {
     @window.load(@input, from, to + max(@read_bytes, to - from))
@@ -66,15 +146,15 @@ fn Searcher.search_part(edit self, start: Size, end: Size, edit found: Found) {
   var latest_restart = start, from = start
   while @find_damage(from, end) is some(damage) {
     first = @find_fit(damage + 1, end) else return
-    fits = @fits_near(first, end)
-    match judge(fits, latest_restart, @pair_bytes()) {
-      :local(fit) => from = fit
-      :slipped(fit) => {
-        found.restarts.push(fit)
-        (latest_restart, from) = (fit, fit)
+    @reach(first, first + @checker.pair_bytes() + fit_bytes(@checker))
+    match judge(@checker, @window.between(first, end), first - latest_restart) {
+      :local(at) => from = first + at
+      :slipped => {
+        found.restarts.push(first)
+        (latest_restart, from) = (first, first)
       }
-      :unclear => {
-        found.unclear.push(fits)
+      :unclear(fits) => {
+        found.unclear.push(fits.map(at => Size(first + at)))
         return
       }
     }
@@ -84,7 +164,7 @@ fn Searcher.search_part(edit self, start: Size, end: Size, edit found: Found) {
 // Reads records from `from`, and returns the byte where enough in a row first have doubts. It
 // leaves out the last record or two, since no fit could follow damage that reaches those.
 fn Searcher.find_damage(edit self, from: Size, end: Size) -> Size? {
-  (pair_bytes, size) = (@pair_bytes(), @checker.format.layout.record_words())
+  (pair_bytes, size) = (@checker.pair_bytes(), @checker.format.layout.record_words())
   var in_a_row = 0
   for pair in 0..(end - from) / pair_bytes {
     at = from + pair * pair_bytes
@@ -101,43 +181,23 @@ fn Searcher.find_damage(edit self, from: Size, end: Size) -> Size? {
   none
 }
 
-// Returns the last of the records that keep a byte from being a fit, or none if it is one.
-fn Searcher.last_doubtful(edit self, at: Size) -> Size? {
-  end = at + @fit_bytes()
-  @reach(at, end)
-  bytes = @window.between(at, end)
-  for record in reverse 0..fit_records {
-    if not @checker.is_sound(bytes, record) { return record }
-  }
-
-  none
-}
-
 // Bytes that are whole pairs apart share their records. So one doubtful record also rules out the
 // later bytes whose records would include it, and in noise three bytes of four aren't tried.
 fn Searcher.find_fit(edit self, from: Size, end: Size) -> Size? {
-  (pair_bytes, last) = (@pair_bytes(), end - @fit_bytes())
+  (pair_bytes, last) = (@checker.pair_bytes(), end - fit_bytes(@checker))
   var skips = List.filled(pair_bytes, u8(0))
   for start in from..last + 1 by pair_bytes {
+    @reach(start, start + pair_bytes + fit_bytes(@checker))
+    bytes = @window.between(start, end)
     for offset, edit skip in skips[..min(pair_bytes, last + 1 - start)] {
       if skip > 0 {
         skip -= 1
       } else {
-        record = @last_doubtful(start + offset) else return start + offset
+        record = last_doubtful(@checker, bytes, offset) else return start + offset
         skip = u8(record / 2)
       }
     }
   }
 
   none
-}
-
-// Returns the fits from `first` on that are less than two records after it.
-fn Searcher.fits_near(edit self, first: Size, end: Size) -> List<Size> {
-  var fits = List<Size>()
-  for at in first..min(first + @pair_bytes(), end - @fit_bytes() + 1) {
-    if @last_doubtful(at) is none { fits.push(at) }
-  }
-
-  fits
 }

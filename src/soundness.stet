@@ -33,6 +33,8 @@ pub fn Checker.new(packing: Packing, format: Format) -> Checker {
   Checker { packing, format, glyphs, words_with_unused_bits, numbers_with_ranges }
 }
 
+pub fn Checker.pair_bytes(self) -> Size { @format.pair_bytes(@packing) }
+
 // Reads `bytes` as a file of its own, which has to have the whole record.
 pub fn Checker.is_sound(self, bytes: [u8], record: Size) -> Bool {
   layout = @format.layout
