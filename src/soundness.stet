@@ -3,6 +3,7 @@
 import ./format { Format }
 import ./glyphs { Glyphs }
 import ./layout { Number }
+import ./meaning { word_at }
 import ./packing { Packing, word_bits }
 import ./record { Counts }
 import ./words { stray_flag }
@@ -16,6 +17,12 @@ pub type Checker {
   words_with_unused_bits: List<Size>,
   numbers_with_ranges: List<Number>,
 }
+  claim every word, mask in @format.layout.unused {
+    @words_with_unused_bits.has(word) or (mask == 0 and @packing is :nine)
+  }
+  claim every field in @format.layout.fields {
+    if field.content is :number(number) { number.range is none or @numbers_with_ranges.has(number) }
+  }
 
 pub fn Checker.new(packing: Packing, format: Format) -> Checker {
   var words_with_unused_bits = List<Size>(), numbers_with_ranges = List<Number>()
@@ -37,6 +44,20 @@ pub fn Checker.pair_bytes(self) -> Size { @format.pair_bytes(@packing) }
 
 // Reads `bytes` as a file of its own, which has to have the whole record.
 pub fn Checker.is_sound(self, bytes: [u8], record: Size) -> Bool {
+  // A sound record has no number out of range, and none of the layout's unused bits set.
+  spec start = record * @format.layout.record_words()
+  claim every field in @format.layout.fields {
+    if result and field.content is :number(number) and number.range is some(range) {
+      range.low
+        <= number.value_of(word_at(@packing, bytes, start + number.span.word)).to_int()
+        <= range.high
+    }
+  }
+
+  claim every word, mask in @format.layout.unused {
+    not result or (word_at(@packing, bytes, start + word) & mask) == 0
+  }
+
   layout = @format.layout
   first = record * layout.record_words()
   for number in @numbers_with_ranges {
@@ -44,10 +65,14 @@ pub fn Checker.is_sound(self, bytes: [u8], record: Size) -> Bool {
     if not number.allows(number.notation.decode(raw, number.span.width)) { return false }
   }
 
-  for at in @words_with_unused_bits {
-    if (words.one(@packing, bytes, first + at) & (layout.unused[at] | stray_flag)) != 0 {
-      return false
+  for done, at in @words_with_unused_bits {
+    invariant every each in @words_with_unused_bits[..done] {
+      each < layout.unused.size
+        and (word_at(@packing, bytes, first + each) & layout.unused[each]) == 0
     }
+
+    word = words.one(@packing, bytes, first + at)
+    if (word & layout.unused[at]) != 0 or (word & stray_flag) != 0 { return false }
   }
 
   @has_sound_text(bytes, first)

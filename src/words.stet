@@ -50,6 +50,8 @@ pub fn padded(bytes: [u8], at: Int) -> ByteRow {
 
 // Unpacks a single word, with its `stray_flag`.
 pub inline fn one(packing: Packing, bytes: [u8], index: Size) -> u64 {
+  claim result == word_at(packing, bytes, index)
+
   at = packing.start_of(index)
   window = bytes.be64(at) else padded(bytes, at).load_be64(0)
   flagged(packing, window, index % 2 == 1)
