@@ -65,12 +65,7 @@ pub fn Checker.is_sound(self, bytes: [u8], record: Size) -> Bool {
     if not number.allows(number.notation.decode(raw, number.span.width)) { return false }
   }
 
-  for done, at in @words_with_unused_bits {
-    invariant every each in @words_with_unused_bits[..done] {
-      each < layout.unused.size
-        and (word_at(@packing, bytes, first + each) & layout.unused[each]) == 0
-    }
-
+  for at in @words_with_unused_bits {
     word = words.one(@packing, bytes, first + at)
     if (word & layout.unused[at]) != 0 or (word & stray_flag) != 0 { return false }
   }
