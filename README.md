@@ -46,6 +46,8 @@ significant.
 | `words FILE -p PACKING [-o OUT]` | Lists the words in octal, and an incomplete final one in binary. |
 | `repack LISTING -p PACKING [-o OUT]` | Packs such a listing into bytes, with unused bits as zeros. |
 
+`read` and `detect` also take `--restart BYTES` and `--resync`, which "Getting back in step" describes.
+
 The exit code is 0 if nothing is doubtful, 1 if the output is complete but has doubts, 2 for a wrong
 option or unusable input, 3 if output couldn't be written, and 4 if the packing is undecided.
 If the reader of standard output stops early, as `head` does, it's 141.
@@ -70,6 +72,22 @@ It's quickest if `-o` and `-r` name plain files, and not pipes, devices or links
 then scored and written in one pass, under the packing that a sample suggests. That work is thrown
 away unless the whole file's scores choose the same packing. If the sample suggests none, or has no
 text, the file is scored first, and then read again to be written.
+
+`--resync` first searches the file, on one core for each packing. Memory grows by about 70 bytes for
+each restart. These files have 150 MB.
+
+| With `--resync` | Seconds | Memory |
+|-|-|-|
+| `read` staff records with 1,000 lost bytes, given `--packing` | 1 | under 15 MB |
+| the same, detecting the packing | 2.3 | under 15 MB |
+| `read` one-word records with 1.9 million slips, given `--packing` | 16 | 136 MB |
+| `detect` noise as staff records | 2 | under 15 MB |
+| `detect` noise as 84-character cards, with a full six-bit table | 18 | under 15 MB |
+
+The search is slowest where a record has to be read to its end to find a doubt, as in `nine` with a
+full table, no range and no unused bits. Its time then grows with the record's length too: with
+6,000 characters, it takes 4 seconds for each MB that has no fit. A range, a shorter table or
+`--packing` usually avoids that.
 
 ## Packings
 
@@ -114,7 +132,9 @@ The report has a line, with its position, for each of these:
 - An unknown character. The record shows its octal code, as in `{77}`.
 - Unused bits that are set, whether the packing's or the layout's.
 - A number outside its range.
-- An incomplete final word or record. Its fields show what's there, and then `{cut}`.
+- An incomplete final word or record, in the file or in a part. Its fields show what's there, and
+  then `{cut}`.
+- A restart, as `reading restarts here`, at the first bit of the record that begins there.
 - Text that looks scrambled, as it does after a lost byte: symbols of five kinds or more make up
   over a third of a record's known characters, apart from spaces.
 
@@ -126,10 +146,52 @@ stays as it is, even after a leading space.
 Text that starts with `=`, `+`, `-` or `@` stays as it is too. A spreadsheet may take it for a
 formula, so import such columns as text.
 
+## Getting back in step
+
+A lost byte or a tape label shifts every later record. After "Try it", this makes twelve sound
+records, loses a byte from the second, and reads them:
+
+    for n in 1 2 3 4; do head -c 108 tmp/staff.dat; done > tmp/whole.dat
+    { head -c 50 tmp/whole.dat; tail -c +52 tmp/whole.dat; } > tmp/slipped.dat
+    tmp/recover36 read tmp/slipped.dat -t examples/sixbit.table -l examples/staff.layout --resync
+
+Without `--resync`, no packing is chosen, and with `-p nine` only the first record is right. With it,
+only the second is lost:
+
+    record  byte  doubts  name               office        born    grade  balance  flags
+    0       0     0       ADAMS, JOHN        TREASURY      1921    7      125000   644
+    1       36    3       O'NEIL, MARY       S26[3,     !  233008  0      -63790   000
+    2       71    1       WASHINGTON, GRACE  CENSUS        1928    9      0        600
+    3       107   0       ADAMS, JOHN        TREASURY      1921    7      125000   644
+    ...
+
+The report has the line `record 2, word 16, bit 0, byte 71: reading restarts here`, and
+`--restart 71` gives the same records.
+
+**`--restart 80,5231`** cuts the file into parts, just before those bytes. They're decimal, strictly
+rising, and from 1 to the file's last byte. Each part is read like a file of its own, so it can end
+in padding or a cut record. Nothing is skipped, so a label comes out as rows too. Records and words
+are numbered on through the parts, and a cut one counts as one. Bytes are still the file's.
+
+**`--resync`** finds restarts, within each given part or else in the whole file. A *fit* is a byte
+that begins eight whole records with no doubts, inside that part. Two bytes are *in step* if they're
+a whole number of records apart. When four records in a row have doubts, apart from a restart's own,
+it takes the first fit after the byte where they begin, and every fit less than two records later.
+
+1. If one of these is in step with the latest restart, or with byte 0 before any, the damage was
+   local. It carries on from there, with no restart.
+2. Otherwise, if they're all in step with each other, it restarts at the first.
+3. Otherwise the report says `no clear restart`, and lists them. That's no doubt. It searches no
+   further before the next given restart, so pick one, add it to `--restart` and run it again.
+
+If there's no fit, the records are read as they fall.
+
 ## How a packing is chosen
 
 The whole file is scored under each packing. Eight points are one bit of evidence that the bytes
-aren't random, and zeros score nothing, since they fit every packing.
+aren't random, and zeros score nothing, since they fit every packing. With `--restart` or `--resync`,
+each packing is scored on the parts that it would be read in, each as a file of its own. Their scores
+are added up, and it finds text if any of them has some.
 
 - A known character earns more the fewer the table has, and a symbol 16 less than a letter, a digit
   or a space. In a full six-bit table such as the example, that's 4 for a letter and -12 for a symbol.
@@ -159,9 +221,15 @@ A clear winner can still be wrong, so look over some of its records.
   byte and reversed bytes aren't supported, and may be mistaken for one of the five.
 - Parity bits in a six-bit file count as strays. Such a file needs `--packing six`, and nearly all of
   its records are then reported. Without that option, it may be given a wrong packing.
-- After a lost byte, the records are read as they fall, and `read` doesn't get back in step. An early
+- Without `--restart` or `--resync`, the records after a lost byte are read as they fall. An early
   loss can make another five-byte packing win. The report may then doubt the sound start, and pass
   the wrong records after it.
+- `--resync` goes by doubts alone, so a loose table and layout can hide a slip or mislead it. Give
+  numbers their ranges, and list only the characters that you expect.
+- It needs eight sound records in a row. So it doesn't recover fewer than that between two slips or
+  at the end of a part, or a file whose records are nearly all doubtful.
+- The records beside a restart may be damaged without showing it.
+- A restart is always at a byte. So in `nine`, a sound record that starts mid-byte can be missed.
 - Sound text with many symbols, such as FORTRAN cards in SIXBIT, can need `--packing`.
 - Floating point and numbers of several words have no kind of their own, and can be read as `octal`.
 
@@ -169,7 +237,8 @@ A clear winner can still be wrong, so look over some of its records.
 
 The proofs are for every packing, table and layout. Most are about one piece of a file, whatever its
 size. They go by src/meaning.stet, which restates the table of packings without the program's code.
-`stet prove --list-claims` lists them.
+`stet prove --list-claims` lists them. If there are restarts, what's said of a file's words and its end
+holds for each part.
 
 **Words and repacking**
 - Proved: whatever bytes `read`, `detect` and `words` unpack, the words are their data bits in
@@ -190,7 +259,7 @@ size. They go by src/meaning.stet, which restates the table of packings without 
 
 **Records**
 - Proved: each of a piece's records goes to one of the two writers, once, in order and with its own
-  words, and the next piece starts with the next record.
+  words, and the next piece of its part starts with the next record.
 - Proved: each number and each character is given the place in its record that "The record layout"
   describes.
 - Proved: a number is negative just when its sign bit is set, and its sign and magnitude, put back
@@ -211,17 +280,35 @@ size. They go by src/meaning.stet, which restates the table of packings without 
 - Only tested: reading the table, what counts as a symbol, marks such as `{77}` in a row, the lines
   for unused bits and scrambled text, grouping the lines into stretches, and the exit codes.
 
+**Restarts**
+- Proved: the parts begin at byte 0 and at just the restarts, and end with the file. Each byte is in
+  exactly one part and one piece, in order.
+- Proved: each part's numbering goes on from the one before, by just enough words and records for
+  its data bits. Whether four last bits of `nine` count there as a word is only tested.
+- Proved: the quick writer hands on a restart's record, and the slow one gives it a line for the
+  report, with its position.
+- Proved: given the bytes from a fit on, the search asks for a restart there only if no fit less than
+  two records later is out of step with it, and none of them is in step with the latest restart. It
+  gives up only if some are out of step, and then offers just those fits. That the bytes start with
+  a fit is checked on every call.
+- That proof goes by the search's own check for doubts. Proved of that check: it passes no record
+  with a number out of range or one of the layout's unused bits set. That it agrees with the report
+  on everything else is only tested.
+- Only tested: finding four doubtful records and the first fit after them, reading the right bytes
+  for that decision and acting on it, and parsing `--restart`. So is that the rows show every data
+  bit once, and that a report's restarts give the same records again.
+
 **Choosing a packing**
 - Proved: given the scores, a packing is named exactly when all five found text and its own score
   meets the rule above, and so never on a tie. Nor does it beat one that takes more bytes, if that
   one has over 75% of its score or more points for each word's text.
-- Proved: a packing finds text in a piece just if one of its whole words has some, and adding up two
-  scores finds text just if either did.
+- Proved: a packing finds text in what a piece has of a part just if one of its whole words has some,
+  and adding up two pieces' scores finds text just if either did.
 - Proved: the one pass saves nothing unless its final decision names the packing that it wrote, and
   a second pass uses the winner of that decision or of `detect`.
 - Only tested: the scores, which are estimates, and that the final decision's scores and search for
-  text cover the whole file. They're tried on damaged, short, blank and random files, and on files
-  that are built to mislead the sample.
+  text cover the whole file and each of its parts. They're tried on damaged, short, blank and random
+  files, and on files that are built to mislead the sample.
 
 **Files**
 - Proved: a piece has the file's own bytes, if nothing changes the file meanwhile. That all of a
@@ -232,9 +319,9 @@ size. They go by src/meaning.stet, which restates the table of packings without 
   that the cores take every piece and keep their outputs in order, and that a file is saved whole or
   not at all.
 
-The tests compare scores, records, reports, listings and repacked bytes with a bit-by-bit model and
-with plain versions, on random tables, layouts and piece sizes. The scripts in test/ run the built
-program on sound, damaged and misleading files of up to 190 MB.
+The tests compare scores, records, reports, restarts, listings and repacked bytes with a bit-by-bit
+model and with plain versions, on random tables, layouts and piece sizes. The scripts in test/ run
+the built program on sound, damaged, slipped and misleading files of up to 200 MB.
 
 The proofs are about runs that don't panic. Indexes and arithmetic that the compiler couldn't prove
 safe are checked at run time.
