@@ -46,7 +46,7 @@ significant.
 | `words FILE -p PACKING [-o OUT]` | Lists the words in octal, and an incomplete final one in binary. |
 | `repack LISTING -p PACKING [-o OUT]` | Packs such a listing into bytes, with unused bits as zeros. |
 
-`read` and `detect` also take `--restart BYTES` and `--resync`, which "Getting back in step" describes.
+`read` and `detect` also take `--restart BYTES` and `--resync`. See "Getting back in step".
 
 The exit code is 0 if nothing is doubtful, 1 if the output is complete but has doubts, 2 for a wrong
 option or unusable input, 3 if output couldn't be written, and 4 if the packing is undecided.
@@ -237,8 +237,8 @@ A clear winner can still be wrong, so look over some of its records.
 
 The proofs are for every packing, table and layout. Most are about one piece of a file, whatever its
 size. They go by src/meaning.stet, which restates the table of packings without the program's code.
-`stet prove --list-claims` lists them. If there are restarts, what's said of a file's words and its end
-holds for each part.
+`stet prove --list-claims` lists them. If there are restarts, what's said of a file's words and its
+end holds for each part.
 
 **Words and repacking**
 - Proved: whatever bytes `read`, `detect` and `words` unpack, the words are their data bits in
@@ -289,8 +289,8 @@ holds for each part.
   report, with its position.
 - Proved: given the bytes from a fit on, the search asks for a restart there only if no fit less than
   two records later is out of step with it, and none of them is in step with the latest restart. It
-  gives up only if some are out of step, and then offers just those fits. That the bytes start with
-  a fit is checked on every call.
+  gives up only if some are out of step, and then offers all of those fits. That the bytes start
+  with a fit is checked on every call.
 - That proof goes by the search's own check for doubts. Proved of that check: it passes no record
   with a number out of range or one of the layout's unused bits set. That it agrees with the report
   on everything else is only tested.
@@ -321,7 +321,7 @@ holds for each part.
 
 The tests compare scores, records, reports, restarts, listings and repacked bytes with a bit-by-bit
 model and with plain versions, on random tables, layouts and piece sizes. The scripts in test/ run
-the built program on sound, damaged, slipped and misleading files of up to 200 MB.
+the built program on sound, damaged, slipped and misleading files of up to 201 MB.
 
 The proofs are about runs that don't panic. Indexes and arithmetic that the compiler couldn't prove
 safe are checked at run time.

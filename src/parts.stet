@@ -145,7 +145,7 @@ pub type PartPieces {
   }
 
 pub fn PartPieces.new(parts: Parts, piece_size: Size) -> PartPieces {
-  claim result.piece_size == piece_size
+  claim result.parts == parts.list and result.piece_size == piece_size
 
   var firsts: List<Size> = [0]
   for at, part in parts.list {
