@@ -1,9 +1,10 @@
 # Notes
 
 ## Open questions
-- Should a restart be able to give a blank file some text? The ticket has text looked for in the
-  parts, so rule 7 now goes by them. A restart at the wrong byte can shift a blank ledger's numbers
-  into its text fields, and a packing may then be chosen.
+- Should `--brief` also leave out unknown characters, cut words and records, and restarts? Its ticket
+  leaves out every doubt after a stretch's first N, but doesn't name rules 3, 4 and 11, which need
+  those lines. So they're still listed, and a stretch of unknown characters still has a long report.
+  If a row's `{77}` is position enough for rule 3, those lines could go.
 
 ## Rules that must always hold
 1. Repacking the recovered words gives back every data bit of my file.
@@ -30,6 +31,10 @@
 - The `no clear restart` lines come just before the report's totals.
 - `detect` prints neither the restarts that it found nor `no clear restart`.
 - `--restart` can be given only once. Its numbers may have leading zeros, but no signs or spaces.
+- `--brief N` lists a stretch's first N doubts, of whatever kind. After those it lists only unknown
+  characters, cut words and records, and restarts. The rest are counted as not listed, so the two add
+  up to the stretch's total. It never changes the records, the packing or the exit code.
+- `--brief` can be given only once. Its number may have leading zeros, but no sign or spaces.
 - Four zero bits after an odd number of `nine` words are padding. They're mentioned, but aren't a
   doubt. If they aren't zero, they're an incomplete word.
 - In deciding whether a file has text, a space is U+0020 alone. A tab or a no-break space is text,

@@ -229,6 +229,8 @@ A clear winner can still be wrong, so look over some of its records.
 - It needs eight sound records in a row. So it doesn't recover fewer than that between two slips or
   at the end of a part, or a file whose records are nearly all doubtful.
 - The records beside a restart may be damaged without showing it.
+- A restart at the wrong byte can give a blank file some text, by shifting its numbers into its text
+  fields. A packing may then be chosen, and it can be the wrong one.
 - A restart is always at a byte. So in `nine`, a sound record that starts mid-byte can be missed.
 - Sound text with many symbols, such as FORTRAN cards in SIXBIT, can need `--packing`.
 - Floating point and numbers of several words have no kind of their own, and can be read as `octal`.
