@@ -247,3 +247,31 @@ fn recover_all(parts: [Source], format: Format) -> Output {
   report.add("in {stretches.with_noun("stretch", "stretches")}\n")
   Output { rows, report, doubtful }
 }
+
+// What --brief makes of a whole output. NOTES.md's rules 3, 4 and 11 only let it leave out the
+// doubts that are named here.
+pub fn Output.shortened(self, limit: Int) -> Output {
+  var report = "", seen = 0, unlisted = 0
+  for line in @report.lines() {
+    if line.starts_with("  record ") {
+      seen += 1
+      kinds = [", outside ", "'s unused bits are set", "the text looks scrambled"]
+      if seen > limit and kinds.any(kind => line.contains(kind)) {
+        unlisted += 1
+        continue
+      }
+    } else if line.starts_with("stretch ") {
+      if unlisted == 1 { report.add("  1 more doubt not listed\n") }
+      if unlisted > 1 {
+        report.add("  {unlisted.with_commas()} more doubts not listed\n")
+      }
+
+      seen = 0
+      unlisted = 0
+    }
+
+    report.add("{line}\n")
+  }
+
+  Output { ..self, report }
+}

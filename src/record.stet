@@ -141,6 +141,16 @@ fn Record.begin_doubt(self, offset: Int, bit: Int, edit report: List<u8>, edit c
   counts.doubts += 1
 }
 
+// Says whether a doubt's line is for an unknown character, a cut word or record, or a restart. Only
+// the report has their exact positions, so even a brief one lists them. A field's name has no
+// spaces, so the line for its range can't pass for one of these.
+pub fn is_always_listed(line: [u8]) -> Bool {
+  message = line[line.find_or_end(':')..]
+  message.starts_with(": unknown character ")
+    or message.starts_with(": the final ")
+    or message.starts_with(": reading restarts ")
+}
+
 // The report's line for one of a run's characters, if it's there and is unknown.
 spec fn Record.unknown_at(
   self,

@@ -1,6 +1,7 @@
 // Turns a whole file into rows and a report.
 part proofs/recovery
 
+import ./brief
 import ./format { Format }
 import ./glyphs { Glyphs, mark_leading_quote }
 import ./input { Input, Unreadable, Window }
@@ -20,6 +21,7 @@ pub type Recovery {
   format: read Format,
   glyphs: Glyphs,
   heading: Text,  // the start of the report
+  limit: brief.Limit?,
   unclear: List<List<Size>>,
   pub readonly pieces: PartPieces,
 }
@@ -33,6 +35,7 @@ pub fn Recovery.new(
   format: Format,
   heading: Str,
   piece_bytes: Size = job.piece_bytes,
+  limit: brief.Limit? = none,
 ) -> Recovery {
   claim result.packing == parts.packing
 
@@ -42,6 +45,7 @@ pub fn Recovery.new(
     format,
     glyphs: Glyphs(format.charset),
     heading,
+    limit,
     unclear: parts.unclear,
     pieces: PartPieces(parts, piece_size),
   }
@@ -60,7 +64,7 @@ pub Recovery is Job {
     Work { tile: Tile(size), rows: quick.Rows(@format.layout), words: List.filled(size, 0) }
   }
 
-  fn new_tally(self) -> Report { Report(@format.layout.record_words()) }
+  fn new_tally(self) -> Report { Report(@format.layout.record_words(), @limit) }
 
   fn load(self, input: Input, index: Size, edit window: Window) {
     piece = @pieces.piece(index)
