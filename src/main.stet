@@ -2,6 +2,7 @@
 import cli
 import io
 import system
+import ./brief
 import ./charset
 import ./definition { Mistake }
 import ./detection { Sampling }
@@ -33,6 +34,7 @@ data Reading {
   packing: Packing?,      // use this packing, in place of detecting it
   restart: Text?,         // start reading again at these bytes, as in 80,5231
   resync: Bool,           // search for where the records begin again after a slip
+  brief: Text?,           // shorten each stretch's report after its first N doubts
   out: cli.File?,         // write the records here, in place of standard output
   report: cli.File?,      // write the report here, in place of standard error
 }
@@ -56,6 +58,7 @@ Reading is cli.Cli {
   layout_file as "-l --layout FILE",
   packing as "-p --packing",
   restart as "--restart BYTES",
+  brief as "--brief N",
   out as "-o --out FILE",
   report as "-r --report FILE"
 }
@@ -124,15 +127,18 @@ fn read_records(file: Path, options: Reading) -> Outcome {
   outputs = Outputs { rows: options.out?.path(), report: options.report?.path() }
   outputs.check([file, table_file, layout_file])
 
+  limit = options.brief.map(digits => brief.parse(digits))
   format = read_format(table_file, layout_file)
   source = input.open(file)
   wanted = read_restarts(options.restart, options.resync, source)
   report = match options.packing {
     some(packing) => {
       heading = "packing: {packing.label} (it was given)\n"
-      outputs.write(Recovery(wanted.parts(source, format, packing), format, heading), source)
+      work = Recovery(wanted.parts(source, format, packing), format, heading, limit: limit)
+      outputs.write(work, source)
     }
-    none => detect_and_recover(source, format, wanted.plan(source, format), outputs, Sampling {})
+    none =>
+      detect_and_recover(source, format, wanted.plan(source, format), outputs, Sampling {}, limit)
   }
 
   if report.doubtful_records == 0 { :clean } else { :doubtful }
@@ -144,17 +150,18 @@ fn detect_and_recover(
   plan: Plan,
   outputs: Outputs,
   sampling: Sampling,
+  limit: brief.Limit?,
 ) -> Report {
   // A second pass goes by the whole file's scores, and never by the forecast's.
   claim before Outputs.write<Recovery>(_, work, _) {
     (any detection.detect(_, _, _, _) returned whole { whole.winner == work.packing })
-      or any one_pass.attempt(_, _, _, _, _) returned outcome {
+      or any one_pass.attempt(_, _, _, _, _, _) returned outcome {
         outcome is :misled(whole) and whole.winner == work.packing
       }
   }
 
   attempt = match detection.forecast(source, format, plan, sampling) {
-    some(forecast) => one_pass.attempt(source, format, plan, outputs, forecast)
+    some(forecast) => one_pass.attempt(source, format, plan, outputs, forecast, limit)
     none => :not_tried
   }
 
@@ -165,7 +172,8 @@ fn detect_and_recover(
   }
 
   if found.winner is some(packing) {
-    return outputs.write(Recovery(plan.parts(packing), format, found.summary()), source)
+    work = Recovery(plan.parts(packing), format, found.summary(), limit: limit)
+    return outputs.write(work, source)
   }
 
   io.print_error(found.summary().trim_end())

@@ -1,6 +1,7 @@
 // Scores a large file and recovers it in a single pass, under the packing that a sample suggests.
 // The sample decides nothing: the drafts are saved only if the whole file's scores choose that
 // packing, and those are the scores in the report.
+import ./brief
 import ./detection { Detection }
 import ./draft
 import ./evidence { Scorer, Scores }
@@ -26,6 +27,7 @@ pub fn attempt(
   plan: Plan,
   outputs: Outputs,
   forecast: Detection,
+  limit: brief.Limit?,
 ) -> Attempt {
   // Nothing is saved unless the pass's own scores choose the packing that it was written in.
   claim before draft.Draft.publish(_, _, _) {
@@ -44,7 +46,7 @@ pub fn attempt(
 
   expected = forecast.summary()
   work = Both {
-    recovery: Recovery(plan.parts(packing), format, expected),
+    recovery: Recovery(plan.parts(packing), format, expected, limit: limit),
     scorer: Scorer(format, plan),
   }
 

@@ -25,7 +25,7 @@ fn recover() -> Str {
     has_text: true,
   })
 
-  match attempt(tape, format, plan, outputs, detection.judge(scores)) {
+  match attempt(tape, format, plan, outputs, detection.judge(scores), none) {
     :saved(_) => "saved"
     :misled(whole) => if whole == found { "misled" } else { "misled, with the wrong scores" }
     :not_tried => "not tried"
