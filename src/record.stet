@@ -144,7 +144,16 @@ fn Record.begin_doubt(self, offset: Int, bit: Int, edit report: List<u8>, edit c
 // Says whether a doubt's line is for an unknown character, a cut word or record, or a restart. Only
 // the report has their exact positions, so even a brief one lists them. A field's name has no
 // spaces, so the line for its range can't pass for one of these.
+pub spec fn has_to_be_shown(line: [u8]) -> Bool {
+  message = line[line.find_or_end(':')..]
+  ": unknown character ".bytes.is_prefix_of(message)
+    or ": the final ".bytes.is_prefix_of(message)
+    or ": reading restarts ".bytes.is_prefix_of(message)
+}
+
 pub fn is_always_listed(line: [u8]) -> Bool {
+  claim result == has_to_be_shown(line)
+
   message = line[line.find_or_end(':')..]
   message.starts_with(": unknown character ")
     or message.starts_with(": the final ")

@@ -73,3 +73,48 @@ proof fn nothing_follows_a_cut_run(
     nothing_follows_a_cut_character(record, name, run, bits, glyphs, 0, run.width / bits)
   }
 }
+
+proof fn a_message_follows_the_first_colon(record: Record, offset: Int, bit: Int, line: [u8]) {
+  spec position = record.position(offset, bit)
+
+  require position.is_prefix_of(line)
+
+  claim line[line.find_or_end(':')..] == ": ".bytes + line[position.size..]
+
+  unfold record.position(offset, bit)
+  prove every at in 0..position.size - 2 { position[at] != ':' }
+  skip_to_is(line, 0, ':', position.size - 2)
+}
+
+pub proof fn an_unknown_character_is_always_listed(
+  record: Record,
+  name: Str,
+  run: Span,
+  bits: CodeBits,
+  glyphs: Glyphs,
+  index: Int,
+) {
+  spec lines = record.unknown_at(name, run, bits, glyphs, index)
+  claim every line in lines { has_to_be_shown(line) }
+
+  if lines.size > 0 {
+    a_message_follows_the_first_colon(record, run.word, run.bit + index * bits, lines[0])
+  }
+}
+
+pub proof fn a_cut_word_or_record_is_always_listed(record: Record) {
+  require not record.has_bits(36 * record.words.size)
+
+  claim has_to_be_shown(record.ending_line())
+
+  unfold record.ending_line()
+  whole = record.source.whole_words - record.index * record.words.size
+  a_message_follows_the_first_colon(record, whole, 0, record.ending_line())
+}
+
+pub proof fn a_restart_is_always_listed(record: Record, format: Format, glyphs: Glyphs) {
+  spec lines = record.lines_for(format, glyphs, 0)
+  claim every line in lines { has_to_be_shown(line) }
+
+  if lines.size > 0 { a_message_follows_the_first_colon(record, 0, 0, lines[0]) }
+}
