@@ -81,8 +81,6 @@ proof fn a_message_follows_the_first_colon(record: Record, offset: Int, bit: Int
 
   claim line[line.find_or_end(':')..] == ": ".bytes + line[position.size..]
 
-  unfold record.position(offset, bit)
-  prove every at in 0..position.size - 2 { position[at] != ':' }
   skip_to_is(line, 0, ':', position.size - 2)
 }
 
@@ -107,7 +105,6 @@ pub proof fn a_cut_word_or_record_is_always_listed(record: Record) {
 
   claim has_to_be_shown(record.ending_line())
 
-  unfold record.ending_line()
   whole = record.source.whole_words - record.index * record.words.size
   a_message_follows_the_first_colon(record, whole, 0, record.ending_line())
 }
