@@ -30,11 +30,11 @@
 - The line about a part's padding comes after that part's last doubt, and so may be inside a stretch.
 - The `no clear restart` lines come just before the report's totals.
 - `detect` prints neither the restarts that it found nor `no clear restart`.
-- `--restart` can be given only once. Its numbers may have leading zeros, but no signs or spaces.
+- If `--restart` or `--brief` is given twice, only the last counts. Their numbers may have leading
+  zeros, but no signs or spaces.
 - `--brief N` lists a stretch's first N doubts, of whatever kind. After those it lists only unknown
   characters, cut words and records, and restarts. The rest are counted as not listed, so the two add
   up to the stretch's total. It never changes the records, the packing or the exit code.
-- `--brief` can be given only once. Its number may have leading zeros, but no sign or spaces.
 - Four zero bits after an odd number of `nine` words are padding. They're mentioned, but aren't a
   doubt. If they aren't zero, they're an incomplete word.
 - In deciding whether a file has text, a space is U+0020 alone. A tab or a no-break space is text,
