@@ -47,6 +47,7 @@ significant.
 | `repack LISTING -p PACKING [-o OUT]` | Packs such a listing into bytes, with unused bits as zeros. |
 
 `read` and `detect` also take `--restart BYTES` and `--resync`. See "Getting back in step".
+Only `read` takes `--brief N`. See "A shorter report".
 
 The exit code is 0 if nothing is doubtful, 1 if the output is complete but has doubts, 2 for a wrong
 option or unusable input, 3 if output couldn't be written, and 4 if the packing is undecided.
@@ -88,6 +89,9 @@ The search is slowest where a record has to be read to its end to find a doubt, 
 full table, no range and no unused bits. Its time then grows with the record's length too: with
 6,000 characters, it takes 4 seconds for each MB that has no fit. A range, a shorter table or
 `--packing` usually avoids that.
+
+`--brief` needs no more memory for a longer stretch, but every doubt is still worked out. With parity
+set in each word, 150 MB takes 1.7 seconds with `--brief 3`, and 1.5 GB takes 18, both in 28 MB.
 
 ## Packings
 
@@ -145,6 +149,30 @@ stays as it is, even after a leading space.
 
 Text that starts with `=`, `+`, `-` or `@` stays as it is too. A spreadsheet may take it for a
 formula, so import such columns as text.
+
+## A shorter report
+
+**`--brief N`** lists the first N doubts of each stretch, and says how many it left out. N is decimal,
+from 0 to 1000000. The records, the packing, the exit code and the report's other lines stay the
+same, and the totals still count every doubt. With the slipped file that the next section makes,
+
+    tmp/recover36 read tmp/slipped.dat -t examples/sixbit.table -l examples/staff.layout \
+      -p nine --brief 2
+
+reports this:
+
+    packing: nine (it was given)
+    stretch 1 begins at record 1
+      record 1, word 13, bit 0, byte 58: born is 233008, outside 1850..1990
+      record 1, word 13, bit 28, byte 62: the layout's unused bits are set: 000000000377
+      record 11, word 95, bit 0, byte 427: the final word is incomplete, with 28 of its 36 bits: 0000000000000000000000000000
+      33 more doubts not listed
+    stretch 1 has 36 doubts in records 1 to 11, bytes 36 to 430
+    12 records, 11 doubtful, in 1 stretch
+
+Three kinds of doubt are listed even after the first N. Unknown characters and incomplete words or
+records are always shown with their positions, and so are restarts, which you may need for
+`--restart`. So a stretch that's full of unknown characters still has a long report.
 
 ## Getting back in step
 
@@ -220,7 +248,8 @@ A clear winner can still be wrong, so look over some of its records.
 - There are only the five packings, which all put the most significant bits first. Seven bits to a
   byte and reversed bytes aren't supported, and may be mistaken for one of the five.
 - Parity bits in a six-bit file count as strays. Such a file needs `--packing six`, and nearly all of
-  its records are then reported. Without that option, it may be given a wrong packing.
+  its records are then reported. Without that option, it may be given a wrong packing. `--brief`
+  keeps its report short.
 - Without `--restart` or `--resync`, the records after a lost byte are read as they fall. An early
   loss can make another five-byte packing win. The report may then doubt the sound start, and pass
   the wrong records after it.
@@ -281,6 +310,16 @@ end holds for each part.
   unknown code never gets one.
 - Only tested: reading the table, what counts as a symbol, marks such as `{77}` in a row, the lines
   for unused bits and scrambled text, grouping the lines into stretches, and the exit codes.
+
+**A shorter report**
+- Proved: given a piece's lines for a stretch, and how many of the N are left, that many come first,
+  unchanged, and then only those that are always listed. None of those is lost, and the lines that
+  are listed and those that are counted add up to the lines that were given.
+- Proved: the line for an unknown character, an incomplete word or record, or a restart is one that's
+  always listed.
+- Only tested: that no other line is, that each doubt has one line, finding a stretch's lines,
+  carrying its counts from piece to piece, printing the count, and parsing N. So is that the records,
+  the packing and the exit code don't change.
 
 **Restarts**
 - Proved: the parts begin at byte 0 and at just the restarts, and end with the file. Each byte is in
