@@ -266,20 +266,27 @@ A clear winner can still be wrong, so look over some of its records.
 
 ## What's proved and what's tested
 
-The proofs are for every packing, table and layout. Most are about one piece of a file, whatever its
-size. They go by src/meaning.stet, which restates the table of packings without the program's code.
-`stet prove --list-claims` lists them. If there are restarts, what's said of a file's words and its
-end holds for each part.
+The proofs are for every packing, table and layout. They go by src/meaning.stet, which restates the
+table of packings without the program's code. `stet prove --list-claims` lists them.
+
+Restarts cut a file into *parts*, and what's said here of a file's words and its end holds for each
+part. Each part is worked on in *pieces* of up to a few hundred KB, or more if its records are very
+long. A *quick writer* makes the rows of ordinary records, and hands the rest to a *slow writer*,
+which also makes the report's lines.
+
+Most proofs are about one step, on one piece or one record. They stop once a row or a report line is
+made. That it then reaches the output unchanged is only tested.
 
 **Words and repacking**
 - Proved: whatever bytes `read`, `detect` and `words` unpack, the words are their data bits in
-  order, 36 at a time. A word is marked just if one of its packing's unused bits is set.
+  order, 36 at a time. A word is flagged exactly when one of its packing's unused bits is set.
 - Proved: a piece's listing has each word once, in order, with any incomplete one and its position.
   Taken as one piece, a file's listing is accepted by `repack`, and gives back the file with its
   unused bits clear.
 - Proved: `repack` gives each line to exactly one piece, and packs that piece's words in order,
   after any that the piece before left over.
-- Only tested: that round trip over several pieces, and which of a listing's mistakes is reported.
+- Only tested: that round trip over several pieces, as for any file of much over 128 KB, and which
+  of a listing's mistakes is reported.
 
 **The end of a file**
 - Proved: every data bit after the last whole word is in an incomplete word, or is one of the four
@@ -293,8 +300,8 @@ end holds for each part.
   words, and the next piece of its part starts with the next record.
 - Proved: each number and each character is given the place in its record that "The record layout"
   describes.
-- Proved: a number is negative just when its sign bit is set, and its sign and magnitude, put back
-  in its notation, are the bits in its place. Both writers make exactly its digits.
+- Proved: a number has the value that its bits hold in its kind, and one of a signed kind is negative
+  exactly when its sign bit is set. Both writers make exactly its digits.
 - Proved: the quick writer hands on every record that has a field that starts with `"`.
 - Only tested: the slow writer's mark for that `"`, and that a CSV reader finds every row and column.
 - Only tested: splitting a layout into lines and words, reading its ranges, and the list of its
@@ -306,20 +313,20 @@ end holds for each part.
   number out of range, an unused bit set, or text that's over a third symbols.
 - Proved: the slow writer gives each unknown character and each number out of range a line for the
   report, with its record, word and bit, and the byte that holds that bit.
-- Proved: in the lookup that both use, an ordinary byte is always the table's own character. So an
-  unknown code never gets one.
-- Only tested: reading the table, what counts as a symbol, marks such as `{77}` in a row, the lines
-  for unused bits and scrambled text, grouping the lines into stretches, and the exit codes.
+- Proved: where the writers look up a code as plain ASCII, they get the table's own character, and
+  never get one for an unknown code.
+- Only tested: reading the table, characters beyond ASCII, what counts as a symbol, marks such as
+  `{77}` in a row, the lines for unused bits and scrambled text, grouping the lines into stretches,
+  and the exit codes.
 
 **A shorter report**
-- Proved: given a piece's lines for a stretch, and how many of the N are left, that many come first,
-  unchanged, and then only those that are always listed. None of those is lost, and the lines that
-  are listed and those that are counted add up to the lines that were given.
-- Proved: the line for an unknown character, an incomplete word or record, or a restart is one that's
-  always listed.
-- Only tested: that no other line is, that each doubt has one line, finding a stretch's lines,
-  carrying its counts from piece to piece, printing the count, and parsing N. So is that the records,
-  the packing and the exit code don't change.
+- Proved: within a piece, a stretch's first lines are listed unchanged, up to what's left of the N.
+  Every line is either listed or counted as not listed.
+- Proved: shortening never drops the line for an unknown character, an incomplete word or record, or
+  a restart.
+- Only tested: that no other kind is listed after the first N, that each doubt has one line, finding
+  a stretch's lines, carrying its counts from piece to piece, printing the count, and parsing N. That
+  the records, the packing and the exit code don't change is only tested too.
 
 **Restarts**
 - Proved: the parts begin at byte 0 and at just the restarts, and end with the file. Each byte is in
@@ -328,37 +335,44 @@ end holds for each part.
   its data bits. Whether four last bits of `nine` count there as a word is only tested.
 - Proved: the quick writer hands on a restart's record, and the slow one gives it a line for the
   report, with its position.
-- Proved: given the bytes from a fit on, the search asks for a restart there only if no fit less than
-  two records later is out of step with it, and none of them is in step with the latest restart. It
-  gives up only if some are out of step, and then offers all of those fits. That the bytes start
-  with a fit is checked on every call.
-- That proof goes by the search's own check for doubts. Proved of that check: it passes no record
-  with a number out of range or one of the layout's unused bits set. That it agrees with the report
-  on everything else is only tested.
-- Only tested: finding four doubtful records and the first fit after them, reading the right bytes
-  for that decision and acting on it, and parsing `--restart`. So is that the rows show every data
-  bit once, and that a report's restarts give the same records again.
+- Proved: the search's choice among the first fit and those less than two records later. It restarts
+  only if they're all in step with each other, and none is in step with the latest restart. It says
+  `no clear restart` only if some are out of step, and then offers them all. That the first really is
+  a fit is checked on every call.
+- Proved: a fit's records have no number out of range, and none of the layout's unused bits set.
+- Only tested: that they have no other doubts, and that eight sound records always count as a fit.
+  The choice above relies on that, or it could miss a rival fit.
+- Only tested: finding four doubtful records and the first fit after them, giving that choice the
+  right bytes and the latest restart, acting on it, and parsing `--restart`.
+- Only tested: that the rows show every data bit once, and that a report's restarts give the same
+  records again.
+- Nothing proves that records really begin at a fit. `--resync` can put even an undamaged file out of
+  step, as REVIEWS.md shows.
 
 **Choosing a packing**
-- Proved: given the scores, a packing is named exactly when all five found text and its own score
-  meets the rule above, and so never on a tie. Nor does it beat one that takes more bytes, if that
-  one has over 75% of its score or more points for each word's text.
-- Proved: a packing finds text in what a piece has of a part just if one of its whole words has some,
-  and adding up two pieces' scores finds text just if either did.
-- Proved: the one pass saves nothing unless its final decision names the packing that it wrote, and
-  a second pass uses the winner of that decision or of `detect`.
-- Only tested: the scores, which are estimates, and that the final decision's scores and search for
-  text cover the whole file and each of its parts. They're tried on damaged, short, blank and random
+- Proved: given the scores, a packing is chosen exactly when all five found text and its own score
+  meets the rule in "How a packing is chosen", and so never on a tie. Nor does it beat one that takes
+  more bytes, if that one has over 75% of its score or more points for each word's text.
+- Proved: a packing finds text in a run of records exactly when one of their whole words has some,
+  and adding up two pieces' scores finds text exactly when either did.
+- Proved: when the packing is detected, records are saved under the one that the final scores chose,
+  even if a large file's sample suggested another.
+- Only tested: the scores, which are estimates, and that the final scores and the search for text
+  cover the whole file and each of its parts. They're tried on damaged, short, blank and random
   files, and on files that are built to mislead the sample.
+- Nothing proves that the winner is the file's true packing. See "Limits".
 
 **Files**
-- Proved: a piece has the file's own bytes, if nothing changes the file meanwhile. That all of a
-  piece's bytes were read is checked at run time.
-- Proved: no input is read, and no output is saved, until the outputs have passed a check against
-  each input, and against each other unless both are printed.
-- Only tested: that this check recognizes a file under another name or behind a standard stream,
-  that the cores take every piece and keep their outputs in order, and that a file is saved whole or
-  not at all.
+- Proved: once a file is open, a piece has the file's own bytes, if nothing changes them meanwhile.
+  That all of a piece's bytes were read is checked at run time.
+- Only tested: finding the file's size, and reading a pipe or a file of under 64 KB, which is read
+  whole when it's opened.
+- Proved: a check against overwriting has to pass before any input is read or any output is saved.
+  It compares each output with each input, and the two outputs unless both are printed.
+- Only tested: that this check recognizes the same file, whether by the same name, by another or
+  behind a standard stream. So it isn't proved that an input is never overwritten.
+- Only tested: that the cores take every piece and keep their outputs in order, and that a file is
+  saved whole or not at all.
 
 The tests compare scores, records, reports, restarts, listings and repacked bytes with a bit-by-bit
 model and with plain versions, on random tables, layouts and piece sizes. The scripts in test/ run
