@@ -90,3 +90,80 @@ README.md or NOTES.md allows each of these, but they could hurt a user.
 - Outputs that reach an input or each other by a link or a descriptor, pipes, a full device, a file
   size limit, an interruption, two runs with the same outputs, and a source that's cut short or
   renamed over during a run. None harmed an input or left half of a saved file.
+
+## 2027-01-08, a second review, of 5a55d73
+
+I looked where the first review didn't, and found one more bug. It needs no damage and no options.
+
+### Bug
+
+**4. A sound file with text in every record gets a wrong packing, with no doubts and exit 0.**
+
+This Python makes the inputs, which have 9,000 records each:
+
+    import random
+    def text(s): return sum(ord(c) - 32 << 30 - 6 * k for k, c in enumerate(s))
+    def five(w): return (w >> 4 << 8 | w & 15).to_bytes(5, 'big')
+    def right(w): return w.to_bytes(5, 'big')
+    def save(name, pack, layout, record):
+        r = random.Random(0)
+        open(name + '.dat', 'wb').write(b''.join(pack(w) for _ in range(9000) for w in record(r)))
+        open(name + '.layout', 'w').write(layout)
+
+    save('weather', five, 'station text 12\ndegrees text 6\n',
+         lambda r: [text('%05d' % r.randrange(100000)), 0, text('%+.1f' % r.uniform(-20, 30))])
+    save('prices', right, 'price text 6\n', lambda r: [text('$%.2f' % r.uniform(0, 9.99))])
+    save('journal', right, 'amount signed 18\nnote text 18\n',
+         lambda r: [r.randint(-99999, 99999) % 2**18 << 18 | text(r.choice(['DR', 'CR'])) >> 18,
+                    0, 0, 0])
+
+- Input: `read NAME.dat -t examples/sixbit.table -l NAME.layout`.
+- Right answer: the file's packing, or exit 4 and a request for `--packing` (rule 5). The owner
+  called the same result a fault in the ticket on files with no text (9fe115e). That ticket accepts
+  that very little text can be misjudged, and that many symbols can leave a file undecided. But
+  `weather` and `prices` are all text, and none of the three is left undecided.
+- What it did: it said that a wrong packing `clearly outscores the others`, and ended with
+  `0 doubtful`. No row is right, and `weather` has 10,000 rows. With `-p`, each is read rightly,
+  with no doubts.
+
+| File | Its packing | Chosen | Record 1 holds | Its row says |
+|-|-|-|-|-|
+| `weather` | `five` | `nine` | `55125`, `-18.0` | `0 55125`, `   #46` |
+| `prices` | `five-right` | `five-left` | `$7.57` | ` 1<Y5<` |
+| `journal` | `five-right` | `five-left` | -89387, `CR` | 10797, `6/(` |
+
+Of 180,000 sound files made of short codes, signs, prices and numbers, 268 got a wrong packing, some
+with doubts and some without. Most were in `five-right`, but every packing had some. Another 51,750,
+with more names and prose, had none.
+
+### For the owner to decide
+
+The documents allow each of these, or the user shares the blame. Each exits with 0.
+
+- **`repack` replaces its output with an empty file if it finds no words.** With a slip in the first
+  command, `words f -p fife | repack /dev/stdin -p nine -o f` empties `f`, since rule 6's check can't
+  see through a pipe. examples/staff.words with CR alone for line endings also gives 0 bytes, as it's
+  all one comment. Should a listing with no words replace a file that has some?
+- **`read … >all 2>all` loses records.** The report's last line overwrote part of the heading and
+  the first row. That's usual for a shell, and `2>&1` works, but NOTES.md says without a warning
+  that the two can share a file if both are printed.
+- **A misspelled `space` in a table is taken as five characters.** With `00 SPACE`, and no line for
+  codes 1 to 4, a name comes out as `ADAMS,SJOHNSSSSSSS`.
+- **A block of zeros isn't reported,** unless a range or the table rules out 0. A copy of a tape may
+  have one in place of an unreadable block. 4,096 zero bytes changed 103 rows, and none had a doubt.
+
+### What I tried
+
+- Detection on the sound files above, with SIXBIT, Fieldata, two BCDs, EBCDIC, and ASCII in 7, 8 and
+  9 bits.
+- Two packings in one file, a file inside tar or gzip, a text-mode copy, a layout that's a word short,
+  and the program's own listing and rows as a source. With a loose layout, many wrong rows show no
+  doubts, as README.md's limits suggest.
+- 56 files of 34 to 40 MB, most of them damaged, saved to files on 1, 3 and 16 threads, against the
+  printed rows and report, with and without `--restart` and `--brief`. 20 such files went through
+  `words` and `repack`, half with added comments, blank lines and CR LF. All matched.
+- A 4.4 GB file, by name and from a pipe, and with a restart past 4 GB. Every row's position was right.
+- 3,000 tables of control and non-ASCII characters, read back by a CSV reader, and the same files on
+  a build with `--no-avx512`. All matched.
+- Extreme sizes, codes and ranges, byte-order marks, folders, closed standard streams, long and
+  non-UTF-8 file names, and a replaced output's permissions. Nothing panicked.
