@@ -302,6 +302,18 @@ test "repack writes nothing if a later line has a mistake" with scenarios {
   })
 }
 
+test "repack refuses a listing with no words, and creates or replaces nothing" with scenarios {
+  text = each("", "# Two words, with CR alone for line endings.\r414441556314\r005257505600\r")
+  out = each("", "-o tape", "-o new")
+  with_tool(() => {
+    write_file("nothing", text)
+    write_file("tape", "old")
+    expect run_command("repack nothing -p nine {out}") == refusal(2, "listing: it has no words")
+    expect read_file("tape") == "old"
+    expect read_file("new") is none
+  })
+}
+
 // Of a file of 7,680 bytes, these are the first 480 of each half.
 const two_samples = Sampling { count: 2, bytes: 480 }
 

@@ -21,6 +21,16 @@ for name in link /dev/stdin; do
   cmp data original
 done
 
+# Nor is it emptied if the command that should have listed it fails.
+for name in data link; do
+  code=0
+  "$PROGRAM" words data -p fife 2> /dev/null |
+    "$PROGRAM" repack /dev/stdin -p nine -o $name 2> err || code=$?
+  test "$code" = 2
+  grep -q 'no words' err
+  cmp data original
+done
+
 # The report doesn't replace the records, even through a link to a file that doesn't exist yet.
 printf 'bits 6\n41 A\n' > table
 printf 'name text 6\n' > layout
