@@ -438,6 +438,9 @@ fn repacked(packing: Packing, text: [u8]) -> List<u8>? {
     every at in 0..bytes.size { bytes[at] == packed_byte(packing, reading.words, at) }
   }
 
+  // No listing makes an empty file.
+  claim if result is some(bytes) { bytes.size > 0 }
+
   claim if reading.problem is none {
     match reading.cut_bits {
       none => result is some(bytes) and bytes.size == packing.size_of(reading.words.size)

@@ -70,6 +70,29 @@ test "any listing is packed or refused as a plain loop would" (
   check_against_plain(lines.join("\n"), packing, piece_bytes)
 }
 
+test "a listing gives some bytes or is refused, however few words it has, and wherever they are" (
+  packing: Packing,
+  piece_bytes: PieceBytes,
+  seed: u32,
+) {
+  var rng = random.new(seed), lines = List<Text>()
+  for _ in 0..rng.below(200) {
+    lines.push(["", " \r", "# 123456701234", "# a remark\r123456701234"][rng.below(4)])
+  }
+
+  for _ in 0..rng.below(2) {
+    value = ["123456701234", "bits {"0".repeat(2 * rng.below(5))}"][rng.below(2)]
+    lines.insert(rng.below(lines.size + 1), value)
+  }
+
+  text = lines.join("\n").into_bytes()
+  var size = 0
+  work = Repacking(packing, text.size, piece_bytes)
+  progress = job.run(work, :held(copy text), page => { size += page.rows.size })
+  expect size > 0 or progress.error is not none
+  check_against_plain(text, packing, piece_bytes)
+}
+
 test "a wrong byte anywhere in eight lines is noticed" {
   for at in 0..10 * line_bytes {
     for byte in "8/p\n\t *#1".bytes {
