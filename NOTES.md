@@ -22,6 +22,7 @@
 10. A restart is made for me only at a fit, and never when another fit, less than two records after
     it, is out of step with it.
 11. Giving all of a report's restarts to `--restart`, with the same packing, gives the same records.
+12. `repack` never leaves me an empty file.
 
 ## Other rules
 - A file has one packing and one layout, and each part's first record starts at its first byte.
@@ -57,5 +58,6 @@
   each output that it was saving. The next save of that output removes it.
 - A `#` that starts a table line's second word is a character, and doesn't begin a comment.
 - A file that gets shorter while it's being read is unusable input. Bytes added meanwhile are ignored.
-- `repack` writes nothing, even to a pipe, if its listing has a mistake.
+- `repack` writes nothing, even to a pipe, if its listing has a mistake. It names a wrong line even if
+  no word comes before it, so `no words` is for a listing of only comments and blank lines.
 - To read from a pipe, name /dev/stdin as the file.

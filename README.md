@@ -49,6 +49,10 @@ significant.
 `read` and `detect` also take `--restart BYTES` and `--resync`. See "Getting back in step".
 Only `read` takes `--brief N`. See "A shorter report".
 
+`repack` refuses a listing that has neither a word nor an incomplete one, even an empty file's. It
+says `no words`, exits with 2, and creates or replaces nothing. Use `-o` for that protection, since
+the shell's `>` empties a file before the command starts.
+
 The exit code is 0 if nothing is doubtful, 1 if the output is complete but has doubts, 2 for a wrong
 option or unusable input, 3 if output couldn't be written, and 4 if the packing is undecided.
 If the reader of standard output stops early, as `head` does, it's 141.
@@ -281,12 +285,13 @@ made. That it then reaches the output unchanged is only tested.
 - Proved: whatever bytes `read`, `detect` and `words` unpack, the words are their data bits in
   order, 36 at a time. A word is flagged exactly when one of its packing's unused bits is set.
 - Proved: a piece's listing has each word once, in order, with any incomplete one and its position.
-  Taken as one piece, a file's listing is accepted by `repack`, and gives back the file with its
-  unused bits clear.
+  Taken as one piece, the listing of a file that isn't empty is accepted by `repack`, and gives back
+  the file with its unused bits clear.
+- Proved: taken as one piece, no listing that `repack` accepts makes an empty file.
 - Proved: `repack` gives each line to exactly one piece, and packs that piece's words in order,
   after any that the piece before left over.
-- Only tested: that round trip over several pieces, as for any file of much over 128 KB, and which
-  of a listing's mistakes is reported.
+- Only tested: that round trip over several pieces, as for any file of much over 128 KB, refusing
+  several pieces with no words, saving nothing after a refusal, and which mistake is reported.
 
 **The end of a file**
 - Proved: every data bit after the last whole word is in an incomplete word, or is one of the four

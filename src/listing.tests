@@ -44,6 +44,11 @@ test "vectors list what a plain loop does" (recipe: Recipe) {
 }
 
 test "repacking a listing reproduces every data bit" (packing: Packing, bytes: List<u8>) {
+  if bytes.is_empty() {
+    expect repack(listed(packing, bytes), packing) fails Error { problem: :no_words, .. }
+    return
+  }
+
   expect repack(listed(packing, bytes), packing)
     == model.packed(packing, model.data_bits(packing, bytes))
 }

@@ -15,6 +15,7 @@ pub table Problem | message: Str {
   not_a_word      | "expected 12 octal digits, or 'bits' and 1 to 35 binary digits"
   after_the_end   | "nothing can follow an incomplete word"
   off_a_byte      | "in this packing, the incomplete word wouldn't end at the end of a byte"
+  no_words        | "it has no words"
 }
 
 pub data Error { line: Int, problem: Problem }
@@ -109,6 +110,7 @@ pub type Progress {
 
   // Words are packed in pairs, so an odd one waits for the next piece.
   odd_word: u64? = none,
+  has_words: Bool = false,  // An incomplete one counts.
   has_ended: Bool = false,
 
   // If the listing has a mistake, the bytes that were written are no good.
@@ -226,8 +228,12 @@ fn Progress.add(
   require 1 <= parsed.count <= parsed.words.size
 
   @note_mistake(parsed)
+  @has_words = @has_words or parsed.count > 1
   if @error is none { @pack(packing, edit parsed, is_last, edit bytes) } else { bytes.clear() }
   @lines += parsed.lines
+  if is_last and not @has_words and @error is none {
+    @error = Error { line: @lines, problem: :no_words }
+  }
 }
 
 // Keeps the first mistake, except that any other comes before a word that's off a byte.
@@ -441,7 +447,7 @@ fn repacked(packing: Packing, text: [u8]) -> List<u8>? {
   // No listing makes an empty file.
   claim if result is some(bytes) { bytes.size > 0 }
 
-  claim if reading.problem is none {
+  claim if reading.problem is none and reading.words.size > 0 {
     match reading.cut_bits {
       none => result is some(bytes) and bytes.size == packing.size_of(reading.words.size)
       some(bits) => if size_with(packing, reading.words.size - 1, bits) is some(size) {
@@ -456,9 +462,10 @@ fn repacked(packing: Packing, text: [u8]) -> List<u8>? {
   if progress.error is none { bytes } else { none }
 }
 
-// A file's listing is always accepted, and packs to the same bytes with their unused bits clear.
+// Unless a file is empty, its listing is accepted, and packs to the same bytes with their unused
+// bits clear.
 pub proof fn a_listing_restores_every_data_bit(source: Source, text: [u8]) {
-  require source.start == 0, text == listing.listing_of(source)
+  require source.start == 0, source.bytes.size > 0, text == listing.listing_of(source)
 
   claim if repacked(source.packing, text) returns outcome {
     outcome is some(bytes) and bytes.size == source.bytes.size and every at in 0..bytes.size {

@@ -26,6 +26,10 @@ fn plain_repack(whole: [u8], packing: Packing) -> List<u8> {
     }
   }
 
+  if found.is_empty() {
+    fail Error { line: whole.utf8_lossy().lines().size, problem: :no_words }
+  }
+
   var bytes = model.packed(packing, found.flat_map(word => model.bits_of(Int(word), 36)))
   if incomplete is some(last) {
     size = size_with(packing, found.size - 1, last.bits)
