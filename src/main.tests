@@ -244,6 +244,53 @@ test "spaces aren't text, whatever their code, but one last letter is" with scen
   })
 }
 
+// Each is a station's five digits, and then its temperature.
+const weather = """
+  50494+17.9 55125-18.0 67013+4.3 39755+28.4 46930+9.2 28631+5.2 36941-13.0 12429+10.9 32834+29.4
+  69804+29.1 78892+25.1 40651-15.1 09665+24.9 89651-3.5 73375-15.0 56907-4.2 83941+25.7 72420+3.9
+  68334-7.0 71919+25.8 12225+16.0 52274+15.5 87576+11.3 80202+4.7 43664-7.8 42625+15.2 08255-10.4
+  74384-8.9 18677+20.2 58716-15.4 41950+23.8 64131-14.5 72255-5.4 16359+7.4 70816-9.8 79060+7.4
+  """
+
+const weather_scores = """
+  packing            score          text   unused bits       numbers        strays
+  nine                 632           632             0             0             0
+  five                 232           232             0             0             0
+  five-left            232           232             0             0             0
+  five-right        -4,276           332        -4,608             0            72
+  six              -10,904          -152       -10,752             0           182
+  packing: undecided (sound under nine, five, five-left)
+
+  """
+
+// Both commands have to print these scores for the tape, and nothing may be saved.
+fn check_undecided(options: Str, scores: Str) {
+  expect run_command("detect tape -t table -l layout {options}")
+    == CommandResult { exit_code: 4, stdout: scores }
+  for outputs in ["", "-o rows -r report"] {
+    expect run_command("read tape -t table -l layout {options} {outputs}") == CommandResult {
+      exit_code: 4,
+      stderr: "{scores}recover36: check the table and the layout, or give --packing\n",
+    }
+  }
+
+  expect read_file("rows") is none and read_file("report") is none
+}
+
+test "a file that's sound under a packing that lost isn't read until one is given" with scenarios {
+  bits = weather.words()
+    .list()
+    .flat_map(entry => samples.sixbit(entry[..5], 12) + samples.sixbit(entry[5..], 6))
+  with_tool(() => {
+    write_file("tape", model.packed(:five, bits))
+    write_file("layout", "s text 12\nd text 6\n")
+    check_undecided("", weather_scores)
+
+    given = run_command("read tape -t table -l layout -p five")
+    expect given.exit_code == 0 and given.stdout.contains("\n1\t15\t0\t55125\t-18.0\n")
+  })
+}
+
 test "a quote is marked just if it starts a field" with scenarios {
   people = [
     ("ADAMS, JOHN", "CENSUS"),
