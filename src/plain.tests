@@ -214,6 +214,17 @@ pub fn doubt_counts(packing: Packing, bytes: [u8], format: Format) -> List<Int> 
   read_rows([Source(packing, bytes)], format).map(row => row.reading.doubts)
 }
 
+// Says whether a file has a whole record, and none of those has any doubt but a restart's own.
+pub fn is_sound(packing: Packing, bytes: [u8], restarts: [Size], format: Format) -> Bool {
+  var doubts = List<Int>()
+  for part in model.cut(bytes, restarts) {
+    whole = model.data_bits(packing, part).size / (36 * format.layout.record_words())
+    doubts.extend(doubt_counts(packing, part, format)[..whole])
+  }
+
+  not doubts.is_empty() and doubts.sum() == 0
+}
+
 fn recover_all(parts: [Source], format: Format) -> Output {
   names = format.layout.fields.map(field => match field.name.strip_prefix(`"`) {
     some(rest) => "\{U+0022}{rest}"

@@ -1,0 +1,48 @@
+import random { Rng }
+import ./model
+import ./plain
+import ./samples
+
+// Short codes, signs and prices. Their symbols score badly, so a wrong packing can do better.
+type Style = blank | station | degrees | price | side | rule | formula
+
+fn Style.text(self, edit rng: Rng) -> Text {
+  match self {
+    :blank => ""
+    :station => rng.below(100_000).zero_pad(5)
+    :degrees => "{["+", "-"][rng.below(2)]}{rng.below(30)}.{rng.below(10)}"
+    :price => "${rng.below(10)}.{rng.below(100).zero_pad(2)}"
+    :side => ["DR", "CR"][rng.below(2)]
+    :rule => "-".repeat(rng.below(7))
+    :formula => if rng.below(40) == 0 { "(*)=/+" } else { "X" }
+  }
+}
+
+// Each word of a record has a style of its own.
+fn coded_file(packing: Packing, edit rng: Rng) -> (Format, List<u8>) {
+  styles = List.filled_by(1 + rng.below(4), _ => Style.all[rng.below(Style.all.size)])
+  var bits = List<Bool>()
+  for _ in 0..=rng.below(80) {
+    for style in styles { bits.extend(samples.sixbit(style.text(edit rng), 6)) }
+  }
+
+  (samples.format_of(samples.sixbit_table, "a text {6 * styles.size}"), model.packed(packing, bits))
+}
+
+test "if a file is sound under a packing, no other is chosen" {
+  packing = each(Packing.all)
+  var chosen = 0
+  for seed in 0..100 {
+    var rng = random.new(seed)
+    (format, whole) = coded_file(packing, edit rng)
+    bytes = whole[..whole.size - rng.below(3)]
+    restarts: List<Size> = if seed % 4 == 0 { [1 + rng.below(bytes.size - 1)] } else { [] }
+    plan = samples.plan_of(bytes, format, restarts)
+    winner = detect(:held(copy bytes), format, plan, 1 + rng.below(500)).winner else continue
+    sound = Packing.all.filter(other => plain.is_sound(other, bytes, restarts, format))
+    expect sound == [winner] or sound == []
+    chosen += 1
+  }
+
+  expect chosen >= 5
+}
