@@ -23,6 +23,8 @@
     it, is out of step with it.
 11. Giving all of a report's restarts to `--restart`, with the same packing, gives the same records.
 12. `repack` never leaves me an empty file.
+13. If my file is sound under its true packing, no other is ever chosen for me, whatever its size,
+    and wherever the output goes.
 
 ## Other rules
 - A file has one packing and one layout, and each part's first record starts at its first byte.

@@ -244,6 +244,11 @@ has none, and nor has one whose layout has no text field. All of the file's whol
 in a record that's cut short, but an incomplete final word doesn't. Any other character is text,
 even an unknown one, and one is enough.
 
+A file is *sound under* a packing if, in the parts that it would be read in, it has at least one
+whole record, and no whole record has any doubt but a restart's own. Scrambled text counts as a doubt
+here, and records that are cut short are left out. If it's sound under any packing but the scores'
+winner, the line is like `packing: undecided (sound under nine, five, five-left)`.
+
 ## Limits
 
 A clear winner can still be wrong, so look over some of its records.

@@ -8,8 +8,21 @@ import ./job
 import ./meaning { pair_size }
 import ./packing { Packing }
 import ./parts { Plan }
+import ./survey
 
-pub type Detection { pub readonly scores: Scores, pub readonly winner: Packing? }
+// A reason to ask the user though the scores have a winner, and the packings of which it's true.
+pub type Objection = sound_under(List<Packing>)
+
+// The decision about a whole file.
+pub type Detection {
+  pub readonly ranking: Ranking,
+  pub readonly objection: Objection?,
+  pub readonly winner: Packing?,
+}
+  claim @winner == if @objection is none { @ranking.winner } else { none }
+
+// What the scores alone say.
+pub type Ranking { pub readonly scores: Scores, pub readonly winner: Packing? }
   // There's no winner if any packing finds no text.
   claim every score in @scores { score.has_text or @winner is none }
 
@@ -82,14 +95,46 @@ pub fn detect(
   plan: Plan,
   piece_bytes: Size = job.piece_bytes,
 ) -> Detection {
-  claim if succeeds { evidence.has_every_packing(result.scores) }
+  claim if succeeds { evidence.has_every_packing(result.ranking.scores) }
 
   size = max(piece_bytes, format.pair_bytes(:six))
-  judge(score_pieces(input, format, plan, size, size))
+  decide(input, format, plan, score_pieces(input, format, plan, size, size))
 }
 
-// Estimates what `detect` would find. Returns none if that wouldn't be much quicker.
-pub fn forecast(input: Input, format: Format, plan: Plan, sampling: Sampling) -> Detection? {
+// Takes the whole file's scores.
+pub fn decide(input: Input, format: Format, plan: Plan, take scores: Scores) -> Detection {
+  claim if succeeds { result.ranking.scores == scores }
+
+  // A packing is chosen only once the file has been found unsound under each of the others.
+  claim if succeeds and result.winner is some(chosen) {
+    every parts in plan.all {
+      parts.packing == chosen
+        or any survey.is_sound(_, _, surveyed, _) returned false { identical(surveyed, parts) }
+    }
+  }
+
+  ranking = judge(scores)
+  best = ranking.winner else return Detection { ranking, objection: none, winner: none }
+  objection = sound_rival(input, format, plan, best)
+  Detection { ranking, objection, winner: if objection is none { best } else { none } }
+}
+
+// The scores favor letters and small numbers, which a wrong packing can make out of other data.
+fn sound_rival(input: Input, format: Format, plan: Plan, best: Packing) -> Objection? {
+  var sound = List<Packing>()
+  for parts in plan.all {
+    if parts.packing != best and survey.is_sound(input, format, parts) { sound.push(parts.packing) }
+  }
+
+  if sound.is_empty() { return none }
+
+  // This usually reads the whole file, so it's left until it's needed.
+  if survey.is_sound(input, format, plan.parts(best)) { sound.push(best) }
+  :sound_under(sound.sorted_by(packing => Int(packing)))
+}
+
+// Estimates the whole file's scores. Returns none if that wouldn't be much quicker.
+pub fn forecast(input: Input, format: Format, plan: Plan, sampling: Sampling) -> Ranking? {
   scale = try sampling.scale(input.size())
   if format.pair_bytes(:six) > sampling.bytes { return none }
 
@@ -121,11 +166,11 @@ fn score_pieces(input: Input, format: Format, plan: Plan, size: Size, spacing: S
 // A wrong packing can make text out of numbers, so every packing has to find some.
 fn has_text(scores: [Score]) -> Bool { scores.all(score => score.has_text) }
 
-pub fn judge(take scores: List<Score>) -> Detection {
+pub fn judge(take scores: List<Score>) -> Ranking {
   claim result.scores == scores
 
   // Numbers alone can favor a wrong packing, which drops some of their bits and so shrinks them.
-  if not has_text(scores) { return Detection { scores, winner: none } }
+  if not has_text(scores) { return Ranking { scores, winner: none } }
 
   entries = scores.map(score => choice.Entry {
     packing: score.packing,
@@ -136,22 +181,37 @@ pub fn judge(take scores: List<Score>) -> Detection {
 
   winner = choice.clear_winner(entries).map(at => scores[at].packing)
 
-  Detection { scores, winner }
+  Ranking { scores, winner }
 }
 
 // Lists the scores, best first, and then the decision.
 pub fn Detection.summary(self) -> Text {
+  objection = @objection else return @ranking.summary()
+  reason = match objection {
+    :sound_under(packings) => "sound under {labels(packings)}"
+  }
+
+  "{@ranking.rows()}packing: undecided ({reason})\n"
+}
+
+fn labels(packings: [Packing]) -> Text { packings.map(packing => packing.label).join(", ") }
+
+pub fn Ranking.summary(self) -> Text {
+  @rows() + match @winner {
+    some(packing) => "packing: {packing.label} (it clearly outscores the others)\n"
+    none if not has_text(@scores) => "packing: undecided (the file has no text)\n"
+    none => "packing: undecided (none clearly outscores the others)\n"
+  }
+}
+
+fn Ranking.rows(self) -> Text {
   var text = row("packing", ["score", "text", "unused bits", "numbers", "strays"])
   for score in @scores.sorted_by(score => -score.total()) {
     points = [score.total(), score.text, score.unused_bits, score.numbers, score.strays]
     text.add(row(score.packing.label, points.map(value => value.with_commas())))
   }
 
-  text + match @winner {
-    some(packing) => "packing: {packing.label} (it clearly outscores the others)\n"
-    none if not has_text(@scores) => "packing: undecided (the file has no text)\n"
-    none => "packing: undecided (none clearly outscores the others)\n"
-  }
+  text
 }
 
 fn row(label: Str, cells: [Text]) -> Text {
@@ -159,11 +219,11 @@ fn row(label: Str, cells: [Text]) -> Text {
 }
 
 test "the summary ranks the packings" {
-  detection = judge([
+  ranking = judge([
     Score { packing: :nine, text: -5, strays: 2, has_text: true },
     Score { packing: :six, text: 1000, unused_bits: 200, numbers: 30, has_text: true },
   ])
-  expect detection.summary() == """
+  expect ranking.summary() == """
     packing            score          text   unused bits       numbers        strays
     six                1,230         1,000           200            30             0
     nine                  -5            -5             0             0             2

@@ -3,8 +3,9 @@ import ./model
 import ./plain
 import ./samples
 
-// Short codes, signs and prices. Their symbols score badly, so a wrong packing can do better.
-type Style = blank | station | degrees | price | side | rule | formula
+// Short codes, signs and prices. Their symbols score badly, so a wrong packing can do better. A
+// name fills its word, and so tells `five` from `five-left`.
+type Style = blank | station | degrees | price | side | rule | formula | name
 
 fn Style.text(self, edit rng: Rng) -> Text {
   match self {
@@ -15,6 +16,7 @@ fn Style.text(self, edit rng: Rng) -> Text {
     :side => ["DR", "CR"][rng.below(2)]
     :rule => "-".repeat(rng.below(7))
     :formula => if rng.below(40) == 0 { "(*)=/+" } else { "X" }
+    :name => ["MILLER", "NGUYEN", "GARCIA", "WILSON"][rng.below(4)]
   }
 }
 
@@ -45,4 +47,27 @@ test "if a file is sound under a packing, no other is chosen" {
   }
 
   expect chosen >= 5
+}
+
+fn favoring(best: Packing) -> Scores {
+  Packing.all.map(packing => Score { packing, text: 1000 * Int(packing == best), has_text: true })
+}
+
+test "a winner is passed over just if another packing is sound, and all the sound ones are named" {
+  packing = each(Packing.all)
+  for seed in 0..40 {
+    var rng = random.new(seed)
+    (format, bytes) = coded_file(packing, edit rng)
+    sound = Packing.all.filter(other => plain.is_sound(other, bytes, [], format))
+    for best in Packing.all {
+      found = decide(:held(copy bytes), format, Plan.whole(bytes.size), favoring(best))
+      decision = if sound == [] or sound == [best] {
+        "{best.label} (it clearly outscores the others)"
+      } else {
+        "undecided (sound under {sound.map(other => other.label).join(", ")})"
+      }
+
+      expect found.summary().ends_with("\npacking: {decision}\n")
+    }
+  }
 }

@@ -14,12 +14,12 @@ fn chosen(bytes: [u8], format: Format) -> Packing? { detected(bytes, format).win
 
 // What the scores would choose if the file had text, as they do when it has very little.
 fn favored(bytes: [u8], format: Format) -> Packing? {
-  scores = detected(bytes, format).scores
+  scores = detected(bytes, format).ranking.scores
   detection.judge(scores.map(each_score => Score { ..each_score, has_text: true })).winner
 }
 
 fn score(packing: Packing, bytes: [u8], format: Format) -> Score {
-  detected(bytes, format, piece_bytes: 30_000).scores[Int(packing)]
+  detected(bytes, format, piece_bytes: 30_000).ranking.scores[Int(packing)]
 }
 
 // Leaves all but one in `spacing` of the records blank.
@@ -100,7 +100,7 @@ fn plain_points(number: Number, record: [u64]) -> Int {
 
 test "every packing gets the plain version's score" (recipe: Recipe) {
   (format, bytes) = recipe.make()
-  expect detected(bytes, format, recipe.piece_bytes).scores
+  expect detected(bytes, format, recipe.piece_bytes).ranking.scores
     == Packing.all.map(packing => plain_score(packing, bytes, format))
 }
 
@@ -121,8 +121,12 @@ test "each packing is scored on its own parts, as files of their own" (recipe: R
     })
   }
 
-  expect detection.detect(:held(copy bytes), format, Plan { all }, recipe.piece_bytes).scores
-    == expected
+  expect detection.detect(
+    :held(copy bytes),
+    format,
+    Plan { all },
+    recipe.piece_bytes,
+  ).ranking.scores == expected
 }
 
 test "a score counts every piece" {
@@ -256,7 +260,7 @@ test "a file is undecided for having no text just if some packing finds none" (r
   (format, bytes) = nearly_blank(recipe)
   found = detected(bytes, format, recipe.piece_bytes)
   findings = Packing.all.map(packing => plain_has_text(packing, bytes, format))
-  expect found.scores.map(each_score => each_score.has_text) == findings
+  expect found.ranking.scores.map(each_score => each_score.has_text) == findings
 
   has_text = not findings.has(false)
   expect found.winner == if has_text { favored(bytes, format) } else { none }

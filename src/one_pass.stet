@@ -1,8 +1,8 @@
 // Scores a large file and recovers it in a single pass, under the packing that a sample suggests.
-// The sample decides nothing: the drafts are saved only if the whole file's scores choose that
-// packing, and those are the scores in the report.
+// The sample decides nothing: the drafts are saved only if that packing is chosen for the whole
+// file, whose scores are the ones in the report.
 import ./brief
-import ./detection { Detection }
+import ./detection { Detection, Ranking }
 import ./draft
 import ./evidence { Scorer, Scores }
 import ./format { Format }
@@ -26,19 +26,19 @@ pub fn attempt(
   format: Format,
   plan: Plan,
   outputs: Outputs,
-  forecast: Detection,
+  forecast: Ranking,
   limit: brief.Limit?,
 ) -> Attempt {
   // Nothing is saved unless the pass's own scores choose the packing that it was written in.
   claim before draft.Draft.publish(_, _, _) {
-    last detection.judge returned found
+    last detection.decide returned found
       and found.winner is some(chosen)
       and last Recovery.new returned made
       and made.packing == chosen
   }
 
   claim if succeeds and result is :misled(whole) {
-    last detection.judge returned judged and identical(judged, whole)
+    last detection.decide returned decided and identical(decided, whole)
   }
 
   // The scores come first in the report, so it has to be a file, whose start can be written again.
@@ -51,7 +51,7 @@ pub fn attempt(
   }
 
   saved = outputs.save(work, input, tally => {
-    found = detection.judge(tally.scores)
+    found = detection.decide(input, format, plan, tally.scores)
     if found.winner != packing { fail Misled { found } }
     Heading { old_size: expected.size, text: found.summary() }
   }) catch Misled { found } {

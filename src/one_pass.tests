@@ -84,7 +84,7 @@ test "one pass scores and recovers a damaged, cut file, wherever its pieces end"
     findings.extend(page.report)
   })
 
-  expect tally.scores == detection.detect(:held(copy bytes), format, plan).scores
+  expect tally.scores == detection.detect(:held(copy bytes), format, plan).ranking.scores
   expect plain.Output {
     rows: rows.utf8_lossy(),
     report: findings.utf8_lossy(),
