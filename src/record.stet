@@ -18,7 +18,7 @@ const cut_mark = "\{cut}"
 
 // Text looks scrambled if over a third of it, apart from spaces, is symbols of this many kinds or
 // more. Asking for several kinds lets a ruled line or a date through.
-const scrambled_kinds = 5
+pub const scrambled_kinds = 5
 
 // `words` has a whole record's worth, even if the file ends sooner.
 pub data Record { source: read Source, index: Int, words: [u64] }

@@ -5,7 +5,9 @@ import ./format { Format }
 import ./input { Input, Window }
 import ./job
 import ./parts { PartPieces, Parts }
+import ./screen { Screen }
 import ./soundness { Checker }
+import ./tile { Tile }
 
 type Doubtful {}
 
@@ -16,17 +18,20 @@ pub fn is_sound(
   parts: Parts,
   piece_bytes: Size = job.piece_bytes,
 ) -> Bool {
-  checker = Checker(parts.packing, format)
+  (checker, screen) = (Checker(parts.packing, format), Screen(format))
   if parts.list.all(part => whole_records(checker, part.size) == 0) { return false }
 
   pieces = PartPieces(parts, piece_bytes.round_up(checker.pair_bytes()))
   shares = min(cores.count(), pieces.count())
-  cores.each(shares, first => {
-    var window = Window()
-    for index in first..pieces.count() by shares {
+  cores.each(shares, share => {
+    var window = Window(), tile = Tile(format.layout.record_words())
+
+    // The cores start far apart, since a long run of blank records is sound under every packing.
+    for index in share * pieces.count() / shares..(share + 1) * pieces.count() / shares {
       piece = pieces.piece(index)
       window.load(input, piece.start(), piece.end())
-      if has_doubt(checker, window.between(piece.start(), piece.end())) { fail Doubtful {} }
+      bytes = window.between(piece.start(), piece.end())
+      if has_doubt(checker, screen, bytes, edit tile) { fail Doubtful {} }
     }
   }) catch Doubtful(_) {
     return false
@@ -39,9 +44,14 @@ fn whole_records(checker: Checker, size: Size) -> Size {
   checker.packing.whole_words(size) / checker.format.layout.record_words()
 }
 
-fn has_doubt(checker: Checker, bytes: [u8]) -> Bool {
-  for record in 0..whole_records(checker, bytes.size) {
-    if not checker.is_sound(bytes, record) { return true }
+fn has_doubt(checker: Checker, screen: Screen, bytes: [u8], edit tile: Tile) -> Bool {
+  (packing, count) = (checker.packing, whole_records(checker, bytes.size))
+  for first in 0..count by tile.capacity() {
+    tile.fill(packing, bytes[packing.start_of(first * tile.record_words)..])
+    suspects = screen.suspects(tile)
+    for at in 0..min(count - first, tile.capacity()) {
+      if suspects[at / 8][at % 8] != 0 and not checker.is_sound(bytes, first + at) { return true }
+    }
   }
 
   false
