@@ -642,6 +642,59 @@ test "if several bytes fit, the report lists them, and one can then be given" wi
   })
 }
 
+const accounts: List<(Text, Int, Int)> = [
+  ("MILLER", 77679, 71333),
+  ("NGUYEN", 48491, 79157),
+  ("GARCIA", 82015, 76133),
+  ("BROWN", 79378, 1725),
+  ("GARCIA", 33995, 72192),
+  ("MILLER", 25133, 93998),
+  ("GARCIA", 70907, 72041),
+  ("GARCIA", 52054, 83763),
+  ("NGUYEN", 30399, 83212),
+  ("NGUYEN", 68575, 51109),
+  ("ADAMS", 88004, 8392),
+  ("NGUYEN", 99383, 77476),
+  ("ADAMS", 39488, 4064),
+  ("SMITH", 61965, 77955),
+  ("LI", 93603, 55959),
+  ("LI", 95437, 75616),
+  ("GARCIA", 17584, 47909),
+  ("BROWN", 4704, 17821),
+  ("GARCIA", 28441, 33814),
+  ("WILSON", 57169, 82136),
+  ("SMITH", 55201, 66485),
+  ("LI", 75239, 45994),
+  ("JONES", 76687, 53421),
+]
+
+const accounts_scores = """
+  packing            score          text   unused bits       numbers        strays
+  five-right           996          -484           480         1,000             8
+  five                -448           -48          -320           -80            15
+  nine                -664          -560             0          -104             0
+  five-left         -3,280          -128        -2,240          -912            35
+  six               -7,100          -668        -5,920          -512           111
+  packing: undecided (no clear restart under five)
+
+  """
+
+test "a packing doesn't win by a restart if the search gave up under another" with scenarios {
+  whole = model.packed(:five, accounts.flat_map(((name, account, balance)) => {
+    samples.sixbit(name, 12) + model.bits_of(account, 36) + model.bits_of(balance, 36)
+  }))
+
+  with_tool(() => {
+    write_file("tape", whole[..149] + whole[150..])
+    write_file("layout", "name text 12\naccount unsigned 36 1..99999\nbalance signed 36\n")
+    check_undecided("--resync", accounts_scores)
+
+    given = run_command("read tape -t table -l layout --resync -p five")
+    expect given.exit_code == 1 and given.stdout.contains("\n0\t0\t0\tMILLER\t77679\t71333\n")
+    expect given.stderr.contains("no clear restart")
+  })
+}
+
 test "a report's restarts give the same records again" (packing: Packing, seed: u32, is_brief: Bool)
     with scenarios {
   var rng = random.new(seed), bytes = people_file(packing, 24).repeat(3)
