@@ -1,6 +1,8 @@
 import random { Rng }
 import ./model
 import ./plain
+import ./restarts { Restarts }
+import ./resync
 import ./samples
 
 // Short codes, signs and prices. Their symbols score badly, so a wrong packing can do better. A
@@ -70,4 +72,52 @@ test "a winner is passed over just if another packing is sound, and all the soun
       expect found.summary().ends_with("\npacking: {decision}\n")
     }
   }
+}
+
+// Its small numbers let it fit at several bytes, and under more packings than one.
+fn ledger(packing: Packing, edit rng: Rng) -> (Format, List<u8>) {
+  var bits = List<Bool>()
+  style = [Style.name, Style.station][rng.below(2)]
+  for _ in 0..40 {
+    bits.extend(samples.sixbit(style.text(edit rng), 12))
+    for _ in 0..2 { bits.extend(model.bits_of(1 + rng.below(99_999), 36)) }
+  }
+
+  range = ["", "1..99999"][rng.below(2)]
+  layout_text = "name text 12\naccount unsigned 36 {range}\nbalance signed 36"
+  (samples.format_of(samples.sixbit_table, layout_text), model.packed(packing, bits))
+}
+
+test "no packing wins by a found restart over one with no clear restart, and soundness comes first" {
+  var refusals = 0
+  for seed in 0..150 {
+    var rng = random.new(seed)
+    (format, whole) = ledger(Packing.all[seed % 5], edit rng)
+    var bytes = copy whole
+    for _ in 0..rng.below(3) { _ = bytes.remove(rng.below(bytes.size)) }
+    given: List<Size> = if seed % 3 == 0 { [1 + rng.below(bytes.size - 1)] } else { [] }
+
+    input = Input.held(copy bytes)
+    searches = Packing.all.map(packing => resync.search(input, format, packing, given))
+    unclear = Packing.all.filter(packing => searches[Int(packing)].unclear != [])
+    sound = Packing.all.filter(packing => {
+      plain.is_sound(packing, bytes, searches[Int(packing)].restarts, format)
+    })
+
+    plan = Restarts { given, should_search: true }.plan(input, format)
+    for best in Packing.all {
+      decision = if sound.any(other => other != best) {
+        "undecided (sound under {labels(sound)})"
+      } else if searches[Int(best)].restarts != given and unclear.any(other => other != best) {
+        refusals += 1
+        "undecided (no clear restart under {labels(unclear)})"
+      } else {
+        "{best.label} (it clearly outscores the others)"
+      }
+
+      expect decide(input, format, plan, favoring(best)).summary().ends_with(": {decision}\n")
+    }
+  }
+
+  expect refusals >= 10
 }
