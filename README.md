@@ -244,10 +244,20 @@ has none, and nor has one whose layout has no text field. All of the file's whol
 in a record that's cut short, but an incomplete final word doesn't. Any other character is text,
 even an unknown one, and one is enough.
 
-A file is *sound under* a packing if, in the parts that it would be read in, it has at least one
-whole record, and no whole record has any doubt but a restart's own. Scrambled text counts as a doubt
-here, and records that are cut short are left out. If it's sound under any packing but the scores'
-winner, the line is like `packing: undecided (sound under nine, five, five-left)`.
+Even if the file has text and the scores have a winner, two rules can leave it undecided.
+
+1. A file is *sound under* a packing if, in the parts that it would be read in, it has at least one
+   whole record, and no whole record has any doubt but a restart's own. Scrambled text is a doubt
+   here, and records that are cut short are left out. If it's sound under any packing but the
+   winner, the line is like `packing: undecided (sound under nine, five, five-left)`.
+2. Otherwise, if `--resync` found a restart under the winner, and said `no clear restart` under any
+   other packing, the line is like `packing: undecided (no clear restart under five)`. Restarts that
+   you gave don't count as found.
+
+The line names every packing of which it's true, the winner included, in the order of the table in
+"Packings". The scores are still printed, the exit code is 4, and `read` writes no records. Try each
+with `--packing`, which neither rule affects, and see whose records make sense. You'll sometimes be
+asked though the winner was right.
 
 ## Limits
 

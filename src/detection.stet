@@ -11,7 +11,7 @@ import ./parts { Plan }
 import ./survey
 
 // A reason to ask the user though the scores have a winner, and the packings of which it's true.
-pub type Objection = sound_under(List<Packing>)
+pub type Objection = sound_under(List<Packing>) | no_clear_restart(List<Packing>)
 
 // The decision about a whole file.
 pub type Detection {
@@ -113,9 +113,21 @@ pub fn decide(input: Input, format: Format, plan: Plan, take scores: Scores) -> 
     }
   }
 
+  // Nor is one chosen with a restart that was found for it, if the search gave up under another.
+  claim if succeeds and result.winner is some(chosen) and plan.parts(chosen).has_found_restart {
+    every parts in plan.all { parts.packing == chosen or parts.unclear.is_empty() }
+  }
+
+  // Nothing else keeps the scores' winner from being chosen.
+  claim if succeeds and result.ranking.winner is some(leader) and result.winner != leader {
+    (any survey.is_sound(_, _, surveyed, _) returned true { surveyed.packing != leader })
+      or (plan.parts(leader).has_found_restart
+        and any parts in plan.all { parts.packing != leader and not parts.unclear.is_empty() })
+  }
+
   ranking = judge(scores)
   best = ranking.winner else return Detection { ranking, objection: none, winner: none }
-  objection = sound_rival(input, format, plan, best)
+  objection = sound_rival(input, format, plan, best) else unclear_rival(plan, best)
   Detection { ranking, objection, winner: if objection is none { best } else { none } }
 }
 
@@ -131,6 +143,15 @@ fn sound_rival(input: Input, format: Format, plan: Plan, best: Packing) -> Objec
   // This usually reads the whole file, so it's left until it's needed.
   if survey.is_sound(input, format, plan.parts(best)) { sound.push(best) }
   :sound_under(sound.sorted_by(packing => Int(packing)))
+}
+
+// Where the search gave up, a packing was scored on records that are out of step. That's no fair
+// contest with one whose records the search put in step.
+fn unclear_rival(plan: Plan, best: Packing) -> Objection? {
+  if not plan.parts(best).has_found_restart { return none }
+
+  unclear = Packing.all.filter(packing => not plan.parts(packing).unclear.is_empty())
+  if unclear.any(packing => packing != best) { :no_clear_restart(unclear) } else { none }
 }
 
 // Estimates the whole file's scores. Returns none if that wouldn't be much quicker.
@@ -189,6 +210,7 @@ pub fn Detection.summary(self) -> Text {
   objection = @objection else return @ranking.summary()
   reason = match objection {
     :sound_under(packings) => "sound under {labels(packings)}"
+    :no_clear_restart(packings) => "no clear restart under {labels(packings)}"
   }
 
   "{@ranking.rows()}packing: undecided ({reason})\n"

@@ -17,6 +17,9 @@ pub type Parts {
 
   // For each place where a search found no clear restart, the bytes that it couldn't choose among.
   pub unclear: List<List<Size>> = [],
+
+  // A search added to the restarts that were given.
+  pub has_found_restart: Bool = false,
 }
   claim are_end_to_end(@list)
 

@@ -37,6 +37,7 @@ pub fn Restarts.parts(self, input: Input, format: Format, packing: Packing) -> P
   found = resync.search(input, format, packing, @given)
   var searched = Parts(input, format, packing, found.restarts)
   searched.unclear = found.unclear
+  searched.has_found_restart = found.restarts.size > @given.size
   searched
 }
 
