@@ -642,6 +642,34 @@ test "if several bytes fit, the report lists them, and one can then be given" wi
   })
 }
 
+// The first two look scrambled.
+const statements: List<Text> = [
+  "      X(I)=A(I,J)*B(J)+C/D-1.0",
+  "      Y=(A+B)*(C-D)/E",
+  "   10 CONTINUE",
+  "C     COMPUTE THE TOTAL",
+  "      CALL OUTPUT(X,N)",
+]
+
+test "the search leaves undamaged cards alone, though their formulas look scrambled"
+    with scenarios {
+  var bits = List<Bool>(), rows = "record\tbyte\tdoubts\tcard\n"
+  for at, pick in [0, 0, 1, 1, 3, 1, 4, 2, 2, 2, 3, 2, 3, 0] {
+    bits.extend(samples.ascii(statements[pick], 80))
+    rows.add("{at}\t{80 * at}\t{Int(pick < 2)}\t{statements[pick]}\n")
+  }
+
+  with_tool(() => {
+    write_file("tape", model.packed(:five, bits))
+    write_file("table", samples.ascii_table)
+    write_file("layout", "card text 80\n")
+    run = run_command("read tape -t table -l layout --resync")
+    expect run.exit_code == 1 and run.stdout == rows
+    expect run.stderr.ends_with("14 records, 6 doubtful, in 3 stretches\n")
+    expect run_command("read tape -t table -l layout").stdout == rows
+  })
+}
+
 const accounts: List<(Text, Int, Int)> = [
   ("MILLER", 77679, 71333),
   ("NGUYEN", 48491, 79157),

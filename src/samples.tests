@@ -20,6 +20,14 @@ pub fn sixbit(text: Str, length: Int) -> List<Bool> {
   text.pad_end(length).bytes.flat_map(byte => model.bits_of(Int(byte) - 32, 6))
 }
 
+// Five characters to a word. The length has to be a multiple of five.
+pub fn ascii(text: Str, length: Int) -> List<Bool> {
+  text.pad_end(length).bytes
+    .chunks(5)
+    .list()
+    .flat_map(five => { five.flat_map(byte => model.bits_of(Int(byte), 7)) + [false] })
+}
+
 pub fn staff_record(name: Str, office: Str, born: Int, grade: Int, balance: Int) -> List<Bool> {
   sixbit(name, 18)
     + sixbit(office, 12)
@@ -49,11 +57,7 @@ pub fn Sample.record(self, edit rng: Rng) -> List<Bool> {
     }
     :only_text => sixbit("{name} {rng.below(100_000_000)}", 30)
     :only_numbers => model.bits_of(rng.below(1 << rng.below(24)), 36)
-    :seven_bit => name.lower_ascii()
-      .pad_end(20).bytes
-      .chunks(5)
-      .list()
-      .flat_map(five => { five.flat_map(byte => model.bits_of(Int(byte), 7)) + [false] })
+    :seven_bit => ascii(name.lower_ascii(), 20)
   }
 }
 
