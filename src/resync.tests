@@ -149,3 +149,29 @@ test "a file that has no fit, or no bytes, is left as it is" {
   packing = each(Packing.all)
   expect staff_restarts(packing, List.filled(each(0, 1, 2000), u8(0xff))) == []
 }
+
+test "a reading whose only doubts are scrambled text is never restarted" (
+  packing: Packing,
+  is_ascii: Bool,
+  seed: u32,
+) {
+  var rng = random.new(seed), bits = List<Bool>()
+  length = (1 + rng.below(5)) * if is_ascii { 5 } else { 6 }
+  for _ in 0..6 {
+    (alphabet, size) = (["ABCDEF", "(*)=/+,-."][rng.below(2)], 5 + rng.below(length - 4))
+    for _ in 0..=rng.below(10) {
+      text = List.filled_by(size, _ => alphabet[rng.below(alphabet.size)]).utf8_lossy()
+      bits.extend(if is_ascii { samples.ascii(text, length) } else { samples.sixbit(text, length) })
+    }
+  }
+
+  table_text = if is_ascii { samples.ascii_table } else { samples.sixbit_table }
+  format = samples.format_of(table_text, "card text {length}")
+  expect search(:held(model.packed(packing, bits)), format, packing, []) == Found {}
+}
+
+test "eight records of scrambled text are a fit" {
+  packing = each(Packing.all)
+  record = samples.staff_record("Y=(A+B)*(C-D)/E", "", 1921, 7, -250)
+  expect staff_restarts(packing, concat(["X", model.packed(packing, record.repeat(8))])) == [1]
+}
