@@ -1,0 +1,36 @@
+#!/bin/sh
+# Searches undamaged files of about 150 MB, whose records are pages of 512 words. Nearly all of the
+# work is under the four wrong packings.
+set -e
+
+cat > full << 'END'
+bits 6
+00 space
+01 !"#$%&'()*+,-./0123456789:;<=>?@ABCDEFGHIJKLMNOPQRSTUVWXYZ[\]^_
+END
+echo 'page text 3072' > layout
+
+# Its arguments are a packing, a number of pages, and how many characters of each are written on.
+pages() {
+  awk -v count="$2" -v used="$3" 'BEGIN {
+    line = "THE OFFICE PAID THE TOTAL FOR FISCAL YEAR 1974. "
+    for (c = 32; c < 96; c++) code[sprintf("%c", c)] = c - 32
+    for (at = 0; at < 3072; at++) {
+      page = page sprintf("%02o", at < used ? code[substr(line, at % 48 + 1, 1)] : 0)
+      if (at % 6 == 5) page = page "\n"
+    }
+    while (count--) printf "%s", page
+  }' | "$PROGRAM" repack /dev/stdin -p "$1"
+}
+
+# Its arguments are a packing and a table. It reads 600 copies of its standard input. The limit is
+# on processor time, so that a busy machine doesn't matter.
+check() {
+  cat > part
+  for _ in $(seq 600); do cat part; done > tape
+  (ulimit -t 60; "$PROGRAM" read tape -t "$2" -l layout --resync -o rows -r report)
+  grep -qx "packing: $1 (it clearly outscores the others)" report
+  "$PROGRAM" read tape -t "$2" -l layout -p "$1" 2> /dev/null | cmp - rows
+}
+
+pages five 100 3072 | check five full
