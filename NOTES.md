@@ -25,6 +25,7 @@
 12. `repack` never leaves me an empty file.
 13. If my file is sound under its true packing, no other is ever chosen for me, whatever its size,
     and wherever the output goes.
+14. `--resync` never restarts a reading whose only doubts are scrambled text.
 
 ## Other rules
 - A file has one packing and one layout, and each part's first record starts at its first byte.

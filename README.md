@@ -216,7 +216,8 @@ it takes the first fit after the byte where they begin, and every fit less than 
 3. Otherwise the report says `no clear restart`, and lists them. That's no doubt. It searches no
    further before the next given restart, so pick one, add it to `--restart` and run it again.
 
-If there's no fit, the records are read as they fall.
+If there's no fit, the records are read as they fall. Scrambled text is no doubt to the search, either
+for the four records in a row or for a fit. It's still reported and counted.
 
 ## How a packing is chosen
 

@@ -90,7 +90,7 @@ fn ledger(packing: Packing, edit rng: Rng) -> (Format, List<u8>) {
 
 test "no packing wins by a found restart over one with no clear restart, and soundness comes first" {
   var refusals = 0
-  for seed in 0..150 {
+  for seed in 0..250 {
     var rng = random.new(seed)
     (format, whole) = ledger(Packing.all[seed % 5], edit rng)
     var bytes = copy whole

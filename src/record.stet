@@ -375,8 +375,9 @@ inline fn write_ascii_run(
 
 pub fn Counts.new() -> Counts { Counts {} }
 
-pub fn Counts.has_many_kinds(self) -> Bool {
-  @symbol_bits.count_ones() + @special_symbols.size >= scrambled_kinds
+pub fn Counts.looks_scrambled(self) -> Bool {
+  3 * @symbols > @non_spaces
+    and @symbol_bits.count_ones() + @special_symbols.size >= scrambled_kinds
 }
 
 pub fn Counts.add(edit self, glyphs: Glyphs, code: Int, char: Char) {
@@ -440,7 +441,7 @@ fn write_octal(number: u64, digits: Int, edit out: List<u8>) {
 fn Record.check_scrambling(self, edit report: List<u8>, edit counts: Counts) {
   claim (old report).is_prefix_of(report) and counts.doubts >= old counts.doubts
 
-  if 3 * counts.symbols > counts.non_spaces and counts.has_many_kinds() {
+  if counts.looks_scrambled() {
     @begin_doubt(0, 0, edit report, edit counts)
     report.extend("the text looks scrambled: ")
     report.extend("{counts.symbols} of its {counts.non_spaces} characters are symbols\n")

@@ -1,4 +1,4 @@
-// Finds where a file's records begin again after a slip.
+// Finds where a file's records begin again after a slip. Scrambled text is no doubt here.
 import ./format { Format }
 import ./input { Input, Window }
 import ./job
@@ -44,7 +44,8 @@ spec fn pair_size(checker: Checker) -> Int {
 // Eight records are four pairs.
 spec fn is_fit(checker: Checker, bytes: [u8], at: Int) -> Bool {
   end = at + 4 * pair_size(checker)
-  0 <= at <= end <= bytes.size and every record in 0..8 { checker.is_sound(bytes[at..end], record) }
+  0 <= at <= end <= bytes.size
+    and every record in 0..8 { checker.is_intact(bytes[at..end], record) }
 }
 
 // Two bytes are *in step* if they're a whole number of records apart.
@@ -68,7 +69,7 @@ fn last_doubtful(checker: Checker, bytes: [u8], at: Size) -> Size? {
 
   records = bytes[at..at + fit_bytes(checker)]
   for record in reverse 0..fit_records {
-    if not checker.is_sound(records, record) { return record }
+    if not checker.is_intact(records, record) { return record }
   }
 
   none
@@ -171,7 +172,7 @@ fn Searcher.find_damage(edit self, from: Size, end: Size) -> Size? {
     @reach(at, at + pair_bytes)
     bytes = @window.between(at, end)
     for half in 0..2 {
-      in_a_row = if @checker.is_sound(bytes, half) { 0 } else { in_a_row + 1 }
+      in_a_row = if @checker.is_intact(bytes, half) { 0 } else { in_a_row + 1 }
       if in_a_row == damage_records {
         return from + @checker.packing.start_of((2 * pair + half + 1 - damage_records) * size)
       }

@@ -10,7 +10,7 @@ fn is_plain_fit(packing: Packing, bytes: [u8], format: Format, at: Int) -> Bool 
 
   // Trying a pair of records first only saves time.
   [size / 4, size].all(length => {
-    plain.doubt_counts(packing, bytes[at..][..length], format).sum() == 0
+    plain.doubts_but_scrambling(packing, bytes[at..][..length], format).sum() == 0
   })
 }
 
@@ -23,7 +23,7 @@ fn is_plainly_in_step(packing: Packing, format: Format, a: Int, b: Int) -> Bool 
 fn plain_search(packing: Packing, bytes: [u8], format: Format, start: Size, edit found: Found) {
   record_bits = 4 * packing.pair_bytes * format.layout.record_words()
   var latest = start, record = 0
-  var doubts = plain.doubt_counts(packing, bytes[latest..], format)
+  var doubts = plain.doubts_but_scrambling(packing, bytes[latest..], format)
   while record + 4 <= doubts.size {
     if doubts[record..][..4].has(0) {
       record += 1
@@ -42,7 +42,7 @@ fn plain_search(packing: Packing, bytes: [u8], format: Format, start: Size, edit
     } else if fits.all(a => fits.all(b => is_plainly_in_step(packing, format, a, b))) {
       found.restarts.push(first)
       (latest, record) = (first, 0)
-      doubts = plain.doubt_counts(packing, bytes[latest..], format)
+      doubts = plain.doubts_but_scrambling(packing, bytes[latest..], format)
     } else {
       found.unclear.push(fits)
       return

@@ -44,7 +44,12 @@ pub fn Checker.pair_bytes(self) -> Size { @format.pair_bytes(@packing) }
 
 // Reads `bytes` as a file of its own, which has to have the whole record.
 pub fn Checker.is_sound(self, bytes: [u8], record: Size) -> Bool {
-  // A sound record has no number out of range, and none of the layout's unused bits set.
+  @is_intact(bytes, record) and not @looks_scrambled(bytes, record)
+}
+
+// A record is *intact* if it has no doubt but scrambled text, which a formula can have undamaged.
+pub fn Checker.is_intact(self, bytes: [u8], record: Size) -> Bool {
+  // An intact record has no number out of range, and none of the layout's unused bits set.
   spec start = record * @format.layout.record_words()
   claim every field in @format.layout.fields {
     if result and field.content is :number(number) and number.range is some(range) {
@@ -70,26 +75,17 @@ pub fn Checker.is_sound(self, bytes: [u8], record: Size) -> Bool {
     if (word & layout.unused[at]) != 0 or (word & stray_flag) != 0 { return false }
   }
 
-  @has_sound_text(bytes, first)
+  @all_codes(bytes, first, code => @format.charset.chars[code] is not none)
 }
 
-// `first` is the record's first word.
-fn Checker.has_sound_text(self, bytes: [u8], first: Size) -> Bool {
-  // Weighing the text clears most records, and takes no branch on what each character is.
-  var excess = 0
-  is_known = @all_codes(bytes, first, code => {
-    excess += Int(@glyphs.weights[code]) - 1
-    @format.charset.chars[code] is not none
-  })
-
-  if not is_known or excess <= 0 { return is_known }
-
-  // Over a third of it is symbols, so it's scrambled as soon as enough kinds have been seen.
+fn Checker.looks_scrambled(self, bytes: [u8], record: Size) -> Bool {
   var counts = Counts()
-  @all_codes(bytes, first, code => {
+  _ = @all_codes(bytes, record * @format.layout.record_words(), code => {
     counts.add(@glyphs, code, @format.charset.chars[code] else panic("every code is known"))
-    not counts.has_many_kinds()
+    true
   })
+
+  counts.looks_scrambled()
 }
 
 // Stops at the first of a record's characters that fails the test.

@@ -11,6 +11,8 @@ test "at any byte, a record is sound just if the plain version finds no doubt" (
     pair = bytes[at..][..size]
     expect [checker.is_sound(pair, 0), checker.is_sound(bytes[at..], 1)][..]
       == plain.doubt_counts(recipe.packing, pair, format).map(doubts => doubts == 0)
+    expect [checker.is_intact(pair, 0), checker.is_intact(bytes[at..], 1)][..]
+      == plain.doubts_but_scrambling(recipe.packing, pair, format).map(doubts => doubts == 0)
   }
 }
 
