@@ -8,6 +8,7 @@ bits 6
 00 space
 01 !"#$%&'()*+,-./0123456789:;<=>?@ABCDEFGHIJKLMNOPQRSTUVWXYZ[\]^_
 END
+printf 'bits 6\n0 space\n16 .\n20 0123456789\n41 ABCDEFGHIJKLMNOPQRSTUVWXYZ\n' > short
 echo 'page text 3072' > layout
 
 # Its arguments are a packing, a number of pages, and how many characters of each are written on.
@@ -33,4 +34,11 @@ check() {
   "$PROGRAM" read tape -t "$2" -l layout -p "$1" 2> /dev/null | cmp - rows
 }
 
+# Under a wrong packing, the doubts may be everywhere, in a few words of each page, or pages apart.
+# Twelve blank pages also give it thousands of fits, one of which is in step.
 pages five 100 3072 | check five full
+pages five 100 3072 | check five short
+pages six 100 48 | check six full
+pages five-left 100 48 | check five-left short
+for _ in $(seq 10); do pages nine 4 3072; pages nine 6 0; done | check nine short
+for _ in $(seq 6); do pages five-right 4 3072; pages five-right 12 0; done | check five-right short
