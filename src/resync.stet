@@ -4,7 +4,7 @@ import ./input { Input, Window }
 import ./job
 import ./meaning
 import ./packing { Packing }
-import ./soundness { Checker }
+import ./soundness { Checker, Doubt }
 
 // This many doubtful records in a row start a search.
 const damage_records = 4
@@ -61,18 +61,52 @@ fn is_whole_records(checker: Checker, distance: Int) -> Bool {
   2 * distance % checker.pair_bytes() == 0
 }
 
-// Returns the last of the records that keep a byte from being a fit, or none if it is one.
-fn last_doubtful(checker: Checker, bytes: [u8], at: Size) -> Size? {
+// Returns a doubt in the last of the records that keep a byte from being a fit, or none if it is
+// one.
+inline fn last_doubt(checker: Checker, bytes: [u8], at: Size) -> Doubt? {
   require at + fit_bytes(checker) <= bytes.size
 
   claim (result is none) == is_fit(checker, bytes, at)
 
   records = bytes[at..at + fit_bytes(checker)]
   for record in reverse 0..fit_records {
-    if not checker.is_intact(records, record) { return record }
+    if checker.find_doubt(records, record) is some(doubt) { return doubt }
   }
 
   none
+}
+
+// A clue is followed for this many words, since the first may now fall in another kind of field.
+const clue_words = 8
+
+// Bytes that are whole pairs of words apart share their words, so a word that rules out one of them
+// usually rules out the next. Looking there first saves reading far into long records at each byte.
+// A pair has at most twelve bytes. For each, this has a word's number, counted from that byte.
+type Clues { words: [Int; 12] = [0; 12], is_empty: Bool = true }
+
+// Returns a record that keeps a byte from being a fit, or none if it is one.
+inline fn Clues.doubtful_record(edit self, checker: Checker, bytes: [u8], at: Size) -> Size? {
+  require at + fit_bytes(checker) <= bytes.size
+
+  claim (result is none) == is_fit(checker, bytes, at)
+
+  (size, step) = (checker.format.layout.record_words(), checker.packing.pair_bytes)
+  if not @is_empty {
+    (records, clue) = (bytes[at..at + fit_bytes(checker)], @words[at % step] - 2 * (at / step))
+    for word in max(clue, 0)..min(clue + clue_words, fit_records * size) {
+      if checker.is_spoiled(records, word / size, word % size) { return word / size }
+    }
+  }
+
+  // A doubt that was quick to find makes no clue, since following it would take longer.
+  doubt = try last_doubt(checker, bytes, at)
+  effort = (fit_records - 1 - doubt.record) * size + doubt.effort
+  if effort > 2 * clue_words {
+    @words[at % step] = 2 * (at / step) + doubt.record * size + doubt.word
+    @is_empty = false
+  }
+
+  doubt.record
 }
 
 // Returns the fits that are less than two records from the start of `bytes`.
@@ -82,9 +116,9 @@ fn fits_in(checker: Checker, bytes: [u8]) -> List<Size> {
     if is_fit(checker, bytes, at) { result.has(at) }
   }
 
-  var fits = List<Size>()
+  var fits = List<Size>(), clues = Clues {}
   for at in 0..min(checker.pair_bytes(), bytes.size - fit_bytes(checker) + 1) {
-    if last_doubtful(checker, bytes, at) is none { fits.push(at) }
+    if clues.doubtful_record(checker, bytes, at) is none { fits.push(at) }
   }
 
   fits
@@ -95,7 +129,7 @@ type Verdict = local(Size) | slipped | unclear(List<Size>)
 
 // `bytes` starts with the first fit after some damage, `distance` bytes after the latest restart.
 fn judge(checker: Checker, bytes: [u8], distance: Size) -> Verdict {
-  require last_doubtful(checker, bytes, 0) is none
+  require last_doubt(checker, bytes, 0) is none
 
   spec near = pair_size(checker)
 
@@ -122,11 +156,14 @@ fn judge(checker: Checker, bytes: [u8], distance: Size) -> Verdict {
       and every at in 0..near { not is_fit(checker, bytes, at) or offered.has(at) }
   }
 
-  fits = fits_in(checker, bytes)
-  for at in fits {
-    if is_whole_records(checker, distance + at) { return :local(at) }
+  // Blank records fit at every byte, so the fits are only listed if none is in step.
+  for at in 0..min(checker.pair_bytes(), bytes.size - fit_bytes(checker) + 1) {
+    if is_whole_records(checker, distance + at) and last_doubt(checker, bytes, at) is none {
+      return :local(at)
+    }
   }
 
+  fits = fits_in(checker, bytes)
   for at in fits {
     if not is_whole_records(checker, at) { return :unclear(fits) }
   }
@@ -190,11 +227,12 @@ fn Searcher.find_fit(edit self, from: Size, end: Size) -> Size? {
   for start in from..last + 1 by pair_bytes {
     @reach(start, start + pair_bytes + fit_bytes(@checker))
     bytes = @window.between(start, end)
+    var clues = Clues {}
     for offset, edit skip in skips[..min(pair_bytes, last + 1 - start)] {
       if skip > 0 {
         skip -= 1
       } else {
-        record = last_doubtful(@checker, bytes, offset) else return start + offset
+        record = clues.doubtful_record(@checker, bytes, offset) else return start + offset
         skip = u8(record / 2)
       }
     }

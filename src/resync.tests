@@ -175,3 +175,29 @@ test "eight records of scrambled text are a fit" {
   record = samples.staff_record("Y=(A+B)*(C-D)/E", "", 1921, 7, -250)
   expect staff_restarts(packing, concat(["X", model.packed(packing, record.repeat(8))])) == [1]
 }
+
+test "clues change no answer, in long records with a few words that aren't blank" {
+  (packing, words) = (each(Packing.all), each(18, 19))
+  format = samples.format_of(
+    "bits 6\n0 space\n41 ABCDEFGHIJKLMNOPQRSTUVWXYZ",
+    "a text 40\nb octal 36\nc text {6 * (words - 9)}\nn unsigned 36 0..99999",
+  )
+
+  var restarts = 0
+  for seed in 0..3 {
+    var rng = random.new(seed), bits = List<Bool>()
+    for _ in 0..16 {
+      var record = List.filled(words, 0)
+      (record[rng.below(6)], record[7]) = (0o414243444546, rng.below(1 << 36))
+      bits.extend(record.flat_map(word => model.bits_of(word, 36)))
+    }
+
+    var bytes = model.packed(packing, bits), expected = Found {}
+    _ = bytes.remove(rng.below(300))
+    plain_search(packing, bytes, format, 0, edit expected)
+    expect search(:held(copy bytes), format, packing, [], rng.below(200)) == expected
+    restarts += expected.restarts.size
+  }
+
+  expect restarts >= 1
+}

@@ -16,6 +16,9 @@ pub type Checker {
   // These have all that can be wrong with a record, apart from its text.
   words_with_unused_bits: List<Size>,
   numbers_with_ranges: List<Number>,
+
+  // For each word of a record, the last bit of each character that could be unknown.
+  character_ends: List<u64>,
 }
   claim every word, mask in @format.layout.unused {
     @words_with_unused_bits.has(word) or (mask == 0 and @packing is :nine)
@@ -36,8 +39,17 @@ pub fn Checker.new(packing: Packing, format: Format) -> Checker {
     }
   }
 
+  var character_ends = List.filled(format.layout.record_words(), u64(0))
+  if format.charset.chars.has(none) {
+    for run in format.layout.runs {
+      for bit in run.bit..run.bit + run.width by format.charset.bits {
+        character_ends[run.word] |= u64(1) << (word_bits - bit - format.charset.bits)
+      }
+    }
+  }
+
   glyphs = Glyphs(format.charset)
-  Checker { packing, format, glyphs, words_with_unused_bits, numbers_with_ranges }
+  Checker { packing, format, glyphs, words_with_unused_bits, numbers_with_ranges, character_ends }
 }
 
 pub fn Checker.pair_bytes(self) -> Size { @format.pair_bytes(@packing) }
@@ -49,10 +61,18 @@ pub fn Checker.is_sound(self, bytes: [u8], record: Size) -> Bool {
 
 // A record is *intact* if it has no doubt but scrambled text, which a formula can have undamaged.
 pub fn Checker.is_intact(self, bytes: [u8], record: Size) -> Bool {
+  @find_doubt(bytes, record) is none
+}
+
+// `effort` is about how many words were read before this one.
+pub data Doubt { record: Size, word: Size, effort: Size }
+
+// Returns a doubt that keeps a record from being intact.
+pub inline fn Checker.find_doubt(self, bytes: [u8], record: Size) -> Doubt? {
   // An intact record has no number out of range, and none of the layout's unused bits set.
   spec start = record * @format.layout.record_words()
   claim every field in @format.layout.fields {
-    if result and field.content is :number(number) and number.range is some(range) {
+    if result is none and field.content is :number(number) and number.range is some(range) {
       range.low
         <= number.value_of(word_at(@packing, bytes, start + number.span.word)).to_int()
         <= range.high
@@ -60,44 +80,68 @@ pub fn Checker.is_intact(self, bytes: [u8], record: Size) -> Bool {
   }
 
   claim every word, mask in @format.layout.unused {
-    not result or (word_at(@packing, bytes, start + word) & mask) == 0
+    result is not none or (word_at(@packing, bytes, start + word) & mask) == 0
+  }
+
+  // So one spoiled word is enough to rule a record out.
+  claim every word in 0..@format.layout.record_words() {
+    result is not none or not @is_spoiled(bytes, record, word)
   }
 
   layout = @format.layout
   first = record * layout.record_words()
   for number in @numbers_with_ranges {
     raw = number.span.bits_of(words.one(@packing, bytes, first + number.span.word))
-    if not number.allows(number.notation.decode(raw, number.span.width)) { return false }
+    if not number.allows(number.notation.decode(raw, number.span.width)) {
+      return Doubt { record, word: number.span.word, effort: 0 }
+    }
   }
 
-  for at in @words_with_unused_bits {
+  // These go backward, since a later word rules out more of the bytes that a search tries next.
+  var effort: Size = 0
+  for at in reverse @words_with_unused_bits {
     word = words.one(@packing, bytes, first + at)
-    if (word & layout.unused[at]) != 0 or (word & stray_flag) != 0 { return false }
+    if (word & layout.unused[at]) != 0 or (word & stray_flag) != 0 {
+      return Doubt { record, word: at, effort }
+    }
+
+    effort += 1
   }
 
-  @all_codes(bytes, first, code => @format.charset.chars[code] is not none)
+  for at in reverse 0..layout.record_words() {
+    if @is_spoiled(bytes, record, at) { return Doubt { record, word: at, effort } }
+    effort += 1
+  }
+
+  none
+}
+
+// Says whether one of a record's words has an unused bit set or an unknown character.
+pub inline fn Checker.is_spoiled(self, bytes: [u8], record: Size, at: Size) -> Bool {
+  word = words.one(@packing, bytes, record * @format.layout.record_words() + at)
+  if (word & (@format.layout.unused[at] | stray_flag)) != 0 { return true }
+
+  chars = @format.charset.chars
+  var ends = @character_ends[at]
+  while ends != 0 {
+    if chars[Int((word >> ends.trailing_zeros()) & u64(chars.size - 1))] is none { return true }
+    ends &= ends - 1
+  }
+
+  false
 }
 
 fn Checker.looks_scrambled(self, bytes: [u8], record: Size) -> Bool {
+  (bits, first) = (@format.charset.bits, record * @format.layout.record_words())
   var counts = Counts()
-  _ = @all_codes(bytes, record * @format.layout.record_words(), code => {
-    counts.add(@glyphs, code, @format.charset.chars[code] else panic("every code is known"))
-    true
-  })
-
-  counts.looks_scrambled()
-}
-
-// Stops at the first of a record's characters that fails the test.
-inline fn Checker.all_codes(self, bytes: [u8], first: Size, passes: fn(Int) -> Bool) -> Bool {
-  bits = @format.charset.bits
   for run in @format.layout.runs {
     var rest = words.one(@packing, bytes, first + run.word) <<% (64 - word_bits + run.bit)
     for _ in 0..run.width by bits {
-      if not passes(Int(rest >> (64 - bits))) { return false }
+      code = Int(rest >> (64 - bits))
+      counts.add(@glyphs, code, @format.charset.chars[code] else panic("the record is intact"))
       rest <<%= bits
     }
   }
 
-  true
+  counts.looks_scrambled()
 }
