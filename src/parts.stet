@@ -4,6 +4,7 @@ import ./input { Input, Window }
 import ./meaning
 import ./packing { Packing }
 import ./pieces { Pieces }
+import ./resync { Unclear }
 import ./source { Origin, Source }
 
 pub data Part { origin: Origin, size: Size }
@@ -15,8 +16,8 @@ pub type Parts {
   pub readonly packing: Packing,
   pub readonly list: List<Part>,
 
-  // For each place where a search found no clear restart, the bytes that it couldn't choose among.
-  pub unclear: List<List<Size>> = [],
+  // The places where a search found no clear restart.
+  pub unclear: List<Unclear> = [],
 
   // A search added to the restarts that were given.
   pub has_found_restart: Bool = false,

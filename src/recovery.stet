@@ -46,7 +46,7 @@ pub fn Recovery.new(
     glyphs: Glyphs(format.charset),
     heading,
     limit,
-    unclear: parts.unclear,
+    unclear: parts.unclear.map(place => place.fits(format, parts.packing)),
     pieces: PartPieces(parts, piece_size),
   }
 }

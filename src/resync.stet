@@ -12,8 +12,16 @@ const damage_records = 4
 // A *fit* is a byte that begins this many whole records with no doubts.
 const fit_records = 8
 
-// The restarts, given and found, and the fits wherever the search gave up.
-pub data Found { restarts: List<Size> = [], unclear: List<List<Size>> = [] }
+// The restarts, given and found, and the places where the search gave up.
+pub data Found { restarts: List<Size> = [], unclear: List<Unclear> = [] }
+
+// The first of some fits that are out of step, and up to ten records from there. Long records can
+// have very many fits, so they're only listed for the packing that's read.
+pub type Unclear { first: Size, bytes: List<u8> }
+
+pub fn Unclear.fits(self, format: Format, packing: Packing) -> List<Size> {
+  fits_in(Checker(packing, format), @bytes).map(at => Size(@first + at))
+}
 
 // Searches each of the parts that the given restarts make.
 pub fn search(
@@ -124,8 +132,8 @@ fn fits_in(checker: Checker, bytes: [u8]) -> List<Size> {
   fits
 }
 
-// Its fits are counted from the first.
-type Verdict = local(Size) | slipped | unclear(List<Size>)
+// A local one's fit is counted from the first.
+type Verdict = local(Size) | slipped | unclear
 
 // `bytes` starts with the first fit after some damage, `distance` bytes after the latest restart.
 fn judge(checker: Checker, bytes: [u8], distance: Size) -> Verdict {
@@ -149,23 +157,25 @@ fn judge(checker: Checker, bytes: [u8], distance: Size) -> Verdict {
     }
   }
 
-  // It's given up only if there's a choice, and then the user is offered just the fits.
-  claim if result is :unclear(offered) {
-    (any at in offered { not are_in_step(checker, at, 0) })
-      and (every at in offered { at < near and is_fit(checker, bytes, at) })
-      and every at in 0..near { not is_fit(checker, bytes, at) or offered.has(at) }
+  // It's given up only if there's a choice.
+  claim if result is :unclear {
+    any at in 0..near {
+      is_fit(checker, bytes, at) and not are_in_step(checker, at, 0)
+    }
   }
 
-  // Blank records fit at every byte, so the fits are only listed if none is in step.
-  for at in 0..min(checker.pair_bytes(), bytes.size - fit_bytes(checker) + 1) {
+  count = min(checker.pair_bytes(), bytes.size - fit_bytes(checker) + 1)
+  for at in 0..count {
     if is_whole_records(checker, distance + at) and last_doubt(checker, bytes, at) is none {
       return :local(at)
     }
   }
 
-  fits = fits_in(checker, bytes)
-  for at in fits {
-    if not is_whole_records(checker, at) { return :unclear(fits) }
+  var clues = Clues {}
+  for at in 0..count {
+    if not is_whole_records(checker, at) and clues.doubtful_record(checker, bytes, at) is none {
+      return :unclear
+    }
   }
 
   :slipped
@@ -184,15 +194,17 @@ fn Searcher.search_part(edit self, start: Size, end: Size, edit found: Found) {
   var latest_restart = start, from = start
   while @find_damage(from, end) is some(damage) {
     first = @find_fit(damage + 1, end) else return
-    @reach(first, first + @checker.pair_bytes() + fit_bytes(@checker))
-    match judge(@checker, @window.between(first, end), first - latest_restart) {
+    to = min(first + @checker.pair_bytes() + fit_bytes(@checker), end)
+    @reach(first, to)
+    bytes = @window.between(first, to)
+    match judge(@checker, bytes, first - latest_restart) {
       :local(at) => from = first + at
       :slipped => {
         found.restarts.push(first)
         (latest_restart, from) = (first, first)
       }
-      :unclear(fits) => {
-        found.unclear.push(fits.map(at => Size(first + at)))
+      :unclear => {
+        found.unclear.push(Unclear { first, bytes: copy bytes })
         return
       }
     }

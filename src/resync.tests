@@ -3,6 +3,13 @@ import ./model
 import ./plain
 import ./samples { Sample }
 
+// What a report would say of a search.
+data Listed { restarts: List<Size> = [], unclear: List<List<Size>> = [] }
+
+fn Found.listed(self, format: Format, packing: Packing) -> Listed {
+  Listed { restarts: @restarts, unclear: @unclear.map(place => place.fits(format, packing)) }
+}
+
 // These three follow README.md's words, and ask the plain version of `read` for the doubts.
 fn is_plain_fit(packing: Packing, bytes: [u8], format: Format, at: Int) -> Bool {
   size = packing.size_of(8 * format.layout.record_words())
@@ -20,7 +27,7 @@ fn is_plainly_in_step(packing: Packing, format: Format, a: Int, b: Int) -> Bool 
 }
 
 // `bytes` ends with the part, which begins at `start`.
-fn plain_search(packing: Packing, bytes: [u8], format: Format, start: Size, edit found: Found) {
+fn plain_search(packing: Packing, bytes: [u8], format: Format, start: Size, edit found: Listed) {
   record_bits = 4 * packing.pair_bytes * format.layout.record_words()
   var latest = start, record = 0
   var doubts = plain.doubts_but_scrambling(packing, bytes[latest..], format)
@@ -98,7 +105,7 @@ test "the search finds what the plain one does, however much it reads at a time"
     var bytes = shape.file(packing, 40 + rng.below(20), edit rng)
     for _ in 0..=rng.below(4) { damage(edit bytes, format.pair_bytes(packing), edit rng) }
 
-    var given = List<Size>(), expected = Found {}, start: Size = 0
+    var given = List<Size>(), expected = Listed {}, start: Size = 0
     if seed % 3 == 0 { given.push(1 + rng.below(bytes.size - 1)) }
     for end in given + [bytes.size] {
       plain_search(packing, bytes[..end], format, start, edit expected)
@@ -106,7 +113,8 @@ test "the search finds what the plain one does, however much it reads at a time"
       start = end
     }
 
-    expect search(:held(copy bytes), format, packing, given, rng.below(200)) == expected
+    found = search(:held(copy bytes), format, packing, given, rng.below(200))
+    expect found.listed(format, packing) == expected
     restarts += expected.restarts.size - given.size
     unclear += expected.unclear.size
   }
@@ -192,10 +200,11 @@ test "clues change no answer, in long records with a few words that aren't blank
       bits.extend(record.flat_map(word => model.bits_of(word, 36)))
     }
 
-    var bytes = model.packed(packing, bits), expected = Found {}
+    var bytes = model.packed(packing, bits), expected = Listed {}
     _ = bytes.remove(rng.below(300))
     plain_search(packing, bytes, format, 0, edit expected)
-    expect search(:held(copy bytes), format, packing, [], rng.below(200)) == expected
+    found = search(:held(copy bytes), format, packing, [], rng.below(200))
+    expect found.listed(format, packing) == expected
     restarts += expected.restarts.size
   }
 

@@ -42,3 +42,7 @@ pages six 100 48 | check six full
 pages five-left 100 48 | check five-left short
 for _ in $(seq 10); do pages nine 4 3072; pages nine 6 0; done | check nine short
 for _ in $(seq 6); do pages five-right 4 3072; pages five-right 12 0; done | check five-right short
+
+# The longest record that a layout allows has half a million fits under `five-right`.
+echo 'volume text 1572864' > layout
+pages five 128 3072 | check five full
