@@ -89,8 +89,11 @@ const clue_words = 8
 
 // Bytes that are whole pairs of words apart share their words, so a word that rules out one of them
 // usually rules out the next. Looking there first saves reading far into long records at each byte.
-// A pair has at most twelve bytes. For each, this has a word's number, counted from that byte.
-type Clues { words: [Int; 12] = [0; 12], is_empty: Bool = true }
+type Clues {
+  // For each of the first pair's bytes, the word to look at, in the reading that starts there.
+  words: [Int; 12] = [0; 12],
+  is_empty: Bool = true,
+}
 
 // Returns a record that keeps a byte from being a fit, or none if it is one.
 inline fn Clues.doubtful_record(edit self, checker: Checker, bytes: [u8], at: Size) -> Size? {
