@@ -1,10 +1,7 @@
 # Notes
 
 ## Open questions
-- Should `--brief` also leave out unknown characters, cut words and records, and restarts? Its ticket
-  leaves out every doubt after a stretch's first N, but doesn't name rules 3, 4 and 11, which need
-  those lines. So they're still listed, and a stretch of unknown characters still has a long report.
-  If a row's `{77}` is position enough for rule 3, those lines could go.
+None.
 
 ## Rules that must always hold
 1. Repacking the recovered words gives back every data bit of my file.
@@ -33,7 +30,7 @@
   is doubtful too.
 - The line about a part's padding comes after that part's last doubt, and so may be inside a stretch.
 - The `no clear restart` lines come just before the report's totals.
-- `detect` prints neither the restarts that it found nor `no clear restart`.
+- `detect` prints neither the restarts that it found nor the bytes of a `no clear restart` line.
 - If `--restart` or `--brief` is given twice, only the last counts. Their numbers may have leading
   zeros, but no signs or spaces.
 - `--brief N` lists a stretch's first N doubts, of whatever kind. After those it lists only unknown
@@ -53,8 +50,8 @@
 - `--out` and `--report` replace an existing file, but can't name an input or each other.
 - The same goes for a file that standard output or standard error is sent to. If standard error is
   sent to an input, the exit code is 2 and there's no message.
-- The records and the report can share a file or a pipe if both are printed. If one is named as
-  /dev/stderr, the other may then land in the middle of one of its lines.
+- The records and the report can share a file or a pipe if both are printed, as by `>all 2>&1`. If
+  one is named as /dev/stderr, the other may then land in the middle of one of its lines.
 - The records are saved before the report. A failure or a kill between the two leaves new records
   beside the old report.
 - A run that's interrupted, or whose standard output is closed early, leaves a hidden file beside

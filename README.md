@@ -57,6 +57,9 @@ The exit code is 0 if nothing is doubtful, 1 if the output is complete but has d
 option or unusable input, 3 if output couldn't be written, and 4 if the packing is undecided.
 If the reader of standard output stops early, as `head` does, it's 141.
 
+To keep the records and the report in one file, write `>all 2>&1`. With `>all 2>all`, each overwrites
+the other, and output is lost.
+
 ## Speed and memory
 
 A file is read in pieces of about 256 KB, on every core, so memory doesn't grow with its size. Only
@@ -75,11 +78,14 @@ record has a field that starts with `"`, it takes two or three times as long.
 
 It's quickest if `-o` and `-r` name plain files, and not pipes, devices or links. A large file is
 then scored and written in one pass, under the packing that a sample suggests. That work is thrown
-away unless the whole file's scores choose the same packing. If the sample suggests none, or has no
+away unless the same packing is chosen for the whole file. If the sample suggests none, or has no
 text, the file is scored first, and then read again to be written.
 
+Each packing that loses is then read until it shows a doubt, which is usually at once. If all four
+are sound until the end of the file, `detect` takes two or three times as long.
+
 `--resync` first searches the file, on one core for each packing. Memory grows by about 70 bytes for
-each restart. These files have 150 MB.
+each restart, and by ten records for each `no clear restart`. These files have 150 MB.
 
 | With `--resync` | Seconds | Memory |
 |-|-|-|
@@ -87,12 +93,13 @@ each restart. These files have 150 MB.
 | the same, detecting the packing | 2.3 | under 15 MB |
 | `read` one-word records with 1.9 million slips, given `--packing` | 16 | 136 MB |
 | `detect` noise as staff records | 2 | under 15 MB |
-| `detect` noise as 84-character cards, with a full six-bit table | 18 | under 15 MB |
+| `detect` noise as 84-character cards, with a full six-bit table | 1.6 | under 15 MB |
+| `read` undamaged pages of 3,072 characters, detecting the packing | 1.5 | under 15 MB |
+| the same, with runs of blank pages and a shorter table | 3 to 7 | under 15 MB |
 
-The search is slowest where a record has to be read to its end to find a doubt, as in `nine` with a
-full table, no range and no unused bits. Its time then grows with the record's length too: with
-6,000 characters, it takes 4 seconds for each MB that has no fit. A range, a shorter table or
-`--packing` usually avoids that.
+A `no clear restart` line can be slow to make if the records are very long and fit at every word. It
+takes about 3 seconds for records of 4,096 words, and four times as long for twice as many. It's only
+made for the packing that's read.
 
 `--brief` needs no more memory for a longer stretch, but every doubt is still worked out. With parity
 set in each word, 150 MB takes 1.7 seconds with `--brief 3`, and 1.5 GB takes 18, both in 28 MB.
@@ -112,6 +119,8 @@ set in each word, 150 MB takes 1.7 seconds with `--brief 3`, and 1.5 GB takes 18
 The first line gives the bits in a character: 6, 7, 8 or 9. Each other line has an octal code and
 the characters of that code and the ones after it. For one character, you can also write `space` or
 a code point. A code that isn't listed is unknown, so the fewer you list, the more damage is found.
+
+`space` must be in lower case. `SPACE` is taken as five characters, for five codes.
 
     bits 6
     00 space
@@ -205,6 +214,9 @@ rising, and from 1 to the file's last byte. Each part is read like a file of its
 in padding or a cut record. Nothing is skipped, so a label comes out as rows too. Records and words
 are numbered on through the parts, and a cut one counts as one. Bytes are still the file's.
 
+A list of restarts can be too long for one argument, which Linux limits to 128 KB. It can't be split,
+since a second `--restart` replaces the first.
+
 **`--resync`** finds restarts, within each given part or else in the whole file. A *fit* is a byte
 that begins eight whole records with no doubts, inside that part. Two bytes are *in step* if they're
 a whole number of records apart. When four records in a row have doubts, apart from a restart's own,
@@ -262,9 +274,11 @@ asked though the winner was right.
 
 ## Limits
 
-A clear winner can still be wrong, so look over some of its records.
+If a file is sound under its true packing, no other is chosen. But a damaged file can still be
+misjudged, and so can one whose own text looks scrambled, so look over some of the records.
 
-- A file with very little text can still be misjudged, since its numbers then decide.
+- That's likelier if the file has very little text, since its numbers then decide.
+- A label or an extra byte can make any wrong packing win, with or without `--resync`.
 - There are only the five packings, which all put the most significant bits first. Seven bits to a
   byte and reversed bytes aren't supported, and may be mistaken for one of the five.
 - Parity bits in a six-bit file count as strays. Such a file needs `--packing six`, and nearly all of
@@ -275,13 +289,17 @@ A clear winner can still be wrong, so look over some of its records.
   the wrong records after it.
 - `--resync` goes by doubts alone, so a loose table and layout can hide a slip or mislead it. Give
   numbers their ranges, and list only the characters that you expect.
-- It needs eight sound records in a row. So it doesn't recover fewer than that between two slips or
-  at the end of a part, or a file whose records are nearly all doubtful.
+- It needs a fit. So it doesn't recover fewer than eight records between two slips or at the end of
+  a part, or a file whose records are nearly all doubtful.
+- It doesn't notice a slip that only scrambles the text, as in `nine` with a full table, no range and
+  no unused bits. Use `--restart` there.
 - The records beside a restart may be damaged without showing it.
 - A restart at the wrong byte can give a blank file some text, by shifting its numbers into its text
   fields. A packing may then be chosen, and it can be the wrong one.
 - A restart is always at a byte. So in `nine`, a sound record that starts mid-byte can be missed.
 - Sound text with many symbols, such as FORTRAN cards in SIXBIT, can need `--packing`.
+- A source that's rewritten during a run may go unnoticed, unless it gets shorter.
+- So may a block of zeros, unless a range or the table rules out 0.
 - Floating point and numbers of several words have no kind of their own, and can be read as `octal`.
 
 ## What's proved and what's tested
@@ -358,25 +376,30 @@ made. That it then reaches the output unchanged is only tested.
   report, with its position.
 - Proved: the search's choice among the first fit and those less than two records later. It restarts
   only if they're all in step with each other, and none is in step with the latest restart. It says
-  `no clear restart` only if some are out of step, and then offers them all. That the first really is
-  a fit is checked on every call.
+  `no clear restart` only if some are out of step, and the list that's made from the same bytes has
+  just those fits. That the first really is a fit is checked on every call.
 - Proved: a fit's records have no number out of range, and none of the layout's unused bits set.
-- Only tested: that they have no other doubts, and that eight sound records always count as a fit.
-  The choice above relies on that, or it could miss a rival fit.
+- Only tested: that they have no other doubts but scrambled text, and that eight such records always
+  count as a fit. The choice above relies on that, or it could miss a rival fit.
+- Only tested: that a reading whose only doubts are scrambled text is never restarted.
 - Only tested: finding four doubtful records and the first fit after them, giving that choice the
   right bytes and the latest restart, acting on it, and parsing `--restart`.
 - Only tested: that the rows show every data bit once, and that a report's restarts give the same
   records again.
-- Nothing proves that records really begin at a fit. `--resync` can put even an undamaged file out of
-  step, as REVIEWS.md shows.
+- Nothing proves that records really begin at a fit.
 
 **Choosing a packing**
-- Proved: given the scores, a packing is chosen exactly when all five found text and its own score
+- Proved: a packing is the scores' winner exactly when all five found text and its own score
   meets the rule in "How a packing is chosen", and so never on a tie. Nor does it beat one that takes
   more bytes, if that one has over 75% of its score or more points for each word's text.
+- Proved: only the scores' winner is ever chosen. It's passed over exactly when the check of
+  soundness says yes for another packing, or it's marked as having a found restart while another has
+  no clear one.
+- Only tested: that check itself, those marks, and which packings the line names. So it isn't proved
+  that a file that's sound under its true packing never gets another.
 - Proved: a packing finds text in a run of records exactly when one of their whole words has some,
   and adding up two pieces' scores finds text exactly when either did.
-- Proved: when the packing is detected, records are saved under the one that the final scores chose,
+- Proved: when the packing is detected, records are saved under the one that's finally chosen,
   even if a large file's sample suggested another.
 - Only tested: the scores, which are estimates, and that the final scores and the search for text
   cover the whole file and each of its parts. They're tried on damaged, short, blank and random
@@ -397,7 +420,7 @@ made. That it then reaches the output unchanged is only tested.
 
 The tests compare scores, records, reports, restarts, listings and repacked bytes with a bit-by-bit
 model and with plain versions, on random tables, layouts and piece sizes. The scripts in test/ run
-the built program on sound, damaged, slipped and misleading files of up to 201 MB.
+the built program on sound, damaged, slipped, ambiguous and misleading files of up to 201 MB.
 
 The proofs are about runs that don't panic. Indexes and arithmetic that the compiler couldn't prove
 safe are checked at run time.

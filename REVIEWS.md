@@ -1,5 +1,7 @@
 # Reviews
 
+The ticket in 90c5e70 dealt with these bugs, and settled the questions for the owner.
+
 ## 2027-01-08, of bcda1b7
 
 I found three bugs, all with `--resync`. In the first two, the program follows its ticket's rules,
