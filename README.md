@@ -98,8 +98,8 @@ each restart, and by ten records for each `no clear restart`. These files have 1
 | the same, with runs of blank pages and a shorter table | 3 to 7 | under 15 MB |
 
 A `no clear restart` line can be slow to make if the records are very long and fit at every word. It
-takes about 3 seconds for records of 4,096 words, and four times as long for twice as many. It's only
-made for the packing that's read.
+takes 3 seconds or more for records of 4,096 words, and four times as long for twice as many. It's
+only made for the packing that's read.
 
 `--brief` needs no more memory for a longer stretch, but every doubt is still worked out. With parity
 set in each word, 150 MB takes 1.7 seconds with `--brief 3`, and 1.5 GB takes 18, both in 28 MB.
@@ -228,8 +228,8 @@ it takes the first fit after the byte where they begin, and every fit less than 
 3. Otherwise the report says `no clear restart`, and lists them. That's no doubt. It searches no
    further before the next given restart, so pick one, add it to `--restart` and run it again.
 
-If there's no fit, the records are read as they fall. Scrambled text is no doubt to the search, either
-for the four records in a row or for a fit. It's still reported and counted.
+If there's no fit, the records are read as they fall. Scrambled text is no doubt to the search,
+either for the four records in a row or for a fit. It's still reported and counted.
 
 ## How a packing is chosen
 
