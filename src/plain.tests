@@ -266,7 +266,7 @@ fn recover_all(parts: [Source], format: Format) -> Output {
   Output { rows, report, doubtful }
 }
 
-// What --brief makes of a whole output. NOTES.md's rules 3, 4 and 11 only let it leave out the
+// What --brief makes of a whole output. NOTES.md's rules 3 and 8 only let it leave out the
 // doubts that are named here.
 pub fn Output.shortened(self, limit: Int) -> Output {
   var report = "", seen = 0, unlisted = 0
