@@ -1,9 +1,8 @@
-const sixbit: Str = embed "../examples/sixbit.table"
-const ascii: Str = embed "../examples/ascii.table"
+import ./samples { ascii_table, sixbit_table }
 
 test "the example tables agree with ASCII" {
-  expect parse(sixbit).chars == List.filled_by<Char?>(64, code => Char(u8(code + 32)))
-  expect parse(ascii).chars[32..127] == List.filled_by<Char?>(95, code => Char(u8(code + 32)))
+  expect parse(sixbit_table).chars == List.filled_by<Char?>(64, code => Char(u8(code + 32)))
+  expect parse(ascii_table).chars[32..127] == List.filled_by<Char?>(95, code => Char(u8(code + 32)))
 }
 
 test "codes that aren't listed are unknown" {

@@ -22,17 +22,6 @@ fn score(packing: Packing, bytes: [u8], format: Format) -> Score {
   detected(bytes, format, piece_bytes: 30_000).ranking.scores[Int(packing)]
 }
 
-// Leaves all but one in `spacing` of the records blank.
-fn file_of(sample: Sample, packing: Packing, records: Int, spacing: Int, seed: Int) -> List<u8> {
-  var rng = random.new(seed), bits = List<Bool>()
-  for _ in 0..records {
-    record = sample.record(edit rng)
-    bits.extend(if rng.below(spacing) == 0 { record } else { List.filled(record.size, false) })
-  }
-
-  model.packed(packing, bits)
-}
-
 test "each test earns the points that README.md gives" {
   // With 37 common characters and 27 symbols, a letter earns 4 points and a symbol loses 12.
   bits = samples.sixbit("AB, ", 4) + model.bits_of(3, 11) + [true]
@@ -132,7 +121,7 @@ test "each packing is scored on its own parts, as files of their own" (recipe: R
 test "a score counts every piece" {
   packing = each(Packing.all)
   format = Sample.staff.format()
-  two_records = file_of(:staff, packing, 2, 1, 0)
+  two_records = Sample.staff.file(packing, 2, seed: 0)
   bytes = List.filled(1100, two_records).join([])
   expect score(packing, bytes, format).total() == 1100 * score(packing, two_records, format).total()
 }
@@ -140,7 +129,7 @@ test "a score counts every piece" {
 test "every packing of every sample with text is identified, even with 1% of its bytes damaged" {
   (sample, packing) = (each(Sample.all), each(Packing.all))
   expected: Packing? = if sample is :only_numbers { none } else { packing }
-  var bytes = file_of(sample, packing, 200, 1, 1), rng = random.new(2)
+  var bytes = sample.file(packing, 200), rng = random.new(2)
   expect favored(bytes, sample.format()) == packing
   expect chosen(bytes, sample.format()) == expected
 
@@ -156,23 +145,19 @@ test "a short or mostly blank file is never given the wrong packing" (
   spacing: u8,
   seed: u32,
 ) {
-  bytes = file_of(sample, packing, records, 1 + spacing % 16, seed)
+  bytes = sample.file(packing, records, seed, 1 + spacing % 16)
   expect (favored(bytes, sample.format()) else packing) == packing
 }
 
 test "a few numbers that another packing cuts in two don't decide a file" {
-  bytes = file_of(:only_numbers, :five_right, 48, 7, 2)
+  bytes = Sample.only_numbers.file(:five_right, 48, seed: 2, spacing: 7)
   expect (favored(bytes, Sample.only_numbers.format()) else :five_right) == :five_right
 }
 
 test "mostly blank card images are identified, though the five-byte packings read spaces alike" {
   packing = each(Packing.all)
-  var rng = random.new(4), bits = List<Bool>()
-  blank_word = List.filled(5, model.bits_of(32, 7)).join([]) + [false]
-  for _ in 0..50 {
-    bits.extend(Sample.seven_bit.record(edit rng) + List.filled(12, blank_word).join([]))
-  }
-
+  names = Sample.seven_bit.bits(50, seed: 4).chunks(4 * 36).list().map(name => copy name)
+  bits = names.flat_map(name => name + samples.ascii("", 60))
   format = samples.format_of(samples.ascii_table, "card text 80")
   expect chosen(model.packed(packing, bits), format) == packing
 }
@@ -191,8 +176,7 @@ test "a byte lost near the end doesn't hand a close contest to nine" {
 }
 
 test "a six-bit file that has kept its tape's parity isn't taken for nine" {
-  bytes = OldCode.fieldata.cards(:six)
-    .map(byte => if byte.count_ones() % 2 == 0 { byte | 0x40 } else { byte })
+  bytes = samples.with_parity(OldCode.fieldata.cards(:six))
   expect (chosen(bytes, OldCode.fieldata.format()) else :six) == :six
 }
 

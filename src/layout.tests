@@ -1,4 +1,4 @@
-const staff: Str = embed "../examples/staff.layout"
+import ./samples { Length, staff_layout }
 
 fn Layout.spans(self) -> List<Span> {
   @fields.flat_map(field => match field.content {
@@ -12,7 +12,7 @@ fn places(text: Str, code_bits: CodeBits) -> List<(Int, Int, Int)> {
 }
 
 test "the example layout has eight words" {
-  expect parse(staff, 6).unused == [0, 0, 0, 0, 0, 0o7777, 0, 0o777_777777]
+  expect parse(staff_layout, 6).unused == [0, 0, 0, 0, 0, 0o7777, 0, 0o777_777777]
 }
 
 test "a character or a number that doesn't fit starts the next word" {
@@ -23,7 +23,6 @@ test "a character or a number that doesn't fit starts the next word" {
 }
 
 type Kind = text | unused | signed
-type Length = Int where 1 <= it <= 36
 
 test "every bit is in exactly one field, or is checked as unused" (
   rows: List<(Kind, Length)>,

@@ -49,14 +49,13 @@ test "repacking a listing reproduces every data bit" (packing: Packing, bytes: L
     return
   }
 
-  expect repack(listed(packing, bytes), packing)
-    == model.packed(packing, model.data_bits(packing, bytes))
+  expect repack(listed(packing, bytes), packing) == model.without_unused_bits(packing, bytes)
 }
 
 test "so does repacking a damaged file's, wherever the pieces end" (recipe: Recipe) {
   (packing, bytes) = (recipe.packing, recipe.make().1)
   expect repack(listed(packing, bytes, recipe.piece_bytes), packing, recipe.piece_bytes)
-    == model.packed(packing, model.data_bits(packing, bytes))
+    == model.without_unused_bits(packing, bytes)
 }
 
 test "a doubtful word is counted, whichever piece it's in" {

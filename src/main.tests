@@ -5,7 +5,7 @@ import server/scenarios {
 }
 import ./model
 import ./plain
-import ./samples
+import ./samples { with_parity }
 import ./source { Source }
 
 const two_words = "123456701234\n777777000001\n"
@@ -741,11 +741,6 @@ test "a report's restarts give the same records again" (packing: Packing, seed: 
     expect run_command("{command} --restart {list}").stdout == found.stdout
     expect run_command("{command} --restart {list} --resync").stdout == found.stdout
   })
-}
-
-// Gives each byte odd parity, with the bit above its six.
-fn with_parity(bytes: [u8]) -> List<u8> {
-  bytes.map(byte => if byte.count_ones() % 2 == 0 { byte | 0x40 } else { byte })
 }
 
 // Runs `read` with these options on a doubtful tape, and checks all of its report.

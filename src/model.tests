@@ -42,6 +42,10 @@ pub fn packed(packing: Packing, bits: [Bool]) -> List<u8> {
   bytes
 }
 
+pub fn without_unused_bits(packing: Packing, bytes: [u8]) -> List<u8> {
+  packed(packing, data_bits(packing, bytes))
+}
+
 pub fn number(bits: [Bool]) -> Int {
   var value = 0
   for bit in bits { value = value * 2 + Int(bit) }

@@ -1,7 +1,5 @@
-import random
 import server/scenarios { CommandResult, read_file, run_command, write_file }
 import ./input
-import ./model
 import ./packing { Packing }
 import ./plain
 import ./samples { Recipe, Sample }
@@ -41,11 +39,7 @@ fn with_tape(bytes: [u8], scene: fn()) {
   scenarios.run(command, autostart: false, files: [("tape", bytes)], scene)
 }
 
-fn cut_tape() -> List<u8> {
-  var rng = random.new(1), bits = List<Bool>()
-  for _ in 0..20 { bits.extend(Sample.staff.record(edit rng)) }
-  model.packed(:five, bits) + [1]
-}
+fn cut_tape() -> List<u8> { Sample.staff.file(:five, 20) + [1] }
 
 test "one pass saves what two do, even if the forecast's scores are wider" with scenarios {
   points = each("0", "-1000000000000")

@@ -1,4 +1,3 @@
-import random
 import ./model
 import ./packing { Packing }
 import ./samples { Sample }
@@ -6,8 +5,7 @@ import ./samples { Sample }
 // The claims would still hold if every record were handed on, and the outputs would be the same.
 test "the quick path writes sound records itself, and stops at the first that's doubtful" {
   (packing, format) = (each(Packing.all), Sample.staff.format())
-  var rng = random.new(1), bits = List<Bool>()
-  for _ in 0..21 { bits.extend(Sample.staff.record(edit rng)) }
+  bits = Sample.staff.bits(21)
   bytes = model.packed(packing, bits + samples.staff_record("LI", "WEATHER", 6037, 5, 0) + bits)
 
   var records = Tile(format.layout.record_words()), rows = Rows(format.layout), page = Page {}

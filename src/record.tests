@@ -1,6 +1,6 @@
 import ./model
 import ./packing { Packing }
-import ./samples { sixbit }
+import ./samples { letters_table, sixbit }
 
 // Returns the last record's cells, with bars for tabs, and then its findings.
 fn last_record(packing: Packing, bytes: [u8], table_text: Str, layout_text: Str) -> List<Text> {
@@ -18,8 +18,6 @@ fn last_record(packing: Packing, bytes: [u8], table_text: Str, layout_text: Str)
     + findings.lines().map(line => copy line.trim())
 }
 
-const letters = "bits 6\n0 space\n41 ABCDEFGHIJKLMNOPQRSTUVWXYZ"
-
 test "a sound record has no doubts" {
   packing = each(Packing.all)
   bytes = model.packed(packing, samples.staff_record(" O'NEIL  MARY", "", 1934, 12, -250))
@@ -29,11 +27,17 @@ test "a sound record has no doubts" {
 
 test "a minus zero keeps its sign, and octal its leading zeros" {
   bytes = [u8(0o77), 0o40, 0, 1, 0, 0]
-  expect last_record(:six, bytes, letters, "a ones 6\nb magnitude 6\nc octal 12") == ["|-0|-0|0001"]
+  expect last_record(:six, bytes, letters_table, "a ones 6\nb magnitude 6\nc octal 12")
+    == ["|-0|-0|0001"]
 }
 
 test "an unknown character is shown in place, and reported" {
-  expect last_record(:nine, model.packed(:nine, sixbit("FIRST A!B ?", 12)), letters, "a text 6")
+  expect last_record(
+    :nine,
+    model.packed(:nine, sixbit("FIRST A!B ?", 12)),
+    letters_table,
+    "a text 6",
+  )
     == [
       "|A\{01}B \{37}",
       "record 1, word 1, bit 6, byte 5: unknown character 01 in a",
@@ -48,7 +52,7 @@ test "a character can't pass for a mark or break a row" {
 }
 
 test "set unused bits and numbers out of range are reported" {
-  expect last_record(:six, [13, 0, 5, 0, 0x80, 0], letters, "month unsigned 6 1..12") == [
+  expect last_record(:six, [13, 0, 5, 0, 0x80, 0], letters_table, "month unsigned 6 1..12") == [
     "|13",
     "record 0, word 0, bit 0, byte 0: month is 13, outside 1..12",
     "record 0, word 0, bit 15, byte 2: the layout's unused bits are set: 000005000000",
@@ -59,12 +63,12 @@ test "set unused bits and numbers out of range are reported" {
 test "a cut record shows all that's there" {
   bytes = model.packed(:five, sixbit("ABCDEFGHIJKL", 12))
   fields = "a text 9\nb unsigned 18 1..2\nc text 1"
-  expect last_record(:five, bytes[..7], letters, fields) == [
+  expect last_record(:five, bytes[..7], letters_table, fields) == [
     "|ABCDEFGH\{cut}|\{cut}|\{cut}",
     "record 0, word 1, bit 0, byte 5: the final word is incomplete, with 16 of its 36 bits: "
       + "1001111010001010",
   ]
-  expect last_record(:five, bytes[..5], letters, fields) == [
+  expect last_record(:five, bytes[..5], letters_table, fields) == [
     "|ABCDEF\{cut}|\{cut}|\{cut}",
     "record 0, word 1, bit 0, byte 5: the final record is incomplete, with 1 of its 3 words",
   ]

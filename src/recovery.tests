@@ -168,9 +168,7 @@ test "each notation and width is written as the plain version does, at its extre
 
 test "real records that have lost a byte come out as the plain version's do" {
   (sample, packing) = (each(samples.Sample.all), each(Packing.all))
-  var rng = random.new(5), bits = List<Bool>()
-  for _ in 0..300 { bits.extend(sample.record(edit rng)) }
-  var bytes = model.packed(packing, bits)
+  var bytes = sample.file(packing, 300, seed: 5)
   _ = bytes.remove(bytes.size * 9 / 10)
   expect recovered(packing, bytes, sample.format())
     == plain.recover(Source(packing, bytes), sample.format())
@@ -178,9 +176,7 @@ test "real records that have lost a byte come out as the plain version's do" {
 
 test "a lost byte is noticed, though every code is known and no bit is unused" {
   sample = samples.Sample.only_text
-  var rng = random.new(1), bits = List<Bool>()
-  for _ in 0..200 { bits.extend(sample.record(edit rng)) }
-  var bytes = model.packed(:nine, bits)
+  var bytes = sample.file(:nine, 200)
   expect recovered(:nine, bytes, sample.format()).doubtful == 0
 
   _ = bytes.remove(bytes.size / 2)

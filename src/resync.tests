@@ -67,9 +67,7 @@ table Shape | layout_text: Str {
   lax       | "a text 1\nb unsigned 30\nn unsigned 36"
 }
 
-fn Shape.format(self) -> Format {
-  samples.format_of("bits 6\n0 space\n41 ABCDEFGHIJKLMNOPQRSTUVWXYZ", @layout_text)
-}
+fn Shape.format(self) -> Format { samples.format_of(samples.letters_table, @layout_text) }
 
 fn Shape.file(self, packing: Packing, records: Int, edit rng: Rng) -> List<u8> {
   var bits = List<Bool>()
@@ -122,12 +120,6 @@ test "the search finds what the plain one does, however much it reads at a time"
   expect restarts >= 10 and unclear >= 1
 }
 
-fn staff(packing: Packing, records: Int) -> List<u8> {
-  var rng = random.new(1), bits = List<Bool>()
-  for _ in 0..records { bits.extend(Sample.staff.record(edit rng)) }
-  model.packed(packing, bits)
-}
-
 fn staff_restarts(packing: Packing, bytes: [u8], given: [Size] = []) -> List<Size> {
   found = search(:held(copy bytes), Sample.staff.format(), packing, given)
   expect found.unclear.is_empty()
@@ -136,7 +128,8 @@ fn staff_restarts(packing: Packing, bytes: [u8], given: [Size] = []) -> List<Siz
 
 test "a fit needs eight whole records, inside its part" {
   packing = each(Packing.all)
-  (eight, nine) = (concat(["X", staff(packing, 8)]), concat(["X", staff(packing, 9)]))
+  eight = concat(["X", Sample.staff.file(packing, 8)])
+  nine = concat(["X", Sample.staff.file(packing, 9)])
   expect staff_restarts(packing, eight) == [1]
   expect staff_restarts(packing, eight[..eight.size - 1]) == []
   expect staff_restarts(packing, nine, [eight.size]) == [1, eight.size]
@@ -187,7 +180,7 @@ test "eight records of scrambled text are a fit" {
 test "clues change no answer, in long records with a few words that aren't blank" {
   (packing, words) = (each(Packing.all), each(18, 19))
   format = samples.format_of(
-    "bits 6\n0 space\n41 ABCDEFGHIJKLMNOPQRSTUVWXYZ",
+    samples.letters_table,
     "a text 40\nb octal 36\nc text {6 * (words - 9)}\nn unsigned 36 0..99999",
   )
 

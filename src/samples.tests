@@ -9,6 +9,7 @@ import ./parts { Parts, Plan }
 
 pub const sixbit_table: Str = embed "../examples/sixbit.table"
 pub const ascii_table: Str = embed "../examples/ascii.table"
+pub const letters_table = "bits 6\n0 space\n41 ABCDEFGHIJKLMNOPQRSTUVWXYZ"
 pub const staff_layout: Str = embed "../examples/staff.layout"
 
 pub fn format_of(table_text: Str, layout_text: Str) -> Format {
@@ -48,7 +49,7 @@ pub table Sample | table_text: Str | layout_text: Str {
 
 pub fn Sample.format(self) -> Format { format_of(@table_text, @layout_text) }
 
-pub fn Sample.record(self, edit rng: Rng) -> List<Bool> {
+fn Sample.record(self, edit rng: Rng) -> List<Bool> {
   name = names[rng.below(names.size)]
   match self {
     :staff => {
@@ -59,6 +60,33 @@ pub fn Sample.record(self, edit rng: Rng) -> List<Bool> {
     :only_numbers => model.bits_of(rng.below(1 << rng.below(24)), 36)
     :seven_bit => ascii(name.lower_ascii(), 20)
   }
+}
+
+// Leaves all but about one in `spacing` of the records blank.
+pub fn Sample.bits(self, records: Int, seed: Int = 1, spacing: Int = 1) -> List<Bool> {
+  var rng = random.new(seed), bits = List<Bool>()
+  for _ in 0..records {
+    record = @record(edit rng)
+    is_blank = spacing > 1 and rng.below(spacing) != 0
+    bits.extend(if is_blank { List.filled(record.size, false) } else { record })
+  }
+
+  bits
+}
+
+pub fn Sample.file(
+  self,
+  packing: Packing,
+  records: Int,
+  seed: Int = 1,
+  spacing: Int = 1,
+) -> List<u8> {
+  model.packed(packing, @bits(records, seed, spacing))
+}
+
+// Gives each byte odd parity, with the bit above its six.
+pub fn with_parity(bytes: [u8]) -> List<u8> {
+  bytes.map(byte => if byte.count_ones() % 2 == 0 { byte | 0x40 } else { byte })
 }
 
 // Two codes whose space isn't zero. Out of step, a run of their spaces still reads as valid text.

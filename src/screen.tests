@@ -1,5 +1,3 @@
-import random
-import ./model
 import ./packing { Packing }
 import ./plain
 import ./samples { Recipe, Sample }
@@ -19,11 +17,8 @@ test "every whole record that has a doubt is a suspect" (recipe: Recipe) {
 // The answers would still be right if every record were left to the slower check.
 test "ordinary records are cleared" {
   (sample, packing) = (each(Sample.all), each(Packing.all))
-  var rng = random.new(1), bits = List<Bool>()
-  for _ in 0..32 { bits.extend(sample.record(edit rng)) }
-
   format = sample.format()
   var tile = Tile(format.layout.record_words())
-  tile.fill(packing, model.packed(packing, bits))
+  tile.fill(packing, sample.file(packing, 32))
   expect Screen(format).suspects(tile) == [lanes.zeros; max_groups]
 }

@@ -1,5 +1,5 @@
 import random
-import ./model
+import ./model { without_unused_bits }
 
 fn plain_unpack(packing: Packing, bytes: [u8]) -> List<u64> {
   var words = List<u64>()
@@ -24,10 +24,6 @@ fn packed(packing: Packing, words: [u64]) -> List<u8> {
   var bytes = List.filled(9, u8(0xff))
   pack(packing, words, edit bytes)
   bytes
-}
-
-fn without_unused_bits(packing: Packing, bytes: [u8]) -> List<u8> {
-  model.packed(packing, model.data_bits(packing, bytes))
 }
 
 fn check_against_model(packing: Packing, bytes: [u8]) {
