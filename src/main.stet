@@ -238,7 +238,7 @@ fn run(command: Command) -> Outcome {
   }
 }
 
-fn main() -> u8 {
+pub fn main() -> u8 {
   command = cli.read<Command>("recover36") catch e { return cli.report(e) }
   outcome = run(command) catch e {
     ending = match e {

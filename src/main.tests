@@ -4,36 +4,11 @@ import server/scenarios {
   CommandResult, check_all_or_nothing, read_file, read_file_bytes, run_command, write_file,
 }
 import ./model
+import ./people
 import ./plain
 import ./samples { with_parity }
 import ./source { Source }
-
-const two_words = "123456701234\n777777000001\n"
-
-fn with_tool(scene: fn()) {
-  scenarios.run(
-    main,
-    autostart: false,
-    files: [
-      ("listing", two_words),
-      ("table", samples.sixbit_table),
-      ("layout", samples.staff_layout),
-    ],
-    scene,
-  )
-}
-
-fn staff_file(packing: Packing) -> List<u8> {
-  model.packed(
-    packing,
-    samples.staff_record("ADAMS JOHN", "TREASURY", 1921, 7, -250)
-      + samples.staff_record("O'NEIL MARY", "PATENTS", 1934, 12, 10_000),
-  )
-}
-
-fn refusal(exit_code: u8, message: Str) -> CommandResult {
-  CommandResult { exit_code, stderr: "recover36: {message}\n" }
-}
+import ./tool { check_undecided, refusal, two_words, with_tool }
 
 test "a listing is packed, and listed again" with scenarios {
   packing = each(Packing.all).label
@@ -81,14 +56,14 @@ test "whatever fails, an output is whole or absent" with scenarios {
 test "detect names the packing" with scenarios {
   packing = each(Packing.all)
   with_tool(() => {
-    write_file("tape", staff_file(packing))
+    write_file("tape", samples.staff_file(packing))
     run = run_command("detect tape -t table -l layout")
     expect run.exit_code == 0
     expect run.stdout.ends_with("packing: {packing.label} (it clearly outscores the others)\n")
   })
 }
 
-test "detect exits with 4 if no packing is clear" with scenarios {
+test "detect and read exit with 4 if no packing is clear, and there are no records" with scenarios {
   (bytes, reason) = each(
     (List.filled(900, u8(0xff)), "none clearly outscores the others"),
     (List.filled(900, u8(0)), "the file has no text"),
@@ -97,9 +72,7 @@ test "detect exits with 4 if no packing is clear" with scenarios {
 
   with_tool(() => {
     write_file("tape", bytes)
-    run = run_command("detect tape -t table -l layout")
-    expect run.exit_code == 4
-    expect run.stdout.ends_with("packing: undecided ({reason})\n")
+    _ = check_undecided(reason)
   })
 }
 
@@ -122,7 +95,7 @@ const staff_rows = "record\tbyte\tdoubts\tname\toffice\tborn\tgrade\tbalance\tfl
 
 test "read detects the packing, and reports its scores" with scenarios {
   with_tool(() => {
-    write_file("tape", staff_file(:six))
+    write_file("tape", samples.staff_file(:six))
     scores = run_command("detect tape -t table -l layout").stdout
     expect run_command("read tape -t table -l layout") == CommandResult {
       stdout: staff_rows,
@@ -133,7 +106,7 @@ test "read detects the packing, and reports its scores" with scenarios {
 
 test "read saves its records and its report, and exits with 1 if it has doubts" with scenarios {
   with_tool(() => {
-    write_file("tape", staff_file(:six) + [0o41])
+    write_file("tape", samples.staff_file(:six) + [0o41])
     expect run_command("read tape -t table -l layout -p six -o rows -r report")
       == CommandResult { exit_code: 1 }
     expect read_file("rows") == staff_rows + "2\t96\t1\tA\{cut}" + "\t\{cut}".repeat(5) + "\n"
@@ -150,26 +123,12 @@ test "read saves its records and its report, and exits with 1 if it has doubts" 
 
 test "the report is still printed when only the records are saved" with scenarios {
   with_tool(() => {
-    write_file("tape", staff_file(:six) + [0o41])
+    write_file("tape", samples.staff_file(:six) + [0o41])
     printed = run_command("read tape -t table -l layout")
     expect printed.stderr.contains("the final word is incomplete")
     expect run_command("read tape -t table -l layout -o rows")
       == CommandResult { exit_code: 1, stderr: printed.stderr }
     expect read_file("rows") == printed.stdout
-  })
-}
-
-test "read writes no records if no packing is clear" with scenarios {
-  byte = each(u8(0), u8(0xff))
-  with_tool(() => {
-    write_file("tape", List.filled(900, byte))
-    scores = run_command("detect tape -t table -l layout").stdout
-    expect run_command("read tape -t table -l layout -o rows") == CommandResult {
-      exit_code: 4,
-      stderr: "{scores}recover36: check the table and the layout, or give --packing\n",
-    }
-
-    expect read_file("rows") is none
   })
 }
 
@@ -195,16 +154,10 @@ test "a ledger with no text isn't read until its packing is given" with scenario
   with_tool(() => {
     write_file("listing", listed)
     write_file("layout", "account unsigned 18\nflags octal 12\nnote text 6\n")
-    expect run_command("repack listing -p five-right -o ledger") == CommandResult {}
+    expect run_command("repack listing -p five-right -o tape") == CommandResult {}
+    expect check_undecided("the file has no text") == ledger_scores
 
-    detected = run_command("detect ledger -t table -l layout")
-    expect detected == CommandResult { exit_code: 4, stdout: ledger_scores }
-    expect run_command("read ledger -t table -l layout") == CommandResult {
-      exit_code: 4,
-      stderr: "{ledger_scores}recover36: check the table and the layout, or give --packing\n",
-    }
-
-    given = run_command("read ledger -t table -l layout -p five-right")
+    given = run_command("read tape -t table -l layout -p five-right")
     expect given.exit_code == 0 and given.stdout == rows
   })
 }
@@ -216,9 +169,7 @@ test "a file has no text if its layout has no text field" with scenarios {
   with_tool(() => {
     write_file("tape", List.filled_by(12, n => ledger_numbers(u8(n + 1))).join([]))
     write_file("layout", "account unsigned 18\namount signed 18\n")
-    run = run_command("read tape -t table -l layout")
-    expect run.exit_code == 4 and run.stdout == ""
-    expect run.stderr.contains("packing: undecided (the file has no text)\n")
+    _ = check_undecided("the file has no text")
   })
 }
 
@@ -233,9 +184,7 @@ test "spaces aren't text, whatever their code, but one last letter is" with scen
     write_file("table", "bits 6\n05 space\n06 ABCDEFGHIJKLMNOPQRSTUVWXYZ\n60 0123456789\n")
     write_file("layout", "account unsigned 18\namount signed 18\nnote text 6\n")
     write_file("tape", bytes)
-    blank = run_command("read tape -t table -l layout")
-    expect blank.exit_code == 4 and blank.stdout == ""
-    expect blank.stderr.contains("packing: undecided (the file has no text)\n")
+    _ = check_undecided("the file has no text")
 
     write_file("tape", bytes[..95] + [0o35])
     run = run_command("read tape -t table -l layout")
@@ -263,20 +212,6 @@ const weather_scores = """
 
   """
 
-// Both commands have to print these scores for the tape, and nothing may be saved.
-fn check_undecided(options: Str, scores: Str) {
-  expect run_command("detect tape -t table -l layout {options}")
-    == CommandResult { exit_code: 4, stdout: scores }
-  for outputs in ["", "-o rows -r report"] {
-    expect run_command("read tape -t table -l layout {options} {outputs}") == CommandResult {
-      exit_code: 4,
-      stderr: "{scores}recover36: check the table and the layout, or give --packing\n",
-    }
-  }
-
-  expect read_file("rows") is none and read_file("report") is none
-}
-
 test "a file that's sound under a packing that lost isn't read until one is given" with scenarios {
   bits = weather.words()
     .list()
@@ -284,7 +219,7 @@ test "a file that's sound under a packing that lost isn't read until one is give
   with_tool(() => {
     write_file("tape", model.packed(:five, bits))
     write_file("layout", "s text 12\nd text 6\n")
-    check_undecided("", weather_scores)
+    expect check_undecided("sound under nine, five, five-left") == weather_scores
 
     given = run_command("read tape -t table -l layout -p five")
     expect given.exit_code == 0 and given.stdout.contains("\n1\t15\t0\t55125\t-18.0\n")
@@ -292,7 +227,7 @@ test "a file that's sound under a packing that lost isn't read until one is give
 }
 
 test "a quote is marked just if it starts a field" with scenarios {
-  people = [
+  entries = [
     ("ADAMS, JOHN", "CENSUS"),
     ("LI, WEI", `"`),
     (`"BOB" SMITH`, "LABOR"),
@@ -300,7 +235,7 @@ test "a quote is marked just if it starts a field" with scenarios {
     (`""`, `A"`),
   ]
 
-  bits = people.flat_map(((name, office)) => samples.sixbit(name, 12) + samples.sixbit(office, 6))
+  bits = entries.flat_map(((name, office)) => samples.sixbit(name, 12) + samples.sixbit(office, 6))
   with_tool(() => {
     write_file("tape", model.packed(:six, bits))
     write_file("layout", "name text 12\noffice text 6\n")
@@ -333,7 +268,7 @@ test "read's outputs can't replace its inputs or each other" with scenarios {
   outputs =
     each("-o tape", "-o table", "-o layout", "-r tape", "-r table", "-r layout", "-o x -r ./x")
   with_tool(() => {
-    write_file("tape", staff_file(:six))
+    write_file("tape", samples.staff_file(:six))
     expect run_command("read tape -t table -l layout {outputs}")
       == refusal(2, "an output would overwrite another of the command's files")
   })
@@ -384,7 +319,7 @@ fn repeated(bytes: [u8], size: Size) -> List<u8> {
 // Puts records in the decoy's packing wherever the samples are taken.
 fn with_decoys(take bytes: List<u8>, decoy: Packing) -> List<u8> {
   for start in [0, 3840] {
-    bytes[start..][..480].copy_from(repeated(staff_file(decoy), start + 480)[start..])
+    bytes[start..][..480].copy_from(repeated(samples.staff_file(decoy), start + 480)[start..])
   }
 
   forecast = detection.forecast(
@@ -400,7 +335,7 @@ fn with_decoys(take bytes: List<u8>, decoy: Packing) -> List<u8> {
 test "read writes the whole file's packing, whichever its samples suggest" with scenarios {
   (packing, decoy) = (each(Packing.all), each(Packing.nine, Packing.six))
   format = samples.Sample.staff.format()
-  bytes = with_decoys(repeated(staff_file(packing), 7681), decoy)
+  bytes = with_decoys(repeated(samples.staff_file(packing), 7681), decoy)
   scores = detection.detect(:held(copy bytes), format, Plan.whole(bytes.size)).summary()
   expected = plain.recover(Source(packing, bytes), format)
   scenarios.run(read_with_two_samples, autostart: false, () => {
@@ -426,34 +361,12 @@ test "read exits with 4 if only its samples have a clear packing" with scenarios
   })
 }
 
-const short_layout = "name text 12\nborn unsigned 18 1850..1990\ngrade unsigned 6\n"
-
-const staff_names: List<Text> = [
-  "ADAMS, JOHN", "LI, WEI", "BROWN, LINDA", "NGUYEN, PAUL", "O'NEIL, MARY", "MILLER, ANA",
-  "KOWALSKI, AL", "SMITH, GRACE", "JONES, RUTH", "DAVIS, CARL", "CLARK, EDNA", "LOPEZ, JOSE",
-  "YOUNG, IDA", "HALL, FRANK", "KING, HELEN", "SCOTT, ROY", "GREEN, VERA", "BAKER, OTTO",
-  "EVANS, MAE", "PARK, SUN", "COLE, NAT", "REED, DONNA", "WARD, LEO", "GRAY, ASA",
-]
-
-fn year_of(person: Int) -> Int { 1901 + 7 * person % 50 }
-
-// The first people's records, in `short_layout`.
-fn people_file(packing: Packing, count: Int) -> List<u8> {
-  var bits = List<Bool>()
-  for at, name in staff_names[..count] {
-    bits.extend(samples.sixbit(name, 12) + model.bits_of(year_of(at), 18))
-    bits.extend(model.bits_of((1 + at % 9) << 12, 18))
-  }
-
-  model.packed(packing, bits)
-}
-
-fn labeled_tape() -> List<u8> { concat(["0123456789 0123456 01", people_file(:six, 4)]) }
+fn labeled_tape() -> List<u8> { concat(["0123456789 0123456 01", people.file(:six, 4)]) }
 
 test "a label comes out as rows, and reading restarts at each given byte" with scenarios {
   with_tool(() => {
     write_file("tape", labeled_tape())
-    write_file("layout", short_layout)
+    write_file("layout", people.layout_text)
     run = run_command("read tape -t table -l layout -p six --restart 21,57")
     expect run.exit_code == 1
     expect run.stdout
@@ -515,8 +428,8 @@ test "a file can restart at its second byte and at its last" with scenarios {
 test "a restart after a label lets the packing be detected" with scenarios {
   packing = each(Packing.all)
   with_tool(() => {
-    write_file("tape", concat(["VOL1ABC", people_file(packing, 24)]))
-    write_file("layout", short_layout)
+    write_file("tape", concat(["VOL1ABC", people.file(packing, 24)]))
+    write_file("layout", people.layout_text)
     expect run_command("detect tape -t table -l layout").exit_code == 4
 
     detected = run_command("detect tape -t table -l layout --restart 7")
@@ -527,31 +440,18 @@ test "a restart after a label lets the packing be detected" with scenarios {
   })
 }
 
-// The rows of some of `people_file`'s records, the first of which has this number and byte.
-fn people_rows(packing: Packing, people: [Int], number: Int, byte: Int, is_restart: Bool) -> Text {
-  var rows = ""
-  for at, person in people {
-    rows.add("{number + at}\t{byte + packing.start_of(3 * at)}\t{Int(is_restart and at == 0)}\t")
-    rows.add("{staff_names[person]}\t{year_of(person)}\t{1 + person % 9}\n")
-  }
-
-  rows
-}
-
-const short_heading = "record\tbyte\tdoubts\tname\tborn\tgrade\n"
-
 test "the search gets back in step after a lost byte, and after two extra ones" with scenarios {
-  whole = people_file(:nine, 24)
-  rows = short_heading
-    + people_rows(:nine, [0, 1], 0, 0, false)
+  whole = people.file(:nine, 24)
+  rows = people.heading
+    + people.rows(:nine, [0, 1], 0, 0, false)
     + "2\t27\t2\tBROWN\"RFZ2$!\t228108\t0\n3\t40\t3\t?7F6XP#\"'6P!\t229904\t0\n"
-    + people_rows(:nine, List.filled_by(9, at => 4 + at), 4, 53, true)
+    + people.rows(:nine, List.filled_by(9, at => 4 + at), 4, 53, true)
     + "13\t174\t3\tHALL/__P\";*&\t240384\t1\n14\t188\t1\t4 \{cut}\t\{cut}\t\{cut}\n"
-    + people_rows(:nine, List.filled_by(10, at => 14 + at), 15, 190, true)
+    + people.rows(:nine, List.filled_by(10, at => 14 + at), 15, 190, true)
 
   with_tool(() => {
     write_file("tape", whole[..31] + whole[32..179] + [0xff, 0xff] + whole[179..])
-    write_file("layout", short_layout)
+    write_file("layout", people.layout_text)
     detected = run_command("detect tape -t table -l layout --resync")
     expect detected == CommandResult {
       stdout: """
@@ -575,21 +475,23 @@ test "the search gets back in step after a lost byte, and after two extra ones" 
 }
 
 test "there's no restart for local damage, or for a slip that no fit follows" with scenarios {
-  var bytes = people_file(:six, 21), rows = short_heading + people_rows(:six, [0], 0, 0, false)
+  var bytes = people.file(:six, 21), rows = people.heading + people.rows(:six, [0], 0, 0, false)
   for person in 1..=4 {
     bytes[18 * person + 12..][..3].fill(0)
-    rows.add("{person}\t{18 * person}\t1\t{staff_names[person]}\t0\t{1 + person}\n")
+    rows.add("{person}\t{18 * person}\t1\t{people.names[person]}\t0\t{1 + person}\n")
   }
 
-  rows.add(people_rows(:six, List.filled_by(8, at => 5 + at), 5, 90, false))
+  rows.add(people.rows(:six, List.filled_by(8, at => 5 + at), 5, 90, false))
   for person in 13..21 {
-    name = if person == 13 { "HAL, FRANK" } else { staff_names[person][1..] }
-    rows.add("{person}\t{18 * person}\t2\t{name}\t{64 * year_of(person) + 1 + person % 9}\t0\n")
+    name = if person == 13 { "HAL, FRANK" } else { people.names[person][1..] }
+    rows.add(
+      "{person}\t{18 * person}\t2\t{name}\t{64 * people.year_of(person) + 1 + person % 9}\t0\n"
+    )
   }
 
   with_tool(() => {
     write_file("tape", bytes[..236] + bytes[237..])
-    write_file("layout", short_layout)
+    write_file("layout", people.layout_text)
     run = run_command("read tape -t table -l layout -p six --resync")
     expect run.exit_code == 1 and run.stdout == rows
     expect run.stderr.ends_with("21 records, 12 doubtful, in 2 stretches\n")
@@ -601,7 +503,7 @@ test "if several bytes fit, the report lists them, and one can then be given" wi
   var bits = List<Bool>()
   var rows = "record\tbyte\tdoubts\tname\tbalance\n0\t0\t0\tADAMS, JOHN\t84\n"
     + "1\t18\t3\tLI      \{02}\{25}\{cut}\t\{cut}\n"
-  for at, name in staff_names[..12] {
+  for at, name in people.names[..12] {
     balance = 84 + 64 * at + at % 3
     bits.extend(samples.sixbit(name, 12) + model.bits_of(balance, 36))
     if at >= 2 {
@@ -715,7 +617,7 @@ test "a packing doesn't win by a restart if the search gave up under another" wi
   with_tool(() => {
     write_file("tape", whole[..149] + whole[150..])
     write_file("layout", "name text 12\naccount unsigned 36 1..99999\nbalance signed 36\n")
-    check_undecided("--resync", accounts_scores)
+    expect check_undecided("no clear restart under five", "--resync") == accounts_scores
 
     given = run_command("read tape -t table -l layout --resync -p five")
     expect given.exit_code == 1 and given.stdout.contains("\n0\t0\t0\tMILLER\t77679\t71333\n")
@@ -725,13 +627,13 @@ test "a packing doesn't win by a restart if the search gave up under another" wi
 
 test "a report's restarts give the same records again" (packing: Packing, seed: u32, is_brief: Bool)
     with scenarios {
-  var rng = random.new(seed), bytes = people_file(packing, 24).repeat(3)
+  var rng = random.new(seed), bytes = people.file(packing, 24).repeat(3)
   for _ in 0..3 { _ = bytes.remove(rng.below(bytes.size)) }
   (given, command) =
     (1 + rng.below(bytes.size - 1), "read tape -t table -l layout -p {packing.label}")
   with_tool(() => {
     write_file("tape", bytes)
-    write_file("layout", short_layout)
+    write_file("layout", people.layout_text)
     option = if is_brief { "--brief 1" } else { "" }
     found = run_command("{command} --resync --restart {given} {option}")
     list = found.stderr.lines()
@@ -769,11 +671,11 @@ test "a brief report lists a stretch's first doubts, whether it's saved or print
     """
 
   with_tool(() => {
-    check_report(with_parity(people_file(:six, 4)), "-p six --brief 2", expected)
+    check_report(with_parity(people.file(:six, 4)), "-p six --brief 2", expected)
     expect run_command("read tape -t table -l layout -p six --brief 2 -o rows").stderr == expected
     expect run_command("read tape -t table -l layout -p six --brief 2") == CommandResult {
       exit_code: 1,
-      stdout: short_heading
+      stdout: people.heading
         + "0\t0\t3\tADAMS, JOHN\t1901\t1\n1\t18\t3\tLI, WEI\t1908\t2\n"
         + "2\t36\t3\tBROWN, LINDA\t1915\t3\n3\t54\t3\tNGUYEN, PAUL\t1922\t4\n",
       stderr: expected,
@@ -790,7 +692,7 @@ test "the count of unlisted doubts has commas" with scenarios {
 
     """
 
-  tape = with_parity(people_file(:six, 1)).repeat(335)
+  tape = with_parity(people.file(:six, 1)).repeat(335)
   with_tool(() => check_report(tape, "-p six --brief 3", expected))
 }
 
@@ -799,7 +701,7 @@ fn three_stretches() -> List<u8> {
   numbers = [(1849, 1), (1908, 2), (1991, 16), (1922, 4), (0, 5), (6037, 0), (1943, 7), (1950, 8)]
   var bits = List<Bool>()
   for at, (born, grade) in numbers {
-    bits.extend(samples.sixbit(staff_names[at], 12))
+    bits.extend(samples.sixbit(people.names[at], 12))
     bits.extend(model.bits_of(born, 18) + model.bits_of(grade << 12, 18))
   }
 

@@ -38,6 +38,15 @@ pub fn staff_record(name: Str, office: Str, born: Int, grade: Int, balance: Int)
     + model.bits_of(0o644 << 27, 36)
 }
 
+// Two staff records.
+pub fn staff_file(packing: Packing) -> List<u8> {
+  model.packed(
+    packing,
+    staff_record("ADAMS JOHN", "TREASURY", 1921, 7, -250)
+      + staff_record("O'NEIL MARY", "PATENTS", 1934, 12, 10_000),
+  )
+}
+
 const names: List<Text> = ["ADAMS, JOHN Q.", "O'NEIL MARY", "LI", "WASHINGTON GEORGE", "DOE JANE"]
 
 pub table Sample | table_text: Str | layout_text: Str {
