@@ -5,7 +5,7 @@ import ./plain { Output }
 import ./samples { sixbit }
 import ./charset
 
-fn recovered(
+pub fn recovered(
   packing: Packing,
   bytes: [u8],
   format: Format,
@@ -27,7 +27,7 @@ fn recovered(
   Output { rows: rows.utf8_lossy(), report: report.utf8_lossy(), doubtful: tally.doubtful_records }
 }
 
-fn one_word_format() -> Format { samples.format_of("bits 6\n0 space\n41 ABC", "text text 6") }
+pub fn one_word_format() -> Format { samples.format_of("bits 6\n0 space\n41 ABC", "text text 6") }
 
 test "adjacent doubtful records make one stretch" {
   bytes = model.packed(:nine, sixbit("A     B?    ??C   A     ?", 30))
@@ -311,53 +311,4 @@ test "whatever the restarts, every data bit is in exactly one record, in order" 
   }
 
   expect shown == expected
-}
-
-type SmallLimit = Int where 0 <= it <= 40
-
-test "a brief report is the plain version's, shortened, wherever the pieces and parts end" (
-  recipe: samples.Recipe,
-  is_in_parts: Bool,
-  limit: SmallLimit,
-) {
-  (format, bytes) = recipe.make()
-  restarts = if is_in_parts { recipe.restarts(format, bytes.size) } else { [] }
-  expect recovered(recipe.packing, bytes, format, recipe.piece_bytes, restarts, limit)
-    == plain.recover_parts(recipe.packing, bytes, restarts, format).shortened(limit)
-}
-
-test "a stretch's count goes on from piece to piece, and starts again with the next stretch" {
-  // Each x is a record whose parity bits are set.
-  bytes = "xxxxxxx.x..xxx..xx.xxxxx".bytes.flat_map(mark => {
-    List.filled(6, if mark == 'x' { u8(0o141) } else { u8(0o41) })
-  })
-
-  (format, limit) = (one_word_format(), each(0..9))
-  expect recovered(:six, bytes, format, each(12, 24, 60), limit: limit)
-    == plain.recover(Source(:six, bytes), format).shortened(limit)
-}
-
-test "a brief report still lists unknown characters, cut words and records, and restarts" {
-  format = samples.format_of("bits 6\n0 space\n41 ABC", "text text 6\nn unsigned 36 1..9")
-  (whole, half) = (model.packed(:nine, sixbit("A?", 12)), model.packed(:nine, sixbit("B", 6)))
-  bytes = whole + half + whole + [u8(0x84)]
-  expect recovered(:nine, bytes, format, restarts: [14], limit: 0).report == """
-    stretch 1 begins at record 0
-      record 0, word 0, bit 6, byte 0: unknown character 37 in text
-      record 1, word 3, bit 0, byte 13: the final record is incomplete, with 1 of its 2 words
-    byte 13 ends with 4 zero bits of padding
-      record 2, word 3, bit 0, byte 14: reading restarts here
-      record 2, word 3, bit 6, byte 14: unknown character 37 in text
-      record 3, word 5, bit 0, byte 23: the final word is incomplete, with 8 of its 36 bits: 10000100
-      2 more doubts not listed
-    stretch 1 has 7 doubts in records 0 to 3, bytes 0 to 23
-    4 records, 4 doubtful, in 1 stretch
-
-    """
-}
-
-test "a field's name can't keep its doubt in a brief report" {
-  name = each("unknown", "the", "reading", ":", "unknown\u{a0}character")
-  format = samples.format_of("bits 6", "{name} unsigned 36 1..9")
-  expect recovered(:six, [0; 6], format, limit: 0).report.lines()[1] == "  1 more doubt not listed"
 }
