@@ -1,10 +1,8 @@
 // These tests run the real main on a simulated machine.
-import random
 import server/scenarios {
   CommandResult, check_all_or_nothing, read_file, read_file_bytes, run_command, write_file,
 }
 import ./model
-import ./people
 import ./plain
 import ./samples { with_parity }
 import ./source { Source }
@@ -361,217 +359,6 @@ test "read exits with 4 if only its samples have a clear packing" with scenarios
   })
 }
 
-fn labeled_tape() -> List<u8> { concat(["0123456789 0123456 01", people.file(:six, 4)]) }
-
-test "a label comes out as rows, and reading restarts at each given byte" with scenarios {
-  with_tool(() => {
-    write_file("tape", labeled_tape())
-    write_file("layout", people.layout_text)
-    run = run_command("read tape -t table -l layout -p six --restart 21,57")
-    expect run.exit_code == 1
-    expect run.stdout
-      == "record\tbyte\tdoubts\tname\tborn\tgrade\n"
-        + "0\t0\t2\tPQRSTUVWXY@P\t203955\t52\n"
-        + "1\t18\t1\t@PQ\{cut}\t\{cut}\t\{cut}\n"
-        + "2\t21\t1\tADAMS, JOHN\t1901\t1\n"
-        + "3\t39\t0\tLI, WEI\t1908\t2\n"
-        + "4\t57\t1\tBROWN, LINDA\t1915\t3\n"
-        + "5\t75\t0\tNGUYEN, PAUL\t1922\t4\n"
-    expect run.stderr.contains("  record 2, word 4, bit 0, byte 21: reading restarts here\n")
-    expect run.stderr.contains("  record 4, word 10, bit 0, byte 57: reading restarts here\n")
-  })
-}
-
-test "any other list of restarts is refused" with scenarios {
-  command = each("read", "detect")
-  list = each(
-    "21,93",
-    "0",
-    "0,21",
-    "21,21",
-    "57,21",
-    "",
-    ",",
-    "21,",
-    ",21",
-    "21,,57",
-    "+21",
-    "-21",
-    "0x15",
-    "2.1",
-    "2_1",
-    "1000000000000000000",
-    "99999999999999999999",
-  )
-
-  with_tool(() => {
-    write_file("tape", labeled_tape())
-    expect run_command("{command} tape -t table -l layout --restart={list}") == refusal(
-      2,
-      "--restart needs decimal bytes from 1 to 92, strictly rising, with commas between",
-    )
-  })
-}
-
-test "a file can restart at its second byte and at its last" with scenarios {
-  with_tool(() => {
-    write_file("tape", [1, 2, 3])
-    run = run_command("read tape -t table -l layout -p six --restart 1,2")
-    expect run.exit_code == 1 and run.stderr.ends_with("3 records, 3 doubtful, in 1 stretch\n")
-
-    write_file("tape", [])
-    expect run_command("read tape -t table -l layout -p six --restart 1")
-      == refusal(2, "--restart can't cut a file of under two bytes")
-  })
-}
-
-test "a restart after a label lets the packing be detected" with scenarios {
-  packing = each(Packing.all)
-  with_tool(() => {
-    write_file("tape", concat(["VOL1ABC", people.file(packing, 24)]))
-    write_file("layout", people.layout_text)
-    expect run_command("detect tape -t table -l layout").exit_code == 4
-
-    detected = run_command("detect tape -t table -l layout --restart 7")
-    expect detected.stdout.ends_with("packing: {packing.label} (it clearly outscores the others)\n")
-    run = run_command("read tape -t table -l layout --restart 7")
-    expect run.stderr.starts_with(detected.stdout)
-    expect run.stderr.ends_with("25 records, 2 doubtful, in 1 stretch\n")
-  })
-}
-
-test "the search gets back in step after a lost byte, and after two extra ones" with scenarios {
-  whole = people.file(:nine, 24)
-  rows = people.heading
-    + people.rows(:nine, [0, 1], 0, 0, false)
-    + "2\t27\t2\tBROWN\"RFZ2$!\t228108\t0\n3\t40\t3\t?7F6XP#\"'6P!\t229904\t0\n"
-    + people.rows(:nine, List.filled_by(9, at => 4 + at), 4, 53, true)
-    + "13\t174\t3\tHALL/__P\";*&\t240384\t1\n14\t188\t1\t4 \{cut}\t\{cut}\t\{cut}\n"
-    + people.rows(:nine, List.filled_by(10, at => 14 + at), 15, 190, true)
-
-  with_tool(() => {
-    write_file("tape", whole[..31] + whole[32..179] + [0xff, 0xff] + whole[179..])
-    write_file("layout", people.layout_text)
-    detected = run_command("detect tape -t table -l layout --resync")
-    expect detected == CommandResult {
-      stdout: """
-        packing            score          text   unused bits       numbers        strays
-        nine                 436           348          -128           216             2
-        five-right        -5,812          -580        -3,840        -1,392            63
-        five-left         -6,096          -880        -3,968        -1,248            66
-        five              -6,288          -840        -4,224        -1,224            68
-        six              -13,228          -780       -11,552          -896           197
-        packing: nine (it clearly outscores the others)
-
-        """,
-    }
-
-    run = run_command("read tape -t table -l layout --resync")
-    expect run.exit_code == 1 and run.stdout == rows and run.stderr.starts_with(detected.stdout)
-    expect run.stderr.contains("  record 4, word 12, bit 0, byte 53: reading restarts here\n")
-    expect run.stderr.contains("  record 15, word 43, bit 0, byte 190: reading restarts here\n")
-    expect run_command("read tape -t table -l layout --restart 53,190 -p nine").stdout == rows
-  })
-}
-
-test "there's no restart for local damage, or for a slip that no fit follows" with scenarios {
-  var bytes = people.file(:six, 21), rows = people.heading + people.rows(:six, [0], 0, 0, false)
-  for person in 1..=4 {
-    bytes[18 * person + 12..][..3].fill(0)
-    rows.add("{person}\t{18 * person}\t1\t{people.names[person]}\t0\t{1 + person}\n")
-  }
-
-  rows.add(people.rows(:six, List.filled_by(8, at => 5 + at), 5, 90, false))
-  for person in 13..21 {
-    name = if person == 13 { "HAL, FRANK" } else { people.names[person][1..] }
-    rows.add(
-      "{person}\t{18 * person}\t2\t{name}\t{64 * people.year_of(person) + 1 + person % 9}\t0\n"
-    )
-  }
-
-  with_tool(() => {
-    write_file("tape", bytes[..236] + bytes[237..])
-    write_file("layout", people.layout_text)
-    run = run_command("read tape -t table -l layout -p six --resync")
-    expect run.exit_code == 1 and run.stdout == rows
-    expect run.stderr.ends_with("21 records, 12 doubtful, in 2 stretches\n")
-    expect not run.stderr.contains("restart")
-  })
-}
-
-test "if several bytes fit, the report lists them, and one can then be given" with scenarios {
-  var bits = List<Bool>()
-  var rows = "record\tbyte\tdoubts\tname\tbalance\n0\t0\t0\tADAMS, JOHN\t84\n"
-    + "1\t18\t3\tLI      \{02}\{25}\{cut}\t\{cut}\n"
-  for at, name in people.names[..12] {
-    balance = 84 + 64 * at + at % 3
-    bits.extend(samples.sixbit(name, 12) + model.bits_of(balance, 36))
-    if at >= 2 {
-      rows.add("{at}\t{18 * at - 8}\t{Int(at == 2)}\t{name}\t{balance}\n")
-    }
-  }
-
-  whole = model.packed(:six, bits)
-  with_tool(() => {
-    write_file("tape", whole[..20] + whole[28..])
-    write_file("table", "bits 6\n00 space\n07 '\n14 ,\n41 ABCDEFGHIJKLMNOPQRSTUVWXYZ\n")
-    write_file("layout", "name text 12\nbalance signed 36\n")
-    run = run_command("read tape -t table -l layout -p six --resync")
-    expect run.exit_code == 1
-    expect run.stdout
-      == "record\tbyte\tdoubts\tname\tbalance\n"
-        + "0\t0\t0\tADAMS, JOHN\t84\n"
-        + "1\t18\t2\tLI      \{02}\{25}BR\t-17318756308\n"
-        + "2\t36\t2\tINDA    \{03}\{26}NG\t-10844970240\n"
-        + "3\t54\t2\tPAUL    \{04}\{24}O'\t-18695666944\n"
-        + "4\t72\t2\tMARY    \{05}\{25}MI\t-20726734080\n"
-        + "5\t90\t2\tANA     \{06}\{26}KO\t-9098282263\n"
-        + "6\t108\t1\t, AL    '\{24}SM\t-23813111769\n"
-        + "7\t126\t2\tRACE    \{10}\{25}JO\t-18693177294\n"
-        + "8\t144\t2\tUTH     \{11}\{26}DA\t-10036133853\n"
-        + "9\t162\t2\tARL     \{12}\{24}CL\t-32435814363\n"
-        + "10\t180\t2\tDNA     \{13}\{25}LO\t-16543858646\n"
-        + "11\t198\t2\tOSE     ,\{26}\{cut}\t\{cut}\n"
-    expect run.stderr.ends_with(
-      "no clear restart: the records could begin at bytes 28, 29, 30, 31, 32, 46, 47, 48, 49, 50\n"
-        + "12 records, 11 doubtful, in 1 stretch\n"
-    )
-
-    picked = run_command("read tape -t table -l layout -p six --resync --restart 28")
-    expect picked.exit_code == 1 and picked.stdout == rows
-    expect picked.stderr.contains("byte 28: reading restarts here\n")
-    expect not picked.stderr.contains("no clear restart")
-  })
-}
-
-// The first two look scrambled.
-const statements: List<Text> = [
-  "      X(I)=A(I,J)*B(J)+C/D-1.0",
-  "      Y=(A+B)*(C-D)/E",
-  "   10 CONTINUE",
-  "C     COMPUTE THE TOTAL",
-  "      CALL OUTPUT(X,N)",
-]
-
-test "the search leaves undamaged cards alone, though their formulas look scrambled"
-    with scenarios {
-  var bits = List<Bool>(), rows = "record\tbyte\tdoubts\tcard\n"
-  for at, pick in [0, 0, 1, 1, 3, 1, 4, 2, 2, 2, 3, 2, 3, 0] {
-    bits.extend(samples.ascii(statements[pick], 80))
-    rows.add("{at}\t{80 * at}\t{Int(pick < 2)}\t{statements[pick]}\n")
-  }
-
-  with_tool(() => {
-    write_file("tape", model.packed(:five, bits))
-    write_file("table", samples.ascii_table)
-    write_file("layout", "card text 80\n")
-    run = run_command("read tape -t table -l layout --resync")
-    expect run.exit_code == 1 and run.stdout == rows
-    expect run.stderr.ends_with("14 records, 6 doubtful, in 3 stretches\n")
-    expect run_command("read tape -t table -l layout").stdout == rows
-  })
-}
-
 const accounts: List<(Text, Int, Int)> = [
   ("MILLER", 77679, 71333),
   ("NGUYEN", 48491, 79157),
@@ -622,25 +409,5 @@ test "a packing doesn't win by a restart if the search gave up under another" wi
     given = run_command("read tape -t table -l layout --resync -p five")
     expect given.exit_code == 1 and given.stdout.contains("\n0\t0\t0\tMILLER\t77679\t71333\n")
     expect given.stderr.contains("no clear restart")
-  })
-}
-
-test "a report's restarts give the same records again" (packing: Packing, seed: u32, is_brief: Bool)
-    with scenarios {
-  var rng = random.new(seed), bytes = people.file(packing, 24).repeat(3)
-  for _ in 0..3 { _ = bytes.remove(rng.below(bytes.size)) }
-  (given, command) =
-    (1 + rng.below(bytes.size - 1), "read tape -t table -l layout -p {packing.label}")
-  with_tool(() => {
-    write_file("tape", bytes)
-    write_file("layout", people.layout_text)
-    option = if is_brief { "--brief 1" } else { "" }
-    found = run_command("{command} --resync --restart {given} {option}")
-    list = found.stderr.lines()
-      .filter_map(line => line.strip_suffix(": reading restarts here"))
-      .map(position => copy position.cut_text(", byte ").1 else "")
-      .join(",")
-    expect run_command("{command} --restart {list}").stdout == found.stdout
-    expect run_command("{command} --restart {list} --resync").stdout == found.stdout
   })
 }

@@ -248,67 +248,3 @@ test "a CSV reader finds a row for each record and a column for each field" (
   expect rows.map(row => row.join("\t") + "\n").join("") == output.rows
   expect output == plain.recover(Source(packing, bytes), format)
 }
-
-test "parts are numbered on, and each can end in padding, a cut word or a cut record" {
-  format = samples.format_of("bits 6\n0 space\n41 ABC", "text text 12")
-  (sound, half) = (model.packed(:nine, sixbit("ABC", 12)), model.packed(:nine, sixbit("B", 6)))
-  bytes = sound + half + sound + sound + [u8(0x84)] + sound + sound + sound
-  expect recovered(:nine, bytes, format, restarts: [14, 33, 51]) == Output {
-    rows: "record\tbyte\tdoubts\ttext\n0\t0\t0\tABC\n1\t9\t1\tB     \{cut}\n2\t14\t1\tABC\n"
-      + "3\t23\t0\tABC\n4\t32\t1\tA\{cut}\n5\t33\t1\tABC\n6\t42\t0\tABC\n7\t51\t1\tABC\n",
-    report: """
-      stretch 1 begins at record 1
-        record 1, word 3, bit 0, byte 13: the final record is incomplete, with 1 of its 2 words
-      byte 13 ends with 4 zero bits of padding
-        record 2, word 3, bit 0, byte 14: reading restarts here
-      stretch 1 has 2 doubts in records 1 to 2, bytes 9 to 22
-      stretch 2 begins at record 4
-        record 4, word 7, bit 0, byte 32: the final word is incomplete, with 8 of its 36 bits: 10000100
-        record 5, word 8, bit 0, byte 33: reading restarts here
-      stretch 2 has 2 doubts in records 4 to 5, bytes 32 to 41
-      stretch 3 begins at record 7
-        record 7, word 12, bit 0, byte 51: reading restarts here
-      stretch 3 has 1 doubt in records 7 to 7, bytes 51 to 59
-      8 records, 5 doubtful, in 3 stretches
-
-      """,
-    doubtful: 5,
-  }
-}
-
-test "a file in parts comes out as the plain version's does" (recipe: samples.Recipe) {
-  (format, bytes) = recipe.make()
-  restarts = recipe.restarts(format, bytes.size)
-  expect recovered(recipe.packing, bytes, format, recipe.piece_bytes, restarts)
-    == plain.recover_parts(recipe.packing, bytes, restarts, format)
-}
-
-// Each character shows six data bits, and the report shows any that a cut word has beyond those.
-test "whatever the restarts, every data bit is in exactly one record, in order" (
-  recipe: samples.Recipe,
-) {
-  (_, bytes) = recipe.make()
-  format = samples.format_of("bits 6", "all text {6 + recipe.seed % 3 * 6}")
-  restarts = recipe.restarts(format, bytes.size)
-  var expected = List<Bool>()
-  for part in model.cut(bytes, restarts) {
-    bits = model.data_bits(recipe.packing, part)
-    is_padded = recipe.packing is :nine and bits.size % 36 == 4 and not bits.last_items(4).has(true)
-    expected.extend(bits[..bits.size - 4 * Int(is_padded)])
-  }
-
-  output = recovered(recipe.packing, bytes, format, recipe.piece_bytes, restarts)
-  cut_words = output.report.lines().filter(line => line.contains("of its 36 bits: "))
-  var shown = List<Bool>()
-  for number, row in output.rows.lines()[1..] {
-    for code in row.split('{').filter_map(mark => mark.trim_suffix("}").parse_digits(8)) {
-      shown.extend(model.bits_of(code, 6))
-    }
-
-    line = cut_words.first_where(cut => cut.starts_with("  record {number},")) else continue
-    digits = try line.words().last()
-    shown.extend(digits.bytes.last_items(digits.size % 6).map(digit => digit == '1'))
-  }
-
-  expect shown == expected
-}

@@ -1,7 +1,10 @@
 import random { Rng }
+import server/scenarios { CommandResult, run_command, write_file }
 import ./model
+import ./people
 import ./plain
 import ./samples { Sample }
+import ./tool { with_tool }
 
 // What a report would say of a search.
 data Listed { restarts: List<Size> = [], unclear: List<List<Size>> = [] }
@@ -149,6 +152,158 @@ test "it takes four doubtful records to start a search, and a restart's doubt do
 test "a file that has no fit, or no bytes, is left as it is" {
   packing = each(Packing.all)
   expect staff_restarts(packing, List.filled(each(0, 1, 2000), u8(0xff))) == []
+}
+
+test "the search gets back in step after a lost byte, and after two extra ones" with scenarios {
+  whole = people.file(:nine, 24)
+  rows = people.heading
+    + people.rows(:nine, [0, 1], 0, 0, false)
+    + "2\t27\t2\tBROWN\"RFZ2$!\t228108\t0\n3\t40\t3\t?7F6XP#\"'6P!\t229904\t0\n"
+    + people.rows(:nine, List.filled_by(9, at => 4 + at), 4, 53, true)
+    + "13\t174\t3\tHALL/__P\";*&\t240384\t1\n14\t188\t1\t4 \{cut}\t\{cut}\t\{cut}\n"
+    + people.rows(:nine, List.filled_by(10, at => 14 + at), 15, 190, true)
+
+  with_tool(() => {
+    write_file("tape", whole[..31] + whole[32..179] + [0xff, 0xff] + whole[179..])
+    write_file("layout", people.layout_text)
+    detected = run_command("detect tape -t table -l layout --resync")
+    expect detected == CommandResult {
+      stdout: """
+        packing            score          text   unused bits       numbers        strays
+        nine                 436           348          -128           216             2
+        five-right        -5,812          -580        -3,840        -1,392            63
+        five-left         -6,096          -880        -3,968        -1,248            66
+        five              -6,288          -840        -4,224        -1,224            68
+        six              -13,228          -780       -11,552          -896           197
+        packing: nine (it clearly outscores the others)
+
+        """,
+    }
+
+    run = run_command("read tape -t table -l layout --resync")
+    expect run.exit_code == 1 and run.stdout == rows and run.stderr.starts_with(detected.stdout)
+    expect run.stderr.contains("  record 4, word 12, bit 0, byte 53: reading restarts here\n")
+    expect run.stderr.contains("  record 15, word 43, bit 0, byte 190: reading restarts here\n")
+    expect run_command("read tape -t table -l layout --restart 53,190 -p nine").stdout == rows
+  })
+}
+
+test "there's no restart for local damage, or for a slip that no fit follows" with scenarios {
+  var bytes = people.file(:six, 21), rows = people.heading + people.rows(:six, [0], 0, 0, false)
+  for person in 1..=4 {
+    bytes[18 * person + 12..][..3].fill(0)
+    rows.add("{person}\t{18 * person}\t1\t{people.names[person]}\t0\t{1 + person}\n")
+  }
+
+  rows.add(people.rows(:six, List.filled_by(8, at => 5 + at), 5, 90, false))
+  for person in 13..21 {
+    name = if person == 13 { "HAL, FRANK" } else { people.names[person][1..] }
+    rows.add(
+      "{person}\t{18 * person}\t2\t{name}\t{64 * people.year_of(person) + 1 + person % 9}\t0\n"
+    )
+  }
+
+  with_tool(() => {
+    write_file("tape", bytes[..236] + bytes[237..])
+    write_file("layout", people.layout_text)
+    run = run_command("read tape -t table -l layout -p six --resync")
+    expect run.exit_code == 1 and run.stdout == rows
+    expect run.stderr.ends_with("21 records, 12 doubtful, in 2 stretches\n")
+    expect not run.stderr.contains("restart")
+  })
+}
+
+test "if several bytes fit, the report lists them, and one can then be given" with scenarios {
+  var bits = List<Bool>()
+  var rows = "record\tbyte\tdoubts\tname\tbalance\n0\t0\t0\tADAMS, JOHN\t84\n"
+    + "1\t18\t3\tLI      \{02}\{25}\{cut}\t\{cut}\n"
+  for at, name in people.names[..12] {
+    balance = 84 + 64 * at + at % 3
+    bits.extend(samples.sixbit(name, 12) + model.bits_of(balance, 36))
+    if at >= 2 {
+      rows.add("{at}\t{18 * at - 8}\t{Int(at == 2)}\t{name}\t{balance}\n")
+    }
+  }
+
+  whole = model.packed(:six, bits)
+  with_tool(() => {
+    write_file("tape", whole[..20] + whole[28..])
+    write_file("table", "bits 6\n00 space\n07 '\n14 ,\n41 ABCDEFGHIJKLMNOPQRSTUVWXYZ\n")
+    write_file("layout", "name text 12\nbalance signed 36\n")
+    run = run_command("read tape -t table -l layout -p six --resync")
+    expect run.exit_code == 1
+    expect run.stdout
+      == "record\tbyte\tdoubts\tname\tbalance\n"
+        + "0\t0\t0\tADAMS, JOHN\t84\n"
+        + "1\t18\t2\tLI      \{02}\{25}BR\t-17318756308\n"
+        + "2\t36\t2\tINDA    \{03}\{26}NG\t-10844970240\n"
+        + "3\t54\t2\tPAUL    \{04}\{24}O'\t-18695666944\n"
+        + "4\t72\t2\tMARY    \{05}\{25}MI\t-20726734080\n"
+        + "5\t90\t2\tANA     \{06}\{26}KO\t-9098282263\n"
+        + "6\t108\t1\t, AL    '\{24}SM\t-23813111769\n"
+        + "7\t126\t2\tRACE    \{10}\{25}JO\t-18693177294\n"
+        + "8\t144\t2\tUTH     \{11}\{26}DA\t-10036133853\n"
+        + "9\t162\t2\tARL     \{12}\{24}CL\t-32435814363\n"
+        + "10\t180\t2\tDNA     \{13}\{25}LO\t-16543858646\n"
+        + "11\t198\t2\tOSE     ,\{26}\{cut}\t\{cut}\n"
+    expect run.stderr.ends_with(
+      "no clear restart: the records could begin at bytes 28, 29, 30, 31, 32, 46, 47, 48, 49, 50\n"
+        + "12 records, 11 doubtful, in 1 stretch\n"
+    )
+
+    picked = run_command("read tape -t table -l layout -p six --resync --restart 28")
+    expect picked.exit_code == 1 and picked.stdout == rows
+    expect picked.stderr.contains("byte 28: reading restarts here\n")
+    expect not picked.stderr.contains("no clear restart")
+  })
+}
+
+test "a report's restarts give the same records again" (packing: Packing, seed: u32, is_brief: Bool)
+    with scenarios {
+  var rng = random.new(seed), bytes = people.file(packing, 24).repeat(3)
+  for _ in 0..3 { _ = bytes.remove(rng.below(bytes.size)) }
+  (given, command) =
+    (1 + rng.below(bytes.size - 1), "read tape -t table -l layout -p {packing.label}")
+  with_tool(() => {
+    write_file("tape", bytes)
+    write_file("layout", people.layout_text)
+    option = if is_brief { "--brief 1" } else { "" }
+    found = run_command("{command} --resync --restart {given} {option}")
+    list = found.stderr.lines()
+      .filter_map(line => line.strip_suffix(": reading restarts here"))
+      .map(position => copy position.cut_text(", byte ").1 else "")
+      .join(",")
+    expect run_command("{command} --restart {list}").stdout == found.stdout
+    expect run_command("{command} --restart {list} --resync").stdout == found.stdout
+  })
+}
+
+// The first two look scrambled.
+const statements: List<Text> = [
+  "      X(I)=A(I,J)*B(J)+C/D-1.0",
+  "      Y=(A+B)*(C-D)/E",
+  "   10 CONTINUE",
+  "C     COMPUTE THE TOTAL",
+  "      CALL OUTPUT(X,N)",
+]
+
+test "the search leaves undamaged cards alone, though their formulas look scrambled"
+    with scenarios {
+  var bits = List<Bool>(), rows = "record\tbyte\tdoubts\tcard\n"
+  for at, pick in [0, 0, 1, 1, 3, 1, 4, 2, 2, 2, 3, 2, 3, 0] {
+    bits.extend(samples.ascii(statements[pick], 80))
+    rows.add("{at}\t{80 * at}\t{Int(pick < 2)}\t{statements[pick]}\n")
+  }
+
+  with_tool(() => {
+    write_file("tape", model.packed(:five, bits))
+    write_file("table", samples.ascii_table)
+    write_file("layout", "card text 80\n")
+    run = run_command("read tape -t table -l layout --resync")
+    expect run.exit_code == 1 and run.stdout == rows
+    expect run.stderr.ends_with("14 records, 6 doubtful, in 3 stretches\n")
+    expect run_command("read tape -t table -l layout").stdout == rows
+  })
 }
 
 test "a reading whose only doubts are scrambled text is never restarted" (
