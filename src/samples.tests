@@ -47,6 +47,11 @@ pub fn staff_file(packing: Packing) -> List<u8> {
   )
 }
 
+// What `read` makes of them in `six`.
+pub const staff_rows = "record\tbyte\tdoubts\tname\toffice\tborn\tgrade\tbalance\tflags\n"
+  + "0\t0\t0\tADAMS JOHN\tTREASURY\t1921\t7\t-250\t644\n"
+  + "1\t48\t0\tO'NEIL MARY\tPATENTS\t1934\t12\t10000\t644\n"
+
 const names: List<Text> = ["ADAMS, JOHN Q.", "O'NEIL MARY", "LI", "WASHINGTON GEORGE", "DOE JANE"]
 
 pub table Sample | table_text: Str | layout_text: Str {
