@@ -1,23 +1,31 @@
+import server/scenarios { CommandResult, run_command, write_file }
+import ./job
 import ./model
-import ./repacking { Error, Repacking }
+import ./repacking { Error, repack }
 import ./samples { Recipe }
+import ./tool { two_words, with_tool }
 
-fn listed(packing: Packing, bytes: [u8], piece_bytes: Size = 20_000) -> Text {
-  var text = List<u8>()
-  _ = job.run(
-    Listing(packing, bytes.size, piece_bytes),
-    :held(copy bytes),
-    page => text.extend(page.rows),
-  )
-  text.utf8_lossy()
+test "a listing is packed, and listed again" with scenarios {
+  packing = each(Packing.all).label
+  with_tool(() => {
+    expect run_command("repack listing -p {packing} -o tape") == CommandResult {}
+    expect run_command("words tape -p {packing}") == CommandResult { stdout: two_words }
+  })
 }
 
-fn repack(text: [u8], packing: Packing, piece_bytes: Size = 20_000) -> List<u8> {
-  var bytes = List<u8>()
-  work = Repacking(packing, text.size, piece_bytes)
-  progress = job.run(work, :held(copy text), page => bytes.extend(page.rows))
-  if progress.error is some(error) { fail error }
-  bytes
+test "a doubtful word makes the exit code 1" with scenarios {
+  with_tool(() => {
+    write_file("tape", [1])
+    expect run_command("words tape -p six") == CommandResult {
+      exit_code: 1,
+      stdout: "bits 000001 # word 0, byte 0: the final word is incomplete\n",
+      stderr: "recover36: the listing marks 1 doubtful word\n",
+    }
+  })
+}
+
+fn listed(packing: Packing, bytes: [u8], piece_bytes: Size = 20_000) -> Text {
+  job.written(Listing(packing, bytes.size, piece_bytes), bytes).0
 }
 
 fn plain_listing(source: Source) -> Text {
@@ -79,14 +87,6 @@ test "doubtful words and padding are shown with their positions" {
   expect listed(:six, [0x41])
     == "bits 000001 # word 0, byte 0: the final word is incomplete; "
       + "the packing's unused bits are set in bytes 41\n"
-}
-
-test "a listing that can't be packed exactly is refused" {
-  bad = each("12345670123", "1234567012345", "123456701238", "+23456701234", "bits", "bits 2")
-  expect repack("\n{bad}", :nine) fails Error { line: 2, problem: :not_a_word }
-  expect repack("bits {"1".repeat(36)}", :six) fails Error { line: 1, problem: :not_a_word }
-  expect repack("bits 111111\n123456701234", :six) fails Error { line: 2, problem: :after_the_end }
-  expect repack("bits 11111111", :six) fails Error { line: 1, problem: :off_a_byte }
 }
 
 // The claims would let vectors leave every word to the slower loop.

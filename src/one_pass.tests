@@ -1,5 +1,6 @@
 import server/scenarios { CommandResult, read_file, run_command, write_file }
 import ./input
+import ./job
 import ./packing { Packing }
 import ./plain
 import ./samples { Recipe, Sample }
@@ -72,16 +73,8 @@ test "one pass scores and recovers a damaged, cut file, wherever its pieces end"
     scorer: Scorer(format, plan),
   }
 
-  var rows = List<u8>(), findings = List<u8>()
-  tally = job.run(work, :held(copy bytes), page => {
-    rows.extend(page.rows)
-    findings.extend(page.report)
-  })
-
+  (rows, findings, tally) = job.written(work, bytes)
   expect tally.scores == detection.detect(:held(copy bytes), format, plan).ranking.scores
-  expect plain.Output {
-    rows: rows.utf8_lossy(),
-    report: findings.utf8_lossy(),
-    doubtful: tally.report.doubtful_records,
-  } == plain.recover_parts(recipe.packing, bytes, restarts, format)
+  expect plain.Output { rows, report: findings, doubtful: tally.report.doubtful_records }
+    == plain.recover_parts(recipe.packing, bytes, restarts, format)
 }

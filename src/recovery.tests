@@ -1,9 +1,12 @@
 import random
+import server/scenarios { CommandResult, run_command, write_file }
+import ./charset
+import ./job
 import ./model
 import ./packing { Packing }
 import ./plain { Output }
 import ./samples { sixbit }
-import ./charset
+import ./tool { with_tool }
 
 pub fn recovered(
   packing: Packing,
@@ -13,18 +16,10 @@ pub fn recovered(
   restarts: [Size] = [],
   limit: brief.Limit? = none,
 ) -> Output {
-  var rows = List<u8>(), report = List<u8>()
   input = Input.held(copy bytes)
-  tally = job.run(
-    Recovery(Parts(input, format, packing, restarts), format, "", piece_bytes, limit),
-    input,
-    page => {
-      rows.extend(page.rows)
-      report.extend(page.report)
-    },
-  )
-
-  Output { rows: rows.utf8_lossy(), report: report.utf8_lossy(), doubtful: tally.doubtful_records }
+  work = Recovery(Parts(input, format, packing, restarts), format, "", piece_bytes, limit)
+  (rows, report, tally) = job.written(work, bytes)
+  Output { rows, report, doubtful: tally.doubtful_records }
 }
 
 pub fn one_word_format() -> Format { samples.format_of("bits 6\n0 space\n41 ABC", "text text 6") }
@@ -183,6 +178,44 @@ test "a lost byte is noticed, though every code is known and no bit is unused" {
   output = recovered(:nine, bytes, sample.format())
   expect output.report.starts_with("stretch 1 begins at record 100\n")
   expect output.doubtful > 50
+}
+
+test "a quote is marked just if it starts a field" with scenarios {
+  entries = [
+    ("ADAMS, JOHN", "CENSUS"),
+    ("LI, WEI", `"`),
+    (`"BOB" SMITH`, "LABOR"),
+    (`BROWN, "AL"`, ` "`),
+    (`""`, `A"`),
+  ]
+
+  bits = entries.flat_map(((name, office)) => sixbit(name, 12) + sixbit(office, 6))
+  with_tool(() => {
+    write_file("tape", model.packed(:six, bits))
+    write_file("layout", "name text 12\noffice text 6\n")
+    expect run_command("read tape -t table -l layout -p six") == CommandResult {
+      stdout: "record\tbyte\tdoubts\tname\toffice\n"
+        + "0\t0\t0\tADAMS, JOHN\tCENSUS\n"
+        + "1\t18\t0\tLI, WEI\t\{U+0022}\n"
+        + "2\t36\t0\t\{U+0022}BOB\" SMITH\tLABOR\n"
+        + "3\t54\t0\tBROWN, \"AL\"\t \"\n"
+        + "4\t72\t0\t\{U+0022}\"\tA\"\n",
+      stderr: "packing: six (it was given)\n5 records, 0 doubtful, in 0 stretches\n",
+    }
+  })
+}
+
+test "a quote is marked if it starts a name or a cut field" with scenarios {
+  with_tool(() => {
+    write_file("tape", model.packed(:six, sixbit(`ADAMS, JOHN CENSUS"BO`, 21)))
+    write_file("layout", "\"name text 12\noffice text 6\n")
+    run = run_command("read tape -t table -l layout -p six")
+    expect run.exit_code == 1 and run.stderr.contains("incomplete")
+    expect run.stdout
+      == "record\tbyte\tdoubts\t\{U+0022}name\toffice\n"
+        + "0\t0\t0\tADAMS, JOHN\tCENSUS\n"
+        + "1\t18\t1\t\{U+0022}BO\{cut}\t\{cut}\n"
+  })
 }
 
 // Reads as a spreadsheet does. A field that starts with a quote goes on until that's closed.

@@ -1,8 +1,18 @@
 import random
+import server/scenarios { read_file, read_file_bytes, run_command, write_file }
 import ./model
+import ./tool { refusal, two_words, with_tool }
 
 type Outcome = packed(List<u8>) | refused(Error)
 type PieceBytes = Int where 1 <= it <= 600
+
+pub fn repack(text: [u8], packing: Packing, piece_bytes: Size = 20_000) -> List<u8> {
+  var bytes = List<u8>()
+  work = Repacking(packing, text.size, piece_bytes)
+  progress = job.run(work, :held(copy text), page => bytes.extend(page.rows))
+  if progress.error is some(error) { fail error }
+  bytes
+}
 
 // Reads a whole listing, a line at a time.
 fn plain_repack(whole: [u8], packing: Packing) -> List<u8> {
@@ -40,13 +50,7 @@ fn plain_repack(whole: [u8], packing: Packing) -> List<u8> {
 }
 
 fn check_against_plain(text: [u8], packing: Packing, piece_bytes: Size) {
-  var bytes = List<u8>()
-  work = Repacking(packing, text.size, piece_bytes)
-  outcome: Outcome = match job.run(work, :held(copy text), page => bytes.extend(page.rows)).error {
-    some(error) => :refused(error)
-    none => :packed(bytes)
-  }
-
+  outcome = Outcome.packed(repack(text, packing, piece_bytes)) catch Error(e) { Outcome.refused(e) }
   expect outcome == (Outcome.packed(plain_repack(text, packing)) catch e { Outcome.refused(e) })
 }
 
@@ -112,6 +116,36 @@ test "an incomplete word ends a listing, wherever the pieces are cut" {
   for piece_bytes in 1..50 {
     check_against_plain("123456701234\nbits {bits}\n# a remark\n{after}", :nine, piece_bytes)
   }
+}
+
+test "a listing that can't be packed exactly is refused" {
+  bad = each("12345670123", "1234567012345", "123456701238", "+23456701234", "bits", "bits 2")
+  expect repack("\n{bad}", :nine) fails Error { line: 2, problem: :not_a_word }
+  expect repack("bits {"1".repeat(36)}", :six) fails Error { line: 1, problem: :not_a_word }
+  expect repack("bits 111111\n123456701234", :six) fails Error { line: 2, problem: :after_the_end }
+  expect repack("bits 11111111", :six) fails Error { line: 1, problem: :off_a_byte }
+}
+
+test "repack writes nothing if a later line has a mistake" with scenarios {
+  out = each("", "-o tape")
+  with_tool(() => {
+    write_file("bad", two_words + "#".repeat(600_000) + "\n9")
+    expect run_command("repack bad -p six {out}")
+      == refusal(2, "listing, line 4: {Problem.not_a_word.message}")
+    expect read_file_bytes("tape") is none
+  })
+}
+
+test "repack refuses a listing with no words, and creates or replaces nothing" with scenarios {
+  text = each("", "# Two words, with CR alone for line endings.\r414441556314\r005257505600\r")
+  out = each("", "-o tape", "-o new")
+  with_tool(() => {
+    write_file("nothing", text)
+    write_file("tape", "old")
+    expect run_command("repack nothing -p nine {out}") == refusal(2, "listing: it has no words")
+    expect read_file("tape") == "old"
+    expect read_file("new") is none
+  })
 }
 
 // The claims would let vectors leave every line to the slower loop.
