@@ -24,6 +24,35 @@ test "a doubtful word makes the exit code 1" with scenarios {
   })
 }
 
+test "padding is no doubt" with scenarios {
+  with_tool(() => {
+    write_file("tape", "TAPE0")
+    expect run_command("words tape -p nine")
+      == CommandResult { stdout: "250405202123\n# byte 4 ends with 4 zero bits of padding\n" }
+  })
+}
+
+test "a listing's doubtful words are packed again, with their unused bits clear" with scenarios {
+  text = """
+    606162636465
+    414141414141 # word 1, byte 6: the packing's unused bits are set in bytes 21 21 21 21 21 61
+    bits 111000111001 # word 2, byte 12: the final word is incomplete
+
+    """
+
+  with_tool(() => {
+    write_file("tape", "012345!!!!!a89")
+    expect run_command("words tape -p six") == CommandResult {
+      exit_code: 1,
+      stdout: text,
+      stderr: "recover36: the listing marks 2 doubtful words\n",
+    }
+
+    write_file("listing", text)
+    expect run_command("repack listing -p six") == CommandResult { stdout: "012345!!!!!!89" }
+  })
+}
+
 fn listed(packing: Packing, bytes: [u8], piece_bytes: Size = 20_000) -> Text {
   job.written(Listing(packing, bytes.size, piece_bytes), bytes).0
 }

@@ -27,6 +27,12 @@ test "a mistake in a definition says which file it's in" with scenarios {
       == refusal(2, "layout: the layout has no fields")
     expect run_command("detect empty -t binary -l layout")
       == refusal(2, "table: it isn't UTF-8 text")
+
+    write_file("tape", "!!!!!!")
+    write_file("table", "bits 6\n41 ABCDEFGH\n50 X\n")
+    write_file("layout", "name text 6\n")
+    expect run_command("detect tape -t table -l layout")
+      == refusal(2, "table, line 3: code 50 is given twice")
   })
 }
 

@@ -1,12 +1,12 @@
 import random
-import server/scenarios { CommandResult, run_command, write_file }
+import server/scenarios { CommandResult, read_file_bytes, run_command, write_file }
 import ./charset
 import ./job
 import ./model
 import ./packing { Packing }
 import ./plain { Output }
 import ./samples { sixbit }
-import ./tool { with_tool }
+import ./tool { refusal, with_tool }
 
 pub fn recovered(
   packing: Packing,
@@ -178,6 +178,40 @@ test "a lost byte is noticed, though every code is known and no bit is unused" {
   output = recovered(:nine, bytes, sample.format())
   expect output.report.starts_with("stretch 1 begins at record 100\n")
   expect output.doubtful > 50
+}
+
+test "nine-bit text and each kind of sign are read from a repacked listing" with scenarios {
+  listing = """
+    101104101115 123040040040 777740004000
+    122105116311 011173130175 014377773777
+    114111777040 000040040040 777600017777
+    """
+
+  with_tool(() => {
+    write_file("listing", listing.replace(" ", "\n"))
+    write_file(
+      "table",
+      "bits 9\n011 U+0009\n040 space\n101 ABCDEFGHIJKLMNOPQRSTUVWXYZ\n173 \{|}\n311 U+00C9\n",
+    )
+    write_file("layout", "name text 8\ndebit ones 12 0..99\ncredit magnitude 12\nchange signed 12")
+    expect run_command("repack listing -p five-left -o tape") == CommandResult {}
+    tape = read_file_bytes("tape")
+    expect tape?.size == 45
+
+    command = "read tape -t table -l layout -p five-left"
+    expect run_command("{command} -r ./tape")
+      == refusal(2, "an output would overwrite another of the command's files")
+    expect read_file_bytes("tape") == tape
+
+    run = run_command(command)
+    expect run.exit_code == 1
+    expect run.stdout
+      == "record\tbyte\tdoubts\tname\tdebit\tcredit\tchange\n"
+        + "0\t0\t0\tADAMS\t-0\t-0\t-2048\n"
+        + "1\t15\t0\tRENÉ\{U+0009}\{U+007B}X}\t99\t-2047\t2047\n"
+        + "2\t30\t3\tLI\{777} \{000}\t-1\t1\t-1\n"
+    expect run.stderr.contains("record 2, word 6, bit 18, byte 32: unknown character 777 in name\n")
+  })
 }
 
 test "a quote is marked just if it starts a field" with scenarios {

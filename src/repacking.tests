@@ -148,6 +148,14 @@ test "repack refuses a listing with no words, and creates or replaces nothing" w
   })
 }
 
+test "repack names a wrong line even if no word comes before it" with scenarios {
+  with_tool(() => {
+    write_file("bad", "# reel 7\n\n60616263646\n")
+    expect run_command("repack bad -p six")
+      == refusal(2, "listing, line 3: {Problem.not_a_word.message}")
+  })
+}
+
 // The claims would let vectors leave every line to the slower loop.
 test "vectors read plain lines themselves" {
   var found = List.filled(20, u64(0))

@@ -10,6 +10,9 @@ code=0
 test "$code" = 1
 cat listing | "$PROGRAM" repack /dev/stdin -p nine | cmp - data
 
+printf 'TAPE0' | "$PROGRAM" words /dev/stdin -p nine > listing
+printf '250405202123\n# byte 4 ends with 4 zero bits of padding\n' | cmp - listing
+
 # The source is safe under any of its names.
 cp data original
 ln -s data link
