@@ -1,29 +1,16 @@
 #!/bin/sh
 # Shortens the reports of large files, by each way that `read` has of writing them.
-set -e
+. "$(dirname "$0")/common.sh"
 
-printf 'bits 6\n0 space\n41 ABCDEFGHIJKLMNOPQRSTUVWXYZ\n' > table
-printf 'name text 6\nyear unsigned 18 1900..1999\nsum signed 18\n' > layout
-
-# Prints this many records of ADAMS in `six`, with this year in octal.
-records() {
-  awk -v count="$1" -v year="$2" 'BEGIN { while (count--) print "414441556300\n" year "777406" }' |
-    "$PROGRAM" repack /dev/stdin -p six
-}
-
-# Runs the program, which has to find doubts.
-recover() {
-  code=0
-  "$PROGRAM" read tape -t table -l layout "$@" || code=$?
-  test "$code" = 1
-}
+letters_table > table
+adams_layout > layout
 
 # The one pass needs a file of 32 MB. A piece has about 22,000 records, so the limit is reached in
 # the second piece of each long stretch.
-records 1000000 003601 > sound
-records 100000 000001 > wrong
+adams_records 1000000 six > sound
+adams_records 100000 six 000001 > wrong
 { cat wrong sound; head -c 24 wrong; cat sound sound wrong; } > tape
-recover -o rows -r full
+read_tape 1 -o rows -r full
 awk '
   /^stretch/ { if (seen > 30000) print "  70,000 more doubts not listed"; seen = 0 }
   !/^  record/ || ++seen <= 30000
@@ -37,17 +24,17 @@ check() {
   rm "$1" "$2"
 }
 
-recover --brief 30000 -o saved -r report
+read_tape 1 --brief 30000 -o saved -r report
 check saved report
-recover --brief 30000 -o saved 2> printed
+read_tape 1 --brief 30000 -o saved 2> printed
 check saved printed
-recover --brief 30000 --resync -r report > printed
+read_tape 1 --brief 30000 --resync -r report > printed
 check printed report
 
 # A full reel with parity, at the largest limit.
 printf 'name text 48\n' > layout
 head -c 150000000 /dev/zero | tr '\0' '\141' > tape
-recover -p six --brief 1000000 -o saved -r report
+read_tape 1 -p six --brief 1000000 -o saved -r report
 test "$(grep -c '^  record' report)" = 1000000
 cat > expected << END
   24,000,000 more doubts not listed

@@ -1,9 +1,9 @@
 #!/bin/sh
 # Takes damage and a cut last word through the one pass, which needs a file of 32 MB, in each
 # packing. The expected outputs are worked out here, from README.md.
-set -e
+. "$(dirname "$0")/common.sh"
 
-printf 'bits 6\n0 space\n41 ABCDEFGHIJKLMNOPQRSTUVWXYZ\n' > table
+letters_table > table
 printf 'name text 12\nyear unsigned 18 1900..1999\nsum signed 18\n- unused 360\n' > layout
 
 # A record has 13 words. The first has an unknown character, and so has a stretch that's longer than
@@ -28,8 +28,8 @@ check() {
   size=$(wc -c < tape)
   test "$size" -ge $((1 << 25))
 
-  "$PROGRAM" detect tape -t table -l layout > report
-  grep -qx "packing: $1 (it clearly outscores the others)" report
+  detect_tape 0 > report
+  check_chosen "$1" report
   awk -v last=$last -v pair="$2" -v within="$3" -v bits="$4" -v name="$5" -v size="$size" "$damage"'
     function byte(word) { return int(word * pair / 2) }
     function doubt(n, offset, bit, later, text) {
@@ -62,9 +62,7 @@ check() {
       print "600,002 records, 10,003 doubtful, in 3 stretches"
     }' >> report
 
-  code=0
-  "$PROGRAM" read tape -t table -l layout -o saved -r saved-report || code=$?
-  test "$code" = 1
+  read_tape 1 -o saved -r saved-report
   cmp saved rows
   cmp saved-report report
 }

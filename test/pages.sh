@@ -1,14 +1,10 @@
 #!/bin/sh
 # Searches undamaged files of about 150 MB, whose records are pages of 512 words. Nearly all of the
 # work is under the four wrong packings.
-set -e
+. "$(dirname "$0")/common.sh"
 
-cat > full << 'END'
-bits 6
-00 space
-01 !"#$%&'()*+,-./0123456789:;<=>?@ABCDEFGHIJKLMNOPQRSTUVWXYZ[\]^_
-END
-printf 'bits 6\n0 space\n16 .\n20 0123456789\n41 ABCDEFGHIJKLMNOPQRSTUVWXYZ\n' > short
+cp "$examples/sixbit.table" full
+letters_table '16 .' '20 0123456789' > short
 echo 'page text 3072' > layout
 
 # Its arguments are a packing, a number of pages, and how many characters of each are written on.
@@ -21,16 +17,16 @@ pages() {
       if (at % 6 == 5) page = page "\n"
     }
     while (count--) printf "%s", page
-  }' | "$PROGRAM" repack /dev/stdin -p "$1"
+  }' | pack "$1"
 }
 
 # Its arguments are a packing and a table. It reads 600 copies of its standard input. The limit is
 # on processor time, so that a busy machine doesn't matter.
 check() {
   cat > part
-  for _ in $(seq 600); do cat part; done > tape
+  copies 600 part > tape
   (ulimit -t 60; "$PROGRAM" read tape -t "$2" -l layout --resync -o rows -r report)
-  grep -qx "packing: $1 (it clearly outscores the others)" report
+  check_chosen "$1" report
   "$PROGRAM" read tape -t "$2" -l layout -p "$1" 2> /dev/null | cmp - rows
 }
 

@@ -1,8 +1,8 @@
 #!/bin/sh
 # Gets back in step after a label and 1,024 lost bytes, in 150 MB or more of staff records.
-set -e
+. "$(dirname "$0")/common.sh"
 
-printf 'bits 6\n0 space\n20 0123456789\n41 ABCDEFGHIJKLMNOPQRSTUVWXYZ\n' > table
+letters_table '20 0123456789' > table
 printf '%s\n' 'name text 18' 'office text 12' 'born unsigned 18 1850..1990' 'grade unsigned 6' \
   '- unused 12' 'balance signed 36' 'flags octal 9' > layout
 
@@ -12,13 +12,6 @@ awk 'BEGIN {
     print "003601070000\n777777777406\n644000000000"
   }
 }' > words
-
-# Runs the program, which has to find doubts.
-recover() {
-  code=0
-  "$PROGRAM" read tape -t table -l layout "$@" || code=$?
-  test "$code" = 1
-}
 
 # Its arguments are a packing and the bytes in a record.
 check() {
@@ -36,7 +29,7 @@ check() {
     for (n = 0; n < 1024; n++) printf ",%d", 11 + n * (4096 * size - 1) + 101 * size - 1
   }')
 
-  recover --resync -p "$1" -o rows -r report
+  read_tape 1 --resync -p "$1" -o rows -r report
   found=$(sed -n 's/.*byte \([0-9]*\): reading restarts here$/\1/p' report | paste -sd ,)
   test "$found" = "$expected"
   grep -qx '4,194,305 records, 2,050 doubtful, in 1,025 stretches' report
@@ -44,13 +37,13 @@ check() {
   test "$count" = $((1024 * 4095))
 
   # The restarts can be given instead, and the one pass scores their parts as `detect` does.
-  recover --restart "$found" -o again -r again-report
+  read_tape 1 --restart "$found" -o again -r again-report
   cmp again rows
-  { "$PROGRAM" detect tape -t table -l layout --restart "$found"; tail -n +2 report; } |
+  { detect_tape 0 --restart "$found"; tail -n +2 report; } |
     cmp - again-report
 
-  recover --resync 2> again-report | cmp - rows
-  grep -qx "packing: $1 (it clearly outscores the others)" again-report
+  read_tape 1 --resync 2> again-report | cmp - rows
+  check_chosen "$1" again-report
 }
 
 check nine 36
@@ -61,6 +54,6 @@ check six 48
 printf 'all text 1572861\nborn unsigned 18 1850..1990\n' > layout
 { head -c 1572861 /dev/zero | tr '\0' '\041'; printf '\000\036\001'; } > whole
 { cat whole; tail -c +2 whole; for _ in 1 2 3 4 5 6 7 8 9 10; do cat whole; done; } > tape
-recover --resync -p six -o rows -r report
+read_tape 1 --resync -p six -o rows -r report
 grep -qx '  record 2, word 524288, bit 0, byte 3145727: reading restarts here' report
 grep -qx '12 records, 2 doubtful, in 1 stretch' report

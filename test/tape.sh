@@ -1,8 +1,8 @@
 #!/bin/sh
 # Recovers a full reel's worth of records, about 150 MB, from each packing.
-set -e
+. "$(dirname "$0")/common.sh"
 
-printf 'bits 6\n0 space\n20 0123456789\n41 ABCDEFGHIJKLMNOPQRSTUVWXYZ\n' > table
+letters_table '20 0123456789' > table
 printf 'name text 12\nyear unsigned 18 1900..1999\nsum signed 18\n' > layout
 
 # These are ADAMS JOHN, 1921, -250 and LI WEI, 1941, 7.
@@ -23,14 +23,14 @@ enlarge rows
 for packing in nine five five-left five-right six; do
   "$PROGRAM" repack words -p $packing -o tape
   enlarge tape
-  "$PROGRAM" read tape -t table -l layout -r report | tail -n +2 | cut -f 4- | cmp - rows
-  grep -qx "packing: $packing (it clearly outscores the others)" report
+  read_tape 0 -r report | tail -n +2 | cut -f 4- | cmp - rows
+  check_chosen $packing report
   grep -qx '10,485,760 records, 0 doubtful, in 0 stretches' report
 done
 
 # Plain files are written by every core at once, in the pass that scores the packings. They have
 # to match what a pipe gets.
-"$PROGRAM" read tape -t table -l layout -o saved -r saved-report
+read_tape 0 -o saved -r saved-report
 tail -n +2 saved | cut -f 4- | cmp - rows
 cmp saved-report report
 "$PROGRAM" words tape -p six -o listing
@@ -40,5 +40,5 @@ cmp saved tape
 # The longest record that a layout allows, with every one of its characters unknown.
 printf 'all text 1572864\n' > layout
 head -c 3145728 /dev/zero | tr '\0' '\077' > tape
-count=$("$PROGRAM" read tape -t table -l layout -p six 2>&1 > rows | grep -c 'unknown character 77')
+count=$(read_tape 1 -p six 2>&1 > rows | grep -c 'unknown character 77')
 test "$count" = 3145728
