@@ -68,3 +68,11 @@ adams_records() {
   awk -v count="$1" -v year="${3:-003601}" \
     'BEGIN { while (count--) print "414441556300\n" year "777406" }' | pack "$2"
 }
+
+# Makes a tape of one record in `six`, its table and layout, and the rows that they give.
+one_record() {
+  printf 'bits 6\n41 A\n' > table
+  printf 'name text 6\n' > layout
+  printf '!!!!!!' > tape
+  printf 'record\tbyte\tdoubts\tname\n0\t0\t0\tAAAAAA\n' > rows
+}
