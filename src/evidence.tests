@@ -3,6 +3,7 @@ import ./detection { Detection }
 import ./job
 import ./model
 import ./parts { Parts }
+import ./plain
 import ./samples { OldCode, Recipe, Sample }
 import ./words
 
@@ -240,15 +241,31 @@ fn nearly_blank(recipe: Recipe) -> (Format, List<u8>) {
   (format, copy bytes[..bytes.size - rng.below(3)])
 }
 
-test "a file is undecided for having no text just if some packing finds none" (recipe: Recipe) {
+fn check_nearly_blank(recipe: Recipe) {
   (format, bytes) = nearly_blank(recipe)
   found = detected(bytes, format, recipe.piece_bytes)
   findings = Packing.all.map(packing => plain_has_text(packing, bytes, format))
   expect found.ranking.scores.map(each_score => each_score.has_text) == findings
 
   has_text = not findings.has(false)
-  expect found.winner == if has_text { favored(bytes, format) } else { none }
+  leader = if has_text { favored(bytes, format) } else { none }
+  has_sound_rival =
+    Packing.all.any(other => leader != other and plain.is_sound(other, bytes, [], format))
+  expect found.winner == if has_sound_rival { none } else { leader }
   expect found.summary().ends_with("packing: undecided (the file has no text)\n") == not has_text
+}
+
+test "a file is undecided for having no text just if some packing finds none" (recipe: Recipe) {
+  check_nearly_blank(recipe)
+}
+
+test "a nearly blank file can have text and a clear lead, and still be sound under a rival" {
+  recipe = Recipe { packing: :six, bits: 6, fields: [], seed: 32, piece_bytes: 100 }
+  check_nearly_blank(recipe)
+
+  (format, bytes) = nearly_blank(recipe)
+  expect favored(bytes, format) == :six
+  expect detected(bytes, format).summary().ends_with("(sound under nine, six)\n")
 }
 
 test "any character but a space or code 0 is text, once its word is whole" {
