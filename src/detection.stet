@@ -7,7 +7,7 @@ import ./input { Input, Window }
 import ./job
 import ./meaning { pair_size }
 import ./packing { Packing }
-import ./parts { Plan }
+import ./plan { Plan }
 import ./survey
 
 // A reason to ask the user though the scores have a winner, and the packings of which it's true.
@@ -107,22 +107,24 @@ pub fn decide(input: Input, format: Format, plan: Plan, take scores: Scores) -> 
 
   // A packing is chosen only once the file has been found unsound under each of the others.
   claim if succeeds and result.winner is some(chosen) {
-    every parts in plan.all {
-      parts.packing == chosen
-        or any survey.is_sound(_, _, surveyed, _) returned false { identical(surveyed, parts) }
+    every rival in plan.all {
+      rival.parts.packing == chosen or any survey.is_sound(_, _, surveyed, _) returned false {
+        identical(surveyed, rival.parts)
+      }
     }
   }
 
   // Nor is one chosen with a restart that was found for it, if the search gave up under another.
-  claim if succeeds and result.winner is some(chosen) and plan.parts(chosen).has_found_restart {
-    every parts in plan.all { parts.packing == chosen or parts.unclear.is_empty() }
+  claim if succeeds and result.winner is some(chosen) and plan.under(chosen).has_found_restart {
+    every rival in plan.all { rival.parts.packing == chosen or rival.unclear.is_empty() }
   }
 
   // Nothing else keeps the scores' winner from being chosen.
   claim if succeeds and result.ranking.winner is some(leader) and result.winner != leader {
     (any survey.is_sound(_, _, surveyed, _) returned true { surveyed.packing != leader })
-      or (plan.parts(leader).has_found_restart
-        and any parts in plan.all { parts.packing != leader and not parts.unclear.is_empty() })
+      or (plan.under(leader).has_found_restart and any rival in plan.all {
+        rival.parts.packing != leader and not rival.unclear.is_empty()
+      })
   }
 
   ranking = judge(scores)
@@ -134,23 +136,24 @@ pub fn decide(input: Input, format: Format, plan: Plan, take scores: Scores) -> 
 // The scores favor letters and small numbers, which a wrong packing can make out of other data.
 fn sound_rival(input: Input, format: Format, plan: Plan, best: Packing) -> Objection? {
   var sound = List<Packing>()
-  for parts in plan.all {
+  for rival in plan.all {
+    parts = rival.parts
     if parts.packing != best and survey.is_sound(input, format, parts) { sound.push(parts.packing) }
   }
 
   if sound.is_empty() { return none }
 
   // This usually reads the whole file, so it's left until it's needed.
-  if survey.is_sound(input, format, plan.parts(best)) { sound.push(best) }
+  if survey.is_sound(input, format, plan.under(best).parts) { sound.push(best) }
   :sound_under(sound.sorted_by(packing => Int(packing)))
 }
 
 // Where the search gave up, a packing was scored on records that are out of step. That's no fair
 // contest with one whose records the search put in step.
 fn unclear_rival(plan: Plan, best: Packing) -> Objection? {
-  if not plan.parts(best).has_found_restart { return none }
+  if not plan.under(best).has_found_restart { return none }
 
-  unclear = Packing.all.filter(packing => not plan.parts(packing).unclear.is_empty())
+  unclear = Packing.all.filter(packing => not plan.under(packing).unclear.is_empty())
   if unclear.any(packing => packing != best) { :no_clear_restart(unclear) } else { none }
 }
 

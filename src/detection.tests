@@ -2,10 +2,21 @@ import random { Rng }
 import server/scenarios { CommandResult, run_command, write_file }
 import ./model
 import ./plain
+import ./plan { plan_of }
 import ./restarts { Restarts }
 import ./resync
 import ./samples
 import ./tool { check_undecided, with_tool }
+
+pub fn detected(
+  bytes: [u8],
+  format: Format,
+  piece_bytes: Size = job.piece_bytes,
+  restarts: [Size] = [],
+) -> Detection {
+  input = Input.held(copy bytes)
+  detect(input, format, plan_of(input, format, restarts), piece_bytes)
+}
 
 test "detect names the packing" with scenarios {
   packing = each(Packing.all)
@@ -171,8 +182,7 @@ test "if a file is sound under a packing, no other is chosen" {
     (format, whole) = coded_file(packing, edit rng)
     bytes = whole[..whole.size - rng.below(3)]
     restarts: List<Size> = if seed % 4 == 0 { [1 + rng.below(bytes.size - 1)] } else { [] }
-    plan = samples.plan_of(bytes, format, restarts)
-    winner = detect(:held(copy bytes), format, plan, 1 + rng.below(500)).winner else continue
+    winner = detected(bytes, format, 1 + rng.below(500), restarts).winner else continue
     sound = Packing.all.filter(other => plain.is_sound(other, bytes, restarts, format))
     expect sound == [winner] or sound == []
     chosen += 1
@@ -191,8 +201,9 @@ test "a winner is passed over just if another packing is sound, and all the soun
     var rng = random.new(seed)
     (format, bytes) = coded_file(packing, edit rng)
     sound = Packing.all.filter(other => plain.is_sound(other, bytes, [], format))
+    input = Input.held(copy bytes)
     for best in Packing.all {
-      found = decide(:held(copy bytes), format, Plan.whole(bytes.size), favoring(best))
+      found = decide(input, format, plan_of(input, format), favoring(best))
       decision = if sound == [] or sound == [best] {
         "{best.label} (it clearly outscores the others)"
       } else {

@@ -13,7 +13,7 @@ import ./layout { Layout, Number, Range }
 import ./meaning
 import ./number { Notation }
 import ./packing { Packing }
-import ./parts { Plan }
+import ./plan { Plan }
 import ./tile { Tile, max_groups }
 import ./words { stray_flag }
 
@@ -113,7 +113,7 @@ pub fn Scorer.score(self, window: Window, from: Size, to: Size, edit tile: Tile)
   Packing.all.map(packing => {
     pair_bytes = @format.pair_bytes(packing)
     var total = Score { packing }
-    for part in @plan.parts(packing).between(from, to) {
+    for part in @plan.under(packing).parts.between(from, to) {
       origin = part.origin.byte
       start = origin + max(from - origin, 0).round_up(pair_bytes)
       end = min(origin + (to - origin).round_up(pair_bytes), part.end())

@@ -1,15 +1,11 @@
 import random
-import ./detection { Detection }
-import ./job
+import ./detection { detected }
 import ./model
 import ./parts { Parts }
 import ./plain
+import ./plan { PackingPlan }
 import ./samples { OldCode, Recipe, Sample }
 import ./words
-
-fn detected(bytes: [u8], format: Format, piece_bytes: Size = job.piece_bytes) -> Detection {
-  detection.detect(:held(copy bytes), format, Plan.whole(bytes.size), piece_bytes)
-}
 
 fn chosen(bytes: [u8], format: Format) -> Packing? { detected(bytes, format).winner }
 
@@ -96,10 +92,10 @@ test "every packing gets the plain version's score" (recipe: Recipe) {
 
 test "each packing is scored on its own parts, as files of their own" (recipe: Recipe) {
   (format, bytes) = if recipe.seed % 2 == 0 { recipe.make() } else { nearly_blank(recipe) }
-  var all = List<Parts>(), expected = List<Score>()
+  var all = List<PackingPlan>(), expected = List<Score>()
   for packing in Packing.all {
     restarts = Recipe { ..recipe, packing }.restarts(format, bytes.size)
-    all.push(Parts(:held(copy bytes), format, packing, restarts))
+    all.push(PackingPlan { parts: Parts(:held(copy bytes), format, packing, restarts) })
     scores = model.cut(bytes, restarts).map(part => plain_score(packing, part, format))
     expected.push(Score {
       packing,

@@ -14,7 +14,7 @@ import ./listing { Listing }
 import ./one_pass
 import ./output { Outputs }
 import ./packing { Packing }
-import ./parts { Plan }
+import ./plan { Plan }
 import ./recovery { Recovery }
 import ./repacking { Progress, Repacking }
 import ./report { Report }
@@ -134,7 +134,7 @@ fn read_records(file: Path, options: Reading) -> Outcome {
   report = match options.packing {
     some(packing) => {
       heading = "packing: {packing.label} (it was given)\n"
-      work = Recovery(wanted.parts(source, format, packing), format, heading, limit: limit)
+      work = Recovery(wanted.plan_under(source, format, packing), format, heading, limit: limit)
       outputs.write(work, source)
     }
     none =>
@@ -172,7 +172,7 @@ fn detect_and_recover(
   }
 
   if found.winner is some(packing) {
-    work = Recovery(plan.parts(packing), format, found.summary(), limit: limit)
+    work = Recovery(plan.under(packing), format, found.summary(), limit: limit)
     return outputs.write(work, source)
   }
 

@@ -1,7 +1,9 @@
 // These test what main.stet does itself: its messages, its exit codes and when it reads a file a
 // second time. The tests of each command and option are beside the module that carries it out.
 import server/scenarios { CommandResult, read_file, run_command, write_file }
+import ./detection { detected }
 import ./plain
+import ./plan { plan_of }
 import ./samples
 import ./source { Source }
 import ./tool { refusal, with_tool }
@@ -44,7 +46,7 @@ fn read_with_two_samples() -> u8 {
   {
     outputs = Outputs { rows: "rows", report: "report" }
     (tape, format) = (input.open("tape"), samples.Sample.staff.format())
-    _ = detect_and_recover(tape, format, Plan.whole(tape.size()), outputs, two_samples, none)
+    _ = detect_and_recover(tape, format, plan_of(tape, format), outputs, two_samples, none)
   } catch e {
     return if e is Stop(given) { given.outcome.exit_code } else { 3 }
   }
@@ -62,12 +64,8 @@ fn with_decoys(take bytes: List<u8>, decoy: Packing) -> List<u8> {
     bytes[start..][..480].copy_from(repeated(samples.staff_file(decoy), start + 480)[start..])
   }
 
-  forecast = detection.forecast(
-    :held(copy bytes),
-    samples.Sample.staff.format(),
-    Plan.whole(bytes.size),
-    two_samples,
-  )
+  (tape, format) = (Input.held(copy bytes), samples.Sample.staff.format())
+  forecast = detection.forecast(tape, format, plan_of(tape, format), two_samples)
   expect forecast is some(sampled) and sampled.winner == decoy
   bytes
 }
@@ -76,7 +74,7 @@ test "read writes the whole file's packing, whichever its samples suggest" with 
   (packing, decoy) = (each(Packing.all), each(Packing.nine, Packing.six))
   format = samples.Sample.staff.format()
   bytes = with_decoys(repeated(samples.staff_file(packing), 7681), decoy)
-  scores = detection.detect(:held(copy bytes), format, Plan.whole(bytes.size)).summary()
+  scores = detected(bytes, format).summary()
   expected = plain.recover(Source(packing, bytes), format)
   scenarios.run(read_with_two_samples, autostart: false, () => {
     write_file("tape", bytes)
@@ -88,11 +86,7 @@ test "read writes the whole file's packing, whichever its samples suggest" with 
 
 test "read exits with 4 if only its samples have a clear packing" with scenarios {
   bytes = with_decoys(List.filled(7680, u8(0xff)), each(Packing.all))
-  scores = detection.detect(
-    :held(copy bytes),
-    samples.Sample.staff.format(),
-    Plan.whole(bytes.size),
-  ).summary()
+  scores = detected(bytes, samples.Sample.staff.format()).summary()
   scenarios.run(read_with_two_samples, autostart: false, files: [("rows", "old")], () => {
     write_file("tape", bytes)
     expect run_command("") == CommandResult { exit_code: 4, stderr: scores }

@@ -9,7 +9,7 @@ import ./format { Format }
 import ./input { Input, Window }
 import ./job { Job, Page }
 import ./output { Heading, Outputs }
-import ./parts { Plan }
+import ./plan { Plan }
 import ./recovery { Recovery }
 import ./report { Report }
 import ./tile { Tile }
@@ -46,7 +46,7 @@ pub fn attempt(
 
   expected = forecast.summary()
   work = Both {
-    recovery: Recovery(plan.parts(packing), format, expected, limit: limit),
+    recovery: Recovery(plan.under(packing), format, expected, limit: limit),
     scorer: Scorer(format, plan),
   }
 

@@ -3,6 +3,7 @@ import ./input
 import ./job
 import ./packing { Packing }
 import ./plain
+import ./plan { plan_of }
 import ./samples { Recipe, Sample }
 
 // Its arguments are a forecast's winner, and the points that it gives the others. With none, it
@@ -10,10 +11,10 @@ import ./samples { Recipe, Sample }
 fn recover() -> Str {
   (tape, format) = (input.open("tape"), Sample.staff.format())
   outputs = Outputs { rows: "rows", report: "report" }
-  plan = Plan.whole(tape.size())
+  plan = plan_of(tape, format)
   found = detection.detect(tape, format, plan)
   [winner, points] = Env.args() else {
-    _ = outputs.write(Recovery(plan.parts(:five), format, found.summary()), tape)
+    _ = outputs.write(Recovery(plan.under(:five), format, found.summary()), tape)
     return "saved"
   }
 
@@ -67,9 +68,9 @@ test "one pass scores and recovers a damaged, cut file, wherever its pieces end"
 ) {
   (format, bytes) = recipe.make()
   restarts = if is_in_parts { recipe.restarts(format, bytes.size) } else { [] }
-  plan = samples.plan_of(bytes, format, restarts)
+  plan = plan_of(:held(copy bytes), format, restarts)
   work = Both {
-    recovery: Recovery(plan.parts(recipe.packing), format, "", recipe.piece_bytes),
+    recovery: Recovery(plan.under(recipe.packing), format, "", recipe.piece_bytes),
     scorer: Scorer(format, plan),
   }
 

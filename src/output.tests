@@ -2,7 +2,7 @@ import server/scenarios {
   CommandResult, check_all_or_nothing, read_file, read_file_bytes, run_command, write_file,
 }
 import ./input
-import ./parts { Parts }
+import ./plan { plan_of }
 import ./recovery { Recovery }
 import ./samples
 import ./tool { refusal, two_words, with_tool }
@@ -64,7 +64,7 @@ test "whatever fails, an output is whole or absent" with scenarios {
 fn recover() {
   format = samples.format_of("bits 6\n0 ABCDEFGHIJ", "text text 6")
   source = input.open("tape")
-  work = Recovery(Parts.whole(:six, source.size()), format, "heading\n", piece_bytes: 12)
+  work = Recovery(plan_of(source, format).under(:six), format, "heading\n", piece_bytes: 12)
   outputs = Outputs { rows: "rows", report: "report" }
   if Env.args()[0] == "save" {
     _ = outputs.write(work, source)

@@ -4,7 +4,6 @@ import ./input { Input, Window }
 import ./meaning
 import ./packing { Packing }
 import ./pieces { Pieces }
-import ./resync { Unclear }
 import ./source { Origin, Source }
 
 pub data Part { origin: Origin, size: Size }
@@ -12,16 +11,7 @@ pub data Part { origin: Origin, size: Size }
 pub fn Part.end(self) -> Int { @origin.byte + @size }
 
 // A file's parts, numbered for one packing.
-pub type Parts {
-  pub readonly packing: Packing,
-  pub readonly list: List<Part>,
-
-  // The places where a search found no clear restart.
-  pub unclear: List<Unclear> = [],
-
-  // A search added to the restarts that were given.
-  pub has_found_restart: Bool = false,
-}
+pub type Parts { pub readonly packing: Packing, pub readonly list: List<Part> }
   claim are_end_to_end(@list)
 
 // No byte falls between two parts, or in both.
@@ -43,10 +33,6 @@ spec fn is_numbered_on(packing: Packing, record_words: Int, part: Part, next: Or
   record_words > 0
     and are_words_of(packing, part.size, words)
     and next.record - part.origin.record == (words + record_words - 1) / record_words
-}
-
-pub fn Parts.whole(packing: Packing, file_size: Size) -> Parts {
-  Parts { packing, list: [Part { origin: Origin {}, size: file_size }] }
 }
 
 // Says whether these bytes rise strictly, from 1 to the file's last.
@@ -119,20 +105,6 @@ fn count_words(input: Input, packing: Packing, part: Part) -> Int {
 pub fn Parts.between(self, from: Size, to: Size) -> [Part] {
   rest = @list[@list.partition_point(part => part.end() <= from)..]
   rest[..rest.partition_point(part => part.origin.byte < to)]
-}
-
-// The parts that each packing would read a file in.
-pub data Plan { all: List<Parts> }
-  where all.size == Packing.all.size and every at, parts in all { parts.packing == Packing.all[at] }
-
-pub fn Plan.whole(file_size: Size) -> Plan {
-  Plan { all: Packing.all.map(packing => Parts.whole(packing, file_size)) }
-}
-
-pub fn Plan.parts(self, packing: Packing) -> read Parts {
-  claim result.packing == packing
-
-  @all[Int(packing)]
 }
 
 // Cuts each part into pieces, which are numbered on through the parts.

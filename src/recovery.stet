@@ -9,7 +9,8 @@ import ./job { Job, Page }
 import ./layout
 import ./meaning
 import ./packing { Packing }
-import ./parts { PartPieces, Parts, Piece }
+import ./parts { PartPieces, Piece }
+import ./plan { PackingPlan }
 import ./quick
 import ./record { Record }
 import ./report { Report, Stretches }
@@ -31,14 +32,15 @@ pub type Recovery {
   claim @pieces.piece_size % max(@packing.pair_bytes * @format.layout.record_words(), 1) == 0
 
 pub fn Recovery.new(
-  parts: Parts,
+  plan: PackingPlan,
   format: Format,
   heading: Str,
   piece_bytes: Size = job.piece_bytes,
   limit: brief.Limit? = none,
 ) -> Recovery {
-  claim result.packing == parts.packing
+  claim result.packing == plan.parts.packing
 
+  parts = plan.parts
   piece_size = piece_bytes.round_up(format.pair_bytes(parts.packing))
   Recovery {
     packing: parts.packing,
@@ -46,7 +48,7 @@ pub fn Recovery.new(
     glyphs: Glyphs(format.charset),
     heading,
     limit,
-    unclear: parts.unclear.map(place => place.fits(format, parts.packing)),
+    unclear: plan.unclear.map(place => place.fits(format, parts.packing)),
     pieces: PartPieces(parts, piece_size),
   }
 }

@@ -5,6 +5,7 @@ import ./job
 import ./model
 import ./packing { Packing }
 import ./plain { Output }
+import ./plan { plan_of }
 import ./samples { sixbit }
 import ./tool { refusal, with_tool }
 
@@ -16,8 +17,8 @@ pub fn recovered(
   restarts: [Size] = [],
   limit: brief.Limit? = none,
 ) -> Output {
-  input = Input.held(copy bytes)
-  work = Recovery(Parts(input, format, packing, restarts), format, "", piece_bytes, limit)
+  plan = plan_of(:held(copy bytes), format, restarts)
+  work = Recovery(plan.under(packing), format, "", piece_bytes, limit)
   (rows, report, tally) = job.written(work, bytes)
   Output { rows, report, doubtful: tally.doubtful_records }
 }
@@ -138,7 +139,8 @@ test "the quick path writes what the plain one does" (recipe: samples.Recipe) {
 test "positions are right as they gain digits, however far into a file they are" {
   (packing, format) = (each(Packing.nine, Packing.six), one_word_format())
   bytes = model.packed(packing, sixbit("AB C  ".repeat(20), 120))
-  work = Recovery(Parts.whole(packing, bytes.size), format, "")
+  plan = plan_of(:held(copy bytes), format)
+  work = Recovery(plan.under(packing), format, "")
   for boundary in [10_000, 10_000_000, 20_000_000, 100_000_000_000, 1 << 39, 10.pow(15)] {
     // First a byte's offset crosses the boundary, then a record's number, and then neither.
     for offset in [boundary - 40, packing.start_of(boundary) - 40, boundary + 40] {

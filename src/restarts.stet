@@ -3,7 +3,8 @@ import cores
 import ./format { Format }
 import ./input { Input }
 import ./packing { Packing }
-import ./parts { Parts, Plan, are_restarts }
+import ./parts { Parts, are_restarts }
+import ./plan { PackingPlan, Plan }
 import ./resync
 import ./stop { Stop, bad_input }
 
@@ -31,20 +32,23 @@ fn bad_list(file_size: Size) -> Stop {
   )
 }
 
-pub fn Restarts.parts(self, input: Input, format: Format, packing: Packing) -> Parts {
-  if not @should_search { return Parts(input, format, packing, @given) }
+pub fn Restarts.plan_under(self, input: Input, format: Format, packing: Packing) -> PackingPlan {
+  if not @should_search {
+    return PackingPlan { parts: Parts(input, format, packing, @given) }
+  }
 
   found = resync.search(input, format, packing, @given)
-  var searched = Parts(input, format, packing, found.restarts)
-  searched.unclear = found.unclear
-  searched.has_found_restart = found.restarts.size > @given.size
-  searched
+  PackingPlan {
+    parts: Parts(input, format, packing, found.restarts),
+    has_found_restart: found.restarts.size > @given.size,
+    unclear: found.unclear,
+  }
 }
 
 pub fn Restarts.plan(self, input: Input, format: Format) -> Plan {
   if not @should_search {
-    return Plan { all: Packing.all.map(packing => @parts(input, format, packing)) }
+    return Plan { all: Packing.all.map(packing => @plan_under(input, format, packing)) }
   }
 
-  Plan { all: cores.map(Packing.all, packing => @parts(input, format, packing)) }
+  Plan { all: cores.map(Packing.all, packing => @plan_under(input, format, packing)) }
 }

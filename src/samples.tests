@@ -5,7 +5,6 @@ import ./format { Format }
 import ./layout
 import ./model
 import ./packing { Packing }
-import ./parts { Parts, Plan }
 
 pub const sixbit_table: Str = embed "../examples/sixbit.table"
 pub const ascii_table: Str = embed "../examples/ascii.table"
@@ -209,8 +208,4 @@ pub fn Recipe.restarts(self, format: Format, file_size: Size) -> List<Size> {
     if at >= file_size { return restarts }
     restarts.push(at)
   }
-}
-
-pub fn plan_of(bytes: [u8], format: Format, restarts: [Size]) -> Plan {
-  Plan { all: Packing.all.map(packing => Parts(:held(copy bytes), format, packing, restarts)) }
 }
