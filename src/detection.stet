@@ -1,13 +1,12 @@
 // Tries every packing on a file, and says how each did.
 import cores
-import ./choice
 import ./evidence { Score, Scorer, Scores }
 import ./format { Format }
 import ./input { Input, Window }
 import ./job
-import ./meaning { pair_size }
 import ./packing { Packing }
 import ./plan { Plan }
+import ./ranking { Ranking, has_text, rank }
 import ./survey
 
 // A reason to ask the user though the scores have a winner, and the packings of which it's true.
@@ -19,66 +18,7 @@ pub type Detection {
   pub readonly objection: Objection?,
   pub readonly winner: Packing?,
 }
-  claim @winner == if @objection is none { @ranking.winner } else { none }
-
-// What the scores alone say.
-pub type Ranking { pub readonly scores: Scores, pub readonly winner: Packing? }
-  // There's no winner if any packing finds no text.
-  claim every score in @scores { score.has_text or @winner is none }
-
-  // Otherwise, a packing wins just if its own score clearly beats the rest.
-  claim every at, score in @scores {
-    if clearly_wins(@scores, at) and (every each in @scores { each.has_text }) {
-      @winner == score.packing
-    }
-  }
-  claim if @winner is some(packing) {
-    any at, score in @scores { score.packing == packing and clearly_wins(@scores, at) }
-  }
-
-  // No packing is passed over for one that did no better.
-  claim every rival in @scores {
-    @winner is none or @winner == rival.packing or any best in @scores {
-      @winner == best.packing and points(best) > max(points(rival), 0)
-    }
-  }
-
-  // Nor does one win a close contest just by having fewer unused bits to get wrong.
-  claim every rival in @scores {
-    @winner is none or any best in @scores {
-      @winner == best.packing
-        and (not is_denser(best, rival) or 100 * points(rival) <= 75 * points(best))
-    }
-  }
-
-  // Or beat, with that advantage, a packing whose words make better text.
-  claim every rival in @scores {
-    @winner is none or any best in @scores {
-      @winner == best.packing and not (is_denser(best, rival) and reads_better(rival, best))
-    }
-  }
-
-// Compares points for each word, since a denser packing finds more words in the same file.
-spec fn reads_better(score: Score, rival: Score) -> Bool {
-  score.text * pair_size(score.packing) > rival.text * pair_size(rival.packing)
-}
-
-spec fn is_denser(score: Score, rival: Score) -> Bool {
-  pair_size(score.packing) < pair_size(rival.packing)
-}
-
-spec fn points(score: Score) -> Int { score.text + score.unused_bits + score.numbers }
-
-spec fn clearly_wins(scores: [Score], index: Int) -> Bool {
-  best = scores.get(index) else return false
-  points(best) >= 200 and every other, rival in scores {
-    other == index
-      or (points(best) - points(rival) >= 200
-        and not (is_denser(best, rival) and reads_better(rival, best))
-        and (100 * points(rival) <= 75 * points(best)
-          or (not is_denser(best, rival) and rival.strays >= 2 * best.strays + 8)))
-  }
-}
+  claim @winner == if @objection is none { @ranking.leader } else { none }
 
 // A forecast reads this many samples of this size, spread evenly over a much larger file.
 pub data Sampling { count: Size = 256, bytes: Size = 1 << 14 }
@@ -120,15 +60,15 @@ pub fn decide(input: Input, format: Format, plan: Plan, take scores: Scores) -> 
   }
 
   // Nothing else keeps the scores' winner from being chosen.
-  claim if succeeds and result.ranking.winner is some(leader) and result.winner != leader {
+  claim if succeeds and result.ranking.leader is some(leader) and result.winner != leader {
     (any survey.is_sound(_, _, surveyed, _) returned true { surveyed.packing != leader })
       or (plan.under(leader).has_found_restart and any rival in plan.all {
         rival.parts.packing != leader and not rival.unclear.is_empty()
       })
   }
 
-  ranking = judge(scores)
-  best = ranking.winner else return Detection { ranking, objection: none, winner: none }
+  ranking = rank(scores)
+  best = ranking.leader else return Detection { ranking, objection: none, winner: none }
   objection = sound_rival(input, format, plan, best) else unclear_rival(plan, best)
   Detection { ranking, objection, winner: if objection is none { best } else { none } }
 }
@@ -163,7 +103,7 @@ pub fn forecast(input: Input, format: Format, plan: Plan, sampling: Sampling) ->
   if format.pair_bytes(:six) > sampling.bytes { return none }
 
   scores = score_pieces(input, format, plan, sampling.bytes, scale * sampling.bytes)
-  judge(scores.map(score => score.times(scale)))
+  rank(scores.map(score => score.times(scale)))
 }
 
 // Scores a piece of `size` bytes at every multiple of `spacing`.
@@ -187,51 +127,30 @@ fn score_pieces(input: Input, format: Format, plan: Plan, size: Size, spacing: S
   totals
 }
 
-// A wrong packing can make text out of numbers, so every packing has to find some.
-fn has_text(scores: [Score]) -> Bool { scores.all(score => score.has_text) }
-
-pub fn judge(take scores: List<Score>) -> Ranking {
-  claim result.scores == scores
-
-  // Numbers alone can favor a wrong packing, which drops some of their bits and so shrinks them.
-  if not has_text(scores) { return Ranking { scores, winner: none } }
-
-  entries = scores.map(score => choice.Entry {
-    packing: score.packing,
-    points: score.total(),
-    text: score.text,
-    strays: score.strays,
-  })
-
-  winner = choice.clear_winner(entries).map(at => scores[at].packing)
-
-  Ranking { scores, winner }
-}
-
 // Lists the scores, best first, and then the decision.
 pub fn Detection.summary(self) -> Text {
-  objection = @objection else return @ranking.summary()
+  objection = @objection else return summary_of(@ranking)
   reason = match objection {
     :sound_under(packings) => "sound under {labels(packings)}"
     :no_clear_restart(packings) => "no clear restart under {labels(packings)}"
   }
 
-  "{@ranking.rows()}packing: undecided ({reason})\n"
+  "{rows(@ranking.scores)}packing: undecided ({reason})\n"
 }
 
 fn labels(packings: [Packing]) -> Text { packings.map(packing => packing.label).join(", ") }
 
-pub fn Ranking.summary(self) -> Text {
-  @rows() + match @winner {
+pub fn summary_of(ranking: Ranking) -> Text {
+  rows(ranking.scores) + match ranking.leader {
     some(packing) => "packing: {packing.label} (it clearly outscores the others)\n"
-    none if not has_text(@scores) => "packing: undecided (the file has no text)\n"
+    none if not has_text(ranking.scores) => "packing: undecided (the file has no text)\n"
     none => "packing: undecided (none clearly outscores the others)\n"
   }
 }
 
-fn Ranking.rows(self) -> Text {
+fn rows(scores: [Score]) -> Text {
   var text = row("packing", ["score", "text", "unused bits", "numbers", "strays"])
-  for score in @scores.sorted_by(score => -score.total()) {
+  for score in scores.sorted_by(score => -score.total()) {
     points = [score.total(), score.text, score.unused_bits, score.numbers, score.strays]
     text.add(row(score.packing.label, points.map(value => value.with_commas())))
   }
@@ -244,11 +163,11 @@ fn row(label: Str, cells: [Text]) -> Text {
 }
 
 test "the summary ranks the packings" {
-  ranking = judge([
+  ranking = rank([
     Score { packing: :nine, text: -5, strays: 2, has_text: true },
     Score { packing: :six, text: 1000, unused_bits: 200, numbers: 30, has_text: true },
   ])
-  expect ranking.summary() == """
+  expect summary_of(ranking) == """
     packing            score          text   unused bits       numbers        strays
     six                1,230         1,000           200            30             0
     nine                  -5            -5             0             0             2

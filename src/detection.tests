@@ -3,6 +3,7 @@ import server/scenarios { CommandResult, run_command, write_file }
 import ./model
 import ./plain
 import ./plan { plan_of }
+import ./ranking { favoring }
 import ./restarts { Restarts }
 import ./resync
 import ./samples
@@ -189,10 +190,6 @@ test "if a file is sound under a packing, no other is chosen" {
   }
 
   expect chosen >= 5
-}
-
-fn favoring(best: Packing) -> Scores {
-  Packing.all.map(packing => Score { packing, text: 1000 * Int(packing == best), has_text: true })
 }
 
 test "a winner is passed over just if another packing is sound, and all the sound ones are named" {

@@ -4,6 +4,7 @@ import ./model
 import ./parts { Parts }
 import ./plain
 import ./plan { PackingPlan }
+import ./ranking { rank }
 import ./samples { OldCode, Recipe, Sample }
 import ./words
 
@@ -12,7 +13,7 @@ fn chosen(bytes: [u8], format: Format) -> Packing? { detected(bytes, format).win
 // What the scores would choose if the file had text, as they do when it has very little.
 fn favored(bytes: [u8], format: Format) -> Packing? {
   scores = detected(bytes, format).ranking.scores
-  detection.judge(scores.map(each_score => Score { ..each_score, has_text: true })).winner
+  rank(scores.map(each_score => Score { ..each_score, has_text: true })).leader
 }
 
 fn score(packing: Packing, bytes: [u8], format: Format) -> Score {

@@ -66,7 +66,7 @@ fn with_decoys(take bytes: List<u8>, decoy: Packing) -> List<u8> {
 
   (tape, format) = (Input.held(copy bytes), samples.Sample.staff.format())
   forecast = detection.forecast(tape, format, plan_of(tape, format), two_samples)
-  expect forecast is some(sampled) and sampled.winner == decoy
+  expect forecast is some(sampled) and sampled.leader == decoy
   bytes
 }
 

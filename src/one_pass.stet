@@ -2,7 +2,7 @@
 // The sample decides nothing: the drafts are saved only if that packing is chosen for the whole
 // file, whose scores are the ones in the report.
 import ./brief
-import ./detection { Detection, Ranking }
+import ./detection { Detection }
 import ./draft
 import ./evidence { Scorer, Scores }
 import ./format { Format }
@@ -10,6 +10,7 @@ import ./input { Input, Window }
 import ./job { Job, Page }
 import ./output { Heading, Outputs }
 import ./plan { Plan }
+import ./ranking { Ranking }
 import ./recovery { Recovery }
 import ./report { Report }
 import ./tile { Tile }
@@ -42,9 +43,9 @@ pub fn attempt(
   }
 
   // The scores come first in the report, so it has to be a file, whose start can be written again.
-  (some(packing), some(_)) = (forecast.winner, outputs.report) else return :not_tried
+  (some(packing), some(_)) = (forecast.leader, outputs.report) else return :not_tried
 
-  expected = forecast.summary()
+  expected = detection.summary_of(forecast)
   work = Both {
     recovery: Recovery(plan.under(packing), format, expected, limit: limit),
     scorer: Scorer(format, plan),

@@ -4,28 +4,24 @@ import ./job
 import ./packing { Packing }
 import ./plain
 import ./plan { plan_of }
+import ./ranking { favoring, rank }
 import ./samples { Recipe, Sample }
 
-// Its arguments are a forecast's winner, and the points that it gives the others. With none, it
+// Its arguments are a forecast's leader, and the points that it gives the others. With none, it
 // takes two passes.
 fn recover() -> Str {
   (tape, format) = (input.open("tape"), Sample.staff.format())
   outputs = Outputs { rows: "rows", report: "report" }
   plan = plan_of(tape, format)
   found = detection.detect(tape, format, plan)
-  [winner, points] = Env.args() else {
+  [name, points] = Env.args() else {
     _ = outputs.write(Recovery(plan.under(:five), format, found.summary()), tape)
     return "saved"
   }
 
-  text = points.to_int() else panic("the tests pass a number")
-  scores = Packing.all.map(packing => evidence.Score {
-    packing,
-    text: if packing == Packing.from_name(winner) { 1000 } else { text },
-    has_text: true,
-  })
-
-  match attempt(tape, format, plan, outputs, detection.judge(scores), none) {
+  leader = Packing.from_name(name) else panic("the tests pass a packing")
+  scores = favoring(leader, points.to_int() else panic("the tests pass a number"))
+  match attempt(tape, format, plan, outputs, rank(scores), none) {
     :saved(_) => "saved"
     :misled(whole) => if whole == found { "misled" } else { "misled, with the wrong scores" }
     :not_tried => "not tried"
