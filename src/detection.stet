@@ -1,12 +1,12 @@
 // Tries every packing on a file, and says how each did.
-import cores
-import ./evidence { Score, Scorer, Scores }
+import ./evidence { Score, Scores }
 import ./format { Format }
-import ./input { Input, Window }
+import ./input { Input }
 import ./job
 import ./packing { Packing }
 import ./plan { Plan }
 import ./ranking { Ranking, has_text, rank }
+import ./scoring
 import ./survey
 
 // A reason to ask the user though the scores have a winner, and the packings of which it's true.
@@ -20,15 +20,6 @@ pub type Detection {
 }
   claim @winner == if @objection is none { @ranking.leader } else { none }
 
-// A forecast reads this many samples of this size, spread evenly over a much larger file.
-pub data Sampling { count: Size = 256, bytes: Size = 1 << 14 }
-
-// Returns how many times larger than its samples a file is, or none if it isn't much larger.
-fn Sampling.scale(self, file_size: Size) -> Size? {
-  scale = file_size / (@count * @bytes)
-  if scale < 8 { none } else { scale }
-}
-
 pub fn detect(
   input: Input,
   format: Format,
@@ -37,8 +28,7 @@ pub fn detect(
 ) -> Detection {
   claim if succeeds { evidence.has_every_packing(result.ranking.scores) }
 
-  size = max(piece_bytes, format.pair_bytes(:six))
-  decide(input, format, plan, score_pieces(input, format, plan, size, size))
+  decide(input, format, plan, scoring.score_file(input, format, plan, piece_bytes))
 }
 
 // Takes the whole file's scores.
@@ -97,36 +87,6 @@ fn unclear_rival(plan: Plan, best: Packing) -> Objection? {
   if unclear.any(packing => packing != best) { :no_clear_restart(unclear) } else { none }
 }
 
-// Estimates the whole file's scores. Returns none if that wouldn't be much quicker.
-pub fn forecast(input: Input, format: Format, plan: Plan, sampling: Sampling) -> Ranking? {
-  scale = try sampling.scale(input.size())
-  if format.pair_bytes(:six) > sampling.bytes { return none }
-
-  scores = score_pieces(input, format, plan, sampling.bytes, scale * sampling.bytes)
-  rank(scores.map(score => score.times(scale)))
-}
-
-// Scores a piece of `size` bytes at every multiple of `spacing`.
-fn score_pieces(input: Input, format: Format, plan: Plan, size: Size, spacing: Size) -> Scores {
-  claim if succeeds { evidence.has_every_packing(result) }
-
-  scorer = Scorer(format, plan)
-  shares = min(cores.count(), input.size().ceil_div(spacing))
-  parts = cores.map(List.filled_by(shares, share => share * spacing), first => {
-    var scores = evidence.no_scores(), window = Window(), tile = scorer.new_tile()
-    for start in first..input.size() by shares * spacing {
-      scorer.load(input, start, start + size, edit window)
-      evidence.add_scores(edit scores, scorer.score(window, start, start + size, edit tile))
-    }
-
-    scores
-  })
-
-  var totals = evidence.no_scores()
-  for scores in parts { evidence.add_scores(edit totals, scores) }
-  totals
-}
-
 // Lists the scores, best first, and then the decision.
 pub fn Detection.summary(self) -> Text {
   objection = @objection else return summary_of(@ranking)
@@ -174,14 +134,4 @@ test "the summary ranks the packings" {
     packing: six (it clearly outscores the others)
 
     """
-}
-
-test "test/misled.sh puts its decoys where the samples are taken" {
-  sampling = Sampling {}
-  expect sampling.bytes == 16_384
-  expect sampling.scale(256 * 245_760).map(scale => scale * sampling.bytes) == 245_760
-}
-
-test "test/damaged.sh's files are large enough for the one pass" {
-  expect Sampling {}.scale(1 << 25) is not none
 }

@@ -5,7 +5,7 @@ import system
 import ./brief
 import ./charset
 import ./definition { Mistake }
-import ./detection { Sampling }
+import ./detection
 import ./format { Format }
 import ./input { Input, Unreadable }
 import ./job
@@ -19,6 +19,7 @@ import ./recovery { Recovery }
 import ./repacking { Progress, Repacking }
 import ./report { Report }
 import ./restarts { Restarts }
+import ./scoring { Sampling }
 import ./stop { Outcome, Stop, bad_input, lost_output }
 
 // Recovers text and numbers from 36-bit words that were copied into bytes.
@@ -160,7 +161,7 @@ fn detect_and_recover(
       }
   }
 
-  attempt = match detection.forecast(source, format, plan, sampling) {
+  attempt = match scoring.forecast(source, format, plan, sampling) {
     some(forecast) => one_pass.attempt(source, format, plan, outputs, forecast, limit)
     none => :not_tried
   }

@@ -4,6 +4,7 @@ import server/scenarios { CommandResult, read_file, run_command, write_file }
 import ./detection { detected }
 import ./plain
 import ./plan { plan_of }
+import ./ranking { rank }
 import ./samples
 import ./source { Source }
 import ./tool { refusal, with_tool }
@@ -65,8 +66,8 @@ fn with_decoys(take bytes: List<u8>, decoy: Packing) -> List<u8> {
   }
 
   (tape, format) = (Input.held(copy bytes), samples.Sample.staff.format())
-  forecast = detection.forecast(tape, format, plan_of(tape, format), two_samples)
-  expect forecast is some(sampled) and sampled.leader == decoy
+  forecast = scoring.forecast(tape, format, plan_of(tape, format), two_samples)
+  expect forecast is some(sampled) and rank(sampled).leader == decoy
   bytes
 }
 

@@ -10,7 +10,7 @@ import ./input { Input, Window }
 import ./job { Job, Page }
 import ./output { Heading, Outputs }
 import ./plan { Plan }
-import ./ranking { Ranking }
+import ./ranking { rank }
 import ./recovery { Recovery }
 import ./report { Report }
 import ./tile { Tile }
@@ -27,7 +27,7 @@ pub fn attempt(
   format: Format,
   plan: Plan,
   outputs: Outputs,
-  forecast: Ranking,
+  forecast: Scores,
   limit: brief.Limit?,
 ) -> Attempt {
   // Nothing is saved unless the pass's own scores choose the packing that it was written in.
@@ -43,9 +43,10 @@ pub fn attempt(
   }
 
   // The scores come first in the report, so it has to be a file, whose start can be written again.
-  (some(packing), some(_)) = (forecast.leader, outputs.report) else return :not_tried
+  sampled = rank(forecast)
+  (some(packing), some(_)) = (sampled.leader, outputs.report) else return :not_tried
 
-  expected = detection.summary_of(forecast)
+  expected = detection.summary_of(sampled)
   work = Both {
     recovery: Recovery(plan.under(packing), format, expected, limit: limit),
     scorer: Scorer(format, plan),

@@ -4,7 +4,7 @@ import ./job
 import ./packing { Packing }
 import ./plain
 import ./plan { plan_of }
-import ./ranking { favoring, rank }
+import ./ranking { favoring }
 import ./samples { Recipe, Sample }
 
 // Its arguments are a forecast's leader, and the points that it gives the others. With none, it
@@ -21,7 +21,7 @@ fn recover() -> Str {
 
   leader = Packing.from_name(name) else panic("the tests pass a packing")
   scores = favoring(leader, points.to_int() else panic("the tests pass a number"))
-  match attempt(tape, format, plan, outputs, rank(scores), none) {
+  match attempt(tape, format, plan, outputs, scores, none) {
     :saved(_) => "saved"
     :misled(whole) => if whole == found { "misled" } else { "misled, with the wrong scores" }
     :not_tried => "not tried"

@@ -1,6 +1,6 @@
 #!/bin/sh
 # Reads files of 63 MB whose samples say one thing, and whose other bytes say another. A sample is
-# the first 16,384 of every 245,760 bytes, as a test in src/detection.stet checks.
+# the first 16,384 of every 245,760 bytes, as a test in src/scoring.stet checks.
 . "$(dirname "$0")/common.sh"
 
 letters_table > table
