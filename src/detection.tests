@@ -7,6 +7,7 @@ import ./ranking { favoring }
 import ./restarts { Restarts }
 import ./resync
 import ./samples
+import ./summary
 import ./tool { check_undecided, with_tool }
 
 pub fn detected(
@@ -16,7 +17,7 @@ pub fn detected(
   restarts: [Size] = [],
 ) -> Detection {
   input = Input.held(copy bytes)
-  detect(input, format, plan_of(input, format, restarts), piece_bytes)
+  score_and_choose(input, format, plan_of(input, format, restarts), piece_bytes)
 }
 
 test "detect names the packing" with scenarios {
@@ -183,7 +184,7 @@ test "if a file is sound under a packing, no other is chosen" {
     (format, whole) = coded_file(packing, edit rng)
     bytes = whole[..whole.size - rng.below(3)]
     restarts: List<Size> = if seed % 4 == 0 { [1 + rng.below(bytes.size - 1)] } else { [] }
-    winner = detected(bytes, format, 1 + rng.below(500), restarts).winner else continue
+    :chosen(winner) = detected(bytes, format, 1 + rng.below(500), restarts).decision else continue
     sound = Packing.all.filter(other => plain.is_sound(other, bytes, restarts, format))
     expect sound == [winner] or sound == []
     chosen += 1
@@ -192,7 +193,9 @@ test "if a file is sound under a packing, no other is chosen" {
   expect chosen >= 5
 }
 
-test "a winner is passed over just if another packing is sound, and all the sound ones are named" {
+fn labels(packings: [Packing]) -> Text { packings.map(packing => packing.label).join(", ") }
+
+test "a leader is passed over just if another packing is sound, and all the sound ones are named" {
   packing = each(Packing.all)
   for seed in 0..40 {
     var rng = random.new(seed)
@@ -200,14 +203,14 @@ test "a winner is passed over just if another packing is sound, and all the soun
     sound = Packing.all.filter(other => plain.is_sound(other, bytes, [], format))
     input = Input.held(copy bytes)
     for best in Packing.all {
-      found = decide(input, format, plan_of(input, format), favoring(best))
+      found = choose(input, format, plan_of(input, format), rank(favoring(best)))
       decision = if sound == [] or sound == [best] {
         "{best.label} (it clearly outscores the others)"
       } else {
-        "undecided (sound under {sound.map(other => other.label).join(", ")})"
+        "undecided (sound under {labels(sound)})"
       }
 
-      expect found.summary().ends_with("\npacking: {decision}\n")
+      expect summary.of_detection(found).ends_with("\npacking: {decision}\n")
     }
   }
 }
@@ -306,7 +309,8 @@ test "no packing wins by a found restart over one with no clear restart, and sou
         "{best.label} (it clearly outscores the others)"
       }
 
-      expect decide(input, format, plan, favoring(best)).summary().ends_with(": {decision}\n")
+      found = choose(input, format, plan, rank(favoring(best)))
+      expect summary.of_detection(found).ends_with(": {decision}\n")
     }
   }
 

@@ -1,14 +1,19 @@
 import random
-import ./detection { detected }
+import ./detection { Detection, detected }
 import ./model
 import ./parts { Parts }
 import ./plain
 import ./plan { PackingPlan }
 import ./ranking { rank }
 import ./samples { OldCode, Recipe, Sample }
+import ./summary
 import ./words
 
-fn chosen(bytes: [u8], format: Format) -> Packing? { detected(bytes, format).winner }
+fn chosen(bytes: [u8], format: Format) -> Packing? { chosen_in(detected(bytes, format)) }
+
+fn chosen_in(found: Detection) -> Packing? {
+  if found.decision is :chosen(packing) { packing } else { none }
+}
 
 // What the scores would choose if the file had text, as they do when it has very little.
 fn favored(bytes: [u8], format: Format) -> Packing? {
@@ -108,7 +113,7 @@ test "each packing is scored on its own parts, as files of their own" (recipe: R
     })
   }
 
-  expect detection.detect(
+  expect detection.score_and_choose(
     :held(copy bytes),
     format,
     Plan { all },
@@ -248,8 +253,9 @@ fn check_nearly_blank(recipe: Recipe) {
   leader = if has_text { favored(bytes, format) } else { none }
   has_sound_rival =
     Packing.all.any(other => leader != other and plain.is_sound(other, bytes, [], format))
-  expect found.winner == if has_sound_rival { none } else { leader }
-  expect found.summary().ends_with("packing: undecided (the file has no text)\n") == not has_text
+  expect chosen_in(found) == if has_sound_rival { none } else { leader }
+  expect summary.of_detection(found).ends_with("packing: undecided (the file has no text)\n")
+    == not has_text
 }
 
 test "a file is undecided for having no text just if some packing finds none" (recipe: Recipe) {
@@ -262,7 +268,7 @@ test "a nearly blank file can have text and a clear lead, and still be sound und
 
   (format, bytes) = nearly_blank(recipe)
   expect favored(bytes, format) == :six
-  expect detected(bytes, format).summary().ends_with("(sound under nine, six)\n")
+  expect summary.of_detection(detected(bytes, format)).ends_with("(sound under nine, six)\n")
 }
 
 test "any character but a space or code 0 is text, once its word is whole" {

@@ -21,6 +21,7 @@ import ./report { Report }
 import ./restarts { Restarts }
 import ./scoring { Sampling }
 import ./stop { Outcome, Stop, bad_input, lost_output }
+import ./summary
 
 // Recovers text and numbers from 36-bit words that were copied into bytes.
 type Command =
@@ -134,7 +135,7 @@ fn read_records(file: Path, options: Reading) -> Outcome {
   wanted = read_restarts(options.restart, options.resync, source)
   report = match options.packing {
     some(packing) => {
-      heading = "packing: {packing.label} (it was given)\n"
+      heading = summary.of_given(packing)
       work = Recovery(wanted.plan_under(source, format, packing), format, heading, limit: limit)
       outputs.write(work, source)
     }
@@ -155,9 +156,11 @@ fn detect_and_recover(
 ) -> Report {
   // A second pass goes by the whole file's scores, and never by the forecast's.
   claim before Outputs.write<Recovery>(_, work, _) {
-    (any detection.detect(_, _, _, _) returned whole { whole.winner == work.packing })
+    (any detection.score_and_choose(_, _, _, _) returned whole {
+      whole.decision == :chosen(work.packing)
+    })
       or any one_pass.attempt(_, _, _, _, _, _) returned outcome {
-        outcome is :misled(whole) and whole.winner == work.packing
+        outcome is :misled(whole) and whole.decision == :chosen(work.packing)
       }
   }
 
@@ -169,15 +172,15 @@ fn detect_and_recover(
   found = match attempt {
     :saved(report) => return report
     :misled(whole) => whole
-    :not_tried => detection.detect(source, format, plan)
+    :not_tried => detection.score_and_choose(source, format, plan)
   }
 
-  if found.winner is some(packing) {
-    work = Recovery(plan.under(packing), format, found.summary(), limit: limit)
+  if found.decision is :chosen(packing) {
+    work = Recovery(plan.under(packing), format, summary.of_detection(found), limit: limit)
     return outputs.write(work, source)
   }
 
-  io.print_error(found.summary().trim_end())
+  io.print_error(summary.of_detection(found).trim_end())
   fail Stop { outcome: :undecided, message: "check the table and the layout, or give --packing" }
 }
 
@@ -188,9 +191,9 @@ fn detect(file: Path, options: Definitions) -> Outcome {
   format = read_format(table_file, layout_file)
   source = input.open(file)
   plan = read_restarts(options.restart, options.resync, source).plan(source, format)
-  found = detection.detect(source, format, plan)
-  io.with_stdout(add => add(found.summary())) catch e { fail lost_output(e) }
-  if found.winner is none { :undecided } else { :clean }
+  found = detection.score_and_choose(source, format, plan)
+  io.with_stdout(add => add(summary.of_detection(found))) catch e { fail lost_output(e) }
+  if found.decision is :undecided(_) { :undecided } else { :clean }
 }
 
 fn list_words(file: Path, packing: Packing, out: Path?) -> Outcome {

@@ -75,7 +75,7 @@ test "read writes the whole file's packing, whichever its samples suggest" with 
   (packing, decoy) = (each(Packing.all), each(Packing.nine, Packing.six))
   format = samples.Sample.staff.format()
   bytes = with_decoys(repeated(samples.staff_file(packing), 7681), decoy)
-  scores = detected(bytes, format).summary()
+  scores = summary.of_detection(detected(bytes, format))
   expected = plain.recover(Source(packing, bytes), format)
   scenarios.run(read_with_two_samples, autostart: false, () => {
     write_file("tape", bytes)
@@ -87,7 +87,7 @@ test "read writes the whole file's packing, whichever its samples suggest" with 
 
 test "read exits with 4 if only its samples have a clear packing" with scenarios {
   bytes = with_decoys(List.filled(7680, u8(0xff)), each(Packing.all))
-  scores = detected(bytes, samples.Sample.staff.format()).summary()
+  scores = summary.of_detection(detected(bytes, samples.Sample.staff.format()))
   scenarios.run(read_with_two_samples, autostart: false, files: [("rows", "old")], () => {
     write_file("tape", bytes)
     expect run_command("") == CommandResult { exit_code: 4, stderr: scores }

@@ -13,6 +13,7 @@ import ./plan { Plan }
 import ./ranking { rank }
 import ./recovery { Recovery }
 import ./report { Report }
+import ./summary
 import ./tile { Tile }
 
 pub type Attempt =
@@ -32,30 +33,29 @@ pub fn attempt(
 ) -> Attempt {
   // Nothing is saved unless the pass's own scores choose the packing that it was written in.
   claim before draft.Draft.publish(_, _, _) {
-    last detection.decide returned found
-      and found.winner is some(chosen)
+    last detection.choose returned found
+      and found.decision is :chosen(chosen)
       and last Recovery.new returned made
       and made.packing == chosen
   }
 
   claim if succeeds and result is :misled(whole) {
-    last detection.decide returned decided and identical(decided, whole)
+    last detection.choose returned decided and identical(decided, whole)
   }
 
   // The scores come first in the report, so it has to be a file, whose start can be written again.
-  sampled = rank(forecast)
-  (some(packing), some(_)) = (sampled.leader, outputs.report) else return :not_tried
+  (some(packing), some(_)) = (rank(forecast).leader, outputs.report) else return :not_tried
 
-  expected = detection.summary_of(sampled)
+  expected = summary.of_scores(forecast, :chosen(packing))
   work = Both {
     recovery: Recovery(plan.under(packing), format, expected, limit: limit),
     scorer: Scorer(format, plan),
   }
 
   saved = outputs.save(work, input, tally => {
-    found = detection.decide(input, format, plan, tally.scores)
-    if found.winner != packing { fail Misled { found } }
-    Heading { old_size: expected.size, text: found.summary() }
+    found = detection.choose(input, format, plan, rank(tally.scores))
+    if found.decision != :chosen(packing) { fail Misled { found } }
+    Heading { old_size: expected.size, text: summary.of_detection(found) }
   }) catch Misled { found } {
     return :misled(found)
   }

@@ -13,9 +13,9 @@ fn recover() -> Str {
   (tape, format) = (input.open("tape"), Sample.staff.format())
   outputs = Outputs { rows: "rows", report: "report" }
   plan = plan_of(tape, format)
-  found = detection.detect(tape, format, plan)
+  found = detection.score_and_choose(tape, format, plan)
   [name, points] = Env.args() else {
-    _ = outputs.write(Recovery(plan.under(:five), format, found.summary()), tape)
+    _ = outputs.write(Recovery(plan.under(:five), format, summary.of_detection(found)), tape)
     return "saved"
   }
 
@@ -71,7 +71,7 @@ test "one pass scores and recovers a damaged, cut file, wherever its pieces end"
   }
 
   (rows, findings, tally) = job.written(work, bytes)
-  expect tally.scores == detection.detect(:held(copy bytes), format, plan).ranking.scores
+  expect tally.scores == detection.score_and_choose(:held(copy bytes), format, plan).ranking.scores
   expect plain.Output { rows, report: findings, doubtful: tally.report.doubtful_records }
     == plain.recover_parts(recipe.packing, bytes, restarts, format)
 }

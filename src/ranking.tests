@@ -47,3 +47,12 @@ test "ties, extremes and an empty list" {
   expect leader_of([5000, 0, 5000]) is none
   expect leader_of([Int.min_value(), Int.max_value()]) == 1
 }
+
+test "a ranking names its leader's packing, unless some packing found no text" {
+  (best, blank) = (each(Packing.all), each(Packing.all))
+  var scores = favoring(best)
+  expect rank(scores).leader == best
+
+  scores[Int(blank)].has_text = false
+  expect rank(scores).leader is none
+}
