@@ -10,7 +10,7 @@ import ./packing { Packing }
 import ./plan { Plan }
 import ./ranking { Ranking, has_text, rank }
 import ./scoring
-import ./survey
+import ./soundness_file { is_file_sound }
 
 pub type Decision = chosen(Packing) | undecided(Reason)
 
@@ -46,7 +46,7 @@ pub fn choose(input: Input, format: Format, plan: Plan, take ranking: Ranking) -
   claim if succeeds and result.decision is :chosen(chosen) {
     every rival in plan.all {
       rival.parts.packing == chosen
-        or any survey.is_sound(_, _, checked, _) returned false { identical(checked, rival.parts) }
+        or any is_file_sound(_, _, checked, _) returned false { identical(checked, rival.parts) }
     }
   }
 
@@ -61,7 +61,7 @@ pub fn choose(input: Input, format: Format, plan: Plan, take ranking: Ranking) -
   claim if succeeds
       and result.ranking.leader is some(leader)
       and result.decision != :chosen(leader) {
-    (any survey.is_sound(_, _, checked, _) returned true { checked.packing != leader })
+    (any is_file_sound(_, _, checked, _) returned true { checked.packing != leader })
       or (plan.under(leader).has_found_restart and any rival in plan.all {
         rival.parts.packing != leader and not rival.unclear.is_empty()
       })
@@ -85,13 +85,13 @@ fn sound_rival(input: Input, format: Format, plan: Plan, best: Packing) -> Reaso
   var sound = List<Packing>()
   for rival in plan.all {
     parts = rival.parts
-    if parts.packing != best and survey.is_sound(input, format, parts) { sound.push(parts.packing) }
+    if parts.packing != best and is_file_sound(input, format, parts) { sound.push(parts.packing) }
   }
 
   if sound.is_empty() { return none }
 
   // This usually reads the whole file, so it's left until it's needed.
-  if survey.is_sound(input, format, plan.under(best).parts) { sound.push(best) }
+  if is_file_sound(input, format, plan.under(best).parts) { sound.push(best) }
   :sound_under(sound.sorted_by(packing => Int(packing)))
 }
 

@@ -185,7 +185,7 @@ test "if a file is sound under a packing, no other is chosen" {
     bytes = whole[..whole.size - rng.below(3)]
     restarts: List<Size> = if seed % 4 == 0 { [1 + rng.below(bytes.size - 1)] } else { [] }
     :chosen(winner) = detected(bytes, format, 1 + rng.below(500), restarts).decision else continue
-    sound = Packing.all.filter(other => plain.is_sound(other, bytes, restarts, format))
+    sound = Packing.all.filter(other => plain.is_file_sound(other, bytes, restarts, format))
     expect sound == [winner] or sound == []
     chosen += 1
   }
@@ -200,7 +200,7 @@ test "a leader is passed over just if another packing is sound, and all the soun
   for seed in 0..40 {
     var rng = random.new(seed)
     (format, bytes) = coded_file(packing, edit rng)
-    sound = Packing.all.filter(other => plain.is_sound(other, bytes, [], format))
+    sound = Packing.all.filter(other => plain.is_file_sound(other, bytes, [], format))
     input = Input.held(copy bytes)
     for best in Packing.all {
       found = choose(input, format, plan_of(input, format), rank(favoring(best)))
@@ -295,7 +295,7 @@ test "no packing wins by a found restart over one with no clear restart, and sou
     searches = Packing.all.map(packing => resync.search(input, format, packing, given))
     unclear = Packing.all.filter(packing => searches[Int(packing)].unclear != [])
     sound = Packing.all.filter(packing => {
-      plain.is_sound(packing, bytes, searches[Int(packing)].restarts, format)
+      plain.is_file_sound(packing, bytes, searches[Int(packing)].restarts, format)
     })
 
     plan = Restarts { given, should_search: true }.plan(input, format)

@@ -252,7 +252,7 @@ fn check_nearly_blank(recipe: Recipe) {
   has_text = not findings.has(false)
   leader = if has_text { favored(bytes, format) } else { none }
   has_sound_rival =
-    Packing.all.any(other => leader != other and plain.is_sound(other, bytes, [], format))
+    Packing.all.any(other => leader != other and plain.is_file_sound(other, bytes, [], format))
   expect chosen_in(found) == if has_sound_rival { none } else { leader }
   expect summary.of_detection(found).ends_with("packing: undecided (the file has no text)\n")
     == not has_text

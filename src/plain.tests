@@ -214,15 +214,15 @@ pub fn doubt_counts(packing: Packing, bytes: [u8], format: Format) -> List<Int> 
   read_rows([Source(packing, bytes)], format).map(row => row.reading.doubts)
 }
 
-// The same, as the search counts them.
-pub fn doubts_but_scrambling(packing: Packing, bytes: [u8], format: Format) -> List<Int> {
+// The same, without scrambled text. For a whole record, that leaves its faults.
+pub fn fault_counts(packing: Packing, bytes: [u8], format: Format) -> List<Int> {
   read_rows([Source(packing, bytes)], format).map(row => {
     row.reading.doubts - row.reading.findings.count("the text looks scrambled")
   })
 }
 
 // Says whether a file has a whole record, and none of those has any doubt but a restart's own.
-pub fn is_sound(packing: Packing, bytes: [u8], restarts: [Size], format: Format) -> Bool {
+pub fn is_file_sound(packing: Packing, bytes: [u8], restarts: [Size], format: Format) -> Bool {
   var doubts = List<Int>()
   for part in model.cut(bytes, restarts) {
     whole = model.data_bits(packing, part).size / (36 * format.layout.record_words())

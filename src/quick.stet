@@ -161,7 +161,8 @@ spec fn is_in_range(number: Number, word: u64) -> Bool {
   range.low <= number.value_of(word).to_int() <= range.high
 }
 
-spec fn is_sound(
+// Says whether a field has no fault, and no leading quote to mark.
+spec fn is_ordinary_field(
   glyphs: Glyphs,
   format: Format,
   content: Content,
@@ -212,7 +213,7 @@ pub fn Rows.fill(
     if @is_ordinary(record) {
       has_no_strays(format.layout.unused, tile, record)
         and (every field in format.layout.fields {
-          is_sound(glyphs, format, field.content, tile, record)
+          is_ordinary_field(glyphs, format, field.content, tile, record)
         })
         and excess_in_fields(glyphs, format, format.layout.fields.size, tile, record) <= 0
     }
@@ -238,7 +239,7 @@ pub fn Rows.fill(
     invariant every record in 0..8 * tile.groups {
       if @is_ordinary(record) {
         has_no_strays(layout.unused, tile, record) and every i in 0..index {
-          is_sound(glyphs, format, layout.fields[i].content, tile, record)
+          is_ordinary_field(glyphs, format, layout.fields[i].content, tile, record)
         }
       }
     }
@@ -268,7 +269,7 @@ inline fn Rows.put_field(
 ) -> Int {
   claim every record in 0..8 * tile.groups {
     if @is_ordinary(record) {
-      (old self).is_ordinary(record) and is_sound(glyphs, format, content, tile, record)
+      (old self).is_ordinary(record) and is_ordinary_field(glyphs, format, content, tile, record)
     }
   }
 
@@ -289,14 +290,14 @@ inline fn Rows.put_field(
   }
 }
 
-// Marks a group's records as unusual wherever `faults` isn't zero.
-inline fn Rows.mark(edit self, group: Size, faults: Row) {
+// Marks a group's records as unusual wherever `marks` isn't zero.
+inline fn Rows.mark(edit self, group: Size, marks: Row) {
   claim every record in 0..8 * max_groups {
     @is_ordinary(record)
-      == ((old self).is_ordinary(record) and (record / 8 != group or faults[record % 8] == 0))
+      == ((old self).is_ordinary(record) and (record / 8 != group or marks[record % 8] == 0))
   }
 
-  @unusual[group] = row_by(k => @unusual[group][k] | faults[k])
+  @unusual[group] = row_by(k => @unusual[group][k] | marks[k])
 }
 
 // Marks the records that have stray bits, and gives every one a count of no doubts.

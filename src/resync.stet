@@ -1,15 +1,16 @@
-// Finds where a file's records begin again after a slip. Scrambled text is no doubt here.
+// Finds where a file's records begin again after a slip. It goes by faults, as
+// soundness_record.stet defines them, so scrambled text neither starts a search nor spoils a fit.
 import ./format { Format }
 import ./input { Input, Window }
 import ./job
 import ./meaning
 import ./packing { Packing }
-import ./soundness { Checker, Doubt }
+import ./soundness_record { Checker, Fault }
 
-// This many doubtful records in a row start a search.
+// This many faulty records in a row start a search.
 const damage_records = 4
 
-// A *fit* is a byte that begins this many whole records with no doubts.
+// A *fit* is a byte that begins this many whole, intact records.
 const fit_records = 8
 
 // The restarts, given and found, and the places where the search gave up.
@@ -69,16 +70,16 @@ fn is_whole_records(checker: Checker, distance: Int) -> Bool {
   2 * distance % checker.pair_bytes() == 0
 }
 
-// Returns a doubt in the last of the records that keep a byte from being a fit, or none if it is
+// Returns a fault in the last of the records that keep a byte from being a fit, or none if it is
 // one.
-inline fn last_doubt(checker: Checker, bytes: [u8], at: Size) -> Doubt? {
+inline fn last_fault(checker: Checker, bytes: [u8], at: Size) -> Fault? {
   require at + fit_bytes(checker) <= bytes.size
 
   claim (result is none) == is_fit(checker, bytes, at)
 
   records = bytes[at..at + fit_bytes(checker)]
   for record in reverse 0..fit_records {
-    if checker.find_doubt(records, record) is some(doubt) { return doubt }
+    if checker.find_fault(records, record) is some(fault) { return fault }
   }
 
   none
@@ -96,7 +97,7 @@ type Clues {
 }
 
 // Returns a record that keeps a byte from being a fit, or none if it is one.
-inline fn Clues.doubtful_record(edit self, checker: Checker, bytes: [u8], at: Size) -> Size? {
+inline fn Clues.faulty_record(edit self, checker: Checker, bytes: [u8], at: Size) -> Size? {
   require at + fit_bytes(checker) <= bytes.size
 
   claim (result is none) == is_fit(checker, bytes, at)
@@ -105,19 +106,19 @@ inline fn Clues.doubtful_record(edit self, checker: Checker, bytes: [u8], at: Si
   if not @is_empty {
     (records, clue) = (bytes[at..at + fit_bytes(checker)], @words[at % step] - 2 * (at / step))
     for word in max(clue, 0)..min(clue + clue_words, fit_records * size) {
-      if checker.is_spoiled(records, word / size, word % size) { return word / size }
+      if checker.word_has_fault(records, word / size, word % size) { return word / size }
     }
   }
 
-  // A doubt that was quick to find makes no clue, since following it would take longer.
-  doubt = try last_doubt(checker, bytes, at)
-  effort = (fit_records - 1 - doubt.record) * size + doubt.effort
+  // A fault that was quick to find makes no clue, since following it would take longer.
+  fault = try last_fault(checker, bytes, at)
+  effort = (fit_records - 1 - fault.record) * size + fault.effort
   if effort > 2 * clue_words {
-    @words[at % step] = 2 * (at / step) + doubt.record * size + doubt.word
+    @words[at % step] = 2 * (at / step) + fault.record * size + fault.word
     @is_empty = false
   }
 
-  doubt.record
+  fault.record
 }
 
 // Returns the fits that are less than two records from the start of `bytes`.
@@ -129,7 +130,7 @@ fn fits_in(checker: Checker, bytes: [u8]) -> List<Size> {
 
   var fits = List<Size>(), clues = Clues {}
   for at in 0..min(checker.pair_bytes(), bytes.size - fit_bytes(checker) + 1) {
-    if clues.doubtful_record(checker, bytes, at) is none { fits.push(at) }
+    if clues.faulty_record(checker, bytes, at) is none { fits.push(at) }
   }
 
   fits
@@ -140,7 +141,7 @@ type Verdict = local(Size) | slipped | unclear
 
 // `bytes` starts with the first fit after some damage, `distance` bytes after the latest restart.
 fn judge(checker: Checker, bytes: [u8], distance: Size) -> Verdict {
-  require last_doubt(checker, bytes, 0) is none
+  require last_fault(checker, bytes, 0) is none
 
   spec near = pair_size(checker)
 
@@ -169,14 +170,14 @@ fn judge(checker: Checker, bytes: [u8], distance: Size) -> Verdict {
 
   count = min(checker.pair_bytes(), bytes.size - fit_bytes(checker) + 1)
   for at in 0..count {
-    if is_whole_records(checker, distance + at) and last_doubt(checker, bytes, at) is none {
+    if is_whole_records(checker, distance + at) and last_fault(checker, bytes, at) is none {
       return :local(at)
     }
   }
 
   var clues = Clues {}
   for at in 0..count {
-    if not is_whole_records(checker, at) and clues.doubtful_record(checker, bytes, at) is none {
+    if not is_whole_records(checker, at) and clues.faulty_record(checker, bytes, at) is none {
       return :unclear
     }
   }
@@ -214,7 +215,7 @@ fn Searcher.search_part(edit self, start: Size, end: Size, edit found: Found) {
   }
 }
 
-// Reads records from `from`, and returns the byte where enough in a row first have doubts. It
+// Reads records from `from`, and returns the byte where enough in a row first have faults. It
 // leaves out the last record or two, since no fit could follow damage that reaches those.
 fn Searcher.find_damage(edit self, from: Size, end: Size) -> Size? {
   (pair_bytes, size) = (@checker.pair_bytes(), @checker.format.layout.record_words())
@@ -234,7 +235,7 @@ fn Searcher.find_damage(edit self, from: Size, end: Size) -> Size? {
   none
 }
 
-// Bytes that are whole pairs apart share their records. So one doubtful record also rules out the
+// Bytes that are whole pairs apart share their records. So one faulty record also rules out the
 // later bytes whose records would include it, and in noise three bytes of four aren't tried.
 fn Searcher.find_fit(edit self, from: Size, end: Size) -> Size? {
   (pair_bytes, last) = (@checker.pair_bytes(), end - fit_bytes(@checker))
@@ -247,7 +248,7 @@ fn Searcher.find_fit(edit self, from: Size, end: Size) -> Size? {
       if skip > 0 {
         skip -= 1
       } else {
-        record = clues.doubtful_record(@checker, bytes, offset) else return start + offset
+        record = clues.faulty_record(@checker, bytes, offset) else return start + offset
         skip = u8(record / 2)
       }
     }

@@ -13,14 +13,14 @@ fn Found.listed(self, format: Format, packing: Packing) -> Listed {
   Listed { restarts: @restarts, unclear: @unclear.map(place => place.fits(format, packing)) }
 }
 
-// These three follow README.md's words, and ask the plain version of `read` for the doubts.
+// These three follow README.md's words, and ask the plain version of `read` for the faults.
 fn is_plain_fit(packing: Packing, bytes: [u8], format: Format, at: Int) -> Bool {
   size = packing.size_of(8 * format.layout.record_words())
   if at + size > bytes.size { return false }
 
   // Trying a pair of records first only saves time.
   [size / 4, size].all(length => {
-    plain.doubts_but_scrambling(packing, bytes[at..][..length], format).sum() == 0
+    plain.fault_counts(packing, bytes[at..][..length], format).sum() == 0
   })
 }
 
@@ -33,9 +33,9 @@ fn is_plainly_in_step(packing: Packing, format: Format, a: Int, b: Int) -> Bool 
 fn plain_search(packing: Packing, bytes: [u8], format: Format, start: Size, edit found: Listed) {
   record_bits = 4 * packing.pair_bytes * format.layout.record_words()
   var latest = start, record = 0
-  var doubts = plain.doubts_but_scrambling(packing, bytes[latest..], format)
-  while record + 4 <= doubts.size {
-    if doubts[record..][..4].has(0) {
+  var faults = plain.fault_counts(packing, bytes[latest..], format)
+  while record + 4 <= faults.size {
+    if faults[record..][..4].has(0) {
       record += 1
       continue
     }
@@ -52,7 +52,7 @@ fn plain_search(packing: Packing, bytes: [u8], format: Format, start: Size, edit
     } else if fits.all(a => fits.all(b => is_plainly_in_step(packing, format, a, b))) {
       found.restarts.push(first)
       (latest, record) = (first, 0)
-      doubts = plain.doubts_but_scrambling(packing, bytes[latest..], format)
+      faults = plain.fault_counts(packing, bytes[latest..], format)
     } else {
       found.unclear.push(fits)
       return
@@ -139,12 +139,12 @@ test "a fit needs eight whole records, inside its part" {
   expect staff_restarts(packing, nine, [eight.size - 1]) == [eight.size - 1]
 }
 
-test "it takes four doubtful records to start a search, and a restart's doubt doesn't count" {
-  // Every word's third byte is a fit. A record is doubtful if its first byte is 9.
+test "it takes four faulty records to start a search, and a restart's doubt doesn't count" {
+  // Every word's third byte is a fit. A record is faulty if its first byte is 9.
   format = samples.format_of("bits 6", "n unsigned 6 0..1\nrest unsigned 30")
-  (doubtful, sound) = ([u8(9), 9, 0, 9, 9, 9], [u8(0), 9, 0, 9, 9, 9])
+  (faulty, sound) = ([u8(9), 9, 0, 9, 9, 9], [u8(0), 9, 0, 9, 9, 9])
   count = each(3, 4)
-  bytes = concat(["X", sound, doubtful.repeat(count), sound, doubtful.repeat(3), sound.repeat(4)])
+  bytes = concat(["X", sound, faulty.repeat(count), sound, faulty.repeat(3), sound.repeat(4)])
   expected: List<Size> = if count == 3 { [1] } else { [1, 9] }
   expect search(:held(bytes), format, :six, [1]) == Found { restarts: expected }
 }

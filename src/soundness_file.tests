@@ -4,7 +4,7 @@ import ./packing { Packing }
 import ./plain
 import ./samples { Recipe }
 
-fn surveyed(
+fn checked(
   packing: Packing,
   bytes: [u8],
   restarts: [Size],
@@ -12,7 +12,7 @@ fn surveyed(
   piece_bytes: Size = 100,
 ) -> Bool {
   input = Input.held(copy bytes)
-  is_sound(input, format, Parts(input, format, packing, restarts), piece_bytes)
+  is_file_sound(input, format, Parts(input, format, packing, restarts), piece_bytes)
 }
 
 // Copies of the recipe's sound records, and then any one of its records among them.
@@ -31,8 +31,8 @@ fn nearly_sound(recipe: Recipe) -> (Format, List<u8>) {
 test "a file is sound just if the plain version says so" (recipe: Recipe, is_in_parts: Bool) {
   (format, bytes) = nearly_sound(recipe)
   restarts = if is_in_parts { recipe.restarts(format, bytes.size) } else { [] }
-  expect surveyed(recipe.packing, bytes, restarts, format, recipe.piece_bytes)
-    == plain.is_sound(recipe.packing, bytes, restarts, format)
+  expect checked(recipe.packing, bytes, restarts, format, recipe.piece_bytes)
+    == plain.is_file_sound(recipe.packing, bytes, restarts, format)
 }
 
 test "one doubt of any kind counts, wherever it is, unless its record is cut" {
@@ -51,17 +51,17 @@ test "one doubt of any kind counts, wherever it is, unless its record is cut" {
   var words = List.filled(2 * 601, 0)
   (words[2 * at], words[2 * at + 1]) = (first, second)
   bytes = model.packed(packing, words.flat_map(word => model.bits_of(word, 36)))
-  expect surveyed(packing, bytes, [], format, 3100) == not is_doubtful
-  expect surveyed(packing, bytes[..bytes.size - 1], [], format) == (not is_doubtful or at == 600)
+  expect checked(packing, bytes, [], format, 3100) == not is_doubtful
+  expect checked(packing, bytes[..bytes.size - 1], [], format) == (not is_doubtful or at == 600)
 }
 
 test "a file needs a whole record in one of its parts, and a restart is no doubt" {
   (packing, format) = (each(Packing.all), samples.format_of("bits 6\n0 space", "a text 18"))
   size = packing.size_of(3)
   bytes = List.filled(size + 1, u8(0))
-  expect not surveyed(packing, [], [], format)
-  expect not surveyed(packing, bytes[..size - 1], [], format)
-  expect surveyed(packing, bytes[..size], [], format)
-  expect surveyed(packing, bytes, [1], format)
-  expect not surveyed(packing, bytes, [2], format)
+  expect not checked(packing, [], [], format)
+  expect not checked(packing, bytes[..size - 1], [], format)
+  expect checked(packing, bytes[..size], [], format)
+  expect checked(packing, bytes, [1], format)
+  expect not checked(packing, bytes, [2], format)
 }

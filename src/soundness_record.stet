@@ -1,5 +1,15 @@
-// Says whether a record has doubts, without writing it. Most of those that a search tries are
-// noise, so this unpacks a word only when it's needed, and stops at the first doubt.
+// The bottom layer of the check of soundness, which judges one whole record without writing it.
+// soundness_tile.stet spares it most records, and soundness_file.stet applies both to a file.
+//
+// - A *doubt* is anything that the report has a line for.
+// - A *fault* is one of three kinds of doubt: a number out of range, an unused bit that's set, or
+//   an unknown character.
+// - A record is *intact* if it has no fault. The search for restarts asks only that.
+// - A record is *sound* if it's intact and its text doesn't look scrambled. So it has no doubt,
+//   unless for a restart.
+//
+// Most records that a search tries are noise, so this unpacks a word only when it's needed, and
+// stops at the first fault.
 import ./format { Format }
 import ./glyphs { Glyphs }
 import ./layout { Number }
@@ -55,20 +65,20 @@ pub fn Checker.new(packing: Packing, format: Format) -> Checker {
 pub fn Checker.pair_bytes(self) -> Size { @format.pair_bytes(@packing) }
 
 // Reads `bytes` as a file of its own, which has to have the whole record.
-pub fn Checker.is_sound(self, bytes: [u8], record: Size) -> Bool {
+pub fn Checker.is_record_sound(self, bytes: [u8], record: Size) -> Bool {
   @is_intact(bytes, record) and not @looks_scrambled(bytes, record)
 }
 
-// A record is *intact* if it has no doubt but scrambled text, which a formula can have undamaged.
+// This leaves out scrambled text, since an undamaged formula can look scrambled.
 pub fn Checker.is_intact(self, bytes: [u8], record: Size) -> Bool {
-  @find_doubt(bytes, record) is none
+  @find_fault(bytes, record) is none
 }
 
 // `effort` is about how many words were read before this one.
-pub data Doubt { record: Size, word: Size, effort: Size }
+pub data Fault { record: Size, word: Size, effort: Size }
 
-// Returns a doubt that keeps a record from being intact.
-pub inline fn Checker.find_doubt(self, bytes: [u8], record: Size) -> Doubt? {
+// Returns one of a record's faults, or none if it's intact.
+pub inline fn Checker.find_fault(self, bytes: [u8], record: Size) -> Fault? {
   // An intact record has no number out of range, and none of the layout's unused bits set.
   spec start = record * @format.layout.record_words()
   claim every field in @format.layout.fields {
@@ -83,9 +93,9 @@ pub inline fn Checker.find_doubt(self, bytes: [u8], record: Size) -> Doubt? {
     result is not none or (word_at(@packing, bytes, start + word) & mask) == 0
   }
 
-  // So one spoiled word is enough to rule a record out.
+  // So one such word is enough to rule a record out.
   claim every word in 0..@format.layout.record_words() {
-    result is not none or not @is_spoiled(bytes, record, word)
+    result is not none or not @word_has_fault(bytes, record, word)
   }
 
   layout = @format.layout
@@ -93,7 +103,7 @@ pub inline fn Checker.find_doubt(self, bytes: [u8], record: Size) -> Doubt? {
   for number in @numbers_with_ranges {
     raw = number.span.bits_of(words.one(@packing, bytes, first + number.span.word))
     if not number.allows(number.notation.decode(raw, number.span.width)) {
-      return Doubt { record, word: number.span.word, effort: 0 }
+      return Fault { record, word: number.span.word, effort: 0 }
     }
   }
 
@@ -102,22 +112,23 @@ pub inline fn Checker.find_doubt(self, bytes: [u8], record: Size) -> Doubt? {
   for at in reverse @words_with_unused_bits {
     word = words.one(@packing, bytes, first + at)
     if (word & layout.unused[at]) != 0 or (word & stray_flag) != 0 {
-      return Doubt { record, word: at, effort }
+      return Fault { record, word: at, effort }
     }
 
     effort += 1
   }
 
   for at in reverse 0..layout.record_words() {
-    if @is_spoiled(bytes, record, at) { return Doubt { record, word: at, effort } }
+    if @word_has_fault(bytes, record, at) { return Fault { record, word: at, effort } }
     effort += 1
   }
 
   none
 }
 
-// Says whether one of a record's words has an unused bit set or an unknown character.
-pub inline fn Checker.is_spoiled(self, bytes: [u8], record: Size, at: Size) -> Bool {
+// Says whether one of a record's words has an unused bit set or an unknown character. It doesn't
+// look at the ranges of numbers.
+pub inline fn Checker.word_has_fault(self, bytes: [u8], record: Size, at: Size) -> Bool {
   word = words.one(@packing, bytes, record * @format.layout.record_words() + at)
   if (word & (@format.layout.unused[at] | stray_flag)) != 0 { return true }
 

@@ -1,18 +1,19 @@
-// Says whether a whole file is sound under a packing. A wrong packing usually has a doubt in its
-// first few records, so this stops at the first that any core finds.
+// The top layer of the check of soundness, which judges a whole file under one packing. A wrong
+// packing usually has an unsound record near the start, so this stops at the first that any core
+// finds. soundness_record.stet defines the terms.
 import cores
 import ./format { Format }
 import ./input { Input, Window }
 import ./job
 import ./parts { PartPieces, Parts }
-import ./screen { Screen }
-import ./soundness { Checker }
+import ./soundness_record { Checker }
+import ./soundness_tile { Screen }
 import ./tile { Tile }
 
-type Doubtful {}
+type Unsound {}
 
-// It's sound if its parts have a whole record, and none of those has any doubt but a restart's own.
-pub fn is_sound(
+// A file is sound if its parts have at least one whole record, and all such records are sound.
+pub fn is_file_sound(
   input: Input,
   format: Format,
   parts: Parts,
@@ -31,9 +32,9 @@ pub fn is_sound(
       piece = pieces.piece(index)
       window.load(input, piece.start(), piece.end())
       bytes = window.between(piece.start(), piece.end())
-      if has_doubt(checker, screen, bytes, edit tile) { fail Doubtful {} }
+      if has_unsound_record(checker, screen, bytes, edit tile) { fail Unsound {} }
     }
-  }) catch Doubtful(_) {
+  }) catch Unsound(_) {
     return false
   }
 
@@ -44,13 +45,15 @@ fn whole_records(checker: Checker, size: Size) -> Size {
   checker.packing.whole_words(size) / checker.format.layout.record_words()
 }
 
-fn has_doubt(checker: Checker, screen: Screen, bytes: [u8], edit tile: Tile) -> Bool {
+fn has_unsound_record(checker: Checker, screen: Screen, bytes: [u8], edit tile: Tile) -> Bool {
   (packing, count) = (checker.packing, whole_records(checker, bytes.size))
   for first in 0..count by tile.capacity() {
     tile.fill(packing, bytes[packing.start_of(first * tile.record_words)..])
     suspects = screen.suspects(tile)
     for at in 0..min(count - first, tile.capacity()) {
-      if suspects[at / 8][at % 8] != 0 and not checker.is_sound(bytes, first + at) { return true }
+      if suspects[at / 8][at % 8] != 0 and not checker.is_record_sound(bytes, first + at) {
+        return true
+      }
     }
   }
 

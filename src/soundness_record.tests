@@ -9,10 +9,10 @@ test "at any byte, a record is sound just if the plain version finds no doubt" (
     if at % size > 1 { continue }
 
     pair = bytes[at..][..size]
-    expect [checker.is_sound(pair, 0), checker.is_sound(bytes[at..], 1)][..]
+    expect [checker.is_record_sound(pair, 0), checker.is_record_sound(bytes[at..], 1)][..]
       == plain.doubt_counts(recipe.packing, pair, format).map(doubts => doubts == 0)
     expect [checker.is_intact(pair, 0), checker.is_intact(bytes[at..], 1)][..]
-      == plain.doubts_but_scrambling(recipe.packing, pair, format).map(doubts => doubts == 0)
+      == plain.fault_counts(recipe.packing, pair, format).map(faults => faults == 0)
   }
 }
 
@@ -25,5 +25,5 @@ test "symbols are a doubt only if there are enough of them, and enough kinds" {
   )
 
   checker = Checker(:nine, samples.format_of(samples.sixbit_table, "a text 24"))
-  expect checker.is_sound(model.packed(:nine, sixbit(text, 24)), 0) == is_sound
+  expect checker.is_record_sound(model.packed(:nine, sixbit(text, 24)), 0) == is_sound
 }

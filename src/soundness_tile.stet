@@ -1,4 +1,5 @@
-// Clears most of a tile's sound records with vector instructions, and leaves the rest as suspects.
+// The middle layer of the check of soundness, which is only for speed. It clears most of a tile's
+// sound records with vector instructions, and leaves the rest to soundness_record.stet as suspects.
 import ./characters { Lookup }
 import ./charset { CodeBits, is_symbol }
 import ./format { Format }
@@ -13,7 +14,7 @@ const symbol_mark: u8 = 1
 const letter_mark: u8 = 8  // or a digit's
 const unknown_mark: u8 = 0x80
 
-// A row for each group. A lane is zero only if its record has no doubt.
+// A row for each group. A lane is zero only if its record is sound.
 pub type Suspects = [Row; max_groups]
 
 pub type Screen { format: read Format, marks: Lookup }
