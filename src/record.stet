@@ -3,36 +3,25 @@ part proofs/record
 
 import ./charset { Charset, CodeBits }
 import ./format { Format }
-import ./glyphs { Glyphs, mark_leading_quote, space_weight, special, symbol_weight }
+import ./glyphs { Glyphs, mark_leading_quote, special }
 import ./job { Page }
 import ./lanes { each_byte }
 import ./layout { Number, Span }
 import ./meaning
 import ./number { in_octal, octal_digit }
 import ./packing { word_bits }
+import ./scrambling { TextTally }
 import ./source { Source, digits_of }
 import ./words { stray_flag }
 
 // Ends a field that the end of the file cuts short.
 const cut_mark = "\{cut}"
 
-// Text looks scrambled if over a third of it, apart from spaces, is symbols of this many kinds or
-// more. Asking for several kinds lets a ruled line or a date through.
-pub const scrambled_kinds = 5
-
 // `words` has a whole record's worth, even if the file ends sooner.
 pub data Record { source: read Source, index: Int, words: [u64] }
 
 // What has been found in a record so far.
-pub type Counts {
-  doubts: Int = 0,
-  symbols: Int = 0,
-  non_spaces: Int = 0,  // known characters, including the symbols
-
-  // The kinds of symbol. Of the special ones, only as many are kept as could matter.
-  symbol_bits: u32 = 0,
-  special_symbols: List<Char> = [],
-}
+type Counts { doubts: Int = 0, text: TextTally = TextTally() }
 
 // Adds the record's row to the page, and a line of the report for each doubt. Returns their number.
 pub fn Record.write(self, format: Format, glyphs: Glyphs, edit page: Page) -> Int {
@@ -263,7 +252,7 @@ fn Record.write_text(
   bits = charset.bits
   for at, run in runs {
     if @is_present(run)
-        and write_ascii_run(@words[run.word], run, bits, glyphs, edit page.rows, edit counts) {
+        and write_ascii_run(@words[run.word], run, bits, glyphs, edit page.rows, edit counts.text) {
       proof known_characters_have_no_lines(self, name, run, bits, glyphs, run.width / bits)
     } else if not @write_run(name, run, charset, glyphs, edit page, edit counts) {
       proof nothing_follows_a_cut_run(self, name, runs, bits, glyphs, at, runs.size)
@@ -311,7 +300,7 @@ inline fn Record.write_run(
     prove code == run.code(@word(run), bits, index)
     page.rows.extend(glyphs.spellings[code])
     if charset.chars[code] is some(char) {
-      counts.add(glyphs, code, char)
+      counts.text.add(glyphs, code, char)
     } else {
       @begin_doubt(span.word, span.bit, edit page.report, edit counts)
       page.report.extend("unknown character ")
@@ -330,7 +319,7 @@ inline fn write_ascii_run(
   bits: CodeBits,
   glyphs: Glyphs,
   edit rows: List<u8>,
-  edit counts: Counts,
+  edit tally: TextTally,
 ) -> Bool {
   proved require run.width % bits == 0
 
@@ -364,31 +353,8 @@ inline fn write_ascii_run(
 
   rows.put_be64(text <<% (64 - 8 * length))
   rows.truncate(rows.size - 8 + length)
-
-  // A space's weight has one bit set, and a symbol's has that one and another.
-  symbols = (weights & (each_byte * (symbol_weight - space_weight))).count_ones()
-  counts.symbols += symbols
-  counts.non_spaces += length - (weights.count_ones() - 2 * symbols)
-  counts.symbol_bits |= symbol_bits
+  tally.add_ascii(length, weights, symbol_bits)
   true
-}
-
-pub fn Counts.new() -> Counts { Counts {} }
-
-pub fn Counts.looks_scrambled(self) -> Bool {
-  3 * @symbols > @non_spaces
-    and @symbol_bits.count_ones() + @special_symbols.size >= scrambled_kinds
-}
-
-pub fn Counts.add(edit self, glyphs: Glyphs, code: Int, char: Char) {
-  @non_spaces += Int(glyphs.weights[code] != space_weight)
-  if glyphs.weights[code] != symbol_weight { return }
-
-  @symbols += 1
-  @symbol_bits |= glyphs.symbol_bits[code]
-  if glyphs.bytes[code] == special and @special_symbols.size < scrambled_kinds {
-    @special_symbols.push_unique(char)
-  }
 }
 
 fn Record.write_number(self, name: Str, number: Number, edit page: Page, edit counts: Counts) {
@@ -441,10 +407,10 @@ fn write_octal(number: u64, digits: Int, edit out: List<u8>) {
 fn Record.check_scrambling(self, edit report: List<u8>, edit counts: Counts) {
   claim (old report).is_prefix_of(report) and counts.doubts >= old counts.doubts
 
-  if counts.looks_scrambled() {
+  if counts.text.looks_scrambled() {
     @begin_doubt(0, 0, edit report, edit counts)
     report.extend("the text looks scrambled: ")
-    report.extend("{counts.symbols} of its {counts.non_spaces} characters are symbols\n")
+    report.extend("{counts.text.symbols} of its {counts.text.non_spaces} characters are symbols\n")
   }
 }
 

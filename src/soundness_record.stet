@@ -15,7 +15,7 @@ import ./glyphs { Glyphs }
 import ./layout { Number }
 import ./meaning { word_at }
 import ./packing { Packing, word_bits }
-import ./record { Counts }
+import ./scrambling { TextTally }
 import ./words { stray_flag }
 
 pub type Checker {
@@ -144,15 +144,15 @@ pub inline fn Checker.word_has_fault(self, bytes: [u8], record: Size, at: Size) 
 
 fn Checker.looks_scrambled(self, bytes: [u8], record: Size) -> Bool {
   (bits, first) = (@format.charset.bits, record * @format.layout.record_words())
-  var counts = Counts()
+  var tally = TextTally()
   for run in @format.layout.runs {
     var rest = words.one(@packing, bytes, first + run.word) <<% (64 - word_bits + run.bit)
     for _ in 0..run.width by bits {
       code = Int(rest >> (64 - bits))
-      counts.add(@glyphs, code, @format.charset.chars[code] else panic("the record is intact"))
+      tally.add(@glyphs, code, @format.charset.chars[code] else panic("the record is intact"))
       rest <<%= bits
     }
   }
 
-  counts.looks_scrambled()
+  tally.looks_scrambled()
 }

@@ -5,7 +5,7 @@ import ./charset { CodeBits, is_symbol }
 import ./format { Format }
 import ./lanes { Row, each_byte, row_by, row_of }
 import ./layout { Number, Range }
-import ./record { scrambled_kinds }
+import ./scrambling { scrambled_kinds }
 import ./tile { Tile, max_groups }
 import ./words { stray_flag }
 
