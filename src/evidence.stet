@@ -104,19 +104,19 @@ pub fn Scorer.new_tile(self) -> Tile { Tile(@format.layout.record_words()) }
 
 // Reads all that `score` needs, which is a little more than the piece itself.
 pub fn Scorer.load(self, input: Input, from: Size, to: Size, edit window: Window) {
-  window.load(input, max(from - 1, 0), to + @format.pair_bytes(:six))
+  window.load(input, max(from - 1, 0), to + @format.record_pair_bytes(:six))
 }
 
 // Scores a piece of a file. Under each packing, that's the pairs of records that start in it,
 // whichever of that packing's parts they're in.
 pub fn Scorer.score(self, window: Window, from: Size, to: Size, edit tile: Tile) -> Scores {
   Packing.all.map(packing => {
-    pair_bytes = @format.pair_bytes(packing)
+    record_pair_bytes = @format.record_pair_bytes(packing)
     var total = Score { packing }
     for part in @plan.under(packing).parts.between(from, to) {
       origin = part.origin.byte
-      start = origin + max(from - origin, 0).round_up(pair_bytes)
-      end = min(origin + (to - origin).round_up(pair_bytes), part.end())
+      start = origin + max(from - origin, 0).round_up(record_pair_bytes)
+      end = min(origin + (to - origin).round_up(record_pair_bytes), part.end())
       if start >= end { continue }
 
       previous = if start == origin { 0 } else { window.between(start - 1, start)[0] }

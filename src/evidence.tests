@@ -188,7 +188,7 @@ test "wherever card images lose a byte, they aren't taken for a denser packing" 
   (whole, format) = (code.cards(packing), code.format())
   for lost in 0..whole.size by 61 {
     winner = chosen(whole[..lost] + whole[lost + 1..], format) else continue
-    expect winner.pair_bytes >= packing.pair_bytes
+    expect winner.word_pair_bytes >= packing.word_pair_bytes
   }
 }
 

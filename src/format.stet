@@ -6,6 +6,6 @@ import ./packing { Packing }
 pub data Format { charset: Charset, layout: Layout } where layout.code_bits == charset.bits
 
 // Returns the size of two records. Unlike one, they're sure to start and end on a byte.
-pub fn Format.pair_bytes(self, packing: Packing) -> Size {
+pub fn Format.record_pair_bytes(self, packing: Packing) -> Size {
   packing.size_of(2 * @layout.record_words())
 }

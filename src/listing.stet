@@ -20,7 +20,7 @@ pub const second_vector = 8 * line_bytes - 64
 
 // Its work and its tally count the doubtful words, in a piece and in all.
 pub type Listing { packing: Packing, pieces: Pieces }
-  claim @pieces.piece_size % @packing.pair_bytes == 0
+  claim @pieces.piece_size % @packing.word_pair_bytes == 0
 
 // A listing is over twice the size of its file, so the pieces are smaller than usual.
 pub fn Listing.new(

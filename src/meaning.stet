@@ -130,13 +130,13 @@ pub spec fn word_at(packing: Packing, bytes: [u8], word: Int) -> u64 {
 }
 
 // Two words take this many bytes.
-pub spec fn pair_size(packing: Packing) -> Int { first_byte(packing, 2) }
+pub spec fn word_pair_size(packing: Packing) -> Int { first_byte(packing, 2) }
 
 // One of the bytes that hold a pair of words, with its unused bits clear.
 pub spec fn byte_of_pair(packing: Packing, even: u64, odd: u64, index: Int) -> u8 {
   opaque
 
-  require 0 <= index < pair_size(packing)
+  require 0 <= index < word_pair_size(packing)
 
   (word, at) = if index < 5 { (even, index) } else { (odd, index - 5) }
   match packing {
@@ -160,12 +160,12 @@ pub spec fn word_or_zero(words: [u64], index: Int) -> u64 {
 pub spec fn packed_byte(packing: Packing, words: [u64], offset: Int) -> u8 {
   require offset >= 0
 
-  even = 2 * (offset / pair_size(packing))
+  even = 2 * (offset / word_pair_size(packing))
   byte_of_pair(
     packing,
     word_or_zero(words, even),
     word_or_zero(words, even + 1),
-    offset % pair_size(packing),
+    offset % word_pair_size(packing),
   )
 }
 

@@ -7,13 +7,14 @@ import ./meaning
 pub const word_bits = 36
 pub const word_mask: u64 = 0xf_ffff_ffff
 
-// `pair_bytes` is the size of two words, and `unused` marks the bits of a window that hold no data.
-pub table Packing | label: Str   | pair_bytes: Int | unused: u64 {
-  nine            | "nine"       | 9               | 0
-  five            | "five"       | 10              | 0x0000_0000_f000_0000
-  five_left       | "five-left"  | 10              | 0x0000_0000_0f00_0000
-  five_right      | "five-right" | 10              | 0xf000_0000_0000_0000
-  six             | "six"        | 12              | 0xc0c0_c0c0_c0c0_0000
+// `word_pair_bytes` is the size of two words, and `unused` marks the bits of a window that hold no
+// data.
+pub table Packing | label: Str   | word_pair_bytes: Int | unused: u64 {
+  nine            | "nine"       | 9                    | 0
+  five            | "five"       | 10                   | 0x0000_0000_f000_0000
+  five_left       | "five-left"  | 10                   | 0x0000_0000_0f00_0000
+  five_right      | "five-right" | 10                   | 0xf000_0000_0000_0000
+  six             | "six"        | 12                   | 0xc0c0_c0c0_c0c0_0000
 }
 
 // Calls `f` with this packing. Each packing gets its own copy of `f`, in which shuffles and shifts
@@ -30,7 +31,7 @@ pub inline fn Packing.as_literal(self, f: fn(Packing)) {
 
 // Marks the bits of a window that are this word's half of its pair's bytes.
 spec fn Packing.share_of_pair(self, is_odd: Bool) -> u64 {
-  bits = @pair_bytes * 8 / 2
+  bits = @word_pair_bytes * 8 / 2
   skipped = if is_odd { bits % 8 } else { 0 }
   ~(u64.max_value() >> bits) >> skipped
 }
@@ -99,22 +100,22 @@ pub proof fn unpacking_returns_the_packed_word(packing: Packing, word: u64, is_o
 pub inline fn Packing.start_of(self, word_index: Int) -> Int {
   claim result == meaning.first_byte(self, word_index)
 
-  word_index * @pair_bytes / 2
+  word_index * @word_pair_bytes / 2
 }
 
 // Returns the number of bytes that it takes to hold this many words.
-pub fn Packing.size_of(self, word_count: Int) -> Int { (word_count * @pair_bytes + 1) / 2 }
+pub fn Packing.size_of(self, word_count: Int) -> Int { (word_count * @word_pair_bytes + 1) / 2 }
 
 // Marks the unused bits of the byte at this offset in a file.
 pub inline fn Packing.unused_in_byte(self, offset: Size) -> u8 {
-  u8.wrap(@unused >> (56 - 8 * (offset % (@pair_bytes / 2))))
+  u8.wrap(@unused >> (56 - 8 * (offset % (@word_pair_bytes / 2))))
 }
 
 // Counts the bits of a word that are in its first `size` bytes.
 pub fn Packing.data_bits_in(self, size: Int, is_odd: Bool) -> Int {
   require 1 <= size <= 8
 
-  spec start = if is_odd { @pair_bytes / 2 } else { 0 }
+  spec start = if is_odd { @word_pair_bytes / 2 } else { 0 }
   claim result == min(meaning.data_bits(self, start + size) - 36 * Int(is_odd), 36)
 
   (@data_mask(is_odd) >> (64 - 8 * size)).count_ones()
@@ -131,7 +132,7 @@ pub fn Packing.whole_words(self, size: Size) -> Size {
   claim @size_of(result) <= size < @size_of(result + 1)
   claim result == meaning.data_bits(self, size) / 36
 
-  size * 2 / @pair_bytes
+  size * 2 / @word_pair_bytes
 }
 
 pub fn Packing.ending(self, bytes: [u8]) -> Ending {

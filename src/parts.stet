@@ -95,7 +95,7 @@ fn count_words(input: Input, packing: Packing, part: Part) -> Int {
 
   claim if succeeds { are_words_of(packing, part.size, result) }
 
-  start = part.size.round_down(packing.pair_bytes)
+  start = part.size.round_down(packing.word_pair_bytes)
   var window = Window()
   window.load(input, part.origin.byte + start, part.end())
   Source(packing, window.between(part.origin.byte + start, part.end()), start).word_count()

@@ -1,6 +1,6 @@
 // The second step in choosing a packing: finds the one whose score is clearly the best, if any is.
 import ./evidence { Score, Scores }
-import ./meaning { pair_size }
+import ./meaning { word_pair_size }
 import ./packing { Packing }
 
 // Eight points are one bit of evidence, so this lead is odds of about 30 million to one.
@@ -46,11 +46,11 @@ pub type Ranking { pub readonly scores: Scores, pub readonly leader: Packing? }
 
 // Compares points for each word, since a denser packing finds more words in the same file.
 spec fn reads_better(score: Score, rival: Score) -> Bool {
-  score.text * pair_size(score.packing) > rival.text * pair_size(rival.packing)
+  score.text * word_pair_size(score.packing) > rival.text * word_pair_size(rival.packing)
 }
 
 spec fn is_denser(score: Score, rival: Score) -> Bool {
-  pair_size(score.packing) < pair_size(rival.packing)
+  word_pair_size(score.packing) < word_pair_size(rival.packing)
 }
 
 spec fn points(score: Score) -> Int { score.text + score.unused_bits + score.numbers }
@@ -108,7 +108,7 @@ fn outscores(score: Score, rival: Score) -> Bool {
 
   // A denser packing has fewer unused bits to get wrong, so its lack of strays shows nothing. A
   // lost byte or a tape's parity can sink the right packing, and then only its text speaks for it.
-  if score.packing.pair_bytes < rival.packing.pair_bytes {
+  if score.packing.word_pair_bytes < rival.packing.word_pair_bytes {
     return has_lead and is_far_behind and text_quality(score) >= text_quality(rival)
   }
 
@@ -117,4 +117,4 @@ fn outscores(score: Score, rival: Score) -> Bool {
 }
 
 // This is in proportion to the points for each word, of which a denser packing finds more.
-fn text_quality(score: Score) -> i128 { i128(score.text) * score.packing.pair_bytes }
+fn text_quality(score: Score) -> i128 { i128(score.text) * score.packing.word_pair_bytes }

@@ -29,7 +29,7 @@ pub type Recovery {
   claim @glyphs.chars == @format.charset.chars
 
   // A piece is a whole number of pairs of records, so that the next starts on a byte.
-  claim @pieces.piece_size % max(@packing.pair_bytes * @format.layout.record_words(), 1) == 0
+  claim @pieces.piece_size % max(@packing.word_pair_bytes * @format.layout.record_words(), 1) == 0
 
 pub fn Recovery.new(
   plan: PackingPlan,
@@ -41,7 +41,7 @@ pub fn Recovery.new(
   claim result.packing == plan.parts.packing
 
   parts = plan.parts
-  piece_size = piece_bytes.round_up(format.pair_bytes(parts.packing))
+  piece_size = piece_bytes.round_up(format.record_pair_bytes(parts.packing))
   Recovery {
     packing: parts.packing,
     format,
@@ -124,11 +124,11 @@ pub proof fn a_piece_starts_with_the_next_record(
   record_words: layout.RecordWords,
 ) {
   require next.packing == piece.packing, next.start == piece.start + piece.bytes.size
-  require next.start % (next.packing.pair_bytes * record_words) == 0
+  require next.start % (next.packing.word_pair_bytes * record_words) == 0
 
   claim first_record_in(next, record_words) == records_in(piece, record_words)
 
-  pairs = next.start / (next.packing.pair_bytes * record_words)
+  pairs = next.start / (next.packing.word_pair_bytes * record_words)
   prove next.first_word() == 2 * pairs * record_words
   prove piece.word_count() == next.first_word()
 }

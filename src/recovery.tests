@@ -144,7 +144,7 @@ test "positions are right as they gain digits, however far into a file they are"
   for boundary in [10_000, 10_000_000, 20_000_000, 100_000_000_000, 1 << 39, 10.pow(15)] {
     // First a byte's offset crosses the boundary, then a record's number, and then neither.
     for offset in [boundary - 40, packing.start_of(boundary) - 40, boundary + 40] {
-      source = Source(packing, bytes, offset.round_down(packing.pair_bytes))
+      source = Source(packing, bytes, offset.round_down(packing.word_pair_bytes))
       var scratch = work.new_work(), page = Page {}
       work.write_records(source, edit scratch, edit page)
       expect page.rows.utf8_lossy().lines()[..] == plain.recover(source, format).rows.lines()[1..]
@@ -308,7 +308,7 @@ test "a CSV reader finds a row for each record and a column for each field" (
   format = awkward_format(bits, [1] + sizes.first_items(4), edit rng)
   words = format.layout.unused.repeat(20).map(unused => rng.below(1 << 36) & ~Int(unused))
   whole = model.packed(packing, words.flat_map(word => model.bits_of(word, 36)))
-  bytes = whole[..whole.size - rng.below(format.pair_bytes(packing) / 2 - 1)]
+  bytes = whole[..whole.size - rng.below(format.record_pair_bytes(packing) / 2 - 1)]
 
   output = recovered(packing, bytes, format, 100)
   rows = csv_rows(output.rows)

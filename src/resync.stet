@@ -44,30 +44,31 @@ pub fn search(
   found
 }
 
-fn fit_bytes(checker: Checker) -> Size { fit_records / 2 * checker.pair_bytes() }
+fn fit_bytes(checker: Checker) -> Size { fit_records / 2 * checker.record_pair_bytes() }
 
-spec fn pair_size(checker: Checker) -> Int {
+// Two records take this many bytes.
+spec fn record_pair_size(checker: Checker) -> Int {
   meaning.first_byte(checker.packing, 2 * checker.format.layout.record_words())
 }
 
-// Eight records are four pairs.
+// Eight records are four pairs of them.
 spec fn is_fit(checker: Checker, bytes: [u8], at: Int) -> Bool {
-  end = at + 4 * pair_size(checker)
+  end = at + 4 * record_pair_size(checker)
   0 <= at <= end <= bytes.size
     and every record in 0..8 { checker.is_intact(bytes[at..end], record) }
 }
 
 // Two bytes are *in step* if they're a whole number of records apart.
 spec fn are_in_step(checker: Checker, a: Int, b: Int) -> Bool {
-  record_bits = 4 * pair_size(checker)
+  record_bits = 4 * record_pair_size(checker)
   record_bits > 0 and 8 * (a - b) % record_bits == 0
 }
 
-// A record of `nine` may end in the middle of a byte, so this goes by the size of a pair.
+// A record of `nine` may end in the middle of a byte, so this goes by the size of two.
 fn is_whole_records(checker: Checker, distance: Int) -> Bool {
   claim result == are_in_step(checker, distance, 0)
 
-  2 * distance % checker.pair_bytes() == 0
+  2 * distance % checker.record_pair_bytes() == 0
 }
 
 // Returns a fault in the last of the records that keep a byte from being a fit, or none if it is
@@ -102,7 +103,7 @@ inline fn Clues.faulty_record(edit self, checker: Checker, bytes: [u8], at: Size
 
   claim (result is none) == is_fit(checker, bytes, at)
 
-  (size, step) = (checker.format.layout.record_words(), checker.packing.pair_bytes)
+  (size, step) = (checker.format.layout.record_words(), checker.packing.word_pair_bytes)
   if not @is_empty {
     (records, clue) = (bytes[at..at + fit_bytes(checker)], @words[at % step] - 2 * (at / step))
     for word in max(clue, 0)..min(clue + clue_words, fit_records * size) {
@@ -123,13 +124,16 @@ inline fn Clues.faulty_record(edit self, checker: Checker, bytes: [u8], at: Size
 
 // Returns the fits that are less than two records from the start of `bytes`.
 fn fits_in(checker: Checker, bytes: [u8]) -> List<Size> {
-  claim every at in result { at < pair_size(checker) and is_fit(checker, bytes, at) }
-  claim every at in 0..pair_size(checker) {
+  claim every at in result {
+    at < record_pair_size(checker) and is_fit(checker, bytes, at)
+  }
+
+  claim every at in 0..record_pair_size(checker) {
     if is_fit(checker, bytes, at) { result.has(at) }
   }
 
   var fits = List<Size>(), clues = Clues {}
-  for at in 0..min(checker.pair_bytes(), bytes.size - fit_bytes(checker) + 1) {
+  for at in 0..min(checker.record_pair_bytes(), bytes.size - fit_bytes(checker) + 1) {
     if clues.faulty_record(checker, bytes, at) is none { fits.push(at) }
   }
 
@@ -143,7 +147,7 @@ type Verdict = local(Size) | slipped | unclear
 fn judge(checker: Checker, bytes: [u8], distance: Size) -> Verdict {
   require last_fault(checker, bytes, 0) is none
 
-  spec near = pair_size(checker)
+  spec near = record_pair_size(checker)
 
   // A restart is made only at a fit, and never if a fit that's near it is out of step with it.
   claim if result is :slipped {
@@ -168,7 +172,7 @@ fn judge(checker: Checker, bytes: [u8], distance: Size) -> Verdict {
     }
   }
 
-  count = min(checker.pair_bytes(), bytes.size - fit_bytes(checker) + 1)
+  count = min(checker.record_pair_bytes(), bytes.size - fit_bytes(checker) + 1)
   for at in 0..count {
     if is_whole_records(checker, distance + at) and last_fault(checker, bytes, at) is none {
       return :local(at)
@@ -198,7 +202,7 @@ fn Searcher.search_part(edit self, start: Size, end: Size, edit found: Found) {
   var latest_restart = start, from = start
   while @find_damage(from, end) is some(damage) {
     first = @find_fit(damage + 1, end) else return
-    to = min(first + @checker.pair_bytes() + fit_bytes(@checker), end)
+    to = min(first + @checker.record_pair_bytes() + fit_bytes(@checker), end)
     @reach(first, to)
     bytes = @window.between(first, to)
     match judge(@checker, bytes, first - latest_restart) {
@@ -218,11 +222,11 @@ fn Searcher.search_part(edit self, start: Size, end: Size, edit found: Found) {
 // Reads records from `from`, and returns the byte where enough in a row first have faults. It
 // leaves out the last record or two, since no fit could follow damage that reaches those.
 fn Searcher.find_damage(edit self, from: Size, end: Size) -> Size? {
-  (pair_bytes, size) = (@checker.pair_bytes(), @checker.format.layout.record_words())
+  (record_pair_bytes, size) = (@checker.record_pair_bytes(), @checker.format.layout.record_words())
   var in_a_row = 0
-  for pair in 0..(end - from) / pair_bytes {
-    at = from + pair * pair_bytes
-    @reach(at, at + pair_bytes)
+  for pair in 0..(end - from) / record_pair_bytes {
+    at = from + pair * record_pair_bytes
+    @reach(at, at + record_pair_bytes)
     bytes = @window.between(at, end)
     for half in 0..2 {
       in_a_row = if @checker.is_intact(bytes, half) { 0 } else { in_a_row + 1 }
@@ -235,16 +239,17 @@ fn Searcher.find_damage(edit self, from: Size, end: Size) -> Size? {
   none
 }
 
-// Bytes that are whole pairs apart share their records. So one faulty record also rules out the
-// later bytes whose records would include it, and in noise three bytes of four aren't tried.
+// Bytes that are whole pairs of records apart share their records. So one faulty record also rules
+// out the later bytes whose records would include it, and in noise three bytes of four aren't
+// tried.
 fn Searcher.find_fit(edit self, from: Size, end: Size) -> Size? {
-  (pair_bytes, last) = (@checker.pair_bytes(), end - fit_bytes(@checker))
-  var skips = List.filled(pair_bytes, u8(0))
-  for start in from..last + 1 by pair_bytes {
-    @reach(start, start + pair_bytes + fit_bytes(@checker))
+  (record_pair_bytes, last) = (@checker.record_pair_bytes(), end - fit_bytes(@checker))
+  var skips = List.filled(record_pair_bytes, u8(0))
+  for start in from..last + 1 by record_pair_bytes {
+    @reach(start, start + record_pair_bytes + fit_bytes(@checker))
     bytes = @window.between(start, end)
     var clues = Clues {}
-    for offset, edit skip in skips[..min(pair_bytes, last + 1 - start)] {
+    for offset, edit skip in skips[..min(record_pair_bytes, last + 1 - start)] {
       if skip > 0 {
         skip -= 1
       } else {

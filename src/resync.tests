@@ -25,13 +25,13 @@ fn is_plain_fit(packing: Packing, bytes: [u8], format: Format, at: Int) -> Bool 
 }
 
 fn is_plainly_in_step(packing: Packing, format: Format, a: Int, b: Int) -> Bool {
-  record_bits = 4 * packing.pair_bytes * format.layout.record_words()
+  record_bits = 4 * packing.word_pair_bytes * format.layout.record_words()
   8 * (a - b).abs() % record_bits == 0
 }
 
 // `bytes` ends with the part, which begins at `start`.
 fn plain_search(packing: Packing, bytes: [u8], format: Format, start: Size, edit found: Listed) {
-  record_bits = 4 * packing.pair_bytes * format.layout.record_words()
+  record_bits = 4 * packing.word_pair_bytes * format.layout.record_words()
   var latest = start, record = 0
   var faults = plain.fault_counts(packing, bytes[latest..], format)
   while record + 4 <= faults.size {
@@ -85,9 +85,10 @@ fn Shape.file(self, packing: Packing, records: Int, edit rng: Rng) -> List<u8> {
   model.packed(packing, bits)
 }
 
-fn damage(edit bytes: List<u8>, pair_bytes: Size, edit rng: Rng) {
+fn damage(edit bytes: List<u8>, record_pair_bytes: Size, edit rng: Rng) {
   at = rng.below(bytes.size)
-  size = min(1 + rng.below(if rng.below(2) == 0 { 2 } else { 4 * pair_bytes }), bytes.size - at)
+  size =
+    min(1 + rng.below(if rng.below(2) == 0 { 2 } else { 4 * record_pair_bytes }), bytes.size - at)
   noise = List.filled_by(size, _ => u8(rng.below(256)))
   match rng.below(4) {
     0 | 1 => bytes.remove_range(at, at + size)
@@ -104,7 +105,9 @@ test "the search finds what the plain one does, however much it reads at a time"
     format = shape.format()
     var rng = random.new(seed)
     var bytes = shape.file(packing, 40 + rng.below(20), edit rng)
-    for _ in 0..=rng.below(4) { damage(edit bytes, format.pair_bytes(packing), edit rng) }
+    for _ in 0..=rng.below(4) {
+      damage(edit bytes, format.record_pair_bytes(packing), edit rng)
+    }
 
     var given = List<Size>(), expected = Listed {}, start: Size = 0
     if seed % 3 == 0 { given.push(1 + rng.below(bytes.size - 1)) }

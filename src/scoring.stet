@@ -8,7 +8,7 @@ import ./plan { Plan }
 pub fn score_file(input: Input, format: Format, plan: Plan, piece_bytes: Size) -> Scores {
   claim if succeeds { evidence.has_every_packing(result) }
 
-  size = max(piece_bytes, format.pair_bytes(:six))
+  size = max(piece_bytes, format.record_pair_bytes(:six))
   score_pieces(input, format, plan, size, size)
 }
 
@@ -24,7 +24,7 @@ fn Sampling.scale(self, file_size: Size) -> Size? {
 // Estimates the whole file's scores. Returns none if that wouldn't be much quicker.
 pub fn forecast(input: Input, format: Format, plan: Plan, sampling: Sampling) -> Scores? {
   scale = try sampling.scale(input.size())
-  if format.pair_bytes(:six) > sampling.bytes { return none }
+  if format.record_pair_bytes(:six) > sampling.bytes { return none }
 
   scores = score_pieces(input, format, plan, sampling.bytes, scale * sampling.bytes)
   scores.map(score => score.times(scale))

@@ -22,7 +22,7 @@ pub fn is_file_sound(
   (checker, screen) = (Checker(parts.packing, format), Screen(format))
   if parts.list.all(part => whole_records(checker, part.size) == 0) { return false }
 
-  pieces = PartPieces(parts, piece_bytes.round_up(checker.pair_bytes()))
+  pieces = PartPieces(parts, piece_bytes.round_up(checker.record_pair_bytes()))
   shares = min(cores.count(), pieces.count())
   cores.each(shares, share => {
     var window = Window(), tile = Tile(format.layout.record_words())

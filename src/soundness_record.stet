@@ -62,7 +62,7 @@ pub fn Checker.new(packing: Packing, format: Format) -> Checker {
   Checker { packing, format, glyphs, words_with_unused_bits, numbers_with_ranges, character_ends }
 }
 
-pub fn Checker.pair_bytes(self) -> Size { @format.pair_bytes(@packing) }
+pub fn Checker.record_pair_bytes(self) -> Size { @format.record_pair_bytes(@packing) }
 
 // Reads `bytes` as a file of its own, which has to have the whole record.
 pub fn Checker.is_record_sound(self, bytes: [u8], record: Size) -> Bool {

@@ -4,7 +4,7 @@ import ./samples { Recipe, sixbit }
 
 test "at any byte, a record is sound just if the plain version finds no doubt" (recipe: Recipe) {
   (format, bytes) = recipe.make()
-  (checker, size) = (Checker(recipe.packing, format), format.pair_bytes(recipe.packing))
+  (checker, size) = (Checker(recipe.packing, format), format.record_pair_bytes(recipe.packing))
   for at in 0..=bytes.size - size {
     if at % size > 1 { continue }
 

@@ -21,7 +21,7 @@ pub type Source {
   pub readonly whole_words: Size,
   pub readonly ending: Ending,
 }
-  claim @start % @packing.pair_bytes == 0
+  claim @start % @packing.word_pair_bytes == 0
   claim @whole_words == @first_word() + @packing.whole_words(@bytes.size)
   claim @ending == @packing.ending(@bytes)
 
@@ -52,7 +52,7 @@ pub fn Source.new(
   start: Size = 0,
   origin: Origin = Origin {},
 ) -> Source {
-  require start % packing.pair_bytes == 0
+  require start % packing.word_pair_bytes == 0
 
   claim result.packing == packing and result.bytes == bytes and result.start == start
   claim result.origin == origin
@@ -91,7 +91,7 @@ pub spec fn Source.is_piece_of(self, whole: Source) -> Bool {
     and @packing == whole.packing
     and end <= whole.bytes.size
     and @bytes == whole.bytes[@start..end]
-    and (end == whole.bytes.size or @bytes.size % @packing.pair_bytes == 0)
+    and (end == whole.bytes.size or @bytes.size % @packing.word_pair_bytes == 0)
 }
 
 // Cutting a file changes no word, and doesn't make one look incomplete.
@@ -106,13 +106,13 @@ pub proof fn a_piece_reads_as_the_whole_does(piece: Source, whole: Source) {
 
   claim every i in piece.first_word()..piece.word_count() { piece.word(i) == whole.word(i) }
 
-  count = (2 * piece.bytes.size + piece.packing.pair_bytes - 1) / piece.packing.pair_bytes
+  count = (2 * piece.bytes.size + piece.packing.word_pair_bytes - 1) / piece.packing.word_pair_bytes
   prove piece.first_word() % 2 == 0
     and meaning.first_byte(piece.packing, piece.first_word()) == piece.start
 
   prove piece.word_count() <= piece.first_word() + count
   prove piece.start + piece.bytes.size == min(
-    ((piece.first_word() + count) * meaning.pair_size(piece.packing) + 1) / 2,
+    ((piece.first_word() + count) * meaning.word_pair_size(piece.packing) + 1) / 2,
     whole.bytes.size,
   )
 
@@ -144,7 +144,7 @@ pub proof fn no_bit_is_left_out(source: Source) {
 // Returns the bytes of `count` words, or as many of those bytes as the file has.
 pub fn Source.bytes_of(self, first: Int, count: Int) -> [u8] {
   claim result.size
-    == min(((first + count) * @packing.pair_bytes + 1) / 2, @start + @bytes.size)
+    == min(((first + count) * @packing.word_pair_bytes + 1) / 2, @start + @bytes.size)
       - meaning.first_byte(@packing, first)
   claim if first % 2 == 0 {
     every i in 0..count { meaning.word_at(@packing, result, i) == @word(first + i) }
@@ -195,7 +195,7 @@ pub spec fn Source.stray_remark(self, word: Int) -> [u8] {
 
   size = @bytes.size
   from = (meaning.first_byte(@packing, word) - @start).clamp(0, size)
-  to = (((word + 1) * @packing.pair_bytes + 1) / 2 - @start).clamp(from, size)
+  to = (((word + 1) * @packing.word_pair_bytes + 1) / 2 - @start).clamp(from, size)
   stray_heading.bytes + @bytes[from..to].flat_map(byte => in_hex(byte))
 }
 

@@ -2,7 +2,7 @@
 part proofs/words
 
 import ./lanes { ByteRow, Row, bytes_by, bytes_of, lane_byte, row_by, row_of }
-import ./meaning { byte_at, first_byte, packed_byte, pair_size, word_after, word_at, word_of }
+import ./meaning { byte_at, first_byte, packed_byte, word_pair_size, word_after, word_at, word_of }
 import ./packing { Packing, word_mask }
 
 // This is set above an unpacked word's 36 bits if its packing's unused bits weren't all zero.
@@ -97,7 +97,7 @@ inline fn packed_row(packing: Packing, row: Row) -> ByteRow {
 spec fn owners_byte(packing: Packing, windows: Row, half: Int, k: Int) -> u8 {
   require 0 <= half <= 1, 0 <= k < 64
 
-  word = (2 * k + half) / packing.pair_bytes
+  word = (2 * k + half) / packing.word_pair_bytes
   at = (8 * word + 7 - (k - first_byte(packing, word))) % 64
   lane_byte(windows[at / 8], at % 8)
 }
@@ -110,7 +110,7 @@ inline fn owners_bytes(packing: Packing, windows: Row, half: Int) -> ByteRow {
 
   bytes = bytes_of(windows)
   bytes_by(k => {
-    word = (2 * k + half) / packing.pair_bytes
+    word = (2 * k + half) / packing.word_pair_bytes
     bytes[(8 * word + 7 - (k - packing.start_of(word))) % 64]
   })
 }

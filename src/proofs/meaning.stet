@@ -1,7 +1,7 @@
 part of meaning
 
 proof fn a_pair_keeps_its_data_bits(packing: Packing, bytes: [u8], start: Int, index: Int) {
-  require 0 <= index < pair_size(packing)
+  require 0 <= index < word_pair_size(packing)
 
   claim byte_of_pair(
     packing,
@@ -27,7 +27,7 @@ pub proof fn words_keep_their_data_bits(packing: Packing, bytes: [u8], words: [u
 
   claim packed_byte(packing, words, offset) == (bytes[offset] & data_in_byte(packing, offset))
 
-  even = 2 * (offset / pair_size(packing))
+  even = 2 * (offset / word_pair_size(packing))
   prove (word_or_zero(words, even) & all_36_bits) == (word_at(packing, bytes, even) & all_36_bits)
 
   prove (word_or_zero(words, even + 1) & all_36_bits)
@@ -37,15 +37,20 @@ pub proof fn words_keep_their_data_bits(packing: Packing, bytes: [u8], words: [u
     packing,
     word_or_zero(words, even),
     word_or_zero(words, even + 1),
-    offset % pair_size(packing),
+    offset % word_pair_size(packing),
   )
   only_data_bits_are_packed(
     packing,
     word_at(packing, bytes, even),
     word_at(packing, bytes, even + 1),
-    offset % pair_size(packing),
+    offset % word_pair_size(packing),
   )
-  a_pair_keeps_its_data_bits(packing, bytes, first_byte(packing, even), offset % pair_size(packing))
+  a_pair_keeps_its_data_bits(
+    packing,
+    bytes,
+    first_byte(packing, even),
+    offset % word_pair_size(packing),
+  )
 }
 
 spec fn place_in_word(packing: Packing, is_odd: Bool, byte: Int, bit: Int) -> Int {
@@ -106,7 +111,7 @@ pub proof fn a_part_has_the_same_words(packing: Packing, bytes: [u8], first: Int
 
   require first >= 0, first % 2 == 0, count >= 0, start <= bytes.size
 
-  spec end = min(((first + count) * pair_size(packing) + 1) / 2, bytes.size)
+  spec end = min(((first + count) * word_pair_size(packing) + 1) / 2, bytes.size)
   claim start <= end
   claim every i in 0..count {
     word_at(packing, bytes[start..end], i) == word_at(packing, bytes, first + i)
@@ -165,7 +170,7 @@ proof fn zero_bytes_make_zero_bits(
 }
 
 proof fn only_data_bits_are_packed(packing: Packing, even: u64, odd: u64, index: Int) {
-  require 0 <= index < pair_size(packing)
+  require 0 <= index < word_pair_size(packing)
 
   claim byte_of_pair(packing, even, odd, index)
     == byte_of_pair(packing, even & all_36_bits, odd & all_36_bits, index)

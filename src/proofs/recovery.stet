@@ -7,7 +7,7 @@ proof fn a_tile_has_its_records(source: Source, first: Int, count: Int, bytes: [
   require first >= 0, 0 < count <= tile.capacity(), (first + count - 1) * size < source.word_count()
   require first % 2 == 0
   require bytes.size
-    == min((end * source.packing.pair_bytes + 1) / 2, source.start + source.bytes.size)
+    == min((end * source.packing.word_pair_bytes + 1) / 2, source.start + source.bytes.size)
       - meaning.first_byte(source.packing, start)
   require every i in 0..end - start {
     meaning.word_at(source.packing, bytes, i) == source.word(start + i)

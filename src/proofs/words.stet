@@ -9,7 +9,7 @@ proof fn owners_make_a_byte(packing: Packing, row: Row, windows: Row, k: Int) {
   claim (owners_byte(packing, windows, 0, k) | owners_byte(packing, windows, 1, k))
     == packed_byte(packing, row, k)
 
-  (even, index) = (2 * (k / pair_size(packing)), k % pair_size(packing))
+  (even, index) = (2 * (k / word_pair_size(packing)), k % word_pair_size(packing))
   prove 0 <= even <= 6
   prove every half in 0..2 {
     owners_byte(packing, windows, half, k)
@@ -20,9 +20,9 @@ proof fn owners_make_a_byte(packing: Packing, row: Row, windows: Row, k: Int) {
 }
 
 spec fn owner_in_pair(packing: Packing, even: u64, odd: u64, half: Int, k: Int) -> u8 {
-  require 0 <= half <= 1, 0 <= k < pair_size(packing)
+  require 0 <= half <= 1, 0 <= k < word_pair_size(packing)
 
-  if 2 * k + half < pair_size(packing) {
+  if 2 * k + half < word_pair_size(packing) {
     lane_byte(even, 7 - k)
   } else {
     lane_byte(odd, 7 - k + first_byte(packing, 1))
@@ -30,7 +30,7 @@ spec fn owner_in_pair(packing: Packing, even: u64, odd: u64, half: Int, k: Int) 
 }
 
 proof fn windows_make_a_byte(packing: Packing, even: u64, odd: u64, k: Int) {
-  require 0 <= k < pair_size(packing)
+  require 0 <= k < word_pair_size(packing)
 
   spec first = packing.window_of(even & word_mask, false)
   spec second = packing.window_of(odd & word_mask, true)
