@@ -17,6 +17,10 @@ pub table Packing | label: Str   | word_pair_bytes: Int | unused: u64 {
   six             | "six"        | 12                   | 0xc0c0_c0c0_c0c0_0000
 }
 
+pub const max_word_pair_bytes = 12
+
+claim every packing: Packing { packing.word_pair_bytes <= max_word_pair_bytes }
+
 // Calls `f` with this packing. Each packing gets its own copy of `f`, in which shuffles and shifts
 // are constant.
 pub inline fn Packing.as_literal(self, f: fn(Packing)) {

@@ -1,5 +1,6 @@
 // Finds where a file's records begin again after a slip. It goes by faults, as
 // soundness_record.stet defines them, so scrambled text neither starts a search nor spoils a fit.
+import ./clues { Clues }
 import ./format { Format }
 import ./input { Input, Window }
 import ./job
@@ -86,39 +87,17 @@ inline fn last_fault(checker: Checker, bytes: [u8], at: Size) -> Fault? {
   none
 }
 
-// A clue is followed for this many words, since the first may now fall in another kind of field.
-const clue_words = 8
-
-// Bytes that are whole pairs of words apart share their words, so a word that rules out one of them
-// usually rules out the next. Looking there first saves reading far into long records at each byte.
-type Clues {
-  // For each of the first pair's bytes, the word to look at, in the reading that starts there.
-  words: [Int; 12] = [0; 12],
-  is_empty: Bool = true,
-}
-
 // Returns a record that keeps a byte from being a fit, or none if it is one.
-inline fn Clues.faulty_record(edit self, checker: Checker, bytes: [u8], at: Size) -> Size? {
+inline fn faulty_record(checker: Checker, bytes: [u8], at: Size, edit clues: Clues) -> Size? {
   require at + fit_bytes(checker) <= bytes.size
 
   claim (result is none) == is_fit(checker, bytes, at)
 
-  (size, step) = (checker.format.layout.record_words(), checker.packing.word_pair_bytes)
-  if not @is_empty {
-    (records, clue) = (bytes[at..at + fit_bytes(checker)], @words[at % step] - 2 * (at / step))
-    for word in max(clue, 0)..min(clue + clue_words, fit_records * size) {
-      if checker.word_has_fault(records, word / size, word % size) { return word / size }
-    }
-  }
+  records = bytes[at..at + fit_bytes(checker)]
+  if clues.follow(checker, at, records, fit_records) is some(record) { return record }
 
-  // A fault that was quick to find makes no clue, since following it would take longer.
   fault = try last_fault(checker, bytes, at)
-  effort = (fit_records - 1 - fault.record) * size + fault.effort
-  if effort > 2 * clue_words {
-    @words[at % step] = 2 * (at / step) + fault.record * size + fault.word
-    @is_empty = false
-  }
-
+  clues.note(checker, at, fault, fit_records)
   fault.record
 }
 
@@ -132,9 +111,9 @@ fn fits_in(checker: Checker, bytes: [u8]) -> List<Size> {
     if is_fit(checker, bytes, at) { result.has(at) }
   }
 
-  var fits = List<Size>(), clues = Clues {}
+  var fits = List<Size>(), clues = Clues()
   for at in 0..min(checker.record_pair_bytes(), bytes.size - fit_bytes(checker) + 1) {
-    if clues.faulty_record(checker, bytes, at) is none { fits.push(at) }
+    if faulty_record(checker, bytes, at, edit clues) is none { fits.push(at) }
   }
 
   fits
@@ -179,9 +158,9 @@ fn judge(checker: Checker, bytes: [u8], distance: Size) -> Verdict {
     }
   }
 
-  var clues = Clues {}
+  var clues = Clues()
   for at in 0..count {
-    if not is_whole_records(checker, at) and clues.faulty_record(checker, bytes, at) is none {
+    if not is_whole_records(checker, at) and faulty_record(checker, bytes, at, edit clues) is none {
       return :unclear
     }
   }
@@ -248,12 +227,12 @@ fn Searcher.find_fit(edit self, from: Size, end: Size) -> Size? {
   for start in from..last + 1 by record_pair_bytes {
     @reach(start, start + record_pair_bytes + fit_bytes(@checker))
     bytes = @window.between(start, end)
-    var clues = Clues {}
+    var clues = Clues()
     for offset, edit skip in skips[..min(record_pair_bytes, last + 1 - start)] {
       if skip > 0 {
         skip -= 1
       } else {
-        record = clues.faulty_record(@checker, bytes, offset) else return start + offset
+        record = faulty_record(@checker, bytes, offset, edit clues) else return start + offset
         skip = u8(record / 2)
       }
     }

@@ -24,7 +24,7 @@ pub type Checker {
   glyphs: Glyphs,
 
   // These have all that can be wrong with a record, apart from its text.
-  words_with_unused_bits: List<Size>,
+  pub readonly words_with_unused_bits: List<Size>,
   numbers_with_ranges: List<Number>,
 
   // For each word of a record, the last bit of each character that could be unknown.
@@ -74,8 +74,11 @@ pub fn Checker.is_intact(self, bytes: [u8], record: Size) -> Bool {
   @find_fault(bytes, record) is none
 }
 
-// `effort` is about how many words were read before this one.
-pub data Fault { record: Size, word: Size, effort: Size }
+// `find_fault` looks for these in this order, and for the last two from the record's end.
+pub type FaultKind = out_of_range | unused_bit | unknown_character
+
+// `word` is counted from the start of the record.
+pub data Fault { kind: FaultKind, record: Size, word: Size }
 
 // Returns one of a record's faults, or none if it's intact.
 pub inline fn Checker.find_fault(self, bytes: [u8], record: Size) -> Fault? {
@@ -103,24 +106,22 @@ pub inline fn Checker.find_fault(self, bytes: [u8], record: Size) -> Fault? {
   for number in @numbers_with_ranges {
     raw = number.span.bits_of(words.one(@packing, bytes, first + number.span.word))
     if not number.allows(number.notation.decode(raw, number.span.width)) {
-      return Fault { record, word: number.span.word, effort: 0 }
+      return Fault { kind: :out_of_range, record, word: number.span.word }
     }
   }
 
   // These go backward, since a later word rules out more of the bytes that a search tries next.
-  var effort: Size = 0
   for at in reverse @words_with_unused_bits {
     word = words.one(@packing, bytes, first + at)
     if (word & layout.unused[at]) != 0 or (word & stray_flag) != 0 {
-      return Fault { record, word: at, effort }
+      return Fault { kind: :unused_bit, record, word: at }
     }
-
-    effort += 1
   }
 
   for at in reverse 0..layout.record_words() {
-    if @word_has_fault(bytes, record, at) { return Fault { record, word: at, effort } }
-    effort += 1
+    if @word_has_fault(bytes, record, at) {
+      return Fault { kind: :unknown_character, record, word: at }
+    }
   }
 
   none
