@@ -1,7 +1,7 @@
 import server/scenarios { CommandResult, run_command, write_file }
 import ./job
 import ./model
-import ./repacking { Error, repack }
+import ./repacking { Refusal, repack }
 import ./samples { Recipe }
 import ./tool { two_words, with_tool }
 
@@ -82,7 +82,7 @@ test "vectors list what a plain loop does" (recipe: Recipe) {
 
 test "repacking a listing reproduces every data bit" (packing: Packing, bytes: List<u8>) {
   if bytes.is_empty() {
-    expect repack(listed(packing, bytes), packing) fails Error { problem: :no_words, .. }
+    expect repack(listed(packing, bytes), packing) fails Refusal.no_words
     return
   }
 

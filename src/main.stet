@@ -228,9 +228,7 @@ fn repack(file: Path, packing: Packing, out: Path?) -> Outcome {
 }
 
 fn check_listing(progress: Progress) {
-  error = progress.error else return
-  if error.problem is :no_words { fail bad_input("listing: {error.problem.message}") }
-  fail bad_input("listing, line {error.line}: {error.problem.message}")
+  if progress.refusal() is some(reason) { fail bad_input(reason.message()) }
 }
 
 fn run(command: Command) -> Outcome {

@@ -15,10 +15,19 @@ pub table Problem | message: Str {
   not_a_word      | "expected 12 octal digits, or 'bits' and 1 to 35 binary digits"
   after_the_end   | "nothing can follow an incomplete word"
   off_a_byte      | "in this packing, the incomplete word wouldn't end at the end of a byte"
-  no_words        | "it has no words"
 }
 
 pub data Error { line: Int, problem: Problem }
+
+// Why a listing isn't packed.
+pub type Refusal = wrong_line(Error) | no_words
+
+pub fn Refusal.message(self) -> Text {
+  match self {
+    :wrong_line(error) => "listing, line {error.line}: {error.problem.message}"
+    :no_words => "listing: it has no words"
+  }
+}
 
 type Incomplete { line: Int, bits: Int }
 
@@ -112,9 +121,14 @@ pub type Progress {
   odd_word: u64? = none,
   has_words: Bool = false,  // An incomplete one counts.
   has_ended: Bool = false,
+  error: Error? = none,
+}
 
-  // If the listing has a mistake, the bytes that were written are no good.
-  pub readonly error: Error? = none,
+// Ask this after the last piece. If the listing is refused, the bytes that were written are no
+// good.
+pub fn Progress.refusal(self) -> Refusal? {
+  if @error is some(error) { return :wrong_line(error) }
+  if @has_words { none } else { :no_words }
 }
 
 spec fn Progress.waiting(self) -> [u64] {
@@ -231,9 +245,6 @@ fn Progress.add(
   @has_words = @has_words or parsed.count > 1
   if @error is none { @pack(packing, edit parsed, is_last, edit bytes) } else { bytes.clear() }
   @lines += parsed.lines
-  if is_last and not @has_words and @error is none {
-    @error = Error { line: @lines, problem: :no_words }
-  }
 }
 
 // Keeps the first mistake, except that any other comes before a word that's off a byte.
@@ -437,7 +448,7 @@ inline fn octal_value(digits: u64) -> u64 {
   (fours | (fours >> 20)) & 0xff_ffff
 }
 
-// Repacks a listing as one piece, or returns none if it has a mistake.
+// Repacks a listing as one piece, or returns none if it's refused.
 fn repacked(packing: Packing, text: [u8]) -> List<u8>? {
   spec reading = Reading {}.after(text)
   claim if result is some(bytes) {
@@ -459,7 +470,7 @@ fn repacked(packing: Packing, text: [u8]) -> List<u8>? {
   var parsed = Parsed {}, progress = Progress {}, bytes = List<u8>()
   parsed.parse(text)
   progress.add(packing, edit parsed, true, edit bytes)
-  if progress.error is none { bytes } else { none }
+  if progress.refusal() is none { bytes } else { none }
 }
 
 // Unless a file is empty, its listing is accepted, and packs to the same bytes with their unused

@@ -3,16 +3,18 @@ import server/scenarios { read_file, read_file_bytes, run_command, write_file }
 import ./model
 import ./tool { refusal, two_words, with_tool }
 
-type Outcome = packed(List<u8>) | refused(Error)
+type Outcome = packed(List<u8>) | refused(Refusal)
 type PieceBytes = Int where 1 <= it <= 600
 
 pub fn repack(text: [u8], packing: Packing, piece_bytes: Size = 20_000) -> List<u8> {
   var bytes = List<u8>()
   work = Repacking(packing, text.size, piece_bytes)
   progress = job.run(work, :held(copy text), page => bytes.extend(page.rows))
-  if progress.error is some(error) { fail error }
+  if progress.refusal() is some(reason) { fail reason }
   bytes
 }
+
+fn wrong_line(line: Int, problem: Problem) -> Refusal { :wrong_line(Error { line, problem }) }
 
 // Reads a whole listing, a line at a time.
 fn plain_repack(whole: [u8], packing: Packing) -> List<u8> {
@@ -22,7 +24,7 @@ fn plain_repack(whole: [u8], packing: Packing) -> List<u8> {
     line += 1
     value = text.cut('#').0.trim()
     if value.is_empty() { continue }
-    if incomplete is not none { fail Error { line, problem: :after_the_end } }
+    if incomplete is not none { fail wrong_line(line, :after_the_end) }
 
     if value.size == octal_digits and value.parse_digits_u64(8) is some(word) {
       found.push(word)
@@ -32,25 +34,26 @@ fn plain_repack(whole: [u8], packing: Packing) -> List<u8> {
       found.push(bits << (word_bits - digits.size))
       incomplete = Incomplete { line, bits: digits.size }
     } else {
-      fail Error { line, problem: :not_a_word }
+      fail wrong_line(line, :not_a_word)
     }
   }
 
-  if found.is_empty() {
-    fail Error { line: whole.utf8_lossy().lines().size, problem: :no_words }
-  }
+  if found.is_empty() { fail Refusal.no_words }
 
   var bytes = model.packed(packing, found.flat_map(word => model.bits_of(Int(word), 36)))
   if incomplete is some(last) {
     size = size_with(packing, found.size - 1, last.bits)
-    bytes.truncate(size else fail Error { line: last.line, problem: :off_a_byte })
+    bytes.truncate(size else fail wrong_line(last.line, :off_a_byte))
   }
 
   bytes
 }
 
 fn check_against_plain(text: [u8], packing: Packing, piece_bytes: Size) {
-  outcome = Outcome.packed(repack(text, packing, piece_bytes)) catch Error(e) { Outcome.refused(e) }
+  outcome = Outcome.packed(repack(text, packing, piece_bytes)) catch Refusal(e) {
+    Outcome.refused(e)
+  }
+
   expect outcome == (Outcome.packed(plain_repack(text, packing)) catch e { Outcome.refused(e) })
 }
 
@@ -97,7 +100,7 @@ test "a listing gives some bytes or is refused, however few words it has, and wh
   var size = 0
   work = Repacking(packing, text.size, piece_bytes)
   progress = job.run(work, :held(copy text), page => { size += page.rows.size })
-  expect size > 0 or progress.error is not none
+  expect size > 0 or progress.refusal() is not none
   check_against_plain(text, packing, piece_bytes)
 }
 
@@ -120,10 +123,18 @@ test "an incomplete word ends a listing, wherever the pieces are cut" {
 
 test "a listing that can't be packed exactly is refused" {
   bad = each("12345670123", "1234567012345", "123456701238", "+23456701234", "bits", "bits 2")
-  expect repack("\n{bad}", :nine) fails Error { line: 2, problem: :not_a_word }
-  expect repack("bits {"1".repeat(36)}", :six) fails Error { line: 1, problem: :not_a_word }
-  expect repack("bits 111111\n123456701234", :six) fails Error { line: 2, problem: :after_the_end }
-  expect repack("bits 11111111", :six) fails Error { line: 1, problem: :off_a_byte }
+  expect repack("\n{bad}", :nine) fails :wrong_line(Error { line: 2, problem: :not_a_word })
+  expect repack("bits {"1".repeat(36)}", :six) fails :wrong_line(Error {
+    line: 1,
+    problem: :not_a_word,
+  })
+
+  expect repack("bits 111111\n123456701234", :six) fails :wrong_line(Error {
+    line: 2,
+    problem: :after_the_end,
+  })
+
+  expect repack("bits 11111111", :six) fails :wrong_line(Error { line: 1, problem: :off_a_byte })
 }
 
 test "repack writes nothing if a later line has a mistake" with scenarios {
