@@ -76,10 +76,10 @@ pub fn Draft.replace_start(self, old_size: Size, start: [u8], size: Size) -> Siz
   growth = start.size - old_size
   moves = if growth == 0 { 0 } else { (size - old_size).ceil_div(move_bytes) }
   for step in 0..moves {
-    // Each part has to move before another lands on it.
+    // Each block has to move before another lands on it.
     at = old_size + move_bytes * if growth < 0 { step } else { moves - 1 - step }
-    part = @file.read_exact(at, min(move_bytes, size - at)) else fail @file.error(:changed)
-    @write_at(at + growth, part)
+    block = @file.read_exact(at, min(move_bytes, size - at)) else fail @file.error(:changed)
+    @write_at(at + growth, block)
   }
 
   @write_at(0, start)

@@ -121,7 +121,7 @@ pub fn Scorer.score(self, window: Window, from: Size, to: Size, edit tile: Tile)
 
       previous = if start == origin { 0 } else { window.between(start - 1, start)[0] }
       bytes = window.between(start, end)
-      total.add(score_part(packing, previous, bytes, @format, @lookup, @finder, edit tile))
+      total.add(score_records(packing, previous, bytes, @format, @lookup, @finder, edit tile))
     }
 
     total
@@ -150,7 +150,7 @@ fn character_points(charset: Charset) -> Lookup {
 }
 
 // Scores some records. `previous` is the byte before them, or 0 at the start of a part.
-fn score_part(
+fn score_records(
   packing: Packing,
   previous: u8,
   bytes: [u8],
@@ -291,7 +291,7 @@ inline fn count_unused_as(packing: Packing, previous: u8, bytes: [u8]) -> (Int, 
   var clear = 0, set = 0, at = 1
   while at + 320 <= bytes.size {
     rounds = min((bytes.size - at) / 320, 50)  // so that each lane's counts fit in a byte
-    part = bytes[at - 1..][..320 * rounds + 1]
+    block = bytes[at - 1..][..320 * rounds + 1]
     var clears = [u8(0); 64], sets = [u8(0); 64]
     for round in 0..rounds {
       // These invariants save testing each count for overflow.
@@ -300,8 +300,8 @@ inline fn count_unused_as(packing: Packing, previous: u8, bytes: [u8]) -> (Int, 
       for j in 0..5 {
         invariant every k in 0..64 { clears[k] <= 5 * round + j and sets[k] <= 5 * round + j }
 
-        before = lanes.load(part, 320 * round + 64 * j)
-        row = lanes.load(part, 320 * round + 64 * j + 1)
+        before = lanes.load(block, 320 * round + 64 * j)
+        row = lanes.load(block, 320 * round + 64 * j + 1)
         clears =
           lanes.bytes_by(k => clears[k] + u8(is_notably_clear(before[k], row[k], masks[j][k])))
         sets = lanes.bytes_by(k => sets[k] + u8((row[k] & masks[j][k]) != 0))

@@ -29,7 +29,7 @@ pub fn Listing.new(
   piece_bytes: Size = job.piece_bytes / 2,
 ) -> Listing {
   piece_size = piece_bytes.round_up(packing.size_of(8))
-  Listing { packing, pieces: Pieces { file_size, piece_size } }
+  Listing { packing, pieces: Pieces { total_size: file_size, piece_size } }
 }
 
 pub Listing is Job {

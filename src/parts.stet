@@ -117,7 +117,7 @@ pub type PartPieces {
 }
   claim are_end_to_end(@parts) and @firsts.size == @parts.size + 1 and @firsts[0] == 0
   claim every i, part in @parts {
-    @firsts[i + 1] == @firsts[i] + Pieces { file_size: part.size, piece_size: @piece_size }.count()
+    @firsts[i + 1] == @firsts[i] + Pieces { total_size: part.size, piece_size: @piece_size }.count()
   }
 
 pub fn PartPieces.new(parts: Parts, piece_size: Size) -> PartPieces {
@@ -125,7 +125,7 @@ pub fn PartPieces.new(parts: Parts, piece_size: Size) -> PartPieces {
 
   var firsts: List<Size> = [0]
   for at, part in parts.list {
-    firsts.push(firsts[at] + Pieces { file_size: part.size, piece_size }.count())
+    firsts.push(firsts[at] + Pieces { total_size: part.size, piece_size }.count())
   }
 
   PartPieces { parts: parts.list, piece_size, firsts }
@@ -139,7 +139,7 @@ pub fn PartPieces.piece(self, index: Size) -> Piece {
   at = @firsts.partition_point(first => first <= index) - 1
   Piece {
     origin: @parts[at].origin,
-    pieces: Pieces { file_size: @parts[at].size, piece_size: @piece_size },
+    pieces: Pieces { total_size: @parts[at].size, piece_size: @piece_size },
     index: index - @firsts[at],
   }
 }

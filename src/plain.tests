@@ -9,7 +9,7 @@ import ./packing { Packing, word_bits }
 import ./source { Source }
 import ./words { stray_flag }
 
-// Ends a field that the end of the file cuts short.
+// Ends a field that the end of its part cuts short.
 const cut_mark = "\{cut}"
 
 // Text looks scrambled if over a third of it, apart from spaces, is symbols of this many kinds or

@@ -14,10 +14,10 @@ import ./scrambling { TextTally }
 import ./source { Source, digits_of }
 import ./words { stray_flag }
 
-// Ends a field that the end of the file cuts short.
+// Ends a field that the end of its part cuts short.
 const cut_mark = "\{cut}"
 
-// `words` has a whole record's worth, even if the file ends sooner.
+// `words` has a whole record's worth, even if its part ends sooner.
 pub data Record { source: read Source, index: Int, words: [u64] }
 
 // What has been found in a record so far.
@@ -92,7 +92,7 @@ fn Record.first_word(self) -> Int { @index * @words.size }
 
 spec fn Record.word(self, span: Span) -> u64 { @words.get(span.word) else 0 }
 
-// Says whether the file has this many of the record's bits.
+// Says whether the record's part has this many of its bits.
 spec fn Record.has_bits(self, count: Int) -> Bool {
   36 * (@index * @words.size) + count
     <= 36 * @source.whole_words + if @source.ending is :incomplete(bits) { bits } else { 0 }
@@ -265,7 +265,7 @@ fn Record.write_text(
   while page.rows.last() == ' ' { _ = page.rows.pop() }
 }
 
-// Writes a character at a time. Returns false if the file ends before the run does.
+// Writes a character at a time. Returns false if the part ends before the run does.
 inline fn Record.write_run(
   self,
   name: Str,

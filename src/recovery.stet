@@ -108,7 +108,7 @@ fn Recovery.source(self, piece: Piece, window: Window) -> Source {
   Source.of_piece(@packing, piece.pieces, piece.index, window, piece.origin)
 }
 
-// Counts the records that a file has, including a cut one.
+// Counts a part's records up to the end of this piece, including a cut one.
 spec fn records_in(source: Source, record_words: Int) -> Int {
   if record_words <= 0 { 0 } else { (source.word_count() + record_words - 1) / record_words }
 }

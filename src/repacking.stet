@@ -91,7 +91,7 @@ pub fn Repacking.new(
   file_size: Size,
   piece_bytes: Size = 2 * job.piece_bytes,
 ) -> Repacking {
-  Repacking { packing, pieces: Pieces { file_size, piece_size: piece_bytes } }
+  Repacking { packing, pieces: Pieces { total_size: file_size, piece_size: piece_bytes } }
 }
 
 // What a piece's lines hold. They're numbered from the start of the piece.
@@ -145,13 +145,13 @@ pub Repacking is Job {
 
   // Reads further and further past the piece, until it has the end of the piece's last line.
   fn load(self, input: Input, index: Size, edit window: Window) {
-    claim if succeeds and input.size() == @pieces.file_size { @has_lines(index, window) }
+    claim if succeeds and input.size() == @pieces.total_size { @has_lines(index, window) }
 
     var extra: Size = 128
     loop {
       window.load(input, max(@pieces.start_of(index) - 1, 0), @pieces.start_of(index + 1) + extra)
       lines = @lines_in(index, window)
-      if window.end() == @pieces.file_size or lines.is_empty() or lines.ends_with("\n") { return }
+      if window.end() == @pieces.total_size or lines.is_empty() or lines.ends_with("\n") { return }
       extra *= 4
     }
   }
@@ -190,7 +190,7 @@ spec fn line_start(text: [u8], offset: Int) -> Int {
 spec fn Repacking.has_lines(self, index: Size, window: Window) -> Bool {
   size = @pieces.piece_size
   every text: List<u8> {
-    if window.is_on(text) and text.size == @pieces.file_size {
+    if window.is_on(text) and text.size == @pieces.total_size {
       @lines_in(index, window)
         == text[line_start(text, index * size)..line_start(text, (index + 1) * size)]
     }

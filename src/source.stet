@@ -1,6 +1,6 @@
-// A piece of a file, read under one packing. Words and bytes are counted from the start of the
-// file, which is taken to end with the piece. If there are restarts, the piece's part stands for
-// the file, and `origin` is added to each position that's written.
+// A piece of one of a file's parts, read under one packing. With no restarts, the part is the whole
+// file. Words and bytes are counted from the start of the part, which is taken to end with the
+// piece, and `origin` is added to each position that's written.
 import ./input { Window }
 import ./meaning
 import ./packing { Ending, Packing, word_bits }
@@ -68,14 +68,14 @@ pub fn Source.of_piece(
   window: Window,
   origin: Origin = Origin {},
 ) -> Source {
-  // A window that stopped short would look like the end of the file, and words would be lost.
+  // A window that stopped short would look like the end of the part, and words would be lost.
   require window.end() >= origin.byte + pieces.end_of(index)
 
   claim result.packing == packing and result.start == index * pieces.piece_size
   claim result.origin == origin
   claim every file: List<u8> {
-    if window.is_on(file) and file.size >= origin.byte + pieces.file_size {
-      result.bytes == pieces.bytes_of(file[origin.byte..][..pieces.file_size], index)
+    if window.is_on(file) and file.size >= origin.byte + pieces.total_size {
+      result.bytes == pieces.bytes_of(file[origin.byte..][..pieces.total_size], index)
     }
   }
 
@@ -84,7 +84,7 @@ pub fn Source.of_piece(
   Source(packing, bytes, start, origin)
 }
 
-// A piece ends after a pair of words, unless the file ends there.
+// A piece ends after a pair of words, unless its part ends there.
 pub spec fn Source.is_piece_of(self, whole: Source) -> Bool {
   end = @start + @bytes.size
   whole.start == 0
@@ -94,7 +94,7 @@ pub spec fn Source.is_piece_of(self, whole: Source) -> Bool {
     and (end == whole.bytes.size or @bytes.size % @packing.word_pair_bytes == 0)
 }
 
-// Cutting a file changes no word, and doesn't make one look incomplete.
+// Cutting a part into pieces changes no word, and doesn't make one look incomplete.
 pub proof fn a_piece_reads_as_the_whole_does(piece: Source, whole: Source) {
   require piece.is_piece_of(whole)
 
@@ -116,14 +116,14 @@ pub proof fn a_piece_reads_as_the_whole_does(piece: Source, whole: Source) {
     whole.bytes.size,
   )
 
-  meaning.a_part_has_the_same_words(piece.packing, whole.bytes, piece.first_word(), count)
+  meaning.a_slice_has_the_same_words(piece.packing, whole.bytes, piece.first_word(), count)
 }
 
 pub fn Source.first_word(self) -> Size { @packing.whole_words(@start) }
 
 pub fn Source.restarts_at(self, record: Int) -> Bool { record == 0 and @origin.byte > 0 }
 
-// Returns the offset after the first `count` words, or after as much of them as the file has.
+// Returns the offset after the first `count` words, or after as much of them as the part has.
 pub fn Source.end_of(self, count: Int) -> Int { min(@packing.size_of(count), @start + @bytes.size) }
 
 // Counts the incomplete final word too, if there is one.
@@ -141,7 +141,7 @@ pub proof fn no_bit_is_left_out(source: Source) {
   claim source.word_count() == (source.bit_count() + 35) / 36
 }
 
-// Returns the bytes of `count` words, or as many of those bytes as the file has.
+// Returns the bytes of `count` words, or as many of those bytes as the part has.
 pub fn Source.bytes_of(self, first: Int, count: Int) -> [u8] {
   claim result.size
     == min(((first + count) * @packing.word_pair_bytes + 1) / 2, @start + @bytes.size)
@@ -152,14 +152,14 @@ pub fn Source.bytes_of(self, first: Int, count: Int) -> [u8] {
     prove @first_word() % 2 == 0 and meaning.first_byte(@packing, @first_word()) == @start
 
     if count > 0 {
-      meaning.a_part_has_the_same_words(@packing, @bytes, first - @first_word(), count)
+      meaning.a_slice_has_the_same_words(@packing, @bytes, first - @first_word(), count)
     }
   }
 
   @bytes[@packing.start_of(first) - @start..@end_of(first + count) - @start]
 }
 
-// Unpacks `count` words, or fewer at the end of the file. Only a pair of words is sure to start and
+// Unpacks `count` words, or fewer at the end of the part. Only a pair of words is sure to start and
 // end on a byte.
 pub fn Source.unpack(self, first: Int, count: Int) -> List<u64> {
   require first % 2 == 0, count % 2 == 0

@@ -105,8 +105,8 @@ pub proof fn eight_words_fit_in_a_vector(
   }
 }
 
-// Part of a file has the same words as the whole, if it starts with an even one.
-pub proof fn a_part_has_the_same_words(packing: Packing, bytes: [u8], first: Int, count: Int) {
+// A slice of a file has the same words as the whole, if it starts with an even one.
+pub proof fn a_slice_has_the_same_words(packing: Packing, bytes: [u8], first: Int, count: Int) {
   spec start = first_byte(packing, first)
 
   require first >= 0, first % 2 == 0, count >= 0, start <= bytes.size
