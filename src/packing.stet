@@ -89,12 +89,14 @@ pub inline fn Packing.window_of(self, word: u64, is_odd: Bool) -> u64 {
   }
 }
 
-pub proof fn repacking_keeps_every_data_bit(packing: Packing, window: u64, is_odd: Bool) {
+// These two are about a single word. They add that `word_in` and `window_of` undo each other, and
+// use just the bits of `data_mask`. The promise about whole files is in repacking.stet.
+pub proof fn window_of_undoes_word_in(packing: Packing, window: u64, is_odd: Bool) {
   claim packing.window_of(packing.word_in(window, is_odd), is_odd)
     == (window & packing.data_mask(is_odd))
 }
 
-pub proof fn unpacking_returns_the_packed_word(packing: Packing, word: u64, is_odd: Bool) {
+pub proof fn word_in_undoes_window_of(packing: Packing, word: u64, is_odd: Bool) {
   require word <= word_mask
 
   claim packing.word_in(packing.window_of(word, is_odd), is_odd) == word

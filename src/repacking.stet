@@ -473,8 +473,8 @@ fn repacked(packing: Packing, text: [u8]) -> List<u8>? {
   if progress.refusal() is none { bytes } else { none }
 }
 
-// Unless a file is empty, its listing is accepted, and packs to the same bytes with their unused
-// bits clear.
+// This is the main promise, rule 1 in NOTES.md, for a listing that's taken as one piece. Unless a
+// file is empty, its listing is accepted, and packs to the same bytes with their unused bits clear.
 pub proof fn a_listing_restores_every_data_bit(source: Source, text: [u8]) {
   require source.start == 0, source.bytes.size > 0, text == listing.listing_of(source)
 

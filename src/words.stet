@@ -154,19 +154,3 @@ pub simd fn pack(packing: Packing, words: [u64], edit bytes: List<u8>) {
 
   bytes.truncate(packing.size_of(words.size))
 }
-
-fn repacked(packing: Packing, bytes: [u8]) -> List<u8> {
-  var packed = List<u8>()
-  pack(packing, unpack(packing, bytes), edit packed)
-  packed
-}
-
-// The missing part of an incomplete word comes after these bytes.
-pub proof fn repacking_restores_every_data_bit(packing: Packing, bytes: [u8], offset: Size) {
-  require offset < bytes.size
-
-  claim repacked(packing, bytes).get(offset)
-    == (bytes[offset] & meaning.data_in_byte(packing, offset))
-
-  meaning.words_keep_their_data_bits(packing, bytes, unpack(packing, bytes), offset)
-}
