@@ -226,9 +226,12 @@ fn Searcher.find_fit(edit self, from: Size, end: Size) -> Size? {
   var skips = List.filled(record_pair_bytes, u8(0))
   for start in from..last + 1 by record_pair_bytes {
     @reach(start, start + record_pair_bytes + fit_bytes(@checker))
-    bytes = @window.between(start, end)
+
+    // Cutting the bytes to just this length saves testing it at each offset.
+    count = min(record_pair_bytes, last + 1 - start)
+    bytes = @window.between(start, end)[..count - 1 + fit_bytes(@checker)]
     var clues = Clues()
-    for offset, edit skip in skips[..min(record_pair_bytes, last + 1 - start)] {
+    for offset, edit skip in skips[..count] {
       if skip > 0 {
         skip -= 1
       } else {
