@@ -1,7 +1,7 @@
 // The bottom layer of the check of soundness, which judges one whole record without writing it.
 // soundness_tile.stet spares it most records, and soundness_file.stet applies both to a file.
 //
-// - A *doubt* is anything that the report has a line for.
+// - A *doubt* is any of the six things that README.md lists under "Doubts".
 // - A *fault* is one of three kinds of doubt: a number out of range, an unused bit that's set, or
 //   an unknown character.
 // - A record is *intact* if it has no fault. The search for restarts asks only that.
